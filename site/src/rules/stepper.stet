@@ -1,0 +1,129 @@
+// Decides which foot lands next, and in which gait. Other code says how fast the hand is going and
+// when a foot is due, but nothing that it says can break the claims on Stepper.
+import ./gaits { Animal, Foot, Gait, footfall_order }
+
+// The hand's speed is read once a tick.
+pub const tick_ms = 20
+
+// A change of speed is sustained once it has lasted this many ticks, which is 0.3 seconds.
+pub const hold_ticks = 15
+
+// `tick` is how many speeds had been read when the foot landed.
+pub data Step { foot: Foot, gait: Gait, tick: Size }
+
+pub type Stepper {
+  pub readonly animal: Animal,
+  pub readonly gait: Gait = :walk,
+  pub readonly speeds: List<Size> = [],
+  pub readonly steps: List<Step> = [],
+  changed_at: Size = 0,
+}
+  // Within a gait, the feet land in that gait's order.
+  claim every i, step in @steps {
+    step.foot == footfall_order(@animal, step.gait)[i % @animal.foot_count]
+  }
+  // The gait changes only after a completed stride,
+  claim every i in 1..@steps.size {
+    if changes_gait(@steps, i) { i % @animal.foot_count == 0 }
+  }
+  // and only after a sustained change of speed.
+  claim every i in 1..@steps.size {
+    if changes_gait(@steps, i) {
+      was_sustained(@speeds, @steps[i].tick, @steps[i - 1].gait, @steps[i].gait)
+    }
+  }
+  // However the hand shakes, the gait never flickers: any two changes are 0.3 seconds apart.
+  claim every later in 1..@steps.size {
+    every earlier in 1..later {
+      if changes_gait(@steps, earlier) and changes_gait(@steps, later) {
+        (@steps[later].tick - @steps[earlier].tick) * tick_ms >= 300
+      }
+    }
+  }
+  // The other fields agree with the steps.
+  claim if @steps.last() is some(step) { step.gait == @gait }
+  claim every i in 1..@steps.size {
+    if changes_gait(@steps, i) { @steps[i].tick <= @changed_at }
+  }
+  claim every step in @steps { step.tick <= @speeds.size }
+
+spec fn changes_gait(steps: [Step], i: Int) -> Bool {
+  0 < i < steps.size and steps[i].gait != steps[i - 1].gait
+}
+
+// Whether every speed in the 15 ticks before `tick` called for leaving `from` for `to`.
+spec fn was_sustained(speeds: [Size], tick: Int, from: Gait, to: Gait) -> Bool {
+  15 <= tick <= speeds.size and every t in (tick - 15)..tick {
+    if to.starts_at > from.starts_at {
+      speeds[t] >= to.starts_at
+    } else {
+      speeds[t] < from.keeps_to
+    }
+  }
+}
+
+pub fn Stepper.new(animal: Animal) -> Stepper {
+  claim result.animal == animal and result.steps.is_empty() and result.speeds.is_empty()
+
+  Stepper { animal }
+}
+
+// The place in its stride of the next foot to land. It's 0 when a stride has just been completed.
+pub fn Stepper.beat(self) -> Int { @steps.size % @animal.foot_count }
+
+pub fn Stepper.read_speed(edit self, speed: Size) {
+  claim @speeds == old @speeds + [speed] and @steps == old @steps and @animal == old @animal
+
+  @speeds.push(speed)
+}
+
+// Lands the next foot.
+pub fn Stepper.step(edit self) -> Step {
+  claim @steps == old @steps + [result] and @speeds == old @speeds and @animal == old @animal
+  claim result.tick == @speeds.size
+
+  // The animal does follow the hand. Once a stride is complete and the hand has kept to another
+  // gait's speeds for long enough, that's the gait.
+  claim every gait: Gait {
+    if old @beat() == 0 and @speeds.size - old @changed_at >= 15 and kept_to(@speeds, gait) {
+      result.gait == gait
+    }
+  }
+
+  tick = @speeds.size
+  beat = @beat()
+  if beat == 0 and tick - @changed_at >= hold_ticks {
+    gait = gait_after(@gait, @speeds[tick - hold_ticks..])
+    if gait != @gait {
+      @gait = gait
+      @changed_at = tick
+    }
+  }
+
+  step = Step { foot: footfall_order(@animal, @gait)[beat], gait: @gait, tick }
+  @steps.push(step)
+  step
+}
+
+// Whether the last 15 speeds were all enough to start `gait`, and too slow to keep a faster one.
+spec fn kept_to(speeds: [Size], gait: Gait) -> Bool {
+  speeds.size >= 15 and every t in (speeds.size - 15)..speeds.size {
+    speeds[t] >= gait.starts_at and every faster: Gait {
+      if faster.starts_at > gait.starts_at { speeds[t] < faster.keeps_to }
+    }
+  }
+}
+
+// The gait that all of the recent speeds call for, or the current one if they don't agree.
+fn gait_after(current: Gait, recent: [Size]) -> Gait {
+  slowest = recent.min() else return current
+  fastest = recent.max() else return current
+  started = fastest_gait(gait => gait.starts_at <= slowest)
+  kept = fastest_gait(gait => gait.keeps_to <= fastest)
+  if started.is_faster_than(current) { return started }
+  if current.is_faster_than(kept) { kept } else { current }
+}
+
+fn fastest_gait(is_possible: fn(Gait) -> Bool) -> Gait {
+  Gait.all.last_where(is_possible) else :shuffle
+}
