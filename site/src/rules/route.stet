@@ -1,0 +1,97 @@
+// What the hand did. A route is all that's kept of a trail, since its prints follow from it.
+import json { Json }
+import ./gaits { Animal }
+import ./stepper { tick_ms }
+import ./vector { Vector }
+
+// One stroke can last two minutes.
+pub const max_ticks = 120_000 / tick_ms
+
+// This is far beyond the edge of any screen. The middle of the snow is at 0.
+const max_coordinate = 20_000
+
+// The hand can tremble by this many units without moving the animal.
+const slack = 5.0
+
+// The animal has stopped shuffling well before a pause is this long, so the rest isn't recorded.
+const longest_pause_ticks = 150
+
+// A hand that hasn't been heard from for this long is taken to be still.
+const patience_ms = 80.0
+
+pub type Coordinate = Int where -max_coordinate <= it <= max_coordinate
+pub type Point = (Coordinate, Coordinate)
+
+// `points` has the hand's position at each tick. `seed` settles the trail's small irregularities,
+// so that it looks the same each time that it's drawn.
+pub data Route { animal: Animal, seed: u32, points: List<Point> }
+  where 1 <= points.size <= max_ticks
+
+pub Route is Json
+
+pub fn position(point: Point) -> Vector { Vector { x: F64(point.0), y: F64(point.1) } }
+
+fn nearest_point(at: Vector) -> Point {
+  (
+    at.x.round().to_int_clamped(-max_coordinate, max_coordinate),
+    at.y.round().to_int_clamped(-max_coordinate, max_coordinate),
+  )
+}
+
+// Turns a pointer's events, which come at any rate, into one point for each tick. Times are in
+// milliseconds.
+pub type Recorder {
+  pub readonly route: Route,
+  hand: Vector,
+  hand_time: F64,
+  steadied: Vector,
+  next_tick_time: F64,
+  still_ticks: Int = 0,
+}
+
+pub fn Recorder.new(animal: Animal, seed: u32, hand: Vector, time: F64) -> Recorder {
+  Recorder {
+    route: Route { animal, seed, points: [nearest_point(hand)] },
+    hand,
+    hand_time: time,
+    steadied: hand,
+    next_tick_time: time + F64(tick_ms),
+  }
+}
+
+pub fn Recorder.is_full(self) -> Bool { @route.points.size == max_ticks }
+
+pub fn Recorder.move_to(edit self, hand: Vector, time: F64) {
+  @wait_until(time)
+  @glide_to(hand, time)
+}
+
+// A still hand sends no events, so this has to be called as time passes.
+pub fn Recorder.wait_until(edit self, time: F64) {
+  still_until = time - patience_ms
+  if still_until <= @hand_time { return }
+
+  // A device can sleep for hours in the middle of a stroke.
+  @next_tick_time = max(@next_tick_time, still_until - F64(longest_pause_ticks * tick_ms))
+  @glide_to(@hand, still_until)
+}
+
+// Records where the hand was lifted, which may have been between two ticks.
+pub fn Recorder.lift(edit self) { @record(@hand) }
+
+fn Recorder.glide_to(edit self, hand: Vector, time: F64) {
+  while @next_tick_time <= time {
+    @record(@hand.toward(hand, (@next_tick_time - @hand_time) / (time - @hand_time)))
+    @next_tick_time += F64(tick_ms)
+  }
+
+  @hand = hand
+  @hand_time = max(@hand_time, time)
+}
+
+fn Recorder.record(edit self, hand: Vector) {
+  if (hand - @steadied).length() > slack { @steadied = hand + (@steadied - hand).limited_to(slack) }
+  point = nearest_point(@steadied)
+  @still_ticks = if @route.points.last() == point { @still_ticks + 1 } else { 0 }
+  if @still_ticks <= longest_pause_ticks and not @is_full() { @route.points.push(point) }
+}
