@@ -1,0 +1,142 @@
+// Leads an animal along a route, and puts a print wherever a foot lands.
+import ./gaits { Animal, Gait }
+import ./noise { wobble }
+import ./path { Path, Pose }
+import ./route { Point, Route, position }
+import ./stepper { Step, Stepper, tick_ms }
+import ./stride { Placing, beats, standing_place, stride_length }
+import ./vector { Vector }
+
+// The hand's speed is its average over this many ticks.
+const speed_ticks = 5
+
+// Each tick, the animal closes this much of the gap to the hand, which rounds off sharp corners.
+const eagerness = 0.4
+const longest_move = 80.0
+
+// When the hand stops, the animal waits a moment, treads on the spot for a while, and then rests.
+const ticks_before_treading = 8
+const ticks_before_resting = 100
+const treading_strides_a_tick = 1.0 / 36.0
+
+// `time` is in milliseconds from the trail's start. A scuff is made by treading on the spot.
+pub data Print { step: Step, pose: Pose, time: F64, speed: Size, is_scuff: Bool, seed: Int }
+
+pub type Trail {
+  pub readonly seed: u32,
+  pub readonly stepper: Stepper,
+  pub readonly prints: List<Print> = [],
+  pub readonly path: Path,
+  hand: Vector,
+  recent_moves: List<F64> = [],
+  still_ticks: Int = 0,
+  strides_until_step: F64 = 0.2,
+}
+  // The prints are the stepper's steps, one for one, so they keep all of its rules.
+  claim @prints.size == @stepper.steps.size
+  claim every i, print in @prints { print.step == @stepper.steps[i] }
+
+// A trail with only the first point of `route` behind it.
+pub fn Trail.begin(route: Route) -> Trail {
+  start = position(route.points[0])
+  Trail { seed: route.seed, stepper: Stepper(route.animal), path: Path(start), hand: start }
+}
+
+// The whole trail. The animal catches up with the hand and completes its last stride.
+pub fn Trail.along(route: Route) -> Trail {
+  claim result.prints.size > 0 and result.prints.size % result.animal().foot_count == 0
+
+  var trail = Trail.begin(route)
+  trail.catch_up(route)
+  while not trail.has_arrived() { trail.follow(route.points[route.points.size - 1]) }
+  trail
+}
+
+// Follows the points that have been added to `route` since the last call.
+pub fn Trail.catch_up(edit self, route: Route) {
+  for point in route.points[@stepper.speeds.size + 1..] { @follow(point) }
+}
+
+pub fn Trail.animal(self) -> Animal { @stepper.animal }
+pub fn Trail.duration(self) -> F64 { F64(@stepper.speeds.size * tick_ms) }
+pub fn Trail.prints_by(self, time: F64) -> Size { @prints.partition_point(it => it.time <= time) }
+pub fn Trail.distance_at(self, time: F64) -> F64 { @path.distance_after(time / F64(tick_ms)) }
+
+pub fn Trail.speed_at(self, time: F64) -> Size {
+  @stepper.speeds.get((time / F64(tick_ms)).ceil().to_int_clamped(1, 1_000_000) - 1) else 0
+}
+
+fn Trail.has_arrived(self) -> Bool {
+  (@hand - @path.end()).length() < 1.0 and not @prints.is_empty() and @stepper.beat() == 0
+}
+
+// Plays one tick.
+fn Trail.follow(edit self, point: Point) {
+  speed = @read_hand(position(point))
+  move = ((@hand - @path.end()) * eagerness).limited_to(longest_move)
+  @path.extend(move)
+
+  // Several feet may land within the tick, and `passed` is how much of it has gone.
+  var passed = 0.0
+  loop {
+    pace = @strides_a_tick(move.length(), speed)
+    reachable = pace * (1.0 - passed)
+    if @strides_until_step > reachable {
+      @strides_until_step -= reachable
+      return
+    }
+
+    if @strides_until_step > 0.0 { passed = min(passed + @strides_until_step / pace, 1.0) }
+    @land(@duration() - (1.0 - passed) * F64(tick_ms), speed)
+  }
+}
+
+// Gives the hand's speed.
+fn Trail.read_hand(edit self, hand: Vector) -> Size {
+  @still_ticks = if hand == @hand { @still_ticks + 1 } else { 0 }
+  @recent_moves.push((hand - @hand).length())
+  if @recent_moves.size > speed_ticks { _ = @recent_moves.remove(0) }
+  @hand = hand
+
+  seconds = F64(@recent_moves.size * tick_ms) / 1000.0
+  speed: Size = (@recent_moves.sum() / seconds).round().to_int_clamped(0, 1_000_000)
+  @stepper.read_speed(speed)
+  speed
+}
+
+fn Trail.strides_a_tick(self, distance: F64, speed: Size) -> F64 {
+  by_moving = distance / F64(stride_length(@animal(), @stepper.gait, speed))
+  if @is_treading() { max(by_moving, treading_strides_a_tick) } else { by_moving }
+}
+
+// The animal never rests with a stride half done.
+fn Trail.is_treading(self) -> Bool {
+  @still_ticks >= ticks_before_treading
+    and (@still_ticks < ticks_before_resting or @stepper.beat() != 0)
+}
+
+fn Trail.land(edit self, time: F64, speed: Size) {
+  (animal, beat_index, is_scuff) = (@animal(), @stepper.beat(), @is_treading())
+  seed = Int(@seed) + @prints.size
+  step = @stepper.step()
+  beat = beats(animal, step.gait)[beat_index]
+  place = if is_scuff {
+    standing_place(animal, step.foot)
+  } else {
+    beat.moving_place(animal, step.foot, stride_length(animal, step.gait, speed))
+  }
+
+  body = @path.pose_at(@path.distance_after(time / F64(tick_ms)) - place.behind)
+  pose = foot_pose(body, place, seed, untidiness: if is_scuff { 7.0 } else { 1.0 })
+  @prints.push(Print { step, pose, time, speed, is_scuff, seed })
+  @strides_until_step = F64(beat.wait) / 100.0
+}
+
+// The foot is beside the body with its toes turned out, and never lands quite where it should.
+fn foot_pose(body: Pose, place: Placing, seed: Int, untidiness: F64 = 1.0) -> Pose {
+  slip = Vector { x: wobble(seed, 0), y: wobble(seed, 1) } * untidiness
+  Pose {
+    at: body.at + Vector.along(body.heading).turned_right() * place.right + slip,
+    heading: body.heading + place.right * 0.01 + wobble(seed, 2) * 0.07 * untidiness,
+  }
+}

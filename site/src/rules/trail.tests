@@ -1,0 +1,118 @@
+import ./gaits { Foot }
+import ./helpers { straight_route }
+import ./route { Coordinate }
+
+fn trail_of(animal: Animal, legs: [(Int, Int)]) -> Trail {
+  Trail.along(straight_route(animal, legs))
+}
+
+// The gaits in the order that they were used.
+fn gaits_of(trail: Trail) -> List<Gait> {
+  var gaits = List<Gait>()
+  for print in trail.prints {
+    if gaits.last() != print.step.gait { gaits.push(print.step.gait) }
+  }
+
+  gaits
+}
+
+// A stride from well after the animal has settled into a steady speed.
+fn steady_stride(animal: Animal, speed: Int) -> List<Print> {
+  first = 5 * animal.foot_count
+  trail_of(animal, [(speed, 600)]).prints[first..first + animal.foot_count].list()
+}
+
+test "a hand that speeds up and then stops gives a walk, a trot, a gallop and a shuffle" {
+  trail = trail_of(each(Animal.all), [(120, 100), (400, 60), (900, 50), (0, 100)])
+  expect gaits_of(trail).filter(gait => gait != :trot) == [:walk, :gallop, :shuffle]
+  expect gaits_of(trail)[..3] == [:walk, :trot, :gallop]
+}
+
+test "a twitch or a catch in a steady stroke leaves the gait alone" {
+  expect gaits_of(trail_of(:dog, [(120, 50), (2500, 8), (120, 50)])) == [:walk]
+  expect gaits_of(trail_of(:dog, [(400, 50), (0, 10), (400, 50)])) == [:walk, :trot]
+}
+
+test "a hand that shakes across the limit of a trot doesn't flicker" {
+  var legs: List<(Int, Int)> = [(400, 40)]
+  for _ in 0..30 { legs.extend([(100, 8), (380, 8)]) }
+  expect gaits_of(trail_of(:horse, legs)) == [:walk, :trot]
+}
+
+test "prints are a stride apart, and further apart at speed" {
+  (speed, stride) = each((130, 105.0), (410, 152.0), (990, 247.0))
+  lefts = trail_of(:person, [(speed, 500)]).prints.filter(it => it.step.foot == :left)
+  expect (lefts[9].pose.at.x - lefts[4].pose.at.x).is_near(5.0 * stride, 5.0)
+}
+
+test "left feet land to the left of the route, and all point along it" {
+  for print in steady_stride(each(Animal.all), each(120, 400, 900)) {
+    // Left of a route that goes right is up the screen.
+    expect (print.pose.at.y < 0.0) == print.step.foot.label.starts_with("left")
+    expect print.pose.heading.abs() < 0.3
+  }
+}
+
+test "a trot lands in diagonal pairs, and a walk in four even beats" {
+  [a, b, c, d] = steady_stride(:horse, 400).map(it => it.time) else panic("a horse has four feet")
+  expect a == b and c == d and c - b > 200.0
+  walk = steady_stride(:horse, 130).map(it => it.time)
+  for i in 1..4 {
+    expect (walk[i] - walk[i - 1]).is_near(147.0 / 4.0 / 130.0 * 1000.0, 10.0)
+  }
+}
+
+test "a hare's back feet land ahead of its front ones" {
+  stride = steady_stride(:hare, each(120, 400, 900))
+  expect stride[2..].all(hind => hind.step.foot.is_hind and hind.pose.at.x > stride[1].pose.at.x)
+}
+
+test "a pause leaves a few scuffs around one spot, however long it is" {
+  trail = trail_of(:dog, [(100, 100), (0, each(150, 1000))])
+  shuffle = trail.prints.filter(it => it.step.gait == :shuffle)
+  expect 8 <= shuffle.size <= 12
+  expect shuffle.all(it => it.is_scuff and (it.pose.at - Vector { x: 178.0 }).length() < 40.0)
+}
+
+test "a tap leaves the animal standing on all its feet" {
+  animal = each(Animal.all)
+  expect trail_of(animal, []).prints.map(it => it.step.gait)
+    == List.filled(animal.foot_count, Gait.shuffle)
+}
+
+fn scribble(animal: Animal, moves: [(i8, i8, u8)]) -> Route {
+  var points: List<Point> = [(0, 0)], x = 0, y = 0
+  for (dx, dy, ticks) in moves[..min(moves.size, 30)] {
+    for _ in 0..ticks % 24 {
+      (x, y) = ((x + dx).clamp(-900, 900), (y + dy).clamp(-900, 900))
+      points.push((Coordinate(x), Coordinate(y)))
+    }
+  }
+
+  Route { animal, seed: 1, points }
+}
+
+test "any scribble's prints come in time order, close to the animal" (
+  animal: Animal,
+  moves: List<(i8, i8, u8)>,
+) {
+  trail = Trail.along(scribble(animal, moves))
+  for i, print in trail.prints {
+    expect 0.0 <= print.time <= trail.duration()
+    expect i == 0 or trail.prints[i - 1].time <= print.time
+    expect (print.pose.at - trail.path.pose_at(trail.distance_at(print.time)).at).length() < 115.0
+  }
+}
+
+test "the prints that appear while drawing are the ones that are kept" (
+  animal: Animal,
+  moves: List<(i8, i8, u8)>,
+) {
+  route = scribble(animal, moves)
+  var growing = Trail.begin(route)
+  for size in 1..=route.points.size by 7 {
+    growing.catch_up(Route { ..route, points: route.points[..size] })
+  }
+
+  expect growing.prints == Trail.along(route).prints[..growing.prints.size]
+}
