@@ -1,0 +1,13 @@
+.stage {
+  position: relative;
+  overflow: hidden;
+  border-radius: 1.25rem;
+  background: #ecf1fa;
+}
+
+canvas {
+  position: absolute;
+  inset: 0;
+  width: 100%;
+  height: 100%;
+}
