@@ -6,6 +6,7 @@ pub Vector is vector
 pub fn Vector.along(angle: F64) -> Vector { Vector { x: angle.cos(), y: angle.sin() } }
 
 pub fn Vector.length(self) -> F64 { (@x * @x + @y * @y).sqrt() }
+pub fn Vector.dot(self, other: Vector) -> F64 { @x * other.x + @y * other.y }
 pub fn Vector.angle(self) -> F64 { @y.atan2(@x) }
 pub fn Vector.turned_right(self) -> Vector { Vector { x: -@y, y: @x } }
 pub fn Vector.toward(self, other: Vector, part: F64) -> Vector { self + (other - self) * part }
