@@ -26,6 +26,13 @@ main {
   -webkit-user-select: none;
 }
 
+main > header {
+  display: grid;
+  grid-template-columns: 1fr auto 1fr;
+  align-items: center;
+  gap: 0.5rem 1rem;
+}
+
 h1 {
   margin: 0;
   font: 700 1.9rem/1 var(--font-heading);

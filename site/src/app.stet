@@ -1,10 +1,12 @@
 // Footprints at Your Pace: a stroke becomes animal tracks, in a gait that follows the hand's speed.
+import ./picker { Picker }
 import ./stage { Stage }
 
 view Page() {
   <main class="dark">
     <header>
       <h1>"Footprints " <span>"at your pace"</span></h1>
+      <Picker/>
     </header>
     <Stage/>
   </main>

@@ -1,4 +1,5 @@
 import test_tabs { css, open_tab, wait }
+import ./helpers { draw, has_prints, open_page, press, slide, stage }
 
 with test_tabs
 
@@ -9,4 +10,45 @@ test "the page opens on snow, with a fir in the corner" {
   expect snow.r > 215 and snow.b > 235 and snow.a == 255
   expect tab.color_at(css("#trees"), 8.0, 20.0).a == 255
   expect tab.color_at(css("#trees"), 700.0, 300.0).a == 0
+}
+
+test "a stroke leaves prints on both sides of its line, and nowhere else" {
+  tab = open_page()
+  tab.click("Person")
+  expect tab.attribute("Person", "aria-pressed") == "true"
+  draw(tab, 400.0, 700.0, 300.0, 200.0)
+  expect has_prints(tab, 400, 550, 288.0) and has_prints(tab, 550, 700, 312.0)
+  expect not has_prints(tab, 400, 550, 300.0) and not has_prints(tab, 400, 550, 340.0)
+  expect not has_prints(tab, 730, 850, 288.0) and not has_prints(tab, 250, 380, 288.0)
+}
+
+test "prints appear while the pointer is still down, but not while it only hovers" {
+  tab = open_page()
+  slide(tab, 300.0, 500.0, 200.0, 400.0)
+  press(tab, 300.0, 300.0)
+  slide(tab, 300.0, 500.0, 300.0, 200.0)
+  expect has_prints(tab, 300, 450, 290.0) and not has_prints(tab, 300, 450, 190.0)
+}
+
+test "a second finger doesn't take over the stroke, or end it" {
+  tab = open_page()
+  tab.finger_down(stage(), 300.0, 300.0)
+  tab.finger_down(stage(), 300.0, 500.0, finger: 2)
+  tab.finger_move(stage(), 500.0, 500.0, finger: 2)
+  wait(500ms)
+  tab.finger_up(finger: 2)
+  tab.finger_move(stage(), 600.0, 300.0)
+  wait(2s)
+  expect has_prints(tab, 530, 630, 289.0) and not has_prints(tab, 280, 520, 489.0)
+}
+
+test "an interrupted touch keeps its prints, and the next stroke starts afresh" {
+  tab = open_page()
+  tab.finger_down(stage(), 300.0, 200.0)
+  tab.finger_move(stage(), 500.0, 200.0)
+  wait(500ms)
+  tab.cancel_touch()
+  draw(tab, 300.0, 500.0, 500.0, 200.0)
+  expect has_prints(tab, 300, 500, 190.0) and has_prints(tab, 300, 500, 490.0)
+  expect not has_prints(tab, 280, 520, 350.0)
 }

@@ -3,6 +3,8 @@
   overflow: hidden;
   border-radius: 1.25rem;
   background: #ecf1fa;
+  cursor: crosshair;
+  touch-action: none;
 }
 
 canvas {

@@ -2,9 +2,11 @@
 import browser
 import ./paint/canvas { Pen, fit, pen_of }
 import ./paint/snow { paint_snow }
+import ./paint/tracks { Tracks }
 import ./paint/trees { paint_trees }
 import ./rules/camera { Camera }
 import ./rules/vector { Vector }
+import ./scene
 
 // More pixels than this cost memory and time, and don't show in snow.
 const max_pixel_ratio = 2.0
@@ -12,6 +14,7 @@ const max_pixel_ratio = 2.0
 var size = Vector { x: 1240.0, y: 620.0 }
 var pixel_ratio = 1.0
 var is_measured = false
+var tracks = Tracks()
 
 live backdrop_camera = Camera.fitting(@size, Vector {}, pixel_ratio: @pixel_ratio)
 
@@ -20,6 +23,13 @@ fn measure(stage: HTMLElement) {
   @size = Vector { x: F64(stage.client_width), y: F64(stage.client_height) }
   @pixel_ratio = min(window.device_pixel_ratio, max_pixel_ratio)
   @is_measured = true
+}
+
+// Moving to another screen can change the pixel ratio and leave the size as it was.
+fn keep_measuring(stage: HTMLElement) {
+  ResizeObserver(_ => measure(stage)).observe(stage)
+  window.on_resize(_ => measure(stage))
+  window.match_media("(min-resolution: 1.5dppx)").on_change(_ => measure(stage))
 }
 
 fn layer(name: Str) -> Pen {
@@ -37,14 +47,34 @@ task paint_backdrop {
   paint_trees(trees, @backdrop_camera)
 }
 
+task paint_prints {
+  run while @is_measured
+  restart on @backdrop_camera, scene.portions
+
+  @tracks.show(layer("prints"), @backdrop_camera, scene.trails, scene.portions)
+}
+
+fn on_snow(event: PointerEvent) -> Vector {
+  @backdrop_camera.on_snow(Vector { x: event.x, y: event.y })
+}
+
 pub view Stage() {
   <div
     class="stage"
     role="img"
     aria-label="Fresh snow"
-    on.mount={ResizeObserver(_ => measure(element)).observe(element)}
+    on.mount={keep_measuring(element)}
+    on.pointerdown={
+      if event.button == 0 {
+        scene.begin_stroke(event.id, on_snow(event), event.time_stamp)
+      }
+    }
+    on.pointermove={scene.move_stroke(event.id, on_snow(event), event.time_stamp)}
+    on.pointerup={scene.lift(event.id)}
+    on.pointercancel={scene.lift(event.id)}
   >
     <canvas id="snow"></canvas>
+    <canvas id="prints"></canvas>
     <canvas id="trees"></canvas>
   </div>
 }

@@ -1,0 +1,30 @@
+.picker {
+  display: flex;
+  gap: 0.5rem;
+}
+
+button {
+  display: grid;
+  justify-items: center;
+  gap: 0.1rem;
+  width: 5.25rem;
+  padding: 0.4rem 0 0.25rem;
+  border-radius: 0.9rem;
+  background: var(--dusk);
+  color: var(--frost);
+  font-size: 0.85rem;
+  font-weight: 600;
+  transition: background 0.15s, color 0.15s;
+}
+
+button:hover { background: #31487a }
+
+button[aria-pressed="true"] {
+  background: var(--frost);
+  color: var(--night);
+}
+
+svg {
+  height: 2.25rem;
+  fill: currentColor;
+}
