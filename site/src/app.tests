@@ -1,5 +1,5 @@
 import test_tabs { css, open_tab, wait }
-import ./helpers { draw, has_prints, open_page, press, slide, stage }
+import ./helpers { draw, has_prints, has_scarf, open_page, press, slide, stage }
 
 with test_tabs
 
@@ -51,4 +51,23 @@ test "an interrupted touch keeps its prints, and the next stroke starts afresh" 
   draw(tab, 300.0, 500.0, 500.0, 200.0)
   expect has_prints(tab, 300, 500, 190.0) and has_prints(tab, 300, 500, 490.0)
   expect not has_prints(tab, 280, 520, 350.0)
+}
+
+test "the scarf follows the hand, and goes once the trail is finished" {
+  tab = open_page()
+  press(tab, 300.0, 300.0)
+  slide(tab, 300.0, 500.0, 300.0, 400.0)
+  wait(500ms)
+  expect has_scarf(tab, 480, 515, 300.0)
+  tab.pointer_up()
+  wait(2s)
+  expect not has_scarf(tab, 480, 515, 300.0)
+}
+
+test "a sprint leaves powder in the air behind it, and a walk doesn't" {
+  (speed, is_fast) = each((200.0, false), (1000.0, true))
+  tab = open_page()
+  press(tab, 300.0, 300.0)
+  slide(tab, 300.0, 900.0, 300.0, speed)
+  expect [640.0, 680.0, 720.0].any(x => tab.color_at(css("#air"), x, 310.0).a > 10) == is_fast
 }

@@ -32,10 +32,20 @@ pub fn draw(tab: BrowserTab, from: F64, to: F64, y: F64, speed: F64) {
   wait(2s)
 }
 
-// Whether there's a print along a row. This looks every 6 pixels.
+// Whether there's a print along a row. This looks only every 11 pixels, since each look is slow.
 pub fn has_prints(tab: BrowserTab, from: Int, to: Int, y: F64) -> Bool {
-  for x in from..to by 6 {
+  for x in from..to by 11 {
     if tab.color_at(css("#prints"), F64(x), y).a > 200 { return true }
+  }
+
+  false
+}
+
+// Whether the scarf's collar is anywhere along a row.
+pub fn has_scarf(tab: BrowserTab, from: Int, to: Int, y: F64) -> Bool {
+  for x in from..to by 3 {
+    color = tab.color_at(css("#air"), F64(x), y)
+    if color.a > 200 and color.r > color.b + 100 { return true }
   }
 
   false

@@ -1,6 +1,8 @@
 // The field of snow, as a stack of canvases.
 import browser
-import ./paint/canvas { Pen, fit, pen_of }
+import ./paint/canvas { Pen, fit, pen_of, wipe }
+import ./paint/powder { paint_flying_powder }
+import ./paint/scarf { paint_scarf }
 import ./paint/snow { paint_snow }
 import ./paint/tracks { Tracks }
 import ./paint/trees { paint_trees }
@@ -15,6 +17,7 @@ var size = Vector { x: 1240.0, y: 620.0 }
 var pixel_ratio = 1.0
 var is_measured = false
 var tracks = Tracks()
+var air_camera: Camera? = none
 
 live backdrop_camera = Camera.fitting(@size, Vector {}, pixel_ratio: @pixel_ratio)
 
@@ -54,6 +57,24 @@ task paint_prints {
   @tracks.show(layer("prints"), @backdrop_camera, scene.trails, scene.portions)
 }
 
+task paint_air {
+  run while @is_measured
+  restart on @backdrop_camera, scene.playhead
+
+  air = layer("air")
+  if @air_camera == @backdrop_camera {
+    wipe(air, @backdrop_camera)
+  } else {
+    fit(air, @backdrop_camera)
+  }
+
+  @air_camera = @backdrop_camera
+  now = scene.playhead else return
+  trail = scene.trails.get(now.trail) else return
+  paint_flying_powder(air, trail, now.time)
+  paint_scarf(air, trail, now.time)
+}
+
 fn on_snow(event: PointerEvent) -> Vector {
   @backdrop_camera.on_snow(Vector { x: event.x, y: event.y })
 }
@@ -75,6 +96,7 @@ pub view Stage() {
   >
     <canvas id="snow"></canvas>
     <canvas id="prints"></canvas>
+    <canvas id="air"></canvas>
     <canvas id="trees"></canvas>
   </div>
 }

@@ -34,6 +34,11 @@ pub fn fit(pen: Pen, camera: Camera) {
   pen.set_transform(scale, 0, 0, scale, size.x / 2.0, size.y / 2.0)
 }
 
+pub fn wipe(pen: Pen, camera: Camera) {
+  extent = camera.extent()
+  pen.clear_rect(-extent.x - 1.0, -extent.y - 1.0, 2.0 * extent.x + 2.0, 2.0 * extent.y + 2.0)
+}
+
 // Stretches a picture over all that the camera sees.
 pub fn cover(pen: Pen, camera: Camera, picture: HTMLCanvasElement) {
   extent = camera.extent()

@@ -4,6 +4,7 @@ import ../rules/camera { Camera }
 import ../rules/playback { Portion, only_adds }
 import ../rules/trail { Trail }
 import ./canvas { Pen, fit }
+import ./powder { paint_crumbs }
 import ./stamps { Stamps }
 
 pub type Tracks { stamps: Stamps, camera: Camera? = none, painted: List<Portion> = [] }
@@ -26,7 +27,10 @@ pub fn Tracks.show(
   for i, portion in portions {
     trail = trails[i]
     done = @painted.get(i)?.count else 0
-    for print in trail.prints[done..portion.count] { @stamps.press(pen, trail.animal(), print) }
+    for print in trail.prints[done..portion.count] {
+      paint_crumbs(pen, print)
+      @stamps.press(pen, trail.animal(), print)
+    }
   }
 
   @painted = portions.list()
