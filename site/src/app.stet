@@ -1,4 +1,5 @@
 // Footprints at Your Pace: a stroke becomes animal tracks, in a gait that follows the hand's speed.
+import ./gait_guide { GaitGuide }
 import ./picker { Picker }
 import ./stage { Stage }
 
@@ -9,5 +10,6 @@ view Page() {
       <Picker/>
     </header>
     <Stage/>
+    <GaitGuide/>
   </main>
 }

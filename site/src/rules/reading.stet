@@ -1,0 +1,60 @@
+// What the page says about the trails.
+import ./gaits { Animal, Foot, Gait, footfall_order }
+import ./playback { Playhead, Portion }
+import ./stride { beats }
+import ./trail { Trail }
+
+// The pace meter ends at this speed.
+const top_speed = 1400
+
+// What a moving animal is doing. `foot` is the one that landed last.
+pub data Reading { animal: Animal, gait: Gait, foot: Foot?, speed: Size }
+
+pub fn reading_at(playhead: Playhead, trails: [Frozen<Trail>]) -> Reading? {
+  trail = try trails.get(playhead.trail)
+  step = trail.prints[..trail.prints_by(playhead.time)].last()?.step
+  Reading {
+    animal: trail.animal(),
+    gait: step?.gait else :walk,
+    foot: step?.foot,
+    speed: trail.speed_at(playhead.time),
+  }
+}
+
+// A gait's feet in order, with those that land together in one group.
+pub fn foot_groups(animal: Animal, gait: Gait) -> List<List<Foot>> {
+  var groups = List<List<Foot>>(), group = List<Foot>()
+  feet = footfall_order(animal, gait)
+  for i, beat in beats(animal, gait) {
+    group.push(feet[i])
+    if beat.wait > 0 { groups.push(replace(edit group, [])) }
+  }
+
+  groups
+}
+
+// How many of the prints that show were made by this animal in this gait.
+pub fn print_count(
+  trails: [Frozen<Trail>],
+  portions: [Portion],
+  animal: Animal,
+  gait: Gait,
+) -> Int {
+  var count = 0
+  for i, portion in portions {
+    if trails[i].animal() != animal { continue }
+    count += trails[i].prints[..portion.count].count(print => print.step.gait == gait)
+  }
+
+  count
+}
+
+// Where a speed falls on a meter that gives each gait a quarter, in percent.
+pub fn meter_percent(speed: Size) -> Int {
+  claim 0 <= result <= 100
+  claim every gait: Gait { (speed >= gait.starts_at) == (result >= 25 * Int(gait)) }
+
+  gait = Gait.all.last_where(it => it.starts_at <= speed) else :shuffle
+  end = Gait.all.first_where(it => it.starts_at > speed)?.starts_at else top_speed
+  25 * Int(gait) + 25 * (min(speed, end) - gait.starts_at) / (end - gait.starts_at)
+}
