@@ -43,3 +43,5 @@ h1 span {
   color: var(--mist);
   font: italic 400 1.1rem/1.2 var(--font-heading);
 }
+
+.toasts { --toasts-inset: auto 2rem 5.75rem auto }

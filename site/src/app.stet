@@ -1,15 +1,19 @@
 // Footprints at Your Pace: a stroke becomes animal tracks, in a gait that follows the hand's speed.
+import widgets/toasts
 import ./gait_guide { GaitGuide }
 import ./picker { Picker }
 import ./stage { Stage }
+import ./toolbar { Toolbar }
 
 view Page() {
   <main class="dark">
     <header>
       <h1>"Footprints " <span>"at your pace"</span></h1>
       <Picker/>
+      <Toolbar/>
     </header>
     <Stage/>
     <GaitGuide/>
+    <toasts.ToastList/>
   </main>
 }

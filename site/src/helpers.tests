@@ -50,3 +50,14 @@ pub fn has_scarf(tab: BrowserTab, from: Int, to: Int, y: F64) -> Bool {
 
   false
 }
+
+// The number of prints that the page says the chosen animal has left at a walk.
+pub fn walked(tab: BrowserTab) -> Text { tab.texts(css(".walk small")).join("") }
+
+// A person's walk of two prints, from 300 to 400 along a row. The left one is 12 pixels above it.
+pub fn walk(tab: BrowserTab, y: F64) {
+  tab.click("Person")
+  draw(tab, 300.0, 400.0, y, 200.0)
+}
+
+pub fn has_walk(tab: BrowserTab, y: F64) -> Bool { has_prints(tab, 310, 330, y - 12.0) }

@@ -1,7 +1,11 @@
 // What's on the snow, and what's happening there now.
+import storage
+import extra/undo { History }
+import widgets/toasts
+import ./rules/field { Field }
 import ./rules/gaits { Animal }
 import ./rules/playback { Playhead, portions_at }
-import ./rules/route { Recorder, Route }
+import ./rules/route { Recorder }
 import ./rules/trail { Trail }
 import ./rules/vector { Vector }
 
@@ -19,10 +23,15 @@ pub var animal = Animal.dog
 // This is none when nothing is moving.
 pub var playhead: Playhead? = none
 
-var routes: List<Route> = []
 var stroke: Stroke? = none
+var history = History<Field>.new(max_steps: 100)
 
-live finished_trails = @routes.map(route => Frozen.of(Trail.along(route)))
+live field = storage.slot("field", Field {}, on.outside_change: follow_other_tab())
+live finished_trails = @field.value.routes.map(route => Frozen.of(Trail.along(route.value)))
+
+pub live extent = @field.value.extent()
+pub live is_empty = @field.value.routes.is_empty()
+pub live can_undo = @history.can_undo()
 
 pub live trails = if @stroke is some(stroke) {
   @finished_trails + [Frozen.of(stroke.trail)]
@@ -56,7 +65,41 @@ pub fn lift(pointer: Int) {
 pub fn end_stroke() {
   var ended = @stroke.take() else return
   ended.recorder.lift()
-  @routes.push(ended.recorder.route)
+  route = Frozen.of(ended.recorder.route)
+  @history.record(@field.value)
+  if @field.change(it => it.add(route)) > 0 {
+    toasts.show("The field is full, so snow has covered the oldest prints.")
+  }
+
+  follow_newest_trail()
+}
+
+pub fn undo() {
+  stop()
+  var earlier = copy @field.value
+  if @history.undo(edit earlier) { @field.set(earlier) }
+}
+
+pub fn clear() {
+  stop()
+  @history.record(@field.value)
+  @field.set(Field {})
+}
+
+fn stop() {
+  end_stroke()
+  @playhead = none
+}
+
+// Undo would now wipe out the other tab's trails, so it starts over.
+fn follow_other_tab() {
+  @history.clear()
+  if @stroke is none { stop() } else { follow_newest_trail() }
+}
+
+// The trail that's being made is always the last, but the number before it can change.
+fn follow_newest_trail() {
+  @playhead = Playhead { trail: @trails.size - 1, time: @playhead?.time else 0.0 }
 }
 
 task keep_time {

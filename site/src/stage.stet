@@ -1,9 +1,10 @@
 // The field of snow, as a stack of canvases.
 import browser
-import ./paint/canvas { Pen, fit, pen_of, wipe }
+import ./paint/canvas { Pen, fit, cover, pen_of, spare_pen_for, wipe }
 import ./paint/powder { paint_flying_powder }
 import ./paint/scarf { paint_scarf }
 import ./paint/snow { paint_snow }
+import ./paint/snowfall { paint_snowfall }
 import ./paint/tracks { Tracks }
 import ./paint/trees { paint_trees }
 import ./rules/camera { Camera }
@@ -13,12 +14,17 @@ import ./scene
 // More pixels than this cost memory and time, and don't show in snow.
 const max_pixel_ratio = 2.0
 
+const snowfall_ms = 1600.0
+
 var size = Vector { x: 1240.0, y: 620.0 }
 var pixel_ratio = 1.0
 var is_measured = false
 var tracks = Tracks()
 var air_camera: Camera? = none
 
+live camera = Camera.fitting(@size, scene.extent, pixel_ratio: @pixel_ratio)
+
+// The trees stay in the corners, however far the camera backs off.
 live backdrop_camera = Camera.fitting(@size, Vector {}, pixel_ratio: @pixel_ratio)
 
 fn measure(stage: HTMLElement) {
@@ -52,32 +58,43 @@ task paint_backdrop {
 
 task paint_prints {
   run while @is_measured
-  restart on @backdrop_camera, scene.portions
+  restart on @camera, scene.portions
 
-  @tracks.show(layer("prints"), @backdrop_camera, scene.trails, scene.portions)
+  @tracks.show(layer("prints"), @camera, scene.trails, scene.portions)
 }
 
 task paint_air {
   run while @is_measured
-  restart on @backdrop_camera, scene.playhead
+  restart on @camera, scene.playhead
 
   air = layer("air")
-  if @air_camera == @backdrop_camera {
-    wipe(air, @backdrop_camera)
-  } else {
-    fit(air, @backdrop_camera)
-  }
+  if @air_camera == @camera { wipe(air, @camera) } else { fit(air, @camera) }
 
-  @air_camera = @backdrop_camera
+  @air_camera = @camera
   now = scene.playhead else return
   trail = scene.trails.get(now.trail) else return
   paint_flying_powder(air, trail, now.time)
   paint_scarf(air, trail, now.time)
 }
 
-fn on_snow(event: PointerEvent) -> Vector {
-  @backdrop_camera.on_snow(Vector { x: event.x, y: event.y })
+// This copies the prints and fades the copy, so the real ones can be cleared at once.
+pub action snow_over_prints() {
+  restart if running
+
+  if Window.matches_media("(prefers-reduced-motion: reduce)") { return }
+  (lens, pen, old_prints) = (@camera, layer("snowfall"), spare_pen_for(@camera))
+  cover(old_prints, lens, layer("prints").canvas)
+  fit(pen, lens)
+  paint_snowfall(pen, lens, old_prints.canvas, 0.0)
+  start = await Window.next_frame()
+  loop {
+    progress = min((await Window.next_frame() - start) / snowfall_ms, 1.0)
+    paint_snowfall(pen, lens, old_prints.canvas, progress)
+    if progress == 1.0 { return }
+  }
 }
+
+fn on_snow(event: PointerEvent) -> Vector { @camera.on_snow(Vector { x: event.x, y: event.y }) }
 
 pub view Stage() {
   <div
@@ -96,6 +113,7 @@ pub view Stage() {
   >
     <canvas id="snow"></canvas>
     <canvas id="prints"></canvas>
+    <canvas id="snowfall"></canvas>
     <canvas id="air"></canvas>
     <canvas id="trees"></canvas>
   </div>

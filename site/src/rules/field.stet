@@ -1,0 +1,40 @@
+// Everything that's been drawn. This is what the browser keeps between visits.
+import json { Json }
+import ./route { Route }
+import ./vector { Vector }
+
+// The field holds about ten minutes of drawing, by which time it's trampled all over. More would
+// make the page slow, and could fill the browser's storage.
+const capacity_ticks = 30_000
+
+// The routes are oldest first.
+pub data Field { routes: List<Frozen<Route>> = [] }
+pub Field is Json
+
+// Even a tap takes the animal about a second to finish.
+fn ticks_of(route: Frozen<Route>) -> Int { route.points.size + 50 }
+
+// Adds a route, and gives how many of the oldest had to be snowed over to make room.
+pub fn Field.add(edit self, route: Frozen<Route>) -> Size {
+  claim result <= old @routes.size and @routes == (old @routes)[result..] + [route]
+  claim if (old @routes).sum(ticks_of) + ticks_of(route) <= capacity_ticks { result == 0 }
+
+  var lost = 0
+  while lost < @routes.size and @routes[lost..].sum(ticks_of) + ticks_of(route) > capacity_ticks {
+    lost += 1
+  }
+
+  @routes.remove_range(0, lost)
+  @routes.push(route)
+  lost
+}
+
+// How far the routes reach from the middle of the snow.
+pub fn Field.extent(self) -> Vector {
+  var across = 0, down = 0
+  for route in @routes {
+    for (x, y) in route.points { (across, down) = (max(across, x.abs()), max(down, y.abs())) }
+  }
+
+  Vector { x: F64(across), y: F64(down) }
+}

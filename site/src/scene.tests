@@ -1,0 +1,91 @@
+import test_tabs { css, wait }
+import ./helpers { draw, has_prints, has_walk, open_page, press, slide, stage, walk, walked }
+
+with test_tabs
+
+test "Undo takes back one trail at a time, newest first" {
+  tab = open_page()
+  expect tab.is_disabled("Undo") and tab.is_disabled("Fresh snow")
+  walk(tab, 200.0)
+  walk(tab, 400.0)
+  expect has_walk(tab, 400.0) and walked(tab) == "4 prints"
+  tab.click("Undo")
+  expect has_walk(tab, 200.0) and not has_walk(tab, 400.0) and walked(tab) == "2 prints"
+  tab.click("Undo")
+  expect not has_walk(tab, 200.0) and tab.is_disabled("Undo")
+}
+
+test "fresh snow covers everything, and can be undone" {
+  tab = open_page()
+  walk(tab, 200.0)
+  tab.click("Fresh snow")
+  expect tab.color_at(css("#snowfall"), 321.0, 188.0).a > 200
+  wait(2s)
+  expect tab.color_at(css("#snowfall"), 321.0, 188.0).a == 0
+  expect not has_walk(tab, 200.0) and tab.is_disabled("Fresh snow")
+  tab.click("Undo")
+  expect has_walk(tab, 200.0)
+}
+
+test "trails are still there after a reload, and cleared ones aren't" {
+  tab = open_page()
+  walk(tab, 200.0)
+  tab.click("Fresh snow")
+  walk(tab, 400.0)
+  tab.reload()
+  wait(100ms)
+  expect has_walk(tab, 400.0) and not has_walk(tab, 200.0)
+}
+
+test "two tabs that draw at once keep both trails, and Undo takes back only one's own" {
+  set_time_limit(120s)
+  (first, second) = (open_page(), open_page())
+  walk(first, 100.0)
+  press(first, 300.0, 250.0)
+  walk(second, 400.0)
+  slide(first, 300.0, 400.0, 250.0, 200.0)
+  expect has_walk(first, 400.0) and has_walk(first, 250.0)
+  first.pointer_up()
+  wait(2s)
+  expect has_walk(second, 250.0)
+  first.click("Undo")
+  expect has_walk(first, 100.0) and has_walk(first, 400.0) and first.is_disabled("Undo")
+}
+
+test "a trail is kept on the page when the browser's storage is full" {
+  tab = open_page()
+  tab.set_storage_full(true)
+  walk(tab, 200.0)
+  expect has_walk(tab, 200.0)
+}
+
+test "damaged storage gives fresh snow that can be drawn on" {
+  tab = open_page()
+  tab.store(:local, "field", `{"routes":[{"animal":"dragon"}]}`)
+  tab.reload()
+  wait(100ms)
+  walk(tab, 200.0)
+  expect walked(tab) == "2 prints"
+}
+
+test "leaving the tab ends the stroke" {
+  tab = open_page()
+  press(tab, 300.0, 300.0)
+  slide(tab, 300.0, 400.0, 300.0, 400.0)
+  tab.hide()
+  tab.show()
+  slide(tab, 400.0, 700.0, 300.0, 400.0)
+  expect tab.is_enabled("Undo") and not has_prints(tab, 500, 650, 292.0)
+}
+
+test "a trail at the edge stays in view when the window is narrowed" {
+  tab = open_page()
+  tab.click("Person")
+  middle = tab.bounding_box(stage()).height / 2.0
+  draw(tab, 1000.0, 1220.0, middle, 200.0)
+  tab.resize(660, 800)
+  wait(100ms)
+
+  // The trail reached 595 from the middle, and now there are 310 pixels for that.
+  expect has_prints(tab, 510, 615, tab.bounding_box(stage()).height / 2.0 - 6.0)
+}

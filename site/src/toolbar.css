@@ -1,0 +1,25 @@
+.tools {
+  display: flex;
+  justify-content: end;
+  gap: 0.15rem;
+}
+
+button {
+  display: grid;
+  justify-items: center;
+  gap: 0.3rem;
+  min-width: 3.5rem;
+  padding: 0.55rem 0.4rem 0.4rem;
+  border-radius: 0.9rem;
+  color: var(--frost);
+  font-size: 0.75rem;
+  white-space: nowrap;
+}
+
+button:hover:enabled { background: var(--dusk) }
+button:disabled { opacity: 0.35 }
+
+button :global(svg) {
+  width: 1.5rem;
+  height: 1.5rem;
+}
