@@ -11,6 +11,11 @@
   --font-heading: "Iowan Old Style", "Palatino Linotype", Georgia, "Liberation Serif", serif;
 }
 
+.shuffle { --hue: #b9b2f0 }
+.walk { --hue: #8fd3f4 }
+.trot { --hue: #ffd479 }
+.gallop { --hue: #ff9a86 }
+
 body { background: var(--night) }
 
 main {

@@ -62,11 +62,6 @@ li[aria-current="true"] {
   gap: 3px;
 }
 
-.shuffle { --hue: #b9b2f0 }
-.walk { --hue: #8fd3f4 }
-.trot { --hue: #ffd479 }
-.gallop { --hue: #ff9a86 }
-
 button {
   display: grid;
   justify-items: center;

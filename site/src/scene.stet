@@ -5,6 +5,7 @@ import widgets/toasts
 import ./rules/field { Field }
 import ./rules/gaits { Animal }
 import ./rules/playback { Playhead, portions_at }
+import ./rules/reading { Sign, signs_beside }
 import ./rules/route { Recorder }
 import ./rules/trail { Trail }
 import ./rules/vector { Vector }
@@ -15,6 +16,11 @@ const longest_frame_ms = 100.0
 // The playhead keeps at least this close to the hand.
 const longest_lag_ms = 40.0
 
+pub table Replay | rate: F64 {
+  full_speed | 1.0
+  slow_motion | 0.25
+}
+
 // The trail that's being drawn, and the pointer that's drawing it.
 data Stroke { pointer: Int, recorder: Recorder, trail: Trail }
 
@@ -22,6 +28,7 @@ pub var animal = Animal.dog
 
 // This is none when nothing is moving.
 pub var playhead: Playhead? = none
+pub var replay: Replay? = none
 
 var stroke: Stroke? = none
 var history = History<Field>.new(max_steps: 100)
@@ -41,11 +48,19 @@ pub live trails = if @stroke is some(stroke) {
 
 pub live portions = portions_at(@playhead, @trails)
 
+pub live signs = if @replay is not none { newest_signs() } else { List<Sign>() }
+
+fn newest_signs() -> List<Sign> {
+  portion = @portions.last() else return []
+  signs_beside(@trails[@portions.size - 1].value, portion.count)
+}
+
 pub fn choose(choice: Animal) { @animal = choice }
 
 // One pointer draws at a time, so a second finger or a palm does nothing.
 pub fn begin_stroke(pointer: Int, at: Vector, time: F64) {
   if @stroke is not none { return }
+  @replay = none
   recorder = Recorder(@animal, u32(Random.below(1 << 32)), at, time)
   @stroke = Stroke { pointer, recorder, trail: Trail.begin(recorder.route) }
   @playhead = Playhead { trail: @finished_trails.size }
@@ -86,9 +101,20 @@ pub fn clear() {
   @field.set(Field {})
 }
 
-fn stop() {
+// A replay that has begun carries on from where it is, at the new rate.
+pub fn play(how: Replay) {
+  if @replay is none {
+    stop()
+    @playhead = Playhead {}
+  }
+
+  @replay = how
+}
+
+pub fn stop() {
   end_stroke()
   @playhead = none
+  @replay = none
 }
 
 // Undo would now wipe out the other tab's trails, so it starts over.
@@ -124,7 +150,8 @@ fn advance(now: F64, ms: F64) {
       time: (before.time + ms).clamp(latest - longest_lag_ms, latest),
     }
   } else {
-    @playhead = before.after(ms, @trails)
+    @playhead = before.after(ms * (@replay?.rate else 1.0), @trails)
+    if @playhead is none { stop() }
   }
 
   if @stroke is some(stroke) and stroke.recorder.is_full() { end_stroke() }

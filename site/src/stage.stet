@@ -10,6 +10,7 @@ import ./paint/trees { paint_trees }
 import ./rules/camera { Camera }
 import ./rules/vector { Vector }
 import ./scene
+import ./signs { Signs }
 
 // More pixels than this cost memory and time, and don't show in snow.
 const max_pixel_ratio = 2.0
@@ -116,5 +117,6 @@ pub view Stage() {
     <canvas id="snowfall"></canvas>
     <canvas id="air"></canvas>
     <canvas id="trees"></canvas>
+    <Signs camera={@camera}/>
   </div>
 }

@@ -17,6 +17,7 @@ button {
 }
 
 button:hover:enabled { background: var(--dusk) }
+button.playing:enabled { background: #c93a33 }
 button:disabled { opacity: 0.35 }
 
 button :global(svg) {

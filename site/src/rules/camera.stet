@@ -23,5 +23,14 @@ pub fn Camera.on_snow(self, pixel: Vector) -> Vector {
   (inside - @size / 2.0) / @zoom
 }
 
+// A place that's too near the edge is moved in, to leave `margin` pixels.
+pub fn Camera.on_screen(self, at: Vector, margin: F64 = 0.0) -> Vector {
+  pixel = at * @zoom + @size / 2.0
+  Vector {
+    x: max(margin, min(pixel.x, @size.x - margin)),
+    y: max(margin, min(pixel.y, @size.y - margin)),
+  }
+}
+
 // How far the snow that shows reaches from the middle.
 pub fn Camera.extent(self) -> Vector { @size / (2.0 * @zoom) }

@@ -3,9 +3,12 @@ import ./gaits { Animal, Foot, Gait, footfall_order }
 import ./playback { Playhead, Portion }
 import ./stride { beats }
 import ./trail { Trail }
+import ./vector { Vector }
 
 // The pace meter ends at this speed.
 const top_speed = 1400
+
+const sign_distance = 60.0
 
 // What a moving animal is doing. `foot` is the one that landed last.
 pub data Reading { animal: Animal, gait: Gait, foot: Foot?, speed: Size }
@@ -47,6 +50,23 @@ pub fn print_count(
   }
 
   count
+}
+
+pub data Sign { animal: Animal, gait: Gait, at: Vector }
+
+// A sign for each gait that begins among the first `count` prints. They take turns on the left and
+// the right of the trail, so that two close changes don't hide each other.
+pub fn signs_beside(trail: Trail, count: Size) -> List<Sign> {
+  var signs = List<Sign>()
+  for print in trail.prints[..count] {
+    if signs.last()?.gait == print.step.gait { continue }
+    body = trail.path.pose_at(trail.distance_at(print.time))
+    side = if signs.size % 2 == 0 { -1.0 } else { 1.0 }
+    at = body.at + Vector.along(body.heading).turned_right() * (side * sign_distance)
+    signs.push(Sign { animal: trail.animal(), gait: print.step.gait, at })
+  }
+
+  signs
 }
 
 // Where a speed falls on a meter that gives each gait a quarter, in percent.

@@ -1,0 +1,53 @@
+import test_tabs { css, wait }
+import ./helpers { has_scarf, has_walk, open_page, walk, walked }
+
+with test_tabs
+
+test "a replay wipes the snow, and brings the trails back in order under the scarf" {
+  tab = open_page()
+  expect tab.is_disabled("Replay") and tab.is_disabled("Slow-mo")
+  walk(tab, 200.0)
+  walk(tab, 400.0)
+  tab.click("Replay")
+  expect not has_walk(tab, 200.0) and walked(tab) == "0 prints"
+  wait(750ms)
+  expect has_walk(tab, 200.0) and not has_walk(tab, 400.0) and has_scarf(tab, 370, 410, 200.0)
+  expect tab.texts(css(".sign")) == ["Walk"]
+  wait(3s)
+  expect has_walk(tab, 400.0) and tab.is_enabled("Replay") and tab.count(css(".sign")) == 0
+}
+
+test "slow motion takes four times as long, and can be changed to full speed on the way" {
+  tab = open_page()
+  walk(tab, 200.0)
+
+  // The feet land after about 0.15 and 0.45 seconds.
+  tab.click("Slow-mo")
+  wait(1400ms)
+  expect walked(tab) == "1 print"
+  tab.click("Replay")
+  expect walked(tab) == "1 print"
+  wait(250ms)
+  expect walked(tab) == "2 prints"
+}
+
+test "stopping a replay, or drawing during one, loses nothing" {
+  tab = open_page()
+  walk(tab, 200.0)
+  tab.click("Slow-mo")
+  tab.click("Stop")
+  expect has_walk(tab, 200.0)
+  tab.click("Slow-mo")
+  walk(tab, 400.0)
+  expect has_walk(tab, 200.0) and has_walk(tab, 400.0) and tab.is_enabled("Slow-mo")
+}
+
+test "Undo during a replay ends it" {
+  tab = open_page()
+  walk(tab, 200.0)
+  tab.click("Replay")
+  wait(300ms)
+  tab.click("Undo")
+  wait(1s)
+  expect not has_walk(tab, 200.0) and tab.is_disabled("Replay")
+}
