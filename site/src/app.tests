@@ -1,5 +1,5 @@
-import test_tabs { css, open_tab, wait }
-import ./helpers { draw, has_prints, has_scarf, open_page, press, slide, stage }
+import test_tabs { css, open_blank_tab, open_tab, wait }
+import ./helpers { draw, has_prints, has_scarf, open_page, press, slide, stage, walked }
 
 with test_tabs
 
@@ -70,4 +70,29 @@ test "a sprint leaves powder in the air behind it, and a walk doesn't" {
   press(tab, 300.0, 300.0)
   slide(tab, 300.0, 900.0, 300.0, speed)
   expect [640.0, 680.0, 720.0].any(x => tab.color_at(css("#air"), x, 310.0).a > 10) == is_fast
+}
+
+test "a first visit opens on a demo of the chosen animal, which goes at the first touch" {
+  tab = open_page()
+  wait(10s)
+  expect tab.texts(css(".sign")) == ["Walk", "Trot", "Gallop", "Shuffle"]
+  tab.click("Hare")
+  wait(10s)
+  expect tab.texts(css(".sign")) == ["Hop", "Lope", "Bound", "Shuffle"]
+  expect tab.is_visible("Draw a path in the snow") and tab.is_disabled("Undo")
+
+  press(tab, 600.0, 300.0)
+  expect tab.count(css(".sign, .invitation")) == 0 and walked(tab) == "0 prints"
+  tab.pointer_up()
+  tab.click("Undo")
+  wait(1s)
+  expect tab.is_visible("Draw a path in the snow") and walked(tab) == "0 prints"
+}
+
+test "with reduced motion, the demo is already finished" {
+  tab = open_blank_tab()
+  tab.set_reduced_motion(true)
+  tab.visit("/")
+  wait(100ms)
+  expect tab.count(css(".sign")) == 4 and tab.count(css(".needle")) == 0
 }

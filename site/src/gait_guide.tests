@@ -64,7 +64,9 @@ test "prints are counted for the chosen animal" {
 
 test "any gait can be looked up while nothing is moving" {
   tab = open_page()
-  tab.click("Gallop 0 prints")
+  expect tab.is_disabled(css("button.gallop"))
+  wait(10s)
+  tab.click(css("button.gallop"))
   expect heading(tab) == "Dog Gallop"
   expect feet(tab) == ["left back", "right back", "right front", "left front"]
 }

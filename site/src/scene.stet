@@ -2,6 +2,7 @@
 import storage
 import extra/undo { History }
 import widgets/toasts
+import ./rules/demo { demo_route }
 import ./rules/field { Field }
 import ./rules/gaits { Animal }
 import ./rules/playback { Playhead, portions_at }
@@ -17,8 +18,8 @@ const longest_frame_ms = 100.0
 const longest_lag_ms = 40.0
 
 pub table Replay | rate: F64 {
-  full_speed | 1.0
-  slow_motion | 0.25
+  full_speed     | 1.0
+  slow_motion    | 0.25
 }
 
 // The trail that's being drawn, and the pointer that's drawing it.
@@ -31,6 +32,8 @@ pub var playhead: Playhead? = none
 pub var replay: Replay? = none
 
 var stroke: Stroke? = none
+var is_past_demo = false
+var demo: Frozen<Trail>? = none
 var history = History<Field>.new(max_steps: 100)
 
 live field = storage.slot("field", Field {}, on.outside_change: follow_other_tab())
@@ -38,17 +41,25 @@ live finished_trails = @field.value.routes.map(route => Frozen.of(Trail.along(ro
 
 pub live extent = @field.value.extent()
 pub live is_empty = @field.value.routes.is_empty()
+pub live is_blank = @is_empty and @stroke is none
+pub live wants_demo = @is_blank and not @is_past_demo
 pub live can_undo = @history.can_undo()
 
 pub live trails = if @stroke is some(stroke) {
   @finished_trails + [Frozen.of(stroke.trail)]
+} else if @demo is some(demo) {
+  [demo]
 } else {
   @finished_trails
 }
 
 pub live portions = portions_at(@playhead, @trails)
 
-pub live signs = if @replay is not none { newest_signs() } else { List<Sign>() }
+pub live signs = if @replay is not none or @demo is not none {
+  newest_signs()
+} else {
+  List<Sign>()
+}
 
 fn newest_signs() -> List<Sign> {
   portion = @portions.last() else return []
@@ -57,11 +68,24 @@ fn newest_signs() -> List<Sign> {
 
 pub fn choose(choice: Animal) { @animal = choice }
 
+pub fn show_demo(extent_of_snow: Vector, is_animated: Bool = true) {
+  @demo = Frozen.of(Trail.along(demo_route(@animal, new_seed(), extent_of_snow)))
+  @playhead = if is_animated { Playhead {} } else { none }
+}
+
+fn end_demo() {
+  @demo = none
+  @is_past_demo = true
+}
+
+fn new_seed() -> u32 { u32(Random.below(1 << 32)) }
+
 // One pointer draws at a time, so a second finger or a palm does nothing.
 pub fn begin_stroke(pointer: Int, at: Vector, time: F64) {
   if @stroke is not none { return }
+  end_demo()
   @replay = none
-  recorder = Recorder(@animal, u32(Random.below(1 << 32)), at, time)
+  recorder = Recorder(@animal, new_seed(), at, time)
   @stroke = Stroke { pointer, recorder, trail: Trail.begin(recorder.route) }
   @playhead = Playhead { trail: @finished_trails.size }
 }
@@ -96,6 +120,7 @@ pub fn undo() {
 }
 
 pub fn clear() {
+  end_demo()
   stop()
   @history.record(@field.value)
   @field.set(Field {})
@@ -120,6 +145,7 @@ pub fn stop() {
 // Undo would now wipe out the other tab's trails, so it starts over.
 fn follow_other_tab() {
   @history.clear()
+  end_demo()
   if @stroke is none { stop() } else { follow_newest_trail() }
 }
 

@@ -35,6 +35,11 @@ test "trails are still there after a reload, and cleared ones aren't" {
   tab.reload()
   wait(100ms)
   expect has_walk(tab, 400.0) and not has_walk(tab, 200.0)
+
+  // The demo doesn't play over them, or once they've been cleared.
+  tab.click("Fresh snow")
+  wait(1s)
+  expect tab.count(css(".sign")) == 0
 }
 
 test "two tabs that draw at once keep both trails, and Undo takes back only one's own" {

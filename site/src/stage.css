@@ -13,3 +13,21 @@ canvas {
   width: 100%;
   height: 100%;
 }
+
+.invitation {
+  position: absolute;
+  inset: 0;
+  display: grid;
+  align-content: center;
+  gap: 0.5rem;
+  width: min(32rem, 52%);
+  margin: 0 auto;
+  color: #3d5590;
+  font-size: clamp(0.85rem, 1.5vw, 1.1rem);
+  line-height: 1.3;
+  text-align: center;
+  text-wrap: balance;
+  pointer-events: none;
+}
+
+.invitation strong { font: italic 700 clamp(1.4rem, 3.2vw, 2.6rem) / 1.1 var(--font-heading) }

@@ -57,6 +57,15 @@ task paint_backdrop {
   paint_trees(trees, @backdrop_camera)
 }
 
+task play_demo {
+  run while @is_measured and scene.wants_demo
+  restart on @backdrop_camera, scene.animal
+
+  scene.show_demo(@backdrop_camera.extent(), is_animated: not prefers_stillness())
+}
+
+fn prefers_stillness() -> Bool { Window.matches_media("(prefers-reduced-motion: reduce)") }
+
 task paint_prints {
   run while @is_measured
   restart on @camera, scene.portions
@@ -82,7 +91,7 @@ task paint_air {
 pub action snow_over_prints() {
   restart if running
 
-  if Window.matches_media("(prefers-reduced-motion: reduce)") { return }
+  if prefers_stillness() { return }
   (lens, pen, old_prints) = (@camera, layer("snowfall"), spare_pen_for(@camera))
   cover(old_prints, lens, layer("prints").canvas)
   fit(pen, lens)
@@ -100,8 +109,8 @@ fn on_snow(event: PointerEvent) -> Vector { @camera.on_snow(Vector { x: event.x,
 pub view Stage() {
   <div
     class="stage"
-    role="img"
-    aria-label="Fresh snow"
+    role="group"
+    aria-label="The snow"
     on.mount={keep_measuring(element)}
     on.pointerdown={
       if event.button == 0 {
@@ -118,5 +127,13 @@ pub view Stage() {
     <canvas id="air"></canvas>
     <canvas id="trees"></canvas>
     <Signs camera={@camera}/>
+    if scene.is_blank { <Invitation/> }
   </div>
+}
+
+view Invitation() {
+  <p class="invitation">
+    <strong>"Draw a path in the snow "</strong>
+    <span>"Go slowly, then faster, then stop for a moment."</span>
+  </p>
 }
