@@ -1,5 +1,5 @@
 import test_tabs { css, open_blank_tab, open_tab, wait }
-import ./helpers { draw, has_prints, has_scarf, open_page, press, slide, stage, walked }
+import ./helpers { draw, has_prints, has_scarf, open_page, press, slide, snow, walked }
 
 with test_tabs
 
@@ -32,20 +32,20 @@ test "prints appear while the pointer is still down, but not while it only hover
 
 test "a second finger doesn't take over the stroke, or end it" {
   tab = open_page()
-  tab.finger_down(stage(), 300.0, 300.0)
-  tab.finger_down(stage(), 300.0, 500.0, finger: 2)
-  tab.finger_move(stage(), 500.0, 500.0, finger: 2)
+  tab.finger_down(snow(), 300.0, 300.0)
+  tab.finger_down(snow(), 300.0, 500.0, finger: 2)
+  tab.finger_move(snow(), 500.0, 500.0, finger: 2)
   wait(500ms)
   tab.finger_up(finger: 2)
-  tab.finger_move(stage(), 600.0, 300.0)
+  tab.finger_move(snow(), 600.0, 300.0)
   wait(2s)
   expect has_prints(tab, 530, 630, 289.0) and not has_prints(tab, 280, 520, 489.0)
 }
 
 test "an interrupted touch keeps its prints, and the next stroke starts afresh" {
   tab = open_page()
-  tab.finger_down(stage(), 300.0, 200.0)
-  tab.finger_move(stage(), 500.0, 200.0)
+  tab.finger_down(snow(), 300.0, 200.0)
+  tab.finger_move(snow(), 500.0, 200.0)
   wait(500ms)
   tab.cancel_touch()
   draw(tab, 300.0, 500.0, 500.0, 200.0)

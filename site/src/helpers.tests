@@ -1,7 +1,7 @@
 // Draws on the page as a hand would. Positions are pixels from the snow's top left corner.
 import test_tabs { BrowserTab, css, open_tab, wait }
 
-pub fn stage() -> Text { css(".stage") }
+pub fn snow() -> Text { css(".stage") }
 
 pub fn open_page() -> BrowserTab {
   tab = open_tab("/")
@@ -11,7 +11,7 @@ pub fn open_page() -> BrowserTab {
 }
 
 pub fn press(tab: BrowserTab, x: F64, y: F64) {
-  tab.point_at(stage(), x, y)
+  tab.point_at(snow(), x, y)
   tab.pointer_down()
 }
 
@@ -20,7 +20,7 @@ pub fn slide(tab: BrowserTab, from: F64, to: F64, y: F64, speed: F64) {
   moves = ((to - from).abs() / speed / 0.05).round().to_int_clamped(1, 1000)
   for i in 1..=moves {
     wait(50ms)
-    tab.point_at(stage(), from + (to - from) * F64(i) / F64(moves), y)
+    tab.point_at(snow(), from + (to - from) * F64(i) / F64(moves), y)
   }
 }
 

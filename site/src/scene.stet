@@ -37,8 +37,8 @@ var demo: Frozen<Trail>? = none
 var history = History<Field>.new(max_steps: 100)
 
 live field = storage.slot("field", Field {}, on.outside_change: follow_other_tab())
-live finished_trails = @field.value.routes.map(route => Frozen.of(Trail.along(route.value)))
 
+pub live finished_trails = @field.value.routes.map(route => Frozen.of(Trail.along(route.value)))
 pub live extent = @field.value.extent()
 pub live is_empty = @field.value.routes.is_empty()
 pub live is_blank = @is_empty and @stroke is none

@@ -1,5 +1,5 @@
 import test_tabs { css, wait }
-import ./helpers { draw, has_prints, has_walk, open_page, press, slide, stage, walk, walked }
+import ./helpers { draw, has_prints, has_walk, open_page, press, slide, snow, walk, walked }
 
 with test_tabs
 
@@ -86,11 +86,11 @@ test "leaving the tab ends the stroke" {
 test "a trail at the edge stays in view when the window is narrowed" {
   tab = open_page()
   tab.click("Person")
-  middle = tab.bounding_box(stage()).height / 2.0
+  middle = tab.bounding_box(snow()).height / 2.0
   draw(tab, 1000.0, 1220.0, middle, 200.0)
   tab.resize(660, 800)
   wait(100ms)
 
   // The trail reached 595 from the middle, and now there are 310 pixels for that.
-  expect has_prints(tab, 510, 615, tab.bounding_box(stage()).height / 2.0 - 6.0)
+  expect has_prints(tab, 510, 615, tab.bounding_box(snow()).height / 2.0 - 6.0)
 }

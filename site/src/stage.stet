@@ -23,7 +23,7 @@ var is_measured = false
 var tracks = Tracks()
 var air_camera: Camera? = none
 
-live camera = Camera.fitting(@size, scene.extent, pixel_ratio: @pixel_ratio)
+pub live camera = Camera.fitting(@size, scene.extent, pixel_ratio: @pixel_ratio)
 
 // The trees stay in the corners, however far the camera backs off.
 live backdrop_camera = Camera.fitting(@size, Vector {}, pixel_ratio: @pixel_ratio)

@@ -1,5 +1,8 @@
 // The buttons that act on the whole field.
+import browser
 import icons { Icon }
+import widgets/toasts
+import ./paint/postcard { postcard }
 import ./scene
 import ./stage
 
@@ -14,12 +17,28 @@ pub view Toolbar() {
       disabled={scene.is_empty}
       on.click={let_it_snow()}
     />
+    <Tool
+      icon={icons.download}
+      label="Save"
+      disabled={scene.is_empty}
+      on.click={await save_picture()}
+    />
   </div>
 }
 
 fn let_it_snow() {
   stage.snow_over_prints()
   scene.clear()
+}
+
+// The picture has the trails finished, even if a replay is only part of the way through them.
+fn save_picture() {
+  if await postcard(stage.camera, scene.finished_trails).blob("image/png") is some(png) {
+    Files.download(File([png], "footprints.png", type: "image/png"))
+    toasts.show("Your picture is in your downloads.", kind: :success)
+  } else {
+    toasts.show("This browser couldn't make the picture.", kind: :error)
+  }
 }
 
 // The button for the replay that's playing stops it.

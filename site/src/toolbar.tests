@@ -1,5 +1,5 @@
-import test_tabs { css, wait }
-import ./helpers { has_scarf, has_walk, open_page, walk, walked }
+import test_tabs { BrowserTab, css, wait }
+import ./helpers { has_scarf, has_walk, open_page, snow, walk, walked }
 
 with test_tabs
 
@@ -50,4 +50,36 @@ test "Undo during a replay ends it" {
   tab.click("Undo")
   wait(1s)
   expect not has_walk(tab, 200.0) and tab.is_disabled("Replay")
+}
+
+fn save(tab: BrowserTab) -> List<u8> {
+  count = tab.downloads().size
+  tab.click("Save")
+
+  // The browser takes real time to encode a picture. A wait alone takes none, but a move does.
+  for i in 0..600 {
+    if tab.downloads().size > count { break }
+    wait(50ms)
+    tab.point_at(snow(), F64(300 + i), 300.0)
+  }
+
+  file = tab.downloads()[count]
+  expect file.name == "footprints.png"
+  file.body
+}
+
+test "Save gives a picture of the finished trails, even in the middle of a replay" {
+  set_time_limit(180s)
+  tab = open_page()
+  expect tab.is_disabled("Save")
+  walk(tab, 200.0)
+  one_trail = save(tab)
+
+  // A PNG's width is at byte 16. This one has 2,400 pixels of snow and two borders.
+  expect one_trail[1..4] == "PNG".bytes and one_trail.be32(16) == 2496
+  walk(tab, 400.0)
+  two_trails = save(tab)
+  tab.click("Slow-mo")
+  is_same_in_replay = save(tab) == two_trails
+  expect is_same_in_replay and two_trails.size != one_trail.size
 }

@@ -69,6 +69,22 @@ pub fn signs_beside(trail: Trail, count: Size) -> List<Sign> {
   signs
 }
 
+// A sentence such as "A hare and a dog were here", with each animal once, in the order they came.
+pub fn who_was_here(trails: [Frozen<Trail>]) -> Text {
+  var names = List<Text>()
+  for trail in trails {
+    name = trail.animal().label.lower_ascii()
+    if not names.has(name) { names.push(name) }
+  }
+
+  last = names.pop() else return "Nobody was here"
+  if names.is_empty() {
+    "A {last} was here"
+  } else {
+    "A {names.join(", a ")} and a {last} were here"
+  }
+}
+
 // Where a speed falls on a meter that gives each gait a quarter, in percent.
 pub fn meter_percent(speed: Size) -> Int {
   claim 0 <= result <= 100

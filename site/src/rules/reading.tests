@@ -34,3 +34,10 @@ test "a sign stands beside the place where each gait begins" {
     == [(Gait.walk, 21.0, -60.0), (Gait.shuffle, 300.0, 60.0)]
   expect signs_beside(stopping, 3).size == 1
 }
+
+test "a caption names each animal once" {
+  (hare, dog) = (trail(:hare, 100), trail(:dog, 100))
+  expect who_was_here([hare, hare]) == "A hare was here"
+  expect who_was_here([hare, dog, hare]) == "A hare and a dog were here"
+  expect who_was_here([dog, trail(:person, 0), hare]) == "A dog, a person and a hare were here"
+}

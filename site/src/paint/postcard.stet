@@ -1,0 +1,46 @@
+// The finished field as a picture to keep, with a border and a caption.
+import browser
+import ../rules/camera { Camera }
+import ../rules/playback { portions_at }
+import ../rules/reading { who_was_here }
+import ../rules/trail { Trail }
+import ../rules/vector { Vector }
+import ./canvas { Pen, spare_pen, spare_pen_for }
+import ./snow { paint_snow }
+import ./tracks { Tracks }
+import ./trees { paint_trees }
+
+// These are in the picture's pixels, whatever the size of the screen.
+const longer_side = 2400.0
+const border = 48
+const caption_height = 170
+
+// `screen` is the camera that the trails are seen through, so the picture is framed the same.
+pub fn postcard(screen: Camera, trails: [Frozen<Trail>]) -> HTMLCanvasElement {
+  pixel_ratio = longer_side / max(screen.size.x, screen.size.y)
+  backdrop = Camera.fitting(screen.size, Vector {}, pixel_ratio: pixel_ratio)
+  (snow, prints, trees) = (spare_pen_for(backdrop), spare_pen(1, 1), spare_pen_for(backdrop))
+  var tracks = Tracks()
+  paint_snow(snow, backdrop)
+  tracks.show(prints, Camera { ..screen, pixel_ratio }, trails, portions_at(none, trails))
+  paint_trees(trees, backdrop)
+
+  card = spare_pen(snow.canvas.width + 2 * border, snow.canvas.height + border + caption_height)
+  card.fill_style = "#16233f"
+  card.fill_rect(0, 0, card.canvas.width, card.canvas.height)
+  for layer in [snow, prints, trees] { card.draw_image(layer.canvas, border, border) }
+  write_caption(card, who_was_here(trails))
+  card.canvas
+}
+
+fn write_caption(card: Pen, caption: Str) {
+  (middle, bottom) = (card.canvas.width / 2, card.canvas.height)
+  room = card.canvas.width - 2 * border
+  card.text_align = :center
+  card.fill_style = "#eef3fc"
+  card.font = "italic bold 60px Georgia, 'Liberation Serif', serif"
+  card.fill_text(caption, middle, bottom - 90, max_width: room)
+  card.fill_style = "#a9badb"
+  card.font = "32px Georgia, 'Liberation Serif', serif"
+  card.fill_text("Footprints at Your Pace", middle, bottom - 38, max_width: room)
+}
