@@ -2,11 +2,12 @@
 import widgets/toasts
 import ./gait_guide { GaitGuide }
 import ./picker { Picker }
+import ./sound
 import ./stage { Stage }
 import ./toolbar { Toolbar }
 
 view Page() {
-  <main class="dark">
+  <main class="dark" on.pointerdown={sound.wake()} on.pointerup={sound.wake()} on.keydown={sound.wake()}>
     <header>
       <h1>"Footprints " <span>"at your pace"</span></h1>
       <Picker/>

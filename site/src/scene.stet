@@ -10,6 +10,7 @@ import ./rules/reading { Sign, signs_beside }
 import ./rules/route { Recorder }
 import ./rules/trail { Trail }
 import ./rules/vector { Vector }
+import ./sound
 
 // A hidden tab gets no frames, so a longer gap between two of them counts as this much.
 const longest_frame_ms = 100.0
@@ -160,13 +161,21 @@ task keep_time {
   var last_frame = await Window.next_frame()
   loop {
     now = await Window.next_frame()
-    advance(now, min(now - last_frame, longest_frame_ms))
+    before = @playhead else return
+    advance(before, now, min(now - last_frame, longest_frame_ms))
+    if @demo is none { sound_footfalls_since(before) }
     last_frame = now
   }
 }
 
-fn advance(now: F64, ms: F64) {
-  before = @playhead else return
+fn sound_footfalls_since(before: Playhead) {
+  now = @playhead else return
+  if now.trail != before.trail { return }
+  trail = @trails[now.trail]
+  for print in trail.prints_between(before.time, now.time) { sound.play_footfall(trail.animal(), print) }
+}
+
+fn advance(before: Playhead, now: F64, ms: F64) {
   if edit @stroke is some(stroke) {
     stroke.recorder.wait_until(now)
     stroke.trail.catch_up(stroke.recorder.route)

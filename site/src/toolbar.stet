@@ -4,6 +4,7 @@ import icons { Icon }
 import widgets/toasts
 import ./paint/postcard { postcard }
 import ./scene
+import ./sound
 import ./stage
 
 pub view Toolbar() {
@@ -22,6 +23,12 @@ pub view Toolbar() {
       label="Save"
       disabled={scene.is_empty}
       on.click={await save_picture()}
+    />
+    <Tool
+      icon={if sound.is_on { icons.volume_2 } else { icons.volume_x }}
+      label="Sound"
+      aria-pressed={sound.is_on}
+      on.click={sound.toggle()}
     />
   </div>
 }

@@ -83,3 +83,11 @@ test "Save gives a picture of the finished trails, even in the middle of a repla
   is_same_in_replay = save(tab) == two_trails
   expect is_same_in_replay and two_trails.size != one_trail.size
 }
+
+test "sound can be turned off, and stays off" {
+  tab = open_page()
+  expect tab.attribute("Sound", "aria-pressed") == "true"
+  tab.click("Sound")
+  tab.reload()
+  expect tab.attribute("Sound", "aria-pressed") == "false"
+}

@@ -27,7 +27,7 @@ pub fn paint_crumbs(pen: Pen, print: Print) { paint_grains(pen, grains(print), s
 
 // Paints the powder that's in the air at `time`.
 pub fn paint_flying_powder(pen: Pen, trail: Trail, time: F64) {
-  for print in trail.prints[trail.prints_by(time - settling_ms)..trail.prints_by(time)] {
+  for print in trail.prints_between(time - settling_ms, time) {
     if powder_grains(print.speed) > 0 { paint_puff(pen, print, (time - print.time) / settling_ms) }
   }
 }

@@ -62,6 +62,11 @@ pub fn Trail.duration(self) -> F64 { F64(@stepper.speeds.size * tick_ms) }
 pub fn Trail.prints_by(self, time: F64) -> Size { @prints.partition_point(it => it.time <= time) }
 pub fn Trail.distance_at(self, time: F64) -> F64 { @path.distance_after(time / F64(tick_ms)) }
 
+// The prints that land after `from`, up to and including `to`.
+pub fn Trail.prints_between(self, from: F64, to: F64) -> [Print] {
+  @prints[@prints_by(min(from, to))..@prints_by(to)]
+}
+
 pub fn Trail.speed_at(self, time: F64) -> Size {
   @stepper.speeds.get((time / F64(tick_ms)).ceil().to_int_clamped(1, 1_000_000) - 1) else 0
 }

@@ -80,6 +80,16 @@ test "a tap leaves the animal standing on all its feet" {
     == List.filled(animal.foot_count, Gait.shuffle)
 }
 
+test "going through a trail a frame at a time meets each print once" {
+  trail = trail_of(:dog, [(400, 100)])
+  var met = List<Print>()
+  for frame in 0..200 {
+    met.extend(trail.prints_between(F64(frame) * 20.0, F64(frame + 1) * 20.0))
+  }
+
+  expect met == trail.prints
+}
+
 fn scribble(animal: Animal, moves: [(i8, i8, u8)]) -> Route {
   var points: List<Point> = [(0, 0)], x = 0, y = 0
   for (dx, dy, ticks) in moves[..min(moves.size, 30)] {
