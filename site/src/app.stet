@@ -1,13 +1,40 @@
 // Footprints at Your Pace: a stroke becomes animal tracks, in a gait that follows the hand's speed.
+import widgets/shortcuts { Command, Listener }
 import widgets/toasts
+import ./arrow_keys
 import ./gait_guide { GaitGuide }
 import ./picker { Picker }
+import ./scene
 import ./sound
 import ./stage { Stage }
 import ./toolbar { Toolbar }
 
+type Shortcut = undo | stop
+
+const commands = [
+  Command { id: Shortcut.undo, label: "Undo", keys: "mod+z" },
+  Command { id: Shortcut.stop, label: "Stop", keys: "escape" },
+]
+
+var listener = Listener()
+
+fn press_key(event: KeyEvent) {
+  sound.wake()
+  match @listener.press(event, commands) {
+    some(:undo) => scene.undo()
+    some(:stop) => scene.stop()
+    none => arrow_keys.press(event, stage.camera)
+  }
+}
+
 view Page() {
-  <main class="dark" on.pointerdown={sound.wake()} on.pointerup={sound.wake()} on.keydown={sound.wake()}>
+  <main
+    class="dark"
+    on.pointerdown={sound.wake()}
+    on.pointerup={sound.wake()}
+    on.keydown={press_key(event)}
+    on.keyup={arrow_keys.release(event)}
+  >
     <header>
       <h1>"Footprints " <span>"at your pace"</span></h1>
       <Picker/>

@@ -97,12 +97,14 @@ pub fn move_stroke(pointer: Int, at: Vector, time: F64) {
   }
 }
 
+pub fn is_drawing_with(pointer: Int) -> Bool { @stroke?.pointer == pointer }
+
 pub fn lift(pointer: Int) {
-  if @stroke?.pointer == pointer { end_stroke() }
+  if is_drawing_with(pointer) { end_stroke() }
 }
 
 // The playhead carries on, so the animal is seen to finish its stride.
-pub fn end_stroke() {
+fn end_stroke() {
   var ended = @stroke.take() else return
   ended.recorder.lift()
   route = Frozen.of(ended.recorder.route)

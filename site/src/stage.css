@@ -30,4 +30,9 @@ canvas {
   pointer-events: none;
 }
 
+.invitation small { color: inherit }
 .invitation strong { font: italic 700 clamp(1.4rem, 3.2vw, 2.6rem) / 1.1 var(--font-heading) }
+
+@media (hover: none) {
+  .invitation small { display: none }
+}

@@ -135,5 +135,6 @@ view Invitation() {
   <p class="invitation">
     <strong>"Draw a path in the snow "</strong>
     <span>"Go slowly, then faster, then stop for a moment."</span>
+    <small>"The arrow keys work too."</small>
   </p>
 }

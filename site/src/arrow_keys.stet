@@ -1,0 +1,53 @@
+// Drawing with the arrow keys, for someone who has no pointer.
+import ./rules/camera { Camera }
+import ./rules/rein { Rein }
+import ./rules/vector { Vector }
+import ./scene
+
+// No real pointer has this id.
+const keyboard = -99
+
+// The trail is finished once no key has been held for this long.
+const patience_seconds = 2.5
+
+var held = Set<Text>()
+
+live pull = Vector { x: axis("ArrowLeft", "ArrowRight"), y: axis("ArrowUp", "ArrowDown") }
+
+fn axis(backward: Str, forward: Str) -> F64 {
+  F64(Int(@held.has(forward)) - Int(@held.has(backward)))
+}
+
+pub fn press(event: KeyEvent, camera: Camera) {
+  if not event.key.starts_with("Arrow") or event.alt or event.ctrl or event.meta { return }
+  event.prevent_default()
+  @held.add(event.key)
+  if not event.repeat { lead(camera.extent() * 0.92, event.time_stamp) }
+}
+
+pub fn release(event: KeyEvent) { _ = @held.swap_remove(event.key) }
+
+// A key that's let go in another window is never reported.
+task release_on_leaving {
+  loop {
+    await Window.wait_for(["blur"])
+    @held = Set<Text>()
+  }
+}
+
+// The animal sets out from the side that leaves it the most room.
+action lead(extent: Vector, start_time: F64) {
+  skip if running
+
+  var rein = Rein { at: Vector { x: @pull.x * extent.x, y: @pull.y * extent.y } * -0.85 }
+  var last_frame = start_time
+  scene.begin_stroke(keyboard, rein.at, start_time)
+  while scene.is_drawing_with(keyboard) and rein.idle_seconds < patience_seconds {
+    now = await Window.next_frame()
+    rein.advance(@pull, (now - last_frame).clamp(0.0, 100.0) / 1000.0, extent)
+    scene.move_stroke(keyboard, rein.at, now)
+    last_frame = now
+  }
+
+  scene.lift(keyboard)
+}
