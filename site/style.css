@@ -50,3 +50,36 @@ h1 span {
 }
 
 .toasts { --toasts-inset: auto 2rem 5.75rem auto }
+
+@media (max-width: 70rem) {
+  main > header { grid-template-columns: auto 1fr auto }
+}
+
+/* On a phone or an upright tablet, the tools get a row of their own. */
+@media (max-width: 56rem) and (min-height: 31rem) {
+  main {
+    gap: 0.5rem;
+    padding: 0.5rem 0.6rem;
+  }
+
+  main > header {
+    grid-template-columns: auto minmax(0, 1fr);
+    gap: 0.2rem 0.75rem;
+  }
+
+  .toasts { --toasts-inset: auto 1rem 8rem auto }
+}
+
+@media (max-width: 30rem), (max-height: 31rem) {
+  h1 { font-size: 1.3rem }
+  h1 span { font-size: 0.9rem }
+}
+
+@media (max-height: 31rem) {
+  main {
+    gap: 0.4rem;
+    padding: 0.3rem 0.75rem;
+  }
+
+  main > header { gap: 0.5rem }
+}

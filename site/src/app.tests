@@ -96,3 +96,21 @@ test "with reduced motion, the demo is already finished" {
   wait(100ms)
   expect tab.count(css(".sign")) == 4 and tab.count(css(".needle")) == 0
 }
+
+test "everything fits a phone or a tablet, and the snow keeps its size as the gait changes" {
+  set_time_limit(120s)
+  (width, height) = each((340, 640), (700, 360), (820, 1100), (1000, 700))
+  tab = open_page()
+  tab.resize(width, height)
+  wait(100ms)
+  box = tab.bounding_box(snow())
+  expect box.height > F64(height) * 0.55
+  for _ in 0..4 {
+    wait(1s)
+    expect tab.bounding_box(snow()) == box
+    expect not tab.overflows_horizontally(css("html, header, footer, button"))
+  }
+
+  footer = tab.bounding_box(css("footer"))
+  expect footer.y + footer.height <= F64(height)
+}

@@ -106,6 +106,13 @@ button[aria-pressed="true"] {
   footer { grid-template: 2.75rem 3.25rem / minmax(0, 1fr) }
 }
 
+@media (max-width: 62rem) and (max-height: 31rem) {
+  footer {
+    grid-template: 3rem / minmax(0, 1fr) 42%;
+    gap: 0.5rem;
+  }
+}
+
 @media (max-width: 40rem), (max-width: 62rem) and (max-height: 31rem) {
   h2 {
     flex-basis: 4.5rem;
@@ -118,7 +125,8 @@ button[aria-pressed="true"] {
   }
 
   li {
-    flex: 1;
+    flex: auto;
+    align-content: center;
     padding: 0.35rem 0.4rem;
     border-radius: 0.6rem;
     font-size: 0.72rem;

@@ -1,5 +1,6 @@
 .picker {
   display: flex;
+  justify-content: center;
   gap: 0.5rem;
 }
 
@@ -7,7 +8,9 @@ button {
   display: grid;
   justify-items: center;
   gap: 0.1rem;
+  flex: 0 1 5.25rem;
   width: 5.25rem;
+  min-width: 0;
   padding: 0.4rem 0 0.25rem;
   border-radius: 0.9rem;
   background: var(--dusk);
@@ -27,4 +30,22 @@ button[aria-pressed="true"] {
 svg {
   height: 2.25rem;
   fill: currentColor;
+}
+
+@media (max-width: 56rem) and (min-height: 31rem) {
+  .picker { justify-content: end }
+}
+
+@media (max-width: 30rem), (max-height: 31rem) {
+  .picker {
+    gap: 0.25rem;
+    min-width: 0;
+  }
+
+  button {
+    padding: 0.25rem 0 0.15rem;
+    font-size: 0.72rem;
+  }
+
+  svg { height: 1.6rem }
 }

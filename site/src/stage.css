@@ -33,6 +33,6 @@ canvas {
 .invitation small { color: inherit }
 .invitation strong { font: italic 700 clamp(1.4rem, 3.2vw, 2.6rem) / 1.1 var(--font-heading) }
 
-@media (hover: none) {
+@media (hover: none), (max-height: 31rem) {
   .invitation small { display: none }
 }

@@ -24,3 +24,26 @@ button :global(svg) {
   width: 1.5rem;
   height: 1.5rem;
 }
+
+@media (max-width: 56rem) and (min-height: 31rem) {
+  .tools {
+    grid-column: 1 / -1;
+    gap: 0;
+  }
+
+  button { flex: auto }
+}
+
+@media (max-width: 30rem), (max-height: 31rem) {
+  button {
+    gap: 0.15rem;
+    min-width: 2.75rem;
+    padding: 0.35rem 0.2rem 0.25rem;
+    font-size: 0.68rem;
+  }
+
+  button :global(svg) {
+    width: 1.3rem;
+    height: 1.3rem;
+  }
+}

@@ -6,7 +6,7 @@ import ./stepper { tick_ms }
 import ./vector { Vector }
 
 // Each leg lasts until this part of the way round, at this many units a second.
-const legs = [(0.2, 150.0), (0.46, 400.0), (0.89, 820.0)]
+const legs = [(0.16, 150.0), (0.43, 400.0), (0.85, 820.0)]
 const closing_pause_ms = 1800.0
 
 // `extent` is how far the snow reaches from its middle.
@@ -25,9 +25,9 @@ pub fn demo_route(animal: Animal, seed: u32, extent: Vector) -> Route {
   recorder.route
 }
 
-// A slightly wavy oval, clockwise from the left.
+// A slightly wavy oval, clockwise from the upper left, where even a phone has room for a sign.
 fn on_loop(part: F64, extent: Vector) -> Vector {
-  angle = pi + tau * part
+  angle = pi + 0.5 + tau * part
   around = Vector.along(angle) * (1.0 + 0.06 * (3.0 * angle + 1.0).sin())
   Vector { x: around.x * extent.x * 0.76, y: around.y * extent.y * 0.66 }
 }
