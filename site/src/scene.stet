@@ -174,7 +174,9 @@ fn sound_footfalls_since(before: Playhead) {
   now = @playhead else return
   if now.trail != before.trail { return }
   trail = @trails[now.trail]
-  for print in trail.prints_between(before.time, now.time) { sound.play_footfall(trail.animal(), print) }
+  for print in trail.prints_between(before.time, now.time) {
+    sound.play_footfall(trail.animal(), print)
+  }
 }
 
 fn advance(before: Playhead, now: F64, ms: F64) {

@@ -36,7 +36,10 @@ pub action wake() {
   overlap if running
 
   if not @is_on or not window.supports("AudioContext") { return }
-  if @speaker is none { @speaker = Speaker { context: AudioContext(), crunch: crunch() } }
+  if @speaker is none {
+    @speaker = Speaker { context: AudioContext(), crunch: crunch() }
+  }
+
   context = @speaker?.context else return
 
   // If the browser refuses, the page is just silent.

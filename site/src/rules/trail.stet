@@ -3,7 +3,7 @@ import ./gaits { Animal, Gait }
 import ./noise { wobble }
 import ./path { Path, Pose }
 import ./route { Point, Route, position }
-import ./stepper { Step, Stepper, tick_ms }
+import ./stepper { Step, Stepper, hold_ticks, tick_ms }
 import ./stride { Placing, beats, standing_place, stride_length }
 import ./vector { Vector }
 
@@ -14,8 +14,10 @@ const speed_ticks = 5
 const eagerness = 0.4
 const longest_move = 80.0
 
-// When the hand stops, the animal waits a moment, treads on the spot for a while, and then rests.
-const ticks_before_treading = 8
+// When the hand stops, the animal finishes its stride on the spot, shuffles for a while, and then
+// rests. It begins no new stride until the stop has been sustained, so that one is a shuffle.
+const ticks_before_finishing = 8
+const ticks_before_shuffling = speed_ticks + hold_ticks
 const ticks_before_resting = 100
 const treading_strides_a_tick = 1.0 / 36.0
 
@@ -116,8 +118,8 @@ fn Trail.strides_a_tick(self, distance: F64, speed: Size) -> F64 {
 
 // The animal never rests with a stride half done.
 fn Trail.is_treading(self) -> Bool {
-  @still_ticks >= ticks_before_treading
-    and (@still_ticks < ticks_before_resting or @stepper.beat() != 0)
+  if @stepper.beat() != 0 { return @still_ticks >= ticks_before_finishing }
+  ticks_before_shuffling <= @still_ticks < ticks_before_resting
 }
 
 fn Trail.land(edit self, time: F64, speed: Size) {

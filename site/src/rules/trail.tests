@@ -24,8 +24,7 @@ fn steady_stride(animal: Animal, speed: Int) -> List<Print> {
 
 test "a hand that speeds up and then stops gives a walk, a trot, a gallop and a shuffle" {
   trail = trail_of(each(Animal.all), [(120, 100), (400, 60), (900, 50), (0, 100)])
-  expect gaits_of(trail).filter(gait => gait != :trot) == [:walk, :gallop, :shuffle]
-  expect gaits_of(trail)[..3] == [:walk, :trot, :gallop]
+  expect gaits_of(trail) == [:walk, :trot, :gallop, :shuffle]
 }
 
 test "a twitch or a catch in a steady stroke leaves the gait alone" {
@@ -72,6 +71,11 @@ test "a pause leaves a few scuffs around one spot, however long it is" {
   shuffle = trail.prints.filter(it => it.step.gait == :shuffle)
   expect 8 <= shuffle.size <= 12
   expect shuffle.all(it => it.is_scuff and (it.pose.at - Vector { x: 178.0 }).length() < 40.0)
+}
+
+test "wherever in a stride the hand stops, the next gait is the shuffle" {
+  trail = trail_of(each(Animal.all), [(820, each(50..66)), (0, 100)])
+  expect gaits_of(trail) == [:walk, :gallop, :shuffle]
 }
 
 test "a tap leaves the animal standing on all its feet" {
