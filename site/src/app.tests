@@ -13,6 +13,7 @@ test "the page opens on snow, with a fir in the corner" {
 }
 
 test "a stroke leaves prints on both sides of its line, and nowhere else" {
+  set_time_limit(120s)
   tab = open_page()
   tab.click("Person")
   expect tab.attribute("Person", "aria-pressed") == "true"
@@ -23,6 +24,7 @@ test "a stroke leaves prints on both sides of its line, and nowhere else" {
 }
 
 test "prints appear while the pointer is still down, but not while it only hovers" {
+  set_time_limit(120s)
   tab = open_page()
   slide(tab, 300.0, 500.0, 200.0, 400.0)
   press(tab, 300.0, 300.0)
@@ -31,6 +33,7 @@ test "prints appear while the pointer is still down, but not while it only hover
 }
 
 test "a second finger doesn't take over the stroke, or end it" {
+  set_time_limit(120s)
   tab = open_page()
   tab.finger_down(snow(), 300.0, 300.0)
   tab.finger_down(snow(), 300.0, 500.0, finger: 2)
@@ -43,6 +46,7 @@ test "a second finger doesn't take over the stroke, or end it" {
 }
 
 test "an interrupted touch keeps its prints, and the next stroke starts afresh" {
+  set_time_limit(120s)
   tab = open_page()
   tab.finger_down(snow(), 300.0, 200.0)
   tab.finger_move(snow(), 500.0, 200.0)
@@ -54,6 +58,7 @@ test "an interrupted touch keeps its prints, and the next stroke starts afresh" 
 }
 
 test "the scarf follows the hand, and goes once the trail is finished" {
+  set_time_limit(120s)
   tab = open_page()
   press(tab, 300.0, 300.0)
   slide(tab, 300.0, 500.0, 300.0, 400.0)
@@ -65,6 +70,7 @@ test "the scarf follows the hand, and goes once the trail is finished" {
 }
 
 test "a sprint leaves powder in the air behind it, and a walk doesn't" {
+  set_time_limit(120s)
   (speed, is_fast) = each((200.0, false), (1000.0, true))
   tab = open_page()
   press(tab, 300.0, 300.0)
@@ -73,6 +79,7 @@ test "a sprint leaves powder in the air behind it, and a walk doesn't" {
 }
 
 test "a first visit opens on a demo of the chosen animal, which goes at the first touch" {
+  set_time_limit(120s)
   tab = open_page()
   wait(10s)
   expect tab.texts(css(".sign")) == ["Walk", "Trot", "Gallop", "Shuffle"]

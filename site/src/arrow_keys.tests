@@ -19,6 +19,7 @@ test "a held arrow key walks, trots and gallops, and the trail ends after it's l
 }
 
 test "Ctrl+Z in the middle of a trail takes back just that one" {
+  set_time_limit(120s)
   tab = open_page()
   walk(tab, 200.0)
   tab.key_down("right")
@@ -34,5 +35,21 @@ test "Escape finishes a trail at once" {
   tab.key_down("down")
   wait(500ms)
   tab.press("escape")
+  expect tab.is_enabled("Undo")
+}
+
+test "a trail that goes on for two minutes is finished there" {
+  set_time_limit(180s)
+  tab = open_page()
+  tab.set_frame_rate(10)
+  for _ in 0..20 {
+    expect tab.is_disabled("Undo")
+    for key in ["right", "left"] {
+      tab.key_down(key)
+      wait(3010ms)
+      tab.key_up(key)
+    }
+  }
+
   expect tab.is_enabled("Undo")
 }

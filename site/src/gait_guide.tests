@@ -7,6 +7,7 @@ fn heading(tab: BrowserTab) -> Text { tab.texts(css("h2")).join("") }
 fn feet(tab: BrowserTab) -> List<Text> { tab.texts(css("footer li")) }
 
 test "the gait follows the hand from a walk to a trot, a gallop and a shuffle" {
+  set_time_limit(120s)
   tab = open_page()
   tab.click("Horse")
   press(tab, 30.0, 300.0)
@@ -24,6 +25,7 @@ test "the gait follows the hand from a walk to a trot, a gallop and a shuffle" {
 }
 
 test "a shaky hand doesn't change the gait" {
+  set_time_limit(120s)
   tab = open_page()
   press(tab, 100.0, 300.0)
   for i in 0..6 {
@@ -36,6 +38,7 @@ test "a shaky hand doesn't change the gait" {
 }
 
 test "the feet light up in the gait's order" {
+  set_time_limit(120s)
   tab = open_page()
   press(tab, 100.0, 300.0)
   var lit = List<Text>()
@@ -50,6 +53,7 @@ test "the feet light up in the gait's order" {
 }
 
 test "prints are counted for the chosen animal" {
+  set_time_limit(120s)
   tab = open_page()
   tab.click("Person")
 
@@ -63,6 +67,7 @@ test "prints are counted for the chosen animal" {
 }
 
 test "any gait can be looked up while nothing is moving" {
+  set_time_limit(120s)
   tab = open_page()
   expect tab.is_disabled(css("button.gallop"))
   wait(10s)

@@ -4,6 +4,7 @@ import ./helpers { draw, has_prints, has_walk, open_page, press, slide, snow, wa
 with test_tabs
 
 test "Undo takes back one trail at a time, newest first" {
+  set_time_limit(120s)
   tab = open_page()
   expect tab.is_disabled("Undo") and tab.is_disabled("Fresh snow")
   walk(tab, 200.0)
@@ -16,6 +17,7 @@ test "Undo takes back one trail at a time, newest first" {
 }
 
 test "fresh snow covers everything, and can be undone" {
+  set_time_limit(120s)
   tab = open_page()
   walk(tab, 200.0)
   tab.click("Fresh snow")
@@ -28,6 +30,7 @@ test "fresh snow covers everything, and can be undone" {
 }
 
 test "trails are still there after a reload, and cleared ones aren't" {
+  set_time_limit(120s)
   tab = open_page()
   walk(tab, 200.0)
   tab.click("Fresh snow")
@@ -58,6 +61,7 @@ test "two tabs that draw at once keep both trails, and Undo takes back only one'
 }
 
 test "a trail is kept on the page when the browser's storage is full" {
+  set_time_limit(120s)
   tab = open_page()
   tab.set_storage_full(true)
   walk(tab, 200.0)
@@ -65,6 +69,7 @@ test "a trail is kept on the page when the browser's storage is full" {
 }
 
 test "damaged storage gives fresh snow that can be drawn on" {
+  set_time_limit(120s)
   tab = open_page()
   tab.store(:local, "field", `{"routes":[{"animal":"dragon"}]}`)
   tab.reload()
@@ -74,6 +79,7 @@ test "damaged storage gives fresh snow that can be drawn on" {
 }
 
 test "leaving the tab ends the stroke" {
+  set_time_limit(120s)
   tab = open_page()
   press(tab, 300.0, 300.0)
   slide(tab, 300.0, 400.0, 300.0, 400.0)
@@ -84,6 +90,7 @@ test "leaving the tab ends the stroke" {
 }
 
 test "a trail at the edge stays in view when the window is narrowed" {
+  set_time_limit(120s)
   tab = open_page()
   tab.click("Person")
   middle = tab.bounding_box(snow()).height / 2.0
@@ -93,4 +100,38 @@ test "a trail at the edge stays in view when the window is narrowed" {
 
   // The trail reached 595 from the middle, and now there are 310 pixels for that.
   expect has_prints(tab, 510, 615, tab.bounding_box(snow()).height / 2.0 - 6.0)
+}
+
+// Nearly two minutes of galloping in circles, as it's stored.
+fn long_route(seed: Int) -> Text {
+  points = List.filled_by(5940, i => {
+    angle = F64(i) / 16.0
+    across = 250.0 * angle.cos() + 300.0 * (F64(i * seed) / 900.0).sin()
+    "[{across.to_int_clamped()},{(250.0 * angle.sin()).to_int_clamped()}]"
+  })
+
+  `{"animal":"dog","seed":` + "{seed}," + `"points":[` + points.join(",") + "]}"
+}
+
+test "a full field says that it has lost its oldest trail, and Undo brings that back" {
+  set_time_limit(180s)
+  tab = open_page()
+  routes = [1, 2, 3, 4, 5].map(long_route).join(",")
+  tab.store(:local, "field", `{"routes":[` + routes + "]}")
+  tab.reload()
+  wait(100ms)
+  gallop = tab.texts(css(".gallop small"))
+  walk(tab, 200.0)
+  expect tab.is_visible("The field is full, so snow has covered the oldest prints.")
+  tab.click("Dog")
+  expect tab.texts(css(".gallop small")) != gallop
+  tab.click("Undo")
+  expect tab.texts(css(".gallop small")) == gallop
+}
+
+test "the page survives being poked at random" {
+  set_time_limit(180s)
+  tab = open_page()
+  walk(tab, 200.0)
+  tab.run_random_steps(40)
 }

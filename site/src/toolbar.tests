@@ -4,6 +4,7 @@ import ./helpers { has_scarf, has_walk, open_page, snow, walk, walked }
 with test_tabs
 
 test "a replay wipes the snow, and brings the trails back in order under the scarf" {
+  set_time_limit(120s)
   tab = open_page()
   expect tab.is_disabled("Replay") and tab.is_disabled("Slow-mo")
   walk(tab, 200.0)
@@ -18,6 +19,7 @@ test "a replay wipes the snow, and brings the trails back in order under the sca
 }
 
 test "slow motion takes four times as long, and can be changed to full speed on the way" {
+  set_time_limit(120s)
   tab = open_page()
   walk(tab, 200.0)
 
@@ -32,6 +34,7 @@ test "slow motion takes four times as long, and can be changed to full speed on 
 }
 
 test "stopping a replay, or drawing during one, loses nothing" {
+  set_time_limit(120s)
   tab = open_page()
   walk(tab, 200.0)
   tab.click("Slow-mo")
@@ -43,6 +46,7 @@ test "stopping a replay, or drawing during one, loses nothing" {
 }
 
 test "Undo during a replay ends it" {
+  set_time_limit(120s)
   tab = open_page()
   walk(tab, 200.0)
   tab.click("Replay")
