@@ -121,3 +121,28 @@ test "everything fits a phone or a tablet, and the snow keeps its size as the ga
   footer = tab.bounding_box(css("footer"))
   expect footer.y + footer.height <= F64(height)
 }
+
+test "each animal leaves its own kind of print, turned the way that it was going" {
+  set_time_limit(120s)
+
+  // Going down the screen at 200 a second, this is where the first foot lands. A boot is long and
+  // narrow, a hoof is round, and a hare's front paw is small.
+  (animal, x, y, is_long, is_wide) = each(
+    ("Person", 612.0, 321.0, true, false),
+    ("Horse", 613.0, 248.0, true, true),
+    ("Hare", 603.0, 322.0, false, false),
+  )
+
+  tab = open_page()
+  tab.click(animal)
+  press(tab, 600.0, 300.0)
+  for step in 1..=4 {
+    wait(50ms)
+    tab.point_at(snow(), 600.0, 300.0 + 10.0 * F64(step))
+  }
+
+  wait(150ms)
+  expect tab.color_at(css("#prints"), x, y).a > 200
+  expect (tab.color_at(css("#prints"), x, y + 11.0).a > 200) == is_long
+  expect (tab.color_at(css("#prints"), x + 10.0, y).a > 200) == is_wide
+}

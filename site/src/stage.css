@@ -5,6 +5,7 @@
   background: #ecf1fa;
   cursor: crosshair;
   touch-action: none;
+  -webkit-touch-callout: none;
 }
 
 canvas {

@@ -118,6 +118,8 @@ pub view Stage() {
       }
     }
     on.pointermove={scene.move_stroke(event.id, on_snow(event), event.time_stamp)}
+    // A pause is a long press, which mustn't bring up the browser's menu.
+    on.contextmenu={event.prevent_default()}
     on.pointerup={scene.lift(event.id)}
     on.pointercancel={scene.lift(event.id)}
   >
@@ -127,7 +129,7 @@ pub view Stage() {
     <canvas id="air"></canvas>
     <canvas id="trees"></canvas>
     <Signs camera={@camera}/>
-    if scene.is_blank { <Invitation/> }
+    if scene.is_blank and not snow_over_prints.running { <Invitation/> }
   </div>
 }
 

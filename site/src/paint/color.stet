@@ -10,7 +10,7 @@ pub const toward_sun = Vector { x: -0.8, y: -0.6 }
 
 const sunlit = Color { red: 255.0, green: 252.0, blue: 245.0 }
 const level = Color { red: 236.0, green: 241.0, blue: 250.0 }
-const shaded = Color { red: 104.0, green: 134.0, blue: 192.0 }
+const shaded = Color { red: 92.0, green: 122.0, blue: 184.0 }
 
 // `light` is 0 on level snow, 1 on a slope that faces the sun, and -1 in the deepest shade.
 pub fn snow_color(light: F64, opacity: F64 = 1.0) -> Color {

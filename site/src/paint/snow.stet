@@ -46,7 +46,7 @@ fn paint_grain(pen: Pen, camera: Camera) {
     period = grain_tile_pixels / 2
     slope =
       hills(4, across, down, period: period) - hills(4, across - 0.5, down - 0.5, period: period)
-    snow_glaze(slope * if slope > 0.0 { 0.3 } else { 0.055 })
+    snow_glaze(slope * if slope > 0.0 { 0.24 } else { 0.04 })
   })
 
   pen.save()

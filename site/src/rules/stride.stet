@@ -74,7 +74,7 @@ pub table beats(animal: Animal, gait: Gait) -> List<Beat> {
   :hare   | :trot             => [beat(16, 0, 20), beat(26, 0, 20), beat(3, 4, 105), beat(55, 4, 105)]
   :hare   | :gallop           => [beat(12, 0, 12), beat(19, 0, 12), beat(5, 2, 95), beat(64, 2, 95)]
   _       | :shuffle or :walk => [beat(25, 52, 90), beat(25, 0, 90), beat(25, 52, 90), beat(25, 0, 90)]
-  _       | :trot             => [beat(0, 36, 75), beat(50, 0, 45), beat(0, 36, 75), beat(50, 0, 45)]
+  _       | :trot             => [beat(0, 32, 80), beat(50, 0, 35), beat(0, 32, 80), beat(50, 0, 35)]
   :dog    | :gallop           => [beat(12, 8, 70), beat(22, 8, 70), beat(12, 17, 45), beat(54, 17, 45)]
   :horse  | :gallop           => [beat(13, 4, 50), beat(15, 4, 50), beat(15, 4, 40), beat(57, 4, 40)]
 }

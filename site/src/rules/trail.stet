@@ -46,6 +46,7 @@ pub fn Trail.begin(route: Route) -> Trail {
 
 // The whole trail. The animal catches up with the hand and completes its last stride.
 pub fn Trail.along(route: Route) -> Trail {
+  claim result.animal() == route.animal
   claim result.prints.size > 0 and result.prints.size % result.animal().foot_count == 0
 
   var trail = Trail.begin(route)
