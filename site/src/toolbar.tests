@@ -9,11 +9,18 @@ test "a replay wipes the snow, and brings the trails back in order under the sca
   expect tab.is_disabled("Replay") and tab.is_disabled("Slow-mo")
   walk(tab, 200.0)
   walk(tab, 400.0)
+  tab.click("Horse")
   tab.click("Replay")
+  expect tab.texts(css("h2")) == ["Person Walk"]
   expect not has_walk(tab, 200.0) and walked(tab) == "0 prints"
   wait(750ms)
   expect has_walk(tab, 200.0) and not has_walk(tab, 400.0) and has_scarf(tab, 370, 410, 200.0)
   expect tab.texts(css(".sign")) == ["Walk"]
+
+  // The sign's middle is 60 pixels to the left of the first step.
+  (sign, field) = (tab.bounding_box(css(".sign")), tab.bounding_box(snow()))
+  expect (sign.x + sign.width / 2.0 - field.x).is_near(322.0, 3.0)
+  expect (sign.y + sign.height / 2.0 - field.y).is_near(140.0, 3.0)
   wait(3s)
   expect has_walk(tab, 400.0) and tab.is_enabled("Replay") and tab.count(css(".sign")) == 0
 }

@@ -1,3 +1,7 @@
+import json
+import test_tabs { css, open_blank_tab, wait }
+import ../rules/camera { Camera }
+import ../rules/field { Field }
 import ../rules/helpers { straight_route }
 
 fn print_at(speed: Int) -> Print { Trail.along(straight_route(:dog, [(speed, 300)])).prints[12] }
@@ -7,4 +11,20 @@ test "a gallop's crumbs come down behind the foot, and a walk has none" {
   expect grains(print).size == 22
   expect grains(print).all(grain => 5.0 < print.pose.at.x - grain.at.x < 70.0)
   expect grains(print_at(150)).is_empty()
+}
+
+test "the crumbs stay on the page's snow" with test_tabs {
+  route = straight_route(:person, [(1200, 24)])
+  tab = open_blank_tab()
+  tab.store(:local, "field", json.encode(Field { routes: [Frozen.of(route)] }))
+  tab.visit("/")
+  wait(100ms)
+  box = tab.bounding_box(css("#prints"))
+  camera = Camera.fitting(Vector { x: box.width, y: box.height }, Vector {})
+  crumbs = grains(Trail.along(route).prints[3]).filter(grain => grain.at.y.abs() > 28.0)
+  expect crumbs.size > 2
+  for crumb in crumbs {
+    at = camera.on_screen(crumb.at)
+    expect tab.color_at(css("#prints"), at.x, at.y).a > 50
+  }
 }

@@ -28,8 +28,9 @@ test "a hand that speeds up and then stops gives a walk, a trot, a gallop and a 
 }
 
 test "a twitch or a catch in a steady stroke leaves the gait alone" {
-  expect gaits_of(trail_of(:dog, [(120, 50), (2500, 8), (120, 50)])) == [:walk]
-  expect gaits_of(trail_of(:dog, [(400, 50), (0, 10), (400, 50)])) == [:walk, :trot]
+  lead_in = each(50..95)
+  expect gaits_of(trail_of(:dog, [(120, lead_in), (2500, 8), (120, 50)])) == [:walk]
+  expect gaits_of(trail_of(:dog, [(400, lead_in), (0, 10), (400, 50)])) == [:walk, :trot]
 }
 
 test "a hand that shakes across the limit of a trot doesn't flicker" {
