@@ -43,7 +43,7 @@ These are **proved**, for every animal and every series of speeds. The first fou
 These are **only tested**:
 
 - Turning the pointer's events into readings of speed. Each is an average over 0.1 seconds, and a tremble of up to 5 units is ignored.
-- That the orders are the ones that real animals use, and when and where each foot lands, including the shuffle at a pause.
+- That the orders are those in the table above, and when and where each foot lands, including the shuffle at a pause.
 - That a trail always does finish, and that the prints seen while drawing are the ones that are kept and replayed.
 - What the page paints and says, its buttons and keys, a second finger, an interrupted stroke, two tabs at once, full or damaged storage, and small screens.
 
