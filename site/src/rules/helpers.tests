@@ -1,5 +1,6 @@
 import ./gaits { Animal }
-import ./route { Coordinate, Point, Route }
+import ./route { Coordinate, Point, Recorder, Route }
+import ./vector { Vector }
 
 // A route due right from the middle. Each leg is a speed in units a second, and a number of ticks.
 pub fn straight_route(animal: Animal, legs: [(Int, Int)], seed: u32 = 7) -> Route {
@@ -12,4 +13,41 @@ pub fn straight_route(animal: Animal, legs: [(Int, Int)], seed: u32 = 7) -> Rout
   }
 
   Route { animal, seed, points }
+}
+
+// Something that a hand does, going due right. A sweep speeds up from nothing and slows down again.
+pub type Move = rest(ms: Int) | steady(speed: Int, ms: Int) | sweep(length: Int, ms: Int)
+
+fn Move.ms(self) -> Int {
+  match self {
+    :rest(ms) | :steady(_, ms) | :sweep(_, ms) => ms
+  }
+}
+
+// How far the hand has gone once the part `u` of the move's time has.
+pub fn Move.distance(self, u: F64) -> F64 {
+  match self {
+    :rest(_) => 0.0
+    :steady(speed, ms) => F64(speed * ms) / 1000.0 * u
+    :sweep(length, _) => F64(length) * (10.0 * u.powi(3) - 15.0 * u.powi(4) + 6.0 * u.powi(5))
+  }
+}
+
+// The route that's recorded from the middle, by a pointer that reports every 17 ms while it moves.
+pub fn drawn_route(animal: Animal, moves: [Move]) -> Route {
+  var recorder = Recorder(animal, 7, Vector {}, 0.0), x = 0.0, time = 0
+  for move in moves {
+    events = if move is :rest(_) { 0 } else { move.ms().ceil_div(17) }
+    for event in 1..=events {
+      ms = min(17 * event, move.ms())
+      recorder.move_to(Vector { x: x + move.distance(F64(ms) / F64(move.ms())) }, F64(time + ms))
+    }
+
+    x += move.distance(1.0)
+    time += move.ms()
+  }
+
+  recorder.wait_until(F64(time))
+  recorder.lift()
+  recorder.route
 }

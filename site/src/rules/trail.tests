@@ -1,5 +1,5 @@
 import ./gaits { Foot }
-import ./helpers { straight_route }
+import ./helpers { Move, drawn_route, straight_route }
 import ./route { Coordinate }
 
 fn trail_of(animal: Animal, legs: [(Int, Int)]) -> Trail {
@@ -93,6 +93,58 @@ test "going through a trail a frame at a time meets each print once" {
   }
 
   expect met == trail.prints
+}
+
+fn drawn(animal: Animal, moves: [Move]) -> Trail { Trail.along(drawn_route(animal, moves)) }
+
+// A stride's ground runs from its first print to the next stride's, or to the end of the route.
+data Ground { gait: Gait, from: F64, to: F64 }
+
+fn strides_of(trail: Trail) -> List<Ground> {
+  feet = trail.animal().foot_count
+  List.filled_by(trail.prints.size / feet, i => Ground {
+    gait: trail.prints[i * feet].step.gait,
+    from: trail.prints[i * feet].pose.at.x,
+    to: trail.prints.get((i + 1) * feet)?.pose.at.x else trail.path.end().x,
+  })
+}
+
+// How much of the ground between two places was galloped.
+fn galloped(trail: Trail, from: F64, to: F64) -> F64 {
+  strides_of(trail)
+    .filter(it => it.gait == :gallop)
+    .sum(it => max(min(it.to, to) - max(it.from, from), 0.0))
+}
+
+fn shuffles_only_near(trail: Trail, rests: [F64]) -> Bool {
+  trail.prints
+    .filter(it => it.step.gait == :shuffle)
+    .all(print => rests.any(x => (print.pose.at.x - x).abs() <= 250.0))
+}
+
+test "a dash is mostly galloped, and any shuffle stays where the hand rested" {
+  trail = drawn(each(Animal.all), [:rest(each(500, 0)), :sweep(1000, each(700, 1000, 1500))])
+  expect galloped(trail, 0.0, 1000.0) > 500.0
+  expect shuffles_only_near(trail, [0.0])
+}
+
+test "a hare hops, shuffles at a pause, and bounds for most of the dash that follows" {
+  trail = drawn(:hare, [:steady(120, 2000), :rest(1000), :sweep(1000, 1000)])
+  expect gaits_of(trail) == [:walk, :shuffle, :gallop]
+  expect galloped(trail, 240.0, 1240.0) > 500.0
+  expect shuffles_only_near(trail, [240.0])
+}
+
+test "a burst, a shake and a gradual rise through a pointer give the gaits that they should" {
+  expect gaits_of(drawn(:dog, [:steady(120, 1500), :steady(2500, 160), :steady(120, 1000)]))
+    == [:walk]
+
+  var shaky: List<Move> = [:steady(400, 800)]
+  for _ in 0..10 { shaky.extend([:steady(100, 160), :steady(380, 160)]) }
+  expect gaits_of(drawn(:horse, shaky)) == [:walk, :trot]
+
+  rising: List<Move> = [:steady(120, 2000), :steady(400, 1200), :steady(900, 1000), :rest(2000)]
+  expect gaits_of(drawn(:hare, rising)) == [:walk, :trot, :gallop, :shuffle]
 }
 
 fn scribble(animal: Animal, moves: [(i8, i8, u8)]) -> Route {
