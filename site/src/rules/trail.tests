@@ -147,6 +147,61 @@ test "a burst, a shake and a gradual rise through a pointer give the gaits that 
   expect gaits_of(drawn(:hare, rising)) == [:walk, :trot, :gallop, :shuffle]
 }
 
+type Millis = Int where 1 <= it <= 1500
+type Pace = Int where 1 <= it <= 2600
+type DashMillis = Int where 700 <= it <= 1500
+
+// Whatever a hand may do before or after a dash. A creep and a twitch have cases of their own,
+// since they'd seldom be drawn otherwise.
+type Wander =
+  | rest(Millis)
+  | go(Pace, Millis)
+  | creep(Pace, Millis)
+  | twitch(Pace, Millis)
+  | sweep(Pace, Millis)
+
+type Wanders = List<Wander> where it.size <= 4
+
+fn moves_of(wanders: [Wander]) -> List<Move> {
+  wanders.map(wander => match wander {
+    :rest(ms) => Move.rest(2 * ms)
+    :go(speed, ms) => :steady(speed, ms)
+    :creep(speed, ms) => :steady(speed / 8, ms)
+    :twitch(speed, ms) => :steady(speed, ms / 6 + 1)
+    :sweep(length, ms) => :sweep(length / 2, ms)
+  })
+}
+
+fn expect_dash_is_galloped(animal: Animal, before: [Move], ms: Int, after: [Move]) {
+  trail = drawn(animal, before.list() + [Move.sweep(1000, ms)] + after.list())
+  start = before.sum(move => move.distance(1.0))
+  expect galloped(trail, start, start + 1000.0) > 500.0
+
+  // A hand that's lifted at the end of its dash hasn't rested there.
+  next_rest = if after.is_empty() { 2000.0 } else { 1000.0 }
+  shuffle = trail.prints.filter(it => it.step.gait == :shuffle).map(it => it.pose.at.x - start)
+  expect shuffle.all(x => x <= 250.0 or x >= next_rest - 250.0)
+}
+
+test "a dash is mostly galloped, whatever the hand did before it and does after it" (
+  animal: Animal,
+  before: Wanders,
+  ms: DashMillis,
+  after: Wanders,
+) {
+  expect_dash_is_galloped(animal, moves_of(before), ms, moves_of(after))
+}
+
+test "a dash is mostly galloped, wherever in a stride it begins" {
+  (animal, ms) = (each(Animal.all), each(700, 1000, 1500))
+  for lead_in in 0..1500 by 20 {
+    expect_dash_is_galloped(animal, [:rest(2 * lead_in)], ms, [])
+    for speed in [60, 120, 400, 900] {
+      expect_dash_is_galloped(animal, [:rest(1000), :steady(speed, lead_in)], ms, [])
+    }
+  }
+}
+
 fn scribble(animal: Animal, moves: [(i8, i8, u8)]) -> Route {
   var points: List<Point> = [(0, 0)], x = 0, y = 0
   for (dx, dy, ticks) in moves[..min(moves.size, 30)] {
