@@ -28,13 +28,15 @@ L and R are left and right, F and B are front and back, and feet that are joined
 | Horse | LB, LF, RB, RF | LB, LF, RB, RF | LB+RF, RB+LF | LB, RB, LF, RF |
 | Hare (hop, lope, bound) | LF, RF, LB+RB | LF, RF, LB+RB | LF, RF, LB, RB | LF, RF, LB, RB |
 
+The animal runs about 0.4 seconds behind the hand, and ends where the hand did. So by the time that it reaches a stretch of ground, it's known whether the hand kept up its speed there, and the gait, the stride and the powder all belong to that ground. The meter's needle doesn't wait for it.
+
 ## The rules that it keeps
 
 These are **proved**, for every animal and every series of speeds. The first four are in `site/src/rules/stepper.stet`, and a trail's prints are proved to be that file's steps, one for one.
 
 - Within a gait, the feet land in that gait's order, and a stride uses each foot once.
-- The gait changes only after a completed stride, and only if every reading of the hand's speed in the last 0.3 seconds called for the change.
-- The gait never flickers. Any two changes are at least 0.3 seconds apart.
+- The gait changes only after a completed stride, and only if every one of the latest 0.3 seconds of readings of the hand's speed called for the change.
+- The gait never flickers. Any two changes are at least 0.3 seconds of readings apart.
 - The gait does follow the hand. If 0.3 seconds of readings since the last change are all clearly in another gait's range, the next stride is in that gait.
 - A finished trail ends with a completed stride.
 - The stride length that's chosen never shrinks as the speed rises. No powder is called for below trotting speed, and some always is at a gallop's.
@@ -43,6 +45,8 @@ These are **proved**, for every animal and every series of speeds. The first fou
 These are **only tested**:
 
 - Turning the pointer's events into readings of speed. Each is an average over 0.1 seconds, and a tremble of up to 5 units is ignored.
+- That a dash is mostly galloped. A sweep of 1,000 units in 0.7 to 1.5 seconds is galloped for more than half of its length, by every animal, from a rest or in the middle of a trail. None of its shuffle prints is more than 250 units from where the hand rested.
+- That the animal keeps within half a second of the hand and ends where the hand did, and that its changes of gait are seen as far apart as their readings were.
 - That the orders are those in the table above, and when and where each foot lands, including the shuffle at a pause.
 - That a trail always does finish, and that the prints seen while drawing are the ones that are kept and replayed.
 - What the page paints and says, its buttons and keys, a second finger, an interrupted stroke, two tabs at once, full or damaged storage, and small screens.
@@ -52,7 +56,9 @@ The saved picture's size is tested, and so is that it changes with the trails an
 ## What the brief left open
 
 - A pause is a gait of its own, the shuffle, so it waits for a completed stride too. An animal that's stopped in the middle of one finishes it on the spot.
-- A trail begins at a walk, unless the hand starts by holding still. A sudden dash or stop can skip a gait.
+- A trail begins in the gait that the hand's first 0.3 seconds call for, or at a walk if they don't agree. Lifting the hand isn't a pause.
+- A sudden dash or stop skips the gaits between. A change to a walk or a trot is put off while the hand is already going at 900 or more, or has been still for 0.2 seconds, since it would hold off the gallop or the shuffle. After 0.6 seconds it's put off no longer.
+- A speed that lasts only just 0.3 seconds can be over before the stride is, and then the gait doesn't change.
 - A stroke ends after two minutes, or when the window is left. Only three seconds of a pause are kept.
 - The field holds about ten minutes of drawing. After that the oldest trails are snowed over, with a notice, and Undo brings them back.
 - Tabs share one field. Undo starts over after a reload, or when another tab draws.

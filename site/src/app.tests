@@ -1,5 +1,7 @@
 import test_tabs { css, open_blank_tab, open_tab, wait }
-import ./helpers { draw, has_prints, has_scarf, open_page, press, slide, snow, walked }
+import ./helpers {
+  draw, has_prints, has_scarf, open_page, press, slide, snow, wait_for_animal, walked,
+}
 
 with test_tabs
 
@@ -69,12 +71,34 @@ test "the scarf follows the hand, and goes once the trail is finished" {
   expect not has_scarf(tab, 480, 515, 300.0)
 }
 
+test "the scarf appears at a touch, and is within half a second of a flick across the snow" {
+  set_time_limit(120s)
+  tab = open_page()
+  press(tab, 30.0, 300.0)
+  wait(250ms)
+  expect has_scarf(tab, 15, 50, 300.0)
+  slide(tab, 30.0, 1230.0, 300.0, 8000.0)
+  wait(500ms)
+  expect has_scarf(tab, 1200, 1240, 300.0)
+}
+
+test "the animal runs on without a hitch when the hand stops ahead of it" {
+  set_time_limit(120s)
+  tab = open_page()
+  press(tab, 100.0, 300.0)
+  slide(tab, 100.0, 900.0, 300.0, 1000.0)
+  expect has_scarf(tab, 475, 500, 300.0) and not has_scarf(tab, 515, 560, 300.0)
+  wait(300ms)
+  expect has_scarf(tab, 775, 800, 300.0)
+}
+
 test "a sprint leaves powder in the air behind it, and a walk doesn't" {
   set_time_limit(120s)
   (speed, is_fast) = each((200.0, false), (1000.0, true))
   tab = open_page()
   press(tab, 300.0, 300.0)
   slide(tab, 300.0, 900.0, 300.0, speed)
+  wait_for_animal()
   expect [640.0, 680.0, 720.0].any(x => tab.color_at(css("#air"), x, 310.0).a > 10) == is_fast
 }
 
@@ -141,6 +165,7 @@ test "each animal leaves its own kind of print, turned the way that it was going
     tab.point_at(snow(), 600.0, 300.0 + 10.0 * F64(step))
   }
 
+  wait_for_animal()
   wait(150ms)
   expect tab.color_at(css("#prints"), x, y).a > 200
   expect (tab.color_at(css("#prints"), x, y + 11.0).a > 200) == is_long

@@ -6,7 +6,12 @@ import ./scene
 
 var looked_up = Gait.walk
 
-live now = if scene.playhead is some(playhead) { reading_at(playhead, scene.trails) } else { none }
+live now = if scene.playhead is some(playhead) {
+  reading_at(playhead, scene.trails, hand_lead_ms: scene.hand_lead_ms)
+} else {
+  none
+}
+
 live animal = @now?.animal else scene.animal
 live gait = @now?.gait else @looked_up
 

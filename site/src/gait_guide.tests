@@ -1,5 +1,6 @@
 import test_tabs { BrowserTab, css, wait }
-import ./helpers { draw, open_page, press, slide }
+import ./helpers { draw, open_page, press, slide, snow }
+import ./rules/helpers as routes { Move }
 
 with test_tabs
 
@@ -24,6 +25,39 @@ test "the gait follows the hand from a walk to a trot, a gallop and a shuffle" {
   expect heading(tab) == "Horse Shuffle"
 }
 
+test "a dash is galloped while it's drawn, and has the same prints after a reload" {
+  set_time_limit(120s)
+  tab = open_page()
+  press(tab, 100.0, 300.0)
+  wait(500ms)
+  for i in 1..=14 {
+    wait(50ms)
+    tab.point_at(snow(), 100.0 + Move.sweep(1000, 700).distance(F64(i) / 14.0), 300.0)
+  }
+
+  expect heading(tab) == "Dog Gallop"
+  tab.pointer_up()
+  wait(2s)
+  counts: List<Text> = ["Shuffle 4 prints", "Walk 0 prints", "Trot 0 prints", "Gallop 16 prints"]
+  expect tab.texts(css(".meter button")) == counts
+  tab.reload()
+  wait(100ms)
+  expect tab.texts(css(".meter button")) == counts
+}
+
+test "the needle follows the hand without waiting for the animal, which it follows in a replay" {
+  set_time_limit(120s)
+  tab = open_page()
+  press(tab, 100.0, 300.0)
+  slide(tab, 100.0, 190.0, 300.0, 150.0)
+  slide(tab, 190.0, 565.0, 300.0, 1500.0)
+  expect tab.attribute(css(".needle"), "style") == "left: 100%;"
+  tab.pointer_up()
+  tab.click("Replay")
+  wait(500ms)
+  expect tab.attribute(css(".needle"), "style") == "left: 39%;"
+}
+
 test "a shaky hand doesn't change the gait" {
   set_time_limit(120s)
   tab = open_page()
@@ -42,7 +76,7 @@ test "the feet light up in the gait's order" {
   tab = open_page()
   press(tab, 100.0, 300.0)
   var lit = List<Text>()
-  for x in 100..250 by 10 {
+  for x in 100..290 by 10 {
     slide(tab, F64(x), F64(x + 10), 300.0, 100.0)
     for foot in tab.texts(css("li[aria-current=true]")) {
       if lit.last() != foot { lit.push(foot) }

@@ -24,6 +24,9 @@ pub fn slide(tab: BrowserTab, from: F64, to: F64, y: F64, speed: F64) {
   }
 }
 
+// Waits for the animal to get to where the hand is now.
+pub fn wait_for_animal() { wait(400ms) }
+
 // Draws a whole trail along a row, and waits for it to settle.
 pub fn draw(tab: BrowserTab, from: F64, to: F64, y: F64, speed: F64) {
   press(tab, from, y)

@@ -7,16 +7,17 @@ import ./rules/field { Field }
 import ./rules/gaits { Animal }
 import ./rules/playback { Playhead, portions_at }
 import ./rules/reading { Sign, signs_beside }
-import ./rules/route { Recorder }
-import ./rules/trail { Trail }
+import ./rules/route { Recorder, patience_ms }
+import ./rules/trail { Trail, lag_ms }
 import ./rules/vector { Vector }
 import ./sound
 
 // A hidden tab gets no frames, so a longer gap between two of them counts as this much.
 const longest_frame_ms = 100.0
 
-// The playhead keeps at least this close to the hand.
-const longest_lag_ms = 40.0
+// When the hand stops, the recorder falls silent for a moment, and the animal is still running. So
+// the playhead keeps that much of the trail in reserve, and never more than this.
+const longest_reserve_ms = patience_ms + 20.0
 
 pub table Replay | rate: F64 {
   full_speed     | 1.0
@@ -56,6 +57,9 @@ pub live trails = if @stroke is some(stroke) {
 
 pub live portions = portions_at(@playhead, @trails)
 
+// How far the hand is ahead of the playhead. A replay or a demo has no hand.
+pub live hand_lead_ms = if @replay is none and @demo is none { lag_ms } else { 0.0 }
+
 pub live signs = if @replay is not none or @demo is not none {
   newest_signs()
 } else {
@@ -88,7 +92,7 @@ pub fn begin_stroke(pointer: Int, at: Vector, time: F64) {
   @replay = none
   recorder = Recorder(@animal, new_seed(), at, time)
   @stroke = Stroke { pointer, recorder, trail: Trail.begin(recorder.route) }
-  @playhead = Playhead { trail: @finished_trails.size }
+  @playhead = Playhead { trail: @finished_trails.size, time: -(lag_ms + patience_ms) }
 }
 
 pub fn move_stroke(pointer: Int, at: Vector, time: F64) {
@@ -183,10 +187,10 @@ fn advance(before: Playhead, now: F64, ms: F64) {
   if edit @stroke is some(stroke) {
     stroke.recorder.wait_until(now)
     stroke.trail.catch_up(stroke.recorder.route)
-    latest = stroke.trail.duration()
+    latest = stroke.trail.settled_until()
     @playhead = Playhead {
       ..before,
-      time: (before.time + ms).clamp(latest - longest_lag_ms, latest),
+      time: (before.time + ms).clamp(latest - longest_reserve_ms, latest),
     }
   } else {
     @playhead = before.after(ms * (@replay?.rate else 1.0), @trails)

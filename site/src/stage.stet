@@ -84,7 +84,7 @@ task paint_air {
   now = scene.playhead else return
   trail = scene.trails.get(now.trail) else return
   paint_flying_powder(air, trail, now.time)
-  paint_scarf(air, trail, now.time)
+  paint_scarf(air, trail, now.time, scene.hand_lead_ms)
 }
 
 // This copies the prints and fades the copy, so the real ones can be cleared at once.

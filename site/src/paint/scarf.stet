@@ -15,12 +15,14 @@ const collar_radius = 10.0
 const tail_width = 8.5
 const tail_segments = 14
 
-pub fn paint_scarf(pen: Pen, trail: Trail, time: F64) {
+// It appears as the hand comes down, which is before the animal sets out.
+pub fn paint_scarf(pen: Pen, trail: Trail, time: F64, hand_lead_ms: F64) {
   neck = trail.path.pose_at(trail.distance_at(time))
   tails = [tail(trail, time, -1.0), tail(trail, time, 1.0)]
 
   pen.save()
-  pen.global_alpha = ease(time / 150.0) * ease((trail.duration() + settling_ms - time) / 400.0)
+  fade_in = ease((time + hand_lead_ms) / 150.0)
+  pen.global_alpha = fade_in * ease((trail.duration() + settling_ms - time) / 400.0)
   pen.line_join = :round
   pen.line_width = tail_width
   pen.stroke_style = "rgb(70 100 175 / 0.16)"

@@ -10,17 +10,21 @@ const top_speed = 1400
 
 const sign_distance = 60.0
 
-// What a moving animal is doing. `foot` is the one that landed last.
+// What a moving animal is doing. `foot` is the one that landed last, and `speed` is the hand's.
 pub data Reading { animal: Animal, gait: Gait, foot: Foot?, speed: Size }
 
-pub fn reading_at(playhead: Playhead, trails: [Frozen<Trail>]) -> Reading? {
+pub fn reading_at(
+  playhead: Playhead,
+  trails: [Frozen<Trail>],
+  hand_lead_ms: F64 = 0.0,
+) -> Reading? {
   trail = try trails.get(playhead.trail)
   step = trail.prints[..trail.prints_by(playhead.time)].last()?.step
   Reading {
     animal: trail.animal(),
     gait: step?.gait else :walk,
     foot: step?.foot,
-    speed: trail.speed_at(playhead.time),
+    speed: trail.speed_at(playhead.time + hand_lead_ms),
   }
 }
 

@@ -17,7 +17,7 @@ const slack = 5.0
 const longest_pause_ticks = 150
 
 // A hand that hasn't been heard from for this long is taken to be still.
-const patience_ms = 80.0
+pub const patience_ms = 80.0
 
 pub type Coordinate = Int where -max_coordinate <= it <= max_coordinate
 pub type Point = (Coordinate, Coordinate)

@@ -8,6 +8,12 @@ pub const tick_ms = 20
 // A change of speed is sustained once it has lasted this many ticks, which is 0.3 seconds.
 pub const hold_ticks = 15
 
+// A walk or a trot is put off if the hand is already this fast, or has been still for this many
+// ticks. A hand that wavers can seem so at every stride, which is why the wait has a limit.
+const dashing_speed = 900
+const stopping_ticks = 10
+const longest_wait_ticks = 30
+
 // `tick` is how many speeds had been read when the foot landed.
 pub data Step { foot: Foot, gait: Gait, tick: Size }
 
@@ -17,6 +23,7 @@ pub type Stepper {
   pub readonly speeds: List<Size> = [],
   pub readonly steps: List<Step> = [],
   changed_at: Size = 0,
+  put_off_since: Size? = none,
 }
   // Within a gait, the feet land in that gait's order.
   claim every i, step in @steps {
@@ -93,8 +100,13 @@ pub fn Stepper.step(edit self) -> Step {
   tick = @speeds.size
   beat = @beat()
   if beat == 0 and tick - @changed_at >= hold_ticks {
-    gait = gait_after(@gait, @speeds[tick - hold_ticks..])
-    if gait != @gait {
+    recent = @speeds[tick - hold_ticks..]
+    gait = gait_after(@gait, recent)
+    since = @put_off_since else tick
+    can_wait = gait != @gait and tick - since < longest_wait_ticks
+    is_put_off = can_wait and is_passing_through(gait, recent)
+    @put_off_since = if is_put_off { since } else { none }
+    if gait != @gait and not is_put_off {
       @gait = gait
       @changed_at = tick
     }
@@ -122,6 +134,14 @@ fn gait_after(current: Gait, recent: [Size]) -> Gait {
   kept = fastest_gait(gait => gait.keeps_to <= fastest)
   if started.is_faster_than(current) { return started }
   if current.is_faster_than(kept) { kept } else { current }
+}
+
+// A hand that has broken into a dash, or has stopped, only passed through the speeds between. A
+// change to one of their gaits would hold off the gallop or the shuffle that's about to be due.
+fn is_passing_through(gait: Gait, recent: [Size]) -> Bool {
+  if gait is :shuffle | :gallop { return false }
+  is_dashing = recent[hold_ticks - 1] >= dashing_speed
+  is_dashing or recent[hold_ticks - stopping_ticks..].all(speed => speed < Gait.walk.keeps_to)
 }
 
 fn fastest_gait(is_possible: fn(Gait) -> Bool) -> Gait {

@@ -54,6 +54,23 @@ test "a speed between a gait's two limits neither starts it nor ends it" {
   expect dog.gait == :trot
 }
 
+test "a hand on its way to a dash or a stop skips the gaits between" {
+  var dog = Stepper(:dog)
+  hold(edit dog, 300, 5)
+  hold(edit dog, 1500, 10)
+  _ = stride(edit dog)
+  expect dog.gait == :walk
+  hold(edit dog, 1500, 5)
+  _ = stride(edit dog)
+  expect dog.gait == :gallop
+  hold(edit dog, 300, 5)
+  hold(edit dog, 0, 10)
+  _ = stride(edit dog)
+  expect dog.gait == :gallop
+  hold(edit dog, 0, 5)
+  expect dog.step().gait == :shuffle
+}
+
 test "a hand that lurches between a standstill and a dash never changes the gait" {
   var horse = Stepper(:horse)
   for _ in 0..20 {

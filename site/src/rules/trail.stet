@@ -2,7 +2,7 @@
 import ./gaits { Animal, Gait }
 import ./noise { wobble }
 import ./path { Path, Pose }
-import ./route { Point, Route, position }
+import ./route { Route, position }
 import ./stepper { Step, Stepper, hold_ticks, tick_ms }
 import ./stride { Placing, beats, standing_place, stride_length }
 import ./vector { Vector }
@@ -10,20 +10,31 @@ import ./vector { Vector }
 // The hand's speed is its average over this many ticks.
 const speed_ticks = 5
 
-// Each tick, the animal closes this much of the gap to the hand, which rounds off sharp corners.
+// The animal heads for where the hand was this many ticks ago. So by the time that it reaches a
+// stretch of ground, the stepper knows whether the hand's speed there was sustained.
+const lag_ticks = hold_ticks
+pub const lag_ms = F64(lag_ticks * tick_ms)
+
+// Each tick, the animal closes this much of the gap to its goal, which rounds off sharp corners.
 const eagerness = 0.4
-const longest_move = 80.0
+
+// This is enough to keep within half a second of a flick across the whole screen.
+const longest_move = 200.0
 
 // When the hand stops, the animal finishes its stride on the spot, shuffles for a while, and then
 // rests. It begins no new stride until the stop has been sustained, so that one is a shuffle.
 const ticks_before_finishing = 8
 const ticks_before_shuffling = speed_ticks + hold_ticks
 const ticks_before_resting = 100
-const treading_strides_a_tick = 1.0 / 36.0
+const shuffling_strides_a_tick = 1.0 / 36.0
 
-// `time` is in milliseconds from the trail's start. A scuff is made by treading on the spot.
+// The animal gets to a pause late, so it has to finish briskly to shuffle before the hand moves on.
+const finishing_strides_a_tick = 1.0 / 20.0
+
+// `time` is in milliseconds from when the animal set out. A scuff is made by treading on the spot.
 pub data Print { step: Step, pose: Pose, time: F64, speed: Size, is_scuff: Bool, seed: Int }
 
+// The animal is heading for `goal`, and `next_goals` are the places where the hand has been since.
 pub type Trail {
   pub readonly seed: u32,
   pub readonly stepper: Stepper,
@@ -31,7 +42,10 @@ pub type Trail {
   pub readonly path: Path,
   hand: Vector,
   recent_moves: List<F64> = [],
-  still_ticks: Int = 0,
+  hand_still_ticks: Int = 0,
+  goal: Vector,
+  goal_still_ticks: Int = 0,
+  next_goals: List<Vector> = [],
   strides_until_step: F64 = 0.2,
 }
   // The prints are the stepper's steps, one for one, so they keep all of its rules.
@@ -41,7 +55,13 @@ pub type Trail {
 // A trail with only the first point of `route` behind it.
 pub fn Trail.begin(route: Route) -> Trail {
   start = position(route.points[0])
-  Trail { seed: route.seed, stepper: Stepper(route.animal), path: Path(start), hand: start }
+  Trail {
+    seed: route.seed,
+    stepper: Stepper(route.animal),
+    path: Path(start),
+    hand: start,
+    goal: start,
+  }
 }
 
 // The whole trail. The animal catches up with the hand and completes its last stride.
@@ -51,17 +71,30 @@ pub fn Trail.along(route: Route) -> Trail {
 
   var trail = Trail.begin(route)
   trail.catch_up(route)
-  while not trail.has_arrived() { trail.follow(route.points[route.points.size - 1]) }
+
+  // A lifted hand isn't a pause, so it isn't read as still until the animal has caught up.
+  while not trail.has_arrived() {
+    if trail.next_goals.is_empty() { trail.read_hand(trail.hand) }
+    trail.advance()
+  }
+
   trail
 }
 
 // Follows the points that have been added to `route` since the last call.
 pub fn Trail.catch_up(edit self, route: Route) {
-  for point in route.points[@stepper.speeds.size + 1..] { @follow(point) }
+  for point in route.points[@stepper.speeds.size + 1..] {
+    @read_hand(position(point))
+    if @next_goals.size > lag_ticks { @advance() }
+  }
 }
 
 pub fn Trail.animal(self) -> Animal { @stepper.animal }
-pub fn Trail.duration(self) -> F64 { F64(@stepper.speeds.size * tick_ms) }
+pub fn Trail.duration(self) -> F64 { F64(@ticks() * tick_ms) }
+
+// While a trail is being drawn, its prints are settled up to this time, which is negative at first.
+pub fn Trail.settled_until(self) -> F64 { F64(@stepper.speeds.size * tick_ms) - lag_ms }
+
 pub fn Trail.prints_by(self, time: F64) -> Size { @prints.partition_point(it => it.time <= time) }
 pub fn Trail.distance_at(self, time: F64) -> F64 { @path.distance_after(time / F64(tick_ms)) }
 
@@ -74,14 +107,21 @@ pub fn Trail.speed_at(self, time: F64) -> Size {
   @stepper.speeds.get((time / F64(tick_ms)).ceil().to_int_clamped(1, 1_000_000) - 1) else 0
 }
 
+// How many ticks the animal has played.
+fn Trail.ticks(self) -> Int { @stepper.speeds.size - @next_goals.size }
+
 fn Trail.has_arrived(self) -> Bool {
-  (@hand - @path.end()).length() < 1.0 and not @prints.is_empty() and @stepper.beat() == 0
+  is_at_end = @next_goals.is_empty() and (@goal - @path.end()).length() < 1.0
+  is_at_end and not @prints.is_empty() and @stepper.beat() == 0
 }
 
-// Plays one tick.
-fn Trail.follow(edit self, point: Point) {
-  speed = @read_hand(position(point))
-  move = ((@hand - @path.end()) * eagerness).limited_to(longest_move)
+// Plays one tick, at the speed that the hand had over the same ground.
+fn Trail.advance(edit self) {
+  speed = @stepper.speeds[@ticks()]
+  goal = @next_goals.remove(0)
+  @goal_still_ticks = if goal == @goal { @goal_still_ticks + 1 } else { 0 }
+  @goal = goal
+  move = ((goal - @path.end()) * eagerness).limited_to(longest_move)
   @path.extend(move)
 
   // Several feet may land within the tick, and `passed` is how much of it has gone.
@@ -99,28 +139,29 @@ fn Trail.follow(edit self, point: Point) {
   }
 }
 
-// Gives the hand's speed.
-fn Trail.read_hand(edit self, hand: Vector) -> Size {
-  @still_ticks = if hand == @hand { @still_ticks + 1 } else { 0 }
+fn Trail.read_hand(edit self, hand: Vector) {
+  @hand_still_ticks = if hand == @hand { @hand_still_ticks + 1 } else { 0 }
   @recent_moves.push((hand - @hand).length())
   if @recent_moves.size > speed_ticks { _ = @recent_moves.remove(0) }
   @hand = hand
+  @next_goals.push(hand)
 
   seconds = F64(@recent_moves.size * tick_ms) / 1000.0
   speed: Size = (@recent_moves.sum() / seconds).round().to_int_clamped(0, 1_000_000)
   @stepper.read_speed(speed)
-  speed
 }
 
 fn Trail.strides_a_tick(self, distance: F64, speed: Size) -> F64 {
   by_moving = distance / F64(stride_length(@animal(), @stepper.gait, speed))
-  if @is_treading() { max(by_moving, treading_strides_a_tick) } else { by_moving }
+  is_shuffling = @stepper.gait == :shuffle
+  by_treading = if is_shuffling { shuffling_strides_a_tick } else { finishing_strides_a_tick }
+  if @is_treading() { max(by_moving, by_treading) } else { by_moving }
 }
 
 // The animal never rests with a stride half done.
 fn Trail.is_treading(self) -> Bool {
-  if @stepper.beat() != 0 { return @still_ticks >= ticks_before_finishing }
-  ticks_before_shuffling <= @still_ticks < ticks_before_resting
+  if @stepper.beat() != 0 { return @goal_still_ticks >= ticks_before_finishing }
+  ticks_before_shuffling <= @hand_still_ticks < ticks_before_resting
 }
 
 fn Trail.land(edit self, time: F64, speed: Size) {

@@ -1,6 +1,6 @@
 import ./gaits { Foot }
 import ./helpers { Move, drawn_route, straight_route }
-import ./route { Coordinate }
+import ./route { Coordinate, Point }
 
 fn trail_of(animal: Animal, legs: [(Int, Int)]) -> Trail {
   Trail.along(straight_route(animal, legs))
@@ -30,13 +30,13 @@ test "a hand that speeds up and then stops gives a walk, a trot, a gallop and a 
 test "a twitch or a catch in a steady stroke leaves the gait alone" {
   lead_in = each(50..95)
   expect gaits_of(trail_of(:dog, [(120, lead_in), (2500, 8), (120, 50)])) == [:walk]
-  expect gaits_of(trail_of(:dog, [(400, lead_in), (0, 10), (400, 50)])) == [:walk, :trot]
+  expect gaits_of(trail_of(:dog, [(400, lead_in), (0, 10), (400, 50)])) == [:trot]
 }
 
 test "a hand that shakes across the limit of a trot doesn't flicker" {
   var legs: List<(Int, Int)> = [(400, 40)]
   for _ in 0..30 { legs.extend([(100, 8), (380, 8)]) }
-  expect gaits_of(trail_of(:horse, legs)) == [:walk, :trot]
+  expect gaits_of(trail_of(:horse, legs)) == [:trot]
 }
 
 test "prints are a stride apart, and further apart at speed" {
@@ -76,7 +76,32 @@ test "a pause leaves a few scuffs around one spot, however long it is" {
 
 test "wherever in a stride the hand stops, the next gait is the shuffle" {
   trail = trail_of(each(Animal.all), [(820, each(50..66)), (0, 100)])
-  expect gaits_of(trail) == [:walk, :gallop, :shuffle]
+  expect gaits_of(trail) == [:gallop, :shuffle]
+}
+
+test "wherever in a stride the hand stops, a pause of 0.9 seconds is enough for a shuffle" {
+  (animal, speed) = (each(Animal.all), each(120, 900))
+  for lead_in in 50..110 {
+    expect gaits_of(trail_of(animal, [(speed, lead_in), (0, 45), (speed, 40)])).has(:shuffle)
+  }
+}
+
+test "wherever in a stride the hand is lifted, the animal finishes in the gait that it's in" {
+  animal = each(Animal.all)
+  for ms in 1000..1500 by 3 {
+    expect gaits_of(drawn(animal, [:steady(820, ms)])) == [:gallop]
+  }
+}
+
+test "a hand that wavers between a trot and a dash isn't left walking, whatever its rhythm" {
+  (animal, fast) = (each(Animal.all), each(700, 1000, 1500, 2000))
+  (slow_ticks, fast_ticks) = (each(3..14), each(3..12))
+  var legs: List<(Int, Int)> = [(120, 50)]
+  for _ in 0..20 { legs.extend([(350, slow_ticks), (fast, fast_ticks)]) }
+  last_walked = trail_of(animal, legs).prints.last_where(it => it.step.gait == :walk)
+
+  // It may wait for 0.6 seconds, and finish a stride of up to 168 units before and after that.
+  expect (last_walked?.time else 0.0) < 1000.0 + 600.0 + 2.0 * 168.0 / 0.35
 }
 
 test "a tap leaves the animal standing on all its feet" {
@@ -141,7 +166,7 @@ test "a burst, a shake and a gradual rise through a pointer give the gaits that 
 
   var shaky: List<Move> = [:steady(400, 800)]
   for _ in 0..10 { shaky.extend([:steady(100, 160), :steady(380, 160)]) }
-  expect gaits_of(drawn(:horse, shaky)) == [:walk, :trot]
+  expect gaits_of(drawn(:horse, shaky)) == [:trot]
 
   rising: List<Move> = [:steady(120, 2000), :steady(400, 1200), :steady(900, 1000), :rest(2000)]
   expect gaits_of(drawn(:hare, rising)) == [:walk, :trot, :gallop, :shuffle]
@@ -202,6 +227,11 @@ test "a dash is mostly galloped, wherever in a stride it begins" {
   }
 }
 
+test "a twitch just before a dash doesn't use up the animal's wait for it" {
+  expect_dash_is_galloped(:person, [:steady(2060, 125)], 700, [])
+  expect_dash_is_galloped(:hare, [:rest(849), :steady(215, 384), :sweep(508, 215)], 700, [])
+}
+
 fn scribble(animal: Animal, moves: [(i8, i8, u8)]) -> Route {
   var points: List<Point> = [(0, 0)], x = 0, y = 0
   for (dx, dy, ticks) in moves[..min(moves.size, 30)] {
@@ -226,6 +256,25 @@ test "any scribble's prints come in time order, close to the animal" (
   }
 }
 
+test "any scribble ends where the hand did" (animal: Animal, moves: List<(i8, i8, u8)>) {
+  route = scribble(animal, moves)
+  trail = Trail.along(route)
+  expect (trail.path.end() - position(route.points[route.points.size - 1])).length() < 1.0
+  expect trail.duration() >= F64((route.points.size - 1) * tick_ms)
+}
+
+// The stepper's claim counts the hand's ticks, and this counts the animal's.
+test "any two changes of gait are seen at least 15 ticks apart" (animal: Animal, wanders: Wanders) {
+  prints = drawn(animal, moves_of(wanders)).prints
+  var last_change = -15.0
+  for i in 1..prints.size {
+    if prints[i].step.gait == prints[i - 1].step.gait { continue }
+    tick = (prints[i].time / 20.0).ceil()
+    expect tick - last_change >= 15.0
+    last_change = tick
+  }
+}
+
 test "the prints that appear while drawing are the ones that are kept" (
   animal: Animal,
   moves: List<(i8, i8, u8)>,
@@ -236,5 +285,7 @@ test "the prints that appear while drawing are the ones that are kept" (
     growing.catch_up(Route { ..route, points: route.points[..size] })
   }
 
-  expect growing.prints == Trail.along(route).prints[..growing.prints.size]
+  kept = Trail.along(route)
+  expect growing.prints == kept.prints[..growing.prints.size]
+  expect growing.prints.size == kept.prints_by(growing.settled_until())
 }
