@@ -172,6 +172,14 @@ test "a burst, a shake and a gradual rise through a pointer give the gaits that 
   expect gaits_of(drawn(:hare, rising)) == [:walk, :trot, :gallop, :shuffle]
 }
 
+test "a burst that's too brief to change the gait still lengthens the stride" {
+  trail = drawn(:person, [:rest(1000), :sweep(500, 150)])
+  expect not gaits_of(trail).has(:trot) and not gaits_of(trail).has(:gallop)
+  strides = strides_of(trail).filter(it => 100.0 <= it.from and it.to <= 450.0)
+  expect strides.size >= 2
+  for stride in strides { expect stride.to - stride.from > 102.0 }
+}
+
 type Millis = Int where 1 <= it <= 1500
 type Pace = Int where 1 <= it <= 2600
 type DashMillis = Int where 700 <= it <= 1500
