@@ -49,6 +49,13 @@ pub proof fn speed_lengthens_the_stride(
   }
 }
 
+// At galloping speed, a stride in any gait is longer than a walk's at any walking speed.
+pub proof fn a_burst_outreaches_a_walk(animal: Animal, gait: Gait, speed: Size, walking_speed: Size) {
+  claim if speed >= Gait.gallop.starts_at and walking_speed < Gait.trot.starts_at {
+    stride_length(animal, gait, speed) > stride_length(animal, :walk, walking_speed)
+  }
+}
+
 // How many grains of powder a foot kicks up at this speed.
 pub fn powder_grains(speed: Size) -> Size {
   claim if speed < Gait.trot.starts_at { result == 0 }

@@ -235,6 +235,25 @@ test "a dash is mostly galloped, wherever in a stride it begins" {
   }
 }
 
+type BurstLength = Int where 500 <= it <= 1240
+type BurstMillis = Int where 150 <= it <= 250
+
+test "the strides that a burst leaves on the snow are longer than a slow walk's" (
+  animal: Animal,
+  before: Wanders,
+  length: BurstLength,
+  ms: BurstMillis,
+) {
+  stroll = strides_of(drawn(animal, [:steady(110, 5000)]))[2]
+  lead_in = moves_of(before) + [Move.rest(each(0, 1000))]
+  start = lead_in.sum(move => move.distance(1.0))
+  for stride in strides_of(drawn(animal, lead_in + [Move.sweep(length, ms)])) {
+    if start + 0.2 * F64(length) <= stride.from and stride.to <= start + 0.9 * F64(length) {
+      expect stride.to - stride.from > stroll.to - stroll.from
+    }
+  }
+}
+
 test "a twitch just before a dash doesn't use up the animal's wait for it" {
   expect_dash_is_galloped(:person, [:steady(2060, 125)], 700, [])
   expect_dash_is_galloped(:hare, [:rest(849), :steady(215, 384), :sweep(508, 215)], 700, [])
