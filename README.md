@@ -39,13 +39,14 @@ These are **proved**, for every animal and every series of speeds. The first fou
 - The gait never flickers. Any two changes are at least 0.3 seconds of readings apart.
 - The gait does follow the hand. If 0.3 seconds of readings since the last change are all clearly in another gait's range, the next stride is in that gait.
 - A finished trail ends with a completed stride.
-- The stride length that's chosen never shrinks as the speed rises. No powder is called for below trotting speed, and some always is at a gallop's.
+- The stride length that's chosen never shrinks as the speed rises. At galloping speed it's longer, in any gait, than a walk's at any walking speed. No powder is called for below trotting speed, and some always is at a gallop's.
 - Adding a trail keeps all the others while there's room, and otherwise drops only the oldest ones.
 
 These are **only tested**:
 
 - Turning the pointer's events into readings of speed. Each is an average over 0.1 seconds, and a tremble of up to 5 units is ignored.
 - That a dash is mostly galloped. A sweep of 1,000 units in 0.7 to 1.5 seconds is galloped for more than half of its length, by every animal, from a rest or in the middle of a trail. None of its shuffle prints is more than 250 units from where the hand rested.
+- That a burst too brief to change the gait still leaves longer strides on the snow than a slow walk.
 - That the animal keeps within half a second of the hand and ends where the hand did, and that its changes of gait are seen as far apart as their readings were.
 - That the orders are those in the table above, and when and where each foot lands, including the shuffle at a pause.
 - That a trail always does finish, and that the prints seen while drawing are the ones that are kept and replayed.

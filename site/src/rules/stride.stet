@@ -16,7 +16,7 @@ table build(animal: Animal) -> Build {
 data Reach { shortest: Int, longest: Int, top_speed: Int }
 
 table reach(gait: Gait) -> Reach {
-  :shuffle => Reach { shortest: 70, longest: 90, top_speed: 240 }
+  :shuffle => Reach { shortest: 70, longest: 120, top_speed: 580 }
   :walk    => Reach { shortest: 90, longest: 120, top_speed: 240 }
   :trot    => Reach { shortest: 130, longest: 175, top_speed: 580 }
   :gallop  => Reach { shortest: 195, longest: 300, top_speed: 1400 }
@@ -50,7 +50,12 @@ pub proof fn speed_lengthens_the_stride(
 }
 
 // At galloping speed, a stride in any gait is longer than a walk's at any walking speed.
-pub proof fn a_burst_outreaches_a_walk(animal: Animal, gait: Gait, speed: Size, walking_speed: Size) {
+pub proof fn a_burst_outreaches_a_walk(
+  animal: Animal,
+  gait: Gait,
+  speed: Size,
+  walking_speed: Size,
+) {
   claim if speed >= Gait.gallop.starts_at and walking_speed < Gait.trot.starts_at {
     stride_length(animal, gait, speed) > stride_length(animal, :walk, walking_speed)
   }

@@ -117,12 +117,16 @@ fn Trail.has_arrived(self) -> Bool {
 
 // Plays one tick, at the speed that the hand had over the same ground.
 fn Trail.advance(edit self) {
-  speed = @stepper.speeds[@ticks()]
+  hand_speed = @stepper.speeds[@ticks()]
   goal = @next_goals.remove(0)
   @goal_still_ticks = if goal == @goal { @goal_still_ticks + 1 } else { 0 }
   @goal = goal
   move = ((goal - @path.end()) * eagerness).limited_to(longest_move)
   @path.extend(move)
+
+  // After a jump of the pointer, the animal is still racing when the hand's reading has dropped.
+  is_racing = move.length() >= F64(Gait.gallop.starts_at * tick_ms) / 1000.0
+  speed: Size = if is_racing { max(hand_speed, Gait.gallop.starts_at) } else { hand_speed }
 
   // Several feet may land within the tick, and `passed` is how much of it has gone.
   var passed = 0.0

@@ -254,6 +254,12 @@ test "the strides that a burst leaves on the snow are longer than a slow walk's"
   }
 }
 
+test "the strides stay long all the way to a pointer that has jumped" {
+  trail = drawn(:hare, [:rest(1000), :sweep(1700, 2)])
+  strides = strides_of(trail).filter(it => 100.0 <= it.from and it.to <= 1650.0)
+  expect strides.size >= 10 and strides.all(it => it.to - it.from > 120.0)
+}
+
 test "a twitch just before a dash doesn't use up the animal's wait for it" {
   expect_dash_is_galloped(:person, [:steady(2060, 125)], 700, [])
   expect_dash_is_galloped(:hare, [:rest(849), :steady(215, 384), :sweep(508, 215)], 700, [])
@@ -314,5 +320,8 @@ test "the prints that appear while drawing are the ones that are kept" (
 
   kept = Trail.along(route)
   expect growing.prints == kept.prints[..growing.prints.size]
-  expect growing.prints.size == kept.prints_by(growing.settled_until())
+
+  // A foot that lands just where two ticks meet may belong to either.
+  expect growing.prints.all(it => it.time <= growing.settled_until())
+  expect kept.prints[growing.prints.size..].all(it => it.time >= growing.settled_until())
 }
