@@ -47,7 +47,8 @@ These are **only tested**:
 - Turning the pointer's events into readings of speed. Each is an average over 0.1 seconds, and a tremble of up to 5 units is ignored.
 - That a dash is mostly galloped. A sweep of 1,000 units in 0.7 to 1.5 seconds is galloped for more than half of its length, by every animal, from a rest or in the middle of a trail. None of its shuffle prints is more than 250 units from where the hand rested.
 - That a burst too brief to change the gait still leaves longer strides on the snow than a slow walk.
-- That the animal keeps within half a second of the hand and ends where the hand did, and that its changes of gait are seen as far apart as their readings were.
+- That the animal keeps within half a second of the hand, even in a flick across the screen, and ends where the hand did.
+- That changes of gait are also 0.3 seconds apart as the animal runs, to the nearest reading.
 - That the orders are those in the table above, and when and where each foot lands, including the shuffle at a pause.
 - That a trail always does finish, and that the prints seen while drawing are the ones that are kept and replayed.
 - What the page paints and says, its buttons and keys, a second finger, an interrupted stroke, two tabs at once, full or damaged storage, and small screens.
