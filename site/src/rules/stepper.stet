@@ -33,33 +33,64 @@ pub type Stepper {
   claim every i in 1..@steps.size {
     if changes_gait(@steps, i) { i % @animal.foot_count == 0 }
   }
-  // and only after a sustained change of speed.
-  claim every i in 1..@steps.size {
+  // and only after a sustained change of speed,
+  claim every i, step in @steps {
     if changes_gait(@steps, i) {
-      was_sustained(@speeds, @steps[i].tick, @steps[i - 1].gait, @steps[i].gait)
+      was_sustained(@speeds, step.tick, gait_before(@steps, i), step.gait)
+    }
+  }
+  // and only to the gait that it calls for.
+  claim every i, step in @steps {
+    if changes_gait(@steps, i) {
+      calls_for(@speeds, step.tick, gait_before(@steps, i), step.gait)
     }
   }
   // However the hand shakes, the gait never flickers: any two changes are 0.3 seconds apart.
-  claim every later in 1..@steps.size {
-    every earlier in 1..later {
+  claim every later in 0..@steps.size {
+    every earlier in 0..later {
       if changes_gait(@steps, earlier) and changes_gait(@steps, later) {
         (@steps[later].tick - @steps[earlier].tick) * tick_ms >= 300
       }
     }
   }
   // The other fields agree with the steps.
-  claim if @steps.last() is some(step) { step.gait == @gait }
-  claim every i in 1..@steps.size {
-    if changes_gait(@steps, i) { @steps[i].tick <= @changed_at }
+  claim @gait == gait_before(@steps, @steps.size)
+  claim @changed_at == last_change(@steps)
+  claim every i, step in @steps {
+    if changes_gait(@steps, i) { step.tick <= @changed_at }
   }
   claim every step in @steps { step.tick <= @speeds.size }
 
-spec fn changes_gait(steps: [Step], i: Int) -> Bool {
-  0 < i < steps.size and steps[i].gait != steps[i - 1].gait
+// An animal sets out at a walk, so a first step in any other gait counts as a change.
+pub spec fn gait_before(steps: [Step], i: Int) -> Gait {
+  if 0 < i <= steps.size { steps[i - 1].gait } else { :walk }
+}
+
+pub spec fn changes_gait(steps: [Step], i: Int) -> Bool {
+  0 <= i < steps.size and steps[i].gait != gait_before(steps, i)
+}
+
+// The tick at which the gait last changed, or 0 if it never has.
+spec fn last_change(steps: [Step]) -> Int {
+  last = steps.last() else return 0
+  if changes_gait(steps, steps.size - 1) { last.tick } else { last_change(steps[..steps.size - 1]) }
+}
+
+// Whether the speeds before `tick` call for leaving `from`, and agree on going just as far as `to`.
+spec fn calls_for(speeds: [Size], tick: Int, from: Gait, to: Gait) -> Bool {
+  to != from and was_sustained(speeds, tick, from, to) and every other: Gait {
+    if to.starts_at > from.starts_at {
+      if other.starts_at > to.starts_at { not was_sustained(speeds, tick, to, other) }
+    } else if other.starts_at > to.starts_at {
+      was_sustained(speeds, tick, other, to)
+    } else {
+      other == to or not was_sustained(speeds, tick, to, other)
+    }
+  }
 }
 
 // Whether every speed in the 15 ticks before `tick` called for leaving `from` for `to`.
-spec fn was_sustained(speeds: [Size], tick: Int, from: Gait, to: Gait) -> Bool {
+pub spec fn was_sustained(speeds: [Size], tick: Int, from: Gait, to: Gait) -> Bool {
   15 <= tick <= speeds.size and every t in (tick - 15)..tick {
     if to.starts_at > from.starts_at {
       speeds[t] >= to.starts_at
@@ -92,9 +123,7 @@ pub fn Stepper.step(edit self) -> Step {
   // The animal does follow the hand. Once a stride is complete and the hand has kept to another
   // gait's speeds for long enough, that's the gait.
   claim every gait: Gait {
-    if old @beat() == 0 and @speeds.size - old @changed_at >= 15 and kept_to(@speeds, gait) {
-      result.gait == gait
-    }
+    if is_free(@animal, old @steps, result.tick) and kept_to(@speeds, gait) { result.gait == gait }
   }
 
   tick = @speeds.size
@@ -115,6 +144,12 @@ pub fn Stepper.step(edit self) -> Step {
   step = Step { foot: footfall_order(@animal, @gait)[beat], gait: @gait, tick }
   @steps.push(step)
   step
+}
+
+// Whether the gait is free to change at `tick`: `steps` end with a completed stride, and their last
+// change was at least 0.3 seconds ago.
+spec fn is_free(animal: Animal, steps: [Step], tick: Int) -> Bool {
+  steps.size % animal.foot_count == 0 and (tick - last_change(steps)) * tick_ms >= 300
 }
 
 // Whether the last 15 speeds were all enough to start `gait`, and too slow to keep a faster one.
