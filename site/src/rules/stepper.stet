@@ -56,6 +56,7 @@ pub type Stepper {
   // The other fields agree with the steps.
   claim @gait == gait_before(@steps, @steps.size)
   claim @changed_at == last_change(@steps)
+  claim @put_off_since == waiting_since(@animal, @speeds, @steps)
   claim every i, step in @steps {
     if changes_gait(@steps, i) { step.tick <= @changed_at }
   }
@@ -126,6 +127,16 @@ pub fn Stepper.step(edit self) -> Step {
     if is_free(@animal, old @steps, result.tick) and kept_to(@speeds, gait) { result.gait == gait }
   }
 
+  // Any other change that's due is made too, unless it may be put off. That's only ever done for
+  // 0.6 seconds, counted from the first of the strides in a row that put one off.
+  claim every gait: Gait {
+    if is_due(@animal, @speeds, old @steps, result.tick, gait) {
+      since = waiting_since(@animal, @speeds, old @steps) else result.tick
+      is_put_off = may_put_off(@speeds, gait) and (result.tick - since) * tick_ms < 600
+      result.gait == if is_put_off { old @gait } else { gait }
+    }
+  }
+
   tick = @speeds.size
   beat = @beat()
   if beat == 0 and tick - @changed_at >= hold_ticks {
@@ -150,6 +161,30 @@ pub fn Stepper.step(edit self) -> Step {
 // change was at least 0.3 seconds ago.
 spec fn is_free(animal: Animal, steps: [Step], tick: Int) -> Bool {
   steps.size % animal.foot_count == 0 and (tick - last_change(steps)) * tick_ms >= 300
+}
+
+// Whether a change to `gait` is due for a foot that lands at `tick`, after `steps`.
+spec fn is_due(animal: Animal, speeds: [Size], steps: [Step], tick: Int, gait: Gait) -> Bool {
+  is_free(animal, steps, tick) and calls_for(speeds, tick, gait_before(steps, steps.size), gait)
+}
+
+// Only a walk or a trot may be put off, and only for a hand that's going at 900 or more, or has
+// been still for 0.2 seconds.
+spec fn may_put_off(speeds: [Size], gait: Gait) -> Bool {
+  is_dashing = speeds.last() is some(speed) and speed >= 900
+  has_stopped = speeds.size >= 10 and every t in (speeds.size - 10)..speeds.size { speeds[t] < 10 }
+  (gait == :walk or gait == :trot) and (is_dashing or has_stopped)
+}
+
+// If the latest strides each kept their gait though a change was due, the tick of the first of
+// them.
+spec fn waiting_since(animal: Animal, speeds: [Size], steps: [Step]) -> Size? {
+  last = try steps.last()
+  earlier = steps[..steps.size - 1]
+  since = waiting_since(animal, speeds, earlier)
+  if earlier.size % animal.foot_count != 0 { return since }
+  was_due = any gait: Gait { is_due(animal, speeds, earlier, last.tick, gait) }
+  if was_due and not changes_gait(steps, earlier.size) { since else last.tick } else { none }
 }
 
 // Whether the last 15 speeds were all enough to start `gait`, and too slow to keep a faster one.

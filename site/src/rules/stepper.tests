@@ -71,6 +71,22 @@ test "a hand on its way to a dash or a stop skips the gaits between" {
   expect dog.step().gait == :shuffle
 }
 
+test "a trot is put off for a hand that wavers, but only for 0.6 seconds" {
+  var dog = Stepper(:dog)
+  hold(edit dog, 300, 14)
+
+  // The trot is first due at tick 15, and the hand seems to be dashing at every stride.
+  for ticks in [1, 10, 10, 9] {
+    hold(edit dog, 300, ticks - 1)
+    hold(edit dog, 900, 1)
+    _ = stride(edit dog)
+  }
+
+  expect dog.speeds.size == 44 and dog.gait == :walk
+  hold(edit dog, 900, 1)
+  expect dog.step().gait == :trot
+}
+
 test "a hand that lurches between a standstill and a dash never changes the gait" {
   var horse = Stepper(:horse)
   for _ in 0..20 {
