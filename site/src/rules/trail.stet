@@ -1,14 +1,12 @@
 // Leads an animal along a route, and puts a print wherever a foot lands.
 import ./gaits { Animal, Gait }
+import ./hand { Hand, speed_after, speed_ticks }
 import ./noise { wobble }
 import ./path { Path, Pose }
-import ./route { Route, position }
+import ./route { Point, Route, position }
 import ./stepper { Step, Stepper, hold_ticks, tick_ms }
 import ./stride { Placing, beats, standing_place, stride_length }
 import ./vector { Vector }
-
-// The hand's speed is its average over this many ticks.
-const speed_ticks = 5
 
 // The animal heads for where the hand was this many ticks ago. So by the time that it reaches a
 // stretch of ground, the stepper knows whether the hand's speed there was sustained.
@@ -40,26 +38,27 @@ pub type Trail {
   pub readonly stepper: Stepper,
   pub readonly prints: List<Print> = [],
   pub readonly path: Path,
-  hand: Vector,
-  recent_moves: List<F64> = [],
-  hand_still_ticks: Int = 0,
-  goal: Vector,
+  pub readonly hand: Hand,
+  goal: Point,
   goal_still_ticks: Int = 0,
-  next_goals: List<Vector> = [],
+  next_goals: List<Point> = [],
   strides_until_step: F64 = 0.2,
 }
   // The prints are the stepper's steps, one for one, so they keep all of its rules.
   claim @prints.size == @stepper.steps.size
   claim every i, print in @prints { print.step == @stepper.steps[i] }
+  // The stepper's speeds are the hand's, one for each tick.
+  claim @hand.points.size == @stepper.speeds.size + 1
+  claim every t, speed in @stepper.speeds { speed == speed_after(@hand.points[..t + 2]) }
 
 // A trail with only the first point of `route` behind it.
 pub fn Trail.begin(route: Route) -> Trail {
-  start = position(route.points[0])
+  start = route.points[0]
   Trail {
     seed: route.seed,
     stepper: Stepper(route.animal),
-    path: Path(start),
-    hand: start,
+    path: Path(position(start)),
+    hand: Hand(start),
     goal: start,
   }
 }
@@ -69,22 +68,35 @@ pub fn Trail.along(route: Route) -> Trail {
   claim result.animal() == route.animal
   claim result.prints.size > 0 and result.prints.size % result.animal().foot_count == 0
 
+  // The hand that it follows is the route's, which stays where it was lifted.
+  claim is_held_at_end(route.points, result.hand.points)
+
   var trail = Trail.begin(route)
   trail.catch_up(route)
 
   // A lifted hand isn't a pause, so it isn't read as still until the animal has caught up.
   while not trail.has_arrived() {
-    if trail.next_goals.is_empty() { trail.read_hand(trail.hand) }
+    invariant is_held_at_end(route.points, trail.hand.points)
+
+    if trail.next_goals.is_empty() { trail.read_hand(trail.hand.at) }
     trail.advance()
   }
 
   trail
 }
 
+// Whether `held` is all of `points`, and then only the last of them again.
+spec fn is_held_at_end(points: [Point], held: [Point]) -> Bool {
+  0 < points.size <= held.size
+    and every t, point in held { point == points[min(t, points.size - 1)] }
+}
+
 // Follows the points that have been added to `route` since the last call.
 pub fn Trail.catch_up(edit self, route: Route) {
+  claim @hand.points == old @hand.points + route.points[old @hand.points.size..]
+
   for point in route.points[@stepper.speeds.size + 1..] {
-    @read_hand(position(point))
+    @read_hand(point)
     if @next_goals.size > lag_ticks { @advance() }
   }
 }
@@ -111,7 +123,7 @@ pub fn Trail.speed_at(self, time: F64) -> Size {
 fn Trail.ticks(self) -> Int { @stepper.speeds.size - @next_goals.size }
 
 fn Trail.has_arrived(self) -> Bool {
-  is_at_end = @next_goals.is_empty() and (@goal - @path.end()).length() < 1.0
+  is_at_end = @next_goals.is_empty() and (position(@goal) - @path.end()).length() < 1.0
   is_at_end and not @prints.is_empty() and @stepper.beat() == 0
 }
 
@@ -121,7 +133,7 @@ fn Trail.advance(edit self) {
   goal = @next_goals.remove(0)
   @goal_still_ticks = if goal == @goal { @goal_still_ticks + 1 } else { 0 }
   @goal = goal
-  move = ((goal - @path.end()) * eagerness).limited_to(longest_move)
+  move = ((position(goal) - @path.end()) * eagerness).limited_to(longest_move)
   @path.extend(move)
 
   // After a jump of the pointer, the animal is still racing when the hand's reading has dropped.
@@ -143,16 +155,9 @@ fn Trail.advance(edit self) {
   }
 }
 
-fn Trail.read_hand(edit self, hand: Vector) {
-  @hand_still_ticks = if hand == @hand { @hand_still_ticks + 1 } else { 0 }
-  @recent_moves.push((hand - @hand).length())
-  if @recent_moves.size > speed_ticks { _ = @recent_moves.remove(0) }
-  @hand = hand
-  @next_goals.push(hand)
-
-  seconds = F64(@recent_moves.size * tick_ms) / 1000.0
-  speed: Size = (@recent_moves.sum() / seconds).round().to_int_clamped(0, 1_000_000)
-  @stepper.read_speed(speed)
+fn Trail.read_hand(edit self, point: Point) {
+  @stepper.read_speed(@hand.move_to(point))
+  @next_goals.push(point)
 }
 
 fn Trail.strides_a_tick(self, distance: F64, speed: Size) -> F64 {
@@ -165,7 +170,7 @@ fn Trail.strides_a_tick(self, distance: F64, speed: Size) -> F64 {
 // The animal never rests with a stride half done.
 fn Trail.is_treading(self) -> Bool {
   if @stepper.beat() != 0 { return @goal_still_ticks >= ticks_before_finishing }
-  ticks_before_shuffling <= @hand_still_ticks < ticks_before_resting
+  ticks_before_shuffling <= @hand.still_ticks < ticks_before_resting
 }
 
 fn Trail.land(edit self, time: F64, speed: Size) {
