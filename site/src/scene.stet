@@ -7,7 +7,8 @@ import ./rules/field { Field }
 import ./rules/gaits { Animal }
 import ./rules/playback { Playhead, portions_at }
 import ./rules/reading { Sign, signs_beside }
-import ./rules/route { Recorder, patience_ms }
+import ./rules/route { patience_ms }
+import ./rules/stroke { Stroke }
 import ./rules/trail { Trail, lag_ms }
 import ./rules/vector { Vector }
 import ./sound
@@ -24,8 +25,8 @@ pub table Replay | rate: F64 {
   slow_motion    | 0.25
 }
 
-// The trail that's being drawn, and the pointer that's drawing it.
-data Stroke { pointer: Int, recorder: Recorder, trail: Trail }
+// The stroke that's being drawn, and the pointer that's drawing it.
+data Drawing { pointer: Int, stroke: Stroke }
 
 pub var animal = Animal.dog
 
@@ -33,7 +34,7 @@ pub var animal = Animal.dog
 pub var playhead: Playhead? = none
 pub var replay: Replay? = none
 
-var stroke: Stroke? = none
+var drawing: Drawing? = none
 var is_past_demo = false
 var demo: Frozen<Trail>? = none
 var history = History<Field>.new(max_steps: 100)
@@ -43,12 +44,12 @@ live field = storage.slot("field", Field {}, on.outside_change: follow_other_tab
 pub live finished_trails = @field.value.routes.map(route => Frozen.of(Trail.along(route.value)))
 pub live extent = @field.value.extent()
 pub live is_empty = @field.value.routes.is_empty()
-pub live is_blank = @is_empty and @stroke is none
+pub live is_blank = @is_empty and @drawing is none
 pub live wants_demo = @is_blank and not @is_past_demo
 pub live can_undo = @history.can_undo()
 
-pub live trails = if @stroke is some(stroke) {
-  @finished_trails + [Frozen.of(stroke.trail)]
+pub live trails = if @drawing is some(drawing) {
+  @finished_trails + [Frozen.of(drawing.stroke.trail)]
 } else if @demo is some(demo) {
   [demo]
 } else {
@@ -87,21 +88,20 @@ fn new_seed() -> u32 { u32(Random.below(1 << 32)) }
 
 // One pointer draws at a time, so a second finger or a palm does nothing.
 pub fn begin_stroke(pointer: Int, at: Vector, time: F64) {
-  if @stroke is not none { return }
+  if @drawing is not none { return }
   end_demo()
   @replay = none
-  recorder = Recorder(@animal, new_seed(), at, time)
-  @stroke = Stroke { pointer, recorder, trail: Trail.begin(recorder.route) }
+  @drawing = Drawing { pointer, stroke: Stroke(@animal, new_seed(), at, time) }
   @playhead = Playhead { trail: @finished_trails.size, time: -(lag_ms + patience_ms) }
 }
 
 pub fn move_stroke(pointer: Int, at: Vector, time: F64) {
-  if edit @stroke is some(stroke) and stroke.pointer == pointer {
-    stroke.recorder.move_to(at, time)
+  if edit @drawing is some(drawing) and drawing.pointer == pointer {
+    drawing.stroke.move_to(at, time)
   }
 }
 
-pub fn is_drawing_with(pointer: Int) -> Bool { @stroke?.pointer == pointer }
+pub fn is_drawing_with(pointer: Int) -> Bool { @drawing?.pointer == pointer }
 
 pub fn lift(pointer: Int) {
   if is_drawing_with(pointer) { end_stroke() }
@@ -109,9 +109,8 @@ pub fn lift(pointer: Int) {
 
 // The playhead carries on, so the animal is seen to finish its stride.
 fn end_stroke() {
-  var ended = @stroke.take() else return
-  ended.recorder.lift()
-  route = Frozen.of(ended.recorder.route)
+  ended = @drawing.take() else return
+  route = Frozen.of(ended.stroke.finish())
   @history.record(@field.value)
   if @field.change(it => it.add(route)) > 0 {
     toasts.show("The field is full, so snow has covered the oldest prints.")
@@ -153,7 +152,7 @@ pub fn stop() {
 fn follow_other_tab() {
   @history.clear()
   end_demo()
-  if @stroke is none { stop() } else { follow_newest_trail() }
+  if @drawing is none { stop() } else { follow_newest_trail() }
 }
 
 // The trail that's being made is always the last, but the number before it can change.
@@ -184,10 +183,9 @@ fn sound_footfalls_since(before: Playhead) {
 }
 
 fn advance(before: Playhead, now: F64, ms: F64) {
-  if edit @stroke is some(stroke) {
-    stroke.recorder.wait_until(now)
-    stroke.trail.catch_up(stroke.recorder.route)
-    latest = stroke.trail.settled_until()
+  if edit @drawing is some(drawing) {
+    drawing.stroke.play_until(now)
+    latest = drawing.stroke.trail.settled_until()
     @playhead = Playhead {
       ..before,
       time: (before.time + ms).clamp(latest - longest_reserve_ms, latest),
@@ -197,7 +195,7 @@ fn advance(before: Playhead, now: F64, ms: F64) {
     if @playhead is none { stop() }
   }
 
-  if @stroke is some(stroke) and stroke.recorder.is_full() { end_stroke() }
+  if @drawing is some(drawing) and drawing.stroke.recorder.is_full() { end_stroke() }
 }
 
 // A button that's let go in another window is never reported.

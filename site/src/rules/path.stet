@@ -8,6 +8,7 @@ pub data Pose { at: Vector, heading: F64 }
 
 // There's a point for each tick, and `distances` has how far along the path each one is.
 pub type Path { points: List<Vector>, distances: List<F64> }
+  claim 0 < @points.size and @points.size == @distances.size
 
 pub fn Path.new(start: Vector) -> Path { Path { points: [start], distances: [0.0] } }
 
@@ -15,8 +16,9 @@ pub fn Path.end(self) -> Vector { @points[@points.size - 1] }
 pub fn Path.length(self) -> F64 { @distances[@distances.size - 1] }
 
 pub fn Path.extend(edit self, move: Vector) {
-  @distances.push(@length() + move.length())
-  @points.push(@end() + move)
+  (end, length) = (@end() + move, @length() + move.length())
+  @points.push(end)
+  @distances.push(length)
 }
 
 // How far the animal had gone after a number of ticks, which needn't be whole.

@@ -50,6 +50,9 @@ pub type Trail {
   // The stepper's speeds are the hand's, one for each tick.
   claim @hand.points.size == @stepper.speeds.size + 1
   claim every t, speed in @stepper.speeds { speed == speed_after(@hand.points[..t + 2]) }
+  // The animal heads for each of the hand's points in turn.
+  claim @next_goals.size <= @stepper.speeds.size
+  claim [@goal] + @next_goals == @hand.points[@stepper.speeds.size - @next_goals.size..]
 
 // A trail with only the first point of `route` behind it.
 pub fn Trail.begin(route: Route) -> Trail {
@@ -71,12 +74,24 @@ pub fn Trail.along(route: Route) -> Trail {
   // The hand that it follows is the route's, which stays where it was lifted.
   claim is_held_at_end(route.points, result.hand.points)
 
+  // It keeps every print that could have appeared while the route was being drawn.
+  claim every seen: Trail {
+    if seen.is_following(route) { begins_with(result.prints, seen.prints) }
+  }
+
   var trail = Trail.begin(route)
   trail.catch_up(route)
+  spec drawn = trail.prints
+  prove every seen: Trail {
+    if seen.is_following(route) { begins_with(drawn, seen.prints) }
+  } by {
+    drawing_only_adds_prints(Trail.begin(route), route.points, seen.hand.points.size)
+  }
 
   // A lifted hand isn't a pause, so it isn't read as still until the animal has caught up.
   while not trail.has_arrived() {
     invariant is_held_at_end(route.points, trail.hand.points)
+    invariant begins_with(trail.prints, drawn)
 
     if trail.next_goals.is_empty() { trail.read_hand(trail.hand.at) }
     trail.advance()
@@ -93,11 +108,63 @@ spec fn is_held_at_end(points: [Point], held: [Point]) -> Bool {
 
 // Follows the points that have been added to `route` since the last call.
 pub fn Trail.catch_up(edit self, route: Route) {
-  claim @hand.points == old @hand.points + route.points[old @hand.points.size..]
+  proved require @is_following(route)
+  claim @is_following(route) and @hand.points == route.points
+  claim begins_with(@prints, old @prints)
 
-  for point in route.points[@stepper.speeds.size + 1..] {
-    @read_hand(point)
-    if @next_goals.size > lag_ticks { @advance() }
+  for tick in (@stepper.speeds.size + 1)..route.points.size {
+    invariant @is_following(route) and @hand.points.size == tick
+    invariant begins_with(@prints, old @prints)
+
+    @follow(route.points[tick])
+  }
+}
+
+fn Trail.follow(edit self, point: Point) {
+  claim @hand.points == old @hand.points + [point] and @animal() == old @animal()
+  claim begins_with(@prints, old @prints)
+
+  @read_hand(point)
+  if @next_goals.size > lag_ticks { @advance() }
+}
+
+// Whether this is just what the first points of `route` make, however they were shared among
+// frames.
+pub spec fn Trail.is_following(self, route: Route) -> Bool {
+  begins_with(route.points, @hand.points)
+    and @animal() == route.animal
+    and identical(led_along(Trail.begin(route), @hand.points), some(self))
+}
+
+// What `start` becomes by following each of `points` after the first.
+spec fn led_along(start: Trail, points: [Point]) -> Trail? {
+  if points.size <= 1 { return start }
+  followed(try led_along(start, points[..points.size - 1]), points[points.size - 1])
+}
+
+// This is for claims, which can't call a method that edits. To them, a call that doesn't return
+// gives none.
+fn followed(trail: Trail, point: Point) -> Trail? {
+  claim if result is some(next) { begins_with(next.prints, trail.prints) }
+
+  var next = copy trail
+  next.follow(point)
+  next
+}
+
+pub spec fn begins_with<T>(items: [T], first: [T]) -> Bool {
+  first.size <= items.size and identical(items[..first.size], first)
+}
+
+proof fn drawing_only_adds_prints(start: Trail, points: [Point], count: Int) {
+  require 0 <= count <= points.size
+  claim if led_along(start, points) is some(later)
+      and led_along(start, points[..count]) is some(earlier) {
+    begins_with(later.prints, earlier.prints)
+  }
+
+  if count < points.size {
+    drawing_only_adds_prints(start, points[..points.size - 1], count)
   }
 }
 
@@ -129,6 +196,9 @@ fn Trail.has_arrived(self) -> Bool {
 
 // Plays one tick, at the speed that the hand had over the same ground.
 fn Trail.advance(edit self) {
+  claim begins_with(@prints, old @prints)
+  claim identical(@hand, old @hand) and @animal() == old @animal()
+
   hand_speed = @stepper.speeds[@ticks()]
   goal = @next_goals.remove(0)
   @goal_still_ticks = if goal == @goal { @goal_still_ticks + 1 } else { 0 }

@@ -1,0 +1,38 @@
+// A trail that's being drawn. Only its route is kept, and the prints are then made again from that.
+import ./gaits { Animal }
+import ./route { Recorder, Route }
+import ./trail { Trail, begins_with }
+import ./vector { Vector }
+
+pub type Stroke { pub readonly recorder: Recorder, pub readonly trail: Trail }
+  claim @trail.is_following(@recorder.route)
+
+pub fn Stroke.new(animal: Animal, seed: u32, hand: Vector, time: F64) -> Stroke {
+  recorder = Recorder(animal, seed, hand, time)
+  Stroke { recorder, trail: Trail.begin(recorder.route) }
+}
+
+pub fn Stroke.move_to(edit self, hand: Vector, time: F64) {
+  claim identical(@trail, old @trail)
+
+  @recorder.move_to(hand, time)
+}
+
+// Brings the trail up to date. No print that has appeared is moved or taken back.
+pub fn Stroke.play_until(edit self, time: F64) {
+  claim @trail.hand.points == @recorder.route.points
+  claim begins_with(@trail.prints, old @trail.prints)
+
+  @recorder.wait_until(time)
+  @trail.catch_up(@recorder.route)
+}
+
+// Lifts the hand, and gives the route to keep.
+pub fn Stroke.finish(self) -> Route {
+  // The prints that appeared while drawing are the first of those that are kept, bit for bit.
+  claim if Trail.along(result) returns kept { begins_with(kept.prints, @trail.prints) }
+
+  var recorder = copy @recorder
+  recorder.lift()
+  recorder.route
+}

@@ -1,0 +1,31 @@
+// A pointer's event can be stamped before the last frame, so `ms` may be negative.
+type Event = move(across: i8, down: i8, ms: i8) | frame(ms: u8)
+type Events = List<Event> where it.size <= 80
+
+test "however events and frames are mixed, what was seen is what a replay shows" (
+  animal: Animal,
+  seed: u32,
+  events: Events,
+) {
+  var stroke = Stroke(animal, seed, Vector {}, 0.0), hand = Vector {}, time = 0.0
+  for event in events {
+    match event {
+      :move(across, down, ms) => {
+        hand += Vector { x: F64(across), y: F64(down) }
+        stroke.move_to(hand, time + F64(ms))
+      }
+      :frame(ms) => {
+        time += F64(ms)
+        stroke.play_until(time)
+      }
+    }
+  }
+
+  (seen, kept) = (stroke.trail, Trail.along(stroke.finish()))
+  expect kept.animal() == animal and kept.seed == seed
+  expect kept.prints[..seen.prints.size] == seen.prints
+
+  // A foot that lands just where two ticks meet may belong to either.
+  moment = seen.settled_until() - 0.001
+  expect kept.prints_by(moment) == seen.prints_by(moment)
+}
