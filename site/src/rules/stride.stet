@@ -72,9 +72,15 @@ pub fn powder_grains(speed: Size) -> Size {
 // One footfall. `wait` is the part of the stride that passes before the next foot lands, and
 // `behind` is how far back from the shoulders this one does, both in percent. `spread` is how far
 // out it lands, in percent of where it would stand.
-pub data Beat { wait: Int, behind: Int, spread: Int }
+pub data Beat { wait: Int, behind: Int, spread: Int } where 0 <= wait <= 100
 
 fn beat(wait: Int, behind: Int, spread: Int) -> Beat { Beat { wait, behind, spread } }
+
+pub fn Beat.strides_to_wait(self) -> F64 {
+  claim 0.0 <= result <= 1.0
+
+  F64(@wait) / 100.0
+}
 
 // The beats are in the same order as the gait's feet. Those that are joined by a wait of 0 land
 // together, as a trot's diagonal pairs do. A hare's back feet swing past its front ones.

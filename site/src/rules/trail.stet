@@ -4,9 +4,11 @@ import ./hand { Hand, speed_after, speed_ticks }
 import ./noise { wobble }
 import ./path { Path, Pose }
 import ./route { Point, Route, position }
-import ./stepper { Step, Stepper, hold_ticks, tick_ms }
+import ./stepper { Step, Stepper, changes_gait, hold_ticks, tick_ms }
 import ./stride { Placing, beats, standing_place, stride_length }
 import ./vector { Vector }
+
+part proofs/trail
 
 // The animal heads for where the hand was this many ticks ago. So by the time that it reaches a
 // stretch of ground, the stepper knows whether the hand's speed there was sustained.
@@ -53,6 +55,34 @@ pub type Trail {
   // The animal heads for each of the hand's points in turn.
   claim @next_goals.size <= @stepper.speeds.size
   claim [@goal] + @next_goals == @hand.points[@stepper.speeds.size - @next_goals.size..]
+  // A print appears during the 0.3 seconds of readings that chose its gait, or in the tick before.
+  claim every print in @prints {
+    F64(print.step.tick * tick_ms - 320) <= print.time <= F64(print.step.tick * tick_ms)
+  }
+  // The prints are in the order that they appear, and none is ahead of the animal.
+  claim every i in 1..@prints.size { @prints[i - 1].time <= @prints[i].time }
+  claim every print in @prints {
+    0.0 <= print.time <= F64((@stepper.speeds.size - @next_goals.size) * tick_ms)
+  }
+  // The gait doesn't flicker on the snow either. A foot may land anywhere within its tick, so this
+  // is a tick short of 0.3 seconds.
+  claim every later in 0..@prints.size {
+    every earlier in 0..later {
+      if changes_gait(@stepper.steps, earlier) and changes_gait(@stepper.steps, later) {
+        @prints[earlier].time + 280.0 <= @prints[later].time
+      }
+    }
+  }
+  // These keep every time and distance a real number.
+  claim is_on_snow(@path.end())
+  claim 0.0 <= @strides_until_step <= 1.0
+
+spec fn is_on_snow(at: Vector) -> Bool { at.x.abs() <= 20_001.0 and at.y.abs() <= 20_001.0 }
+
+// Whether the animal was at least this many ticks behind the hand as it made each print.
+spec fn lags_by(prints: [Print], ticks: Int) -> Bool {
+  every print in prints { print.time <= F64((print.step.tick - ticks) * tick_ms) }
+}
 
 // A trail with only the first point of `route` behind it.
 pub fn Trail.begin(route: Route) -> Trail {
@@ -92,6 +122,7 @@ pub fn Trail.along(route: Route) -> Trail {
   while not trail.has_arrived() {
     invariant is_held_at_end(route.points, trail.hand.points)
     invariant begins_with(trail.prints, drawn)
+    invariant trail.next_goals.size <= lag_ticks and lags_by(trail.prints, trail.next_goals.size)
 
     if trail.next_goals.is_empty() { trail.read_hand(trail.hand.at) }
     trail.advance()
@@ -121,6 +152,8 @@ pub fn Trail.catch_up(edit self, route: Route) {
 }
 
 fn Trail.follow(edit self, point: Point) {
+  proved require @has_full_lag()
+  claim @has_full_lag()
   claim @hand.points == old @hand.points + [point] and @animal() == old @animal()
   claim begins_with(@prints, old @prints)
 
@@ -133,18 +166,26 @@ fn Trail.follow(edit self, point: Point) {
 pub spec fn Trail.is_following(self, route: Route) -> Bool {
   begins_with(route.points, @hand.points)
     and @animal() == route.animal
+    and @has_full_lag()
     and identical(led_along(Trail.begin(route), @hand.points), some(self))
+}
+
+// Until the hand is lifted, the animal stays the same time behind it.
+spec fn Trail.has_full_lag(self) -> Bool {
+  @next_goals.size == min(@stepper.speeds.size, lag_ticks) and lags_by(@prints, lag_ticks)
 }
 
 // What `start` becomes by following each of `points` after the first.
 spec fn led_along(start: Trail, points: [Point]) -> Trail? {
   if points.size <= 1 { return start }
-  followed(try led_along(start, points[..points.size - 1]), points[points.size - 1])
+  trail = try led_along(start, points[..points.size - 1])
+  if trail.has_full_lag() { followed(trail, points[points.size - 1]) } else { none }
 }
 
 // This is for claims, which can't call a method that edits. To them, a call that doesn't return
 // gives none.
 fn followed(trail: Trail, point: Point) -> Trail? {
+  proved require trail.has_full_lag()
   claim if result is some(next) { begins_with(next.prints, trail.prints) }
 
   var next = copy trail
@@ -154,18 +195,6 @@ fn followed(trail: Trail, point: Point) -> Trail? {
 
 pub spec fn begins_with<T>(items: [T], first: [T]) -> Bool {
   first.size <= items.size and identical(items[..first.size], first)
-}
-
-proof fn drawing_only_adds_prints(start: Trail, points: [Point], count: Int) {
-  require 0 <= count <= points.size
-  claim if led_along(start, points) is some(later)
-      and led_along(start, points[..count]) is some(earlier) {
-    begins_with(later.prints, earlier.prints)
-  }
-
-  if count < points.size {
-    drawing_only_adds_prints(start, points[..points.size - 1], count)
-  }
 }
 
 pub fn Trail.animal(self) -> Animal { @stepper.animal }
@@ -196,6 +225,8 @@ fn Trail.has_arrived(self) -> Bool {
 
 // Plays one tick, at the speed that the hand had over the same ground.
 fn Trail.advance(edit self) {
+  proved require 1 <= @next_goals.size <= lag_ticks + 1 and lags_by(@prints, @next_goals.size - 1)
+  claim @next_goals.size == old @next_goals.size - 1 and lags_by(@prints, @next_goals.size)
   claim begins_with(@prints, old @prints)
   claim identical(@hand, old @hand) and @animal() == old @animal()
 
@@ -203,7 +234,7 @@ fn Trail.advance(edit self) {
   goal = @next_goals.remove(0)
   @goal_still_ticks = if goal == @goal { @goal_still_ticks + 1 } else { 0 }
   @goal = goal
-  move = ((position(goal) - @path.end()) * eagerness).limited_to(longest_move)
+  move = move_toward(@path.end(), goal)
   @path.extend(move)
 
   // After a jump of the pointer, the animal is still racing when the hand's reading has dropped.
@@ -212,7 +243,14 @@ fn Trail.advance(edit self) {
 
   // Several feet may land within the tick, and `passed` is how much of it has gone.
   var passed = 0.0
+  proof time_runs_through_its_tick(@ticks(), passed, passed)
   loop {
+    invariant begins_with(@prints, old @prints) and lags_by(@prints, @next_goals.size)
+    invariant identical(@hand, old @hand) and @animal() == old @animal()
+    invariant @next_goals.size == old @next_goals.size - 1
+    invariant 0.0 <= passed <= 1.0
+    invariant every print in @prints { print.time <= time_within(@ticks(), passed) }
+
     pace = @strides_a_tick(move.length(), speed)
     reachable = pace * (1.0 - passed)
     if @strides_until_step > reachable {
@@ -220,9 +258,27 @@ fn Trail.advance(edit self) {
       return
     }
 
-    if @strides_until_step > 0.0 { passed = min(passed + @strides_until_step / pace, 1.0) }
-    @land(@duration() - (1.0 - passed) * F64(tick_ms), speed)
+    spec passed_before = passed
+    if @strides_until_step > 0.0 {
+      proof reachable_foot_lands_in_time(@strides_until_step, pace, passed)
+      passed = min(passed + @strides_until_step / pace, 1.0)
+    }
+
+    proof time_runs_through_its_tick(@ticks(), passed_before, passed)
+    @land(time_within(@ticks(), passed), speed)
   }
+}
+
+// The time at which this part of a tick has passed. The first tick is number 1.
+fn time_within(tick: Int, passed: F64) -> F64 {
+  F64(tick * tick_ms) - (1.0 - passed) * F64(tick_ms)
+}
+
+fn move_toward(at: Vector, goal: Point) -> Vector {
+  proved require is_on_snow(at)
+  claim is_on_snow(at + result) and 0.0 <= result.length() <= 201.0
+
+  ((position(goal) - at) * eagerness).limited_to(longest_move)
 }
 
 fn Trail.read_hand(edit self, point: Point) {
@@ -231,6 +287,9 @@ fn Trail.read_hand(edit self, point: Point) {
 }
 
 fn Trail.strides_a_tick(self, distance: F64, speed: Size) -> F64 {
+  proved require 0.0 <= distance <= 201.0
+  claim 0.0 <= result <= 3.0
+
   by_moving = distance / F64(stride_length(@animal(), @stepper.gait, speed))
   is_shuffling = @stepper.gait == :shuffle
   by_treading = if is_shuffling { shuffling_strides_a_tick } else { finishing_strides_a_tick }
@@ -244,6 +303,20 @@ fn Trail.is_treading(self) -> Bool {
 }
 
 fn Trail.land(edit self, time: F64, speed: Size) {
+  proved require @next_goals.size <= lag_ticks and lags_by(@prints, @next_goals.size)
+  proved require @ticks() >= 1 and F64((@ticks() - 1) * tick_ms) <= time <= @duration()
+  proved require every print in @prints { print.time <= time }
+  claim begins_with(@prints, old @prints) and @prints.size == old @prints.size + 1
+  claim @prints[@prints.size - 1].time == time and lags_by(@prints, @next_goals.size)
+  claim @animal() == old @animal() and identical(@hand, old @hand) and identical(@path, old @path)
+  claim @next_goals == old @next_goals and @goal_still_ticks == old @goal_still_ticks
+
+  prove every print in @prints {
+    if print.step.tick + hold_ticks <= @stepper.speeds.size { print.time + 280.0 <= time }
+  } by {
+    fourteen_ticks_add_exactly((print.step.tick - @next_goals.size) * tick_ms)
+  }
+
   (animal, beat_index, is_scuff) = (@animal(), @stepper.beat(), @is_treading())
   seed = Int(@seed) + @prints.size
   step = @stepper.step()
@@ -257,7 +330,7 @@ fn Trail.land(edit self, time: F64, speed: Size) {
   body = @path.pose_at(@path.distance_after(time / F64(tick_ms)) - place.behind)
   pose = foot_pose(body, place, seed, untidiness: if is_scuff { 7.0 } else { 1.0 })
   @prints.push(Print { step, pose, time, speed, is_scuff, seed })
-  @strides_until_step = F64(beat.wait) / 100.0
+  @strides_until_step = beat.strides_to_wait()
 }
 
 // The foot is beside the body with its toes turned out, and never lands quite where it should.
