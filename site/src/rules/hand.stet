@@ -12,7 +12,7 @@ pub type Hand {
   pub readonly points: ProofOnly<List<Point>>,
   recent_moves: List<F64> = [],
 }
-  claim @points.last() == @at
+  claim @points.last() == @at and @still_ticks < @points.size
   claim identical(@recent_moves, last_moves(@points))
 
 // The lengths of the moves in the last 0.1 seconds of `points`.

@@ -72,12 +72,13 @@ pub fn powder_grains(speed: Size) -> Size {
 // One footfall. `wait` is the part of the stride that passes before the next foot lands, and
 // `behind` is how far back from the shoulders this one does, both in percent. `spread` is how far
 // out it lands, in percent of where it would stand.
-pub data Beat { wait: Int, behind: Int, spread: Int } where 0 <= wait <= 100
+pub data Beat { wait: Int, behind: Int, spread: Int } where 0 <= wait <= 100 and 0 <= behind <= 100
 
 fn beat(wait: Int, behind: Int, spread: Int) -> Beat { Beat { wait, behind, spread } }
 
 pub fn Beat.strides_to_wait(self) -> F64 {
   claim 0.0 <= result <= 1.0
+  claim if @wait > 10 { result >= 0.1 }
 
   F64(@wait) / 100.0
 }

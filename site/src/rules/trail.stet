@@ -42,7 +42,7 @@ pub type Trail {
   pub readonly path: Path,
   pub readonly hand: Hand,
   goal: Point,
-  goal_still_ticks: Int = 0,
+  goal_still_ticks: Size = 0,
   next_goals: List<Point> = [],
   strides_until_step: F64 = 0.2,
 }
@@ -53,7 +53,7 @@ pub type Trail {
   claim @hand.points.size == @stepper.speeds.size + 1
   claim every t, speed in @stepper.speeds { speed == speed_after(@hand.points[..t + 2]) }
   // The animal heads for each of the hand's points in turn.
-  claim @next_goals.size <= @stepper.speeds.size
+  claim @goal_still_ticks + @next_goals.size <= @stepper.speeds.size
   claim [@goal] + @next_goals == @hand.points[@stepper.speeds.size - @next_goals.size..]
   // A print appears during the 0.3 seconds of readings that chose its gait, or in the tick before.
   claim every print in @prints {
@@ -98,11 +98,17 @@ pub fn Trail.begin(route: Route) -> Trail {
 
 // The whole trail. The animal catches up with the hand and completes its last stride.
 pub fn Trail.along(route: Route) -> Trail {
+  claim terminates
+  claim never panics
   claim result.animal() == route.animal
   claim result.prints.size > 0 and result.prints.size % result.animal().foot_count == 0
 
   // The hand that it follows is the route's, which stays where it was lifted.
   claim is_held_at_end(route.points, result.hand.points)
+
+  // The animal runs the whole route, and ends within a unit of where the hand did.
+  claim result.duration() >= F64((route.points.size - 1) * tick_ms)
+  claim (position(route.points[route.points.size - 1]) - result.path.end()).length() < 1.0
 
   // It keeps every print that could have appeared while the route was being drawn.
   claim every seen: Trail {
@@ -118,17 +124,34 @@ pub fn Trail.along(route: Route) -> Trail {
     drawing_only_adds_prints(Trail.begin(route), route.points, seen.hand.points.size)
   }
 
-  // A lifted hand isn't a pause, so it isn't read as still until the animal has caught up.
   while not trail.has_arrived() {
     invariant is_held_at_end(route.points, trail.hand.points)
     invariant begins_with(trail.prints, drawn)
-    invariant trail.next_goals.size <= lag_ticks and lags_by(trail.prints, trail.next_goals.size)
+    invariant trail.can_run_on()
+    decreases trail.work_left()
 
-    if trail.next_goals.is_empty() { trail.read_hand(trail.hand.at) }
-    trail.advance()
+    trail.run_on()
   }
 
   trail
+}
+
+// Plays a tick after the hand has been lifted.
+fn Trail.run_on(edit self) {
+  proved require @can_run_on() and not @has_arrived()
+  claim @can_run_on() and @work_left() < old @work_left()
+  claim @animal() == old @animal() and begins_with(@prints, old @prints)
+  claim is_held_at_end(old @hand.points, @hand.points)
+
+  // A lifted hand isn't a pause, so it isn't read as still until the animal has caught up.
+  if @next_goals.is_empty() { @read_hand(@hand.at) }
+  @advance()
+  prove if old @next_goals.is_empty() {
+    @goal == old @goal and @hand.still_ticks > old @hand.still_ticks
+  }
+
+  prove if old @next_goals.is_empty() { @settling_left() <= max(old @settling_left() - 1, 0) }
+  prove if old @next_goals.is_empty() and old @settling_left() == 0 { old @feet_left() > 0 }
 }
 
 // Whether `held` is all of `points`, and then only the last of them again.
@@ -154,6 +177,7 @@ pub fn Trail.catch_up(edit self, route: Route) {
 fn Trail.follow(edit self, point: Point) {
   proved require @has_full_lag()
   claim @has_full_lag()
+  claim if old @will_take_first_step() { @will_take_first_step() }
   claim @hand.points == old @hand.points + [point] and @animal() == old @animal()
   claim begins_with(@prints, old @prints)
 
@@ -167,6 +191,7 @@ pub spec fn Trail.is_following(self, route: Route) -> Bool {
   begins_with(route.points, @hand.points)
     and @animal() == route.animal
     and @has_full_lag()
+    and @will_take_first_step()
     and identical(led_along(Trail.begin(route), @hand.points), some(self))
 }
 
@@ -229,6 +254,21 @@ fn Trail.advance(edit self) {
   claim @next_goals.size == old @next_goals.size - 1 and lags_by(@prints, @next_goals.size)
   claim begins_with(@prints, old @prints)
   claim identical(@hand, old @hand) and @animal() == old @animal()
+  claim terminates
+  claim never panics
+
+  // Each tick brings the end nearer.
+  claim @goal_still_ticks == if @goal == old @goal { old @goal_still_ticks + 1 } else { 0 }
+  claim gap_left(position(@goal) - @path.end())
+    <= max(gap_left(position(@goal) - old @path.end()) - 1, 0)
+  claim if @prints.size == old @prints.size {
+    hundredths(@strides_until_step)
+      <= hundredths(old @strides_until_step) - if @is_treading() { 1 } else { 0 }
+  }
+
+  claim if gap_left(position(@goal) - old @path.end()) == 0 and old @feet_left() > 0 {
+    @prints.size + @feet_left() == old @prints.size + old @feet_left()
+  }
 
   hand_speed = @stepper.speeds[@ticks()]
   goal = @next_goals.remove(0)
@@ -243,6 +283,7 @@ fn Trail.advance(edit self) {
 
   // Several feet may land within the tick, and `passed` is how much of it has gone.
   var passed = 0.0
+  spec moved = self
   proof time_runs_through_its_tick(@ticks(), passed, passed)
   loop {
     invariant begins_with(@prints, old @prints) and lags_by(@prints, @next_goals.size)
@@ -250,10 +291,29 @@ fn Trail.advance(edit self) {
     invariant @next_goals.size == old @next_goals.size - 1
     invariant 0.0 <= passed <= 1.0
     invariant every print in @prints { print.time <= time_within(@ticks(), passed) }
+    invariant @goal == goal
+      and identical(@path, moved.path)
+      and @goal_still_ticks == moved.goal_still_ticks
+    invariant if @prints.size == old @prints.size {
+      identical(passed, 0.0) and identical(@strides_until_step, old @strides_until_step)
+    } else {
+      @prints.size % 2 == 1 or @strides_until_step >= 0.1
+    }
+
+    invariant if move.length() <= 1.0 and old @feet_left() > 0 {
+      @prints.size + @feet_left() == old @prints.size + old @feet_left()
+    }
+
+    // Of any two feet, one takes up some of the tick.
+    decreases (
+      100 - hundredths(passed),
+      if @strides_until_step >= 0.1 { 0 } else { 2 - @prints.size % 2 },
+    )
 
     pace = @strides_a_tick(move.length(), speed)
     reachable = pace * (1.0 - passed)
     if @strides_until_step > reachable {
+      proof treading_uses_up_the_wait(@strides_until_step, pace, passed)
       @strides_until_step -= reachable
       return
     }
@@ -277,7 +337,10 @@ fn time_within(tick: Int, passed: F64) -> F64 {
 fn move_toward(at: Vector, goal: Point) -> Vector {
   proved require is_on_snow(at)
   claim is_on_snow(at + result) and 0.0 <= result.length() <= 201.0
+  claim gap_left(position(goal) - (at + result)) <= max(gap_left(position(goal) - at) - 1, 0)
+  claim if gap_left(position(goal) - at) == 0 { result.length() <= 1.0 }
 
+  proof moving_closes_the_gap(at, position(goal))
   ((position(goal) - at) * eagerness).limited_to(longest_move)
 }
 
@@ -288,7 +351,8 @@ fn Trail.read_hand(edit self, point: Point) {
 
 fn Trail.strides_a_tick(self, distance: F64, speed: Size) -> F64 {
   proved require 0.0 <= distance <= 201.0
-  claim 0.0 <= result <= 3.0
+  claim 0.0 <= result <= if distance <= 1.0 { 0.06 } else { 3.0 }
+  claim if @is_treading() { result >= 0.02 }
 
   by_moving = distance / F64(stride_length(@animal(), @stepper.gait, speed))
   is_shuffling = @stepper.gait == :shuffle
@@ -310,6 +374,9 @@ fn Trail.land(edit self, time: F64, speed: Size) {
   claim @prints[@prints.size - 1].time == time and lags_by(@prints, @next_goals.size)
   claim @animal() == old @animal() and identical(@hand, old @hand) and identical(@path, old @path)
   claim @next_goals == old @next_goals and @goal_still_ticks == old @goal_still_ticks
+  claim @prints.size % 2 == 1 or @strides_until_step >= 0.1
+  claim terminates
+  claim never panics
 
   prove every print in @prints {
     if print.step.tick + hold_ticks <= @stepper.speeds.size { print.time + 280.0 <= time }
@@ -327,10 +394,20 @@ fn Trail.land(edit self, time: F64, speed: Size) {
     beat.moving_place(animal, step.foot, stride_length(animal, step.gait, speed))
   }
 
-  body = @path.pose_at(@path.distance_after(time / F64(tick_ms)) - place.behind)
+  prove time.abs() <= 1e20
+  prove place.behind.abs() <= 1e20
+  body = body_pose(@path, time, place.behind)
   pose = foot_pose(body, place, seed, untidiness: if is_scuff { 7.0 } else { 1.0 })
   @prints.push(Print { step, pose, time, speed, is_scuff, seed })
   @strides_until_step = beat.strides_to_wait()
+}
+
+// The pose of the part of the animal that's this far behind its shoulders.
+fn body_pose(path: Path, time: F64, behind: F64) -> Pose {
+  require time.abs() <= 1e20 and behind.abs() <= 1e20
+  claim never panics
+
+  path.pose_at(path.distance_after(time / F64(tick_ms)) - behind)
 }
 
 // The foot is beside the body with its toes turned out, and never lands quite where it should.

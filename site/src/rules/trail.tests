@@ -296,6 +296,13 @@ test "any scribble ends where the hand did" (animal: Animal, moves: List<(i8, i8
   expect trail.duration() >= F64((route.points.size - 1) * tick_ms)
 }
 
+test "a stored route that jumps between the farthest corners still ends where it should" {
+  points: List<Point> = [(-20_000, -20_000), (20_000, 20_000)]
+  trail = Trail.along(Route { animal: each(Animal.all), seed: u32.max_value(), points })
+  expect (trail.path.end() - position(points[1])).length() < 1.0
+  expect (trail.prints[trail.prints.size - 1].pose.at - position(points[1])).length() < 115.0
+}
+
 // The stepper's claim counts the hand's ticks, and this counts the animal's.
 test "any two changes of gait are seen at least 15 ticks apart" (animal: Animal, wanders: Wanders) {
   prints = drawn(animal, moves_of(wanders)).prints
