@@ -21,6 +21,8 @@ pub spec fn last_moves(points: [Point]) -> [F64] {
 }
 
 pub spec fn distance(from: Point, to: Point) -> F64 {
+  claim 0.0 <= result <= 100_000.0
+
   (across, down) = (F64(to.0) - F64(from.0), F64(to.1) - F64(from.1))
   (across * across + down * down).sqrt()
 }
