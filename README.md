@@ -23,10 +23,13 @@ L and R are left and right, F and B are front and back, and feet that are joined
 |-|-|-|-|-|
 | Starts at | a stop | 20 | 240 | 580 |
 | Lasts down to | | 10 | 190 | 460 |
+| Stride, for a person or a dog | 70 to 120 | 90 to 120 | 130 to 175 | 195 to 300 |
 | Person (walk, jog, sprint) | L, R | L, R | L, R | L, R |
 | Dog | LB, LF, RB, RF | LB, LF, RB, RF | LB+RF, RB+LF | LB, RB, RF, LF |
 | Horse | LB, LF, RB, RF | LB, LF, RB, RF | LB+RF, RB+LF | LB, RB, LF, RF |
 | Hare (hop, lope, bound) | LF, RF, LB+RB | LF, RF, LB+RB | LF, RF, LB, RB | LF, RF, LB, RB |
+
+A stride grows evenly with the speed, from where its gait starts to where the next one does. A shuffle's goes on growing to 580, and a gallop's to 1,400. A hare's is 5% longer, and a horse's 40%.
 
 The animal runs about 0.4 seconds behind the hand, and ends where the hand did. So by the time that it reaches a stretch of ground, it's known whether the hand kept up its speed there, and the gait, the stride and the powder all belong to that ground. The meter's needle doesn't wait for it.
 
