@@ -64,3 +64,20 @@ pub fn walk(tab: BrowserTab, y: F64) {
 }
 
 pub fn has_walk(tab: BrowserTab, y: F64) -> Bool { has_prints(tab, 310, 330, y - 12.0) }
+
+// Presses Save, and gives the PNG.
+pub fn save(tab: BrowserTab) -> List<u8> {
+  count = tab.downloads().size
+  tab.click("Save")
+
+  // The browser takes real time to encode a picture. A wait alone takes none, but a move does.
+  for i in 0..600 {
+    if tab.downloads().size > count { break }
+    wait(50ms)
+    tab.point_at(snow(), F64(300 + i), 300.0)
+  }
+
+  file = tab.downloads()[count]
+  expect file.name == "footprints.png"
+  file.body
+}

@@ -1,5 +1,5 @@
-import test_tabs { BrowserTab, css, wait }
-import ./helpers { has_scarf, has_walk, open_page, snow, walk, walked }
+import test_tabs { css, wait }
+import ./helpers { has_scarf, has_walk, open_page, save, snow, walk, walked }
 
 with test_tabs
 
@@ -61,22 +61,6 @@ test "Undo during a replay ends it" {
   tab.click("Undo")
   wait(1s)
   expect not has_walk(tab, 200.0) and tab.is_disabled("Replay")
-}
-
-fn save(tab: BrowserTab) -> List<u8> {
-  count = tab.downloads().size
-  tab.click("Save")
-
-  // The browser takes real time to encode a picture. A wait alone takes none, but a move does.
-  for i in 0..600 {
-    if tab.downloads().size > count { break }
-    wait(50ms)
-    tab.point_at(snow(), F64(300 + i), 300.0)
-  }
-
-  file = tab.downloads()[count]
-  expect file.name == "footprints.png"
-  file.body
 }
 
 test "Save gives a picture of the finished trails, even in the middle of a replay" {

@@ -1,0 +1,65 @@
+import json
+import test_tabs { BrowserTab, css, wait }
+import ../helpers { draw, open_page, save, snow }
+import ../png { Picture }
+import ../rules/field { Field }
+
+with test_tabs
+
+fn stored_field(tab: BrowserTab) -> Field {
+  json.decode<Field>(tab.stored(:local, "field") else panic("something has been drawn"))
+}
+
+fn kept_trails(tab: BrowserTab) -> List<Frozen<Trail>> {
+  stored_field(tab).routes.map(route => Frozen.of(Trail.along(route.value)))
+}
+
+fn kept_places(tab: BrowserTab) -> List<Vector> {
+  kept_trails(tab).flat_map(trail => trail.prints.map(it => it.pose.at))
+}
+
+fn screen_camera(tab: BrowserTab) -> Camera {
+  box = tab.bounding_box(snow())
+  Camera.fitting(Vector { x: box.width.round(), y: box.height.round() }, stored_field(tab).extent())
+}
+
+// A print's hollow is darker than the open snow, and lighter than a fir's needles or the border.
+fn shows_print(picture: Picture, camera: Camera, at: Vector) -> Bool {
+  pixel = (at * camera.zoom + camera.size / 2.0) * (2400.0 / max(camera.size.x, camera.size.y))
+  (x, y) = (48 + Int(pixel.x), 48 + Int(pixel.y))
+  if not (4 <= x < picture.width - 4 and 4 <= y < picture.height - 4) { return false }
+  var darkest = 255
+  for across in -4..=4 {
+    for down in -4..=4 { darkest = min(darkest, picture.red_at(x + across, y + down)) }
+  }
+
+  80 <= darkest <= 200
+}
+
+fn is_on_screen(tab: BrowserTab, camera: Camera, at: Vector) -> Bool {
+  pixel = camera.on_screen(at)
+  tab.color_at(css("#prints"), pixel.x, pixel.y).a > 50
+}
+
+test "every print is on the screen as drawn, there again after a replay, and in the saved picture" {
+  set_time_limit(240s)
+  tab = open_page()
+  for i, name in ["Person", "Dog", "Hare", "Horse"] {
+    tab.click(name)
+    draw(tab, 400.0, 900.0, 150.0 + 100.0 * F64(i), 800.0)
+  }
+
+  (camera, places) = (screen_camera(tab), kept_places(tab))
+  expect places.size >= 28
+  for at in places { expect is_on_screen(tab, camera, at) }
+  tab.click("Replay")
+  expect not is_on_screen(tab, camera, places[0])
+  wait(10s)
+  for at in places { expect is_on_screen(tab, camera, at) }
+
+  picture = Picture.read(save(tab))
+  for at in places {
+    expect shows_print(picture, camera, at)
+    expect not shows_print(picture, camera, Vector { ..at, y: -230.0 })
+  }
+}
