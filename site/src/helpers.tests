@@ -74,7 +74,7 @@ pub fn save(tab: BrowserTab) -> List<u8> {
   for i in 0..600 {
     if tab.downloads().size > count { break }
     wait(50ms)
-    tab.point_at(snow(), F64(300 + i), 300.0)
+    tab.point_at(snow(), F64(300 + i % 2), 300.0)
   }
 
   file = tab.downloads()[count]

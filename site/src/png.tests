@@ -1,7 +1,12 @@
-// Reads a picture that the page has saved. This copy of Stet has no library for PNG or zlib, so this
-// has just what a browser's own pictures need: 8 bits a color, and no interlacing.
+// Reads a picture that the page has saved. This copy of Stet has no library for PNG or zlib, so
+// this has just what a browser's own pictures need: 8 bits a color, and no interlacing.
 
-pub type Picture { pub readonly width: Int, pub readonly height: Int, channels: Int, rows: List<u8> }
+pub type Picture {
+  pub readonly width: Int,
+  pub readonly height: Int,
+  channels: Int,
+  rows: List<u8>,
+}
 
 pub fn Picture.read(png: [u8]) -> Picture {
   expect png[1..4] == "PNG".bytes and png[24] == 8 and png[25] is 2 | 6 and png[28] == 0

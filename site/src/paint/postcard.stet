@@ -1,6 +1,7 @@
 // The finished field as a picture to keep, with a border and a caption.
 import browser
 import ../rules/camera { Camera }
+import ../rules/framing { framing, print_places }
 import ../rules/playback { portions_at }
 import ../rules/reading { who_was_here }
 import ../rules/trail { Trail }
@@ -15,15 +16,19 @@ const longer_side = 2400.0
 const border = 48
 const caption_height = 170
 
-// `screen` is the camera that the trails are seen through, so the picture is framed the same.
+// `screen` is the camera that the trails are seen through, so the picture is framed the same,
+// unless that would cut off a print.
 pub fn postcard(screen: Camera, trails: [Frozen<Trail>]) -> HTMLCanvasElement {
   pixel_ratio = longer_side / max(screen.size.x, screen.size.y)
   backdrop = Camera.fitting(screen.size, Vector {}, pixel_ratio: pixel_ratio)
+  places = print_places(trails)
+  camera = framing(Camera { ..screen, pixel_ratio }, places)
   (snow, prints, trees) = (spare_pen_for(backdrop), spare_pen(1, 1), spare_pen_for(backdrop))
   var tracks = Tracks()
   paint_snow(snow, backdrop)
-  tracks.show(prints, Camera { ..screen, pixel_ratio }, trails, portions_at(none, trails))
-  paint_trees(trees, backdrop)
+  tracks.show(prints, camera, trails, portions_at(none, trails))
+  on_backdrop = places.map(at => at * (camera.zoom / backdrop.zoom))
+  paint_trees(trees, backdrop, prints_to_show: on_backdrop)
 
   card = spare_pen(snow.canvas.width + 2 * border, snow.canvas.height + border + caption_height)
   card.fill_style = "#16233f"

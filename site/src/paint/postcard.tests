@@ -63,3 +63,32 @@ test "every print is on the screen as drawn, there again after a replay, and in 
     expect not shows_print(picture, camera, Vector { ..at, y: -230.0 })
   }
 }
+
+test "the saved picture has the prints that fell off the screen's edge, or under a fir" {
+  set_time_limit(240s)
+  (from, to, y) = each((5.0, 300.0, 450.0), (1000.0, 1215.0, 590.0))
+  tab = open_page()
+  tab.click("Horse")
+  draw(tab, from, to, y, 400.0)
+  camera = framing(screen_camera(tab), kept_places(tab))
+  picture = Picture.read(save(tab))
+  for at in kept_places(tab) { expect shows_print(picture, camera, at) }
+
+  // The fir in the top left corner hides nothing, so its needles are still there.
+  expect List.filled_by(150, x => picture.red_at(48 + x, 100)).any(red => red < 80)
+}
+
+test "a picture that's saved on a phone has every print of trails drawn on a wider screen" {
+  set_time_limit(240s)
+  tab = open_page()
+  draw(tab, 1230.0, 700.0, 300.0, 800.0)
+  tab.resize(390, 800, pixel_ratio: 3.0)
+  wait(100ms)
+  camera = framing(screen_camera(tab), kept_places(tab))
+  picture = Picture.read(save(tab))
+  expect picture.height > picture.width
+  for at in kept_places(tab) {
+    expect shows_print(picture, camera, at)
+    expect not shows_print(picture, camera, at + Vector { y: 100.0 })
+  }
+}

@@ -2,6 +2,7 @@
 import browser
 import math { tau }
 import ../rules/camera { Camera }
+import ../rules/framing { print_radius }
 import ../rules/noise { chance, wobble }
 import ../rules/vector { Vector }
 import ./canvas { Pen, add_disc, add_line, cover, spare_pen_for }
@@ -18,7 +19,8 @@ const firs = [
   Fir { corner: (1.0, -1.0), inset: (6.0, 6.0), radius: 58.0 },
 ]
 
-pub fn paint_trees(pen: Pen, camera: Camera) {
+// A fir that would hide any of `prints_to_show` is left out.
+pub fn paint_trees(pen: Pen, camera: Camera, prints_to_show: [Vector] = []) {
   extent = camera.extent()
   bare_tree = spare_pen_for(camera)
   bare_tree.line_cap = :round
@@ -28,7 +30,9 @@ pub fn paint_trees(pen: Pen, camera: Camera) {
   crowns = spare_pen_for(camera)
   for i, fir in firs {
     (x, y) = (fir.corner.0 * (extent.x - fir.inset.0), fir.corner.1 * (extent.y - fir.inset.1))
-    paint_fir(crowns, Vector { x, y }, fir.radius, i * 1000)
+    trunk = Vector { x, y }
+    if prints_to_show.any(at => (at - trunk).length() < fir.radius + print_radius) { continue }
+    paint_fir(crowns, trunk, fir.radius, i * 1000)
   }
 
   cast_shadow(pen, camera, crowns.canvas, toward_sun * -38.0, blur: 18.0, opacity: 0.22)
