@@ -11,6 +11,11 @@ const capacity_ticks = 30_000
 pub data Field { routes: List<Frozen<Route>> = [] }
 pub Field is Json
 
+// What's stored reads back as it was, so another visit or another tab makes the same prints.
+pub proof fn a_stored_field_reads_back(field: Field) {
+  claim json.try_decode<Field>(json.encode(field)) == field
+}
+
 // Even a tap takes the animal about a second to finish.
 fn ticks_of(route: Frozen<Route>) -> Int { route.points.size + 50 }
 
@@ -18,6 +23,13 @@ fn ticks_of(route: Frozen<Route>) -> Int { route.points.size + 50 }
 pub fn Field.add(edit self, route: Frozen<Route>) -> Size {
   claim result <= old @routes.size and @routes == (old @routes)[result..] + [route]
   claim if (old @routes).sum(ticks_of) + ticks_of(route) <= capacity_ticks { result == 0 }
+
+  // It loses no more than it has to, and what's left does fit.
+  claim if result > 0 {
+    (old @routes)[result - 1..].sum(ticks_of) + ticks_of(route) > 30_000
+  }
+
+  claim @routes.sum(ticks_of) <= 30_000
 
   var lost = 0
   while lost < @routes.size and @routes[lost..].sum(ticks_of) + ticks_of(route) > capacity_ticks {

@@ -9,6 +9,13 @@ pub data Playhead { trail: Size = 0, time: F64 = 0.0 }
 
 // Gives none once the last trail has settled.
 pub fn Playhead.after(self, ms: F64, trails: [Frozen<Trail>]) -> Playhead? {
+  // It leaves a trail only when all of that one's prints have appeared, and then for the very next.
+  claim if @trail < trails.size and not @time.is_nan() and result?.trail != @trail {
+    is_last = @trail + 1 == trails.size
+    every print in trails[@trail].prints { print.time <= @time }
+      and if is_last { result is none } else { result == Playhead { trail: @trail + 1 } }
+  }
+
   current = try trails.get(@trail)
   if @time < current.duration() + settling_ms { return Playhead { ..self, time: @time + ms } }
   if @trail + 1 < trails.size { Playhead { trail: @trail + 1 } } else { none }
@@ -19,6 +26,17 @@ pub data Portion { seed: u32, count: Size }
 
 // A portion for each trail that has begun. With no playhead, everything shows.
 pub fn portions_at(playhead: Playhead?, trails: [Frozen<Trail>]) -> List<Portion> {
+  spec current = playhead?.trail else trails.size
+  claim result.size == min(current + 1, trails.size)
+  claim every i, portion in result {
+    portion.count
+      == if playhead is some(now) and now.trail == i {
+        trails[i].prints_by(now.time)
+      } else {
+        trails[i].prints.size
+      }
+  }
+
   var portions = List<Portion>()
   for i, trail in trails {
     if playhead is some(now) and now.trail == i {

@@ -228,7 +228,15 @@ pub fn Trail.duration(self) -> F64 { F64(@ticks() * tick_ms) }
 // While a trail is being drawn, its prints are settled up to this time, which is negative at first.
 pub fn Trail.settled_until(self) -> F64 { F64(@stepper.speeds.size * tick_ms) - lag_ms }
 
-pub fn Trail.prints_by(self, time: F64) -> Size { @prints.partition_point(it => it.time <= time) }
+// How many prints have appeared by `time`.
+pub fn Trail.prints_by(self, time: F64) -> Size {
+  claim result <= @prints.size
+    and every i, print in @prints { (i < result) == (print.time <= time) }
+
+  proof prints_are_in_time_order(self, @prints.size)
+  @prints.partition_point(it => it.time <= time)
+}
+
 pub fn Trail.distance_at(self, time: F64) -> F64 { @path.distance_after(time / F64(tick_ms)) }
 
 // The prints that land after `from`, up to and including `to`.

@@ -13,6 +13,15 @@ proof fn drawing_only_adds_prints(start: Trail, points: [Point], count: Int) {
   }
 }
 
+proof fn prints_are_in_time_order(trail: Trail, count: Int) {
+  require 0 <= count <= trail.prints.size
+  claim every later in 0..count {
+    every earlier in 0..later { trail.prints[earlier].time <= trail.prints[later].time }
+  }
+
+  if count > 0 { prints_are_in_time_order(trail, count - 1) }
+}
+
 // Rounding never takes a time out of its tick, or swaps two of them.
 proof fn time_runs_through_its_tick(tick: Int, earlier: F64, later: F64) {
   require 1 <= tick <= 1 << 48, 0.0 <= earlier <= later, later <= 1.0
