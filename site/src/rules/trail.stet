@@ -73,9 +73,21 @@ pub type Trail {
       }
     }
   }
+  // A print's speed, which sets its powder, is the one that the hand had over the same ground.
+  claim every print in @prints {
+    any tick, reading in @stepper.speeds {
+      F64(tick * tick_ms) <= print.time <= F64((tick + 1) * tick_ms)
+        and comes_from(print.speed, reading)
+    }
+  }
   // These keep every time and distance a real number.
   claim is_on_snow(@path.end())
   claim 0.0 <= @strides_until_step <= 1.0
+
+// An animal that's racing to catch up counts as going at a gallop's speed.
+spec fn comes_from(speed: Int, reading: Int) -> Bool {
+  speed == reading or speed == max(reading, 580)
+}
 
 spec fn is_on_snow(at: Vector) -> Bool { at.x.abs() <= 20_001.0 and at.y.abs() <= 20_001.0 }
 
@@ -378,6 +390,7 @@ fn Trail.land(edit self, time: F64, speed: Size) {
   proved require @next_goals.size <= lag_ticks and lags_by(@prints, @next_goals.size)
   proved require @ticks() >= 1 and F64((@ticks() - 1) * tick_ms) <= time <= @duration()
   proved require every print in @prints { print.time <= time }
+  proved require comes_from(speed, @stepper.speeds[@ticks() - 1])
   claim begins_with(@prints, old @prints) and @prints.size == old @prints.size + 1
   claim @prints[@prints.size - 1].time == time and lags_by(@prints, @next_goals.size)
   claim @animal() == old @animal() and identical(@hand, old @hand) and identical(@path, old @path)

@@ -27,6 +27,11 @@ test "a hand that speeds up and then stops gives a walk, a trot, a gallop and a 
   expect gaits_of(trail) == [:walk, :trot, :gallop, :shuffle]
 }
 
+test "a trail begins in the gait of its first stretch of ground, or at a walk if that's too brief" {
+  expect gaits_of(trail_of(:dog, [(0, 10), (900, 60)])) == [:gallop]
+  expect gaits_of(trail_of(:dog, [(900, 8), (120, 60)])) == [:walk]
+}
+
 test "a twitch or a catch in a steady stroke leaves the gait alone" {
   lead_in = each(50..95)
   expect gaits_of(trail_of(:dog, [(120, lead_in), (2500, 8), (120, 50)])) == [:walk]
@@ -50,6 +55,25 @@ test "left feet land to the left of the route, and all point along it" {
     // Left of a route that goes right is up the screen.
     expect (print.pose.at.y < 0.0) == print.step.foot.label.starts_with("left")
     expect print.pose.heading.abs() < 0.3
+  }
+}
+
+test "left feet are still on the left of a route that goes down the screen" {
+  route = straight_route(each(Animal.all), [(each(120, 400, 900), 200)])
+  for print in Trail.along(Route { ..route, points: route.points.map(it => (it.1, it.0)) }).prints {
+    if not print.is_scuff {
+      expect (print.pose.at.x > 0.0) == print.step.foot.label.starts_with("left")
+    }
+  }
+}
+
+test "only the prints on a fast stretch of ground have the speed to kick up powder" {
+  lead_in = each(100..140)
+  trail = trail_of(:person, [(100, lead_in), (1000, 50), (100, 100)])
+  for print in trail.prints {
+    along = print.pose.at.x - F64(2 * lead_in)
+    if along < -5.0 or along > 1020.0 { expect print.speed <= 100 }
+    if 100.0 < along < 950.0 { expect print.speed == 1000 }
   }
 }
 
