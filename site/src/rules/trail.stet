@@ -158,11 +158,8 @@ fn Trail.run_on(edit self) {
   // A lifted hand isn't a pause, so it isn't read as still until the animal has caught up.
   if @next_goals.is_empty() { @read_hand(@hand.at) }
   @advance()
-  prove if old @next_goals.is_empty() {
-    @goal == old @goal and @hand.still_ticks > old @hand.still_ticks
-  }
 
-  prove if old @next_goals.is_empty() { @settling_left() <= max(old @settling_left() - 1, 0) }
+  // A settled animal that hasn't arrived can only be in the middle of a stride.
   prove if old @next_goals.is_empty() and old @settling_left() == 0 { old @feet_left() > 0 }
 }
 
@@ -399,10 +396,11 @@ fn Trail.land(edit self, time: F64, speed: Size) {
   claim terminates
   claim never panics
 
+  // The animal's lag never grows, so it has played as many ticks as the hand has since any print.
   prove every print in @prints {
     if print.step.tick + hold_ticks <= @stepper.speeds.size { print.time + 280.0 <= time }
   } by {
-    fourteen_ticks_add_exactly((print.step.tick - @next_goals.size) * tick_ms)
+    ticks_keep_times_apart(print.time, print.step.tick - @next_goals.size, @ticks(), time)
   }
 
   (animal, beat_index, is_scuff) = (@animal(), @stepper.beat(), @is_treading())

@@ -30,12 +30,15 @@ proof fn time_runs_through_its_tick(tick: Int, earlier: F64, later: F64) {
 
   spec end = F64(tick * tick_ms)
   prove end - 20.0 == F64(tick * tick_ms - 20)
-  prove end - 20.0 <= end - (1.0 - earlier) * 20.0
 }
 
-proof fn fourteen_ticks_add_exactly(ms: Int) {
-  require -1000 <= ms <= 6_000_000_000_000_000
-  claim F64(ms) + 280.0 == F64(ms + 280)
+// Fourteen whole ticks lie between any two that are 15 apart.
+proof fn ticks_keep_times_apart(earlier: F64, earlier_tick: Int, later_tick: Int, later: F64) {
+  require -lag_ticks <= earlier_tick, earlier_tick + 15 <= later_tick <= 1 << 48
+  require earlier <= F64(earlier_tick * tick_ms), F64((later_tick - 1) * tick_ms) <= later
+  claim earlier + 280.0 <= later
+
+  prove F64(earlier_tick * tick_ms) + 280.0 == F64(earlier_tick * tick_ms + 280)
 }
 
 // A foot that's within reach lands in what's left of the tick, so its pace can't be 0.
@@ -122,8 +125,6 @@ proof fn treading_uses_up_the_wait(strides: F64, pace: F64, passed: F64) {
   require strides > pace * (1.0 - passed)
   claim hundredths(strides - pace * (1.0 - passed))
     <= hundredths(strides) - if pace >= 0.02 and passed == 0.0 { 1 } else { 0 }
-
-  prove pace * (1.0 - passed) >= 0.0
 
   hundredths_keep_order(strides - pace * (1.0 - passed), strides)
 }
