@@ -35,45 +35,76 @@ The animal runs about 0.4 seconds behind the hand, and ends where the hand did. 
 
 ## The rules that it keeps
 
-These are **proved**, for every animal and every series of speeds. The first four are in `site/src/rules/stepper.stet`, and a trail's prints are proved to be that file's steps, one for one.
+The hand's position is recorded every 0.02 seconds, which is a *tick*, and those points are its *route*. A *reading* is its speed over the last 0.1 seconds of the route.
+
+### Proved
+
+These hold for every animal and every route. The files are in `site/src/rules`.
+
+**The gaits** (`stepper`, `hand`, `trail` and `bursts`)
 
 - Within a gait, the feet land in that gait's order, and a stride uses each foot once.
-- The gait changes only after a completed stride, and only if every one of the latest 0.3 seconds of readings of the hand's speed called for the change.
-- The gait never flickers. Any two changes are at least 0.3 seconds of readings apart.
-- The gait does follow the hand. If 0.3 seconds of readings since the last change are all clearly in another gait's range, the next stride is in that gait.
-- A finished trail ends with a completed stride.
-- The stride length that's chosen never shrinks as the speed rises. At galloping speed it's longer, in any gait, than a walk's at any walking speed. No powder is called for below trotting speed, and some always is at a gallop's.
-- Adding a trail keeps all the others while there's room, and otherwise drops only the oldest ones.
+- The gait changes only after a completed stride, only if every one of the latest 0.3 seconds of readings called for a change, and only to the gait that they agree on. The readings are the route's own, and the new gait's first print is timed within those 0.3 seconds, or the tick before.
+- If the hand otherwise keeps within its gait's limits, one burst or lull of up to 0.2 seconds of the route never changes the gait, however violent it is. A little more can, as "What the brief left open" says.
+- The gait never flickers. Any two changes are 0.3 seconds of readings apart. A foot may land anywhere within its tick, so on the snow they're at least 0.28 seconds apart.
+- The gait does follow the hand. If a stride begins 0.3 seconds or more after the last change, and the latest 0.3 seconds of readings call for another gait, it's in that gait unless the change is put off.
+- Only a walk or a trot is put off, and just while the hand is going at 900 or more, or has read as still for 0.2 seconds. If strides in a row put a change off, none does so 0.6 seconds or more after the first.
 
-These are **only tested**:
+**The trail** (`trail`, `stroke` and `stride`)
 
-- Turning the pointer's events into readings of speed. Each is an average over 0.1 seconds, and a tremble of up to 5 units is ignored.
+- A trail always finishes, without a panic, and with a completed stride. The animal heads for every point of the route in turn, and ends within a unit of the last.
+- The prints that are made while drawing are, bit for bit, the first prints of the finished trail, however the pointer's events and the frames fall.
+- A print's speed, which sets its powder, is the reading for the tick that it lands in, or is raised to 580. That it's raised only for an animal that's racing to catch up is only tested.
+- Within a gait, the stride length that's chosen never shrinks as the speed rises, and a trot's or a gallop's is longer than any slower gait's. At galloping speed it's longer, in any gait, than a walk's at any walking speed. No powder is called for below trotting speed, and some always is at a gallop's.
+
+**Keeping, replaying and saving** (`field`, `playback` and `framing`)
+
+- Adding a trail keeps all the others while there's room, and otherwise drops the oldest, and no more than it has to. A field reads back from its JSON as it was.
+- A replay calls for just the prints whose time has come, and leaves a trail only when they all have. The finished field calls for every print.
+- The saved picture's frame takes in every print, with 20 units all round. That's for screens and places of up to a million units.
+
+### Where the proofs stop
+
+They begin at the route, and not at the pointer. They end at the list of prints, and not at the canvas, so the page's handlers and its painting are outside them. They say which foot lands, and bound when, but not where: that takes sines and cosines. Nor do they say how soon the next stride begins. The table's speeds and orders are taken as given.
+
+`stet prove` lists `followed` as assumed to return. That's one tick of a trail, and a whole trail is proved to.
+
+### Only tested
+
+- That the speeds and orders are those in the table above.
+- Turning the pointer's events into a route. A tremble of up to 5 units is ignored, so the animal ends within 7 of where the pointer was lifted.
+- The distance between the prints. At a steady speed in a straight line, each foot's are the table's stride apart, to within 6 units, for every animal and in any direction. As the speed varies they keep to the gait's range, give or take the shift in where that foot lands. On a curve, it's only tested that they're near the animal.
+- Which side each foot lands on, each gait's rhythm, and the shuffle at a pause.
 - That a dash is mostly galloped. A sweep of 1,000 units in 0.7 to 1.5 seconds is galloped for more than half of its length, by every animal, from a rest or in the middle of a trail. None of its shuffle prints is more than 250 units from where the hand rested.
 - That a burst too brief to change the gait still leaves longer strides on the snow than a slow walk.
-- That the animal keeps within half a second of the hand, even in a flick across the screen, and ends where the hand did.
-- That changes of gait are also 0.3 seconds apart as the animal runs, to the nearest reading.
-- That the orders are those in the table above, and when and where each foot lands, including the shuffle at a pause.
-- That a trail always does finish, and that the prints seen while drawing are the ones that are kept and replayed.
-- What the page paints and says, its buttons and keys, a second finger, an interrupted stroke, two tabs at once, full or damaged storage, and small screens.
+- That the animal keeps within half a second of the hand, even in a flick across the screen.
+- That every print is painted: as it's drawn, after a replay, and in the saved picture. The tests decode the PNG and look for each one, at the screen's edge, under a fir and on a phone too. How the picture looks was checked by eye.
+- What else the page paints and says, its buttons and keys, a second finger, an interrupted stroke, two tabs at once, full or damaged storage, and small screens.
 
-The saved picture's size is tested, and so is that it changes with the trails and not with a replay. How it looks was checked by eye. Of the sound, only the switch is tested, and nobody has listened to it.
+Of the sound, only the switch is tested, and nobody has listened to it.
+
+### Checked as it runs
+
+A stored route is refused if it's empty, longer than two minutes, or more than 20,000 units across or down from the middle.
 
 ## What the brief left open
 
+- "Sustained" means 0.3 seconds of readings, and those are averages, so the hand itself can be briefer. **The briefest burst or stop that can change the gait is 0.22 seconds of the route.** A hard burst needn't fill its first and last ticks: from a pointer that reports 60 times a second or more, one of 0.2 seconds can do it, and in the tests one of 0.16 never does. A slower pointer spreads a burst out further. Jerks that come every 0.1 seconds count as a steady speed.
 - A pause is a gait of its own, the shuffle, so it waits for a completed stride too. An animal that's stopped in the middle of one finishes it on the spot.
-- A trail begins in the gait that the hand's first 0.3 seconds call for, or at a walk if they don't agree. Lifting the hand isn't a pause.
+- A trail begins in the gait that the 0.3 seconds of readings at its first print call for, or at a walk if they don't agree. Lifting the hand isn't a pause.
 - A sudden dash or stop skips the gaits between. A change to a walk or a trot is put off while the hand is already going at 900 or more, or has been still for 0.2 seconds, since it would hold off the gallop or the shuffle. After 0.6 seconds it's put off no longer.
 - A speed that lasts only just 0.3 seconds can be over before the stride is, and then the gait doesn't change.
 - A stroke ends after two minutes, or when the window is left. Only three seconds of a pause are kept.
 - The field holds about ten minutes of drawing. After that the oldest trails are snowed over, with a notice, and Undo brings them back.
 - Tabs share one field. Undo starts over after a reload, or when another tab draws.
-- If the window is turned or narrowed, the view backs off to keep the trails in it.
+- If the window is turned or narrowed, the view backs off to keep the routes in it.
+- On the screen, a print can fall just off the edge, or under a fir. The saved picture shows those too: it backs off as far as it has to, and leaves out any fir that's in the way.
 
 ## The code
 
 Everything is in `site/src`.
 
-- `rules/` has no vars or views. `route` records the hand, `trail` leads an animal along that, `stepper` picks each foot and gait, and `stride` says where it lands.
+- `rules/` has no vars or views. `route` records the hand, `hand` reads its speed, `trail` leads an animal along the route, `stepper` picks each foot and gait, and `stride` says where it lands. `stroke` keeps a route and its trail together while they're drawn. The longer proofs' lemmas are in `rules/proofs/`.
 - `paint/` draws on canvases. There are no image files for the prints: `soles` describes each foot, and `relief` presses it into the snow and lights it.
 - `scene.stet` has the state, and the files beside it are the views, the keys and the sound.
 
