@@ -196,6 +196,11 @@ test "a burst, a shake and a gradual rise through a pointer give the gaits that 
   expect gaits_of(drawn(:hare, rising)) == [:walk, :trot, :gallop, :shuffle]
 }
 
+test "a finger that creeps a little while it's held still leaves a shuffle" {
+  trail = drawn(each(Animal.all), [:steady(120, 1500), :steady(4, 3000), :steady(120, 1500)])
+  expect gaits_of(trail) == [:walk, :shuffle, :walk]
+}
+
 test "a burst that's too brief to change the gait still lengthens the stride" {
   trail = drawn(:person, [:rest(1000), :sweep(500, 150)])
   expect not gaits_of(trail).has(:trot) and not gaits_of(trail).has(:gallop)
