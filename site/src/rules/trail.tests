@@ -1,6 +1,7 @@
+import math { tau }
 import ./gaits { Foot }
 import ./helpers { Move, drawn_route, straight_route }
-import ./route { Coordinate, Point }
+import ./route { Coordinate, Point, Recorder }
 
 fn trail_of(animal: Animal, legs: [(Int, Int)]) -> Trail {
   Trail.along(straight_route(animal, legs))
@@ -262,6 +263,57 @@ test "a dash is mostly galloped, wherever in a stride it begins" {
       expect_dash_is_galloped(animal, [:rest(1000), :steady(speed, lead_in)], ms, [])
     }
   }
+}
+
+type Degrees = Int where 0 <= it < 360
+type Drift = Int where 0 <= it <= 5
+type Hertz = Int where 3 <= it <= 12
+type Crawl = Int where 20 <= it <= 60
+
+// A real hand is never quite still. It trembles by some units, and creeps by some a second.
+data Unsteadiness { tremble: Drift, hertz: Hertz, across: Degrees, creep: Drift, toward: Degrees }
+
+fn direction(degrees: Degrees) -> Vector { Vector.along(F64(degrees) / 360.0 * tau) }
+
+fn Unsteadiness.offset(self, seconds: F64) -> Vector {
+  direction(@across) * (F64(@tremble) * (tau * F64(@hertz) * seconds).sin())
+    + direction(@toward) * (F64(@creep) * seconds)
+}
+
+// The trail of a hand whose place is given for each second, from a pointer that reports at 60 Hz.
+fn traced(animal: Animal, ms: Int, hand_at: fn(F64) -> Vector) -> Trail {
+  var recorder = Recorder(animal, 7, hand_at(0.0), 0.0)
+  for time in 17..=ms by 17 { recorder.move_to(hand_at(F64(time) / 1000.0), F64(time)) }
+  recorder.lift()
+  Trail.along(recorder.route)
+}
+
+test "a pause of 1.5 seconds leaves a shuffle, however the hand came to it and trembles or creeps" (
+  animal: Animal,
+  speed: Pace,
+  ms: DashMillis,
+  unsteadiness: Unsteadiness,
+) {
+  stop = F64(ms) / 1000.0
+  trail = traced(animal, ms + 1500, seconds => {
+    Vector { x: F64(speed + 100) * min(seconds, stop) }
+      + unsteadiness.offset(max(seconds - stop, 0.0))
+  })
+
+  expect gaits_of(trail).has(:shuffle)
+}
+
+test "a hand that keeps moving at a walk's speed is never taken to have paused" (
+  animal: Animal,
+  speed: Crawl,
+  heading: Degrees,
+) {
+  trail = traced(animal, 8000, seconds => {
+    direction(heading) * (F64(speed) * seconds + 100.0 * min(seconds, 1.0))
+  })
+
+  expect gaits_of(trail) == [:walk]
+  expect trail.prints.all(it => not it.is_scuff or it.time > 7900.0)
 }
 
 type BurstLength = Int where 500 <= it <= 1240
