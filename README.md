@@ -72,9 +72,10 @@ They begin at the route, and not at the pointer. They end at the list of prints,
 ### Only tested
 
 - That the speeds and orders are those in the table above.
-- Turning the pointer's events into a route. A tremble of up to 5 units is ignored, so the animal ends within 7 of where the pointer was lifted.
+- Turning the pointer's events into a route. The route trails the pointer by 5 units, which hides a tremble, so the animal ends within 7 of where the pointer was lifted. A hand that has gone less than 3 units in 0.3 seconds is at rest, and has to get 12 away to move the route again.
 - The distance between the prints. At a steady speed in a straight line, each foot's are the table's stride apart, to within 6 units, for every animal and in any direction. As the speed varies they keep to the gait's range, give or take the shift in where that foot lands. On a curve, it's only tested that they're near the animal.
-- Which side each foot lands on, each gait's rhythm, and the shuffle at a pause.
+- Which side each foot lands on, and each gait's rhythm.
+- The shuffle at a pause. A still hand gets one within 0.9 seconds. One that trembles by up to 5 units, and creeps by up to 5 a second, gets one within 1.5. A hand that keeps going at 20 or more never does, and one that crawls at just over 10 may.
 - That a dash is mostly galloped. A sweep of 1,000 units in 0.7 to 1.5 seconds is galloped for more than half of its length, by every animal, from a rest or in the middle of a trail. None of its shuffle prints is more than 250 units from where the hand rested.
 - That a burst too brief to change the gait still leaves longer strides on the snow than a slow walk.
 - That the animal keeps within half a second of the hand, even in a flick across the screen.

@@ -1,7 +1,7 @@
 // What the hand did. A route is all that's kept of a trail, since its prints follow from it.
 import json { Json }
-import ./gaits { Animal }
-import ./stepper { tick_ms }
+import ./gaits { Animal, Gait }
+import ./stepper { hold_ticks, tick_ms }
 import ./vector { Vector }
 
 // One stroke can last two minutes.
@@ -12,6 +12,10 @@ const max_coordinate = 20_000
 
 // The hand can tremble by this many units without moving the animal.
 const slack = 5.0
+
+// A hand that has just stopped has used up its slack, so the least creep would keep the animal from
+// shuffling. It gets this much once it has been too slow for a walk for 0.3 seconds.
+const resting_slack = 12.0
 
 // The animal has stopped shuffling well before a pause is this long, so the rest isn't recorded.
 const longest_pause_ticks = 150
@@ -77,11 +81,12 @@ pub fn Recorder.wait_until(edit self, time: F64) {
 }
 
 // Records where the hand was lifted, which may have been between two ticks.
-pub fn Recorder.lift(edit self) { @record(@hand) }
+pub fn Recorder.lift(edit self) { @record(@hand, slack) }
 
 fn Recorder.glide_to(edit self, hand: Vector, time: F64) {
   while @next_tick_time <= time {
-    @record(@hand.toward(hand, (@next_tick_time - @hand_time) / (time - @hand_time)))
+    at = @hand.toward(hand, (@next_tick_time - @hand_time) / (time - @hand_time))
+    @record(at, if @is_resting() { resting_slack } else { slack })
     @next_tick_time += F64(tick_ms)
   }
 
@@ -89,8 +94,19 @@ fn Recorder.glide_to(edit self, hand: Vector, time: F64) {
   @hand_time = max(@hand_time, time)
 }
 
-fn Recorder.record(edit self, hand: Vector) {
-  if (hand - @steadied).length() > slack { @steadied = hand + (@steadied - hand).limited_to(slack) }
+fn Recorder.is_resting(self) -> Bool {
+  last = @route.points.size - 1
+  earlier = @route.points.get(last - hold_ticks) else return false
+  ground = (position(@route.points[last]) - position(earlier)).length()
+  ground < F64(Gait.walk.keeps_to * hold_ticks * tick_ms) / 1000.0
+}
+
+// The route stays where it is while the hand is within `leeway` of it.
+fn Recorder.record(edit self, hand: Vector, leeway: F64) {
+  if (hand - @steadied).length() > leeway {
+    @steadied = hand + (@steadied - hand).limited_to(slack)
+  }
+
   point = nearest_point(@steadied)
   @still_ticks = if @route.points.last() == point { @still_ticks + 1 } else { 0 }
   if @still_ticks <= longest_pause_ticks and not @is_full() { @route.points.push(point) }

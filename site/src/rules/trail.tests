@@ -288,19 +288,28 @@ fn traced(animal: Animal, ms: Int, hand_at: fn(F64) -> Vector) -> Trail {
   Trail.along(recorder.route)
 }
 
+// The hand goes due right for `ms`, and then pauses for 1.5 seconds.
+fn paused(animal: Animal, speed: Int, ms: Int, unsteadiness: Unsteadiness) -> Trail {
+  stop = F64(ms) / 1000.0
+  traced(animal, ms + 1500, seconds => {
+    Vector { x: F64(speed) * min(seconds, stop) } + unsteadiness.offset(max(seconds - stop, 0.0))
+  })
+}
+
 test "a pause of 1.5 seconds leaves a shuffle, however the hand came to it and trembles or creeps" (
   animal: Animal,
   speed: Pace,
   ms: DashMillis,
   unsteadiness: Unsteadiness,
 ) {
-  stop = F64(ms) / 1000.0
-  trail = traced(animal, ms + 1500, seconds => {
-    Vector { x: F64(speed + 100) * min(seconds, stop) }
-      + unsteadiness.offset(max(seconds - stop, 0.0))
-  })
+  expect gaits_of(paused(animal, speed + 100, ms, unsteadiness)).has(:shuffle)
+}
 
-  expect gaits_of(trail).has(:shuffle)
+test "the widest tremble on top of the fastest creep is still a pause" {
+  slanting = Unsteadiness { tremble: 5, hertz: 3, across: 50, creep: 5, toward: 9 }
+  expect gaits_of(paused(:horse, 115, 1489, slanting)) == [:walk, :shuffle]
+  sideways = Unsteadiness { ..slanting, across: 269, toward: 0 }
+  expect gaits_of(paused(:dog, 102, 1156, sideways)) == [:walk, :shuffle]
 }
 
 test "a hand that keeps moving at a walk's speed is never taken to have paused" (
