@@ -71,6 +71,17 @@ test "a shaky hand doesn't change the gait" {
   }
 }
 
+test "a replay of two gallops doesn't flash another gait as each begins" {
+  set_time_limit(120s)
+  tab = open_page()
+  for y in [200.0, 400.0] { draw(tab, 100.0, 550.0, y, 900.0) }
+  tab.click("Replay")
+  for _ in 0..45 {
+    expect heading(tab) == "Dog Gallop"
+    wait(50ms)
+  }
+}
+
 test "the feet light up in the gait's order" {
   set_time_limit(120s)
   tab = open_page()
