@@ -18,6 +18,19 @@ pub fn reading_at(
   trails: [Frozen<Trail>],
   hand_lead_ms: F64 = 0.0,
 ) -> Reading? {
+  claim (result is none) == (playhead.trail >= trails.size)
+
+  // Each print's gait is named until the next one lands, and the first print's from the start. So
+  // the name changes only when the prints' gait does, and can't flicker either.
+  claim if result is some(reading) {
+    prints = trails[playhead.trail].prints
+    every i, print in prints {
+      has_begun = i == 0 or print.time <= playhead.time
+      is_over = i + 1 < prints.size and prints[i + 1].time <= playhead.time
+      if has_begun and not is_over { reading.gait == print.step.gait }
+    }
+  }
+
   trail = try trails.get(playhead.trail)
   step = trail.prints[..trail.prints_by(playhead.time)].last()?.step
   Reading {
