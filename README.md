@@ -41,12 +41,13 @@ The hand's position is recorded every 0.02 seconds, which is a *tick*, and those
 
 These hold for every animal and every route. The files are in `site/src/rules`.
 
-**The gaits** (`stepper`, `hand`, `trail` and `bursts`)
+**The gaits** (`stepper`, `hand`, `trail`, `bursts` and `reading`)
 
 - Within a gait, the feet land in that gait's order, and a stride uses each foot once.
 - The gait changes only after a completed stride, only if every one of the latest 0.3 seconds of readings called for a change, and only to the gait that they agree on. The readings are the route's own, and the new gait's first print is timed within those 0.3 seconds, or the tick before.
 - If the hand otherwise keeps within its gait's limits, one burst or lull of up to 0.2 seconds of the route never changes the gait, however violent it is. A little more can, as "What the brief left open" says.
 - The gait never flickers. Any two changes are 0.3 seconds of readings apart. A foot may land anywhere within its tick, so on the snow they're at least 0.28 seconds apart.
+- The gait that's worked out for the strip is that of the last print to land, or before that of the first.
 - The gait does follow the hand. If a stride begins 0.3 seconds or more after the last change, and the latest 0.3 seconds of readings call for another gait, it's in that gait unless the change is put off.
 - Only a walk or a trot is put off, and just while the hand is going at 900 or more, or has read as still for 0.2 seconds. If strides in a row put a change off, none does so 0.6 seconds or more after the first.
 

@@ -33,9 +33,10 @@ pub fn reading_at(
 
   trail = try trails.get(playhead.trail)
   step = trail.prints[..trail.prints_by(playhead.time)].last()?.step
+  first_gait = trail.prints.first()?.step.gait else :walk
   Reading {
     animal: trail.animal(),
-    gait: step?.gait else :walk,
+    gait: step?.gait else first_gait,
     foot: step?.foot,
     speed: trail.speed_at(playhead.time + hand_lead_ms),
   }
