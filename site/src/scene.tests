@@ -16,6 +16,17 @@ test "Undo takes back one trail at a time, newest first" {
   expect not has_walk(tab, 200.0) and tab.is_disabled("Undo")
 }
 
+test "holding Ctrl+Z takes back just one trail" {
+  set_time_limit(120s)
+  tab = open_page()
+  walk(tab, 200.0)
+  walk(tab, 400.0)
+  tab.key_down("ctrl")
+  tab.key_down("z")
+  tab.key_repeat("z")
+  expect has_walk(tab, 200.0) and not has_walk(tab, 400.0)
+}
+
 test "fresh snow covers everything, and can be undone" {
   set_time_limit(120s)
   tab = open_page()
