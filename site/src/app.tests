@@ -1,6 +1,6 @@
 import test_tabs { css, open_blank_tab, open_tab, wait }
 import ./helpers {
-  draw, has_prints, has_scarf, open_page, press, slide, snow, wait_for_animal, walked,
+  draw, has_prints, has_scarf, open_page, press, slide, snow, stored_field, wait_for_animal, walked,
 }
 
 with test_tabs
@@ -57,6 +57,26 @@ test "an interrupted touch keeps its prints, and the next stroke starts afresh" 
   draw(tab, 300.0, 500.0, 500.0, 200.0)
   expect has_prints(tab, 300, 500, 190.0) and has_prints(tab, 300, 500, 490.0)
   expect not has_prints(tab, 280, 520, 350.0)
+}
+
+test "a held key does no more than its first press, whichever tool has the focus" {
+  set_time_limit(180s)
+  keys: List<Text> = each(["enter"], ["space"], ["ctrl", "z"])
+  key = keys[keys.size - 1]
+  tab = open_page()
+  for button in tab.texts(css(".tools button")) {
+    for x in [300.0, 400.0, 500.0] {
+      press(tab, x, 300.0)
+      tab.pointer_up()
+    }
+
+    tab.focus(button)
+    for held in keys { tab.key_down(held) }
+    (field, screen) = (stored_field(tab), tab.screen())
+    tab.key_repeat(key)
+    expect stored_field(tab) == field and tab.screen() == screen
+    for held in keys { tab.key_up(held) }
+  }
 }
 
 test "the scarf follows the hand, and goes once the trail is finished" {

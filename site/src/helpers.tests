@@ -1,5 +1,7 @@
 // Draws on the page as a hand would. Positions are pixels from the snow's top left corner.
+import json
 import test_tabs { BrowserTab, css, open_tab, wait }
+import ./rules/field { Field }
 
 pub fn snow() -> Text { css(".stage") }
 
@@ -64,6 +66,11 @@ pub fn walk(tab: BrowserTab, y: F64) {
 }
 
 pub fn has_walk(tab: BrowserTab, y: F64) -> Bool { has_prints(tab, 310, 330, y - 12.0) }
+
+// What the browser has kept.
+pub fn stored_field(tab: BrowserTab) -> Field {
+  json.decode<Field>(tab.stored(:local, "field") else panic("something has been drawn"))
+}
 
 // Presses Save, and gives the PNG.
 pub fn save(tab: BrowserTab) -> List<u8> {

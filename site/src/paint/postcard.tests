@@ -1,14 +1,8 @@
-import json
 import test_tabs { BrowserTab, css, wait }
-import ../helpers { draw, open_page, save, snow }
+import ../helpers { draw, open_page, save, snow, stored_field }
 import ../png { Picture }
-import ../rules/field { Field }
 
 with test_tabs
-
-fn stored_field(tab: BrowserTab) -> Field {
-  json.decode<Field>(tab.stored(:local, "field") else panic("something has been drawn"))
-}
 
 fn kept_trails(tab: BrowserTab) -> List<Frozen<Trail>> {
   stored_field(tab).routes.map(route => Frozen.of(Trail.along(route.value)))
