@@ -6,7 +6,7 @@ Pick a person, a dog, a hare or a horse, and draw a path across fresh snow. Your
 - **The strip under the snow** names the gait, lights up each foot as it lands, and counts that animal's prints. While nothing is moving, press a gait to see its order.
 - **Replay** and **Slow-mo** make the trails again, one after another, with a sign at each change of gait.
 - **Save** downloads the finished field as a picture. The trails also stay in this browser for your next visit.
-- **Undo** (Ctrl+Z) takes back a trail, or a fall of **Fresh snow**. **Sound** turns the crunch of the steps on and off.
+- **Undo** (Ctrl+Z) takes back a trail, or a fall of **Fresh snow**, one for each press. There's no Redo. **Sound** turns the crunch of the steps on and off.
 
 It's written in Stet, whose pages are experimental. It has been tried only in Chromium, and needs Node 22.15 or later to build.
 

@@ -21,7 +21,8 @@ var listener = Listener()
 fn press_key(event: KeyEvent) {
   sound.wake()
   match @listener.press(event, commands) {
-    some(:undo) => scene.undo()
+    // There's no Redo, so a key that's held mustn't take back trail after trail.
+    some(:undo) => if not event.repeat { scene.undo() }
     some(:stop) => scene.stop()
     none => arrow_keys.press(event, stage.camera)
   }

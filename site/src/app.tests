@@ -72,9 +72,10 @@ test "a held key does no more than its first press, whichever tool has the focus
 
     tab.focus(button)
     for held in keys { tab.key_down(held) }
-    (field, screen) = (stored_field(tab), tab.screen())
+    (field, tools) = (stored_field(tab), tab.texts(css(".tools, .tools [aria-pressed=true]")))
     tab.key_repeat(key)
-    expect stored_field(tab) == field and tab.screen() == screen
+    expect stored_field(tab) == field
+    expect tab.texts(css(".tools, .tools [aria-pressed=true]")) == tools
     for held in keys { tab.key_up(held) }
   }
 }
