@@ -1,5 +1,5 @@
-import test_tabs { css, wait }
-import ./helpers { has_prints, has_walk, open_page, snow, walk }
+import test_tabs { BrowserTab, css, wait }
+import ./helpers { draw, has_prints, has_walk, open_page, save, snow, walk }
 
 with test_tabs
 
@@ -36,6 +36,44 @@ test "Escape finishes a trail at once" {
   wait(500ms)
   tab.press("escape")
   expect tab.is_enabled("Undo")
+}
+
+// This leaves a trail that looks done, though another arrow key would still carry it on.
+fn lead_and_let_go(tab: BrowserTab) {
+  tab.key_down("right")
+  wait(500ms)
+  tab.key_up("right")
+  wait(500ms)
+}
+
+test "a stroke that's drawn just after the keys are let go isn't lost" {
+  set_time_limit(120s)
+  tab = open_page()
+  tab.click("Person")
+  lead_and_let_go(tab)
+  draw(tab, 300.0, 400.0, 200.0, 200.0)
+  expect has_walk(tab, 200.0)
+}
+
+test "an animal that's picked just after the keys are let go makes the next trail" {
+  tab = open_page()
+  lead_and_let_go(tab)
+  tab.click("Horse")
+  tab.key_down("down")
+  wait(500ms)
+  expect tab.texts(css("h2")) == ["Horse Walk"]
+}
+
+test "a picture that's saved just after the keys are let go has their trail" {
+  set_time_limit(180s)
+  tab = open_page()
+  walk(tab, 200.0)
+  before = save(tab)
+  lead_and_let_go(tab)
+  at_once = save(tab)
+  wait(4s)
+  (has_changed, is_complete) = (at_once != before, at_once == save(tab))
+  expect has_changed and is_complete
 }
 
 test "a trail that goes on for two minutes is finished there" {
