@@ -1,5 +1,5 @@
 import test_tabs { BrowserTab, css, wait }
-import ./helpers { draw, has_prints, has_walk, open_page, save, snow, walk }
+import ./helpers { draw, has_prints, has_walk, open_page, save, snow, stored_field, walk }
 
 with test_tabs
 
@@ -74,6 +74,27 @@ test "a picture that's saved just after the keys are let go has their trail" {
   wait(4s)
   (has_changed, is_complete) = (at_once != before, at_once == save(tab))
   expect has_changed and is_complete
+}
+
+test "whatever is pressed next finishes the keys' trail first, unless it's only the sound" {
+  set_time_limit(180s)
+  tab = open_page()
+  walk(tab, 200.0)
+  for target in [snow()] + tab.texts(css("header button")) {
+    before = stored_field(tab).routes.size
+    lead_and_let_go(tab)
+    tab.click(target)
+    after = match target[..] {
+      "Undo" | "Sound" => before
+      "Fresh snow" => 0
+      else => before + if target == snow() { 2 } else { 1 }
+    }
+
+    expect (target, stored_field(tab).routes.size) == (target, after)
+    tab.press("escape")
+    wait(100ms)
+    if tab.is_disabled("Save") { walk(tab, 200.0) }
+  }
 }
 
 test "a trail that goes on for two minutes is finished there" {
