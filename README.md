@@ -2,7 +2,7 @@
 
 Pick a person, a dog, a hare or a horse, and draw a path across fresh snow. Your stroke becomes its tracks. Go slowly and it walks. Go faster and it trots, and then gallops in a spray of powder. Stop, and it shuffles on the spot. The animal is invisible, apart from its scarf.
 
-- **Draw** with a mouse, a finger or a pen. The arrow keys work too: hold one to gather speed, and press Escape or wait a moment to finish.
+- **Draw** with a mouse, a finger or a pen. The arrow keys work too: hold one to gather speed, and press Escape or wait a moment to finish. Picking an animal, saving or pressing the snow finishes it too.
 - **The strip under the snow** names the gait, lights up each foot as it lands, and counts that animal's prints. While nothing is moving, press a gait to see its order.
 - **Replay** and **Slow-mo** make the trails again, one after another, with a sign at each change of gait.
 - **Save** downloads the finished field as a picture. The trails also stay in this browser for your next visit.

@@ -2,10 +2,7 @@
 import ./rules/camera { Camera }
 import ./rules/rein { Rein }
 import ./rules/vector { Vector }
-import ./scene
-
-// No real pointer has this id.
-const keyboard = -99
+import ./scene { keyboard }
 
 // The trail is finished once no key has been held for this long.
 const patience_seconds = 2.5
@@ -22,7 +19,8 @@ pub fn press(event: KeyEvent, camera: Camera) {
   if not event.key.starts_with("Arrow") or event.alt or event.ctrl or event.meta { return }
   event.prevent_default()
   @held.add(event.key)
-  if not event.repeat { lead(camera.extent() * 0.92, event.time_stamp) }
+  if event.repeat or scene.is_drawing_with(keyboard) { return }
+  lead(camera.extent() * 0.92, event.time_stamp)
 }
 
 pub fn release(event: KeyEvent) { _ = @held.swap_remove(event.key) }
@@ -37,7 +35,7 @@ task release_on_leaving {
 
 // The animal sets out from the side that leaves it the most room.
 action lead(extent: Vector, start_time: F64) {
-  skip if running
+  restart if running
 
   var rein = Rein { at: Vector { x: @pull.x * extent.x, y: @pull.y * extent.y } * -0.85 }
   var last_frame = start_time

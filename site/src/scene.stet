@@ -20,6 +20,10 @@ const longest_frame_ms = 100.0
 // the playhead keeps that much of the trail in reserve, and never more than this.
 const longest_reserve_ms = patience_ms + 20.0
 
+// No real pointer has this id. The keys' stroke stays open for a while after they're let go, so it
+// has to give way to whatever is done next.
+pub const keyboard = -99
+
 pub table Replay | rate: F64 {
   full_speed     | 1.0
   slow_motion    | 0.25
@@ -72,7 +76,10 @@ fn newest_signs() -> List<Sign> {
   signs_beside(@trails[@portions.size - 1].value, portion.count)
 }
 
-pub fn choose(choice: Animal) { @animal = choice }
+pub fn choose(choice: Animal) {
+  lift(keyboard)
+  @animal = choice
+}
 
 pub fn show_demo(extent_of_snow: Vector, is_animated: Bool = true) {
   @demo = Frozen.of(Trail.along(demo_route(@animal, new_seed(), extent_of_snow)))
@@ -88,6 +95,7 @@ fn new_seed() -> u32 { u32(Random.below(1 << 32)) }
 
 // One pointer draws at a time, so a second finger or a palm does nothing.
 pub fn begin_stroke(pointer: Int, at: Vector, time: F64) {
+  lift(keyboard)
   if @drawing is not none { return }
   end_demo()
   @replay = none
@@ -108,7 +116,7 @@ pub fn lift(pointer: Int) {
 }
 
 // The playhead carries on, so the animal is seen to finish its stride.
-fn end_stroke() {
+pub fn end_stroke() {
   ended = @drawing.take() else return
   route = Frozen.of(ended.stroke.finish())
   @history.record(@field.value)

@@ -38,8 +38,10 @@ fn let_it_snow() {
   scene.clear()
 }
 
-// The picture has the trails finished, even if a replay is only part of the way through them.
+// The picture has the trails finished, even if a stroke or a replay is only part of the way
+// through.
 fn save_picture() {
+  scene.end_stroke()
   if await postcard(stage.camera, scene.finished_trails).blob("image/png") is some(png) {
     Files.download(File([png], "footprints.png", type: "image/png"))
     toasts.show("Your picture is in your downloads.", kind: :success)
