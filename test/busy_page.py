@@ -3,8 +3,8 @@
 
 The browser then merges the pointer's reports into one event, which a page test can't make it do.
 """
-import contextlib, fcntl, functools, http.server, json, os, shutil, signal, subprocess, sys
-import tempfile, threading, time
+import contextlib, fcntl, functools, http.server, json, math, os, random, shutil, signal
+import subprocess, sys, tempfile, threading, time
 
 REPORT_MS = 8
 
@@ -127,6 +127,32 @@ def a_steady_walk_has_no_pause_or_dash(tab):
     assert all(2 <= move <= 4 for move in moves), f"a steady walk was kept as {moves}"
 
 
+def any_hand(dice):
+    """A hand that goes round a loop, changing its speed and sometimes stopping."""
+    radius = dice.uniform(60, 200)
+    speeds = [dice.choice([0, 0.1, 0.4, 1.0]) for _ in range(4)]
+
+    def hand_at(ms):
+        ground = sum(speed * min(max(ms - 240 * i, 0), 240) for i, speed in enumerate(speeds))
+        return 640 + radius * math.cos(ground / radius), 380 + radius * math.sin(ground / radius)
+
+    return hand_at
+
+
+def being_busy_never_changes_the_route(tab, seed):
+    dice = random.Random(seed)
+    hand_at = any_hand(dice)
+    busy_from, busy_until = sorted(dice.sample(range(0, 961, 80), 2))
+    idle = tab.draw(hand_at, 960, 0, 0)
+    busy = tab.draw(hand_at, 960, busy_from, busy_until)
+
+    # The browser blurs a report's time by 0.1 ms, so a point may round the other way, and the last
+    # tick may fall on either side of the lift.
+    assert abs(len(idle) - len(busy)) <= 1, f"with seed {seed}, {len(idle)} points became {len(busy)}"
+    for tick, (wanted, kept) in enumerate(zip(idle[:-1], busy[:-1])):
+        assert math.dist(wanted, kept) < 1.5, f"with seed {seed}, {wanted} became {kept} at {tick}"
+
+
 chromium = os.environ.get("CHROME_PATH") or shutil.which("chromium")
 if not chromium:
     with open(os.environ["SKIP_FILE"], "w") as reason:
@@ -137,3 +163,5 @@ signal.signal(signal.SIGALRM, lambda *_: sys.exit("it took over five minutes"))
 signal.alarm(300)
 with open_page(chromium) as tab:
     a_steady_walk_has_no_pause_or_dash(tab)
+    for seed in range(6):
+        being_busy_never_changes_the_route(tab, seed)
