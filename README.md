@@ -12,7 +12,7 @@ It's written in Stet, whose pages are experimental. It has been tried only in Ch
 
     stet run --watch    # serves it at http://127.0.0.1:8080
     stet prove          # proves the claims
-    stet test           # runs the tests, which need Chromium
+    stet test           # runs the tests, which need Chromium. --scripts needs Python too
     stet release        # writes the site to site/dist
 
 ## The gaits
@@ -74,6 +74,7 @@ They begin at the route, and not at the pointer. They end at the list of prints,
 
 - That the speeds and orders are those in the table above.
 - Turning the pointer's events into a route. The route trails the pointer by 5 units, which hides a tremble, so the animal ends within 7 of where the pointer was lifted. A hand that has gone less than 3 units in 0.3 seconds is at rest, and has to get 12 away to move the route again.
+- That a busy page records the same route as an idle one. That takes a browser that hands over the reports that it merged, which Chromium does for a page that's served by HTTPS or locally.
 - The distance between the prints. At a steady speed in a straight line, each foot's are the table's stride apart, to within 6 units, for every animal and in any direction. As the speed varies they keep to the gait's range, give or take the shift in where that foot lands. On a curve, it's only tested that they're near the animal.
 - Which side each foot lands on, and each gait's rhythm.
 - The shuffle at a pause. A still hand gets one within 0.9 seconds. One that trembles by up to 5 units, and creeps by up to 5 a second, gets one within 1.5. A hand that keeps going at 20 or more never does, and one that crawls at just over 10 may.

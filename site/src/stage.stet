@@ -106,6 +106,25 @@ pub action snow_over_prints() {
 
 fn on_snow(event: PointerEvent) -> Vector { @camera.on_snow(Vector { x: event.x, y: event.y }) }
 
+// A browser merges the pointer's reports while the page is busy. The last one alone would look like
+// a pause and then a dash.
+fn follow_pointer(event: PointerEvent) {
+  if browser.event_of(event.handle)?.as<browser.PointerEvent>() is some(last)
+      and last.supports("getCoalescedEvents") {
+    for report in last.get_coalesced_events() {
+      pixel = Vector {
+        x: event.x + (report.client_x - last.client_x),
+        y: event.y + (report.client_y - last.client_y),
+      }
+
+      time = event.time_stamp + (report.time_stamp - last.time_stamp)
+      scene.move_stroke(event.id, @camera.on_snow(pixel), time)
+    }
+  }
+
+  scene.move_stroke(event.id, on_snow(event), event.time_stamp)
+}
+
 pub view Stage() {
   <div
     class="stage"
@@ -117,7 +136,7 @@ pub view Stage() {
         scene.begin_stroke(event.id, on_snow(event), event.time_stamp)
       }
     }
-    on.pointermove={scene.move_stroke(event.id, on_snow(event), event.time_stamp)}
+    on.pointermove={follow_pointer(event)}
     // A pause is a long press, which mustn't bring up the browser's menu.
     on.contextmenu={event.prevent_default()}
     on.pointerup={scene.lift(event.id)}
