@@ -15,6 +15,19 @@ It's written in Stet, whose pages are experimental. It has been tried only in Ch
     stet test           # runs the tests, which need Chromium. --scripts needs Python too
     stet release        # writes the site to site/dist
 
+## Questions for the owner
+
+The spec doesn't settle these. Each says what happens today, and then what could.
+
+1. **Should there be a Redo?** A trail that's undone is gone for good. So is a field after Fresh snow, once the page is reloaded or another tab draws. Undo's steps could be stored.
+2. **Should a stroke go on past two minutes?** It ends there without a word, and the rest of the drag leaves nothing. It could carry on as a new trail.
+3. **Should every print show on the screen?** A short trail in a corner can be all but hidden by a fir, and one along the edge loses a side's prints. The firs could fade, or the route be held in from the edge.
+4. **How short a pause should shuffle?** One of 0.4 seconds doesn't, one of 0.5 does about one time in five, and one of 0.9 always does. The animal could finish its stride sooner.
+5. **How much shaking is still a pause?** A hand that shakes on the spot by 8 units may go on walking, and by 20 may trot. Speed could be read from the ground that's gained, but a tight scribble would then be slow.
+6. **Should prints keep to a fast curve?** The animal cuts it: a circle that's drawn twice a second is about 10% smaller, and at four times 30%. It could follow the route itself, with sharper corners.
+7. **Should the keys do all that a pointer can?** They can't choose where a trail starts, or hold a steady pace, since a held key always gathers speed. There could be a cursor, and a key for each gait.
+8. **Is the stored field safe enough?** One unreadable trail blanks it without a notice, though the text is kept under `field.unread`, and a browser that's killed can lose its last minute. Each trail could be a record of its own.
+
 ## The gaits
 
 L and R are left and right, F and B are front and back, and feet that are joined by + land together. Speeds are in units a second, where a unit is about a pixel on a laptop, and smaller on a phone.
@@ -45,7 +58,7 @@ These hold for every animal and every route. The files are in `site/src/rules`.
 
 - Within a gait, the feet land in that gait's order, and a stride uses each foot once.
 - The gait changes only after a completed stride, only if every one of the latest 0.3 seconds of readings called for a change, and only to the gait that they agree on. The readings are the route's own, and the new gait's first print is timed within those 0.3 seconds, or the tick before.
-- If the hand otherwise keeps within its gait's limits, one burst or lull of up to 0.2 seconds of the route never changes the gait, however violent it is. A little more can, as "What the brief left open" says.
+- If every other tick of the route is within the gait's limits, one burst or lull of up to 0.2 seconds of it never changes the gait, however violent it is. The route is in whole units, so this doesn't cover a hand that's near a limit, such as a walk at over 200 or under 50. A longer burst can change it, as "What the brief left open" says.
 - The gait never flickers. Any two changes are 0.3 seconds of readings apart. A foot may land anywhere within its tick, so on the snow they're at least 0.28 seconds apart.
 - The gait that's worked out for the strip is that of the last print to land, or before that of the first.
 - The gait does follow the hand. If a stride begins 0.3 seconds or more after the last change, and the latest 0.3 seconds of readings call for another gait, it's in that gait unless the change is put off.
@@ -66,7 +79,7 @@ These hold for every animal and every route. The files are in `site/src/rules`.
 
 ### Where the proofs stop
 
-They begin at the route, and not at the pointer. They end at the list of prints, and not at the canvas, so the page's handlers and its painting are outside them. They say which foot lands, and bound when, but not where: that takes sines and cosines. Nor do they say how soon the next stride begins. The table's speeds and orders are taken as given.
+They begin at the route, and not at the pointer. They end at the list of prints, and not at the canvas, so the page's handlers and its painting are outside them. They say which foot lands, and bound when, but not where: that takes sines and cosines. Nor do they say how soon the next stride begins. The table's speeds and orders are taken as given, and so is the room that a trail takes up in the field. That a replay moves on at all, and that the pointer moves the route, are only tested.
 
 `stet prove` lists `followed` as assumed to return. That's one tick of a trail, and a whole trail is proved to.
 
@@ -92,7 +105,7 @@ A stored route is refused if it's empty, longer than two minutes, or more than 2
 
 ## What the brief left open
 
-- "Sustained" means 0.3 seconds of readings, and those are averages, so the hand itself can be briefer. **The briefest burst or stop that can change the gait is 0.22 seconds of the route.** A hard burst needn't fill its first and last ticks: from a pointer that reports 60 times a second or more, one of 0.2 seconds can do it, and in the tests one of 0.16 never does. A slower pointer spreads a burst out further. Jerks that come every 0.1 seconds count as a steady speed.
+- "Sustained" means 0.3 seconds of readings, and those are averages, so the hand itself can be briefer. **The briefest burst or stop that can change the gait is 0.22 seconds of the route,** unless the hand is all but at a limit already: 0.1 seconds can tip a walk at 239 into a trot. A hard burst needn't fill its first and last ticks: from a pointer that reports 60 times a second or more, one of 0.2 seconds can do it, and in the tests one of 0.16 never does. A slower pointer spreads a burst out further. Jerks that come every 0.1 seconds count as a steady speed.
 - A pause is a gait of its own, the shuffle, so it waits for a completed stride too. An animal that's stopped in the middle of one finishes it on the spot.
 - A trail begins in the gait that the 0.3 seconds of readings at its first print call for, or at a walk if they don't agree. Lifting the hand isn't a pause.
 - A sudden dash or stop skips the gaits between. A change to a walk or a trot is put off while the hand is already going at 900 or more, or has been still for 0.2 seconds, since it would hold off the gallop or the shuffle. After 0.6 seconds it's put off no longer.
@@ -105,7 +118,7 @@ A stored route is refused if it's empty, longer than two minutes, or more than 2
 
 ## The code
 
-Everything is in `site/src`.
+Everything is in `site/src`, apart from one script in `test/`.
 
 - `rules/` has no vars or views. `route` records the hand, `hand` reads its speed, `trail` leads an animal along the route, `stepper` picks each foot and gait, and `stride` says where it lands. `stroke` keeps a route and its trail together while they're drawn. The longer proofs' lemmas are in `rules/proofs/`.
 - `paint/` draws on canvases. There are no image files for the prints: `soles` describes each foot, and `relief` presses it into the snow and lights it.

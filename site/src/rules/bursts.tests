@@ -44,6 +44,13 @@ test "the briefest stop that can change it is the same, for a hand that was bare
   expect has_changed == does_change
 }
 
+// The route is in whole units, so such a hand has ticks and readings that are over the limit.
+test "a briefer burst can tip a walk that's within a few units a second of a trot" {
+  expect not can_change(:dog, :walk, 239, (239, 5))
+  expect can_change(:dog, :walk, 239, (2500, 5))
+  expect not can_change(:dog, :walk, 230, (2500, 10))
+}
+
 // A burst needn't fill its first and last ticks, and a pointer's reports spread it a little more.
 test "through a pointer, a burst of 0.2 seconds can change the gait, and one of 0.16 can't" {
   (speed, report_ms) = (each(2500, 10_000), each(4, 8, 17))
