@@ -6,7 +6,8 @@ Pick a person, a dog, a hare or a horse, and draw a path across fresh snow. Your
 - **The strip under the snow** names the gait, lights up each foot as it lands, and counts that animal's prints. While nothing is moving, press a gait to see its order.
 - **Replay** and **Slow-mo** make the trails again, one after another, with a sign at each change of gait.
 - **Save** downloads the finished field as a picture. The trails also stay in this browser for your next visit.
-- **Undo** (Ctrl+Z) takes back a trail, or a fall of **Fresh snow**, one for each press. There's no Redo. **Sound** turns the crunch of the steps on and off.
+- **Undo** (Ctrl+Z) takes back a trail, or a fall of **Fresh snow**, one for each press. **Redo** (Ctrl+Shift+Z or Ctrl+Y) reverses the latest Undo that hasn't been reversed yet. A held key is one press, and either tool ends a replay.
+- **Sound** turns the crunch of the steps on and off.
 
 It's written in Stet, whose pages are experimental. It has been tried only in Chromium, and needs Node 22.15 or later to build.
 
@@ -14,19 +15,6 @@ It's written in Stet, whose pages are experimental. It has been tried only in Ch
     stet prove          # proves the claims
     stet test           # runs the tests, which need Chromium. --scripts needs Python too
     stet release        # writes the site to site/dist
-
-## Questions for the owner
-
-The spec doesn't settle these. Each says what happens today, and then what could.
-
-1. **Should there be a Redo?** A trail that's undone is gone for good. So is a field after Fresh snow, once the page is reloaded or another tab draws. Undo's steps could be stored.
-2. **Should a stroke go on past two minutes?** It ends there without a word, and the rest of the drag leaves nothing. It could carry on as a new trail.
-3. **Should every print show on the screen?** A short trail in a corner can be all but hidden by a fir, and one along the edge loses a side's prints. The firs could fade, or the route be held in from the edge.
-4. **How short a pause should shuffle?** One of 0.4 seconds doesn't, one of 0.5 does about one time in five, and one of 0.9 always does. The animal could finish its stride sooner.
-5. **How much shaking is still a pause?** A hand that shakes on the spot by 8 units may go on walking, and by 20 may trot. Speed could be read from the ground that's gained, but a tight scribble would then be slow.
-6. **Should prints keep to a fast curve?** The animal cuts it: a circle that's drawn twice a second is about 10% smaller, and at four times 30%. It could follow the route itself, with sharper corners.
-7. **Should the keys do all that a pointer can?** They can't choose where a trail starts, or hold a steady pace, since a held key always gathers speed. There could be a cursor, and a key for each gait.
-8. **Is the stored field safe enough?** One unreadable trail blanks it without a notice, though the text is kept under `field.unread`, and a browser that's killed can lose its last minute. Each trail could be a record of its own.
 
 ## The gaits
 
@@ -58,7 +46,7 @@ These hold for every animal and every route. The files are in `site/src/rules`.
 
 - Within a gait, the feet land in that gait's order, and a stride uses each foot once.
 - The gait changes only after a completed stride, only if every one of the latest 0.3 seconds of readings called for a change, and only to the gait that they agree on. The readings are the route's own, and the new gait's first print is timed within those 0.3 seconds, or the tick before.
-- If every other tick of the route is within the gait's limits, one burst or lull of up to 0.2 seconds of it never changes the gait, however violent it is. The route is in whole units, so this doesn't cover a hand that's near a limit, such as a walk at over 200 or under 50. A longer burst can change it, as "What the brief left open" says.
+- If every other tick of the route is within the gait's limits, one burst or lull of up to 0.2 seconds of it never changes the gait, however violent it is. The route is in whole units, so this doesn't cover a hand that's near a limit, such as a walk at over 200 or under 50. A longer burst can change it, as "Other rules and limits" says.
 - The gait never flickers. Any two changes are 0.3 seconds of readings apart. A foot may land anywhere within its tick, so on the snow they're at least 0.28 seconds apart.
 - The gait that's worked out for the strip is that of the last print to land, or before that of the first.
 - The gait does follow the hand. If a stride begins 0.3 seconds or more after the last change, and the latest 0.3 seconds of readings call for another gait, it's in that gait unless the change is put off.
@@ -103,18 +91,22 @@ Of the sound, only the switch is tested, and nobody has listened to it.
 
 A stored route is refused if it's empty, longer than two minutes, or more than 20,000 units across or down from the middle.
 
-## What the brief left open
+## Other rules and limits
 
-- "Sustained" means 0.3 seconds of readings, and those are averages, so the hand itself can be briefer. **The briefest burst or stop that can change the gait is 0.22 seconds of the route,** unless the hand is all but at a limit already: 0.1 seconds can tip a walk at 239 into a trot. A hard burst needn't fill its first and last ticks: from a pointer that reports 60 times a second or more, one of 0.2 seconds can do it, and in the tests one of 0.16 never does. A slower pointer spreads a burst out further. Jerks that come every 0.1 seconds count as a steady speed.
-- A pause is a gait of its own, the shuffle, so it waits for a completed stride too. An animal that's stopped in the middle of one finishes it on the spot.
+- "Sustained" means 0.3 seconds of readings, and those are averages, so the hand itself can be briefer. **The briefest burst or stop that can change the gait is 0.22 seconds of the route,** unless the hand is all but at a limit already: 0.1 seconds can tip a walk at 239 into a trot. A hard burst needn't fill its first and last ticks: from a pointer that reports 60 times a second or more, one of 0.2 seconds can do it, and in the tests one of 0.16 never does. A slower pointer spreads a burst out further. Jerks that come every 0.1 seconds count as a steady speed. Two changes may be 0.28 seconds apart on the snow.
+- A pause is a gait of its own, the shuffle, so it waits for a completed stride too. An animal that's stopped in the middle of one finishes it on the spot. So a pause needs up to 0.9 seconds to shuffle: one of 0.4 doesn't, and one of 0.5 does about one time in five.
+- A hand that shakes on the spot by 8 units or more may count as moving, and by 20 may trot. A resting hand has 12 units of slack.
+- The animal cuts a fast curve. A circle that's drawn twice a second comes out about 10% smaller, and at four times 30%.
+- The keys don't choose where a trail starts, or hold a steady pace, since a held key always gathers speed.
 - A trail begins in the gait that the 0.3 seconds of readings at its first print call for, or at a walk if they don't agree. Lifting the hand isn't a pause.
 - A sudden dash or stop skips the gaits between. A change to a walk or a trot is put off while the hand is already going at 900 or more, or has been still for 0.2 seconds, since it would hold off the gallop or the shuffle. After 0.6 seconds it's put off no longer.
 - A speed that lasts only just 0.3 seconds can be over before the stride is, and then the gait doesn't change.
 - A stroke ends after two minutes, or when the window is left. Only three seconds of a pause are kept.
 - The field holds about ten minutes of drawing. After that the oldest trails are snowed over, with a notice, and Undo brings them back.
-- Tabs share one field. Undo starts over after a reload, or when another tab draws.
+- Tabs share one field. Undo's steps aren't stored, so it starts over after a reload, or when another tab changes the field. A browser that's killed may lose its last minute.
+- A new trail, Fresh snow, a reload or another tab's change leaves nothing to redo. Redo is disabled then, and while a stroke is being drawn, and its keys do nothing. The arrow keys' stroke lasts until 2.5 seconds after they're let go.
 - If the window is turned or narrowed, the view backs off to keep the routes in it.
-- On the screen, a print can fall just off the edge, or under a fir. The saved picture shows those too: it backs off as far as it has to, and leaves out any fir that's in the way.
+- A print that's drawn along the screen's edge may be cut by it, and one can fall under a fir. The saved picture shows those too: it backs off as far as it has to, and leaves out any fir that's in the way.
 
 ## The code
 
