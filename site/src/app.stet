@@ -9,10 +9,12 @@ import ./sound
 import ./stage { Stage }
 import ./toolbar { Toolbar }
 
-type Shortcut = undo | stop
+type Shortcut = undo | redo | stop
 
 const commands = [
   Command { id: Shortcut.undo, label: "Undo", keys: "mod+z" },
+  Command { id: Shortcut.redo, label: "Redo", keys: "mod+shift+z" },
+  Command { id: Shortcut.redo, label: "Redo", keys: "mod+y" },
   Command { id: Shortcut.stop, label: "Stop", keys: "escape" },
 ]
 
@@ -21,8 +23,9 @@ var listener = Listener()
 fn press_key(event: KeyEvent) {
   sound.wake()
   match @listener.press(event, commands) {
-    // There's no Redo, so a key that's held mustn't take back trail after trail.
+    // A held key counts as one press, or it would run through trail after trail.
     some(:undo) => if not event.repeat { scene.undo() }
+    some(:redo) => if not event.repeat { scene.redo() }
     some(:stop) => scene.stop()
     none => arrow_keys.press(event, stage.camera)
   }

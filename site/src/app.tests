@@ -61,15 +61,19 @@ test "an interrupted touch keeps its prints, and the next stroke starts afresh" 
 
 test "a held key does no more than its first press, whichever tool has the focus" {
   set_time_limit(180s)
-  keys: List<Text> = each(["enter"], ["space"], ["ctrl", "z"])
+  keys: List<Text> =
+    each(["enter"], ["space"], ["ctrl", "z"], ["ctrl", "shift", "z"], ["ctrl", "y"])
+
   key = keys[keys.size - 1]
   tab = open_page()
   for button in tab.texts(css(".tools button")) {
-    for x in [300.0, 400.0, 500.0] {
+    for x in [300.0, 400.0, 500.0, 600.0] {
       press(tab, x, 300.0)
       tab.pointer_up()
     }
 
+    // That leaves two to undo, and two to redo.
+    for _ in 0..2 { tab.press("ctrl+z") }
     tab.focus(button)
     for held in keys { tab.key_down(held) }
     (field, tools) = (stored_field(tab), tab.texts(css(".tools, .tools [aria-pressed=true]")))
@@ -165,6 +169,24 @@ test "everything fits a phone or a tablet, and the snow keeps its size as the ga
 
   footer = tab.bounding_box(css("footer"))
   expect footer.y + footer.height <= F64(height)
+}
+
+test "every tool is in view with its whole label, and nothing scrolls sideways" {
+  set_time_limit(120s)
+  tab = open_page()
+  expect tab.texts(css(".tools button"))
+    == ["Replay", "Slow-mo", "Undo", "Redo", "Fresh snow", "Save", "Sound"]
+
+  // The others are at the narrow end of each layout.
+  for (width, height) in [(390, 800), (320, 568), (481, 800), (640, 360), (897, 700), (1121, 700)] {
+    tab.resize(width, height)
+    expect (width, tab.overflows_horizontally(css("html, header, button"))) == (width, false)
+    boxes = tab.bounding_boxes(css("header button"))
+    for i, box in boxes {
+      expect box.x >= 0.0 and box.x + box.width <= F64(width) and box.width >= 36.0
+      expect not boxes[..i].any(other => other.overlaps(box))
+    }
+  }
 }
 
 test "each animal leaves its own kind of print, turned the way that it was going" {

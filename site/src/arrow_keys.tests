@@ -30,6 +30,19 @@ test "Ctrl+Z in the middle of a trail takes back just that one" {
   expect has_walk(tab, 200.0) and tab.texts(css(".walk small")) == ["2 prints"]
 }
 
+test "Redo and its keys do nothing while the arrow keys' trail is open" {
+  set_time_limit(120s)
+  tab = open_page()
+  walk(tab, 200.0)
+  tab.click("Undo")
+  lead_and_let_go(tab)
+  tab.press(each("ctrl+y", "ctrl+shift+z"))
+  expect tab.is_disabled("Redo") and stored_field(tab).routes.is_empty()
+  wait(4s)
+  expect tab.is_disabled("Redo") and stored_field(tab).routes.size == 1
+  expect not has_walk(tab, 200.0)
+}
+
 test "Escape finishes a trail at once" {
   tab = open_page()
   tab.key_down("down")
@@ -76,16 +89,18 @@ test "a picture that's saved just after the keys are let go has their trail" {
   expect has_changed and is_complete
 }
 
-test "whatever is pressed next finishes the keys' trail first, unless it's only the sound" {
+test "whatever is pressed next finishes the keys' trail first, unless it's the sound or Redo" {
   set_time_limit(180s)
   tab = open_page()
   walk(tab, 200.0)
   for target in [snow()] + tab.texts(css("header button")) {
     before = stored_field(tab).routes.size
     lead_and_let_go(tab)
-    tab.click(target)
+
+    // Redo is disabled until the trail is finished, so only its keys can be tried.
+    if target == "Redo" { tab.press("ctrl+y") } else { tab.click(target) }
     after = match target[..] {
-      "Undo" | "Sound" => before
+      "Undo" | "Redo" | "Sound" => before
       "Fresh snow" => 0
       else => before + if target == snow() { 2 } else { 1 }
     }

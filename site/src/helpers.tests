@@ -1,7 +1,10 @@
 // Draws on the page as a hand would. Positions are pixels from the snow's top left corner.
 import json
-import test_tabs { BrowserTab, css, open_tab, wait }
+import test_tabs { BrowserTab, TestColor, css, open_tab, wait }
+import ./rules/camera { Camera }
 import ./rules/field { Field }
+import ./rules/trail { Trail }
+import ./rules/vector { Vector }
 
 pub fn snow() -> Text { css(".stage") }
 
@@ -70,6 +73,25 @@ pub fn has_walk(tab: BrowserTab, y: F64) -> Bool { has_prints(tab, 310, 330, y -
 // What the browser has kept.
 pub fn stored_field(tab: BrowserTab) -> Field {
   json.decode<Field>(tab.stored(:local, "field") else panic("something has been drawn"))
+}
+
+// The camera that the page sees the kept trails through.
+pub fn screen_camera(tab: BrowserTab) -> Camera {
+  box = tab.bounding_box(snow())
+  Camera.fitting(Vector { x: box.width.round(), y: box.height.round() }, stored_field(tab).extent())
+}
+
+pub fn kept_places(tab: BrowserTab) -> List<Vector> {
+  stored_field(tab).routes.flat_map(route => Trail.along(route.value).prints.map(it => it.pose.at))
+}
+
+// The color that the page has painted in the middle of each print that's kept.
+pub fn shown_prints(tab: BrowserTab) -> List<TestColor> {
+  camera = screen_camera(tab)
+  kept_places(tab).map(at => {
+    pixel = camera.on_screen(at)
+    tab.color_at(css("#prints"), pixel.x, pixel.y)
+  })
 }
 
 // Presses Save, and gives the PNG.

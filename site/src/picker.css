@@ -2,6 +2,7 @@
   display: flex;
   justify-content: center;
   gap: 0.5rem;
+  min-width: 0;
 }
 
 button {
@@ -37,10 +38,7 @@ svg {
 }
 
 @media (max-width: 30rem), (max-height: 31rem) {
-  .picker {
-    gap: 0.25rem;
-    min-width: 0;
-  }
+  .picker { gap: 0.25rem }
 
   button {
     padding: 0.25rem 0 0.15rem;

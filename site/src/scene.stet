@@ -51,6 +51,7 @@ pub live is_empty = @field.value.routes.is_empty()
 pub live is_blank = @is_empty and @drawing is none
 pub live wants_demo = @is_blank and not @is_past_demo
 pub live can_undo = @history.can_undo()
+pub live can_redo = @history.can_redo() and @drawing is none
 
 pub live trails = if @drawing is some(drawing) {
   @finished_trails + [Frozen.of(drawing.stroke.trail)]
@@ -133,6 +134,13 @@ pub fn undo() {
   if @history.undo(edit earlier) { @field.set(earlier) }
 }
 
+pub fn redo() {
+  if not @can_redo { return }
+  stop()
+  var later = copy @field.value
+  if @history.redo(edit later) { @field.set(later) }
+}
+
 pub fn clear() {
   end_demo()
   stop()
@@ -156,7 +164,7 @@ pub fn stop() {
   @replay = none
 }
 
-// Undo would now wipe out the other tab's trails, so it starts over.
+// Undo or Redo would now wipe out the other tab's trails, so they start over.
 fn follow_other_tab() {
   @history.clear()
   end_demo()

@@ -35,9 +35,11 @@ button :global(svg) {
 }
 
 @media (max-width: 30rem), (max-height: 31rem) {
+  .tools { gap: 0 }
+
   button {
     gap: 0.15rem;
-    min-width: 2.75rem;
+    min-width: 2.25rem;
     padding: 0.35rem 0.2rem 0.25rem;
     font-size: 0.68rem;
   }
@@ -46,4 +48,8 @@ button :global(svg) {
     width: 1.3rem;
     height: 1.3rem;
   }
+}
+
+@media (max-width: 22rem) {
+  button { padding-inline: 0 }
 }

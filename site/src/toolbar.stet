@@ -12,6 +12,7 @@ pub view Toolbar() {
     <ReplayTool how={:full_speed} icon={icons.play} label="Replay"/>
     <ReplayTool how={:slow_motion} icon={icons.turtle} label="Slow-mo"/>
     <Tool icon={icons.undo_2} label="Undo" disabled={not scene.can_undo} on.click={scene.undo()}/>
+    <Tool icon={icons.redo_2} label="Redo" disabled={not scene.can_redo} on.click={scene.redo()}/>
     <Tool
       icon={icons.snowflake}
       label="Fresh snow"

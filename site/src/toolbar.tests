@@ -63,6 +63,20 @@ test "Undo during a replay ends it" {
   expect not has_walk(tab, 200.0) and tab.is_disabled("Replay")
 }
 
+test "Redo ends a replay, but its keys don't if there's nothing to redo" {
+  set_time_limit(120s)
+  tab = open_page()
+  walk(tab, 200.0)
+  walk(tab, 400.0)
+  tab.click("Slow-mo")
+  tab.press("ctrl+y")
+  expect tab.is_visible("Stop")
+  tab.click("Undo")
+  tab.click("Slow-mo")
+  tab.click("Redo")
+  expect not tab.is_visible("Stop") and has_walk(tab, 200.0) and has_walk(tab, 400.0)
+}
+
 test "Save gives a picture of the finished trails, even in the middle of a replay" {
   set_time_limit(180s)
   tab = open_page()

@@ -1,21 +1,8 @@
 import test_tabs { BrowserTab, css, wait }
-import ../helpers { draw, open_page, save, snow, stored_field }
+import ../helpers { draw, kept_places, open_page, save, screen_camera }
 import ../png { Picture }
 
 with test_tabs
-
-fn kept_trails(tab: BrowserTab) -> List<Frozen<Trail>> {
-  stored_field(tab).routes.map(route => Frozen.of(Trail.along(route.value)))
-}
-
-fn kept_places(tab: BrowserTab) -> List<Vector> {
-  kept_trails(tab).flat_map(trail => trail.prints.map(it => it.pose.at))
-}
-
-fn screen_camera(tab: BrowserTab) -> Camera {
-  box = tab.bounding_box(snow())
-  Camera.fitting(Vector { x: box.width.round(), y: box.height.round() }, stored_field(tab).extent())
-}
 
 // A print's hollow is darker than the open snow, and lighter than a fir's needles or the border.
 fn shows_print(picture: Picture, camera: Camera, at: Vector) -> Bool {
