@@ -83,6 +83,7 @@ They begin at the route, and not at the pointer. They end at the list of prints,
 - That a burst too brief to change the gait still leaves longer strides on the snow than a slow walk.
 - That the animal keeps within half a second of the hand, even in a flick across the screen.
 - That every print is painted: as it's drawn, after a replay, and in the saved picture. The tests decode the PNG and look for each one, at the screen's edge, under a fir and on a phone too. How the picture looks was checked by eye.
+- That no fir hides a print on the screen: while it's drawn, in a replay and afterward, in each corner and on several sizes of screen.
 - What else the page paints and says, its buttons and keys, a second finger, an interrupted stroke, two tabs at once, full or damaged storage, and small screens.
 
 Of the sound, only the switch is tested, and nobody has listened to it.
@@ -106,7 +107,8 @@ A stored route is refused if it's empty, longer than two minutes, or more than 2
 - Tabs share one field. Undo's steps aren't stored, so it starts over after a reload, or when another tab changes the field. A browser that's killed may lose its last minute.
 - A new trail, Fresh snow, a reload or another tab's change leaves nothing to redo. Redo is disabled then, and while a stroke is being drawn, and its keys do nothing. The arrow keys' stroke lasts until 2.5 seconds after they're let go.
 - If the window is turned or narrowed, the view backs off to keep the routes in it.
-- A print that's drawn along the screen's edge may be cut by it, and one can fall under a fir. The saved picture shows those too: it backs off as far as it has to, and leaves out any fir that's in the way.
+- A fir fades at once, and loses its shadow, while a print that shows is under it or within 24 units of its boughs' reach. It comes back when none is, and the other firs stay.
+- A print that's drawn along the screen's edge may be cut by it. The saved picture shows it whole: it backs off as far as it has to, and leaves out any fir that's in the way.
 
 ## The code
 

@@ -6,8 +6,9 @@ import ./paint/scarf { paint_scarf }
 import ./paint/snow { paint_snow }
 import ./paint/snowfall { paint_snowfall }
 import ./paint/tracks { Tracks }
-import ./paint/trees { paint_trees }
+import ./paint/trees { Trees, firs_over }
 import ./rules/camera { Camera }
+import ./rules/playback { places_shown }
 import ./rules/vector { Vector }
 import ./scene
 import ./signs { Signs }
@@ -21,12 +22,16 @@ var size = Vector { x: 1240.0, y: 620.0 }
 var pixel_ratio = 1.0
 var is_measured = false
 var tracks = Tracks()
+var trees = Trees()
 var air_camera: Camera? = none
 
 pub live camera = Camera.fitting(@size, scene.extent, pixel_ratio: @pixel_ratio)
 
 // The trees stay in the corners, however far the camera backs off.
 live backdrop_camera = Camera.fitting(@size, Vector {}, pixel_ratio: @pixel_ratio)
+
+live firs_in_the_way =
+  firs_over(places_shown(scene.trails, scene.portions), @camera, @backdrop_camera)
 
 fn measure(stage: HTMLElement) {
   if stage.client_width == 0 or stage.client_height == 0 { return }
@@ -50,11 +55,16 @@ task paint_backdrop {
   run while @is_measured
   restart on @backdrop_camera
 
-  (snow, trees) = (layer("snow"), layer("trees"))
+  snow = layer("snow")
   fit(snow, @backdrop_camera)
   paint_snow(snow, @backdrop_camera)
-  fit(trees, @backdrop_camera)
-  paint_trees(trees, @backdrop_camera)
+}
+
+task paint_foreground {
+  run while @is_measured
+  restart on @backdrop_camera, @firs_in_the_way
+
+  @trees.show(layer("trees"), @backdrop_camera, @firs_in_the_way)
 }
 
 task play_demo {

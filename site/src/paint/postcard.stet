@@ -9,7 +9,7 @@ import ../rules/vector { Vector }
 import ./canvas { Pen, spare_pen, spare_pen_for }
 import ./snow { paint_snow }
 import ./tracks { Tracks }
-import ./trees { paint_trees }
+import ./trees { firs_over, paint_trees }
 
 // These are in the picture's pixels, whatever the size of the screen.
 const longer_side = 2400.0
@@ -27,8 +27,7 @@ pub fn postcard(screen: Camera, trails: [Frozen<Trail>]) -> HTMLCanvasElement {
   var tracks = Tracks()
   paint_snow(snow, backdrop)
   tracks.show(prints, camera, trails, portions_at(none, trails))
-  on_backdrop = places.map(at => at * (camera.zoom / backdrop.zoom))
-  paint_trees(trees, backdrop, prints_to_show: on_backdrop)
+  paint_trees(trees, backdrop, firs_over(places, camera, backdrop))
 
   card = spare_pen(snow.canvas.width + 2 * border, snow.canvas.height + border + caption_height)
   card.fill_style = "#16233f"

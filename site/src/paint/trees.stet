@@ -5,11 +5,11 @@ import ../rules/camera { Camera }
 import ../rules/framing { print_radius }
 import ../rules/noise { chance, wobble }
 import ../rules/vector { Vector }
-import ./canvas { Pen, add_disc, add_line, cover, spare_pen_for }
+import ./canvas { Pen, add_disc, add_line, cover, fit, spare_pen_for, wipe }
 import ./color { toward_sun }
 
 // A fir stands `inset` from a corner, which is given by its signs.
-data Fir { corner: (F64, F64), inset: (F64, F64), radius: F64 }
+pub type Fir { corner: (F64, F64), inset: (F64, F64), radius: F64 }
 
 const firs = [
   Fir { corner: (-1.0, -1.0), inset: (120.0, -12.0), radius: 62.0 },
@@ -19,25 +19,88 @@ const firs = [
   Fir { corner: (1.0, -1.0), inset: (6.0, 6.0), radius: 58.0 },
 ]
 
-// A fir that would hide any of `prints_to_show` is left out.
-pub fn paint_trees(pen: Pen, camera: Camera, prints_to_show: [Vector] = []) {
+// A print is easy to make out through a fir that's this faint, and so is the fir.
+const faded_opacity = 0.16
+
+// A fir's shadow has died away this far beyond its boughs.
+const shadow_reach = 75.0
+
+fn Fir.trunk(self, camera: Camera) -> Vector {
+  extent = camera.extent()
+  Vector { x: @corner.0 * (extent.x - @inset.0), y: @corner.1 * (extent.y - @inset.1) }
+}
+
+// The firs that would hide any of these prints. The firs are seen through `backdrop`, and the
+// prints through `camera`, which may have backed off.
+pub fn firs_over(places: [Vector], camera: Camera, backdrop: Camera) -> List<Fir> {
+  scale = camera.zoom / backdrop.zoom
+  firs.filter(fir => {
+    trunk = fir.trunk(backdrop)
+    places.any(at => (at * scale - trunk).length() < fir.radius + print_radius)
+  })
+}
+
+pub fn paint_trees(pen: Pen, camera: Camera, left_out: [Fir]) {
   extent = camera.extent()
   bare_tree = spare_pen_for(camera)
   bare_tree.line_cap = :round
   paint_branch(bare_tree, Vector { x: -extent.x - 110.0, y: extent.y * 0.05 }, 0.42, 135.0, 1)
   cast_shadow(pen, camera, bare_tree.canvas, Vector {}, blur: 7.0, opacity: 0.15)
 
-  crowns = spare_pen_for(camera)
-  for i, fir in firs {
-    (x, y) = (fir.corner.0 * (extent.x - fir.inset.0), fir.corner.1 * (extent.y - fir.inset.1))
-    trunk = Vector { x, y }
-    if prints_to_show.any(at => (at - trunk).length() < fir.radius + print_radius) { continue }
-    paint_fir(crowns, trunk, fir.radius, i * 1000)
+  crowns = crowns_of(camera, fir => not left_out.has(fir))
+  cast_shadow(pen, camera, crowns, toward_sun * -38.0, blur: 18.0, opacity: 0.22)
+  cast_shadow(pen, camera, crowns, toward_sun * -9.0, blur: 6.0, opacity: 0.35)
+  cover(pen, camera, crowns)
+}
+
+// Keeps the screen's canvas of trees up to date. Blurring all of the shadows again would hold up a
+// stroke, so it paints only around the firs that have faded or come back.
+pub type Trees { camera: Camera? = none, faded: List<Fir> = [] }
+
+pub fn Trees.new() -> Trees { Trees {} }
+
+pub fn Trees.show(edit self, pen: Pen, camera: Camera, faded: [Fir]) {
+  is_refitted = @camera != camera
+  if is_refitted { fit(pen, camera) }
+  pen.save()
+  if not is_refitted {
+    clip_around(pen, camera, firs.filter(fir => faded.has(fir) != @faded.has(fir)))
+    wipe(pen, camera)
   }
 
-  cast_shadow(pen, camera, crowns.canvas, toward_sun * -38.0, blur: 18.0, opacity: 0.22)
-  cast_shadow(pen, camera, crowns.canvas, toward_sun * -9.0, blur: 6.0, opacity: 0.35)
-  cover(pen, camera, crowns.canvas)
+  paint_trees(pen, camera, faded)
+
+  // They fade as one picture, so two that overlap are no darker than one.
+  pen.global_alpha = faded_opacity
+  cover(pen, camera, crowns_of(camera, fir => faded.has(fir)))
+  pen.restore()
+  @camera = camera
+  @faded = faded.list()
+}
+
+// The edges are on whole pixels, or they'd leave seams.
+fn clip_around(pen: Pen, camera: Camera, changed: [Fir]) {
+  scale = camera.zoom * camera.pixel_ratio
+  pen.begin_path()
+  pen.save()
+  pen.reset_transform()
+  for fir in changed {
+    middle = (fir.trunk(camera) + camera.extent()) * scale
+    reach = ((fir.radius + shadow_reach) * scale).ceil()
+    pen.rect(middle.x.round() - reach, middle.y.round() - reach, 2.0 * reach, 2.0 * reach)
+  }
+
+  pen.restore()
+  pen.clip()
+}
+
+fn crowns_of(camera: Camera, is_wanted: fn(Fir) -> Bool) -> HTMLCanvasElement {
+  pen = spare_pen_for(camera)
+  for i, fir in firs {
+    if is_wanted(fir) { paint_fir(pen, fir.trunk(camera), fir.radius, i * 1000) }
+  }
+
+  pen.canvas
 }
 
 // The picture itself is drawn out of sight, so that only its shadow shows. A canvas measures

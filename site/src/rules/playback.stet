@@ -1,5 +1,6 @@
 // A moment in the story of the field, whose trails are made one after another.
 import ./trail { Trail }
+import ./vector { Vector }
 
 // After a trail's last tick, its powder needs this long to settle.
 pub const settling_ms = 700.0
@@ -48,6 +49,16 @@ pub fn portions_at(playhead: Playhead?, trails: [Frozen<Trail>]) -> List<Portion
   }
 
   portions
+}
+
+// Where the prints that show are.
+pub fn places_shown(trails: [Frozen<Trail>], portions: [Portion]) -> List<Vector> {
+  var places = List<Vector>()
+  for i, portion in portions {
+    for print in trails[i].prints[..portion.count] { places.push(print.pose.at) }
+  }
+
+  places
 }
 
 // Whether `later` only adds prints on top of `earlier`, so that nothing has to be wiped.
