@@ -213,6 +213,34 @@ test "leaving the tab ends the stroke" {
   expect tab.is_enabled("Undo") and not has_prints(tab, 500, 650, 292.0)
 }
 
+const long_way = "That was a long way! Let go, and start a new trail."
+
+// Where a hand that goes to and fro at 100 pixels a second is, after this long.
+fn to_and_fro(ms: Int) -> F64 { F64(300 + ((ms + 4000) % 8000 - 4000).abs() / 10) }
+
+test "a drag that reaches two minutes says so once, and the next stroke draws as usual" {
+  set_time_limit(240s)
+  (seconds, notices) = each((128, [120].list()), (110, List<Int>()))
+  tab = open_page()
+  tab.set_frame_rate(2)
+  press(tab, to_and_fro(0), 300.0)
+  var shown_at = List<Int>(), showing = 0
+  for ms in 500..=seconds * 1000 by 500 {
+    wait(500ms)
+    tab.point_at(snow(), to_and_fro(ms), 300.0)
+    count = tab.texts(css(".toasts [data-kind]")).count(text => text.contains(long_way))
+    if count > showing { shown_at.push(ms / 1000) }
+    showing = count
+  }
+
+  tab.pointer_up()
+  expect shown_at == notices and tab.texts(css(".toasts [data-kind]")).size == notices.size
+  expect stored_field(tab).routes.map(route => (route.points.size + 25) / 50) == [min(seconds, 120)]
+  tab.set_frame_rate(20)
+  walk(tab, 200.0)
+  expect has_walk(tab, 200.0) and stored_field(tab).routes.size == 2
+}
+
 test "a trail at the edge stays in view when the window is narrowed" {
   set_time_limit(120s)
   tab = open_page()
