@@ -241,6 +241,48 @@ test "a drag that reaches two minutes says so once, and the next stroke draws as
   expect has_walk(tab, 200.0) and stored_field(tab).routes.size == 2
 }
 
+type Means = mouse | finger | keys
+
+test "whatever draws a stroke, the limit never ends it without a word" {
+  set_time_limit(240s)
+
+  // A hand may go on, or lift before the page's next frame.
+  (means, lifts_at_once) = each((Means.finger, false), (Means.keys, false), (Means.mouse, true))
+  tab = open_page()
+  tab.set_frame_rate(1)
+  match means {
+    :mouse => press(tab, 300.0, 300.0)
+    :finger => tab.finger_down(snow(), 300.0, 300.0)
+    :keys => tab.key_down("right")
+  }
+
+  for step in 1..=50 {
+    wait(2400ms)
+    x = 300.0 + 40.0 * F64(step % 2)
+    match means {
+      :mouse => tab.point_at(snow(), x, 300.0)
+      :finger => tab.finger_move(snow(), x, 300.0)
+      :keys => if step < 50 {
+        tab.key_up(if step % 2 == 1 { "right" } else { "left" })
+        tab.key_down(if step % 2 == 1 { "left" } else { "right" })
+      }
+    }
+
+    expect tab.is_visible(long_way) == tab.is_enabled("Undo")
+  }
+
+  if lifts_at_once { tab.pointer_up() } else { wait(2s) }
+  expect tab.count(css(".toasts [data-kind]"), showing: long_way) == 1
+
+  // The key or the finger that's still down starts no second trail, and no second notice.
+  if means == :keys { tab.key_repeat("left") }
+  if means == :finger { tab.finger_move(snow(), 600.0, 300.0) }
+  wait(15s)
+  expect not tab.is_visible(long_way)
+  tab.press("escape")
+  expect stored_field(tab).routes.map(route => Int(route.points.size)) == [6000]
+}
+
 test "a trail at the edge stays in view when the window is narrowed" {
   set_time_limit(120s)
   tab = open_page()
