@@ -84,7 +84,7 @@ They begin at the route, and not at the pointer. They end at the list of prints,
 - That the animal keeps within half a second of the hand, even in a flick across the screen.
 - That every print is painted: as it's drawn, after a replay, and in the saved picture. The tests decode the PNG and look for each one, at the screen's edge, under a fir and on a phone too. How the picture looks was checked by eye.
 - That no fir hides a print on the screen: while it's drawn, in a replay and afterward, in each corner and on several sizes of screen.
-- What else the page paints and says, its buttons and keys, a second finger, an interrupted stroke, two tabs at once, full or damaged storage, and small screens.
+- What else the page paints and says, its buttons and keys, a second finger, an interrupted stroke, one that reaches two minutes, two tabs at once, full or damaged storage, and small screens.
 
 Of the sound, only the switch is tested, and nobody has listened to it.
 
@@ -102,7 +102,7 @@ A stored route is refused if it's empty, longer than two minutes, or more than 2
 - A trail begins in the gait that the 0.3 seconds of readings at its first print call for, or at a walk if they don't agree. Lifting the hand isn't a pause.
 - A sudden dash or stop skips the gaits between. A change to a walk or a trot is put off while the hand is already going at 900 or more, or has been still for 0.2 seconds, since it would hold off the gallop or the shuffle. After 0.6 seconds it's put off no longer.
 - A speed that lasts only just 0.3 seconds can be over before the stride is, and then the gait doesn't change.
-- A stroke ends after two minutes, or when the window is left. Only three seconds of a pause are kept.
+- A stroke ends when the window is left, or after two minutes, since a second trail could open in another gait with no change of speed. At two minutes the trail is kept whole, and a notice says once, for ten seconds, "That was a long way! Let go, and start a new trail." Only three seconds of a pause are kept, or count toward the two minutes.
 - The field holds about ten minutes of drawing. After that the oldest trails are snowed over, with a notice, and Undo brings them back.
 - Tabs share one field. Undo's steps aren't stored, so it starts over after a reload, or when another tab changes the field. A browser that's killed may lose its last minute.
 - A new trail, Fresh snow, a reload or another tab's change leaves nothing to redo. Redo is disabled then, and while a stroke is being drawn, and its keys do nothing. The arrow keys' stroke lasts until 2.5 seconds after they're let go.

@@ -20,6 +20,9 @@ const longest_frame_ms = 100.0
 // the playhead keeps that much of the trail in reserve, and never more than this.
 const longest_reserve_ms = patience_ms + 20.0
 
+// A child needs this long to see a notice that comes unasked, and to read it.
+const notice_time = 10s
+
 // No real pointer has this id. The keys' stroke stays open for a while after they're let go, so it
 // has to give way to whatever is done next.
 pub const keyboard = -99
@@ -123,6 +126,10 @@ pub fn end_stroke() {
   @history.record(@field.value)
   if @field.change(it => it.add(route)) > 0 {
     toasts.show("The field is full, so snow has covered the oldest prints.")
+  }
+
+  if ended.stroke.recorder.is_full() {
+    toasts.show("That was a long way! Let go, and start a new trail.", duration: notice_time)
   }
 
   follow_newest_trail()

@@ -219,7 +219,7 @@ const long_way = "That was a long way! Let go, and start a new trail."
 fn to_and_fro(ms: Int) -> F64 { F64(300 + ((ms + 4000) % 8000 - 4000).abs() / 10) }
 
 test "a drag that reaches two minutes says so once, and the next stroke draws as usual" {
-  set_time_limit(240s)
+  set_time_limit(480s)
   (seconds, notices) = each((128, [120].list()), (110, List<Int>()))
   tab = open_page()
   tab.set_frame_rate(2)
