@@ -202,6 +202,67 @@ test "damaged storage gives fresh snow that can be drawn on" {
   expect walked(tab) == "2 prints"
 }
 
+const unread = "Some of your old tracks couldn't be read."
+
+// A walk of 16 prints along a row, as it's stored. `y` is from the middle of the snow.
+fn stored_walk(animal: Str, y: Int) -> Text {
+  points = List.filled_by(125, i => "[{3 * i - 200},{y}]").join(",")
+  `{"animal":"` + animal + `","seed":` + "{y + 500}," + `"points":[` + points + "]}"
+}
+
+fn three_walks(middle: Str) -> Text {
+  `{"routes":[` + [stored_walk("dog", -50), middle, stored_walk("dog", 150)].join(",") + "]}"
+}
+
+fn open_on(stored: Str) -> BrowserTab {
+  tab = open_page()
+  tab.store(:local, "field", stored, is_heard: false)
+  tab.reload()
+  wait(100ms)
+  tab
+}
+
+fn has_dog_walk(tab: BrowserTab, y: F64) -> Bool { has_prints(tab, 450, 750, 314.0 + y - 10.0) }
+
+test "a first visit, a sound field and a cleared one get no notice" {
+  set_time_limit(120s)
+  expect not open_page().is_visible(unread)
+  tab = open_on(three_walks(stored_walk("dog", 50)))
+  expect walked(tab) == "48 prints" and [-50.0, 50.0, 150.0].all(y => has_dog_walk(tab, y))
+  expect not tab.is_visible(unread)
+  tab.click("Fresh snow")
+  tab.reload()
+  wait(100ms)
+  expect not tab.is_visible(unread) and tab.stored(:local, "field.unread") is none
+}
+
+test "one unreadable trail costs no other, and its text is kept aside" {
+  set_time_limit(120s)
+  damaged = three_walks(stored_walk("dragon", 50))
+  tab = open_on(damaged)
+  expect walked(tab) == "32 prints" and tab.is_visible(unread)
+  expect [-50.0, 50.0, 150.0].map(y => has_dog_walk(tab, y)) == [true, false, true]
+  walk(tab, 100.0)
+  tab.reload()
+  wait(100ms)
+  expect stored_field(tab).routes.map(route => route.animal) == [:dog, :dog, :person]
+  expect walked(tab) == "32 prints" and has_walk(tab, 100.0) and not tab.is_visible(unread)
+  expect tab.stored(:local, "field.unread") == damaged
+}
+
+test "if nothing can be read, the page says so, and opens on fresh snow" {
+  set_time_limit(120s)
+  tab = open_on("not a field")
+  wait(2s)
+  expect tab.is_visible(unread) and tab.is_visible("Draw a path in the snow")
+  expect walked(tab) == "0 prints"
+  walk(tab, 200.0)
+  tab.reload()
+  wait(100ms)
+  expect has_walk(tab, 200.0) and not tab.is_visible(unread)
+  expect tab.stored(:local, "field.unread") == "not a field"
+}
+
 test "leaving the tab ends the stroke" {
   set_time_limit(120s)
   tab = open_page()
