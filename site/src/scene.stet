@@ -46,7 +46,7 @@ var is_past_demo = false
 var demo: Frozen<Trail>? = none
 var history = History<Field>.new(max_steps: 100)
 
-live field = storage.slot("field", Field {}, on.outside_change: follow_other_tab())
+live field = storage.slot("field", Field {}, from_text: Field.read, on.outside_change: follow_other_tab())
 
 pub live finished_trails = @field.value.routes.map(route => Frozen.of(Trail.along(route.value)))
 pub live extent = @field.value.extent()

@@ -11,9 +11,12 @@ const capacity_ticks = 30_000
 pub data Field { routes: List<Frozen<Route>> = [] }
 pub Field is Json
 
+// What can be read of a stored text.
+pub fn Field.read(text: Str) -> Field? { json.try_decode<Field>(text) }
+
 // What's stored reads back as it was, so another visit or another tab makes the same prints.
 pub proof fn a_stored_field_reads_back(field: Field) {
-  claim json.try_decode<Field>(json.encode(field)) == field
+  claim Field.read(json.encode(field)) == field
 }
 
 // Even a tap takes the animal about a second to finish.

@@ -1,3 +1,4 @@
+import ./gaits { Animal }
 import ./helpers { straight_route }
 
 // With its first point and its finish, each of these takes up a tenth of the field.
@@ -24,4 +25,57 @@ test "a saved route with no points, or one far off the snow, is refused" {
     is none
   expect json.try_decode<Field>(`{"routes":[{"animal":"dog","seed":1,"points":[[0,9]]}]}`)
     is not none
+}
+
+// Scraps of JSON do more harm than random text, which is only skipped.
+table Scrap     | text: Str {
+  open_brace    | "\{"
+  close_brace   | "}"
+  open_bracket  | "["
+  close_bracket | "]"
+  quote         | `"`
+  backslash     | `\`
+  comma         | ","
+  colon         | ":"
+  null          | "null"
+  digits        | "99999"
+  member        | `"routes":`
+  snowflake     | "❄"
+}
+
+fn short_routes(animals: [Animal]) -> List<Frozen<Route>> {
+  List.filled_by(animals.size, i => Frozen.of(straight_route(animals[i], [(150, 2)], seed: u32(i))))
+}
+
+test "however one stored trail is spoiled, all the others are read, in their order" (
+  before: List<Animal>,
+  after: List<Animal>,
+  cut: (u8, u8),
+  scraps: List<Scrap>,
+  junk: Text,
+) {
+  routes = short_routes(before + [Animal.dog] + after)
+  var texts = routes.map(route => json.encode(route))
+  sound = copy texts[before.size]
+  (from, to) = (Int(cut.0) % (sound.size + 1), Int(cut.1) % (sound.size + 1))
+  spoiled = sound[..min(from, to)] + scraps.map(it => it.text).join(junk) + sound[max(from, to)..]
+  texts[before.size] = spoiled
+
+  // Some changes leave a trail that can still be read.
+  found = Field.read(`{"routes":[` + texts.join(",") + "]}")?.routes else []
+  expect routes.size - 1 <= found.size <= routes.size
+  expect found[..before.size] == routes[..before.size]
+  expect found[found.size - after.size..] == routes[before.size + 1..]
+}
+
+test "wherever a stored field is cut off, or loses a character, the untouched trails are read" {
+  routes = short_routes(Animal.all)
+  text = json.encode(Field { routes })
+  for at in 0..text.size {
+    for damaged in [text[..at] + "", text[..at] + text[at + 1..]] {
+      untouched = routes.filter(route => damaged.contains(json.encode(route)))
+      expect (Field.read(damaged)?.routes else []).filter(route => untouched.has(route))
+        == untouched
+    }
+  }
 }
