@@ -61,7 +61,7 @@ These hold for every animal and every route. The files are in `site/src/rules`.
 
 **Keeping, replaying and saving** (`field`, `playback` and `framing`)
 
-- Adding a trail keeps all the others while there's room, and otherwise drops the oldest, and no more than it has to. A field reads back from its JSON as it was.
+- Adding a trail keeps all the others while there's room, and otherwise drops the oldest, and no more than it has to. A field reads back from its JSON as it was, and is never taken for a damaged one.
 - A replay calls for just the prints whose time has come, and leaves a trail only when they all have. The finished field calls for every print.
 - The saved picture's frame takes in every print, with 20 units all round. That's for screens and places of up to a million units.
 
@@ -84,13 +84,15 @@ They begin at the route, and not at the pointer. They end at the list of prints,
 - That the animal keeps within half a second of the hand, even in a flick across the screen.
 - That every print is painted: as it's drawn, after a replay, and in the saved picture. The tests decode the PNG and look for each one, at the screen's edge, under a fir and on a phone too. How the picture looks was checked by eye.
 - That no fir hides a print on the screen: while it's drawn, in a replay and afterward, in each corner and on several sizes of screen.
+- That damage to one stored trail costs no other, whatever is put in place of any part of its text, and wherever the field is cut off. Damage that leaves a readable trail, such as one changed digit, isn't noticed.
+- That Undo and then Redo gives back the very same field, on the screen and in storage. Random runs of them, with drawing, reloads and another tab, are compared with a plain list.
 - What else the page paints and says, its buttons and keys, a second finger, an interrupted stroke, one that reaches two minutes, two tabs at once, full or damaged storage, and small screens.
 
 Of the sound, only the switch is tested, and nobody has listened to it.
 
 ### Checked as it runs
 
-A stored route is refused if it's empty, longer than two minutes, or more than 20,000 units across or down from the middle.
+A stored route counts as unreadable if it's empty, longer than two minutes, or more than 20,000 units across or down from the middle.
 
 ## Other rules and limits
 
@@ -104,6 +106,7 @@ A stored route is refused if it's empty, longer than two minutes, or more than 2
 - A speed that lasts only just 0.3 seconds can be over before the stride is, and then the gait doesn't change.
 - A stroke ends when the window is left, or after two minutes, since a second trail could open in another gait with no change of speed. At two minutes the trail is kept whole, and a notice says once, for ten seconds, "That was a long way! Let go, and start a new trail." Only three seconds of a pause are kept, or count toward the two minutes.
 - The field holds about ten minutes of drawing. After that the oldest trails are snowed over, with a notice, and Undo brings them back.
+- If the stored field is damaged, every trail that can still be read shows, in its order, with the notice "Some of your old tracks couldn't be read." If none can, the snow is fresh, and no demo plays. The notice comes at each visit until the field is next changed. The latest damaged text is kept under `field.unread`, if the browser has room.
 - Tabs share one field. Undo's steps aren't stored, so it starts over after a reload, or when another tab changes the field. A browser that's killed may lose its last minute.
 - A new trail, Fresh snow, a reload or another tab's change leaves nothing to redo. Redo is disabled then, and while a stroke is being drawn, and its keys do nothing. The arrow keys' stroke lasts until 2.5 seconds after they're let go.
 - If the window is turned or narrowed, the view backs off to keep the routes in it.

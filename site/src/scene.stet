@@ -3,7 +3,7 @@ import storage
 import extra/undo { History }
 import widgets/toasts
 import ./rules/demo { demo_route }
-import ./rules/field { Field }
+import ./rules/field { Field, is_damaged }
 import ./rules/gaits { Animal }
 import ./rules/playback { Playhead, portions_at }
 import ./rules/reading { Sign, signs_beside }
@@ -46,7 +46,8 @@ var is_past_demo = false
 var demo: Frozen<Trail>? = none
 var history = History<Field>.new(max_steps: 100)
 
-live field = storage.slot("field", Field {}, from_text: Field.read, on.outside_change: follow_other_tab())
+live field =
+  storage.slot("field", Field {}, from_text: Field.read, on.outside_change: follow_other_tab())
 
 pub live finished_trails = @field.value.routes.map(route => Frozen.of(Trail.along(route.value)))
 pub live extent = @field.value.extent()
@@ -176,6 +177,19 @@ fn follow_other_tab() {
   @history.clear()
   end_demo()
   if @drawing is none { stop() } else { follow_newest_trail() }
+  report_damage()
+}
+
+task check_stored_field { report_damage() }
+
+// The next save leaves out what can't be read, so the text is copied first. The demo ends, or its
+// prints could be taken for the old ones.
+fn report_damage() {
+  text = Storage.get(:local, "field") else return
+  if not is_damaged(text) { return }
+  _ = Storage.set(:local, "field.unread", text)
+  end_demo()
+  toasts.show("Some of your old tracks couldn't be read.", duration: notice_time)
 }
 
 // The trail that's being made is always the last, but the number before it can change.

@@ -250,6 +250,34 @@ test "one unreadable trail costs no other, and its text is kept aside" {
   expect tab.stored(:local, "field.unread") == damaged
 }
 
+test "damage that comes while the page is open costs no other trail, heard of or not" {
+  set_time_limit(120s)
+  is_heard = each(true, false)
+  tab = open_on(three_walks(stored_walk("dog", 50)))
+  damaged = three_walks(`{"animal":"dog,"points":[[`)
+  tab.store(:local, "field", damaged, is_heard: is_heard)
+  wait(100ms)
+  expect tab.is_visible(unread) == is_heard
+  tap(tab)
+  expect stored_field(tab).routes[..2].map(route => Int(route.seed)) == [450, 650]
+  expect stored_field(tab).routes.size == 3 and tab.stored(:local, "field.unread") == damaged
+  expect has_dog_walk(tab, -50.0) and has_dog_walk(tab, 150.0) and tab.is_visible(unread)
+}
+
+test "the trails that can be read show though the browser's storage is full" {
+  set_time_limit(120s)
+  tab = open_on(three_walks(stored_walk("dog", 50)))
+  damaged = three_walks("null")
+  tab.store(:local, "field", damaged, is_heard: false)
+  tab.set_storage_full(true)
+  tab.reload()
+  wait(100ms)
+  expect walked(tab) == "32 prints" and tab.is_visible(unread)
+  walk(tab, 100.0)
+  expect has_walk(tab, 100.0) and has_dog_walk(tab, -50.0) and has_dog_walk(tab, 150.0)
+  expect tab.stored(:local, "field") == damaged
+}
+
 test "if nothing can be read, the page says so, and opens on fresh snow" {
   set_time_limit(120s)
   tab = open_on("not a field")

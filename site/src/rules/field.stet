@@ -11,12 +11,35 @@ const capacity_ticks = 30_000
 pub data Field { routes: List<Frozen<Route>> = [] }
 pub Field is Json
 
-// What can be read of a stored text.
-pub fn Field.read(text: Str) -> Field? { json.try_decode<Field>(text) }
+// Every route that can be read in a stored text, in order. It's none if damage has left none.
+pub fn Field.read(text: Str) -> Field? {
+  if sound_field(text) is some(field) { return field }
+  routes = readable_routes(text)
+  if routes.is_empty() { none } else { Field { routes } }
+}
+
+pub fn is_damaged(text: Str) -> Bool { sound_field(text) is none }
+
+fn sound_field(text: Str) -> Field? {
+  field = try json.try_decode<Field>(text)
+
+  // Any object passes for an empty field, even one whose routes are there under a spoiled name.
+  if field.routes.is_empty() and unspaced(text) != unspaced(json.encode(field)) { return none }
+  field
+}
+
+fn unspaced(text: Str) -> Text { text.replace(" ", "") }
+
+// A stored route is a pair of braces with no others between them. So it can be found without
+// reading what's around it, where a stray quote or bracket would mislead a parser.
+fn readable_routes(text: Str) -> List<Frozen<Route>> {
+  text.split('{').list().filter_map(part => json.try_decode<Frozen<Route>>("\{{part.cut('}').0}}"))
+}
 
 // What's stored reads back as it was, so another visit or another tab makes the same prints.
 pub proof fn a_stored_field_reads_back(field: Field) {
   claim Field.read(json.encode(field)) == field
+  claim not is_damaged(json.encode(field))
 }
 
 // Even a tap takes the animal about a second to finish.

@@ -73,9 +73,20 @@ test "wherever a stored field is cut off, or loses a character, the untouched tr
   text = json.encode(Field { routes })
   for at in 0..text.size {
     for damaged in [text[..at] + "", text[..at] + text[at + 1..]] {
+      expect is_damaged(damaged) or Field.read(damaged)?.routes.size == routes.size
       untouched = routes.filter(route => damaged.contains(json.encode(route)))
       expect (Field.read(damaged)?.routes else []).filter(route => untouched.has(route))
         == untouched
     }
   }
+}
+
+test is_damaged {
+  `{"routes":[]}`   => false
+  `{"routes": []}`  => false
+  `{"routes":[{"animal":"dog","seed":1,"points":[[0,9]],"scarf":{"color":"red"}}]}` => false
+  `{"routes":[{"animal":"dragon","seed":1,"points":[[0,9]]}]}` => true
+  `{"roots":[{"animal":"dog","seed":1,"points":[[0,9]]}]}` => true
+  `{"routes":null}` => true
+  ""                => true
 }
