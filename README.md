@@ -74,6 +74,7 @@ They begin at the route, and not at the pointer. They end at the list of prints,
 ### Only tested
 
 - That the speeds and orders are those in the table above.
+- That a route makes the prints that it always has. One route through every gait is compared, for each animal.
 - Turning the pointer's events into a route. The route trails the pointer by 5 units, which hides a tremble, so the animal ends within 7 of where the pointer was lifted. A hand that has gone less than 3 units in 0.3 seconds is at rest, and has to get 12 away to move the route again.
 - That a busy page records the same route as an idle one. That takes a browser that hands over the reports that it merged, which Chromium does for a page that's served by HTTPS or locally.
 - The distance between the prints. At a steady speed in a straight line, each foot's are the table's stride apart, to within 6 units, for every animal and in any direction. As the speed varies they keep to the gait's range, give or take the shift in where that foot lands. On a curve, it's only tested that they're near the animal.
