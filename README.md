@@ -5,7 +5,7 @@ Pick a person, a dog, a hare or a horse, and draw a path across fresh snow. Your
 - **Draw** with a mouse, a finger or a pen. The arrow keys work too: hold one to gather speed, and press Escape or wait a moment to finish. Picking an animal, saving or pressing the snow finishes it too.
 - **The strip under the snow** names the gait, lights up each foot as it lands, and counts that animal's prints. While nothing is moving, press a gait to see its order.
 - **Replay** and **Slow-mo** make the trails again, one after another, with a sign at each change of gait.
-- **Save** downloads the finished field as a picture. The trails also stay in this browser for your next visit.
+- **Save** downloads the finished field as a picture. The trails also stay in this browser for your next visit, and damage to one costs no other.
 - **Undo** (Ctrl+Z) takes back a trail, or a fall of **Fresh snow**, one for each press. **Redo** (Ctrl+Shift+Z or Ctrl+Y) reverses the latest Undo that hasn't been reversed yet. A held key is one press, and either tool ends a replay.
 - **Sound** turns the crunch of the steps on and off.
 
@@ -84,7 +84,7 @@ They begin at the route, and not at the pointer. They end at the list of prints,
 - That a burst too brief to change the gait still leaves longer strides on the snow than a slow walk.
 - That the animal keeps within half a second of the hand, even in a flick across the screen.
 - That every print is painted: as it's drawn, after a replay, and in the saved picture. The tests decode the PNG and look for each one, at the screen's edge, under a fir and on a phone too. How the picture looks was checked by eye.
-- That no fir hides a print on the screen: while it's drawn, in a replay and afterward, in each corner and on several sizes of screen.
+- That no fir hides a print on the screen: while it's drawn, in a replay and afterward, in each corner that has one, and on several sizes of screen.
 - That damage to one stored trail costs no other, whatever is put in place of any part of its text, and wherever the field is cut off. Damage that leaves a readable trail, such as one changed digit, isn't noticed.
 - That Undo and then Redo gives back the very same field, on the screen and in storage. Random runs of them, with drawing, reloads and another tab, are compared with a plain list.
 - What else the page paints and says, its buttons and keys, a second finger, an interrupted stroke, one that reaches two minutes, two tabs at once, full or damaged storage, and small screens.
