@@ -5,6 +5,8 @@ Pick a person, a dog, a hare or a horse, and draw a path across fresh snow. Your
 - **Draw** with a mouse, a finger or a pen. The arrow keys work too: hold one to gather speed, and press Escape or wait a moment to finish. Picking an animal, saving or pressing the snow finishes it too.
 - **The strip under the snow** names the gait, lights up each foot as it lands, and counts that animal's prints. While nothing is moving, press a gait to see its order.
 - **Replay** and **Slow-mo** make the trails again, one after another, with a sign at each change of gait.
+- **Back**, **Pause** (or **Play**), **Next** and a slider steer a replay, from under the snow. Back and Next go a *footfall* at a time, which is one print, or the prints that land together. So do the left and right arrow keys, which repeat when held. While it's paused, the newest footfall is ringed.
+- **Clues** gives each print its number in the stride, as the strip does, and every trail its signs: on the screen and in the saved picture. It's off at first, and is remembered.
 - **Save** downloads the finished field as a picture. The trails also stay in this browser for your next visit, and damage to one costs no other.
 - **Undo** (Ctrl+Z) takes back a trail, or a fall of **Fresh snow**, one for each press. **Redo** (Ctrl+Shift+Z or Ctrl+Y) reverses the latest Undo that hasn't been reversed yet. A held key is one press, and either tool ends a replay.
 - **Sound** turns the crunch of the steps on and off.
@@ -110,6 +112,13 @@ A stored route counts as unreadable if it's empty, longer than two minutes, or m
 - If the stored field is damaged, every trail that can still be read shows, in its order, with the notice "Some of your old tracks couldn't be read." If none can, the snow is fresh, and no demo plays. The notice comes at each visit until the field is next changed. The latest damaged text is kept under `field.unread`, if the browser has room.
 - Tabs share one field. Undo's steps aren't stored, so it starts over after a reload, or when another tab changes the field. A browser that's killed may lose its last minute.
 - A new trail, Fresh snow, a reload or another tab's change leaves nothing to redo. Redo is disabled then, and while a stroke is being drawn, and its keys do nothing. The arrow keys' stroke lasts until 2.5 seconds after they're let go.
+- What a replay shows depends only on the moment, and never on how it was reached. Steering it, or switching Clues, never changes a trail, the stored field, or what Undo and Redo will do.
+- Back and Next pause at the moment that a footfall lands. So from between two footfalls, Next and then Back gives the same prints, with the scarf where it was as the last of them landed. Only Next sounds its footfall.
+- Taking hold of the slider pauses a replay. Play goes on at the same rate, and the other rate's tool plays on at that. Playing to the end ends it, and so do Stop, Escape, Undo, Redo, Fresh snow, a press on the snow and another tab's change, paused or not. Save leaves it where it is. No arrow key draws during one, and up and down do nothing.
+- A replay's controls never cover the snow or move it. The strip closes up to make room for them.
+- On a full field, a step either way shows within a quarter of a second, and a jump of the slider takes no longer than opening the page.
+- A print's number is its footfall's place in the stride, in its gait's color. It stands beside the print, and off every other print if it can. No two numbers overlap, and none hides a print that has a number. The later print chooses first, so an earlier one goes without if later ones have left it no room, or have put a number on it.
+- A sign stays whole on the snow. Its place is 60 units to one side of where its gait begins, moved in from the edge if need be. **It moves up to 80 pixels from there,** in steps of 8, to keep off the prints that show, the numbers and the earlier signs. If there's no such room, it covers prints before numbers, and numbers before another sign. So a sign or a number may shift as a new print lands.
 - If the window is turned or narrowed, the view backs off to keep the routes in it.
 - A fir fades at once, and loses its shadow, while a print that shows is under it or within 24 units of its boughs' reach. It comes back when none is, and the other firs stay.
 - A print that's drawn along the screen's edge may be cut by it. The saved picture shows it whole: it backs off as far as it has to, and leaves out any fir that's in the way.
