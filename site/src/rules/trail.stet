@@ -246,6 +246,15 @@ pub fn Trail.prints_by(self, time: F64) -> Size {
   @prints.partition_point(it => it.time <= time)
 }
 
+// How many prints have appeared before `time`, and not at it.
+pub fn Trail.prints_before(self, time: F64) -> Size {
+  claim result <= @prints.size
+    and every i, print in @prints { (i < result) == (print.time < time) }
+
+  proof prints_are_in_time_order(self, @prints.size)
+  @prints.partition_point(it => it.time < time)
+}
+
 pub fn Trail.distance_at(self, time: F64) -> F64 { @path.distance_after(time / F64(tick_ms)) }
 
 // The prints that land after `from`, up to and including `to`.
