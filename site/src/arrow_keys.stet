@@ -1,4 +1,4 @@
-// Drawing with the arrow keys, for someone who has no pointer.
+// Drawing with the arrow keys, for someone who has no pointer. In a replay they step instead.
 import ./rules/camera { Camera }
 import ./rules/rein { Rein }
 import ./rules/vector { Vector }
@@ -18,6 +18,12 @@ fn axis(backward: Str, forward: Str) -> F64 {
 pub fn press(event: KeyEvent, camera: Camera) {
   if not event.key.starts_with("Arrow") or event.alt or event.ctrl or event.meta { return }
   event.prevent_default()
+  if scene.replay is not none {
+    if event.key == "ArrowRight" { scene.next() }
+    if event.key == "ArrowLeft" { scene.back() }
+    return
+  }
+
   @held.add(event.key)
   if event.repeat or scene.is_drawing_with(keyboard) { return }
   lead(camera.extent() * 0.92, event.time_stamp)

@@ -133,3 +133,70 @@ button[aria-pressed="true"] {
     text-align: center;
   }
 }
+
+/* To fit a replay's controls, the strip closes up and spreads into the gaps above and below it. In
+   each layout, the rows less the margins come to the height that it has without them. */
+footer.replaying {
+  grid-template:
+    "steps slider slider" 1.5rem
+    "steps feet meter" 3.125rem
+    / auto minmax(0, 1fr) min(26rem, 32%);
+  gap: 0 1rem;
+  margin-block: -0.625rem -0.5rem;
+}
+
+.replaying .footfalls { grid-area: feet }
+.replaying .meter { grid-area: meter }
+
+@media (max-height: 31rem) {
+  footer.replaying {
+    grid-template-rows: 1.5rem 2.375rem;
+    margin-block: -0.375rem 0;
+  }
+}
+
+@media (max-width: 62rem), (max-height: 31rem) {
+  .replaying h2 { font-size: 1.1rem }
+  .replaying h2 small { font-size: 0.8rem }
+  .replaying li { padding-block: 0.15rem }
+
+  .replaying button {
+    padding: 0.1rem 0;
+    border-top-width: 4px;
+    font-size: 0.78rem;
+    line-height: 1.15;
+  }
+}
+
+@media (max-width: 62rem) and (min-height: 31rem) {
+  footer.replaying {
+    grid-template:
+      "steps slider" 2.625rem
+      "feet feet" 2.25rem
+      "meter meter" 2.375rem
+      / auto minmax(0, 1fr);
+    gap: 0 0.75rem;
+    margin-block: -0.375rem;
+  }
+}
+
+@media (max-width: 62rem) and (max-height: 31rem) {
+  footer.replaying {
+    grid-template:
+      "steps slider slider" 1.375rem
+      "steps feet meter" 2.25rem
+      / auto minmax(0, 1fr) 36%;
+    gap: 0 0.4rem;
+    margin-block: -0.375rem -0.25rem;
+  }
+
+  .replaying .footfalls { gap: 0.25rem }
+  .replaying h2 { flex-basis: 3.75rem }
+  .replaying button { font-size: 0.72rem }
+  .replaying button small { font-size: 0.62rem }
+
+  .replaying li {
+    padding-inline: 0.2rem;
+    font-size: 0.66rem;
+  }
+}

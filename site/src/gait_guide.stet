@@ -1,5 +1,6 @@
 // Says which gait the animal is in and lights up its feet as they land, beside a meter of the
 // hand's speed. While nothing is moving, any gait can be looked up.
+import ./replay_controls { ReplayControls }
 import ./rules/gaits { Gait, gait_name }
 import ./rules/reading { foot_groups, meter_percent, print_count, reading_at }
 import ./scene
@@ -16,7 +17,8 @@ live animal = @now?.animal else scene.animal
 live gait = @now?.gait else @looked_up
 
 pub view GaitGuide() {
-  <footer>
+  <footer class.replaying={scene.replay is not none}>
+    <ReplayControls/>
     <Footfalls/>
     <Meter/>
   </footer>

@@ -1,6 +1,6 @@
 // Draws on the page as a hand would. Positions are pixels from the snow's top left corner.
 import json
-import test_tabs { BrowserTab, TestColor, css, open_tab, wait }
+import test_tabs { BoundingBox, BrowserTab, TestColor, css, open_tab, wait }
 import ./rules/camera { Camera }
 import ./rules/field { Field }
 import ./rules/trail { Trail }
@@ -38,6 +38,42 @@ pub fn draw(tab: BrowserTab, from: F64, to: F64, y: F64, speed: F64) {
   slide(tab, from, to, y, speed)
   tab.pointer_up()
   wait(2s)
+}
+
+// A dog that walks, trots, gallops and then rests.
+pub fn draw_every_gait(tab: BrowserTab) {
+  press(tab, 60.0, 300.0)
+  slide(tab, 60.0, 300.0, 300.0, 120.0)
+  slide(tab, 300.0, 660.0, 300.0, 400.0)
+  slide(tab, 660.0, 1170.0, 300.0, 850.0)
+  wait(1500ms)
+  tab.pointer_up()
+  wait(2s)
+}
+
+pub fn draw_person_and_hare(tab: BrowserTab) {
+  for (animal, y) in [("Person", 200.0), ("Hare", 400.0)] {
+    tab.click(animal)
+    draw(tab, 300.0, 600.0, y, 120.0)
+  }
+}
+
+pub const slider = "Moment of the replay"
+
+// Moves the slider to one of its ends, which are "min" and "max".
+pub fn seek(tab: BrowserTab, end: Str) {
+  tab.type(slider, tab.attribute(slider, end) else panic("the slider has two ends"))
+}
+
+// Where something is on the snow.
+pub fn boxes_on_snow(tab: BrowserTab, selector: Str) -> List<BoundingBox> {
+  if tab.count(css(selector)) == 0 { return [] }
+  field = tab.bounding_box(snow())
+  tab.bounding_boxes(css(selector)).map(it => BoundingBox { ..it, x: it.x - field.x, y: it.y - field.y })
+}
+
+pub fn middle(box: BoundingBox) -> Vector {
+  Vector { x: box.x + box.width / 2.0, y: box.y + box.height / 2.0 }
 }
 
 // Whether there's a print along a row. This looks only every 11 pixels, since each look is slow.
@@ -83,6 +119,11 @@ pub fn screen_camera(tab: BrowserTab) -> Camera {
 
 pub fn kept_places(tab: BrowserTab) -> List<Vector> {
   stored_field(tab).routes.flat_map(route => Trail.along(route.value).prints.map(it => it.pose.at))
+}
+
+pub fn kept_pixels(tab: BrowserTab) -> List<Vector> {
+  camera = screen_camera(tab)
+  kept_places(tab).map(at => camera.on_screen(at, margin: 1.0))
 }
 
 // The color that the page has painted in the middle of each print that's kept.

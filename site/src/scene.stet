@@ -8,8 +8,9 @@ import ./rules/gaits { Animal }
 import ./rules/playback { Playhead, portions_at }
 import ./rules/reading { Sign, signs_beside }
 import ./rules/route { patience_ms }
+import ./rules/steering { moment_at, newest_footfall, next_footfall, prints_of, step_back }
 import ./rules/stroke { Stroke }
-import ./rules/trail { Trail, lag_ms }
+import ./rules/trail { Print, Trail, lag_ms }
 import ./rules/vector { Vector }
 import ./sound
 
@@ -41,6 +42,7 @@ pub var animal = Animal.dog
 pub var playhead: Playhead? = none
 pub var replay: Replay? = none
 
+var is_held = false
 var drawing: Drawing? = none
 var is_past_demo = false
 var demo: Frozen<Trail>? = none
@@ -66,6 +68,22 @@ pub live trails = if @drawing is some(drawing) {
 }
 
 pub live portions = portions_at(@playhead, @trails)
+
+// Where a replay has got to. It's none unless one is on.
+pub live replay_moment = if @replay is none { none } else { @playhead }
+pub live is_paused = @replay is not none and @is_held
+
+// Where Next and Back would go.
+pub live moment_ahead = if @replay_moment is some(now) { next_footfall(now, @trails) } else { none }
+pub live moment_behind = if @replay_moment is some(now) { step_back(now, @trails) } else { none }
+
+pub live ringed_prints = if @is_paused { newest_prints() } else { List<Print>() }
+
+fn newest_prints() -> List<Print> {
+  now = @playhead else return []
+  footfall = newest_footfall(now, @trails) else return []
+  prints_of(footfall, @trails).list()
+}
 
 // How far the hand is ahead of the playhead. A replay or a demo has no hand.
 pub live hand_lead_ms = if @replay is none and @demo is none { lag_ms } else { 0.0 }
@@ -164,6 +182,28 @@ pub fn play(how: Replay) {
   }
 
   @replay = how
+  resume()
+}
+
+pub fn pause() { @is_held = true }
+pub fn resume() { @is_held = false }
+
+pub fn next() {
+  pause()
+  footfall = @moment_ahead else return
+  @playhead = footfall
+  walker = @trails[footfall.trail].animal()
+  for print in prints_of(footfall, @trails) { sound.play_footfall(walker, print) }
+}
+
+pub fn back() {
+  pause()
+  if @moment_behind is some(moment) { @playhead = moment }
+}
+
+pub fn seek(ms: F64) {
+  pause()
+  if @replay is not none { @playhead = moment_at(ms, @trails) }
 }
 
 pub fn stop() {
@@ -198,7 +238,7 @@ fn follow_newest_trail() {
 }
 
 task keep_time {
-  run while @playhead is not none
+  run while @playhead is not none and not @is_paused
 
   var last_frame = await Window.next_frame()
   loop {

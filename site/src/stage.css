@@ -15,6 +15,15 @@ canvas {
   height: 100%;
 }
 
+.ring {
+  position: absolute;
+  translate: -50% -50%;
+  aspect-ratio: 1;
+  border-radius: 50%;
+  box-shadow: 0 0 0 2.5px var(--night), 0 0 0 4px white;
+  pointer-events: none;
+}
+
 .invitation {
   position: absolute;
   inset: 0;

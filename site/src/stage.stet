@@ -8,6 +8,7 @@ import ./paint/snowfall { paint_snowfall }
 import ./paint/tracks { Tracks }
 import ./paint/trees { Trees, firs_over }
 import ./rules/camera { Camera }
+import ./rules/framing { print_radius }
 import ./rules/playback { places_shown }
 import ./rules/vector { Vector }
 import ./scene
@@ -157,9 +158,18 @@ pub view Stage() {
     <canvas id="snowfall"></canvas>
     <canvas id="air"></canvas>
     <canvas id="trees"></canvas>
+    <Rings/>
     <Signs camera={@camera}/>
     if scene.is_blank and not snow_over_prints.running { <Invitation/> }
   </div>
+}
+
+view Rings() {
+  width = 2.0 * print_radius * @camera.zoom
+  for i, print in scene.ringed_prints key i {
+    at = print.pose.at * @camera.zoom + @camera.size / 2.0
+    <span class="ring" style.left="{at.x}px" style.top="{at.y}px" style.width="{width}px"></span>
+  }
 }
 
 view Invitation() {

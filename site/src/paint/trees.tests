@@ -1,16 +1,11 @@
 import test_tabs { BrowserTab, TestColor, css, wait }
-import ../helpers { draw, kept_places, open_page, press, screen_camera, slide, snow, walked }
+import ../helpers { draw, kept_pixels, open_page, press, slide, snow, walked }
 
 with test_tabs
 
 // Whether the trees leave a print easy to make out. A shadow, or a fir that has faded, does.
 fn is_clear(tab: BrowserTab, pixel: Vector) -> Bool {
   tab.color_at(css("#trees"), pixel.x, pixel.y).a < 90
-}
-
-fn kept_pixels(tab: BrowserTab) -> List<Vector> {
-  camera = screen_camera(tab)
-  kept_places(tab).map(at => camera.on_screen(at, margin: 1.0))
 }
 
 fn hidden_prints(tab: BrowserTab) -> Int { kept_pixels(tab).count(it => not is_clear(tab, it)) }

@@ -248,8 +248,7 @@ pub fn Trail.prints_by(self, time: F64) -> Size {
 
 // How many prints have appeared before `time`, and not at it.
 pub fn Trail.prints_before(self, time: F64) -> Size {
-  claim result <= @prints.size
-    and every i, print in @prints { (i < result) == (print.time < time) }
+  claim result <= @prints.size and every i, print in @prints { (i < result) == (print.time < time) }
 
   proof prints_are_in_time_order(self, @prints.size)
   @prints.partition_point(it => it.time < time)
