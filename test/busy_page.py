@@ -3,15 +3,17 @@
 
 The browser then merges the pointer's reports into one event, which a page test can't make it do.
 """
-import contextlib, fcntl, functools, http.server, json, math, os, random, shutil, signal
-import subprocess, sys, tempfile, threading, time
+import contextlib, json, math, random, sys, threading, time
+
+sys.dont_write_bytecode = True
+from chromium import Site, Tab, open_page
 
 REPORT_MS = 8
 
 is_busy, may_go_on = threading.Event(), threading.Event()
 
 
-class Site(http.server.SimpleHTTPRequestHandler):
+class BusySite(Site):
     def do_GET(self):
         if self.path != "/busy":
             return super().do_GET()
@@ -20,43 +22,8 @@ class Site(http.server.SimpleHTTPRequestHandler):
         self.send_response(204)
         self.end_headers()
 
-    def log_message(self, *_):
-        pass
 
-
-class Tab:
-    """A tab that's driven by Chromium's DevTools protocol."""
-
-    def __init__(self, commands, replies, address):
-        self.commands, self.replies, self.count, self.session = commands, replies, 0, {}
-        target = self.call("Target.createTarget", url=address)["targetId"]
-        attached = self.call("Target.attachToTarget", targetId=target, flatten=True)
-        self.session = {"sessionId": attached["sessionId"]}
-        self.wait_for("document.querySelector('.needle, .sign') != null")
-
-    def send(self, method, **params):
-        self.count += 1
-        message = {"id": self.count, "method": method, "params": params, **self.session}
-        self.commands.write(json.dumps(message).encode() + b"\0")
-        self.commands.flush()
-
-    def call(self, method, **params):
-        self.send(method, **params)
-        while True:
-            reply = json.loads(b"".join(iter(self.read_byte, b"\0")))
-            if reply.get("id") == self.count:
-                return reply.get("result", {})
-
-    def read_byte(self):
-        return self.replies.read(1) or sys.exit("Chromium has gone")
-
-    def wait_for(self, expression):
-        while True:
-            reply = self.call("Runtime.evaluate", expression=expression, returnByValue=True)
-            if value := reply.get("result", {}).get("value"):
-                return value
-            time.sleep(0.05)
-
+class BusyTab(Tab):
     @contextlib.contextmanager
     def kept_busy(self):
         is_busy.clear()
@@ -92,35 +59,6 @@ class Tab:
         return json.loads(self.wait_for("localStorage.getItem('field')"))["routes"][-1]["points"]
 
 
-@contextlib.contextmanager
-def open_page(chromium):
-    handler = functools.partial(Site, directory=os.environ["SITE"])
-    server = http.server.ThreadingHTTPServer(("127.0.0.1", 0), handler)
-    threading.Thread(target=server.serve_forever, daemon=True).start()
-    (hears, commands), (replies, says) = os.pipe(), os.pipe()
-
-    # Chromium looks for its two pipes at 3 and 4.
-    def connect():
-        for place, pipe in enumerate([fcntl.fcntl(p, fcntl.F_DUPFD, 5) for p in (hears, says)], 3):
-            os.dup2(pipe, place)
-
-    with tempfile.TemporaryDirectory(ignore_cleanup_errors=True) as profile:
-        flags = ["--headless", "--no-sandbox", "--remote-debugging-pipe", "--window-size=1280,900"]
-        browser = subprocess.Popen(
-            [chromium, *flags, f"--user-data-dir={profile}"],
-            preexec_fn=connect,
-            close_fds=False,
-            stderr=subprocess.DEVNULL,
-        )
-        os.close(says)
-        try:
-            address = f"http://127.0.0.1:{server.server_port}/"
-            yield Tab(open(commands, "wb"), open(replies, "rb"), address)
-        finally:
-            browser.terminate()
-            browser.wait()
-
-
 def a_steady_walk_has_no_pause_or_dash(tab):
     route = tab.draw(lambda ms: (200 + 0.15 * ms, 400), 1200, 400, 1000)
     moves = [after[0] - before[0] for before, after in zip(route[2:], route[3:-1])]
@@ -153,15 +91,7 @@ def being_busy_never_changes_the_route(tab, seed):
         assert math.dist(wanted, kept) < 1.5, f"with seed {seed}, {wanted} became {kept} at {tick}"
 
 
-chromium = os.environ.get("CHROME_PATH") or shutil.which("chromium")
-if not chromium:
-    with open(os.environ["SKIP_FILE"], "w") as reason:
-        reason.write("it needs Chromium")
-    sys.exit()
-
-signal.signal(signal.SIGALRM, lambda *_: sys.exit("it took over five minutes"))
-signal.alarm(300)
-with open_page(chromium) as tab:
+with open_page(BusyTab, BusySite) as tab:
     a_steady_walk_has_no_pause_or_dash(tab)
     for seed in range(6):
         being_busy_never_changes_the_route(tab, seed)

@@ -69,7 +69,8 @@ pub fn seek(tab: BrowserTab, end: Str) {
 pub fn boxes_on_snow(tab: BrowserTab, selector: Str) -> List<BoundingBox> {
   if tab.count(css(selector)) == 0 { return [] }
   field = tab.bounding_box(snow())
-  tab.bounding_boxes(css(selector)).map(it => BoundingBox { ..it, x: it.x - field.x, y: it.y - field.y })
+  tab.bounding_boxes(css(selector))
+    .map(it => BoundingBox { ..it, x: it.x - field.x, y: it.y - field.y })
 }
 
 pub fn middle(box: BoundingBox) -> Vector {

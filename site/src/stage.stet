@@ -79,9 +79,10 @@ fn prefers_stillness() -> Bool { Window.matches_media("(prefers-reduced-motion: 
 
 task paint_prints {
   run while @is_measured
-  restart on @camera, scene.portions
+  restart on @camera, scene.portions, scene.replay
 
-  @tracks.show(layer("prints"), @camera, scene.trails, scene.portions)
+  may_go_back = scene.replay is not none
+  @tracks.show(layer("prints"), @camera, scene.trails, scene.portions, may_go_back: may_go_back)
 }
 
 task paint_air {
@@ -166,6 +167,7 @@ pub view Stage() {
 
 view Rings() {
   width = 2.0 * print_radius * @camera.zoom
+
   for i, print in scene.ringed_prints key i {
     at = print.pose.at * @camera.zoom + @camera.size / 2.0
     <span class="ring" style.left="{at.x}px" style.top="{at.y}px" style.width="{width}px"></span>

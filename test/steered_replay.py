@@ -1,0 +1,145 @@
+#!/usr/bin/env python3
+"""Steers a replay on the built page, for what a page test can't tell: real time, every pixel of
+each canvas, and the sounds that start.
+"""
+import json, math, random, sys, time
+
+sys.dont_write_bytecode = True
+from chromium import Tab, open_page
+
+# `shown` waits for the frame after an action, and reads a pixel so that the painting is done too.
+HELPERS = """
+const frame = () => new Promise(done => requestAnimationFrame(() => setTimeout(done)))
+const shown = async act => {
+  const start = performance.now()
+  act()
+  await frame()
+  await createImageBitmap(document.querySelector('#prints'), 0, 0, 1, 1)
+  return performance.now() - start
+}
+const button = label => [...document.querySelectorAll('button')].find(it => it.innerText == label)
+const press = label => shown(() => button(label).click())
+const seek = part => shown(() => {
+  const slider = document.querySelector('input[type=range]')
+  slider.value = Math.round(slider.max * part)
+  slider.dispatchEvent(new Event('input', { bubbles: true }))
+})
+const count = () => [...document.querySelectorAll('.meter small')]
+  .reduce((sum, it) => sum + parseInt(it.innerText.replace(',', '')), 0)
+const pixels = name => {
+  const layer = document.getElementById(name)
+  const pen = new OffscreenCanvas(layer.width, layer.height).getContext('2d')
+  pen.fillStyle = 'white'
+  pen.fillRect(0, 0, layer.width, layer.height)
+  pen.drawImage(layer, 0, 0)
+  return pen.getImageData(0, 0, layer.width, layer.height).data
+}
+const labels = () => [...document.querySelectorAll('.stage span')]
+  .map(it => [it.className, it.textContent, it.style.left, it.style.top])
+  .join()
+const remember = () => {
+  window.seen = { labels: labels(), layers: ['prints', 'air', 'trees'].map(it => [it, pixels(it)]) }
+}
+
+// Chromium shades a few edges a little differently, by how many prints it's given in one frame.
+const isSame = ([name, old]) => pixels(name).every((level, i) => Math.abs(level - old[i]) <= 10)
+const hasSameCanvases = () => seen.layers.every(isSame)
+const looksTheSame = () => hasSameCanvases() && labels() == seen.labels
+"""
+
+
+class SteeredTab(Tab):
+    def run(self, expression):
+        reply = self.call(
+            "Runtime.evaluate",
+            expression=f"(async () => {{ {HELPERS}; return {expression} }})()",
+            awaitPromise=True,
+            returnByValue=True,
+            userGesture=True,
+        )
+        assert "exceptionDetails" not in reply, reply
+        return reply["result"].get("value")
+
+    def open_on(self, routes):
+        """Opens the page on these routes, and gives how many milliseconds that took."""
+        self.run(f"localStorage.setItem('field', {json.dumps(json.dumps({'routes': routes}))})")
+        self.run("window.isOld = true")
+        self.call("Page.reload")
+        self.wait_for("!window.isOld && document.querySelector('#prints')?.width > 300")
+        return self.run("(await shown(() => {}), performance.now())")
+
+
+def dog(seed, seconds, at):
+    points = [[round(part) for part in at(tick, seed)] for tick in range(seconds * 50)]
+    return {"animal": "dog", "seed": seed, "points": points}
+
+
+def galloping_in_circles(tick, seed):
+    return 250 * math.cos(tick / 16) + 300 * math.sin(tick * seed / 900), 250 * math.sin(tick / 16)
+
+
+def changing_gait_all_over(tick, seed):
+    ground = 8 * tick + 130 * math.sin(tick / 16)
+    return 600 * math.sin(ground / 700 + seed), 295 * math.sin(ground / (370 + 10 * seed))
+
+
+def scribbling_in_one_place(tick, seed):
+    return 200 * math.cos(tick / 4 + seed), 120 * math.sin(tick / 4.1)
+
+
+def a_full_field_is_quick_to_steer(tab, at):
+    # A busy machine can hold up any one action, so each that's timed alone gets three tries.
+    for _ in range(3):
+        opening_ms = tab.open_on([dog(seed, 118, at) for seed in range(1, 6)])
+        every_print = tab.run("(remember(), count())")
+        jump_ms = tab.run("(await press('Replay'), await seek(1))")
+        if jump_ms < opening_ms:
+            break
+
+    assert tab.run("[count(), hasSameCanvases()]") == [every_print, True]
+    tab.run("(await press('Back'), await press('Next'), remember())")
+
+    backs = [tab.run("press('Back')") for _ in range(20)]
+    assert every_print - 40 <= tab.run("count()") <= every_print - 20
+    assert not tab.run("isSame(seen.layers[0])")
+    nexts = [tab.run("press('Next')") for _ in range(20)]
+    assert tab.run("[count(), looksTheSame()]") == [every_print, True]
+
+    dice, steps = random.Random(1), []
+    for part in [dice.random() for _ in range(6)]:
+        tab.run(f"(await seek({part}), await press('Next'), remember())")
+        tries = [tab.run("[await press('Back'), await press('Next')]") for _ in range(3)]
+        steps += [min(times) for times in zip(*tries)]
+        assert tab.run("looksTheSame()"), f"Next doesn't undo Back at {part}"
+        tab.run(f"(await seek(0), await seek({part}), await press('Next'))")
+        assert tab.run("looksTheSame()"), f"the way to {part} changes what shows"
+
+    print(
+        f"{at.__name__}: {every_print} prints open in {opening_ms:.0f} ms. A jump takes"
+        f" {jump_ms:.0f}, 20 Backs {sum(backs):.0f}, 20 Nexts {sum(nexts):.0f}, and the slowest"
+        f" step {max(steps):.0f}."
+    )
+    assert sum(backs) < 5000 and sum(nexts) < 5000 and max(steps) < 250 and jump_ms < opening_ms
+
+
+def only_next_sounds_its_footfall(tab):
+    tab.open_on([dog(1, 2, lambda tick, _: (8 * tick - 400, 0))])
+    tab.run("(AudioBufferSourceNode.prototype.start = () => window.sounds++, 0)")
+    tab.run("(await press('Sound'), await press('Sound'), await press('Replay'), await seek(0))")
+    time.sleep(1)
+
+    def sounds_of(action):
+        return tab.run(f"(window.sounds = 0, await {action}, await frame(), window.sounds)")
+
+    # A trot's footfall is two feet.
+    actions = ["press('Next')", "press('Next')", "press('Back')", "seek(0.5)", "seek(0.2)"]
+    assert [sounds_of(action) for action in actions] == [2, 2, 0, 0, 0]
+    tab.run("press('Sound')")
+    assert sounds_of("press('Next')") == 0
+    tab.run("press('Sound')")
+
+
+with open_page(SteeredTab) as tab:
+    only_next_sounds_its_footfall(tab)
+    for at in [galloping_in_circles, changing_gait_all_over, scribbling_in_one_place]:
+        a_full_field_is_quick_to_steer(tab, at)
