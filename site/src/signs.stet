@@ -1,13 +1,43 @@
 // Small signs beside a trail, which name each gait where it begins.
+import page
+import ./rules/board { Shape }
 import ./rules/camera { Camera }
-import ./rules/gaits { gait_name }
+import ./rules/labels { Label, Labels, lay_out }
+import ./rules/vector { Vector }
 import ./scene
 
 pub view Signs(camera: Camera) {
-  for i, sign in scene.signs key i {
-    at = camera.on_screen(sign.at, margin: 36.0)
-    <span class="sign {sign.gait.name}" style.left="{at.x}px" style.top="{at.y}px">
-      {gait_name(sign.animal, sign.gait)}
-    </span>
+  var labels = Labels {}
+
+  // A live value would be worked out at every frame of a stroke, and not just as a print lands.
+  task find_room {
+    restart on camera, scene.portions, scene.signs
+
+    @labels = lay_out(camera, scene.trails, scene.portions, scene.signs, words: invitation(camera))
   }
+
+  for i, sign in @labels.signs key i {
+    <Tag class="sign" class.still={scene.is_paused} label={sign} text_size={@labels.text_size}/>
+  }
+}
+
+// The words in the middle of the demo.
+fn invitation(camera: Camera) -> Shape? {
+  if not scene.is_blank { return none }
+  box = try page.rect(".invitation")
+  Shape { at: camera.size / 2.0, half: Vector { x: box.width, y: box.height } / 2.0 }
+}
+
+view Tag(label: Label, text_size: F64, ...span) {
+  <span
+    class={label.gait.name}
+    style.left="{label.box.at.x}px"
+    style.top="{label.box.at.y}px"
+    style.width="{2.0 * label.box.half.x}px"
+    style.height="{2.0 * label.box.half.y}px"
+    style.font-size="{text_size}px"
+    ...
+  >
+    {label.text}
+  </span>
 }

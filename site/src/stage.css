@@ -28,10 +28,10 @@ canvas {
   position: absolute;
   inset: 0;
   display: grid;
-  align-content: center;
   gap: 0.5rem;
   width: min(32rem, 52%);
-  margin: 0 auto;
+  height: fit-content;
+  margin: auto;
   color: #3d5590;
   font-size: clamp(0.85rem, 1.5vw, 1.1rem);
   line-height: 1.3;

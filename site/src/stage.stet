@@ -169,7 +169,7 @@ view Rings() {
   width = 2.0 * print_radius * @camera.zoom
 
   for i, print in scene.ringed_prints key i {
-    at = print.pose.at * @camera.zoom + @camera.size / 2.0
+    at = @camera.pixel_of(print.pose.at)
     <span class="ring" style.left="{at.x}px" style.top="{at.y}px" style.width="{width}px"></span>
   }
 }

@@ -23,9 +23,11 @@ pub fn Camera.on_snow(self, pixel: Vector) -> Vector {
   (inside - @size / 2.0) / @zoom
 }
 
+pub fn Camera.pixel_of(self, at: Vector) -> Vector { at * @zoom + @size / 2.0 }
+
 // A place that's too near the edge is moved in, to leave `margin` pixels.
 pub fn Camera.on_screen(self, at: Vector, margin: F64 = 0.0) -> Vector {
-  pixel = at * @zoom + @size / 2.0
+  pixel = @pixel_of(at)
   Vector {
     x: max(margin, min(pixel.x, @size.x - margin)),
     y: max(margin, min(pixel.y, @size.y - margin)),
