@@ -1,9 +1,10 @@
-// Finds room on the snow for the signs. Everything here is in the page's pixels.
+// Finds room on the snow for the prints' numbers and the signs, in the page's pixels.
+import math { pi }
 import ./board { Board, Shape }
 import ./camera { Camera, natural_zoom }
 import ./gaits { Animal, Foot, Gait, gait_name }
 import ./playback { Portion }
-import ./reading { Sign }
+import ./reading { Sign, place_in_stride }
 import ./trail { Print, Trail }
 import ./vector { Vector }
 
@@ -15,11 +16,18 @@ const sign_step = 8
 const sign_reach = 80
 const sign_moves = moves_by_length()
 
+// A number stands on its foot's side of the trail, or as few twelfths of a turn from there as it
+// can.
+const number_turns = [0.0, 1.0, -1.0, 2.0, -2.0, 3.0, -3.0, 4.0, -4.0, 5.0, -5.0, 6.0]
+
 // A print's rim shows this many units beyond its sole.
 const rim = 4.0
 
 pub data Label { text: Text, gait: Gait, box: Shape }
-pub data Labels { text_size: F64 = 0.0, signs: List<Label> = [] }
+pub data Number { trail: Size, print: Size, label: Label }
+
+// The numbers are in the order that their prints landed.
+pub data Labels { text_size: F64 = 0.0, numbers: List<Number> = [], signs: List<Label> = [] }
 
 // How many units a sole reaches from its middle.
 table sole_reach(animal: Animal, foot: Foot) -> F64 {
@@ -33,7 +41,7 @@ table sole_reach(animal: Animal, foot: Foot) -> F64 {
 fn print_shape(camera: Camera, animal: Animal, print: Print) -> Shape {
   Shape {
     at: camera.pixel_of(print.pose.at),
-    radius: (sole_reach(animal, print.step.foot) + rim) * camera.zoom,
+    radius: sole_reach(animal, print.step.foot) * camera.zoom,
   }
 }
 
@@ -43,9 +51,10 @@ pub fn lay_out(
   trails: [Frozen<Trail>],
   portions: [Portion],
   signs: [Sign],
+  has_numbers: Bool = false,
   words: Shape? = none,
 ) -> Labels {
-  if signs.is_empty() { return Labels {} }
+  if signs.is_empty() and not has_numbers { return Labels {} }
 
   // The text doesn't shrink as the camera backs off, or much on a phone.
   text_size = (14.4 * natural_zoom(camera.size)).round().clamp(12.0, 14.0)
@@ -56,7 +65,14 @@ pub fn lay_out(
     }
   }
 
-  Labels { text_size, signs: place_signs(camera, signs, Ground { prints, words }, text_size) }
+  var ground = Ground(camera, prints, words)
+  numbers = if has_numbers {
+    ground.place_numbers(trails, portions, text_size)
+  } else {
+    List<Number>()
+  }
+
+  Labels { text_size, numbers, signs: ground.place_signs(signs, text_size) }
 }
 
 // A box as near to `at` as it can be on whole pixels, and whole on the snow.
@@ -67,35 +83,107 @@ fn box_on_snow(camera: Camera, at: Vector, half: Vector) -> Shape {
   Shape { at: Vector { x, y }, half }
 }
 
+// What's on the snow so far. A number is a disc, but other labels keep out of the box around it.
+// `middles` has the middle of each print that has a number, which no disc may hide.
+type Ground {
+  camera: Camera,
+  prints: Board,
+  words: Shape?,
+  number_boxes: Board,
+  number_discs: Board,
+  middles: Board,
+  signs: Board,
+}
+
+fn Ground.new(camera: Camera, take prints: Board, words: Shape?) -> Ground {
+  Ground {
+    camera,
+    prints,
+    words,
+    number_boxes: Board(camera.size),
+    number_discs: Board(camera.size),
+    middles: Board(camera.size),
+    signs: Board(camera.size),
+  }
+}
+
+// The later print chooses first, so in a pile it's the earlier that goes without.
+fn Ground.place_numbers(
+  edit self,
+  trails: [Frozen<Trail>],
+  portions: [Portion],
+  text_size: F64,
+) -> List<Number> {
+  var numbers = List<Number>()
+  for trail, portion in reverse portions {
+    animal = trails[trail].animal()
+    for index in reverse 0..portion.count {
+      print = trails[trail].prints[index]
+      box = @take_room_beside(animal, print, text_size / 2.0 + 2.0) else continue
+      place = place_in_stride(animal, print.step.gait, print.step.foot)
+      label = Label { text: "{place}", gait: print.step.gait, box }
+      numbers.push(Number { trail, print: index, label })
+    }
+  }
+
+  numbers.reversed()
+}
+
+// The box for a print's number. It's none if the print can't be seen, or there's no room beside it.
+fn Ground.take_room_beside(edit self, animal: Animal, print: Print, radius: F64) -> Shape? {
+  sole = print_shape(@camera, animal, print)
+  middle = Shape { at: sole.at, radius: sole.radius / 2.0 }
+  is_on_snow = sole.overlaps(Shape { at: @camera.size / 2.0, half: @camera.size / 2.0 })
+  if not is_on_snow or not @number_discs.has_room(middle) { return none }
+
+  var best: Shape? = none
+  for turn in number_turns {
+    angle = print.pose.heading + F64(print.step.foot.side) * (pi / 2.0 + turn * pi / 6.0)
+    beside = sole.at + Vector.along(angle) * (sole.radius + radius + 1.0)
+    box = box_on_snow(@camera, beside, Vector { x: radius, y: radius })
+    disc = Shape { at: box.at, radius }
+    if disc.overlaps(middle) or not @middles.has_room(disc) { continue }
+    if not @number_boxes.has_room(box) { continue }
+    is_off_prints = @prints.has_room(disc)
+    if is_off_prints or best is none { best = box }
+    if is_off_prints { break }
+  }
+
+  chosen = try best
+  @number_boxes.add(chosen)
+  @number_discs.add(Shape { at: chosen.at, radius })
+  @middles.add(middle)
+  chosen
+}
+
 // What a sign may have to cover, from the least harm to the most.
-type Cover = nothing | words | print | sign
+type Cover = nothing | words | print | number | sign
 
-data Ground { prints: Board, words: Shape? }
-
-fn Ground.covered_by(self, box: Shape, signs: Board) -> Cover {
-  if not signs.has_room(box) { return :sign }
-  if not @prints.has_room(box) { return :print }
+fn Ground.covered_by(self, box: Shape) -> Cover {
+  if not @signs.has_room(box) { return :sign }
+  if not @number_boxes.has_room(box) { return :number }
+  if not @prints.has_room(Shape { ..box, radius: rim * @camera.zoom }) { return :print }
   if @words is some(words) and words.overlaps(box) { :words } else { :nothing }
 }
 
 // The earlier sign chooses first, so a new one never pushes an old one away.
-fn place_signs(camera: Camera, signs: [Sign], ground: Ground, text_size: F64) -> List<Label> {
-  var placed = List<Label>(), taken = Board(camera.size)
+fn Ground.place_signs(edit self, signs: [Sign], text_size: F64) -> List<Label> {
+  var placed = List<Label>()
   for sign in signs {
     text = gait_name(sign.animal, sign.gait)
 
     // This has room for the word in the widest of the page's fonts.
     half = Vector { x: (text_size * (0.9 + 0.28 * F64(text.size))).round(), y: text_size - 2.0 }
-    home = box_on_snow(camera, camera.on_screen(sign.at, margin: 36.0), half)
+    home = box_on_snow(@camera, @camera.on_screen(sign.at, margin: 36.0), half)
     var best = home, least = Cover.sign
     for move in sign_moves {
-      box = box_on_snow(camera, home.at + move, half)
-      cover = ground.covered_by(box, taken)
+      box = box_on_snow(@camera, home.at + move, half)
+      cover = @covered_by(box)
       if Int(cover) < Int(least) { (best, least) = (box, cover) }
       if cover == :nothing { break }
     }
 
-    taken.add(best)
+    @signs.add(best)
     placed.push(Label { text, gait: sign.gait, box: best })
   }
 

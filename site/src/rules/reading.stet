@@ -54,6 +54,12 @@ pub fn foot_groups(animal: Animal, gait: Gait) -> List<List<Foot>> {
   groups
 }
 
+// The number that the strip gives this foot's group.
+pub fn place_in_stride(animal: Animal, gait: Gait, foot: Foot) -> Int {
+  index = footfall_order(animal, gait).find(foot) else panic("a print is of the animal's own foot")
+  1 + beats(animal, gait)[..index].count(beat => beat.wait > 0)
+}
+
 // How many of the prints that show were made by this animal in this gait.
 pub fn print_count(
   trails: [Frozen<Trail>],
