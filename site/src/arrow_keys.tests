@@ -89,7 +89,7 @@ test "a picture that's saved just after the keys are let go has their trail" {
   expect has_changed and is_complete
 }
 
-test "whatever is pressed next finishes the keys' trail first, unless it's the sound or Redo" {
+test "whatever is pressed next finishes the keys' trail first, unless it's a switch or Redo" {
   set_time_limit(180s)
   tab = open_page()
   walk(tab, 200.0)
@@ -100,7 +100,7 @@ test "whatever is pressed next finishes the keys' trail first, unless it's the s
     // Redo is disabled until the trail is finished, so only its keys can be tried.
     if target == "Redo" { tab.press("ctrl+y") } else { tab.click(target) }
     after = match target[..] {
-      "Undo" | "Redo" | "Sound" => before
+      "Undo" | "Redo" | "Clues" | "Sound" => before
       "Fresh snow" => 0
       else => before + if target == snow() { 2 } else { 1 }
     }

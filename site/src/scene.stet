@@ -6,7 +6,7 @@ import ./rules/demo { demo_route }
 import ./rules/field { Field, is_damaged }
 import ./rules/gaits { Animal }
 import ./rules/playback { Playhead, portions_at }
-import ./rules/reading { Sign, signs_beside }
+import ./rules/reading { Sign, signs_beside, signs_shown }
 import ./rules/route { patience_ms }
 import ./rules/steering { moment_at, newest_footfall, next_footfall, prints_of, step_back }
 import ./rules/stroke { Stroke }
@@ -51,6 +51,9 @@ var history = History<Field>.new(max_steps: 100)
 live field =
   storage.slot("field", Field {}, from_text: Field.read, on.outside_change: follow_other_tab())
 
+live clues = storage.slot("clues", false)
+
+pub live has_clues = @clues.value
 pub live finished_trails = @field.value.routes.map(route => Frozen.of(Trail.along(route.value)))
 pub live extent = @field.value.extent()
 pub live is_empty = @field.value.routes.is_empty()
@@ -88,7 +91,9 @@ fn newest_prints() -> List<Print> {
 // How far the hand is ahead of the playhead. A replay or a demo has no hand.
 pub live hand_lead_ms = if @replay is none and @demo is none { lag_ms } else { 0.0 }
 
-pub live signs = if @replay is not none or @demo is not none {
+pub live signs = if @has_clues {
+  signs_shown(@trails, @portions)
+} else if @replay is not none or @demo is not none {
   newest_signs()
 } else {
   List<Sign>()
@@ -98,6 +103,8 @@ fn newest_signs() -> List<Sign> {
   portion = @portions.last() else return []
   signs_beside(@trails[@portions.size - 1].value, portion.count)
 }
+
+pub fn toggle_clues() { @clues.set(not @has_clues) }
 
 pub fn choose(choice: Animal) {
   lift(keyboard)

@@ -1,4 +1,4 @@
-// Small signs beside a trail, which name each gait where it begins.
+// Small signs beside a trail, which name each gait where it begins, and the numbers of its prints.
 import page
 import ./rules/board { Shape }
 import ./rules/camera { Camera }
@@ -11,11 +11,24 @@ pub view Signs(camera: Camera) {
 
   // A live value would be worked out at every frame of a stroke, and not just as a print lands.
   task find_room {
-    restart on camera, scene.portions, scene.signs
+    restart on camera, scene.portions, scene.signs, scene.has_clues
 
-    @labels = lay_out(camera, scene.trails, scene.portions, scene.signs, words: invitation(camera))
+    @labels = lay_out(
+      camera,
+      scene.trails,
+      scene.portions,
+      scene.signs,
+      has_numbers: scene.has_clues,
+      words: invitation(camera),
+    )
   }
 
+  // Read out one after another, the numbers would mean nothing.
+  <div aria-hidden="true">
+    for number in @labels.numbers key (number.trail, number.print) {
+      <Tag class="place" label={number.label} text_size={@labels.text_size + 1.0}/>
+    }
+  </div>
   for i, sign in @labels.signs key i {
     <Tag class="sign" class.still={scene.is_paused} label={sign} text_size={@labels.text_size}/>
   }

@@ -18,11 +18,21 @@ button {
 
 button:hover:enabled { background: var(--dusk) }
 button.playing:enabled { background: #c93a33 }
+
+button.lit:enabled {
+  background: var(--frost);
+  color: var(--night);
+}
+
 button:disabled { opacity: 0.35 }
 
 button :global(svg) {
   width: 1.5rem;
   height: 1.5rem;
+}
+
+@media (max-width: 70rem) {
+  button { min-width: 2.75rem }
 }
 
 @media (max-width: 56rem) and (min-height: 31rem) {
@@ -50,6 +60,25 @@ button :global(svg) {
   }
 }
 
+@media (max-width: 24rem), (max-width: 44rem) and (max-height: 31rem) {
+  button { padding-inline: 0.1rem }
+}
+
+/* Eight tools fit here only if the longest label takes two lines, in the height of one. */
+@media (max-width: 22rem), (max-width: 44rem) and (max-height: 31rem) {
+  button.two-words {
+    width: 2.25rem;
+    padding-block: 0.2rem 0;
+    gap: 0;
+    line-height: 1;
+    text-align: center;
+    white-space: normal;
+  }
+}
+
 @media (max-width: 22rem) {
-  button { padding-inline: 0 }
+  button {
+    padding-inline: 0;
+    letter-spacing: -0.04em;
+  }
 }

@@ -16,6 +16,7 @@ pub view Toolbar() {
     <Tool
       icon={icons.snowflake}
       label="Fresh snow"
+      class="two-words"
       disabled={scene.is_empty}
       on.click={let_it_snow()}
     />
@@ -24,6 +25,13 @@ pub view Toolbar() {
       label="Save"
       disabled={scene.is_empty}
       on.click={await save_picture()}
+    />
+    <Tool
+      icon={icons.search}
+      label="Clues"
+      class.lit={scene.has_clues}
+      aria-pressed={scene.has_clues}
+      on.click={scene.toggle_clues()}
     />
     <Tool
       icon={if sound.is_on { icons.volume_2 } else { icons.volume_x }}

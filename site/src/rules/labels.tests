@@ -2,7 +2,7 @@ import random
 import ./demo { demo_route }
 import ./helpers { straight_route }
 import ./playback { portions_at }
-import ./reading { foot_groups, signs_beside }
+import ./reading { foot_groups, signs_shown }
 import ./route { Coordinate, Point, Route }
 
 const phone = Vector { x: 371.0, y: 562.0 }
@@ -30,7 +30,7 @@ fn wanderings(seed: Int, camera: Camera) -> List<Frozen<Trail>> {
 }
 
 fn all_signs(trails: [Frozen<Trail>]) -> List<Sign> {
-  trails.flat_map(trail => signs_beside(trail.value, trail.prints.size))
+  signs_shown(trails, portions_at(none, trails))
 }
 
 fn print_shapes(camera: Camera, trails: [Frozen<Trail>]) -> List<Shape> {

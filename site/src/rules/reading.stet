@@ -93,6 +93,13 @@ pub fn signs_beside(trail: Trail, count: Size) -> List<Sign> {
   signs
 }
 
+// Every trail's signs, as far as it has been made.
+pub fn signs_shown(trails: [Frozen<Trail>], portions: [Portion]) -> List<Sign> {
+  var signs = List<Sign>()
+  for i, portion in portions { signs.append(signs_beside(trails[i].value, portion.count)) }
+  signs
+}
+
 // A sentence such as "A hare and a dog were here", with each animal once, in the order they came.
 pub fn who_was_here(trails: [Frozen<Trail>]) -> Text {
   var names = List<Text>()
