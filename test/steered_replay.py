@@ -91,6 +91,7 @@ def a_full_field_is_quick_to_steer(tab, at):
     # A busy machine can hold up any one action, so each that's timed alone gets three tries.
     for _ in range(3):
         opening_ms = tab.open_on([dog(seed, 118, at) for seed in range(1, 6)])
+        assert tab.run("document.querySelectorAll('.place').length") > 100, "Clues is on"
         every_print = tab.run("(remember(), count())")
         jump_ms = tab.run("(await press('Replay'), await seek(1))")
         if jump_ms < opening_ms:
@@ -141,5 +142,6 @@ def only_next_sounds_its_footfall(tab):
 
 with open_page(SteeredTab) as tab:
     only_next_sounds_its_footfall(tab)
+    tab.run("press('Clues')")
     for at in [galloping_in_circles, changing_gait_all_over, scribbling_in_one_place]:
         a_full_field_is_quick_to_steer(tab, at)

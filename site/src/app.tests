@@ -178,7 +178,10 @@ test "every tool is in view with its whole label, and nothing scrolls sideways" 
     == ["Replay", "Slow-mo", "Undo", "Redo", "Fresh snow", "Save", "Clues", "Sound"]
 
   // The others are at the narrow end of each layout.
-  for (width, height) in [(390, 800), (320, 568), (353, 700), (385, 800), (481, 800), (640, 360), (705, 360), (897, 700), (1121, 700)] {
+  for (width, height) in [
+    (390, 800), (320, 568), (353, 700), (385, 800), (481, 800), (640, 360), (705, 360), (897, 700),
+    (1121, 700),
+  ] {
     tab.resize(width, height)
     expect (width, tab.overflows_horizontally(css("html, header, button"))) == (width, false)
     boxes = tab.bounding_boxes(css("header button"))

@@ -35,6 +35,13 @@ pub fn Picture.red_at(self, x: Int, y: Int) -> Int {
   @rows[y * @row_size() + 1 + x * @channels]
 }
 
+pub fn Picture.rgb_at(self, x: Int, y: Int) -> (Int, Int, Int) {
+  require 0 <= x < @width and 0 <= y < @height
+
+  at = y * @row_size() + 1 + x * @channels
+  (@rows[at], @rows[at + 1], @rows[at + 2])
+}
+
 fn number_at(png: [u8], at: Int) -> Int { png.be32(at) else panic("the picture is cut short") }
 
 // Each row begins with the number of its filter.

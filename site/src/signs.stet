@@ -26,7 +26,7 @@ pub view Signs(camera: Camera) {
   // Read out one after another, the numbers would mean nothing.
   <div aria-hidden="true">
     for number in @labels.numbers key (number.trail, number.print) {
-      <Tag class="place" label={number.label} text_size={@labels.text_size + 1.0}/>
+      <Tag class="place" label={number.label} text_size={@labels.digit_size()}/>
     }
   </div>
   for i, sign in @labels.signs key i {

@@ -2,11 +2,13 @@
 import browser
 import ../rules/camera { Camera }
 import ../rules/framing { framing, print_places }
+import ../rules/labels { lay_out }
 import ../rules/playback { portions_at }
-import ../rules/reading { who_was_here }
+import ../rules/reading { signs_shown, who_was_here }
 import ../rules/trail { Trail }
 import ../rules/vector { Vector }
 import ./canvas { Pen, spare_pen, spare_pen_for }
+import ./clues { paint_clues }
 import ./snow { paint_snow }
 import ./tracks { Tracks }
 import ./trees { firs_over, paint_trees }
@@ -18,16 +20,25 @@ const caption_height = 170
 
 // `screen` is the camera that the trails are seen through, so the picture is framed the same,
 // unless that would cut off a print.
-pub fn postcard(screen: Camera, trails: [Frozen<Trail>]) -> HTMLCanvasElement {
+pub fn postcard(
+  screen: Camera,
+  trails: [Frozen<Trail>],
+  has_clues: Bool = false,
+) -> HTMLCanvasElement {
   pixel_ratio = longer_side / max(screen.size.x, screen.size.y)
   backdrop = Camera.fitting(screen.size, Vector {}, pixel_ratio: pixel_ratio)
   places = print_places(trails)
   camera = framing(Camera { ..screen, pixel_ratio }, places)
   (snow, prints, trees) = (spare_pen_for(backdrop), spare_pen(1, 1), spare_pen_for(backdrop))
+  portions = portions_at(none, trails)
   var tracks = Tracks()
   paint_snow(snow, backdrop)
-  tracks.show(prints, camera, trails, portions_at(none, trails))
+  tracks.show(prints, camera, trails, portions)
   paint_trees(trees, backdrop, firs_over(places, camera, backdrop))
+  if has_clues {
+    labels = lay_out(camera, trails, portions, signs_shown(trails, portions), has_numbers: true)
+    paint_clues(trees, camera, labels)
+  }
 
   card = spare_pen(snow.canvas.width + 2 * border, snow.canvas.height + border + caption_height)
   card.fill_style = "#16233f"

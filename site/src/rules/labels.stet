@@ -29,6 +29,8 @@ pub data Number { trail: Size, print: Size, label: Label }
 // The numbers are in the order that their prints landed.
 pub data Labels { text_size: F64 = 0.0, numbers: List<Number> = [], signs: List<Label> = [] }
 
+pub fn Labels.digit_size(self) -> F64 { @text_size + 1.0 }
+
 // How many units a sole reaches from its middle.
 table sole_reach(animal: Animal, foot: Foot) -> F64 {
   :person | _                         => 18.0
