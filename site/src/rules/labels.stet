@@ -5,6 +5,7 @@ import ./camera { Camera, natural_zoom }
 import ./gaits { Animal, Foot, Gait, gait_name }
 import ./playback { Portion }
 import ./reading { Sign, place_in_stride }
+import ./stride { beats }
 import ./trail { Print, Trail }
 import ./vector { Vector }
 
@@ -47,6 +48,18 @@ fn print_shape(camera: Camera, animal: Animal, print: Print) -> Shape {
   }
 }
 
+// Whether a number is for a print that shows, and gives its gait and its footfall's place in its
+// own stride. That's counted from the prints before it, which aren't what the code goes by.
+spec fn is_true(number: Number, trails: [Frozen<Trail>], portions: [Portion]) -> Bool {
+  portion = portions.get(number.trail) else return false
+  trail = trails.get(number.trail) else return false
+  gait = trail.prints.get(number.print)?.step.gait else return false
+  earlier_beats = beats(trail.animal(), gait)[..number.print % trail.animal().foot_count]
+  number.print < portion.count
+    and number.label.gait == gait
+    and number.label.text == "{1 + earlier_beats.count(it => it.wait > 0)}"
+}
+
 // The signs keep off `words` too, if they can.
 pub fn lay_out(
   camera: Camera,
@@ -56,6 +69,8 @@ pub fn lay_out(
   has_numbers: Bool = false,
   words: Shape? = none,
 ) -> Labels {
+  claim every number in result.numbers { is_true(number, trails, portions) }
+
   if signs.is_empty() and not has_numbers { return Labels {} }
 
   // The text doesn't shrink as the camera backs off, or much on a phone.
@@ -116,10 +131,16 @@ fn Ground.place_numbers(
   portions: [Portion],
   text_size: F64,
 ) -> List<Number> {
+  claim every number in result { is_true(number, trails, portions) }
+
   var numbers = List<Number>()
   for trail, portion in reverse portions {
+    invariant every number in numbers { is_true(number, trails, portions) }
+
     animal = trails[trail].animal()
     for index in reverse 0..portion.count {
+      invariant every number in numbers { is_true(number, trails, portions) }
+
       print = trails[trail].prints[index]
       box = @take_room_beside(animal, print, text_size / 2.0 + 2.0) else continue
       place = place_in_stride(animal, print.step.gait, print.step.foot)

@@ -56,6 +56,8 @@ pub fn foot_groups(animal: Animal, gait: Gait) -> List<List<Foot>> {
 
 // The number that the strip gives this foot's group.
 pub fn place_in_stride(animal: Animal, gait: Gait, foot: Foot) -> Int {
+  claim foot_groups(animal, gait).get(result - 1) is some(group) and group.has(foot)
+
   index = footfall_order(animal, gait).find(foot) else panic("a print is of the animal's own foot")
   1 + beats(animal, gait)[..index].count(beat => beat.wait > 0)
 }
