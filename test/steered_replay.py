@@ -109,6 +109,8 @@ def a_full_field_is_quick_to_steer(tab, at):
     dice, steps = random.Random(1), []
     for part in [dice.random() for _ in range(6)]:
         tab.run(f"(await seek({part}), await press('Next'), remember())")
+        tab.run("(await press('Next'), await press('Back'))")
+        assert tab.run("looksTheSame()"), f"Back doesn't undo Next at {part}"
         tries = [tab.run("[await press('Back'), await press('Next')]") for _ in range(3)]
         steps += [min(times) for times in zip(*tries)]
         assert tab.run("looksTheSame()"), f"Next doesn't undo Back at {part}"
@@ -145,3 +147,7 @@ with open_page(SteeredTab) as tab:
     tab.run("press('Clues')")
     for at in [galloping_in_circles, changing_gait_all_over, scribbling_in_one_place]:
         a_full_field_is_quick_to_steer(tab, at)
+
+    phone = {"width": 390, "height": 800, "deviceScaleFactor": 3, "mobile": False}
+    tab.call("Emulation.setDeviceMetricsOverride", **phone)
+    a_full_field_is_quick_to_steer(tab, galloping_in_circles)

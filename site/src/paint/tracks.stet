@@ -1,14 +1,17 @@
 // Keeps a canvas of prints up to date, painting only the new ones when it can.
 import browser
+import ../rules/board { Shape }
 import ../rules/camera { Camera }
-import ../rules/playback { Portion, only_adds }
+import ../rules/playback { Portion, only_adds, places_shown }
 import ../rules/trail { Trail }
-import ./canvas { Pen, fit, spare_pen }
+import ../rules/vector { Vector }
+import ./canvas { Pen, fit, spare_pen, spare_pen_for }
 import ./powder { paint_crumbs }
 import ./stamps { Stamps }
 
 // A print can't be lifted off a canvas, and a full field takes most of a second to paint again. So
 // a replay takes a snapshot after this many prints, and goes back by painting on from one of those.
+// For a single step, it paints only around the prints that go.
 const prints_a_snapshot = 500
 
 // They're further apart if they'd take more than this many pixels, so long as there are a few.
@@ -36,12 +39,35 @@ pub fn Tracks.show(
   may_go_back: Bool = false,
 ) {
   if @camera != camera { @drop_snapshots() }
+  if may_go_back and @camera == camera and @patch_to_lift(trails, portions) is some(patch) {
+    // A clip would change how the crumbs on its edge are shaded, so this paints on a spare canvas.
+    spare = spare_pen_for(camera)
+    @painted = []
+    @paint_on(spare, trails, portions, within: patch)
+    copy_patch(pen, camera, spare.canvas, patch)
+    discard(spare.canvas)
+    return
+  }
+
   if @camera != camera or not only_adds(@painted, portions) {
     fit(pen, camera)
     @camera = camera
     @painted = []
   }
 
+  @paint_on(pen, trails, portions, takes_snapshots: may_go_back)
+  if not may_go_back { @drop_snapshots() }
+}
+
+// Paints the rest of `portions`, or just the prints that touch `within`.
+fn Tracks.paint_on(
+  edit self,
+  pen: Pen,
+  trails: [Frozen<Trail>],
+  portions: [Portion],
+  takes_snapshots: Bool = false,
+  within: Shape? = none,
+) {
   @skip_toward(pen, portions)
   spacing = snapshot_spacing(pen, trails)
   var count = total(@painted)
@@ -49,17 +75,53 @@ pub fn Tracks.show(
     trail = trails[i]
     done = @painted.get(i)?.count else 0
     for index in done..portion.count {
-      paint_crumbs(pen, trail.prints[index])
-      @stamps.press(pen, trail.animal(), trail.prints[index])
+      print = trail.prints[index]
+      if within is some(patch) and not patch.overlaps(painted_area(print.pose.at)) { continue }
+      paint_crumbs(pen, print)
+      @stamps.press(pen, trail.animal(), print)
       count += 1
-      if may_go_back and count == (@snapshots.size + 1) * spacing {
+      if takes_snapshots and count == (@snapshots.size + 1) * spacing {
         @take_snapshot(pen, portions[..i] + [Portion { ..portion, count: index + 1 }])
       }
     }
   }
 
   @painted = portions.list()
-  if not may_go_back { @drop_snapshots() }
+}
+
+// A print and its crumbs are inside this, with a few pixels to spare.
+fn painted_area(at: Vector) -> Shape { Shape { at, half: Vector { x: 90.0, y: 90.0 } } }
+
+// If `portions` only takes back one or two prints, as a step does, the snow that they touch.
+fn Tracks.patch_to_lift(self, trails: [Frozen<Trail>], portions: [Portion]) -> Shape? {
+  if not (1 <= total(@painted) - total(portions) <= 2) { return none }
+  if not only_adds(portions, @painted) { return none }
+  lifted = places_shown(trails, @painted)[total(portions)..].list()
+  (first, last) = (lifted[0], lifted[lifted.size - 1])
+  span = Vector { x: (last.x - first.x).abs(), y: (last.y - first.y).abs() }
+  area = painted_area(first.toward(last, 0.5))
+  Shape { ..area, half: area.half + span / 2.0 }
+}
+
+// The edges are on whole pixels, or they'd leave seams.
+fn copy_patch(pen: Pen, camera: Camera, picture: HTMLCanvasElement, patch: Shape) {
+  from = camera.pixel_of(patch.at - patch.half) * camera.pixel_ratio
+  size = patch.half * (2.0 * camera.zoom * camera.pixel_ratio)
+  pen.save()
+  pen.reset_transform()
+  pen.begin_path()
+  pen.rect(from.x.floor(), from.y.floor(), size.x.ceil() + 1.0, size.y.ceil() + 1.0)
+  pen.clip()
+  replace_with(pen, picture)
+  pen.restore()
+}
+
+fn replace_with(pen: Pen, picture: HTMLCanvasElement) {
+  pen.save()
+  pen.reset_transform()
+  pen.clear_rect(0, 0, picture.width, picture.height)
+  pen.draw_image(picture, 0, 0)
+  pen.restore()
 }
 
 fn total(portions: [Portion]) -> Int { portions.sum(portion => Int(portion.count)) }
@@ -74,11 +136,7 @@ fn snapshot_spacing(pen: Pen, trails: [Frozen<Trail>]) -> Int {
 fn Tracks.skip_toward(edit self, pen: Pen, portions: [Portion]) {
   snapshot = @snapshots.last_where(it => only_adds(it.painted, portions)) else return
   if total(snapshot.painted) <= total(@painted) { return }
-  pen.save()
-  pen.reset_transform()
-  pen.clear_rect(0, 0, pen.canvas.width, pen.canvas.height)
-  pen.draw_image(snapshot.picture, 0, 0)
-  pen.restore()
+  replace_with(pen, snapshot.picture)
   @painted = snapshot.painted
 }
 
@@ -88,8 +146,10 @@ fn Tracks.take_snapshot(edit self, pen: Pen, take painted: List<Portion>) {
   @snapshots.push(Snapshot { painted, picture: spare.canvas })
 }
 
-// A browser is slow to take back a canvas's memory, unless it's made empty.
 fn Tracks.drop_snapshots(edit self) {
-  for snapshot in @snapshots { snapshot.picture.width = 0 }
+  for snapshot in @snapshots { discard(snapshot.picture) }
   @snapshots.clear()
 }
+
+// A browser is slow to take back a canvas's memory, unless it's made empty.
+fn discard(picture: HTMLCanvasElement) { picture.width = 0 }
