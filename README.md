@@ -67,6 +67,12 @@ These hold for every animal and every route. The files are in `site/src/rules`.
 - A replay calls for just the prints whose time has come, and leaves a trail only when they all have. The finished field calls for every print.
 - The saved picture's frame takes in every print, with 20 units all round. That's for screens and places of up to a million units.
 
+**Stepping and Clues** (`steering`, `labels` and `reading`)
+
+- Which prints a replay calls for depends only on the moment. The moment that's worked out for Next adds one footfall and nothing else, and there's none only when every print shows. Back's takes away just the newest footfall, and there's none only on empty snow. After a Next, Back gives the same prints as before, and from a footfall the very same moment. What Back gives is proved for a replay that starts on empty snow, and that each does is only tested.
+- Here a footfall is the prints of a trail that land at the same time. That those are the strip's groups is only tested.
+- Every number that's laid out is for a print that shows, and has that print's gait and its footfall's place in its own stride, which is the strip's number for that foot. Which prints get one, and where it stands, are only tested.
+
 ### Where the proofs stop
 
 They begin at the route, and not at the pointer. They end at the list of prints, and not at the canvas, so the page's handlers and its painting are outside them. They say which foot lands, and bound when, but not where: that takes sines and cosines. Nor do they say how soon the next stride begins. The table's speeds and orders are taken as given, and so is the room that a trail takes up in the field. That a replay moves on at all, and that the pointer moves the route, are only tested.
@@ -89,9 +95,14 @@ They begin at the route, and not at the pointer. They end at the list of prints,
 - That no fir hides a print on the screen: while it's drawn, in a replay and afterward, in each corner that has one, and on several sizes of screen.
 - That damage to one stored trail costs no other, whatever is put in place of any part of its text, and wherever the field is cut off. Damage that leaves a readable trail, such as one changed digit, isn't noticed.
 - That Undo and then Redo gives back the very same field, on the screen and in storage. Random runs of them, with drawing, reloads and another tab, are compared with a plain list.
+- That a moment of a replay looks the same however it's reached: prints, scarf, powder, firs, rings, numbers and signs. Chromium shades a few pixels at the prints' edges differently, by how many prints it paints in one frame, so the comparison allows 10 levels in 255.
+- That the slider's ends are empty snow and every print, and that steering and Clues leave the stored field, Undo and Redo alone.
+- That no two numbers overlap, that none is left out where there's room, and where the signs go. Wandering trails are compared with a plain search. At a steady pace in a straight line every print has its number, for each animal, on a laptop and a phone.
+- That the saved picture has the numbers and signs, whole. With Clues off it was compared once, byte for byte, with the picture from before there were Clues.
+- How quickly a full field is steered, with Clues on, for up to 14,000 prints. A step takes 0.05 to 0.1 seconds with no GPU. With 54,000 prints, tried by hand, it took up to 0.17.
 - What else the page paints and says, its buttons and keys, a second finger, an interrupted stroke, one that reaches two minutes, two tabs at once, full or damaged storage, and small screens.
 
-Of the sound, only the switch is tested, and nobody has listened to it.
+Of the sound, only the switch and which steps start one are tested, and nobody has listened to it.
 
 ### Checked as it runs
 
@@ -113,22 +124,22 @@ A stored route counts as unreadable if it's empty, longer than two minutes, or m
 - Tabs share one field. Undo's steps aren't stored, so it starts over after a reload, or when another tab changes the field. A browser that's killed may lose its last minute.
 - A new trail, Fresh snow, a reload or another tab's change leaves nothing to redo. Redo is disabled then, and while a stroke is being drawn, and its keys do nothing. The arrow keys' stroke lasts until 2.5 seconds after they're let go.
 - What a replay shows depends only on the moment, and never on how it was reached. Steering it, or switching Clues, never changes a trail, the stored field, or what Undo and Redo will do.
-- Back and Next pause at the moment that a footfall lands. So from between two footfalls, Next and then Back gives the same prints, with the scarf where it was as the last of them landed. Only Next sounds its footfall.
+- Back and Next pause at the moment that a footfall lands. So from between two footfalls, Next and then Back gives the same prints, with the scarf where it was as the last of them landed. The scarf stays where it was then, even over a ringed print. Only Next sounds its footfall.
 - Taking hold of the slider pauses a replay. Play goes on at the same rate, and the other rate's tool plays on at that. Playing to the end ends it, and so do Stop, Escape, Undo, Redo, Fresh snow, a press on the snow and another tab's change, paused or not. Save leaves it where it is. No arrow key draws during one, and up and down do nothing.
 - A replay's controls never cover the snow or move it. The strip closes up to make room for them.
 - On a full field, a step either way shows within a quarter of a second, and a jump of the slider takes no longer than opening the page.
-- A print's number is its footfall's place in the stride, in its gait's color. It stands beside the print, and off every other print if it can. No two numbers overlap, and none hides a print that has a number. The later print chooses first, so an earlier one goes without if later ones have left it no room, or have put a number on it.
-- A sign stays whole on the snow. Its place is 60 units to one side of where its gait begins, moved in from the edge if need be. **It moves up to 80 pixels from there,** in steps of 8, to keep off the prints that show, the numbers and the earlier signs. If there's no such room, it covers prints before numbers, and numbers before another sign. So a sign or a number may shift as a new print lands.
+- A print's number is its footfall's place in the stride, in its gait's color. It stands beside the print, at the first of twelve places around it that's free, and off every other print if it can. No two numbers overlap, and none hides a print that has a number. The later print chooses first, so an earlier one goes without if later ones have left it no room, or have put a number on it.
+- A sign stays whole on the snow. Its place is 60 units to one side of where its gait begins, moved in from the edge if need be. **It moves up to 80 pixels from there,** in steps of 8, to keep off the prints that show, the numbers and the earlier signs. In the demo it keeps off the invitation too. If there's no such room, it covers the invitation first, then prints, then numbers, and another sign last. So a sign or a number may shift as a new print lands.
 - If the window is turned or narrowed, the view backs off to keep the routes in it.
 - A fir fades at once, and loses its shadow, while a print that shows is under it or within 24 units of its boughs' reach. It comes back when none is, and the other firs stay.
 - A print that's drawn along the screen's edge may be cut by it. The saved picture shows it whole: it backs off as far as it has to, and leaves out any fir that's in the way.
 
 ## The code
 
-Everything is in `site/src`, apart from one script in `test/`.
+Everything is in `site/src`, apart from the scripts in `test/`.
 
-- `rules/` has no vars or views. `route` records the hand, `hand` reads its speed, `trail` leads an animal along the route, `stepper` picks each foot and gait, and `stride` says where it lands. `stroke` keeps a route and its trail together while they're drawn. The longer proofs' lemmas are in `rules/proofs/`.
+- `rules/` has no vars or views. `route` records the hand, `hand` reads its speed, `trail` leads an animal along the route, `stepper` picks each foot and gait, and `stride` says where it lands. `stroke` keeps a route and its trail together while they're drawn. `steering` finds a replay's footfalls, and `labels` finds room for the numbers and signs. The longer proofs' lemmas are in `rules/proofs/`.
 - `paint/` draws on canvases. There are no image files for the prints: `soles` describes each foot, and `relief` presses it into the snow and lights it.
 - `scene.stet` has the state, and the files beside it are the views, the keys and the sound.
 
-It uses Stet's look, icons, toasts, shortcuts and extra/undo. It leaves out extra/gestures and extra/zoomable, since they turn a drag into panning, and here a drag is the drawing.
+It uses Stet's look, icons, toasts, shortcuts and extra/undo. It leaves out extra/gestures and extra/zoomable, since they turn a drag into panning, and here a drag is the drawing. The replay's slider is the browser's own, since widgets/range_slider has two thumbs.
