@@ -124,7 +124,7 @@ A stored route counts as unreadable if it's empty, longer than two minutes, or m
 - Tabs share one field. Undo's steps aren't stored, so it starts over after a reload, or when another tab changes the field. A browser that's killed may lose its last minute.
 - A new trail, Fresh snow, a reload or another tab's change leaves nothing to redo. Redo is disabled then, and while a stroke is being drawn, and its keys do nothing. The arrow keys' stroke lasts until 2.5 seconds after they're let go.
 - What a replay shows depends only on the moment, and never on how it was reached. Steering it, or switching Clues, never changes a trail, the stored field, or what Undo and Redo will do.
-- Back and Next pause at the moment that a footfall lands. So from between two footfalls, Next and then Back gives the same prints, with the scarf where it was as the last of them landed. The scarf stays where it was then, even over a ringed print. Only Next sounds its footfall.
+- Back and Next pause at the moment that a footfall lands. So from between two footfalls, Next and then Back gives the same prints, with the scarf where it was as the last of them landed. A ringed print shows through the scarf and the powder. Only Next sounds its footfall.
 - Taking hold of the slider pauses a replay. Play goes on at the same rate, and the other rate's tool plays on at that. Playing to the end ends it, and so do Stop, Escape, Undo, Redo, Fresh snow, a press on the snow and another tab's change, paused or not. Save leaves it where it is. No arrow key draws during one, and up and down do nothing.
 - A replay's controls never cover the snow or move it. The strip closes up to make room for them.
 - On a full field, a step either way shows within a quarter of a second, and a jump of the slider takes no longer than opening the page.

@@ -159,6 +159,7 @@ footer.replaying {
   .replaying h2 { font-size: 1.1rem }
   .replaying h2 small { font-size: 0.8rem }
   .replaying li { padding-block: 0.15rem }
+  .replaying .needle { scale: 0.7 }
 
   .replaying button {
     padding: 0.1rem 0;

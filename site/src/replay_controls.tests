@@ -54,6 +54,29 @@ test "a trot is stepped through a pair at a time, and Back undoes Next" {
   expect painted(tab).is_empty() and tab.is_disabled("Back") and is_paused(tab)
 }
 
+test "a ringed print shows through the scarf, which stays where it was" {
+  set_time_limit(180s)
+  tab = open_page()
+  draw(tab, 200.0, 500.0, 300.0, 400.0)
+  tab.click("Replay")
+  for _ in 0..3 { tab.click("Next") }
+
+  // A trotting dog's front foot lands under its collar.
+  foot = kept_pixels(tab)[5]
+  var covered = 0, scarf = 0
+  for step in 0..49 {
+    (x, y) = (foot.x + F64(step % 7 * 4 - 12), foot.y + F64(step / 7 * 4 - 12))
+    (air, print) = (tab.color_at(css("#air"), x, y), tab.color_at(css("#prints"), x, y))
+    if air.a > 200 and air.r > air.b + 100 { scarf += 1 }
+    if air.a > 200 and print.a > 250 {
+      covered += 1
+      expect air.b >= air.r - 20
+    }
+  }
+
+  expect ringed(tab) == [4, 5] and covered > 3 and scarf > 3
+}
+
 test "steps cross from trail to trail, and a held key goes to the end and draws nothing" {
   set_time_limit(240s)
   tab = open_page()

@@ -87,7 +87,7 @@ task paint_prints {
 
 task paint_air {
   run while @is_measured
-  restart on @camera, scene.playhead
+  restart on @camera, scene.playhead, scene.is_paused
 
   air = layer("air")
   if @air_camera == @camera { wipe(air, @camera) } else { fit(air, @camera) }
@@ -97,6 +97,11 @@ task paint_air {
   trail = scene.trails.get(now.trail) else return
   paint_flying_powder(air, trail, now.time)
   paint_scarf(air, trail, now.time, scene.hand_lead_ms)
+
+  // A foot lands under the scarf, which would hide the very print that's ringed.
+  if trail.prints_by(now.time) > 0 {
+    @tracks.show_through(air, trail.animal(), scene.ringed_prints)
+  }
 }
 
 // This copies the prints and fades the copy, so the real ones can be cleared at once.

@@ -2,8 +2,9 @@
 import browser
 import ../rules/board { Shape }
 import ../rules/camera { Camera }
+import ../rules/gaits { Animal }
 import ../rules/playback { Portion, only_adds, places_shown }
-import ../rules/trail { Trail }
+import ../rules/trail { Print, Trail }
 import ../rules/vector { Vector }
 import ./canvas { Pen, fit, spare_pen, spare_pen_for }
 import ./powder { paint_crumbs }
@@ -57,6 +58,14 @@ pub fn Tracks.show(
 
   @paint_on(pen, trails, portions, takes_snapshots: may_go_back)
   if not may_go_back { @drop_snapshots() }
+}
+
+// Shows these prints through whatever is on another canvas, and leaves it clear where it's clear.
+pub fn Tracks.show_through(edit self, pen: Pen, animal: Animal, prints: [Print]) {
+  pen.save()
+  pen.global_composite_operation = :source_atop
+  for print in prints { @stamps.press(pen, animal, print) }
+  pen.restore()
 }
 
 // Paints the rest of `portions`, or just the prints that touch `within`.
