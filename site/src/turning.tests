@@ -1,0 +1,127 @@
+import test_tabs { BrowserTab, css, wait }
+import ./helpers {
+  boxes_on_snow, draw, kept_pixels, middle, open_page, press, screen_camera, seek, shown_prints,
+  snow, stored_field,
+}
+import ./outlines { Outlines }
+import ./rules/trail { Trail }
+
+with test_tabs
+
+fn turn(tab: BrowserTab, width: Int, height: Int) {
+  tab.resize(width, height)
+  wait(100ms)
+}
+
+fn reload(tab: BrowserTab) {
+  tab.reload()
+  wait(100ms)
+}
+
+fn open_in(width: Int, height: Int, animal: Str) -> BrowserTab {
+  tab = open_page()
+  turn(tab, width, height)
+  tab.click(animal)
+  tab
+}
+
+// Moves the pointer down a column, at `speed` pixels a second.
+fn slide_down(tab: BrowserTab, x: F64, from: F64, to: F64, speed: F64) {
+  moves = Int(((to - from) / speed / 0.05).round())
+  for i in 1..=moves {
+    wait(50ms)
+    tab.point_at(snow(), x, from + (to - from) * F64(i) / F64(moves))
+  }
+}
+
+fn lift(tab: BrowserTab) {
+  tab.pointer_up()
+  wait(2s)
+}
+
+// How many of the kept prints the page has painted where they belong, and clear of the snow's edge.
+fn whole_prints(tab: BrowserTab) -> Int {
+  (camera, outlines) = (screen_camera(tab), Outlines())
+  clearances = stored_field(tab).routes.flat_map(route => {
+    Trail.along(route.value).prints
+      .map(print => outlines.clearance(camera, route.animal, print, :all_of_it))
+  })
+
+  var count = 0
+  for i, pixel in kept_pixels(tab) {
+    if clearances[i] >= 0.0 and tab.color_at(css("#prints"), pixel.x, pixel.y).a > 100 {
+      count += 1
+    }
+  }
+
+  count
+}
+
+// A person's six prints, made on a phone that's held sideways.
+fn walk_down_a_phone() -> BrowserTab {
+  tab = open_in(800, 390, "Person")
+  press(tab, 700.0, 50.0)
+  slide_down(tab, 700.0, 50.0, 218.0, 60.0)
+  lift(tab)
+  expect whole_prints(tab) == 6
+  tab
+}
+
+test "a person's prints stay whole when the phone is stood up, in a replay, and after Redo" {
+  set_time_limit(180s)
+  tab = walk_down_a_phone()
+  turn(tab, 390, 800)
+  expect whole_prints(tab) == 6
+
+  (pixels, colors) = (kept_pixels(tab), shown_prints(tab))
+  tab.click("Replay")
+  seek(tab, "min")
+  for i, pixel in pixels {
+    tab.click("Next")
+    rings = boxes_on_snow(tab, ".ring")
+    expect rings.size == 1 and (middle(rings[0]) - pixel).length() < 0.1
+    expect shown_prints(tab)[..=i] == colors[..=i]
+  }
+
+  tab.click("Undo")
+  tab.click("Redo")
+  expect whole_prints(tab) == 6 and (kept_pixels(tab), shown_prints(tab)) == (pixels, colors)
+}
+
+test "a horse's prints stay whole and numbered when the phone is turned, and go back as it does" {
+  set_time_limit(180s)
+  tab = open_in(390, 800, "Horse")
+  tab.click("Clues")
+  draw(tab, 60.0, 320.0, 450.0, 200.0)
+  expect kept_pixels(tab).size == 8
+  as_drawn = (kept_pixels(tab), shown_prints(tab), boxes_on_snow(tab, ".place"))
+
+  turn(tab, 800, 390)
+  expect whole_prints(tab) == 8
+  turned = (kept_pixels(tab), shown_prints(tab), boxes_on_snow(tab, ".place"))
+  expect tab.texts(css(".place")) == ["1", "1", "2", "2", "1", "1", "2", "2"]
+  reload(tab)
+  expect (kept_pixels(tab), shown_prints(tab), boxes_on_snow(tab, ".place")) == turned
+  turn(tab, 390, 800)
+  expect (kept_pixels(tab), shown_prints(tab), boxes_on_snow(tab, ".place")) == as_drawn
+}
+
+test "a horse's prints stay whole when a laptop's window is narrowed" {
+  set_time_limit(120s)
+  tab = open_in(1280, 800, "Horse")
+  draw(tab, 100.0, 1140.0, 300.0, 400.0)
+  expect whole_prints(tab) == 20
+  turn(tab, 640, 800)
+  expect whole_prints(tab) == 20
+}
+
+test "a trail that was stored without its window shows every print whole" {
+  set_time_limit(120s)
+  tab = open_in(390, 800, "Person")
+  points = List.filled_by(140, i => "[500,{2 * i - 140}]").join(",")
+  stored = `{"routes":[{"animal":"person","seed":1,"points":[` + points + "]}]}"
+  tab.store(:local, "field", stored, is_heard: false)
+  reload(tab)
+  expect kept_pixels(tab).size == 6 and whole_prints(tab) == 6
+  expect tab.count(css(".toasts [data-kind]")) == 0
+}
