@@ -1,10 +1,11 @@
-import test_tabs { BrowserTab, css, wait }
+import test_tabs { BrowserTab, TestColor, css, wait }
 import ./helpers {
   boxes_on_snow, draw, kept_pixels, middle, open_page, press, screen_camera, seek, shown_prints,
-  snow, stored_field,
+  slide, snow, stored_field,
 }
 import ./outlines { Outlines }
 import ./rules/trail { Trail }
+import ./rules/vector { Vector }
 
 with test_tabs
 
@@ -124,4 +125,46 @@ test "a trail that was stored without its window shows every print whole" {
   reload(tab)
   expect kept_pixels(tab).size == 6 and whole_prints(tab) == 6
   expect tab.count(css(".toasts [data-kind]")) == 0
+}
+
+// A print that moves by even part of a pixel changes these, which run from its middle to its rim.
+fn colors_around(tab: BrowserTab, pixels: [Vector]) -> List<TestColor> {
+  pixels.flat_map(it => [0.0, 2.0, 4.0].map(x => tab.color_at(css("#prints"), it.x - x, it.y)))
+}
+
+test "a stroke along a laptop's edge moves no other print, while it's drawn or afterward" {
+  set_time_limit(180s)
+
+  // The second begins so near the side that its route is rounded to a unit beyond it.
+  (from, to, y) = each((300.0, 600.0, 2.0), (0.01, 140.0, 450.0))
+  tab = open_in(1280, 800, "Dog")
+  draw(tab, 300.0, 600.0, 300.0, 120.0)
+  pixels = kept_pixels(tab)[..4].list()
+  colors = colors_around(tab, pixels)
+
+  press(tab, from, y)
+  slide(tab, from, to, y, 120.0)
+  expect colors_around(tab, pixels) == colors
+  lift(tab)
+  expect kept_pixels(tab)[..4] == pixels and colors_around(tab, pixels) == colors
+  reload(tab)
+  expect colors_around(tab, pixels) == colors
+}
+
+test "a stroke along the edge of a view that has backed off moves it no further" {
+  set_time_limit(180s)
+  tab = walk_down_a_phone()
+  turn(tab, 390, 800)
+  expect whole_prints(tab) == 6
+  pixels = kept_pixels(tab)
+  colors = colors_around(tab, pixels)
+
+  tab.click("Dog")
+  press(tab, 2.0, 200.0)
+  slide_down(tab, 2.0, 200.0, 360.0, 40.0)
+  expect colors_around(tab, pixels) == colors
+  lift(tab)
+  expect kept_pixels(tab)[..6] == pixels and colors_around(tab, pixels) == colors
+  reload(tab)
+  expect colors_around(tab, pixels) == colors
 }

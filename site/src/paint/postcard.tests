@@ -63,6 +63,16 @@ test "the saved picture has the prints that fell off the screen's edge, or under
   expect List.filled_by(150, x => picture.red_at(48 + x, 100)).any(red => red < 80)
 }
 
+test "the saved picture has a walk along the top edge, and the one that was drawn before it" {
+  set_time_limit(240s)
+  tab = open_page()
+  for y in [300.0, 2.0] { draw(tab, 300.0, 600.0, y, 120.0) }
+  camera = framing(screen_camera(tab), kept_places(tab))
+  picture = Picture.read(save(tab))
+  expect kept_places(tab).size == 24
+  for at in kept_places(tab) { expect shows_print(picture, camera, at) }
+}
+
 test "a picture that's saved on a phone has every print of trails drawn on a wider screen" {
   set_time_limit(240s)
   tab = open_page()
