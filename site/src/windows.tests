@@ -1,0 +1,121 @@
+// Random visits, in which trails are drawn anywhere on the snow, and the window keeps changing.
+import json
+import random
+import ./outlines { Outlines, Part }
+import ./rules/camera { Camera, natural_zoom }
+import ./rules/field { Field }
+import ./rules/gaits { Animal }
+import ./rules/route { position }
+import ./rules/stroke { Stroke }
+import ./rules/trail { Trail }
+import ./rules/vector { Vector }
+
+// `cameras` has the one that each print landed in front of.
+data Drawn { trail: Trail, cameras: List<Camera> }
+
+type Visit { dice: random.Rng, size: Vector, field: Field = Field {}, drawn: List<Drawn> = [] }
+
+fn Visit.camera(self) -> Camera { Camera.fitting(@size, @field.extent()) }
+
+// Most windows are new ones, but some differ from the last by a few pixels, or only in scale.
+fn Visit.resize(edit self) {
+  (x, y) = match @dice.below(4) {
+    0 => (@size.x + F64(@dice.below(7) - 3), @size.y + F64(@dice.below(7) - 3))
+    1 => {
+      scale = 0.5 + 1.5 * @dice.float()
+      (@size.x * scale, @size.y * scale)
+    }
+    else => (2400.0 * @dice.float(), 1400.0 * @dice.float())
+  }
+
+  @size = Vector { x: x.round().clamp(280.0, 4000.0), y: y.round().clamp(144.0, 2400.0) }
+}
+
+// The edges and corners come up often, and so does a pointer that has left the snow.
+fn Visit.any_pixel(edit self) -> Vector {
+  Vector { x: @anywhere_along(@size.x), y: @anywhere_along(@size.y) }
+}
+
+fn Visit.anywhere_along(edit self, length: F64) -> F64 {
+  inset = 70.0 * @dice.float() - 10.0
+  [inset, length - inset, length * @dice.float()][@dice.below(3)]
+}
+
+// The hand goes toward one place and then another, and may rest at either.
+fn Visit.draw(edit self) {
+  var hand = @any_pixel(), time = 0.0
+  before = @camera()
+  animal = Animal.all[@dice.below(4)]
+  var stroke = Stroke(animal, u32(@dice.below(1000)), before.on_snow(hand), time)
+  for _ in 0..2 {
+    (goal, speed) = (@any_pixel(), 1.0 + 20.0 * @dice.float())
+    for _ in 0..@dice.below(60) {
+      (hand, time) = (hand + (goal - hand).limited_to(speed), time + 17.0)
+      stroke.move_to(before.on_snow(hand), time)
+      stroke.play_until(time)
+    }
+  }
+
+  route = stroke.finish()
+  expect @field.add(Frozen.of(route)) == 0 and @camera() == before
+  trail = Trail.along(route)
+  @drawn.push(Drawn { trail, cameras: List.filled(trail.prints.size, before) })
+}
+
+// This takes out any trail, as Undo does the newest and a full field the oldest.
+fn Visit.lose_a_trail(edit self) {
+  if @drawn.is_empty() { return }
+  index = @dice.below(@drawn.size)
+  _ = @field.routes.remove(index)
+  _ = @drawn.remove(index)
+}
+
+fn Visit.reload(edit self) {
+  before = @camera()
+  @field = Field.read(json.encode(@field)) else panic("a stored field reads back")
+  expect @camera() == before
+}
+
+fn Visit.expect_all_in_view(self, outlines: Outlines) {
+  camera = @camera()
+  var spare = F64.max_value()
+  for Drawn { trail, cameras } in @drawn {
+    for i, print in trail.prints {
+      for part in Part.all {
+        then = outlines.clearance(cameras[i], trail.animal(), print, part)
+        now = outlines.clearance(camera, trail.animal(), print, part)
+        if then >= 0.0 { expect now >= 0.0 }
+
+        // A sole that has lost no more than 3 units of its outline may pass for whole.
+        if part == :sole and then >= -3.0 * cameras[i].zoom { spare = min(spare, now) }
+      }
+    }
+  }
+
+  // A route is rounded to whole units.
+  for point in @field.routes.flat_map(route => route.points) {
+    room = camera.extent() - Vector { x: position(point).x.abs(), y: position(point).y.abs() }
+    expect room.x > -0.501 and room.y > -0.501
+    spare = min(spare, min(room.x, room.y) * camera.zoom)
+  }
+
+  expect camera.zoom == natural_zoom(@size) or camera.zoom < natural_zoom(@size) and spare <= 20.0
+}
+
+test "no window cuts a print that was drawn whole or wastes room, and drawing never moves the view" (
+  seed: u32,
+) {
+  set_time_limit(120s)
+  outlines = Outlines()
+  var visit = Visit { dice: random.new(seed), size: Vector { x: 776.0, y: 270.0 } }
+  for _ in 0..300 {
+    match visit.dice.below(10) {
+      0..=3 => visit.resize()
+      4..=6 if visit.drawn.size < 3 => visit.draw()
+      9 => visit.reload()
+      else => visit.lose_a_trail()
+    }
+
+    visit.expect_all_in_view(outlines)
+  }
+}
