@@ -26,7 +26,7 @@ pub fn press(event: KeyEvent, camera: Camera) {
 
   @held.add(event.key)
   if event.repeat or scene.is_drawing_with(keyboard) { return }
-  lead(camera.extent() * 0.92, event.time_stamp)
+  lead(camera, event.time_stamp)
 }
 
 pub fn release(event: KeyEvent) { _ = @held.swap_remove(event.key) }
@@ -40,12 +40,13 @@ task release_on_leaving {
 }
 
 // The animal sets out from the side that leaves it the most room.
-action lead(extent: Vector, start_time: F64) {
+action lead(camera: Camera, start_time: F64) {
   restart if running
 
+  extent = camera.extent() * 0.92
   var rein = Rein { at: Vector { x: @pull.x * extent.x, y: @pull.y * extent.y } * -0.85 }
   var last_frame = start_time
-  scene.begin_stroke(keyboard, rein.at, start_time)
+  scene.begin_stroke(keyboard, camera, rein.at, start_time)
   while scene.is_drawing_with(keyboard) and rein.idle_seconds < patience_seconds {
     now = await Window.next_frame()
     rein.advance(@pull, (now - last_frame).clamp(0.0, 100.0) / 1000.0, extent)

@@ -2,6 +2,7 @@
 import storage
 import extra/undo { History }
 import widgets/toasts
+import ./rules/camera { Camera }
 import ./rules/demo { demo_route }
 import ./rules/field { Field, is_damaged }
 import ./rules/gaits { Animal }
@@ -124,12 +125,12 @@ fn end_demo() {
 fn new_seed() -> u32 { u32(Random.below(1 << 32)) }
 
 // One pointer draws at a time, so a second finger or a palm does nothing.
-pub fn begin_stroke(pointer: Int, at: Vector, time: F64) {
+pub fn begin_stroke(pointer: Int, camera: Camera, at: Vector, time: F64) {
   lift(keyboard)
   if @drawing is not none { return }
   end_demo()
   @replay = none
-  @drawing = Drawing { pointer, stroke: Stroke(@animal, new_seed(), at, time) }
+  @drawing = Drawing { pointer, stroke: Stroke(@animal, new_seed(), camera, at, time) }
   @playhead = Playhead { trail: @finished_trails.size, time: -(lag_ms + patience_ms) }
 }
 

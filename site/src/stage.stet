@@ -150,7 +150,7 @@ pub view Stage() {
     on.mount={keep_measuring(element)}
     on.pointerdown={
       if event.button == 0 {
-        scene.begin_stroke(event.id, on_snow(event), event.time_stamp)
+        scene.begin_stroke(event.id, @camera, on_snow(event), event.time_stamp)
       }
     }
     on.pointermove={follow_pointer(event)}

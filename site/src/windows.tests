@@ -46,7 +46,7 @@ fn Visit.draw(edit self) {
   var hand = @any_pixel(), time = 0.0
   before = @camera()
   animal = Animal.all[@dice.below(4)]
-  var stroke = Stroke(animal, u32(@dice.below(1000)), before.on_snow(hand), time)
+  var stroke = Stroke(animal, u32(@dice.below(1000)), before, before.on_snow(hand), time)
   for _ in 0..2 {
     (goal, speed) = (@any_pixel(), 1.0 + 20.0 * @dice.float())
     for _ in 0..@dice.below(60) {

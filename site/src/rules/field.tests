@@ -43,8 +43,12 @@ table Scrap     | text: Str {
   snowflake     | "❄"
 }
 
+// Every other one was stored without its views.
 fn short_routes(animals: [Animal]) -> List<Frozen<Route>> {
-  List.filled_by(animals.size, i => Frozen.of(straight_route(animals[i], [(150, 2)], seed: u32(i))))
+  List.filled_by(animals.size, i => {
+    route = straight_route(animals[i], [(150, 2)], seed: u32(i))
+    Frozen.of(if i % 2 == 0 { Route { ..route, views: [(0, 371.0, 562.0, 0.62)] } } else { route })
+  })
 }
 
 test "however one stored trail is spoiled, all the others are read, in their order" (
@@ -85,6 +89,8 @@ test is_damaged {
   `{"routes":[]}`   => false
   `{"routes": []}`  => false
   `{"routes":[{"animal":"dog","seed":1,"points":[[0,9]],"scarf":{"color":"red"}}]}` => false
+  `{"routes":[{"animal":"dog","seed":1,"points":[[0,9]],"views":[[0,371,562,0.62]]}]}` => false
+  `{"routes":[{"animal":"dog","seed":1,"points":[[0,9]],"views":[[0,371,562,0]]}]}` => true
   `{"routes":[{"animal":"dragon","seed":1,"points":[[0,9]]}]}` => true
   `{"roots":[{"animal":"dog","seed":1,"points":[[0,9]]}]}` => true
   `{"routes":null}` => true

@@ -1,5 +1,6 @@
 // What the hand did. A route is all that's kept of a trail, since its prints follow from it.
 import json { Json }
+import ./camera { Camera }
 import ./gaits { Animal, Gait }
 import ./stepper { hold_ticks, tick_ms }
 import ./vector { Vector }
@@ -26,14 +27,24 @@ pub const patience_ms = 80.0
 pub type Coordinate = Int where -max_coordinate <= it <= max_coordinate
 pub type Point = (Coordinate, Coordinate)
 
+// The camera that the snow was seen through from some tick on: that tick, and the camera's width,
+// height and zoom. It's a tuple because a stored route can't have braces inside it (field.stet).
+pub type View = (Size, Measure, Measure, Measure)
+pub type Measure = F64 where 0.0 < it <= 1e6
+
 // `points` has the hand's position at each tick. `seed` settles the trail's small irregularities,
-// so that it looks the same each time that it's drawn.
-pub data Route { animal: Animal, seed: u32, points: List<Point> }
+// so that it looks the same each time that it's drawn. `views` says which of its prints were whole
+// on the snow, and is empty for a route that was stored without them.
+pub data Route { animal: Animal, seed: u32, points: List<Point>, views: List<View> = [] }
   where 1 <= points.size <= max_ticks
 
 pub Route is Json
 
 pub fn position(point: Point) -> Vector { Vector { x: F64(point.0), y: F64(point.1) } }
+
+pub fn camera_of(view: View) -> Camera {
+  Camera { size: Vector { x: view.1, y: view.2 }, zoom: view.3 }
+}
 
 fn nearest_point(at: Vector) -> Point {
   (
@@ -61,6 +72,11 @@ pub fn Recorder.new(animal: Animal, seed: u32, hand: Vector, time: F64) -> Recor
     steadied: hand,
     next_tick_time: time + F64(tick_ms),
   }
+}
+
+// Records that the snow is seen through this camera from the latest point on.
+pub fn Recorder.look_through(edit self, camera: Camera) {
+  @route.views.push((@route.points.size - 1, camera.size.x, camera.size.y, camera.zoom))
 }
 
 pub fn Recorder.is_full(self) -> Bool { @route.points.size == max_ticks }

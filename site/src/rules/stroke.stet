@@ -1,4 +1,5 @@
 // A trail that's being drawn. Only its route is kept, and the prints are then made again from that.
+import ./camera { Camera }
 import ./gaits { Animal }
 import ./route { Recorder, Route }
 import ./trail { Trail, begins_with }
@@ -7,8 +8,9 @@ import ./vector { Vector }
 pub type Stroke { pub readonly recorder: Recorder, pub readonly trail: Trail }
   claim @trail.is_following(@recorder.route)
 
-pub fn Stroke.new(animal: Animal, seed: u32, hand: Vector, time: F64) -> Stroke {
-  recorder = Recorder(animal, seed, hand, time)
+pub fn Stroke.new(animal: Animal, seed: u32, camera: Camera, hand: Vector, time: F64) -> Stroke {
+  var recorder = Recorder(animal, seed, hand, time)
+  recorder.look_through(camera)
   Stroke { recorder, trail: Trail.begin(recorder.route) }
 }
 

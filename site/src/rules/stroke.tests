@@ -1,3 +1,5 @@
+const phone = Camera { size: Vector { x: 371.0, y: 562.0 }, zoom: 0.62 }
+
 // A pointer's event can be stamped before the last frame, so `ms` may be negative.
 type Event = move(across: i8, down: i8, ms: i8) | frame(ms: u8)
 type Events = List<Event> where it.size <= 80
@@ -7,7 +9,7 @@ test "however events and frames are mixed, what was seen is what a replay shows"
   seed: u32,
   events: Events,
 ) {
-  var stroke = Stroke(animal, seed, Vector {}, 0.0), hand = Vector {}, time = 0.0
+  var stroke = Stroke(animal, seed, phone, Vector {}, 0.0), hand = Vector {}, time = 0.0
   for event in events {
     match event {
       :move(across, down, ms) => {
@@ -31,4 +33,8 @@ test "however events and frames are mixed, what was seen is what a replay shows"
 
   // That's 5 units for a tremble, 0.71 for rounding, and 1 that the animal may stop short.
   expect (kept.path.end() - hand).length() < 6.71
+}
+
+test "a route keeps the view that it was drawn in" {
+  expect Stroke(:dog, 1, phone, Vector {}, 0.0).finish().views == [(0, 371.0, 562.0, 0.62)]
 }
