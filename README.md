@@ -130,7 +130,10 @@ A stored route counts as unreadable if it's empty, longer than two minutes, or m
 - On a full field, a step either way shows within a quarter of a second, and a jump of the slider takes no longer than opening the page.
 - A print's number is its footfall's place in the stride, in its gait's color. It stands beside the print, at the first of twelve places around it that's free, and off every other print if it can. No two numbers overlap, and none hides a print that has a number. The later print chooses first, so an earlier one goes without if later ones have left it no room, or have put a number on it.
 - A sign stays whole on the snow. Its place is 60 units to one side of where its gait begins, moved in from the edge if need be. **It moves up to 80 pixels from there,** in steps of 8, to keep off the prints that show, the numbers and the earlier signs. In the demo it keeps off the invitation too. If there's no such room, it covers the invitation first, then prints, then numbers, and another sign last. So a sign or a number may shift as a new print lands.
-- If the window is turned or narrowed, the view backs off to keep the routes in it.
+- **Turning or resizing the window never cuts or hides a print that was drawn whole,** even at the snow's rounded corners. The view backs off as far as it has to for those prints and the routes, with 20 pixels to spare at most. A print counts as whole if its sole was, and the crumbs of powder behind it don't count.
+- The view depends only on the window and the trails. So it holds still through a replay, and turning back puts every print where it was.
+- **Drawing never makes the view back off:** during the stroke, after it, or after a reload in the same window.
+- Each trail is stored with the view that it was drawn in. **One that was stored without it shows all of its prints whole,** even those that the edge cut as it was drawn.
 - A fir fades at once, and loses its shadow, while a print that shows is under it or within 24 units of its boughs' reach. It comes back when none is, and the other firs stay.
 - A print that's drawn along the screen's edge may be cut by it. The saved picture shows it whole: it backs off as far as it has to, and leaves out any fir that's in the way.
 

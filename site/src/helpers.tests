@@ -3,6 +3,7 @@ import json
 import test_tabs { BoundingBox, BrowserTab, TestColor, css, open_tab, wait }
 import ./rules/camera { Camera }
 import ./rules/field { Field }
+import ./rules/helpers { camera_for }
 import ./rules/trail { Trail }
 import ./rules/vector { Vector }
 
@@ -115,7 +116,7 @@ pub fn stored_field(tab: BrowserTab) -> Field {
 // The camera that the page sees the kept trails through.
 pub fn screen_camera(tab: BrowserTab) -> Camera {
   box = tab.bounding_box(snow())
-  Camera.fitting(Vector { x: box.width.round(), y: box.height.round() }, stored_field(tab).extent())
+  camera_for(stored_field(tab), Vector { x: box.width.round(), y: box.height.round() })
 }
 
 pub fn kept_places(tab: BrowserTab) -> List<Vector> {

@@ -21,14 +21,14 @@ pub fn Outlines.new() -> Outlines {
 
 // The points of a right foot's print that are the furthest out, in each of 48 directions.
 fn outline(sole: Sole, part: Part) -> List<Vector> {
-  relief = Relief(sole, 0)
+  reliefs = [0, 1, 2].map(variation => Relief(sole, variation))
   var points = List<Vector>()
   for y in 0..relief_height {
     for x in 0..relief_width {
       at = Vector { x: F64(x - relief_width / 2), y: F64(y - relief_height / 2) } / pixels_a_unit
       is_in = match part {
         :sole => sole.contact(at).gap <= 0.0
-        :all_of_it => relief.color(x, y, Vector { x: 1.0 }).opacity >= 0.05
+        :all_of_it => reliefs.any(it => it.color(x, y, Vector { x: 1.0 }).opacity >= 0.05)
       }
 
       if is_in { points.push(at) }

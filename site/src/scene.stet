@@ -2,13 +2,14 @@
 import storage
 import extra/undo { History }
 import widgets/toasts
-import ./rules/camera { Camera }
+import ./rules/camera { Area, Camera }
 import ./rules/demo { demo_route }
 import ./rules/field { Field, is_damaged }
 import ./rules/gaits { Animal }
 import ./rules/playback { Playhead, portions_at }
 import ./rules/reading { Sign, signs_beside, signs_shown }
 import ./rules/route { patience_ms }
+import ./rules/sight { areas_of }
 import ./rules/steering { moment_at, newest_footfall, next_footfall, prints_of, step_back }
 import ./rules/stroke { Stroke }
 import ./rules/trail { Print, Trail, lag_ms }
@@ -56,12 +57,18 @@ live clues = storage.slot("clues", false)
 
 pub live has_clues = @clues.value
 pub live finished_trails = @field.value.routes.map(route => Frozen.of(Trail.along(route.value)))
-pub live extent = @field.value.extent()
+pub live areas = areas_of_trails()
 pub live is_empty = @field.value.routes.is_empty()
 pub live is_blank = @is_empty and @drawing is none
 pub live wants_demo = @is_blank and not @is_past_demo
 pub live can_undo = @history.can_undo()
 pub live can_redo = @history.can_redo() and @drawing is none
+
+fn areas_of_trails() -> List<Area> {
+  var found = List<Area>()
+  for i, route in @field.value.routes { found.append(areas_of(route, @finished_trails[i])) }
+  found
+}
 
 pub live trails = if @drawing is some(drawing) {
   @finished_trails + [Frozen.of(drawing.stroke.trail)]

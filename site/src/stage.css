@@ -1,7 +1,7 @@
 .stage {
   position: relative;
   overflow: hidden;
-  border-radius: 1.25rem;
+  border-radius: 20px; /* rules/camera.stet keeps the prints clear of this. */
   background: #ecf1fa;
   cursor: crosshair;
   touch-action: none;

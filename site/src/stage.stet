@@ -26,10 +26,10 @@ var tracks = Tracks()
 var trees = Trees()
 var air_camera: Camera? = none
 
-pub live camera = Camera.fitting(@size, scene.extent, pixel_ratio: @pixel_ratio)
+pub live camera = Camera.fitting(@size, scene.areas, pixel_ratio: @pixel_ratio)
 
 // The trees stay in the corners, however far the camera backs off.
-live backdrop_camera = Camera.fitting(@size, Vector {}, pixel_ratio: @pixel_ratio)
+live backdrop_camera = Camera.fitting(@size, [], pixel_ratio: @pixel_ratio)
 
 live firs_in_the_way =
   firs_over(places_shown(scene.trails, scene.portions), @camera, @backdrop_camera)

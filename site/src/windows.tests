@@ -5,6 +5,7 @@ import ./outlines { Outlines, Part }
 import ./rules/camera { Camera, natural_zoom }
 import ./rules/field { Field }
 import ./rules/gaits { Animal }
+import ./rules/helpers { camera_for }
 import ./rules/route { position }
 import ./rules/stroke { Stroke }
 import ./rules/trail { Trail }
@@ -15,7 +16,7 @@ data Drawn { trail: Trail, cameras: List<Camera> }
 
 type Visit { dice: random.Rng, size: Vector, field: Field = Field {}, drawn: List<Drawn> = [] }
 
-fn Visit.camera(self) -> Camera { Camera.fitting(@size, @field.extent()) }
+fn Visit.camera(self) -> Camera { camera_for(@field, @size) }
 
 // Most windows are new ones, but some differ from the last by a few pixels, or only in scale.
 fn Visit.resize(edit self) {

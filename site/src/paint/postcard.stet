@@ -6,7 +6,6 @@ import ../rules/labels { lay_out }
 import ../rules/playback { portions_at }
 import ../rules/reading { signs_shown, who_was_here }
 import ../rules/trail { Trail }
-import ../rules/vector { Vector }
 import ./canvas { Pen, spare_pen, spare_pen_for }
 import ./clues { paint_clues }
 import ./snow { paint_snow }
@@ -26,7 +25,7 @@ pub fn postcard(
   has_clues: Bool = false,
 ) -> HTMLCanvasElement {
   pixel_ratio = longer_side / max(screen.size.x, screen.size.y)
-  backdrop = Camera.fitting(screen.size, Vector {}, pixel_ratio: pixel_ratio)
+  backdrop = Camera.fitting(screen.size, [], pixel_ratio: pixel_ratio)
   places = print_places(trails)
   camera = framing(Camera { ..screen, pixel_ratio }, places)
   (snow, prints, trees) = (spare_pen_for(backdrop), spare_pen(1, 1), spare_pen_for(backdrop))

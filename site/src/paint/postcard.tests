@@ -5,6 +5,7 @@ import ../helpers {
 }
 import ../png { Picture }
 import ../rules/gaits { Gait }
+import ../rules/vector { Vector }
 
 with test_tabs
 

@@ -20,7 +20,7 @@ test "the crumbs stay on the page's snow" with test_tabs {
   tab.visit("/")
   wait(100ms)
   box = tab.bounding_box(css("#prints"))
-  camera = Camera.fitting(Vector { x: box.width, y: box.height }, Vector {})
+  camera = Camera.fitting(Vector { x: box.width, y: box.height }, [])
   crumbs = grains(Trail.along(route).prints[3]).filter(grain => grain.at.y.abs() > 28.0)
   expect crumbs.size > 2
   for crumb in crumbs {

@@ -13,7 +13,7 @@ fn hidden_prints(tab: BrowserTab) -> Int { kept_pixels(tab).count(it => not is_c
 // A pixel of each fir: the two at the top left, the two at the bottom right, and the top right's.
 fn fir_colors(tab: BrowserTab) -> List<TestColor> {
   box = tab.bounding_box(snow())
-  screen = Camera.fitting(Vector { x: box.width.round(), y: box.height.round() }, Vector {})
+  screen = Camera.fitting(Vector { x: box.width.round(), y: box.height.round() }, [])
   [(135.0, 5.0), (8.0, 20.0), (-135.0, -4.0), (-18.0, -30.0), (-6.0, 6.0)].map(((x, y)) => {
     (across, down) = (x * screen.zoom, y * screen.zoom)
     tab.color_at(

@@ -4,15 +4,41 @@ import ./vector { Vector }
 // A screen of this many pixels shows a unit as one pixel. Others show about as much snow.
 const usual_area = 1240.0 * 620.0
 
+// The snow's corners are rounded by this many pixels, as stage.css has them. What's `edge_margin`
+// pixels inside the edges is clear of the corners too.
+const corner_radius = 20.0
+pub const edge_margin = 6.0
+
 // `size` is in the page's pixels. `zoom` is how many of those make a unit of snow, and
 // `pixel_ratio` is how many of the device's own make one of them.
 pub data Camera { size: Vector, zoom: F64, pixel_ratio: F64 = 1.0 }
 
-// `extent` is how far the trails reach from the middle in each direction. If the screen has been
-// turned or narrowed since they were drawn, the camera backs off until they fit.
-pub fn Camera.fitting(size: Vector, extent: Vector, pixel_ratio: F64 = 1.0) -> Camera {
-  fit = min(size.x / max(2.0 * extent.x, 1.0), size.y / max(2.0 * extent.y, 1.0))
-  Camera { size, zoom: min(natural_zoom(size), fit), pixel_ratio }
+// A box around the middle of the snow, with things in it that have to stay in sight. `reach` is
+// half of its size, and `seen_through` is the camera that they were drawn in front of.
+pub data Area { reach: Vector = Vector {}, seen_through: Camera? = none }
+
+pub fn Area.take_in(edit self, at: Vector, radius: F64) {
+  @reach = Vector { x: max(@reach.x, at.x.abs() + radius), y: max(@reach.y, at.y.abs() + radius) }
+}
+
+// If the screen has been turned or narrowed since the trails were drawn, the camera backs off until
+// their areas fit.
+pub fn Camera.fitting(size: Vector, areas: [Area], pixel_ratio: F64 = 1.0) -> Camera {
+  var zoom = natural_zoom(size)
+  for area in areas { zoom = min(zoom, area.closest_zoom(size)) }
+  Camera { size, zoom, pixel_ratio }
+}
+
+// A screen that's no smaller than the one that an area was drawn on shows all that showed then, at
+// the same zoom. So it needn't back off, however near the edge the drawing went.
+fn Area.closest_zoom(self, size: Vector) -> F64 {
+  fit = min(zoom_to_fit(size.x, @reach.x), zoom_to_fit(size.y, @reach.y))
+  seen = @seen_through else return fit
+  if size.x >= seen.size.x and size.y >= seen.size.y { max(fit, seen.zoom) } else { fit }
+}
+
+fn zoom_to_fit(length: F64, reach: F64) -> F64 {
+  max(length / 2.0 - edge_margin, 1.0) / max(reach, 1.0)
 }
 
 pub fn natural_zoom(size: Vector) -> F64 { (size.x * size.y / usual_area).sqrt().clamp(0.62, 1.6) }
@@ -24,6 +50,15 @@ pub fn Camera.on_snow(self, pixel: Vector) -> Vector {
 }
 
 pub fn Camera.pixel_of(self, at: Vector) -> Vector { at * @zoom + @size / 2.0 }
+
+// Whether all of a disc is on the screen, and clear of its rounded corners.
+pub fn Camera.shows(self, at: Vector, radius: F64) -> Bool {
+  across = at.x.abs() * @zoom - (@size.x / 2.0 - corner_radius)
+  down = at.y.abs() * @zoom - (@size.y / 2.0 - corner_radius)
+  is_in_corner = across > 0.0 and down > 0.0
+  out = if is_in_corner { Vector { x: across, y: down }.length() } else { max(across, down) }
+  out + radius * @zoom <= corner_radius
+}
 
 // A place that's too near the edge is moved in, to leave `margin` pixels.
 pub fn Camera.on_screen(self, at: Vector, margin: F64 = 0.0) -> Vector {

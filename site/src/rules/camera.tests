@@ -6,11 +6,29 @@ test "a pixel is found on the snow, and one outside is held at the edge" {
   expect camera.on_snow(Vector { x: -90.0, y: 900.0 }) == Vector { x: -1240.0, y: 620.0 }
 }
 
-test "the camera backs off only for trails that wouldn't fit" {
-  expect Camera.fitting(laptop, Vector {}).zoom == 1.0
-  expect Camera.fitting(laptop, Vector { x: 620.0, y: 310.0 }).zoom == 1.0
-  expect Camera.fitting(laptop, Vector { x: 100.0, y: 620.0 }).zoom == 0.5
-  expect Camera.fitting(laptop, Vector { x: 2480.0, y: 620.0 }).zoom == 0.25
+fn zoom_for(x: F64, y: F64, seen_through: Camera? = none) -> F64 {
+  Camera.fitting(laptop, [Area { reach: Vector { x, y }, seen_through }]).zoom
+}
+
+test "the camera backs off only for trails that wouldn't fit, with 6 pixels all round" {
+  expect Camera.fitting(laptop, []).zoom == 1.0
+  expect zoom_for(614.0, 304.0) == 1.0
+  expect zoom_for(100.0, 608.0) == 0.5
+  expect zoom_for(2456.0, 608.0) == 0.25
+}
+
+test "it doesn't back off from what was drawn on this screen, or on a smaller one" {
+  for (x, y, zoom) in [(1240.0, 620.0, 0.8), (900.0, 600.0, 0.8), (900.0, 621.0, 0.5)] {
+    expect zoom_for(100.0, 608.0, seen_through: Camera { size: Vector { x, y }, zoom: 0.8 }) == zoom
+  }
+}
+
+test "a disc shows if it's inside the edges and the rounded corners" {
+  camera = Camera { size: laptop, zoom: 0.5 }
+  expect camera.shows(Vector { x: -1230.0 }, 10.0) and not camera.shows(Vector { x: -1231.0 }, 10.0)
+  expect camera.shows(Vector { y: 610.0 }, 10.0) and not camera.shows(Vector { y: 611.0 }, 10.0)
+  expect camera.shows(Vector { x: 1221.0, y: -601.0 }, 10.0)
+  expect not camera.shows(Vector { x: 1222.0, y: -602.0 }, 10.0)
 }
 
 test "a place is found on the screen, and kept clear of the edge" {

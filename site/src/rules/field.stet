@@ -1,7 +1,6 @@
 // Everything that's been drawn. This is what the browser keeps between visits.
 import json { Json }
 import ./route { Route }
-import ./vector { Vector }
 
 // The field holds about ten minutes of drawing, by which time it's trampled all over. More would
 // make the page slow, and could fill the browser's storage.
@@ -65,14 +64,4 @@ pub fn Field.add(edit self, route: Frozen<Route>) -> Size {
   @routes.remove_range(0, lost)
   @routes.push(route)
   lost
-}
-
-// How far the routes reach from the middle of the snow.
-pub fn Field.extent(self) -> Vector {
-  var across = 0, down = 0
-  for route in @routes {
-    for (x, y) in route.points { (across, down) = (max(across, x.abs()), max(down, y.abs())) }
-  }
-
-  Vector { x: F64(across), y: F64(down) }
 }

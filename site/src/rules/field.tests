@@ -11,14 +11,6 @@ test "the oldest trail is snowed over only when the field is full" {
   expect field.routes.map(route => Int(route.seed)) == [1, 2, 3, 4, 5, 6, 7, 8, 9, 10]
 }
 
-test "the extent takes in every route, on both sides of the middle" {
-  var field = Field {}
-  expect field.extent() == Vector {}
-  _ = field.add(Frozen.of(Route { animal: :dog, seed: 1, points: [(-300, 5), (10, 20)] }))
-  _ = field.add(Frozen.of(Route { animal: :dog, seed: 2, points: [(200, -90)] }))
-  expect field.extent() == Vector { x: 300.0, y: 90.0 }
-}
-
 test "a saved route with no points, or one far off the snow, is refused" {
   points = each("[]", "[[0,99999]]")
   expect json.try_decode<Field>(`{"routes":[{"animal":"dog","seed":1,"points":` + points + "}]}")

@@ -1,6 +1,15 @@
+import ./camera { Camera }
+import ./field { Field }
 import ./gaits { Animal }
 import ./route { Coordinate, Point, Recorder, Route }
+import ./sight { areas_of }
+import ./trail { Trail }
 import ./vector { Vector }
+
+// The camera that a field is seen through, on snow of this size.
+pub fn camera_for(field: Field, size: Vector) -> Camera {
+  Camera.fitting(size, field.routes.flat_map(route => areas_of(route, Trail.along(route))))
+}
 
 // A route due right from the middle. Each leg is a speed in units a second, and a number of ticks.
 pub fn straight_route(animal: Animal, legs: [(Int, Int)], seed: u32 = 7) -> Route {

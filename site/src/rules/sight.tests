@@ -1,0 +1,27 @@
+import math { tau }
+import ../outlines { Outlines }
+import ./camera { Camera }
+import ./helpers { straight_route }
+import ./path { Pose }
+import ./route { Point }
+
+test "an area takes in the whole route, on both sides of the middle" {
+  // On so small a screen no print is whole.
+  points: List<Point> = [(-300, 5), (10, 20), (200, -90)]
+  route = Route { animal: :dog, seed: 1, points, views: [(0, 1.0, 1.0, 1.0)] }
+  expect areas_of(route, Trail.along(route)).map(it => it.reach) == [Vector { x: 300.0, y: 90.0 }]
+}
+
+test "the discs are just inside each painted sole, and the fringe takes in all of its print" {
+  (outlines, animal) = (Outlines(), each(Animal.all))
+  camera = Camera { size: Vector { x: 200.0, y: 1000.0 }, zoom: 1.0 }
+  for landed in Trail.along(straight_route(animal, [(100, 10)])).prints {
+    for turn in 0..72 {
+      pose = Pose { at: Vector { x: 50.0 }, heading: tau * F64(turn) / 72.0 }
+      print = Print { ..landed, pose }
+      room = heel_and_toe(animal, print).map(end => 100.0 - end.at.x - end.radius).min() else 0.0
+      expect room - 3.0 < outlines.clearance(camera, animal, print, :sole) < room
+      expect outlines.clearance(camera, animal, print, :all_of_it) > room - fringe
+    }
+  }
+}
