@@ -1,7 +1,7 @@
 import test_tabs { BrowserTab, TestColor, css, wait }
 import ./helpers {
   boxes_on_snow, draw, kept_pixels, middle, open_page, press, screen_camera, seek, shown_prints,
-  slide, snow, stored_field,
+  slide, snow, stored_field, wait_for_animal, walked,
 }
 import ./outlines { Outlines }
 import ./rules/trail { Trail }
@@ -167,4 +167,37 @@ test "a stroke along the edge of a view that has backed off moves it no further"
   expect kept_pixels(tab)[..6] == pixels and colors_around(tab, pixels) == colors
   reload(tab)
   expect colors_around(tab, pixels) == colors
+}
+
+test "a trail stays in view if the phone is turned while it's being drawn, and the stroke goes on" {
+  set_time_limit(180s)
+  tab = open_in(800, 390, "Person")
+  tab.click("Clues")
+  press(tab, 700.0, 50.0)
+  slide_down(tab, 700.0, 50.0, 170.0, 60.0)
+  wait_for_animal()
+  turn(tab, 390, 800)
+  numbers = boxes_on_snow(tab, ".place")
+  expect walked(tab) == "4 prints" and numbers.size == 4
+
+  slide_down(tab, 300.0, 350.0, 450.0, 60.0)
+  lift(tab)
+  expect stored_field(tab).routes.size == 1 and kept_pixels(tab).size > 6
+  expect boxes_on_snow(tab, ".place")[..3] == numbers[..3]
+  expect whole_prints(tab) == kept_pixels(tab).size
+}
+
+test "the arrow keys keep to the snow that's left when the window is narrowed during their stroke" {
+  set_time_limit(180s)
+  tab = open_in(1280, 800, "Dog")
+  tab.click("Clues")
+  tab.key_down("right")
+  wait(1500ms)
+  turn(tab, 640, 800)
+  first = boxes_on_snow(tab, ".place").first()
+  wait(2s)
+  tab.key_up("right")
+  wait(4s)
+  expect boxes_on_snow(tab, ".place").first() == first
+  expect whole_prints(tab) == kept_pixels(tab).size
 }
