@@ -6,13 +6,13 @@ import ./rules/camera { Camera, natural_zoom }
 import ./rules/field { Field }
 import ./rules/gaits { Animal }
 import ./rules/helpers { camera_for }
-import ./rules/route { position }
+import ./rules/route { Route, position }
 import ./rules/stroke { Stroke }
 import ./rules/trail { Trail }
 import ./rules/vector { Vector }
 
 // `cameras` has the one that each print landed in front of.
-data Drawn { trail: Trail, cameras: List<Camera> }
+data Drawn { route: Route, trail: Trail, cameras: List<Camera> }
 
 type Visit { dice: random.Rng, size: Vector, field: Field = Field {}, drawn: List<Drawn> = [] }
 
@@ -42,25 +42,38 @@ fn Visit.anywhere_along(edit self, length: F64) -> F64 {
   [inset, length - inset, length * @dice.float()][@dice.below(3)]
 }
 
-// The hand goes toward one place and then another, and may rest at either.
-fn Visit.draw(edit self) {
-  var hand = @any_pixel(), time = 0.0
-  before = @camera()
+// The hand goes toward one place and then another, and may rest at either. Meanwhile the window may
+// change, or another tab may take a trail away.
+fn Visit.draw(edit self, outlines: Outlines) {
+  var hand = @any_pixel(), time = 0.0, camera = @camera(), cameras = List<Camera>()
   animal = Animal.all[@dice.below(4)]
-  var stroke = Stroke(animal, u32(@dice.below(1000)), before, before.on_snow(hand), time)
+  var stroke = Stroke(animal, u32(@dice.below(1000)), camera, camera.on_snow(hand), time)
   for _ in 0..2 {
     (goal, speed) = (@any_pixel(), 1.0 + 20.0 * @dice.float())
     for _ in 0..@dice.below(60) {
       (hand, time) = (hand + (goal - hand).limited_to(speed), time + 17.0)
-      stroke.move_to(before.on_snow(hand), time)
+      stroke.move_to(camera.on_snow(hand), time)
       stroke.play_until(time)
     }
+
+    cameras.grow_by(stroke.trail.prints.size - cameras.size, camera)
+    expect @camera() == camera
+    match @dice.below(4) {
+      0 => @resize()
+      1 => @lose_a_trail()
+      else => continue
+    }
+
+    camera = @camera()
+    so_far = Drawn { route: stroke.recorder.route, trail: stroke.trail, cameras }
+    expect_in_view(outlines, camera, @drawn + [so_far])
   }
 
   route = stroke.finish()
-  expect @field.add(Frozen.of(route)) == 0 and @camera() == before
+  expect @field.add(Frozen.of(route)) == 0 and @camera() == camera
   trail = Trail.along(route)
-  @drawn.push(Drawn { trail, cameras: List.filled(trail.prints.size, before) })
+  cameras.grow_by(trail.prints.size - cameras.size, camera)
+  @drawn.push(Drawn { route, trail, cameras })
 }
 
 // This takes out any trail, as Undo does the newest and a full field the oldest.
@@ -77,10 +90,9 @@ fn Visit.reload(edit self) {
   expect @camera() == before
 }
 
-fn Visit.expect_all_in_view(self, outlines: Outlines) {
-  camera = @camera()
+fn expect_in_view(outlines: Outlines, camera: Camera, drawn: [Drawn]) {
   var spare = F64.max_value()
-  for Drawn { trail, cameras } in @drawn {
+  for Drawn { trail, cameras, .. } in drawn {
     for i, print in trail.prints {
       for part in Part.all {
         then = outlines.clearance(cameras[i], trail.animal(), print, part)
@@ -94,13 +106,14 @@ fn Visit.expect_all_in_view(self, outlines: Outlines) {
   }
 
   // A route is rounded to whole units.
-  for point in @field.routes.flat_map(route => route.points) {
+  for point in drawn.flat_map(it => it.route.points) {
     room = camera.extent() - Vector { x: position(point).x.abs(), y: position(point).y.abs() }
     expect room.x > -0.501 and room.y > -0.501
     spare = min(spare, min(room.x, room.y) * camera.zoom)
   }
 
-  expect camera.zoom == natural_zoom(@size) or camera.zoom < natural_zoom(@size) and spare <= 20.0
+  natural = natural_zoom(camera.size)
+  expect camera.zoom == natural or (camera.zoom < natural and spare <= 20.0)
 }
 
 test "no window cuts a print that was drawn whole or wastes room, and drawing never moves the view" (
@@ -112,11 +125,11 @@ test "no window cuts a print that was drawn whole or wastes room, and drawing ne
   for _ in 0..300 {
     match visit.dice.below(10) {
       0..=3 => visit.resize()
-      4..=6 if visit.drawn.size < 3 => visit.draw()
+      4..=6 if visit.drawn.size < 3 => visit.draw(outlines)
       9 => visit.reload()
       else => visit.lose_a_trail()
     }
 
-    visit.expect_all_in_view(outlines)
+    expect_in_view(outlines, visit.camera(), visit.drawn)
   }
 }
