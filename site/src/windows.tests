@@ -6,6 +6,8 @@ import ./rules/camera { Camera, natural_zoom }
 import ./rules/field { Field }
 import ./rules/gaits { Animal }
 import ./rules/helpers { camera_for }
+import ./rules/labels { lay_out }
+import ./rules/playback { portions_at }
 import ./rules/route { Route, position }
 import ./rules/stroke { Stroke }
 import ./rules/trail { Trail }
@@ -132,4 +134,28 @@ test "no window cuts a print that was drawn whole or wastes room, and drawing ne
 
     expect_in_view(outlines, visit.camera(), visit.drawn)
   }
+}
+
+const upright = Vector { x: 371.0, y: 562.0 }
+const sideways = Vector { x: 776.0, y: 270.0 }
+
+test "a trail that a turn of the phone leaves at the edge has room for every number" (seed: u32) {
+  (animal, size, turned, from, to, ms) = each(
+    (Animal.person, sideways, upright, (700.0, 50.0), (700.0, 218.0), 2800.0),
+    (Animal.horse, upright, sideways, (60.0, 450.0), (320.0, 450.0), 1300.0),
+  )
+
+  camera = Camera.fitting(size, [])
+  start = camera.on_snow(Vector { x: from.0, y: from.1 })
+  end = camera.on_snow(Vector { x: to.0, y: to.1 })
+  var stroke = Stroke(animal, seed, camera, start, 0.0)
+  for i in 1..=100 {
+    stroke.move_to(start.toward(end, F64(i) / 100.0), ms * F64(i) / 100.0)
+  }
+
+  route = Frozen.of(stroke.finish())
+  trails = [Frozen.of(Trail.along(route))]
+  backed_off = camera_for(Field { routes: [route] }, turned)
+  labels = lay_out(backed_off, trails, portions_at(none, trails), [], has_numbers: true)
+  expect labels.numbers.size == trails[0].prints.size
 }

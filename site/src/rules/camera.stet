@@ -4,10 +4,12 @@ import ./vector { Vector }
 // A screen of this many pixels shows a unit as one pixel. Others show about as much snow.
 const usual_area = 1240.0 * 620.0
 
-// The snow's corners are rounded by this many pixels, as stage.css has them. What's `edge_margin`
-// pixels inside the edges is clear of the corners too.
+// The snow's corners are rounded by this many pixels, as stage.css has them.
 const corner_radius = 20.0
-pub const edge_margin = 6.0
+
+// A camera that backs off leaves this many pixels all round. That's room for a print's rim, even in
+// a corner, and for its number to stand off the other prints.
+const margin_to_spare = 17.5
 
 // `size` is in the page's pixels. `zoom` is how many of those make a unit of snow, and
 // `pixel_ratio` is how many of the device's own make one of them.
@@ -38,7 +40,7 @@ fn Area.closest_zoom(self, size: Vector) -> F64 {
 }
 
 fn zoom_to_fit(length: F64, reach: F64) -> F64 {
-  max(length / 2.0 - edge_margin, 1.0) / max(reach, 1.0)
+  max(length / 2.0 - margin_to_spare, 1.0) / max(reach, 1.0)
 }
 
 pub fn natural_zoom(size: Vector) -> F64 { (size.x * size.y / usual_area).sqrt().clamp(0.62, 1.6) }

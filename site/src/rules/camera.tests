@@ -10,16 +10,16 @@ fn zoom_for(x: F64, y: F64, seen_through: Camera? = none) -> F64 {
   Camera.fitting(laptop, [Area { reach: Vector { x, y }, seen_through }]).zoom
 }
 
-test "the camera backs off only for trails that wouldn't fit, with 6 pixels all round" {
+test "the camera backs off only for trails that wouldn't fit, with 17.5 pixels all round" {
   expect Camera.fitting(laptop, []).zoom == 1.0
-  expect zoom_for(614.0, 304.0) == 1.0
-  expect zoom_for(100.0, 608.0) == 0.5
-  expect zoom_for(2456.0, 608.0) == 0.25
+  expect zoom_for(602.5, 292.5) == 1.0
+  expect zoom_for(100.0, 585.0) == 0.5
+  expect zoom_for(2410.0, 585.0) == 0.25
 }
 
 test "it doesn't back off from what was drawn on this screen, or on a smaller one" {
   for (x, y, zoom) in [(1240.0, 620.0, 0.8), (900.0, 600.0, 0.8), (900.0, 621.0, 0.5)] {
-    expect zoom_for(100.0, 608.0, seen_through: Camera { size: Vector { x, y }, zoom: 0.8 }) == zoom
+    expect zoom_for(100.0, 585.0, seen_through: Camera { size: Vector { x, y }, zoom: 0.8 }) == zoom
   }
 }
 

@@ -1,13 +1,16 @@
 // Finds room on the snow for the prints' numbers and the signs, in the page's pixels.
 import math { pi }
 import ./board { Board, Shape }
-import ./camera { Camera, edge_margin, natural_zoom }
+import ./camera { Camera, natural_zoom }
 import ./gaits { Animal, Foot, Gait, gait_name }
 import ./playback { Portion }
 import ./reading { Sign, place_in_stride }
 import ./stride { beats }
 import ./trail { Print, Trail }
 import ./vector { Vector }
+
+// This keeps a label out of the snow's rounded corners too.
+const edge_margin = 6.0
 
 // A sign moves in steps of this size to find room, and no further than `sign_reach` in all.
 const sign_step = 8

@@ -16,9 +16,6 @@ table sole_ends(animal: Animal, foot: Foot) -> [(F64, F64); 2] {
   :hare   | _                         => [(-13.0, 1.8), (8.3, 5.7)]
 }
 
-// A print's rim, and the graze behind its heel, have faded this many units beyond those discs.
-const fringe = 8.5
-
 // An area for each view that the route was drawn in. If it has none, every print counts as whole.
 pub fn areas_of(route: Route, trail: Trail) -> List<Area> {
   var areas = route.views.map(view => Area { seen_through: camera_of(view) })
@@ -31,7 +28,7 @@ pub fn areas_of(route: Route, trail: Trail) -> List<Area> {
       continue
     }
 
-    for end in ends { area.take_in(end.at, end.radius + fringe) }
+    for end in ends { area.take_in(end.at, end.radius) }
   }
 
   areas

@@ -12,7 +12,7 @@ test "an area takes in the whole route, on both sides of the middle" {
   expect areas_of(route, Trail.along(route)).map(it => it.reach) == [Vector { x: 300.0, y: 90.0 }]
 }
 
-test "the discs are just inside each painted sole, and the fringe takes in all of its print" {
+test "the discs are just inside each painted sole, and its rim fades within 8.5 units of them" {
   (outlines, animal) = (Outlines(), each(Animal.all))
   camera = Camera { size: Vector { x: 200.0, y: 1000.0 }, zoom: 1.0 }
   for landed in Trail.along(straight_route(animal, [(100, 10)])).prints {
@@ -21,7 +21,7 @@ test "the discs are just inside each painted sole, and the fringe takes in all o
       print = Print { ..landed, pose }
       room = heel_and_toe(animal, print).map(end => 100.0 - end.at.x - end.radius).min() else 0.0
       expect room - 3.0 < outlines.clearance(camera, animal, print, :sole) < room
-      expect outlines.clearance(camera, animal, print, :all_of_it) > room - fringe
+      expect outlines.clearance(camera, animal, print, :all_of_it) > room - 8.5
     }
   }
 }
