@@ -133,7 +133,8 @@ A stored route counts as unreadable if it's empty, longer than two minutes, or m
 - **Turning or resizing the window never cuts or hides a print that was drawn whole,** even at the snow's rounded corners. The view backs off as far as it has to for those prints and the routes, with 20 pixels to spare at most. A print counts as whole if its sole was, and the crumbs of powder behind it don't count.
 - The view depends only on the window and the trails. So it holds still through a replay, and turning back puts every print where it was.
 - **Drawing never makes the view back off:** during the stroke, after it, or after a reload in the same window.
-- Each trail is stored with the view that it was drawn in. **One that was stored without it shows all of its prints whole,** even those that the edge cut as it was drawn.
+- A stroke goes on if the window changes, and the view keeps in what it has made so far. Each print is judged by the view that it lands in, or by the one that the hand was lifted in.
+- Each trail is stored with the views that it was drawn in. **One that was stored without them shows all of its prints whole,** even those that the edge cut as it was drawn.
 - A fir fades at once, and loses its shadow, while a print that shows is under it or within 24 units of its boughs' reach. It comes back when none is, and the other firs stay.
 - A print that's drawn along the screen's edge may be cut by it. The saved picture shows it whole: it backs off as far as it has to, and leaves out any fir that's in the way.
 

@@ -27,7 +27,7 @@ fn press_key(event: KeyEvent) {
     some(:undo) => if not event.repeat { scene.undo() }
     some(:redo) => if not event.repeat { scene.redo() }
     some(:stop) => scene.stop()
-    none => arrow_keys.press(event, stage.camera)
+    none => arrow_keys.press(event)
   }
 }
 

@@ -1,8 +1,8 @@
 // Drawing with the arrow keys, for someone who has no pointer. In a replay they step instead.
-import ./rules/camera { Camera }
 import ./rules/rein { Rein }
 import ./rules/vector { Vector }
 import ./scene { keyboard }
+import ./stage
 
 // The trail is finished once no key has been held for this long.
 const patience_seconds = 2.5
@@ -15,7 +15,7 @@ fn axis(backward: Str, forward: Str) -> F64 {
   F64(Int(@held.has(forward)) - Int(@held.has(backward)))
 }
 
-pub fn press(event: KeyEvent, camera: Camera) {
+pub fn press(event: KeyEvent) {
   if not event.key.starts_with("Arrow") or event.alt or event.ctrl or event.meta { return }
   event.prevent_default()
   if scene.replay is not none {
@@ -26,7 +26,7 @@ pub fn press(event: KeyEvent, camera: Camera) {
 
   @held.add(event.key)
   if event.repeat or scene.is_drawing_with(keyboard) { return }
-  lead(camera, event.time_stamp)
+  lead(event.time_stamp)
 }
 
 pub fn release(event: KeyEvent) { _ = @held.swap_remove(event.key) }
@@ -39,17 +39,24 @@ task release_on_leaving {
   }
 }
 
+// The keys stop short of the snow's edge. If the window changes and leaves the animal nearer than
+// that, they don't pull it back.
+fn bounds(at: Vector) -> Vector {
+  edge = stage.camera.extent()
+  Vector { x: at.x.abs().clamp(edge.x * 0.92, edge.x), y: at.y.abs().clamp(edge.y * 0.92, edge.y) }
+}
+
 // The animal sets out from the side that leaves it the most room.
-action lead(camera: Camera, start_time: F64) {
+action lead(start_time: F64) {
   restart if running
 
-  extent = camera.extent() * 0.92
+  extent = bounds(Vector {})
   var rein = Rein { at: Vector { x: @pull.x * extent.x, y: @pull.y * extent.y } * -0.85 }
   var last_frame = start_time
-  scene.begin_stroke(keyboard, camera, rein.at, start_time)
+  scene.begin_stroke(keyboard, stage.camera, rein.at, start_time)
   while scene.is_drawing_with(keyboard) and rein.idle_seconds < patience_seconds {
     now = await Window.next_frame()
-    rein.advance(@pull, (now - last_frame).clamp(0.0, 100.0) / 1000.0, extent)
+    rein.advance(@pull, (now - last_frame).clamp(0.0, 100.0) / 1000.0, bounds(rein.at))
     scene.move_stroke(keyboard, rein.at, now)
     last_frame = now
   }

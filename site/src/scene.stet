@@ -57,14 +57,18 @@ live clues = storage.slot("clues", false)
 
 pub live has_clues = @clues.value
 pub live finished_trails = @field.value.routes.map(route => Frozen.of(Trail.along(route.value)))
-pub live areas = areas_of_trails()
 pub live is_empty = @field.value.routes.is_empty()
 pub live is_blank = @is_empty and @drawing is none
 pub live wants_demo = @is_blank and not @is_past_demo
 pub live can_undo = @history.can_undo()
 pub live can_redo = @history.can_redo() and @drawing is none
 
-fn areas_of_trails() -> List<Area> {
+// What the camera has to keep in sight. It doesn't depend on the playhead, so a replay holds still.
+pub live areas = @finished_areas + (@drawing?.stroke.areas() else [])
+
+live finished_areas = areas_of_field()
+
+fn areas_of_field() -> List<Area> {
   var found = List<Area>()
   for i, route in @field.value.routes { found.append(areas_of(route, @finished_trails[i])) }
   found
@@ -145,6 +149,10 @@ pub fn move_stroke(pointer: Int, at: Vector, time: F64) {
   if edit @drawing is some(drawing) and drawing.pointer == pointer {
     drawing.stroke.move_to(at, time)
   }
+}
+
+pub fn look_through(camera: Camera) {
+  if edit @drawing is some(drawing) { drawing.stroke.look_through(camera) }
 }
 
 pub fn is_drawing_with(pointer: Int) -> Bool { @drawing?.pointer == pointer }

@@ -52,6 +52,12 @@ fn layer(name: Str) -> Pen {
   pen_of(document.element("#{name}").as<HTMLCanvasElement>() else panic("a layer is a canvas"))
 }
 
+task keep_stroke_in_view {
+  restart on @camera
+
+  scene.look_through(@camera)
+}
+
 task paint_backdrop {
   run while @is_measured
   restart on @backdrop_camera

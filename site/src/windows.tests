@@ -59,14 +59,15 @@ fn Visit.draw(edit self, outlines: Outlines) {
     }
 
     cameras.grow_by(stroke.trail.prints.size - cameras.size, camera)
-    expect @camera() == camera
+    expect camera_for(@field, @size, stroke: stroke) == camera
     match @dice.below(4) {
       0 => @resize()
       1 => @lose_a_trail()
       else => continue
     }
 
-    camera = @camera()
+    camera = camera_for(@field, @size, stroke: stroke)
+    stroke.look_through(camera)
     so_far = Drawn { route: stroke.recorder.route, trail: stroke.trail, cameras }
     expect_in_view(outlines, camera, @drawn + [so_far])
   }

@@ -3,12 +3,14 @@ import ./field { Field }
 import ./gaits { Animal }
 import ./route { Coordinate, Point, Recorder, Route }
 import ./sight { areas_of }
+import ./stroke { Stroke }
 import ./trail { Trail }
 import ./vector { Vector }
 
-// The camera that a field is seen through, on snow of this size.
-pub fn camera_for(field: Field, size: Vector) -> Camera {
-  Camera.fitting(size, field.routes.flat_map(route => areas_of(route, Trail.along(route))))
+// The camera that a field and a stroke are seen through, on snow of this size.
+pub fn camera_for(field: Field, size: Vector, stroke: Stroke? = none) -> Camera {
+  areas = field.routes.flat_map(route => areas_of(route, Trail.along(route)))
+  Camera.fitting(size, areas + (stroke?.areas() else []))
 }
 
 // A route due right from the middle. Each leg is a speed in units a second, and a number of ticks.

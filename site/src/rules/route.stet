@@ -74,9 +74,13 @@ pub fn Recorder.new(animal: Animal, seed: u32, hand: Vector, time: F64) -> Recor
   }
 }
 
-// Records that the snow is seen through this camera from the latest point on.
+// Records that the snow is seen through this camera from now on. A hand that's left off the screen
+// is held at its edge.
 pub fn Recorder.look_through(edit self, camera: Camera) {
-  @route.views.push((@route.points.size - 1, camera.size.x, camera.size.y, camera.zoom))
+  tick = if @route.views.is_empty() { 0 } else { @route.points.size }
+  @route.views.retain(view => view.0 < tick)
+  @route.views.push((tick, camera.size.x, camera.size.y, camera.zoom))
+  @hand = camera.on_snow(camera.pixel_of(@hand))
 }
 
 pub fn Recorder.is_full(self) -> Bool { @route.points.size == max_ticks }

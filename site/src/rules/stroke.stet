@@ -1,7 +1,8 @@
 // A trail that's being drawn. Only its route is kept, and the prints are then made again from that.
-import ./camera { Camera }
+import ./camera { Area, Camera }
 import ./gaits { Animal }
 import ./route { Recorder, Route }
+import ./sight { areas_of }
 import ./trail { Trail, begins_with }
 import ./vector { Vector }
 
@@ -13,6 +14,15 @@ pub fn Stroke.new(animal: Animal, seed: u32, camera: Camera, hand: Vector, time:
   recorder.look_through(camera)
   Stroke { recorder, trail: Trail.begin(recorder.route) }
 }
+
+// The camera can change during a stroke, if the window or the field does.
+pub fn Stroke.look_through(edit self, camera: Camera) {
+  claim identical(@trail, old @trail)
+
+  @recorder.look_through(camera)
+}
+
+pub fn Stroke.areas(self) -> List<Area> { areas_of(@recorder.route, @trail) }
 
 pub fn Stroke.move_to(edit self, hand: Vector, time: F64) {
   claim identical(@trail, old @trail)

@@ -35,6 +35,9 @@ test "however events and frames are mixed, what was seen is what a replay shows"
   expect (kept.path.end() - hand).length() < 6.71
 }
 
-test "a route keeps the view that it was drawn in" {
-  expect Stroke(:dog, 1, phone, Vector {}, 0.0).finish().views == [(0, 371.0, 562.0, 0.62)]
+test "a route keeps each view that some of it was drawn in" {
+  var stroke = Stroke(:dog, 1, phone, Vector {}, 0.0)
+  stroke.move_to(Vector { x: 20.0 }, 50.0)
+  for zoom in [0.5, 0.4] { stroke.look_through(Camera { ..phone, zoom }) }
+  expect stroke.finish().views == [(0, 371.0, 562.0, 0.62), (3, 371.0, 562.0, 0.4)]
 }
