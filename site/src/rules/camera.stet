@@ -15,20 +15,112 @@ const margin_to_spare = 17.5
 // `pixel_ratio` is how many of the device's own make one of them.
 pub data Camera { size: Vector, zoom: F64, pixel_ratio: F64 = 1.0 }
 
+// A round patch of snow, or with no radius, a place.
+pub data Disc { at: Vector, radius: F64 = 0.0 }
+
 // A box around the middle of the snow, with things in it that have to stay in sight. `reach` is
 // half of its size, and `seen_through` is the camera that they were drawn in front of.
 pub data Area { reach: Vector = Vector {}, seen_through: Camera? = none }
 
-pub fn Area.take_in(edit self, at: Vector, radius: F64) {
+// Whether none of a disc is beyond the box.
+pub spec fn Area.holds(self, disc: Disc) -> Bool {
+  Disc { at, radius } = disc
+  not (at.x.abs() + radius > @reach.x or at.y.abs() + radius > @reach.y)
+}
+
+pub fn Area.take_in(edit self, disc: Disc) {
+  Disc { at, radius } = disc
   @reach = Vector { x: max(@reach.x, at.x.abs() + radius), y: max(@reach.y, at.y.abs() + radius) }
 }
 
 // If the screen has been turned or narrowed since the trails were drawn, the camera backs off until
 // their areas fit.
 pub fn Camera.fitting(size: Vector, areas: [Area], pixel_ratio: F64 = 1.0) -> Camera {
+  claim identical(result, Camera { size, zoom: result.zoom, pixel_ratio })
+  claim if is_ordinary(size, areas) {
+    every area in areas {
+      leaves_room(result, area, 17.0) or shows_all_that_showed(result, area)
+    }
+  }
+
+  claim if is_ordinary(size, areas) { is_closest(result.zoom, size, areas) }
+
+  // It backs off only for an area that it leaves less than 18 pixels.
+  claim if is_ordinary(size, areas) and result.zoom != natural_zoom(size) {
+    result.zoom < natural_zoom(size) and any area in areas { not leaves_room(result, area, 18.0) }
+  }
+
   var zoom = natural_zoom(size)
-  for area in areas { zoom = min(zoom, area.closest_zoom(size)) }
-  Camera { size, zoom, pixel_ratio }
+  for i, area in areas {
+    invariant if is_ordinary(size, areas) { is_closest(zoom, size, areas[..i]) }
+
+    zoom = min(zoom, area.closest_zoom(size))
+  }
+
+  camera = Camera { size, zoom, pixel_ratio }
+  prove every area in areas {
+    if is_ordinary(size, areas) {
+      (leaves_room(camera, area, 17.0) or shows_all_that_showed(camera, area))
+        and if zoom == area.closest_zoom(size) { not leaves_room(camera, area, 18.0) }
+    }
+  } by {
+    if is_ordinary(size, areas) { closest_zoom_just_fits(camera, area) }
+  }
+
+  camera
+}
+
+// Whatever is drawn in front of a camera, and wherever it reaches, that camera needn't back off.
+pub proof fn drawing_never_backs_off(size: Vector, before: [Area], after: [Area]) {
+  require is_ordinary(size, before) and is_ordinary(size, after)
+  require every area in after {
+    before.has(area) or area.seen_through == Camera.fitting(size, before)
+  }
+
+  claim Camera.fitting(size, after).zoom >= Camera.fitting(size, before).zoom
+}
+
+proof fn closest_zoom_just_fits(camera: Camera, area: Area) {
+  require is_ordinary(camera.size, [area]) and 0.0 < camera.zoom <= 1.6
+  require camera.zoom <= area.closest_zoom(camera.size)
+  claim leaves_room(camera, area, 17.0) or shows_all_that_showed(camera, area)
+  claim if camera.zoom == area.closest_zoom(camera.size) { not leaves_room(camera, area, 18.0) }
+
+  side_fits(camera.size.x, area.reach.x, camera.zoom)
+  side_fits(camera.size.y, area.reach.y, camera.zoom)
+}
+
+proof fn side_fits(length: F64, reach: F64, zoom: F64) {
+  require 40.0 <= length <= 1e6, 0.0 <= reach <= 1e6, 0.0 < zoom <= 1.6
+  claim if zoom <= zoom_to_fit(length, reach) { reach * zoom + 17.0 <= length / 2.0 }
+}
+
+spec fn is_closest(zoom: F64, size: Vector, areas: [Area]) -> Bool {
+  0.0 < zoom <= natural_zoom(size)
+    and every area in areas { zoom <= area.closest_zoom(size) }
+    and (zoom == natural_zoom(size) or any area in areas { zoom == area.closest_zoom(size) })
+}
+
+// Whether there are this many pixels between an area and each edge of the screen.
+spec fn leaves_room(camera: Camera, area: Area, pixels: F64) -> Bool {
+  camera.zoom > 0.0
+    and area.reach.x * camera.zoom + pixels <= camera.size.x / 2.0
+    and area.reach.y * camera.zoom + pixels <= camera.size.y / 2.0
+}
+
+// Whether the screen is at least as large as the one that an area was drawn on, and no closer.
+spec fn shows_all_that_showed(camera: Camera, area: Area) -> Bool {
+  seen = area.seen_through else return false
+  0.0 < camera.zoom <= seen.zoom and camera.size.x >= seen.size.x and camera.size.y >= seen.size.y
+}
+
+// Whether the screen is at least 40 pixels each way, and no measure is over a million.
+spec fn is_ordinary(size: Vector, areas: [Area]) -> Bool {
+  40.0 <= size.x <= 1e6 and 40.0 <= size.y <= 1e6 and every area in areas {
+    0.0 <= area.reach.x <= 1e6
+      and 0.0 <= area.reach.y <= 1e6
+      and if area.seen_through is some(seen) { 0.0 < seen.zoom <= 1e6 }
+  }
 }
 
 // A screen that's no smaller than the one that an area was drawn on shows all that showed then, at
@@ -54,7 +146,8 @@ pub fn Camera.on_snow(self, pixel: Vector) -> Vector {
 pub fn Camera.pixel_of(self, at: Vector) -> Vector { at * @zoom + @size / 2.0 }
 
 // Whether all of a disc is on the screen, and clear of its rounded corners.
-pub fn Camera.shows(self, at: Vector, radius: F64) -> Bool {
+pub fn Camera.shows(self, disc: Disc) -> Bool {
+  Disc { at, radius } = disc
   across = at.x.abs() * @zoom - (@size.x / 2.0 - corner_radius)
   down = at.y.abs() * @zoom - (@size.y / 2.0 - corner_radius)
   is_in_corner = across > 0.0 and down > 0.0

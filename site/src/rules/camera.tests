@@ -25,10 +25,12 @@ test "it doesn't back off from what was drawn on this screen, or on a smaller on
 
 test "a disc shows if it's inside the edges and the rounded corners" {
   camera = Camera { size: laptop, zoom: 0.5 }
-  expect camera.shows(Vector { x: -1230.0 }, 10.0) and not camera.shows(Vector { x: -1231.0 }, 10.0)
-  expect camera.shows(Vector { y: 610.0 }, 10.0) and not camera.shows(Vector { y: 611.0 }, 10.0)
-  expect camera.shows(Vector { x: 1221.0, y: -601.0 }, 10.0)
-  expect not camera.shows(Vector { x: 1222.0, y: -602.0 }, 10.0)
+  for (x, y, shows) in [
+    (-1230.0, 0.0, true), (-1231.0, 0.0, false), (0.0, 610.0, true), (0.0, 611.0, false),
+    (1221.0, -601.0, true), (1222.0, -602.0, false),
+  ] {
+    expect camera.shows(Disc { at: Vector { x, y }, radius: 10.0 }) == shows
+  }
 }
 
 test "a place is found on the screen, and kept clear of the edge" {

@@ -1,6 +1,5 @@
 // What has to stay in sight of a trail: its route, and the prints that were whole as they landed.
-import ./board { Shape }
-import ./camera { Area }
+import ./camera { Area, Disc }
 import ./gaits { Animal, Foot }
 import ./route { Route, camera_of, position }
 import ./trail { Print, Trail }
@@ -8,38 +7,82 @@ import ./vector { Vector }
 
 // A sole's heel and toe, as discs that are just inside its outline, so that a print which looks
 // whole counts as whole. Each is how many units it's ahead of the print's middle, and its radius.
-table sole_ends(animal: Animal, foot: Foot) -> [(F64, F64); 2] {
-  :person | _                         => [(-12.5, 4.6), (10.5, 6.2)]
-  :dog    | _                         => [(-3.0, 6.5), (3.0, 9.5)]
-  :horse  | _                         => [(-0.5, 11.0), (1.5, 11.0)]
-  :hare   | :left_fore or :right_fore => [(-3.0, 2.4), (1.8, 3.9)]
-  :hare   | _                         => [(-13.0, 1.8), (8.3, 5.7)]
+table sole_ends(animal: Animal, foot: Foot) -> ((F64, F64), (F64, F64)) {
+  :person | _                         => ((-12.5, 4.6), (10.5, 6.2))
+  :dog    | _                         => ((-3.0, 6.5), (3.0, 9.5))
+  :horse  | _                         => ((-0.5, 11.0), (1.5, 11.0))
+  :hare   | :left_fore or :right_fore => ((-3.0, 2.4), (1.8, 3.9))
+  :hare   | _                         => ((-13.0, 1.8), (8.3, 5.7))
 }
 
 // An area for each view that the route was drawn in. If it has none, every print counts as whole.
 pub fn areas_of(route: Route, trail: Trail) -> List<Area> {
+  claim result.size == max(route.views.size, 1)
+  claim every i, view in route.views { result[i].seen_through == camera_of(view) }
+  claim every tick, point in route.points {
+    result[view_at(route, tick)].holds(Disc { at: position(point) })
+  }
+
+  claim every print in trail.prints { keeps(result, route, print) }
+
   var areas = route.views.map(view => Area { seen_through: camera_of(view) })
   if areas.is_empty() { areas.push(Area {}) }
-  for tick, point in route.points { areas[view_at(route, tick)].take_in(position(point), 0.0) }
-  for print in trail.prints {
+  spec empty = areas
+  for tick, point in route.points {
+    invariant has_same_views(areas, empty) and holds_points(areas, route, tick)
+
+    areas[view_at(route, tick)].take_in(Disc { at: position(point) })
+  }
+
+  for i, print in trail.prints {
+    invariant has_same_views(areas, empty) and holds_points(areas, route, route.points.size)
+    invariant every earlier in trail.prints[..i] { keeps(areas, route, earlier) }
+
     edit area = areas[view_at(route, print.step.tick)]
-    ends = heel_and_toe(route.animal, print)
-    if area.seen_through is some(camera) and not ends.all(end => camera.shows(end.at, end.radius)) {
+    (heel, toe) = heel_and_toe(route.animal, print)
+    if area.seen_through is some(camera) and not (camera.shows(heel) and camera.shows(toe)) {
       continue
     }
 
-    for end in ends { area.take_in(end.at, end.radius) }
+    area.take_in(heel)
+    area.take_in(toe)
   }
 
   areas
+}
+
+// Whether a print's area holds its sole, or else the view that it landed in cut that.
+spec fn keeps(areas: [Area], route: Route, print: Print) -> Bool {
+  index = view_at(route, print.step.tick)
+  area = areas.get(index) else return false
+  (heel, toe) = heel_and_toe(route.animal, print)
+  was_cut = route.views.get(index) is some(view)
+    and not (camera_of(view).shows(heel) and camera_of(view).shows(toe))
+  was_cut or (area.holds(heel) and area.holds(toe))
+}
+
+spec fn holds_points(areas: [Area], route: Route, count: Int) -> Bool {
+  every tick in 0..count {
+    route.points.get(tick) is some(point)
+      and areas.get(view_at(route, tick)) is some(area)
+      and area.holds(Disc { at: position(point) })
+  }
+}
+
+spec fn has_same_views(areas: [Area], others: [Area]) -> Bool {
+  areas.size == others.size
+    and every i, area in areas { identical(area.seen_through, others[i].seen_through) }
 }
 
 fn view_at(route: Route, tick: Int) -> Int {
   max(route.views.partition_point(view => view.0 <= tick) - 1, 0)
 }
 
-fn heel_and_toe(animal: Animal, print: Print) -> List<Shape> {
+fn heel_and_toe(animal: Animal, print: Print) -> (Disc, Disc) {
+  (heel, toe) = sole_ends(animal, print.step.foot)
   forward = Vector.along(print.pose.heading)
-  sole_ends(animal, print.step.foot)
-    .map(((ahead, radius)) => Shape { at: print.pose.at + forward * ahead, radius })
+  (
+    Disc { at: print.pose.at + forward * heel.0, radius: heel.1 },
+    Disc { at: print.pose.at + forward * toe.0, radius: toe.1 },
+  )
 }

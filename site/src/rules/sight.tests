@@ -19,7 +19,8 @@ test "the discs are just inside each painted sole, and its rim fades within 8.5 
     for turn in 0..72 {
       pose = Pose { at: Vector { x: 50.0 }, heading: tau * F64(turn) / 72.0 }
       print = Print { ..landed, pose }
-      room = heel_and_toe(animal, print).map(end => 100.0 - end.at.x - end.radius).min() else 0.0
+      (heel, toe) = heel_and_toe(animal, print)
+      room = 100.0 - max(heel.at.x + heel.radius, toe.at.x + toe.radius)
       expect room - 3.0 < outlines.clearance(camera, animal, print, :sole) < room
       expect outlines.clearance(camera, animal, print, :all_of_it) > room - 8.5
     }
