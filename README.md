@@ -67,6 +67,15 @@ These hold for every animal and every route. The files are in `site/src/rules`.
 - A replay calls for just the prints whose time has come, and leaves a trail only when they all have. The finished field calls for every print.
 - The saved picture's frame takes in every print, with 20 units all round. That's for screens and places of up to a million units.
 
+**The view** (`camera` and `sight`)
+
+These are for snow of at least 40 pixels each way, and measures of up to a million.
+
+- The view leaves 17 pixels between its edges and each route, each sole that was whole in the view that it landed in, and every sole of a trail that has no views. The exception is for what was drawn on snow no larger than this, where the view may instead be no closer than it was then.
+- It backs off only if it leaves one of the trails' boxes less than 18 pixels. That a box is no larger than its route and its whole prints need is only tested.
+- What's drawn in a view never makes that view back off. That the page stores the view that it's showing is only tested.
+- Here a sole is two discs, for its heel and its toe. That they match the painted print, that 17 pixels take in its rim at a corner, and finding which view it landed in and whether that cut it, are only tested.
+
 **Stepping and Clues** (`steering`, `labels` and `reading`)
 
 - Which prints a replay calls for depends only on the moment. The moment that's worked out for Next adds one footfall and nothing else, and there's none only when every print shows. Back's takes away just the newest footfall, and there's none only on empty snow. After a Next, Back gives the same prints as before, and from a footfall the very same moment. What Back gives is proved for a replay that starts on empty snow, and that each does is only tested.
@@ -92,6 +101,7 @@ They begin at the route, and not at the pointer. They end at the list of prints,
 - That a burst too brief to change the gait still leaves longer strides on the snow than a slow walk.
 - That the animal keeps within half a second of the hand, even in a flick across the screen.
 - That every print is painted: as it's drawn, after a replay, and in the saved picture. The tests decode the PNG and look for each one, at the screen's edge, under a fir and on a phone too. How the picture looks was checked by eye.
+- That no window cuts a print that was drawn whole, and that turning back puts it where it was. Random visits draw at the edges and in the corners, and change the window between strokes and during them. Each print's painted outline is held against the snow's rounded edge.
 - That no fir hides a print on the screen: while it's drawn, in a replay and afterward, in each corner that has one, and on several sizes of screen.
 - That damage to one stored trail costs no other, whatever is put in place of any part of its text, and wherever the field is cut off. Damage that leaves a readable trail, such as one changed digit, isn't noticed.
 - That Undo and then Redo gives back the very same field, on the screen and in storage. Random runs of them, with drawing, reloads and another tab, are compared with a plain list.
@@ -106,7 +116,7 @@ Of the sound, only the switch and which steps start one are tested, and nobody h
 
 ### Checked as it runs
 
-A stored route counts as unreadable if it's empty, longer than two minutes, or more than 20,000 units across or down from the middle.
+A stored route counts as unreadable if it's empty, longer than two minutes, or more than 20,000 units across or down from the middle, or if one of its views has a size or a zoom that isn't above 0 and at most a million.
 
 ## Other rules and limits
 
@@ -130,7 +140,7 @@ A stored route counts as unreadable if it's empty, longer than two minutes, or m
 - On a full field, a step either way shows within a quarter of a second, and a jump of the slider takes no longer than opening the page.
 - A print's number is its footfall's place in the stride, in its gait's color. It stands beside the print, at the first of twelve places around it that's free, and off every other print if it can. No two numbers overlap, and none hides a print that has a number. The later print chooses first, so an earlier one goes without if later ones have left it no room, or have put a number on it.
 - A sign stays whole on the snow. Its place is 60 units to one side of where its gait begins, moved in from the edge if need be. **It moves up to 80 pixels from there,** in steps of 8, to keep off the prints that show, the numbers and the earlier signs. In the demo it keeps off the invitation too. If there's no such room, it covers the invitation first, then prints, then numbers, and another sign last. So a sign or a number may shift as a new print lands.
-- **Turning or resizing the window never cuts or hides a print that was drawn whole,** even at the snow's rounded corners. The view backs off as far as it has to for those prints and the routes, with 20 pixels to spare at most. A print counts as whole if its sole was, and the crumbs of powder behind it don't count.
+- **Turning or resizing the window never cuts or hides a print that was drawn whole,** even at the snow's rounded corners. The view backs off as far as it has to for those prints and the routes, with 20 pixels to spare at most. A print counts as whole if its sole was, and the crumbs of powder behind it don't count. Numbers don't shrink as the view backs off, so with Clues on they can crowd small prints, by the rule above.
 - The view depends only on the window and the trails. So it holds still through a replay, and turning back puts every print where it was.
 - **Drawing never makes the view back off:** during the stroke, after it, or after a reload in the same window.
 - A stroke goes on if the window changes, and the view keeps in what it has made so far. Each print is judged by the view that it lands in, or by the one that the hand was lifted in.
@@ -142,7 +152,7 @@ A stored route counts as unreadable if it's empty, longer than two minutes, or m
 
 Everything is in `site/src`, apart from the scripts in `test/`.
 
-- `rules/` has no vars or views. `route` records the hand, `hand` reads its speed, `trail` leads an animal along the route, `stepper` picks each foot and gait, and `stride` says where it lands. `stroke` keeps a route and its trail together while they're drawn. `steering` finds a replay's footfalls, and `labels` finds room for the numbers and signs. The longer proofs' lemmas are in `rules/proofs/`.
+- `rules/` has no vars or views. `route` records the hand, `hand` reads its speed, `trail` leads an animal along the route, `stepper` picks each foot and gait, and `stride` says where it lands. `stroke` keeps a route and its trail together while they're drawn. `sight` finds what has to stay in view of a trail, and `camera` fits that to the screen. `steering` finds a replay's footfalls, and `labels` finds room for the numbers and signs. The longer proofs' lemmas are in `rules/proofs/`.
 - `paint/` draws on canvases. There are no image files for the prints: `soles` describes each foot, and `relief` presses it into the snow and lights it.
 - `scene.stet` has the state, and the files beside it are the views, the keys and the sound.
 

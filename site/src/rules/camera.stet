@@ -1,6 +1,8 @@
 // How the snow fits the screen. The middle of one is always the middle of the other.
 import ./vector { Vector }
 
+part proofs/camera
+
 // A screen of this many pixels shows a unit as one pixel. Others show about as much snow.
 const usual_area = 1240.0 * 620.0
 
@@ -37,18 +39,20 @@ pub fn Area.take_in(edit self, disc: Disc) {
 // their areas fit.
 pub fn Camera.fitting(size: Vector, areas: [Area], pixel_ratio: F64 = 1.0) -> Camera {
   claim identical(result, Camera { size, zoom: result.zoom, pixel_ratio })
+
+  // Every area is clear of the edges, or is cut no more than it was as it was drawn.
   claim if is_ordinary(size, areas) {
     every area in areas {
       leaves_room(result, area, 17.0) or shows_all_that_showed(result, area)
     }
   }
 
-  claim if is_ordinary(size, areas) { is_closest(result.zoom, size, areas) }
-
   // It backs off only for an area that it leaves less than 18 pixels.
   claim if is_ordinary(size, areas) and result.zoom != natural_zoom(size) {
     result.zoom < natural_zoom(size) and any area in areas { not leaves_room(result, area, 18.0) }
   }
+
+  claim if is_ordinary(size, areas) { is_closest(result.zoom, size, areas) }
 
   var zoom = natural_zoom(size)
   for i, area in areas {
@@ -78,27 +82,6 @@ pub proof fn drawing_never_backs_off(size: Vector, before: [Area], after: [Area]
   }
 
   claim Camera.fitting(size, after).zoom >= Camera.fitting(size, before).zoom
-}
-
-proof fn closest_zoom_just_fits(camera: Camera, area: Area) {
-  require is_ordinary(camera.size, [area]) and 0.0 < camera.zoom <= 1.6
-  require camera.zoom <= area.closest_zoom(camera.size)
-  claim leaves_room(camera, area, 17.0) or shows_all_that_showed(camera, area)
-  claim if camera.zoom == area.closest_zoom(camera.size) { not leaves_room(camera, area, 18.0) }
-
-  side_fits(camera.size.x, area.reach.x, camera.zoom)
-  side_fits(camera.size.y, area.reach.y, camera.zoom)
-}
-
-proof fn side_fits(length: F64, reach: F64, zoom: F64) {
-  require 40.0 <= length <= 1e6, 0.0 <= reach <= 1e6, 0.0 < zoom <= 1.6
-  claim if zoom <= zoom_to_fit(length, reach) { reach * zoom + 17.0 <= length / 2.0 }
-}
-
-spec fn is_closest(zoom: F64, size: Vector, areas: [Area]) -> Bool {
-  0.0 < zoom <= natural_zoom(size)
-    and every area in areas { zoom <= area.closest_zoom(size) }
-    and (zoom == natural_zoom(size) or any area in areas { zoom == area.closest_zoom(size) })
 }
 
 // Whether there are this many pixels between an area and each edge of the screen.
