@@ -71,8 +71,8 @@ These hold for every animal and every route. The files are in `site/src/rules`.
 
 These are for snow of at least 40 pixels each way, and measures of up to a million.
 
-- The view leaves 17 pixels between its edges and each route, each sole that was whole in the view that it landed in, and every sole of a trail that has no views. The exception is for what was drawn on snow no larger than this, where the view may instead be no closer than it was then.
-- It backs off only if it leaves one of the trails' boxes less than 18 pixels. That a box is no larger than its route and its whole prints need is only tested.
+- The view leaves 17 pixels between its edges and each route, each sole that was whole in the view that it landed in, and every sole of a trail that has no views. If the snow is at least as wide and as tall as when they were drawn, it may instead show all that showed then.
+- A box is found around what has to stay in, and a view that has backed off leaves some box less than 18 pixels. That the boxes are no larger than they need be is only tested.
 - What's drawn in a view never makes that view back off. That the page stores the view that it's showing is only tested.
 - Here a sole is two discs, for its heel and its toe. That they match the painted print, that 17 pixels take in its rim at a corner, and finding which view it landed in and whether that cut it, are only tested.
 
