@@ -1,10 +1,12 @@
 // Draws on the page as a hand would. Positions are pixels from the snow's top left corner.
 import json
 import test_tabs { BoundingBox, BrowserTab, TestColor, css, open_tab, wait }
+import ./outlines { Outlines }
 import ./rules/camera { Camera }
 import ./rules/field { Field }
-import ./rules/helpers { camera_for }
-import ./rules/trail { Trail }
+import ./rules/gaits { Animal }
+import ./rules/helpers { cameras_for }
+import ./rules/trail { Print, Trail }
 import ./rules/vector { Vector }
 
 pub fn snow() -> Text { css(".stage") }
@@ -13,6 +15,23 @@ pub fn open_page() -> BrowserTab {
   tab = open_tab("/")
   tab.set_frame_rate(20)
   wait(100ms)
+  tab
+}
+
+pub fn turn(tab: BrowserTab, width: Int, height: Int) {
+  tab.resize(width, height)
+  wait(100ms)
+}
+
+pub fn reload(tab: BrowserTab) {
+  tab.reload()
+  wait(100ms)
+}
+
+pub fn open_in(width: Int, height: Int, animal: Str) -> BrowserTab {
+  tab = open_page()
+  turn(tab, width, height)
+  tab.click(animal)
   tab
 }
 
@@ -30,6 +49,20 @@ pub fn slide(tab: BrowserTab, from: F64, to: F64, y: F64, speed: F64) {
   }
 }
 
+// Moves the pointer down a column, at `speed` pixels a second.
+pub fn slide_down(tab: BrowserTab, x: F64, from: F64, to: F64, speed: F64) {
+  moves = Int(((to - from) / speed / 0.05).round())
+  for i in 1..=moves {
+    wait(50ms)
+    tab.point_at(snow(), x, from + (to - from) * F64(i) / F64(moves))
+  }
+}
+
+pub fn lift(tab: BrowserTab) {
+  tab.pointer_up()
+  wait(2s)
+}
+
 // Waits for the animal to get to where the hand is now.
 pub fn wait_for_animal() { wait(400ms) }
 
@@ -37,8 +70,7 @@ pub fn wait_for_animal() { wait(400ms) }
 pub fn draw(tab: BrowserTab, from: F64, to: F64, y: F64, speed: F64) {
   press(tab, from, y)
   slide(tab, from, to, y, speed)
-  tab.pointer_up()
-  wait(2s)
+  lift(tab)
 }
 
 // A dog that walks, trots, gallops and then rests.
@@ -113,27 +145,63 @@ pub fn stored_field(tab: BrowserTab) -> Field {
   json.decode<Field>(tab.stored(:local, "field") else panic("something has been drawn"))
 }
 
-// The camera that the page sees the kept trails through.
-pub fn screen_camera(tab: BrowserTab) -> Camera {
+pub fn snow_size(tab: BrowserTab) -> Vector {
   box = tab.bounding_box(snow())
-  camera_for(stored_field(tab), Vector { x: box.width.round(), y: box.height.round() })
+  Vector { x: box.width.round(), y: box.height.round() }
 }
 
-pub fn kept_places(tab: BrowserTab) -> List<Vector> {
-  stored_field(tab).routes.flat_map(route => Trail.along(route.value).prints.map(it => it.pose.at))
+// The camera that the page sees each kept trail through.
+pub fn screen_cameras(tab: BrowserTab) -> List<Camera> {
+  cameras_for(stored_field(tab), snow_size(tab))
 }
+
+// The same, for trails that were all drawn in one window.
+pub fn screen_camera(tab: BrowserTab) -> Camera {
+  cameras = screen_cameras(tab)
+  expect cameras.all(it => it == cameras[0])
+  cameras[0]
+}
+
+pub data KeptPrint { camera: Camera, animal: Animal, print: Print }
+
+pub fn kept_prints(tab: BrowserTab) -> List<KeptPrint> {
+  cameras = screen_cameras(tab)
+  var kept = List<KeptPrint>()
+  for i, route in stored_field(tab).routes {
+    for print in Trail.along(route.value).prints {
+      kept.push(KeptPrint { camera: cameras[i], animal: route.animal, print })
+    }
+  }
+
+  kept
+}
+
+pub fn kept_places(tab: BrowserTab) -> List<Vector> { kept_prints(tab).map(it => it.print.pose.at) }
 
 pub fn kept_pixels(tab: BrowserTab) -> List<Vector> {
-  camera = screen_camera(tab)
-  kept_places(tab).map(at => camera.on_screen(at, margin: 1.0))
+  kept_prints(tab).map(it => it.camera.on_screen(it.print.pose.at, margin: 1.0))
 }
 
 // The color that the page has painted in the middle of each print that's kept.
 pub fn shown_prints(tab: BrowserTab) -> List<TestColor> {
-  camera = screen_camera(tab)
-  kept_places(tab).map(at => {
-    pixel = camera.on_screen(at)
+  kept_prints(tab).map(it => {
+    pixel = it.camera.on_screen(it.print.pose.at)
     tab.color_at(css("#prints"), pixel.x, pixel.y)
+  })
+}
+
+// A print that moves by even part of a pixel changes these, which run from its middle to its rim.
+pub fn colors_around(tab: BrowserTab, pixels: [Vector]) -> List<TestColor> {
+  pixels.flat_map(it => [0.0, 2.0, 4.0].map(x => tab.color_at(css("#prints"), it.x - x, it.y)))
+}
+
+// How many of the kept prints the page has painted where they belong, and clear of the snow's edge.
+pub fn whole_prints(tab: BrowserTab) -> Int {
+  outlines = Outlines()
+  kept_prints(tab).count(it => {
+    pixel = it.camera.on_screen(it.print.pose.at, margin: 1.0)
+    outlines.clearance(it.camera, it.animal, it.print, :all_of_it) >= 0.0
+      and tab.color_at(css("#prints"), pixel.x, pixel.y).a > 100
   })
 }
 

@@ -1,62 +1,10 @@
-import test_tabs { BrowserTab, TestColor, css, wait }
+import test_tabs { BrowserTab, css, wait }
 import ./helpers {
-  boxes_on_snow, draw, kept_pixels, middle, open_page, press, screen_camera, seek, shown_prints,
-  slide, snow, stored_field, wait_for_animal, walked,
+  boxes_on_snow, colors_around, draw, kept_pixels, lift, middle, open_in, press, reload, seek,
+  shown_prints, slide, slide_down, stored_field, turn, wait_for_animal, walked, whole_prints,
 }
-import ./outlines { Outlines }
-import ./rules/trail { Trail }
-import ./rules/vector { Vector }
 
 with test_tabs
-
-fn turn(tab: BrowserTab, width: Int, height: Int) {
-  tab.resize(width, height)
-  wait(100ms)
-}
-
-fn reload(tab: BrowserTab) {
-  tab.reload()
-  wait(100ms)
-}
-
-fn open_in(width: Int, height: Int, animal: Str) -> BrowserTab {
-  tab = open_page()
-  turn(tab, width, height)
-  tab.click(animal)
-  tab
-}
-
-// Moves the pointer down a column, at `speed` pixels a second.
-fn slide_down(tab: BrowserTab, x: F64, from: F64, to: F64, speed: F64) {
-  moves = Int(((to - from) / speed / 0.05).round())
-  for i in 1..=moves {
-    wait(50ms)
-    tab.point_at(snow(), x, from + (to - from) * F64(i) / F64(moves))
-  }
-}
-
-fn lift(tab: BrowserTab) {
-  tab.pointer_up()
-  wait(2s)
-}
-
-// How many of the kept prints the page has painted where they belong, and clear of the snow's edge.
-fn whole_prints(tab: BrowserTab) -> Int {
-  (camera, outlines) = (screen_camera(tab), Outlines())
-  clearances = stored_field(tab).routes.flat_map(route => {
-    Trail.along(route.value).prints
-      .map(print => outlines.clearance(camera, route.animal, print, :all_of_it))
-  })
-
-  var count = 0
-  for i, pixel in kept_pixels(tab) {
-    if clearances[i] >= 0.0 and tab.color_at(css("#prints"), pixel.x, pixel.y).a > 100 {
-      count += 1
-    }
-  }
-
-  count
-}
 
 // A person's six prints, made on a phone that's held sideways.
 fn walk_down_a_phone() -> BrowserTab {
@@ -125,11 +73,6 @@ test "a trail that was stored without its window shows every print whole" {
   reload(tab)
   expect kept_pixels(tab).size == 6 and whole_prints(tab) == 6
   expect tab.count(css(".toasts [data-kind]")) == 0
-}
-
-// A print that moves by even part of a pixel changes these, which run from its middle to its rim.
-fn colors_around(tab: BrowserTab, pixels: [Vector]) -> List<TestColor> {
-  pixels.flat_map(it => [0.0, 2.0, 4.0].map(x => tab.color_at(css("#prints"), it.x - x, it.y)))
 }
 
 test "a stroke along a laptop's edge moves no other print, while it's drawn or afterward" {

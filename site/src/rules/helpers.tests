@@ -13,6 +13,11 @@ pub fn camera_for(field: Field, size: Vector, stroke: Stroke? = none) -> Camera 
   Camera.fitting(size, areas + (stroke?.areas() else []))
 }
 
+// The camera that each of a field's trails is seen through.
+pub fn cameras_for(field: Field, size: Vector) -> List<Camera> {
+  List.filled(field.routes.size, camera_for(field, size))
+}
+
 // A route due right from the middle. Each leg is a speed in units a second, and a number of ticks.
 pub fn straight_route(animal: Animal, legs: [(Int, Int)], seed: u32 = 7) -> Route {
   var points: List<Point> = [(0, 0)], fiftieths = 0
