@@ -2,6 +2,7 @@
 import json
 import test_tabs { BoundingBox, BrowserTab, TestColor, css, open_tab, wait }
 import ./outlines { Outlines }
+import ./png { Picture }
 import ./rules/camera { Camera }
 import ./rules/field { Field }
 import ./rules/gaits { Animal }
@@ -162,14 +163,14 @@ pub fn screen_camera(tab: BrowserTab) -> Camera {
   cameras[0]
 }
 
-pub data KeptPrint { camera: Camera, animal: Animal, print: Print }
+pub data KeptPrint { trail: Int, camera: Camera, animal: Animal, print: Print }
 
 pub fn kept_prints(tab: BrowserTab) -> List<KeptPrint> {
   cameras = screen_cameras(tab)
   var kept = List<KeptPrint>()
   for i, route in stored_field(tab).routes {
     for print in Trail.along(route.value).prints {
-      kept.push(KeptPrint { camera: cameras[i], animal: route.animal, print })
+      kept.push(KeptPrint { trail: i, camera: cameras[i], animal: route.animal, print })
     }
   }
 
@@ -199,10 +200,15 @@ pub fn colors_around(tab: BrowserTab, pixels: [Vector]) -> List<TestColor> {
 pub fn whole_prints(tab: BrowserTab) -> Int {
   outlines = Outlines()
   kept_prints(tab).count(it => {
-    pixel = it.camera.on_screen(it.print.pose.at, margin: 1.0)
-    outlines.clearance(it.camera, it.animal, it.print, :all_of_it) >= 0.0
-      and tab.color_at(css("#prints"), pixel.x, pixel.y).a > 100
+    outlines.clearance(it.camera, it.animal, it.print, :all_of_it) >= 0.0 and is_painted(tab, it)
   })
+}
+
+// This looks toward the heel, since the middle of a paw is between its pads.
+pub fn is_painted(tab: BrowserTab, kept: KeptPrint) -> Bool {
+  pose = kept.print.pose
+  pixel = kept.camera.on_screen(pose.at - Vector.along(pose.heading) * 3.0, margin: 1.0)
+  tab.color_at(css("#prints"), pixel.x, pixel.y).a > 100
 }
 
 // Presses Save, and gives the PNG.
@@ -220,4 +226,17 @@ pub fn save(tab: BrowserTab) -> List<u8> {
   file = tab.downloads()[count]
   expect file.name == "footprints.png"
   file.body
+}
+
+// A print's hollow is darker than the open snow, and lighter than a fir's needles or the border.
+pub fn shows_print(picture: Picture, camera: Camera, at: Vector) -> Bool {
+  pixel = (at * camera.zoom + camera.size / 2.0) * (2400.0 / max(camera.size.x, camera.size.y))
+  (x, y) = (48 + Int(pixel.x), 48 + Int(pixel.y))
+  if not (4 <= x < picture.width - 4 and 4 <= y < picture.height - 4) { return false }
+  var darkest = 255
+  for across in -4..=4 {
+    for down in -4..=4 { darkest = min(darkest, picture.red_at(x + across, y + down)) }
+  }
+
+  80 <= darkest <= 200
 }

@@ -5,7 +5,7 @@ import ./outlines { Outlines, Part }
 import ./rules/camera { Camera, natural_zoom }
 import ./rules/field { Field }
 import ./rules/gaits { Animal }
-import ./rules/helpers { camera_for }
+import ./rules/helpers { camera_for, sideways, upright }
 import ./rules/labels { lay_out }
 import ./rules/playback { portions_at }
 import ./rules/route { Route, position }
@@ -136,9 +136,6 @@ test "no window cuts a print that was drawn whole or wastes room, and drawing ne
     expect_in_view(outlines, visit.camera(), visit.drawn)
   }
 }
-
-const upright = Vector { x: 371.0, y: 562.0 }
-const sideways = Vector { x: 776.0, y: 270.0 }
 
 test "a trail that a turn of the phone leaves at the edge has room for every number" (seed: u32) {
   (animal, size, turned, from, to, ms) = each(

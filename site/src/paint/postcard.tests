@@ -1,26 +1,13 @@
 import test_tabs { BrowserTab, css, wait }
 import ../helpers {
   boxes_on_snow, draw, draw_every_gait, kept_places, middle, open_page, save, screen_camera,
-  stored_field,
+  shows_print, stored_field,
 }
 import ../png { Picture }
 import ../rules/gaits { Gait }
 import ../rules/vector { Vector }
 
 with test_tabs
-
-// A print's hollow is darker than the open snow, and lighter than a fir's needles or the border.
-fn shows_print(picture: Picture, camera: Camera, at: Vector) -> Bool {
-  pixel = (at * camera.zoom + camera.size / 2.0) * (2400.0 / max(camera.size.x, camera.size.y))
-  (x, y) = (48 + Int(pixel.x), 48 + Int(pixel.y))
-  if not (4 <= x < picture.width - 4 and 4 <= y < picture.height - 4) { return false }
-  var darkest = 255
-  for across in -4..=4 {
-    for down in -4..=4 { darkest = min(darkest, picture.red_at(x + across, y + down)) }
-  }
-
-  80 <= darkest <= 200
-}
 
 fn is_on_screen(tab: BrowserTab, camera: Camera, at: Vector) -> Bool {
   pixel = camera.on_screen(at)

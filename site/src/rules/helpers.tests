@@ -7,6 +7,10 @@ import ./stroke { Stroke }
 import ./trail { Trail }
 import ./vector { Vector }
 
+// A phone's snow, in a window of 390 by 800, and of 800 by 390.
+pub const upright = Vector { x: 371.0, y: 562.0 }
+pub const sideways = Vector { x: 776.0, y: 270.0 }
+
 // The camera that a field and a stroke are seen through, on snow of this size.
 pub fn camera_for(field: Field, size: Vector, stroke: Stroke? = none) -> Camera {
   areas = field.routes.flat_map(route => areas_of(route, Trail.along(route)))
@@ -16,6 +20,20 @@ pub fn camera_for(field: Field, size: Vector, stroke: Stroke? = none) -> Camera 
 // The camera that each of a field's trails is seen through.
 pub fn cameras_for(field: Field, size: Vector) -> List<Camera> {
   List.filled(field.routes.size, camera_for(field, size))
+}
+
+// A straight stroke from one pixel to another on fresh snow, at 100 pixels a second.
+pub fn slow_route(animal: Animal, size: Vector, from: (F64, F64), to: (F64, F64)) -> Frozen<Route> {
+  camera = Camera.fitting(size, [])
+  (start, end) = (Vector { x: from.0, y: from.1 }, Vector { x: to.0, y: to.1 })
+  ms = 10.0 * (end - start).length()
+  var stroke = Stroke(animal, u32(Int(animal)), camera, camera.on_snow(start), 0.0)
+  for i in 1..=200 {
+    part = F64(i) / 200.0
+    stroke.move_to(camera.on_snow(start.toward(end, part)), ms * part)
+  }
+
+  Frozen.of(stroke.finish())
 }
 
 // A route due right from the middle. Each leg is a speed in units a second, and a number of ticks.

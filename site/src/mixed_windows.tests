@@ -1,0 +1,160 @@
+// Trails that are drawn in several windows, on one field.
+import json
+import test_tabs { BrowserTab, css, wait }
+import ./helpers {
+  boxes_on_snow, colors_around, draw, is_painted, kept_pixels, kept_prints, lift, middle, open_in,
+  press, reload, save, screen_cameras, seek, shown_prints, shows_print, slide_down, snow_size,
+  stored_field, turn, walked, whole_prints,
+}
+import ./png { Picture }
+import ./rules/camera { Camera }
+import ./rules/field { Field }
+import ./rules/helpers as rule_helpers { sideways, slow_route, upright }
+import ./rules/vector { Vector }
+
+with test_tabs
+
+fn lead_down(tab: BrowserTab, animal: Str, x: F64) {
+  tab.click(animal)
+  press(tab, x, 80.0)
+  slide_down(tab, x, 80.0, 480.0, 100.0)
+  lift(tab)
+}
+
+fn lead_across(tab: BrowserTab, animal: Str, y: F64) {
+  tab.click(animal)
+  draw(tab, 100.0, 680.0, y, 100.0)
+}
+
+fn open_upright_on(stored: Str) -> BrowserTab {
+  tab = open_in(390, 800, "Dog")
+  tab.store(:local, "field", stored, is_heard: false)
+  reload(tab)
+  tab
+}
+
+// Whether the page has painted each print of a trail where fresh snow would have it.
+fn is_full_size(tab: BrowserTab, trail: Int) -> Bool {
+  screen_cameras(tab)[trail] == Camera.fitting(snow_size(tab), [])
+    and kept_prints(tab).all(it => it.trail != trail or is_painted(tab, it))
+}
+
+test "a slow finger walks after each turn of the phone, and each trail goes back as it was drawn" {
+  set_time_limit(600s)
+  tab = open_in(390, 800, "Dog")
+  lead_down(tab, "Dog", 185.0)
+  expect walked(tab) == "24 prints"
+  dog_as_drawn = shown_prints(tab)
+
+  turn(tab, 800, 390)
+  dog_turned = (kept_pixels(tab), shown_prints(tab))
+  lead_across(tab, "Horse", 135.0)
+  expect walked(tab) == "24 prints" and is_full_size(tab, 1) and whole_prints(tab) == 48
+  (pixels, colors) = (kept_pixels(tab), shown_prints(tab))
+  expect pixels[..24] == dog_turned.0 and colors[..24] == dog_turned.1
+
+  turn(tab, 390, 800)
+  expect shown_prints(tab)[..24] == dog_as_drawn
+  lead_down(tab, "Person", 100.0)
+  expect walked(tab) == "12 prints" and is_full_size(tab, 2) and whole_prints(tab) == 60
+
+  turn(tab, 800, 390)
+  expect kept_pixels(tab)[24..48] == pixels[24..] and shown_prints(tab)[24..48] == colors[24..]
+  before_hare = kept_pixels(tab)
+  lead_across(tab, "Hare", 200.0)
+  expect walked(tab) == "32 prints" and is_full_size(tab, 3)
+  finished = shown_prints(tab)
+  expect finished.size == 92 and kept_pixels(tab)[..60] == before_hare
+
+  tab.click("Undo")
+  tab.click("Redo")
+  expect shown_prints(tab) == finished
+  reload(tab)
+  expect shown_prints(tab) == finished
+}
+
+test "each ring and number is at its own print, and the picture arranges them as the screen does" {
+  set_time_limit(600s)
+  tab = open_upright_on(json.encode(Field {
+    routes: [
+      slow_route(:dog, upright, (185.0, 80.0), (185.0, 480.0)),
+      slow_route(:horse, sideways, (100.0, 135.0), (680.0, 135.0)),
+      slow_route(:person, upright, (100.0, 80.0), (100.0, 480.0)),
+    ],
+  }))
+
+  expect is_full_size(tab, 0) and is_full_size(tab, 2) and whole_prints(tab) == 60
+  (prints, pixels, colors) = (kept_prints(tab), kept_pixels(tab), shown_prints(tab))
+  picture = Picture.read(save(tab))
+  for kept in prints { expect shows_print(picture, kept.camera, kept.print.pose.at) }
+
+  tab.click("Clues")
+  tab.click("Replay")
+  seek(tab, "min")
+  for i, pixel in pixels {
+    tab.click("Next")
+    (rings, zoom) = (boxes_on_snow(tab, ".ring"), prints[i].camera.zoom)
+    expect rings.size == 1 and (middle(rings[0]) - pixel).length() < 0.1
+    expect (rings[0].width - 48.0 * zoom).abs() < 0.1
+
+    // A sole reaches up to 18 units, and a number's middle is 9 pixels beyond, on a whole pixel.
+    number = boxes_on_snow(tab, ".place:last-child")[0]
+    expect (middle(number) - pixel).length() < 18.0 * zoom + 9.8
+  }
+
+  expect tab.is_disabled("Next") and shown_prints(tab) == colors
+}
+
+test "trails that were drawn in one window shrink together, and cross where they did" {
+  set_time_limit(300s)
+  tab = open_in(390, 800, "Dog")
+  lead_down(tab, "Dog", 185.0)
+  tab.click("Person")
+  draw(tab, 105.0, 265.0, 340.0, 100.0)
+  expect walked(tab) == "6 prints"
+  as_drawn = kept_pixels(tab).map(it => it - upright / 2.0)
+
+  turn(tab, 800, 390)
+  turned = kept_pixels(tab).map(it => it - sideways / 2.0)
+  scale = turned[0].length() / as_drawn[0].length()
+  expect scale < 0.6 and whole_prints(tab) == 30
+  for i, pixel in turned { expect (pixel - as_drawn[i] * scale).length() < 0.001 }
+}
+
+test "a dog walks on a phone, across a horse's trot from a laptop" {
+  set_time_limit(300s)
+  tab = open_in(1280, 800, "Horse")
+  draw(tab, 100.0, 1140.0, 300.0, 400.0)
+  turn(tab, 390, 800)
+  lead_down(tab, "Dog", 185.0)
+  expect walked(tab) == "24 prints" and is_full_size(tab, 1) and whole_prints(tab) == 44
+}
+
+// A dog's walk, and then a horse's trot and a person's jog, each in a view that had backed off.
+const small_trails: Str = embed "small_trails.json"
+
+test "trails that were stored small open with the same prints, and don't shrink a new one" {
+  set_time_limit(400s)
+  tab = open_upright_on(small_trails)
+  expect [0, 1, 2].map(trail => kept_prints(tab).count(it => it.trail == trail)) == [24, 40, 26]
+  expect whole_prints(tab) == 90 and tab.count(css(".toasts [data-kind]")) == 0
+  lead_down(tab, "Dog", 280.0)
+  expect walked(tab) == "48 prints" and is_full_size(tab, 3)
+}
+
+test "the arrow keys lead an animal as they do on fresh snow, beside a trail that has backed off" {
+  set_time_limit(240s)
+  horse = slow_route(:horse, sideways, (100.0, 135.0), (680.0, 135.0))
+  routes = [Field {}, Field { routes: [horse] }].map(field => {
+    tab = open_upright_on(json.encode(field))
+    tab.key_down("down")
+    wait(3s)
+    tab.key_up("down")
+    tab.press("escape")
+    route = stored_field(tab).routes[field.routes.size]
+    tab.close()
+    (route.points, route.views)
+  })
+
+  expect routes[0] == routes[1]
+}
