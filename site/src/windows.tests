@@ -5,7 +5,7 @@ import ./outlines { Outlines, Part }
 import ./rules/camera { Camera, natural_zoom }
 import ./rules/field { Field }
 import ./rules/gaits { Animal }
-import ./rules/helpers { camera_for, sideways, upright }
+import ./rules/helpers { camera_for, cameras_for, sideways, upright }
 import ./rules/labels { lay_out }
 import ./rules/playback { portions_at }
 import ./rules/route { Route, position }
@@ -13,25 +13,26 @@ import ./rules/stroke { Stroke }
 import ./rules/trail { Trail }
 import ./rules/vector { Vector }
 
-// `cameras` has the one that each print landed in front of.
-data Drawn { route: Route, trail: Trail, cameras: List<Camera> }
+// `cameras` has the one that each print landed in front of. `window` is the size of the snow, and
+// is none if that changed during the stroke.
+data Drawn { route: Route, trail: Trail, cameras: List<Camera>, window: Vector? }
 
 type Visit { dice: random.Rng, size: Vector, field: Field = Field {}, drawn: List<Drawn> = [] }
 
-fn Visit.camera(self) -> Camera { camera_for(@field, @size) }
+fn Visit.cameras(self) -> List<Camera> { cameras_for(@field, @size) }
 
-// Most windows are new ones, but some differ from the last by a few pixels, or only in scale.
+// Some windows are new ones, and some have been drawn in. Others differ from the last by a few
+// pixels, or only in scale.
 fn Visit.resize(edit self) {
-  (x, y) = match @dice.below(4) {
-    0 => (@size.x + F64(@dice.below(7) - 3), @size.y + F64(@dice.below(7) - 3))
-    1 => {
-      scale = 0.5 + 1.5 * @dice.float()
-      (@size.x * scale, @size.y * scale)
-    }
-    else => (2400.0 * @dice.float(), 1400.0 * @dice.float())
+  used = @drawn.filter_map(it => it.window)
+  size = match @dice.below(6) {
+    0 => @size + Vector { x: F64(@dice.below(7) - 3), y: F64(@dice.below(7) - 3) }
+    1 => @size * (0.5 + 1.5 * @dice.float())
+    2 | 3 if not used.is_empty() => used[@dice.below(used.size)]
+    else => Vector { x: 2400.0 * @dice.float(), y: 1400.0 * @dice.float() }
   }
 
-  @size = Vector { x: x.round().clamp(280.0, 4000.0), y: y.round().clamp(144.0, 2400.0) }
+  @size = Vector { x: size.x.round().clamp(280.0, 4000.0), y: size.y.round().clamp(144.0, 2400.0) }
 }
 
 // The edges and corners come up often, and so does a pointer that has left the snow.
@@ -47,7 +48,7 @@ fn Visit.anywhere_along(edit self, length: F64) -> F64 {
 // The hand goes toward one place and then another, and may rest at either. Meanwhile the window may
 // change, or another tab may take a trail away.
 fn Visit.draw(edit self, outlines: Outlines) {
-  var hand = @any_pixel(), time = 0.0, camera = @camera(), cameras = List<Camera>()
+  var hand = @any_pixel(), time = 0.0, camera = camera_for(@field, @size), cameras = List<Camera>()
   animal = Animal.all[@dice.below(4)]
   var stroke = Stroke(animal, u32(@dice.below(1000)), camera, camera.on_snow(hand), time)
   for _ in 0..2 {
@@ -59,8 +60,8 @@ fn Visit.draw(edit self, outlines: Outlines) {
     }
 
     cameras.grow_by(stroke.trail.prints.size - cameras.size, camera)
-    expect camera_for(@field, @size, stroke: stroke) == camera
-    match @dice.below(4) {
+    expect camera_for(Field {}, @size, stroke: stroke) == camera
+    match @dice.below(6) {
       0 => @resize()
       1 => @lose_a_trail()
       else => continue
@@ -68,15 +69,16 @@ fn Visit.draw(edit self, outlines: Outlines) {
 
     camera = camera_for(@field, @size, stroke: stroke)
     stroke.look_through(camera)
-    so_far = Drawn { route: stroke.recorder.route, trail: stroke.trail, cameras }
-    expect_in_view(outlines, camera, @drawn + [so_far])
+    so_far = Drawn { route: stroke.recorder.route, trail: stroke.trail, cameras, window: none }
+    expect_in_view(outlines, camera, [so_far])
   }
 
-  route = stroke.finish()
-  expect @field.add(Frozen.of(route)) == 0 and @camera() == camera
+  (route, before) = (stroke.finish(), @cameras())
+  expect @field.add(Frozen.of(route)) == 0 and @cameras() == before + [camera]
   trail = Trail.along(route)
   cameras.grow_by(trail.prints.size - cameras.size, camera)
-  @drawn.push(Drawn { route, trail, cameras })
+  has_one_window = route.views.all(view => (view.1, view.2) == (@size.x, @size.y))
+  @drawn.push(Drawn { route, trail, cameras, window: if has_one_window { @size } else { none } })
 }
 
 // This takes out any trail, as Undo does the newest and a full field the oldest.
@@ -88,9 +90,25 @@ fn Visit.lose_a_trail(edit self) {
 }
 
 fn Visit.reload(edit self) {
-  before = @camera()
+  before = @cameras()
   @field = Field.read(json.encode(@field)) else panic("a stored field reads back")
-  expect @camera() == before
+  expect @cameras() == before
+}
+
+// A trail shares its camera with those from the same window, and the others have no say in it.
+fn Visit.check(self, outlines: Outlines) {
+  cameras = @cameras()
+  for i, drawn in @drawn {
+    if drawn.window is none {
+      expect_in_view(outlines, cameras[i], [drawn])
+    } else if @drawn[..i].find_where(it => it.window == drawn.window) is some(earlier) {
+      expect cameras[i] == cameras[earlier]
+    } else {
+      expect_in_view(outlines, cameras[i], @drawn.filter(it => it.window == drawn.window))
+    }
+
+    if drawn.window == @size { expect drawn.cameras.all(it => it == cameras[i]) }
+  }
 }
 
 fn expect_in_view(outlines: Outlines, camera: Camera, drawn: [Drawn]) {
@@ -119,7 +137,7 @@ fn expect_in_view(outlines: Outlines, camera: Camera, drawn: [Drawn]) {
   expect camera.zoom == natural or (camera.zoom < natural and spare <= 20.0)
 }
 
-test "no window cuts a print that was drawn whole or wastes room, and drawing never moves the view" (
+test "a stroke is as on fresh snow and moves no trail, and no window cuts a print or wastes room" (
   seed: u32,
 ) {
   set_time_limit(120s)
@@ -128,12 +146,12 @@ test "no window cuts a print that was drawn whole or wastes room, and drawing ne
   for _ in 0..300 {
     match visit.dice.below(10) {
       0..=3 => visit.resize()
-      4..=6 if visit.drawn.size < 3 => visit.draw(outlines)
+      4..=7 if visit.drawn.size < 5 => visit.draw(outlines)
       9 => visit.reload()
       else => visit.lose_a_trail()
     }
 
-    expect_in_view(outlines, visit.camera(), visit.drawn)
+    visit.check(outlines)
   }
 }
 
