@@ -92,12 +92,17 @@ pub live is_paused = @replay is not none and @is_held
 pub live moment_ahead = if @replay_moment is some(now) { next_footfall(now, @trails) } else { none }
 pub live moment_behind = if @replay_moment is some(now) { step_back(now, @trails) } else { none }
 
-pub live ringed_prints = if @is_paused { newest_prints() } else { List<Print>() }
+// Until a trail's first print lands, this is a footfall of the trail before.
+pub live ringed_footfall = if @is_paused and @playhead is some(now) {
+  newest_footfall(now, @trails)
+} else {
+  none
+}
 
-fn newest_prints() -> List<Print> {
-  now = @playhead else return []
-  footfall = newest_footfall(now, @trails) else return []
+pub live ringed_prints = if @ringed_footfall is some(footfall) {
   prints_of(footfall, @trails).list()
+} else {
+  List<Print>()
 }
 
 // How far the hand is ahead of the playhead. A replay or a demo has no hand.
@@ -113,7 +118,7 @@ pub live signs = if @has_clues {
 
 fn newest_signs() -> List<Sign> {
   portion = @portions.last() else return []
-  signs_beside(@trails[@portions.size - 1].value, portion.count)
+  signs_beside(@trails, @portions.size - 1, portion.count)
 }
 
 pub fn toggle_clues() { @clues.set(not @has_clues) }

@@ -1,25 +1,26 @@
 // Small signs beside a trail, which name each gait where it begins, and the numbers of its prints.
 import page
 import ./rules/board { Shape }
-import ./rules/camera { Camera }
 import ./rules/labels { Label, Labels, lay_out }
 import ./rules/vector { Vector }
 import ./scene
+import ./stage
 
-pub view Signs(camera: Camera) {
+pub view Signs() {
   var labels = Labels {}
 
   // A live value would be worked out at every frame of a stroke, and not just as a print lands.
   task find_room {
-    restart on camera, scene.portions, scene.signs, scene.has_clues
+    restart on stage.size, stage.cameras, scene.portions, scene.signs, scene.has_clues
 
     @labels = lay_out(
-      camera,
+      stage.size,
+      stage.cameras,
       scene.trails,
       scene.portions,
       scene.signs,
       has_numbers: scene.has_clues,
-      words: invitation(camera),
+      words: invitation(),
     )
   }
 
@@ -35,10 +36,10 @@ pub view Signs(camera: Camera) {
 }
 
 // The words in the middle of the demo.
-fn invitation(camera: Camera) -> Shape? {
+fn invitation() -> Shape? {
   if not scene.is_blank { return none }
   box = try page.rect(".invitation")
-  Shape { at: camera.size / 2.0, half: Vector { x: box.width, y: box.height } / 2.0 }
+  Shape { at: stage.size / 2.0, half: Vector { x: box.width, y: box.height } / 2.0 }
 }
 
 view Tag(label: Label, text_size: F64, ...span) {

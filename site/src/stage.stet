@@ -9,7 +9,7 @@ import ./paint/tracks { Tracks }
 import ./paint/trees { Trees, firs_over }
 import ./rules/camera { Camera }
 import ./rules/framing { print_radius }
-import ./rules/playback { places_shown }
+import ./rules/playback { pixels_shown }
 import ./rules/vector { Vector }
 import ./scene
 import ./signs { Signs }
@@ -19,7 +19,7 @@ const max_pixel_ratio = 2.0
 
 const snowfall_ms = 1600.0
 
-var size = Vector { x: 1240.0, y: 620.0 }
+pub var size = Vector { x: 1240.0, y: 620.0 }
 var pixel_ratio = 1.0
 var is_measured = false
 var tracks = Tracks()
@@ -28,11 +28,17 @@ var air_camera: Camera? = none
 
 pub live camera = Camera.fitting(@size, scene.areas, pixel_ratio: @pixel_ratio)
 
+// The camera that each trail is seen through.
+pub live cameras = scene.trails.map(_ => @camera)
+pub live finished_cameras = scene.finished_trails.map(_ => @camera)
+
 // The trees stay in the corners, however far the camera backs off.
 live backdrop_camera = Camera.fitting(@size, [], pixel_ratio: @pixel_ratio)
 
+live playhead_camera = @cameras.get(scene.playhead?.trail else 0) else @backdrop_camera
+
 live firs_in_the_way =
-  firs_over(places_shown(scene.trails, scene.portions), @camera, @backdrop_camera)
+  firs_over(pixels_shown(@cameras, scene.trails, scene.portions), @backdrop_camera)
 
 fn measure(stage: HTMLElement) {
   if stage.client_width == 0 or stage.client_height == 0 { return }
@@ -85,20 +91,27 @@ fn prefers_stillness() -> Bool { Window.matches_media("(prefers-reduced-motion: 
 
 task paint_prints {
   run while @is_measured
-  restart on @camera, scene.portions, scene.replay
+  restart on @backdrop_camera, @cameras, scene.portions, scene.replay
 
   may_go_back = scene.replay is not none
-  @tracks.show(layer("prints"), @camera, scene.trails, scene.portions, may_go_back: may_go_back)
+  @tracks.show(
+    layer("prints"),
+    @backdrop_camera,
+    @cameras,
+    scene.trails,
+    scene.portions,
+    may_go_back: may_go_back,
+  )
 }
 
 task paint_air {
   run while @is_measured
-  restart on @camera, scene.playhead, scene.is_paused
+  restart on @playhead_camera, scene.playhead, scene.is_paused
 
-  air = layer("air")
-  if @air_camera == @camera { wipe(air, @camera) } else { fit(air, @camera) }
+  (air, lens) = (layer("air"), @playhead_camera)
+  if @air_camera == lens { wipe(air, lens) } else { fit(air, lens) }
 
-  @air_camera = @camera
+  @air_camera = lens
   now = scene.playhead else return
   trail = scene.trails.get(now.trail) else return
   paint_flying_powder(air, trail, now.time)
@@ -171,16 +184,18 @@ pub view Stage() {
     <canvas id="air"></canvas>
     <canvas id="trees"></canvas>
     <Rings/>
-    <Signs camera={@camera}/>
+    <Signs/>
     if scene.is_blank and not snow_over_prints.running { <Invitation/> }
   </div>
 }
 
 view Rings() {
-  width = 2.0 * print_radius * @camera.zoom
+  footfall = scene.ringed_footfall else return
+  lens = @cameras[footfall.trail]
+  width = 2.0 * print_radius * lens.zoom
 
   for i, print in scene.ringed_prints key i {
-    at = @camera.pixel_of(print.pose.at)
+    at = lens.pixel_of(print.pose.at)
     <span class="ring" style.left="{at.x}px" style.top="{at.y}px" style.width="{width}px"></span>
   }
 }

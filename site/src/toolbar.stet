@@ -51,7 +51,8 @@ fn let_it_snow() {
 // through.
 fn save_picture() {
   scene.end_stroke()
-  picture = postcard(stage.camera, scene.finished_trails, has_clues: scene.has_clues)
+  picture =
+    postcard(stage.size, stage.finished_cameras, scene.finished_trails, has_clues: scene.has_clues)
   if await picture.blob("image/png") is some(png) {
     Files.download(File([png], "footprints.png", type: "image/png"))
     toasts.show("Your picture is in your downloads.", kind: :success)

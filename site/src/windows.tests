@@ -172,6 +172,6 @@ test "a trail that a turn of the phone leaves at the edge has room for every num
   route = Frozen.of(stroke.finish())
   trails = [Frozen.of(Trail.along(route))]
   backed_off = camera_for(Field { routes: [route] }, turned)
-  labels = lay_out(backed_off, trails, portions_at(none, trails), [], has_numbers: true)
+  labels = lay_out(turned, [backed_off], trails, portions_at(none, trails), [], has_numbers: true)
   expect labels.numbers.size == trails[0].prints.size
 }

@@ -30,7 +30,12 @@ pub fn fit(pen: Pen, camera: Camera) {
   size = camera.size * camera.pixel_ratio
   pen.canvas.width = max(size.x.round(), 1.0)
   pen.canvas.height = max(size.y.round(), 1.0)
-  scale = camera.zoom * camera.pixel_ratio
+  aim(pen, camera)
+}
+
+// Has the pen paint through this camera, and leaves what's on the canvas.
+pub fn aim(pen: Pen, camera: Camera) {
+  (size, scale) = (camera.size * camera.pixel_ratio, camera.zoom * camera.pixel_ratio)
   pen.set_transform(scale, 0, 0, scale, size.x / 2.0, size.y / 2.0)
 }
 

@@ -1,11 +1,12 @@
 // The finished field as a picture to keep, with a border and a caption.
 import browser
 import ../rules/camera { Camera }
-import ../rules/framing { framing, print_places }
+import ../rules/framing { framings }
 import ../rules/labels { lay_out }
-import ../rules/playback { portions_at }
+import ../rules/playback { pixels_shown, portions_at }
 import ../rules/reading { signs_shown, who_was_here }
 import ../rules/trail { Trail }
+import ../rules/vector { Vector }
 import ./canvas { Pen, spare_pen, spare_pen_for }
 import ./clues { paint_clues }
 import ./snow { paint_snow }
@@ -17,26 +18,26 @@ const longer_side = 2400.0
 const border = 48
 const caption_height = 170
 
-// `screen` is the camera that the trails are seen through, so the picture is framed the same,
-// unless that would cut off a print.
+// `size` is the snow's on the screen, and `screens` has the camera that each trail is seen through
+// there. So the picture is framed the same, unless that would cut off a print.
 pub fn postcard(
-  screen: Camera,
+  size: Vector,
+  screens: [Camera],
   trails: [Frozen<Trail>],
   has_clues: Bool = false,
 ) -> HTMLCanvasElement {
-  pixel_ratio = longer_side / max(screen.size.x, screen.size.y)
-  backdrop = Camera.fitting(screen.size, [], pixel_ratio: pixel_ratio)
-  places = print_places(trails)
-  camera = framing(Camera { ..screen, pixel_ratio }, places)
+  pixel_ratio = longer_side / max(size.x, size.y)
+  backdrop = Camera.fitting(size, [], pixel_ratio: pixel_ratio)
+  cameras = framings(screens.map(screen => Camera { ..screen, pixel_ratio }), trails)
   (snow, prints, trees) = (spare_pen_for(backdrop), spare_pen(1, 1), spare_pen_for(backdrop))
   portions = portions_at(none, trails)
   var tracks = Tracks()
   paint_snow(snow, backdrop)
-  tracks.show(prints, camera, trails, portions)
-  paint_trees(trees, backdrop, firs_over(places, camera, backdrop))
+  tracks.show(prints, backdrop, cameras, trails, portions)
+  paint_trees(trees, backdrop, firs_over(pixels_shown(cameras, trails, portions), backdrop))
   if has_clues {
-    labels = lay_out(camera, trails, portions, signs_shown(trails, portions), has_numbers: true)
-    paint_clues(trees, camera, labels)
+    signs = signs_shown(trails, portions)
+    paint_clues(trees, backdrop, lay_out(size, cameras, trails, portions, signs, has_numbers: true))
   }
 
   card = spare_pen(snow.canvas.width + 2 * border, snow.canvas.height + border + caption_height)

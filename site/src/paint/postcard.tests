@@ -4,6 +4,7 @@ import ../helpers {
   shows_print, stored_field,
 }
 import ../png { Picture }
+import ../rules/framing { framing }
 import ../rules/gaits { Gait }
 import ../rules/vector { Vector }
 
@@ -146,7 +147,14 @@ test "numbers and signs are whole in the picture, even at a phone's edge and und
   camera = framing(screen_camera(tab), kept_places(tab))
   trails = stored_field(tab).routes.map(route => Frozen.of(Trail.along(route.value)))
   portions = portions_at(none, trails)
-  labels = lay_out(camera, trails, portions, signs_shown(trails, portions), has_numbers: true)
+  labels = lay_out(
+    camera.size,
+    [camera],
+    trails,
+    portions,
+    signs_shown(trails, portions),
+    has_numbers: true,
+  )
   expect labels.numbers.size >= kept_places(tab).size - 4 and labels.signs.size == 1
   for label in labels.numbers.map(it => it.label) + labels.signs {
     expect ink_of_label(picture, camera, label.gait, label.box.at, label.box.half) > 0

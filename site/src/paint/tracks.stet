@@ -3,10 +3,10 @@ import browser
 import ../rules/board { Shape }
 import ../rules/camera { Camera }
 import ../rules/gaits { Animal }
-import ../rules/playback { Portion, only_adds, places_shown }
+import ../rules/playback { Portion, only_adds }
 import ../rules/trail { Print, Trail }
 import ../rules/vector { Vector }
-import ./canvas { Pen, fit, spare_pen, spare_pen_for }
+import ./canvas { Pen, aim, fit, spare_pen, spare_pen_for }
 import ./powder { paint_crumbs }
 import ./stamps { Stamps }
 
@@ -24,35 +24,41 @@ data Snapshot { painted: List<Portion>, picture: HTMLCanvasElement }
 
 pub type Tracks {
   stamps: Stamps,
-  camera: Camera? = none,
+  screen: Camera? = none,
+  cameras: List<Camera> = [],
   painted: List<Portion> = [],
   snapshots: List<Snapshot> = [],
 }
 
 pub fn Tracks.new() -> Tracks { Tracks { stamps: Stamps() } }
 
+// `screen` sizes the canvas, and `cameras` has the one that each trail is seen through.
 pub fn Tracks.show(
   edit self,
   pen: Pen,
-  camera: Camera,
+  screen: Camera,
+  cameras: [Camera],
   trails: [Frozen<Trail>],
   portions: [Portion],
   may_go_back: Bool = false,
 ) {
-  if @camera != camera { @drop_snapshots() }
-  if may_go_back and @camera == camera and @patch_to_lift(trails, portions) is some(patch) {
+  kept = min(@cameras.size, cameras.size)
+  has_moved = @screen != screen or @cameras[..kept] != cameras[..kept]
+  @screen = screen
+  @cameras = cameras.list()
+  if has_moved { @drop_snapshots() }
+  if may_go_back and not has_moved and @patch_to_lift(trails, portions) is some(patch) {
     // A clip would change how the crumbs on its edge are shaded, so this paints on a spare canvas.
-    spare = spare_pen_for(camera)
+    spare = spare_pen_for(screen)
     @painted = []
     @paint_on(spare, trails, portions, within: patch)
-    copy_patch(pen, camera, spare.canvas, patch)
+    copy_patch(pen, screen, spare.canvas, patch)
     discard(spare.canvas)
     return
   }
 
-  if @camera != camera or not only_adds(@painted, portions) {
-    fit(pen, camera)
-    @camera = camera
+  if has_moved or not only_adds(@painted, portions) {
+    fit(pen, screen)
     @painted = []
   }
 
@@ -81,11 +87,12 @@ fn Tracks.paint_on(
   spacing = snapshot_spacing(pen, trails)
   var count = total(@painted)
   for i, portion in portions {
-    trail = trails[i]
+    (trail, camera) = (trails[i], @cameras[i])
+    aim(pen, camera)
     done = @painted.get(i)?.count else 0
     for index in done..portion.count {
       print = trail.prints[index]
-      if within is some(patch) and not patch.overlaps(painted_area(print.pose.at)) { continue }
+      if within is some(patch) and not patch.overlaps(painted_area(camera, print)) { continue }
       paint_crumbs(pen, print)
       @stamps.press(pen, trail.animal(), print)
       count += 1
@@ -98,24 +105,33 @@ fn Tracks.paint_on(
   @painted = portions.list()
 }
 
-// A print and its crumbs are inside this, with a few pixels to spare.
-fn painted_area(at: Vector) -> Shape { Shape { at, half: Vector { x: 90.0, y: 90.0 } } }
+// A print and its crumbs are inside this part of the screen, with a few pixels to spare.
+fn painted_area(camera: Camera, print: Print) -> Shape {
+  Shape { at: camera.pixel_of(print.pose.at), half: Vector { x: 90.0, y: 90.0 } * camera.zoom }
+}
 
-// If `portions` only takes back one or two prints, as a step does, the snow that they touch.
+// If `portions` only takes back one or two prints, as a step does, the pixels that they touch.
 fn Tracks.patch_to_lift(self, trails: [Frozen<Trail>], portions: [Portion]) -> Shape? {
   if not (1 <= total(@painted) - total(portions) <= 2) { return none }
   if not only_adds(portions, @painted) { return none }
-  lifted = places_shown(trails, @painted)[total(portions)..].list()
+  var lifted = List<Shape>()
+  for i, portion in @painted {
+    staying = portions.get(i)?.count else 0
+    for print in trails[i].prints[staying..portion.count] {
+      lifted.push(painted_area(@cameras[i], print))
+    }
+  }
+
   (first, last) = (lifted[0], lifted[lifted.size - 1])
-  span = Vector { x: (last.x - first.x).abs(), y: (last.y - first.y).abs() }
-  area = painted_area(first.toward(last, 0.5))
-  Shape { ..area, half: area.half + span / 2.0 }
+  span = Vector { x: (last.at.x - first.at.x).abs(), y: (last.at.y - first.at.y).abs() }
+  larger = if first.half.x > last.half.x { first } else { last }
+  Shape { at: first.at.toward(last.at, 0.5), half: larger.half + span / 2.0 }
 }
 
 // The edges are on whole pixels, or they'd leave seams.
-fn copy_patch(pen: Pen, camera: Camera, picture: HTMLCanvasElement, patch: Shape) {
-  from = camera.pixel_of(patch.at - patch.half) * camera.pixel_ratio
-  size = patch.half * (2.0 * camera.zoom * camera.pixel_ratio)
+fn copy_patch(pen: Pen, screen: Camera, picture: HTMLCanvasElement, patch: Shape) {
+  from = (patch.at - patch.half) * screen.pixel_ratio
+  size = patch.half * (2.0 * screen.pixel_ratio)
   pen.save()
   pen.reset_transform()
   pen.begin_path()

@@ -30,13 +30,11 @@ fn Fir.trunk(self, camera: Camera) -> Vector {
   Vector { x: @corner.0 * (extent.x - @inset.0), y: @corner.1 * (extent.y - @inset.1) }
 }
 
-// The firs that would hide any of these prints. The firs are seen through `backdrop`, and the
-// prints through `camera`, which may have backed off.
-pub fn firs_over(places: [Vector], camera: Camera, backdrop: Camera) -> List<Fir> {
-  scale = camera.zoom / backdrop.zoom
+// The firs that would hide a print at any of these pixels.
+pub fn firs_over(pixels: [Vector], camera: Camera) -> List<Fir> {
   firs.filter(fir => {
-    trunk = fir.trunk(backdrop)
-    places.any(at => (at * scale - trunk).length() < fir.radius + print_radius)
+    (trunk, reach) = (camera.pixel_of(fir.trunk(camera)), (fir.radius + print_radius) * camera.zoom)
+    pixels.any(at => (at - trunk).length() < reach)
   })
 }
 

@@ -6,6 +6,17 @@ import ./vector { Vector }
 // No foot reaches this far from the middle of its print.
 pub const print_radius = 24.0
 
+// The camera that each trail is seen through on the screen, with all of them backed off alike until
+// every print is in.
+pub fn framings(screens: [Camera], trails: [Frozen<Trail>]) -> List<Camera> {
+  var scale = 1.0
+  for i, trail in trails {
+    scale = min(scale, framing(screens[i], print_places(trail)).zoom / screens[i].zoom)
+  }
+
+  screens.map(screen => Camera { ..screen, zoom: screen.zoom * scale })
+}
+
 // A foot lands beside its route, or behind where that begins, so a print can be off the screen.
 // This is the screen's camera, backed off until none is.
 pub fn framing(screen: Camera, places: [Vector]) -> Camera {
@@ -33,14 +44,12 @@ pub fn framing(screen: Camera, places: [Vector]) -> Camera {
   camera
 }
 
-pub fn print_places(trails: [Frozen<Trail>]) -> List<Vector> {
-  claim every trail in trails {
-    every print in trail.prints {
-      any at in result { identical(at, print.pose.at) }
-    }
+fn print_places(trail: Trail) -> List<Vector> {
+  claim every print in trail.prints {
+    any at in result { identical(at, print.pose.at) }
   }
 
-  trails.flat_map(trail => trail.prints.map(print => print.pose.at))
+  trail.prints.map(print => print.pose.at)
 }
 
 // The closest that a camera of this size can be, and still see the whole of a print.

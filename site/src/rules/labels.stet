@@ -60,9 +60,11 @@ spec fn is_true(number: Number, trails: [Frozen<Trail>], portions: [Portion]) ->
     and number.label.text == "{1 + earlier_beats.count(it => it.wait > 0)}"
 }
 
-// The signs keep off `words` too, if they can.
+// `size` is the snow's, and there's a camera for each trail. The signs keep off `words` too, if
+// they can.
 pub fn lay_out(
-  camera: Camera,
+  size: Vector,
+  cameras: [Camera],
   trails: [Frozen<Trail>],
   portions: [Portion],
   signs: [Sign],
@@ -73,16 +75,17 @@ pub fn lay_out(
 
   if signs.is_empty() and not has_numbers { return Labels {} }
 
-  // The text doesn't shrink as the camera backs off, or much on a phone.
-  text_size = (14.4 * natural_zoom(camera.size)).round().clamp(12.0, 14.0)
-  var prints = Board(camera.size)
+  // The text doesn't shrink as a camera backs off, or much on a phone.
+  text_size = (14.4 * natural_zoom(size)).round().clamp(12.0, 14.0)
+  var ground = Ground(size, cameras, words)
   for i, portion in portions {
     for print in trails[i].prints[..portion.count] {
-      prints.add(print_shape(camera, trails[i].animal(), print))
+      sole = print_shape(cameras[i], trails[i].animal(), print)
+      ground.prints.add(sole)
+      ground.rims.add(Shape { ..sole, radius: sole.radius + rim * cameras[i].zoom })
     }
   }
 
-  var ground = Ground(camera, prints, words)
   numbers = if has_numbers {
     ground.place_numbers(trails, portions, text_size)
   } else {
@@ -93,34 +96,38 @@ pub fn lay_out(
 }
 
 // A box as near to `at` as it can be on whole pixels, and whole on the snow.
-fn box_on_snow(camera: Camera, at: Vector, half: Vector) -> Shape {
+fn box_on_snow(size: Vector, at: Vector, half: Vector) -> Shape {
   (across, down) = (half.x + edge_margin, half.y + edge_margin)
-  x = max(across, min(at.x.round(), camera.size.x - across))
-  y = max(down, min(at.y.round(), camera.size.y - down))
+  x = max(across, min(at.x.round(), size.x - across))
+  y = max(down, min(at.y.round(), size.y - down))
   Shape { at: Vector { x, y }, half }
 }
 
 // What's on the snow so far. A number is a disc, but other labels keep out of the box around it.
 // `middles` has the middle of each print that has a number, which no disc may hide.
 type Ground {
-  camera: Camera,
-  prints: Board,
+  size: Vector,
+  cameras: List<Camera>,
   words: Shape?,
+  prints: Board,
+  rims: Board,
   number_boxes: Board,
   number_discs: Board,
   middles: Board,
   signs: Board,
 }
 
-fn Ground.new(camera: Camera, take prints: Board, words: Shape?) -> Ground {
+fn Ground.new(size: Vector, cameras: [Camera], words: Shape?) -> Ground {
   Ground {
-    camera,
-    prints,
+    size,
+    cameras: cameras.list(),
     words,
-    number_boxes: Board(camera.size),
-    number_discs: Board(camera.size),
-    middles: Board(camera.size),
-    signs: Board(camera.size),
+    prints: Board(size),
+    rims: Board(size),
+    number_boxes: Board(size),
+    number_discs: Board(size),
+    middles: Board(size),
+    signs: Board(size),
   }
 }
 
@@ -142,7 +149,8 @@ fn Ground.place_numbers(
       invariant every number in numbers { is_true(number, trails, portions) }
 
       print = trails[trail].prints[index]
-      box = @take_room_beside(animal, print, text_size / 2.0 + 2.0) else continue
+      sole = print_shape(@cameras[trail], animal, print)
+      box = @take_room_beside(print, sole, text_size / 2.0 + 2.0) else continue
       place = place_in_stride(animal, print.step.gait, print.step.foot)
       label = Label { text: "{place}", gait: print.step.gait, box }
       numbers.push(Number { trail, print: index, label })
@@ -153,17 +161,16 @@ fn Ground.place_numbers(
 }
 
 // The box for a print's number. It's none if the print can't be seen, or there's no room beside it.
-fn Ground.take_room_beside(edit self, animal: Animal, print: Print, radius: F64) -> Shape? {
-  sole = print_shape(@camera, animal, print)
+fn Ground.take_room_beside(edit self, print: Print, sole: Shape, radius: F64) -> Shape? {
   middle = Shape { at: sole.at, radius: sole.radius / 2.0 }
-  is_on_snow = sole.overlaps(Shape { at: @camera.size / 2.0, half: @camera.size / 2.0 })
+  is_on_snow = sole.overlaps(Shape { at: @size / 2.0, half: @size / 2.0 })
   if not is_on_snow or not @number_discs.has_room(middle) { return none }
 
   var best: Shape? = none
   for turn in number_turns {
     angle = print.pose.heading + F64(print.step.foot.side) * (pi / 2.0 + turn * pi / 6.0)
     beside = sole.at + Vector.along(angle) * (sole.radius + radius + 1.0)
-    box = box_on_snow(@camera, beside, Vector { x: radius, y: radius })
+    box = box_on_snow(@size, beside, Vector { x: radius, y: radius })
     disc = Shape { at: box.at, radius }
     if disc.overlaps(middle) or not @middles.has_room(disc) { continue }
     if not @number_boxes.has_room(box) { continue }
@@ -185,7 +192,7 @@ type Cover = nothing | words | print | number | sign
 fn Ground.covered_by(self, box: Shape) -> Cover {
   if not @signs.has_room(box) { return :sign }
   if not @number_boxes.has_room(box) { return :number }
-  if not @prints.has_room(Shape { ..box, radius: rim * @camera.zoom }) { return :print }
+  if not @rims.has_room(box) { return :print }
   if @words is some(words) and words.overlaps(box) { :words } else { :nothing }
 }
 
@@ -197,10 +204,10 @@ fn Ground.place_signs(edit self, signs: [Sign], text_size: F64) -> List<Label> {
 
     // This has room for the word in the widest of the page's fonts.
     half = Vector { x: (text_size * (0.9 + 0.28 * F64(text.size))).round(), y: text_size - 2.0 }
-    home = box_on_snow(@camera, @camera.on_screen(sign.at, margin: 36.0), half)
+    home = box_on_snow(@size, @cameras[sign.trail].on_screen(sign.at, margin: 36.0), half)
     var best = home, least = Cover.sign
     for move in sign_moves {
-      box = box_on_snow(@camera, home.at + move, half)
+      box = box_on_snow(@size, home.at + move, half)
       cover = @covered_by(box)
       if Int(cover) < Int(least) { (best, least) = (box, cover) }
       if cover == :nothing { break }

@@ -38,7 +38,14 @@ fn print_shapes(camera: Camera, trails: [Frozen<Trail>]) -> List<Shape> {
 }
 
 fn with_clues(camera: Camera, trails: [Frozen<Trail>]) -> Labels {
-  lay_out(camera, trails, portions_at(none, trails), all_signs(trails), has_numbers: true)
+  lay_out(
+    camera.size,
+    trails.map(_ => camera),
+    trails,
+    portions_at(none, trails),
+    all_signs(trails),
+    has_numbers: true,
+  )
 }
 
 fn is_whole(box: Shape, size: Vector) -> Bool {
@@ -50,13 +57,20 @@ test "a sign is whole and near its place, and covers nothing if there's room wit
   camera = Camera.fitting(each(phone, laptop), [])
   trails = wanderings(each(0..16), camera)
   signs = all_signs(trails)
-  labels = lay_out(camera, trails, portions_at(none, trails), signs, has_numbers: each(false, true))
+  labels = lay_out(
+    camera.size,
+    trails.map(_ => camera),
+    trails,
+    portions_at(none, trails),
+    signs,
+    has_numbers: each(false, true),
+  )
   expect labels.signs.map(it => it.text) == signs.map(it => gait_name(it.animal, it.gait).text())
   rims =
     print_shapes(camera, trails).map(it => Shape { ..it, radius: it.radius + 4.0 * camera.zoom })
   var taken = rims + labels.numbers.map(it => it.label.box)
   for i, sign in labels.signs {
-    home = box_on_snow(camera, camera.on_screen(signs[i].at, margin: 36.0), sign.box.half)
+    home = box_on_snow(camera.size, camera.on_screen(signs[i].at, margin: 36.0), sign.box.half)
     expect is_whole(sign.box, camera.size) and (sign.box.at - home.at).length() <= 80.0
     if not taken.any(it => it.overlaps(home)) { expect sign.box == home }
     if taken.any(it => it.overlaps(sign.box)) {
@@ -78,7 +92,13 @@ test "no sign of any demo comes within 16 units of a print's middle, or 10 of a 
   (camera, animal) = (Camera.fitting(size, []), each(Animal.all))
   trails = [Frozen.of(Trail.along(demo_route(animal, u32(each(0..5)), camera.extent())))]
   radius = camera.zoom * if animal == :hare { 10.0 } else { 16.0 }
-  for sign in lay_out(camera, trails, portions_at(none, trails), all_signs(trails)).signs {
+  for sign in lay_out(
+    camera.size,
+    trails.map(_ => camera),
+    trails,
+    portions_at(none, trails),
+    all_signs(trails),
+  ).signs {
     for print in trails[0].prints {
       expect not sign.box.overlaps(Shape { at: camera.pixel_of(print.pose.at), radius })
     }
@@ -96,7 +116,14 @@ test "at a steady pace in any direction, every print has its number, and no numb
 
   trails = [Frozen.of(Trail.along(Route { animal, seed: 7, points }))]
   count = trails[0].prints_by(F64(points.size * 20))
-  numbers = lay_out(camera, trails, [Portion { seed: 7, count }], [], has_numbers: true).numbers
+  numbers = lay_out(
+    camera.size,
+    trails.map(_ => camera),
+    trails,
+    [Portion { seed: 7, count }],
+    [],
+    has_numbers: true,
+  ).numbers
   expect numbers.map(it => Int(it.print)) == List.filled_by(count, i => i)
   for number in numbers {
     disc = Shape { at: number.label.box.at, radius: number.label.box.half.x }
@@ -130,7 +157,7 @@ test "numbers are the strip's, never overlap or hide a numbered print, and take 
         half = numbers[0].label.box.half
         for twelfth in 0..12 {
           toward = Vector.along(print.pose.heading + F64(twelfth) * pi / 6.0)
-          box = box_on_snow(camera, sole.at + toward * (sole.radius + half.x + 1.0), half)
+          box = box_on_snow(camera.size, sole.at + toward * (sole.radius + half.x + 1.0), half)
           expect not fits(box, middle, later)
         }
       }

@@ -1,4 +1,5 @@
 // A moment in the story of the field, whose trails are made one after another.
+import ./camera { Camera }
 import ./trail { Trail }
 import ./vector { Vector }
 
@@ -51,14 +52,19 @@ pub fn portions_at(playhead: Playhead?, trails: [Frozen<Trail>]) -> List<Portion
   portions
 }
 
-// Where the prints that show are.
-pub fn places_shown(trails: [Frozen<Trail>], portions: [Portion]) -> List<Vector> {
-  var places = List<Vector>()
+// Where the prints that show are on the screen. There's a camera for each trail.
+pub fn pixels_shown(
+  cameras: [Camera],
+  trails: [Frozen<Trail>],
+  portions: [Portion],
+) -> List<Vector> {
+  var pixels = List<Vector>()
   for i, portion in portions {
-    for print in trails[i].prints[..portion.count] { places.push(print.pose.at) }
+    camera = cameras[i]
+    for print in trails[i].prints[..portion.count] { pixels.push(camera.pixel_of(print.pose.at)) }
   }
 
-  places
+  pixels
 }
 
 // Whether `later` only adds prints on top of `earlier`, so that nothing has to be wiped.

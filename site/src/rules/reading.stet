@@ -78,18 +78,19 @@ pub fn print_count(
   count
 }
 
-pub data Sign { animal: Animal, gait: Gait, at: Vector }
+pub data Sign { trail: Size, animal: Animal, gait: Gait, at: Vector }
 
-// A sign for each gait that begins among the first `count` prints. They take turns on the left and
-// the right of the trail, so that two close changes don't hide each other.
-pub fn signs_beside(trail: Trail, count: Size) -> List<Sign> {
+// A sign for each gait that begins among the first `count` prints of the trail at `index`. They
+// take turns on its left and its right, so that two close changes don't hide each other.
+pub fn signs_beside(trails: [Frozen<Trail>], index: Size, count: Size) -> List<Sign> {
+  trail = trails[index]
   var signs = List<Sign>()
   for print in trail.prints[..count] {
     if signs.last()?.gait == print.step.gait { continue }
     body = trail.path.pose_at(trail.distance_at(print.time))
     side = if signs.size % 2 == 0 { -1.0 } else { 1.0 }
     at = body.at + Vector.along(body.heading).turned_right() * (side * sign_distance)
-    signs.push(Sign { animal: trail.animal(), gait: print.step.gait, at })
+    signs.push(Sign { trail: index, animal: trail.animal(), gait: print.step.gait, at })
   }
 
   signs
@@ -98,7 +99,7 @@ pub fn signs_beside(trail: Trail, count: Size) -> List<Sign> {
 // Every trail's signs, as far as it has been made.
 pub fn signs_shown(trails: [Frozen<Trail>], portions: [Portion]) -> List<Sign> {
   var signs = List<Sign>()
-  for i, portion in portions { signs.append(signs_beside(trails[i].value, portion.count)) }
+  for i, portion in portions { signs.append(signs_beside(trails, i, portion.count)) }
   signs
 }
 

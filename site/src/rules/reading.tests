@@ -29,10 +29,10 @@ expect [0, 130, 410, 990, 5000].map(speed => meter_percent(speed)) == [0, 37, 62
 
 test "a sign stands beside the place where each gait begins" {
   stopping = Trail.along(straight_route(:dog, [(150, 100), (0, 100)]))
-  signs = signs_beside(stopping, stopping.prints.size)
+  signs = signs_beside([Frozen.of(stopping)], 0, stopping.prints.size)
   expect signs.map(sign => (sign.gait, sign.at.x.round(), sign.at.y.round()))
     == [(Gait.walk, 21.0, -60.0), (Gait.shuffle, 300.0, 60.0)]
-  expect signs_beside(stopping, 3).size == 1
+  expect signs_beside([Frozen.of(stopping)], 0, 3).size == 1
 }
 
 test "a caption names each animal once" {
