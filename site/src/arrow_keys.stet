@@ -42,7 +42,7 @@ task release_on_leaving {
 // The keys stop short of the snow's edge. If the window changes and leaves the animal nearer than
 // that, they don't pull it back.
 fn bounds(at: Vector) -> Vector {
-  edge = stage.camera.extent()
+  edge = stage.stroke_camera.extent()
   Vector { x: at.x.abs().clamp(edge.x * 0.92, edge.x), y: at.y.abs().clamp(edge.y * 0.92, edge.y) }
 }
 
@@ -53,7 +53,7 @@ action lead(start_time: F64) {
   extent = bounds(Vector {})
   var rein = Rein { at: Vector { x: @pull.x * extent.x, y: @pull.y * extent.y } * -0.85 }
   var last_frame = start_time
-  scene.begin_stroke(keyboard, stage.camera, rein.at, start_time)
+  scene.begin_stroke(keyboard, stage.fresh_camera, rein.at, start_time)
   while scene.is_drawing_with(keyboard) and rein.idle_seconds < patience_seconds {
     now = await Window.next_frame()
     rein.advance(@pull, (now - last_frame).clamp(0.0, 100.0) / 1000.0, bounds(rein.at))

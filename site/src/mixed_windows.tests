@@ -2,14 +2,17 @@
 import json
 import test_tabs { BrowserTab, css, wait }
 import ./helpers {
-  boxes_on_snow, colors_around, draw, is_painted, kept_pixels, kept_prints, lift, middle, open_in,
-  press, reload, save, screen_cameras, seek, shown_prints, shows_print, slide_down, snow_size,
-  stored_field, turn, walked, whole_prints,
+  boxes_on_snow, draw, has_scarf, is_painted, kept_pixels, kept_prints, lift, middle, open_in,
+  press, reload, save, screen_cameras, seek, shown_prints, shows_print, slide_down, slider,
+  snow_size, stored_field, turn, walked, whole_prints,
 }
 import ./png { Picture }
 import ./rules/camera { Camera }
 import ./rules/field { Field }
 import ./rules/helpers as rule_helpers { sideways, slow_route, upright }
+import ./rules/route { position }
+import ./rules/steering { replay_ms }
+import ./rules/trail { Trail }
 import ./rules/vector { Vector }
 
 with test_tabs
@@ -51,7 +54,11 @@ test "a slow finger walks after each turn of the phone, and each trail goes back
   lead_across(tab, "Horse", 135.0)
   expect walked(tab) == "24 prints" and is_full_size(tab, 1) and whole_prints(tab) == 48
   (pixels, colors) = (kept_pixels(tab), shown_prints(tab))
-  expect pixels[..24] == dog_turned.0 and colors[..24] == dog_turned.1
+  expect pixels[..24] == dog_turned.0
+  for i, color in dog_turned.1 {
+    is_under_a_hoof = pixels[24..].any(hoof => (hoof - pixels[i]).length() < 12.0)
+    expect is_under_a_hoof or colors[i] == color
+  }
 
   turn(tab, 390, 800)
   expect shown_prints(tab)[..24] == dog_as_drawn
@@ -105,6 +112,44 @@ test "each ring and number is at its own print, and the picture arranges them as
   expect tab.is_disabled("Next") and shown_prints(tab) == colors
 }
 
+test "a trail's scarf, sign and ring go with it, a fir gives way to it, and Back lifts its print" {
+  set_time_limit(300s)
+  field = Field {
+    routes: [
+      slow_route(:horse, upright * 3.0, (500.0, 100.0), (100.0, 100.0)),
+      slow_route(:person, upright, (100.0, 300.0), (200.0, 300.0)),
+    ],
+  }
+
+  tab = open_upright_on(json.encode(field))
+  prints = kept_prints(tab)
+  hooves = prints.count(it => it.trail == 0)
+  (first, last) = (kept_pixels(tab)[0], kept_pixels(tab)[hooves - 1])
+  expect prints[0].camera.zoom < 0.55 and is_full_size(tab, 1)
+  expect kept_pixels(tab).all(it => tab.color_at(css("#trees"), it.x, it.y).a < 90)
+
+  // A sign's place is 60 units to the left of where its gait begins.
+  tab.click("Clues")
+  wait(500ms)
+  row = prints[0].camera.pixel_of(position(field.routes[0].points[0])).y
+  expect 0.0 < middle(boxes_on_snow(tab, ".sign")[0]).y - row < 50.0
+
+  tab.click("Replay")
+  tab.type(slider, "2000")
+  expect has_scarf(tab, Int(last.x), Int(first.x), row)
+
+  // The person has set out, and hasn't put a foot down yet.
+  tab.type(slider, "{Int(replay_ms([Frozen.of(Trail.along(field.routes[0]))])) + 10}")
+  expect (middle(boxes_on_snow(tab, ".ring")[0]) - last).length() < 0.1
+  tab.click("Next")
+  expect has_scarf(tab, 90, 140, 300.0)
+  for index in [hooves, hooves - 1] {
+    expect is_painted(tab, prints[index])
+    tab.click("Back")
+    expect not is_painted(tab, prints[index]) and is_painted(tab, prints[index - 1])
+  }
+}
+
 test "trails that were drawn in one window shrink together, and cross where they did" {
   set_time_limit(300s)
   tab = open_in(390, 800, "Dog")
@@ -138,8 +183,14 @@ test "trails that were stored small open with the same prints, and don't shrink 
   tab = open_upright_on(small_trails)
   expect [0, 1, 2].map(trail => kept_prints(tab).count(it => it.trail == trail)) == [24, 40, 26]
   expect whole_prints(tab) == 90 and tab.count(css(".toasts [data-kind]")) == 0
+  expect screen_cameras(tab)[2].zoom == stored_field(tab).routes[2].views[0].3
   lead_down(tab, "Dog", 280.0)
   expect walked(tab) == "48 prints" and is_full_size(tab, 3)
+
+  // The person needs a zoom of 0.1 here.
+  turn(tab, 800, 390)
+  expect screen_cameras(tab)[3].zoom > 0.3
+  expect kept_prints(tab).all(it => it.trail != 3 or is_painted(tab, it))
 }
 
 test "the arrow keys lead an animal as they do on fresh snow, beside a trail that has backed off" {
@@ -157,4 +208,19 @@ test "the arrow keys lead an animal as they do on fresh snow, beside a trail tha
   })
 
   expect routes[0] == routes[1]
+}
+
+test "a stroke during which the phone is turned shrinks no other trail, nor the one that ends it" {
+  set_time_limit(240s)
+  person = slow_route(:person, upright, (105.0, 340.0), (265.0, 340.0))
+  tab = open_upright_on(json.encode(Field { routes: [person] }))
+  tab.key_down("down")
+  wait(1500ms)
+  turn(tab, 800, 390)
+  tab.key_up("down")
+  expect is_full_size(tab, 0)
+
+  draw(tab, 100.0, 300.0, 135.0, 100.0)
+  expect screen_cameras(tab)[1].zoom < 0.35 and is_full_size(tab, 0) and is_full_size(tab, 2)
+  expect stored_field(tab).routes[2].points[0] == (-465, 0)
 }

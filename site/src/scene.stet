@@ -63,16 +63,12 @@ pub live wants_demo = @is_blank and not @is_past_demo
 pub live can_undo = @history.can_undo()
 pub live can_redo = @history.can_redo() and @drawing is none
 
-// What the camera has to keep in sight. It doesn't depend on the playhead, so a replay holds still.
-pub live areas = @finished_areas + (@drawing?.stroke.areas() else [])
+// What has to stay in sight of each trail. It doesn't depend on the playhead, so a replay holds
+// still.
+pub live finished_areas =
+  List.filled_by(@finished_trails.size, i => areas_of(@field.value.routes[i], @finished_trails[i]))
 
-live finished_areas = areas_of_field()
-
-fn areas_of_field() -> List<Area> {
-  var found = List<Area>()
-  for i, route in @field.value.routes { found.append(areas_of(route, @finished_trails[i])) }
-  found
-}
+pub live stroke_areas = @drawing?.stroke.areas() else List<Area>()
 
 pub live trails = if @drawing is some(drawing) {
   @finished_trails + [Frozen.of(drawing.stroke.trail)]

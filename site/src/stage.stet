@@ -7,6 +7,7 @@ import ./paint/snow { paint_snow }
 import ./paint/snowfall { paint_snowfall }
 import ./paint/tracks { Tracks }
 import ./paint/trees { Trees, firs_over }
+import ./rules/arrangement { arrange }
 import ./rules/camera { Camera }
 import ./rules/framing { print_radius }
 import ./rules/playback { pixels_shown }
@@ -26,19 +27,23 @@ var tracks = Tracks()
 var trees = Trees()
 var air_camera: Camera? = none
 
-pub live camera = Camera.fitting(@size, scene.areas, pixel_ratio: @pixel_ratio)
+// This one never backs off. The snow and the trees are seen through it, and every stroke begins in
+// it.
+pub live fresh_camera = Camera.fitting(@size, [], pixel_ratio: @pixel_ratio)
 
-// The camera that each trail is seen through.
-pub live cameras = scene.trails.map(_ => @camera)
-pub live finished_cameras = scene.finished_trails.map(_ => @camera)
+// If the window changes during a stroke, this backs off for that stroke alone.
+pub live stroke_camera = Camera.fitting(@size, scene.stroke_areas, pixel_ratio: @pixel_ratio)
 
-// The trees stay in the corners, however far the camera backs off.
-live backdrop_camera = Camera.fitting(@size, [], pixel_ratio: @pixel_ratio)
+pub live finished_cameras = arrange(@size, scene.finished_areas, pixel_ratio: @pixel_ratio)
 
-live playhead_camera = @cameras.get(scene.playhead?.trail else 0) else @backdrop_camera
+// The camera that each trail is seen through. The last is for a stroke or the demo, if there is
+// one.
+pub live cameras = @finished_cameras + [@stroke_camera]
+
+live playhead_camera = @cameras.get(scene.playhead?.trail else 0) else @fresh_camera
 
 live firs_in_the_way =
-  firs_over(pixels_shown(@cameras, scene.trails, scene.portions), @backdrop_camera)
+  firs_over(pixels_shown(@cameras, scene.trails, scene.portions), @fresh_camera)
 
 fn measure(stage: HTMLElement) {
   if stage.client_width == 0 or stage.client_height == 0 { return }
@@ -59,44 +64,44 @@ fn layer(name: Str) -> Pen {
 }
 
 task keep_stroke_in_view {
-  restart on @camera
+  restart on @stroke_camera
 
-  scene.look_through(@camera)
+  scene.look_through(@stroke_camera)
 }
 
 task paint_backdrop {
   run while @is_measured
-  restart on @backdrop_camera
+  restart on @fresh_camera
 
   snow = layer("snow")
-  fit(snow, @backdrop_camera)
-  paint_snow(snow, @backdrop_camera)
+  fit(snow, @fresh_camera)
+  paint_snow(snow, @fresh_camera)
 }
 
 task paint_foreground {
   run while @is_measured
-  restart on @backdrop_camera, @firs_in_the_way
+  restart on @fresh_camera, @firs_in_the_way
 
-  @trees.show(layer("trees"), @backdrop_camera, @firs_in_the_way)
+  @trees.show(layer("trees"), @fresh_camera, @firs_in_the_way)
 }
 
 task play_demo {
   run while @is_measured and scene.wants_demo
-  restart on @backdrop_camera, scene.animal
+  restart on @fresh_camera, scene.animal
 
-  scene.show_demo(@backdrop_camera.extent(), is_animated: not prefers_stillness())
+  scene.show_demo(@fresh_camera.extent(), is_animated: not prefers_stillness())
 }
 
 fn prefers_stillness() -> Bool { Window.matches_media("(prefers-reduced-motion: reduce)") }
 
 task paint_prints {
   run while @is_measured
-  restart on @backdrop_camera, @cameras, scene.portions, scene.replay
+  restart on @fresh_camera, @cameras, scene.portions, scene.replay
 
   may_go_back = scene.replay is not none
   @tracks.show(
     layer("prints"),
-    @backdrop_camera,
+    @fresh_camera,
     @cameras,
     scene.trails,
     scene.portions,
@@ -108,10 +113,10 @@ task paint_air {
   run while @is_measured
   restart on @playhead_camera, scene.playhead, scene.is_paused
 
-  (air, lens) = (layer("air"), @playhead_camera)
-  if @air_camera == lens { wipe(air, lens) } else { fit(air, lens) }
+  (air, camera) = (layer("air"), @playhead_camera)
+  if @air_camera == camera { wipe(air, camera) } else { fit(air, camera) }
 
-  @air_camera = lens
+  @air_camera = camera
   now = scene.playhead else return
   trail = scene.trails.get(now.trail) else return
   paint_flying_powder(air, trail, now.time)
@@ -128,19 +133,21 @@ pub action snow_over_prints() {
   restart if running
 
   if prefers_stillness() { return }
-  (lens, pen, old_prints) = (@camera, layer("snowfall"), spare_pen_for(@camera))
-  cover(old_prints, lens, layer("prints").canvas)
-  fit(pen, lens)
-  paint_snowfall(pen, lens, old_prints.canvas, 0.0)
+  (camera, pen, old_prints) = (@fresh_camera, layer("snowfall"), spare_pen_for(@fresh_camera))
+  cover(old_prints, camera, layer("prints").canvas)
+  fit(pen, camera)
+  paint_snowfall(pen, camera, old_prints.canvas, 0.0)
   start = await Window.next_frame()
   loop {
     progress = min((await Window.next_frame() - start) / snowfall_ms, 1.0)
-    paint_snowfall(pen, lens, old_prints.canvas, progress)
+    paint_snowfall(pen, camera, old_prints.canvas, progress)
     if progress == 1.0 { return }
   }
 }
 
-fn on_snow(event: PointerEvent) -> Vector { @camera.on_snow(Vector { x: event.x, y: event.y }) }
+fn on_snow(camera: Camera, event: PointerEvent) -> Vector {
+  camera.on_snow(Vector { x: event.x, y: event.y })
+}
 
 // A browser merges the pointer's reports while the page is busy. The last one alone would look like
 // a pause and then a dash.
@@ -154,11 +161,11 @@ fn follow_pointer(event: PointerEvent) {
       }
 
       time = event.time_stamp + (report.time_stamp - last.time_stamp)
-      scene.move_stroke(event.id, @camera.on_snow(pixel), time)
+      scene.move_stroke(event.id, @stroke_camera.on_snow(pixel), time)
     }
   }
 
-  scene.move_stroke(event.id, on_snow(event), event.time_stamp)
+  scene.move_stroke(event.id, on_snow(@stroke_camera, event), event.time_stamp)
 }
 
 pub view Stage() {
@@ -169,7 +176,7 @@ pub view Stage() {
     on.mount={keep_measuring(element)}
     on.pointerdown={
       if event.button == 0 {
-        scene.begin_stroke(event.id, @camera, on_snow(event), event.time_stamp)
+        scene.begin_stroke(event.id, @fresh_camera, on_snow(@fresh_camera, event), event.time_stamp)
       }
     }
     on.pointermove={follow_pointer(event)}
@@ -191,11 +198,11 @@ pub view Stage() {
 
 view Rings() {
   footfall = scene.ringed_footfall else return
-  lens = @cameras[footfall.trail]
-  width = 2.0 * print_radius * lens.zoom
+  camera = @cameras[footfall.trail]
+  width = 2.0 * print_radius * camera.zoom
 
   for i, print in scene.ringed_prints key i {
-    at = lens.pixel_of(print.pose.at)
+    at = camera.pixel_of(print.pose.at)
     <span class="ring" style.left="{at.x}px" style.top="{at.y}px" style.width="{width}px"></span>
   }
 }

@@ -5,7 +5,7 @@ import ./outlines { Outlines, Part }
 import ./rules/camera { Camera, natural_zoom }
 import ./rules/field { Field }
 import ./rules/gaits { Animal }
-import ./rules/helpers { camera_for, cameras_for, sideways, upright }
+import ./rules/helpers { cameras_for, sideways, upright }
 import ./rules/labels { lay_out }
 import ./rules/playback { portions_at }
 import ./rules/route { Route, position }
@@ -48,7 +48,7 @@ fn Visit.anywhere_along(edit self, length: F64) -> F64 {
 // The hand goes toward one place and then another, and may rest at either. Meanwhile the window may
 // change, or another tab may take a trail away.
 fn Visit.draw(edit self, outlines: Outlines) {
-  var hand = @any_pixel(), time = 0.0, camera = camera_for(@field, @size), cameras = List<Camera>()
+  var hand = @any_pixel(), time = 0.0, camera = Camera.fitting(@size, []), cameras = List<Camera>()
   animal = Animal.all[@dice.below(4)]
   var stroke = Stroke(animal, u32(@dice.below(1000)), camera, camera.on_snow(hand), time)
   for _ in 0..2 {
@@ -60,14 +60,14 @@ fn Visit.draw(edit self, outlines: Outlines) {
     }
 
     cameras.grow_by(stroke.trail.prints.size - cameras.size, camera)
-    expect camera_for(Field {}, @size, stroke: stroke) == camera
+    expect Camera.fitting(@size, stroke.areas()) == camera
     match @dice.below(6) {
       0 => @resize()
       1 => @lose_a_trail()
       else => continue
     }
 
-    camera = camera_for(@field, @size, stroke: stroke)
+    camera = Camera.fitting(@size, stroke.areas())
     stroke.look_through(camera)
     so_far = Drawn { route: stroke.recorder.route, trail: stroke.trail, cameras, window: none }
     expect_in_view(outlines, camera, [so_far])
@@ -171,7 +171,7 @@ test "a trail that a turn of the phone leaves at the edge has room for every num
 
   route = Frozen.of(stroke.finish())
   trails = [Frozen.of(Trail.along(route))]
-  backed_off = camera_for(Field { routes: [route] }, turned)
-  labels = lay_out(turned, [backed_off], trails, portions_at(none, trails), [], has_numbers: true)
+  backed_off = cameras_for(Field { routes: [route] }, turned)
+  labels = lay_out(turned, backed_off, trails, portions_at(none, trails), [], has_numbers: true)
   expect labels.numbers.size == trails[0].prints.size
 }

@@ -106,11 +106,12 @@ spec fn is_ordinary(size: Vector, areas: [Area]) -> Bool {
   }
 }
 
-// A screen that's no smaller than the one that an area was drawn on shows all that showed then, at
-// the same zoom. So it needn't back off, however near the edge the drawing went.
+// The screen that an area was drawn on shows it as it was drawn. A larger one shows all that showed
+// then, at the same zoom. So it needn't back off, however near the edge the drawing went.
 fn Area.closest_zoom(self, size: Vector) -> F64 {
   fit = min(zoom_to_fit(size.x, @reach.x), zoom_to_fit(size.y, @reach.y))
   seen = @seen_through else return fit
+  if size == seen.size { return seen.zoom }
   if size.x >= seen.size.x and size.y >= seen.size.y { max(fit, seen.zoom) } else { fit }
 }
 

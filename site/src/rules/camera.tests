@@ -23,6 +23,10 @@ test "it doesn't back off from what was drawn on this screen, or on a smaller on
   }
 }
 
+test "what was drawn small on this screen stays as it was drawn" {
+  expect zoom_for(100.0, 100.0, seen_through: Camera { size: laptop, zoom: 0.3 }) == 0.3
+}
+
 test "a disc shows if it's inside the edges and the rounded corners" {
   camera = Camera { size: laptop, zoom: 0.5 }
   for (x, y, shows) in [

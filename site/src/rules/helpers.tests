@@ -1,3 +1,4 @@
+import ./arrangement { arrange }
 import ./camera { Camera }
 import ./field { Field }
 import ./gaits { Animal }
@@ -11,15 +12,9 @@ import ./vector { Vector }
 pub const upright = Vector { x: 371.0, y: 562.0 }
 pub const sideways = Vector { x: 776.0, y: 270.0 }
 
-// The camera that a field and a stroke are seen through, on snow of this size.
-pub fn camera_for(field: Field, size: Vector, stroke: Stroke? = none) -> Camera {
-  areas = field.routes.flat_map(route => areas_of(route, Trail.along(route)))
-  Camera.fitting(size, areas + (stroke?.areas() else []))
-}
-
-// The camera that each of a field's trails is seen through.
+// The camera that each of a field's trails is seen through, on snow of this size.
 pub fn cameras_for(field: Field, size: Vector) -> List<Camera> {
-  List.filled(field.routes.size, camera_for(field, size))
+  arrange(size, field.routes.map(route => areas_of(route, Trail.along(route))))
 }
 
 // A straight stroke from one pixel to another on fresh snow, at 100 pixels a second.
