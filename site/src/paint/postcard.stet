@@ -1,7 +1,7 @@
 // The finished field as a picture to keep, with a border and a caption.
 import browser
 import ../rules/camera { Camera }
-import ../rules/framing { framings }
+import ../rules/framing { framing }
 import ../rules/labels { lay_out }
 import ../rules/playback { pixels_shown, portions_at }
 import ../rules/reading { signs_shown, who_was_here }
@@ -28,7 +28,7 @@ pub fn postcard(
 ) -> HTMLCanvasElement {
   pixel_ratio = longer_side / max(size.x, size.y)
   backdrop = Camera.fitting(size, [], pixel_ratio: pixel_ratio)
-  cameras = framings(screens.map(screen => Camera { ..screen, pixel_ratio }), trails)
+  cameras = framing(screens.map(screen => Camera { ..screen, pixel_ratio }), trails)
   (snow, prints, trees) = (spare_pen_for(backdrop), spare_pen(1, 1), spare_pen_for(backdrop))
   portions = portions_at(none, trails)
   var tracks = Tracks()

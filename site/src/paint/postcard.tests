@@ -4,11 +4,15 @@ import ../helpers {
   shows_print, stored_field,
 }
 import ../png { Picture }
-import ../rules/framing { framing }
 import ../rules/gaits { Gait }
 import ../rules/vector { Vector }
 
 with test_tabs
+
+fn picture_camera(tab: BrowserTab) -> Camera {
+  trails = stored_field(tab).routes.map(route => Frozen.of(Trail.along(route.value)))
+  framing(List.filled(trails.size, screen_camera(tab)), trails)[0]
+}
 
 fn is_on_screen(tab: BrowserTab, camera: Camera, at: Vector) -> Bool {
   pixel = camera.on_screen(at)
@@ -44,7 +48,7 @@ test "the saved picture has the prints that fell off the screen's edge, or under
   tab = open_page()
   tab.click("Horse")
   draw(tab, from, to, y, 400.0)
-  camera = framing(screen_camera(tab), kept_places(tab))
+  camera = picture_camera(tab)
   picture = Picture.read(save(tab))
   for at in kept_places(tab) { expect shows_print(picture, camera, at) }
 
@@ -56,7 +60,7 @@ test "the saved picture has a walk along the top edge, and the one that was draw
   set_time_limit(240s)
   tab = open_page()
   for y in [300.0, 2.0] { draw(tab, 300.0, 600.0, y, 120.0) }
-  camera = framing(screen_camera(tab), kept_places(tab))
+  camera = picture_camera(tab)
   picture = Picture.read(save(tab))
   expect kept_places(tab).size == 24
   for at in kept_places(tab) { expect shows_print(picture, camera, at) }
@@ -68,7 +72,7 @@ test "a picture that's saved on a phone has every print of trails drawn on a wid
   draw(tab, 1230.0, 700.0, 300.0, 800.0)
   tab.resize(390, 800, pixel_ratio: 3.0)
   wait(100ms)
-  camera = framing(screen_camera(tab), kept_places(tab))
+  camera = picture_camera(tab)
   picture = Picture.read(save(tab))
   expect picture.height > picture.width
   for at in kept_places(tab) {
@@ -144,7 +148,7 @@ test "numbers and signs are whole in the picture, even at a phone's edge and und
   tab.click("Clues")
   draw(tab, 10.0, 368.0, 8.0, 100.0)
   picture = Picture.read(save(tab))
-  camera = framing(screen_camera(tab), kept_places(tab))
+  camera = picture_camera(tab)
   trails = stored_field(tab).routes.map(route => Frozen.of(Trail.along(route.value)))
   portions = portions_at(none, trails)
   labels = lay_out(

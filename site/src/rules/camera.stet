@@ -40,16 +40,12 @@ pub fn Area.take_in(edit self, disc: Disc) {
 pub fn Camera.fitting(size: Vector, areas: [Area], pixel_ratio: F64 = 1.0) -> Camera {
   claim identical(result, Camera { size, zoom: result.zoom, pixel_ratio })
 
-  // Every area is clear of the edges, or is cut no more than it was as it was drawn.
   claim if is_ordinary(size, areas) {
-    every area in areas {
-      leaves_room(result, area, 17.0) or shows_all_that_showed(result, area)
-    }
+    every area in areas { keeps_in(result, area) }
   }
 
-  // It backs off only for an area that it leaves less than 18 pixels.
   claim if is_ordinary(size, areas) and result.zoom != natural_zoom(size) {
-    result.zoom < natural_zoom(size) and any area in areas { not leaves_room(result, area, 18.0) }
+    result.zoom < natural_zoom(size) and any area in areas { is_backed_off_for(result, area) }
   }
 
   claim if is_ordinary(size, areas) { is_closest(result.zoom, size, areas) }
@@ -64,8 +60,8 @@ pub fn Camera.fitting(size: Vector, areas: [Area], pixel_ratio: F64 = 1.0) -> Ca
   camera = Camera { size, zoom, pixel_ratio }
   prove every area in areas {
     if is_ordinary(size, areas) {
-      (leaves_room(camera, area, 17.0) or shows_all_that_showed(camera, area))
-        and if zoom == area.closest_zoom(size) { not leaves_room(camera, area, 18.0) }
+      keeps_in(camera, area)
+        and if zoom == area.closest_zoom(size) { is_backed_off_for(camera, area) }
     }
   } by {
     if is_ordinary(size, areas) { closest_zoom_just_fits(camera, area) }
@@ -84,6 +80,17 @@ pub proof fn drawing_never_backs_off(size: Vector, before: [Area], after: [Area]
   claim Camera.fitting(size, after).zoom >= Camera.fitting(size, before).zoom
 }
 
+// Whether an area is clear of the edges, or is cut no more than it was as it was drawn.
+pub spec fn keeps_in(camera: Camera, area: Area) -> Bool {
+  leaves_room(camera, area, 17.0) or shows_all_that_showed(camera, area)
+}
+
+// Whether an area has less than 18 pixels to spare, or was drawn through this very camera.
+pub spec fn is_backed_off_for(camera: Camera, area: Area) -> Bool {
+  not leaves_room(camera, area, 18.0)
+    or (area.seen_through is some(seen) and seen.size == camera.size and seen.zoom == camera.zoom)
+}
+
 // Whether there are this many pixels between an area and each edge of the screen.
 spec fn leaves_room(camera: Camera, area: Area, pixels: F64) -> Bool {
   camera.zoom > 0.0
@@ -98,7 +105,7 @@ spec fn shows_all_that_showed(camera: Camera, area: Area) -> Bool {
 }
 
 // Whether the screen is at least 40 pixels each way, and no measure is over a million.
-spec fn is_ordinary(size: Vector, areas: [Area]) -> Bool {
+pub spec fn is_ordinary(size: Vector, areas: [Area]) -> Bool {
   40.0 <= size.x <= 1e6 and 40.0 <= size.y <= 1e6 and every area in areas {
     0.0 <= area.reach.x <= 1e6
       and 0.0 <= area.reach.y <= 1e6
@@ -108,7 +115,7 @@ spec fn is_ordinary(size: Vector, areas: [Area]) -> Bool {
 
 // The screen that an area was drawn on shows it as it was drawn. A larger one shows all that showed
 // then, at the same zoom. So it needn't back off, however near the edge the drawing went.
-fn Area.closest_zoom(self, size: Vector) -> F64 {
+pub fn Area.closest_zoom(self, size: Vector) -> F64 {
   fit = min(zoom_to_fit(size.x, @reach.x), zoom_to_fit(size.y, @reach.y))
   seen = @seen_through else return fit
   if size == seen.size { return seen.zoom }

@@ -1,69 +1,89 @@
 // How much of the snow the saved picture takes in.
 import ./camera { Camera }
-import ./trail { Trail }
+import ./trail { Print, Trail }
 import ./vector { Vector }
 
 // No foot reaches this far from the middle of its print.
 pub const print_radius = 24.0
 
-// The camera that each trail is seen through on the screen, with all of them backed off alike until
-// every print is in.
-pub fn framings(screens: [Camera], trails: [Frozen<Trail>]) -> List<Camera> {
+// A foot lands beside its route, or behind where that begins, so a print can be off the screen.
+// These are the trails' cameras on the screen, all backed off alike until none is.
+pub fn framing(screens: [Camera], trails: [Frozen<Trail>]) -> List<Camera> {
+  require screens.size == trails.size
+  claim result.size == screens.size
+  claim every i, screen in screens {
+    identical(result[i], Camera { ..screen, zoom: result[i].zoom })
+  }
+
+  claim if are_ordinary(screens, trails) {
+    every i, trail in trails {
+      every print in trail.prints { takes_in(result[i], print.pose.at) }
+    }
+  }
+
   var scale = 1.0
   for i, trail in trails {
-    scale = min(scale, framing(screens[i], print_places(trail)).zoom / screens[i].zoom)
-  }
-
-  screens.map(screen => Camera { ..screen, zoom: screen.zoom * scale })
-}
-
-// A foot lands beside its route, or behind where that begins, so a print can be off the screen.
-// This is the screen's camera, backed off until none is.
-pub fn framing(screen: Camera, places: [Vector]) -> Camera {
-  claim identical(result, Camera { ..screen, zoom: result.zoom })
-  claim if is_ordinary(screen, places) {
-    every at in places { takes_in(result, at) }
-  }
-
-  var zoom = screen.zoom
-  for i, at in places {
-    invariant if is_ordinary(screen, places) {
-      zoom > 0.0 and every earlier in places[..i] { zoom <= fitting_zoom(screen.size, earlier) }
+    invariant if are_ordinary(screens, trails) {
+      1e-20 <= scale <= 1.0 and every t in 0..i { fits(screens[t], trails[t].prints, scale) }
     }
 
-    zoom = min(zoom, fitting_zoom(screen.size, at))
+    for p, print in trail.prints {
+      invariant if are_ordinary(screens, trails) {
+        1e-20 <= scale <= 1.0
+          and fits(screens[i], trail.prints[..p], scale)
+          and every t in 0..i { fits(screens[t], trails[t].prints, scale) }
+      }
+
+      scale = min(scale, fitting_scale(screens[i], print.pose.at))
+    }
   }
 
-  camera = Camera { ..screen, zoom }
-  prove every at in places {
-    if is_ordinary(screen, places) { takes_in(camera, at) }
+  prove every i, trail in trails {
+    every print in trail.prints {
+      if are_ordinary(screens, trails) { takes_in(backed_off(screens[i], scale), print.pose.at) }
+    }
   } by {
-    backing_off_loses_nothing(camera, at)
+    if are_ordinary(screens, trails) { backing_off_loses_nothing(screens[i], print.pose.at, scale) }
   }
 
-  camera
+  screens.map(screen => backed_off(screen, scale))
 }
 
-fn print_places(trail: Trail) -> List<Vector> {
-  claim every print in trail.prints {
-    any at in result { identical(at, print.pose.at) }
-  }
-
-  trail.prints.map(print => print.pose.at)
+fn backed_off(screen: Camera, scale: F64) -> Camera {
+  Camera { ..screen, zoom: screen.zoom * scale }
 }
 
-// The closest that a camera of this size can be, and still see the whole of a print.
-fn fitting_zoom(size: Vector, at: Vector) -> F64 {
-  min(size.x / 2.0 / (at.x.abs() + print_radius), size.y / 2.0 / (at.y.abs() + print_radius))
+// How much of its zoom a camera can keep, and still see the whole of a print.
+fn fitting_scale(screen: Camera, at: Vector) -> F64 {
+  claim if is_ordinary(screen, at) { result >= 1e-20 }
+
+  min(side_scale(screen.size.x, at.x, screen.zoom), side_scale(screen.size.y, at.y, screen.zoom))
 }
 
-proof fn backing_off_loses_nothing(camera: Camera, at: Vector) {
-  require 1.0 <= camera.size.x <= 1e6, 1.0 <= camera.size.y <= 1e6
-  require at.x.abs() <= 1e6, at.y.abs() <= 1e6, 0.0 < camera.zoom <= fitting_zoom(camera.size, at)
-  claim takes_in(camera, at)
+fn side_scale(length: F64, place: F64, zoom: F64) -> F64 {
+  length / 2.0 / (place.abs() + print_radius) / zoom
+}
 
-  prove camera.zoom <= camera.size.x / 2.0 / (at.x.abs() + print_radius)
-  prove camera.zoom <= camera.size.y / 2.0 / (at.y.abs() + print_radius)
+spec fn fits(screen: Camera, prints: [Print], scale: F64) -> Bool {
+  every print in prints { scale <= fitting_scale(screen, print.pose.at) }
+}
+
+proof fn backing_off_loses_nothing(screen: Camera, at: Vector, scale: F64) {
+  require is_ordinary(screen, at), 1e-20 <= scale <= 1.0, scale <= fitting_scale(screen, at)
+  claim takes_in(backed_off(screen, scale), at)
+
+  side_fits(screen.size.x, at.x, screen.zoom, scale)
+  side_fits(screen.size.y, at.y, screen.zoom, scale)
+}
+
+proof fn side_fits(length: F64, place: F64, zoom: F64, scale: F64) {
+  require 1.0 <= length <= 1e6, place.abs() <= 1e6, 1e-6 <= zoom <= 1e6
+  require 1e-20 <= scale <= 1.0, scale <= side_scale(length, place, zoom)
+  claim (place.abs() + 20.0) * (zoom * scale) <= length / 2.0
+
+  spec closest = length / 2.0 / (place.abs() + print_radius)
+  prove zoom * scale <= closest * 1.000001
+  prove (place.abs() + 20.0) * (closest * 1.000001) <= length / 2.0
 }
 
 // Whether the camera sees this place, and 20 units all round it.
@@ -73,10 +93,18 @@ spec fn takes_in(camera: Camera, at: Vector) -> Bool {
     and (at.y.abs() + 20.0) * camera.zoom <= camera.size.y / 2.0
 }
 
-// Whether every size and place is a real number, of up to a million.
-spec fn is_ordinary(screen: Camera, places: [Vector]) -> Bool {
+spec fn are_ordinary(screens: [Camera], trails: [Frozen<Trail>]) -> Bool {
+  screens.size == trails.size and every i, trail in trails {
+    every print in trail.prints { is_ordinary(screens[i], print.pose.at) }
+  }
+}
+
+// Whether every size and place is a real number of up to a million, and the zoom a millionth or
+// more.
+spec fn is_ordinary(screen: Camera, at: Vector) -> Bool {
   1.0 <= screen.size.x <= 1e6
     and 1.0 <= screen.size.y <= 1e6
-    and 0.0 < screen.zoom <= 1e6
-    and every at in places { at.x.abs() <= 1e6 and at.y.abs() <= 1e6 }
+    and 1e-6 <= screen.zoom <= 1e6
+    and at.x.abs() <= 1e6
+    and at.y.abs() <= 1e6
 }

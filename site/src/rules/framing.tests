@@ -1,16 +1,22 @@
-import ./helpers { straight_route }
+import ./route { Coordinate, Point, Route }
+
+const laptop = Camera { size: Vector { x: 1240.0, y: 620.0 }, zoom: 1.0 }
+
+fn dog_to(x: Int, y: Int) -> Frozen<Trail> {
+  points: List<Point> = List.filled_by(201, i => (Coordinate(x * i / 200), Coordinate(y * i / 200)))
+  Frozen.of(Trail.along(Route { animal: :dog, seed: 7, points }))
+}
 
 test "the picture is framed as the screen is, and backs off only as far as a print needs" {
-  screen = Camera { size: Vector { x: 1240.0, y: 620.0 }, zoom: 1.0 }
-  inside = Vector { x: -596.0, y: 286.0 }
-  expect framing(screen, []) == screen and framing(screen, [inside]) == screen
-  expect framing(screen, [Vector { x: -1216.0 }, inside]).zoom == 0.5
-  expect framing(screen, [inside, Vector { y: 1216.0 }]).zoom == 0.25
+  (inside, left, down) = (dog_to(-570, 260), dog_to(-1216, 0), dog_to(0, 1216))
+  expect framing([], []).is_empty() and framing([laptop], [inside]) == [laptop]
+  leftmost = left.prints.map(it => it.pose.at.x).min() else panic("a trail has prints")
+  lowest = down.prints.map(it => it.pose.at.y).max() else panic("a trail has prints")
+  expect framing([laptop, laptop], [left, inside])[1].zoom == 620.0 / (24.0 - leftmost)
+  expect framing([laptop, laptop], [inside, down])[0].zoom == 310.0 / (24.0 + lowest)
 }
 
 test "a print at the edge of one trail backs every trail off alike" {
-  screen = Camera { size: Vector { x: 1240.0, y: 620.0 }, zoom: 1.0 }
-  trails = [100, 400].map(ticks => Frozen.of(Trail.along(straight_route(:dog, [(100, ticks)]))))
-  framed = framings([Camera { ..screen, zoom: 0.25 }, screen], trails)
+  framed = framing([Camera { ..laptop, zoom: 0.25 }, laptop], [dog_to(2000, 0), dog_to(800, 0)])
   expect 0.7 < framed[1].zoom < 0.8 and framed[0].zoom == framed[1].zoom / 4.0
 }

@@ -4,8 +4,8 @@ part of camera
 proof fn closest_zoom_just_fits(camera: Camera, area: Area) {
   require is_ordinary(camera.size, [area]) and 0.0 < camera.zoom <= 1.6
   require camera.zoom <= area.closest_zoom(camera.size)
-  claim leaves_room(camera, area, 17.0) or shows_all_that_showed(camera, area)
-  claim if camera.zoom == area.closest_zoom(camera.size) { not leaves_room(camera, area, 18.0) }
+  claim keeps_in(camera, area)
+  claim if camera.zoom == area.closest_zoom(camera.size) { is_backed_off_for(camera, area) }
 
   side_fits(camera.size.x, area.reach.x, camera.zoom)
   side_fits(camera.size.y, area.reach.y, camera.zoom)

@@ -1,0 +1,26 @@
+// What the proofs in arrangement.stet go by: each camera is as close as its trails allow.
+part of arrangement
+
+proof fn zoom_is_closest(size: Vector, trails: [List<Area>], index: Size) {
+  require are_ordinary(size, trails) and index < trails.size
+  claim is_closest(arrange(size, trails)[index].zoom, size, trails[index], trails)
+}
+
+spec fn is_closest(zoom: F64, size: Vector, trail: [Area], trails: [List<Area>]) -> Bool {
+  zoom <= natural_zoom(size)
+    and allows(trail, size, zoom)
+    and every other in trails {
+      if share_one_view(trail, other) { allows(other, size, zoom) }
+    }
+    and (zoom == natural_zoom(size)
+      or needs(trail, size, zoom)
+      or any other in trails { share_one_view(trail, other) and needs(other, size, zoom) })
+}
+
+spec fn allows(trail: [Area], size: Vector, zoom: F64) -> Bool {
+  every area in trail { zoom <= area.closest_zoom(size) }
+}
+
+spec fn needs(trail: [Area], size: Vector, zoom: F64) -> Bool {
+  any area in trail { zoom == area.closest_zoom(size) }
+}
