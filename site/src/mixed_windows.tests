@@ -2,15 +2,15 @@
 import json
 import test_tabs { BrowserTab, css, wait }
 import ./helpers {
-  boxes_on_snow, draw, has_scarf, is_painted, kept_pixels, kept_prints, lift, middle, open_in,
-  press, reload, save, screen_cameras, seek, shown_prints, shows_print, slide_down, slider,
+  boxes_on_snow, colors_around, draw, has_scarf, is_painted, kept_pixels, kept_prints, lift, middle,
+  open_in, press, reload, save, screen_cameras, seek, shown_prints, shows_print, slide_down, slider,
   snow_size, stored_field, turn, walked, whole_prints,
 }
 import ./png { Picture }
 import ./rules/camera { Camera }
 import ./rules/field { Field }
 import ./rules/helpers as rule_helpers { sideways, slow_route, upright }
-import ./rules/route { position }
+import ./rules/route { Coordinate, Point, Route, position }
 import ./rules/steering { replay_ms }
 import ./rules/trail { Trail }
 import ./rules/vector { Vector }
@@ -223,4 +223,32 @@ test "a stroke during which the phone is turned shrinks no other trail, nor the 
   draw(tab, 100.0, 300.0, 135.0, 100.0)
   expect screen_cameras(tab)[1].zoom < 0.35 and is_full_size(tab, 0) and is_full_size(tab, 2)
   expect stored_field(tab).routes[2].points[0] == (-465, 0)
+}
+
+// A person who stands for two minutes on a sideways phone. Five of these fill the field.
+fn long_stand(x: Coordinate) -> Frozen<Route> {
+  points: List<Point> = List.filled(5950, (x, 0))
+  Frozen.of(Route { animal: :person, seed: u32(x), points, views: [(0, 776.0, 270.0, 0.62)] })
+}
+
+test "a stroke that snows over the oldest trail moves none of the rest, until the window changes" {
+  set_time_limit(300s)
+  tab = open_upright_on(json.encode(Field {
+    routes: [600, 50, 100, 150, 200].map(x => long_stand(x)),
+  }))
+
+  pixels = kept_pixels(tab).reversed()[..2].list()
+  colors = colors_around(tab, pixels)
+  expect colors[0].a > 100
+
+  draw(tab, 100.0, 200.0, 100.0, 100.0)
+  expect tab.is_visible("The field is full, so snow has covered the oldest prints.")
+  expect colors_around(tab, pixels) == colors
+  for tool in ["Undo", "Redo"] {
+    tab.click(tool)
+    expect colors_around(tab, pixels) == colors
+  }
+
+  turn(tab, 400, 800)
+  expect is_full_size(tab, 3)
 }
