@@ -69,11 +69,18 @@ pub proof fn a_drawing_keeps_its_shape(
   prove share_one_view(trails[one], trails[other]) and share_one_view(trails[other], trails[one])
 }
 
-// A trail that's drawn or finished in this window moves no other in it, wherever it reaches.
-pub proof fn drawing_moves_no_other_trail(size: Vector, after: [List<Area>], index: Size) {
-  require are_ordinary(size, after) and index + 1 < after.size
+// A trail that's drawn or finished in this window moves no other in it, wherever it reaches, and
+// however many of the oldest are `lost` to make room. It's the last of `after`.
+pub proof fn drawing_moves_no_other_trail(
+  size: Vector,
+  after: [List<Area>],
+  lost: Size,
+  index: Size,
+) {
+  require are_ordinary(size, after) and lost <= index < after.size - 1
   require any area in after[after.size - 1] { area.seen_through?.size == size }
-  claim arrange(size, after)[index].zoom == arrange(size, after[..after.size - 1])[index].zoom
+  claim arrange(size, after[lost..])[index - lost].zoom
+    == arrange(size, after[..after.size - 1])[index].zoom
 
   zoom_is_closest(size, after, index)
   zoom_is_closest(size, after[..after.size - 1], index)
