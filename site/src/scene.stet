@@ -44,6 +44,9 @@ pub var animal = Animal.dog
 pub var playhead: Playhead? = none
 pub var replay: Replay? = none
 
+// The areas of the trails that strokes have snowed over since the window last changed.
+pub var snowed_over = List<List<Area>>()
+
 var is_held = false
 var drawing: Drawing? = none
 var is_past_demo = false
@@ -167,7 +170,10 @@ pub fn end_stroke() {
   ended = @drawing.take() else return
   route = Frozen.of(ended.stroke.finish())
   @history.record(@field.value)
-  if @field.change(it => it.add(route)) > 0 {
+  areas = @finished_areas
+  lost = @field.change(it => it.add(route))
+  if lost > 0 {
+    @snowed_over.extend(areas[..lost])
     toasts.show("The field is full, so snow has covered the oldest prints.")
   }
 
@@ -177,6 +183,8 @@ pub fn end_stroke() {
 
   follow_newest_trail()
 }
+
+pub fn forget_snowed_over() { @snowed_over = [] }
 
 pub fn undo() {
   stop()
@@ -239,6 +247,7 @@ pub fn stop() {
 // Undo or Redo would now wipe out the other tab's trails, so they start over.
 fn follow_other_tab() {
   @history.clear()
+  forget_snowed_over()
   end_demo()
   if @drawing is none { stop() } else { follow_newest_trail() }
   report_damage()

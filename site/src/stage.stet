@@ -34,7 +34,8 @@ pub live fresh_camera = Camera.fitting(@size, [], pixel_ratio: @pixel_ratio)
 // If the window changes during a stroke, this backs off for that stroke alone.
 pub live stroke_camera = Camera.fitting(@size, scene.stroke_areas, pixel_ratio: @pixel_ratio)
 
-pub live finished_cameras = arrange(@size, scene.finished_areas, pixel_ratio: @pixel_ratio)
+pub live finished_cameras =
+  arrange(@size, scene.finished_areas, snowed_over: scene.snowed_over, pixel_ratio: @pixel_ratio)
 
 // The camera that each trail is seen through. The last is for a stroke or the demo, if there is
 // one.
@@ -67,6 +68,12 @@ task keep_stroke_in_view {
   restart on @stroke_camera
 
   scene.look_through(@stroke_camera)
+}
+
+task free_room_on_resizing {
+  restart on @size
+
+  scene.forget_snowed_over()
 }
 
 task paint_backdrop {

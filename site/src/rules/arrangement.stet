@@ -5,14 +5,21 @@ import ./vector { Vector }
 
 part proofs/arrangement
 
-// Given the areas of each trail, the camera that it's seen through on snow of this size.
-pub fn arrange(size: Vector, trails: [List<Area>], pixel_ratio: F64 = 1.0) -> List<Camera> {
+// Given the areas of each trail, the camera that it's seen through on snow of this size. Trails
+// that have been `snowed_over` keep their room, so that the rest hold still.
+pub fn arrange(
+  size: Vector,
+  trails: [List<Area>],
+  snowed_over: [List<Area>] = [],
+  pixel_ratio: F64 = 1.0,
+) -> List<Camera> {
   claim result.size == trails.size
   claim every i, trail in trails {
-    identical(result[i], camera_for(trail, trails, size, pixel_ratio))
+    identical(result[i], camera_for(trail, snowed_over + trails, size, pixel_ratio))
   }
 
-  trails.map(trail => camera_for(trail, trails, size, pixel_ratio))
+  everything = snowed_over + trails
+  trails.map(trail => camera_for(trail, everything, size, pixel_ratio))
 }
 
 fn camera_for(trail: [Area], trails: [List<Area>], size: Vector, pixel_ratio: F64) -> Camera {
@@ -79,8 +86,10 @@ pub proof fn drawing_moves_no_other_trail(
 ) {
   require are_ordinary(size, after) and lost <= index < after.size - 1
   require any area in after[after.size - 1] { area.seen_through?.size == size }
-  claim arrange(size, after[lost..])[index - lost].zoom
+  claim arrange(size, after[lost..], snowed_over: after[..lost])[index - lost].zoom
     == arrange(size, after[..after.size - 1])[index].zoom
+
+  prove identical(after[..lost] + after[lost..], after)
 
   zoom_is_closest(size, after, index)
   zoom_is_closest(size, after[..after.size - 1], index)
