@@ -14,31 +14,63 @@ pub fn arrange(
   pixel_ratio: F64 = 1.0,
 ) -> List<Camera> {
   claim result.size == trails.size
-  claim every i, trail in trails {
-    identical(result[i], camera_for(trail, snowed_over + trails, size, pixel_ratio))
+  claim every camera in result {
+    identical(camera, Camera { size, zoom: camera.zoom, pixel_ratio })
+  }
+
+  claim if are_ordinary(size, snowed_over + trails) {
+    every i, trail in trails { suits(result[i], trail, snowed_over + trails) }
   }
 
   everything = snowed_over + trails
-  trails.map(trail => camera_for(trail, everything, size, pixel_ratio))
-}
+  var cameras = List<Camera>()
+  for i, trail in trails {
+    invariant cameras.size == i
+    invariant every camera in cameras {
+      identical(camera, Camera { size, zoom: camera.zoom, pixel_ratio })
+    }
 
-fn camera_for(trail: [Area], trails: [List<Area>], size: Vector, pixel_ratio: F64) -> Camera {
-  spec is_usual = is_ordinary(size, trail) and are_ordinary(size, trails)
-  claim identical(result, Camera { size, zoom: result.zoom, pixel_ratio })
-  claim if is_usual {
-    every area in trail { keeps_in(result, area) }
-  }
+    invariant if are_ordinary(size, everything) {
+      every t in 0..i { suits(cameras[t], trails[t], everything) }
+    }
 
-  // It backs off only for the trail itself, or for one that was drawn in the same view.
-  claim if is_usual and result.zoom != natural_zoom(size) {
-    (any area in trail { is_backed_off_for(result, area) }) or any other in trails {
-      share_one_view(trail, other) and any area in other { is_backed_off_for(result, area) }
+    // A drawing can have hundreds of trails, so its camera is only worked out for the first.
+    if trails[..i].find_where(other => share_one_view(trail, other)) is some(first) {
+      proof one_camera_suits_a_view(
+        cameras[first],
+        everything,
+        snowed_over.size + i,
+        snowed_over.size + first,
+      )
+      cameras.push(cameras[first])
+    } else {
+      cameras.push(camera_for(trail, everything, size, pixel_ratio))
     }
   }
 
-  claim if is_usual { is_closest(result.zoom, size, trail, trails) }
+  cameras
+}
 
-  Camera.fitting(size, with_company(trail, trails), pixel_ratio: pixel_ratio)
+// Whether a camera keeps in a trail and those that share its view, and backs off for no other.
+spec fn suits(camera: Camera, trail: [Area], trails: [List<Area>]) -> Bool {
+  keeps_all_in(camera, trail)
+    and every other in trails {
+      if share_one_view(trail, other) { keeps_all_in(camera, other) }
+    }
+    and (camera.zoom == natural_zoom(camera.size)
+      or is_backed_off_for_any(camera, trail)
+      or any other in trails {
+        share_one_view(trail, other) and is_backed_off_for_any(camera, other)
+      })
+    and is_closest(camera.zoom, camera.size, trail, trails)
+}
+
+spec fn keeps_all_in(camera: Camera, trail: [Area]) -> Bool {
+  every area in trail { keeps_in(camera, area) }
+}
+
+spec fn is_backed_off_for_any(camera: Camera, trail: [Area]) -> Bool {
+  any area in trail { is_backed_off_for(camera, area) }
 }
 
 // In the window that a trail was drawn in, it shows as it was drawn, whatever else is on the snow.
@@ -69,11 +101,7 @@ pub proof fn a_drawing_keeps_its_shape(
 
   zoom_is_closest(size, trails, one)
   zoom_is_closest(size, trails, other)
-  prove every trail in trails {
-    share_one_view(trails[one], trail) == share_one_view(trails[other], trail)
-  }
-
-  prove share_one_view(trails[one], trails[other]) and share_one_view(trails[other], trails[one])
+  a_view_has_one_company(trails[one], trails[other], trails)
 }
 
 // A trail that's drawn or finished in this window moves no other in it, wherever it reaches, and
@@ -105,8 +133,12 @@ spec fn are_ordinary(size: Vector, trails: [List<Area>]) -> Bool {
     and every trail in trails { not trail.is_empty() and is_ordinary(size, trail) }
 }
 
-fn with_company(trail: [Area], trails: [List<Area>]) -> List<Area> {
-  trail.list() + trails.filter(other => share_one_view(trail, other)).flat_map(other => other)
+fn camera_for(trail: [Area], trails: [List<Area>], size: Vector, pixel_ratio: F64) -> Camera {
+  claim identical(result, Camera { size, zoom: result.zoom, pixel_ratio })
+  claim if is_ordinary(size, trail) and are_ordinary(size, trails) { suits(result, trail, trails) }
+
+  company = trails.filter(other => share_one_view(trail, other)).flat_map(other => other)
+  Camera.fitting(size, trail + company, pixel_ratio: pixel_ratio)
 }
 
 fn share_one_view(trail: [Area], other: [Area]) -> Bool {

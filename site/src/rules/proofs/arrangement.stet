@@ -6,6 +6,27 @@ proof fn zoom_is_closest(size: Vector, trails: [List<Area>], index: Size) {
   claim is_closest(arrange(size, trails)[index].zoom, size, trails[index], trails)
 }
 
+proof fn one_camera_suits_a_view(camera: Camera, trails: [List<Area>], one: Int, other: Int) {
+  require 0 <= one < trails.size and 0 <= other < trails.size
+  require share_one_view(trails[one], trails[other])
+  claim if are_ordinary(camera.size, trails) and suits(camera, trails[other], trails) {
+    suits(camera, trails[one], trails)
+  }
+
+  if are_ordinary(camera.size, trails) {
+    a_view_has_one_company(trails[one], trails[other], trails)
+  }
+}
+
+proof fn a_view_has_one_company(one: List<Area>, other: List<Area>, trails: [List<Area>]) {
+  require not one.is_empty() and not other.is_empty() and share_one_view(one, other)
+  claim share_one_view(other, one)
+  claim every trail in trails { share_one_view(one, trail) == share_one_view(other, trail) }
+
+  prove every area in one { area.seen_through == other[0].seen_through }
+  prove every area in other { area.seen_through == one[0].seen_through }
+}
+
 spec fn is_closest(zoom: F64, size: Vector, trail: [Area], trails: [List<Area>]) -> Bool {
   zoom <= natural_zoom(size)
     and allows(trail, size, zoom)
