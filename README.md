@@ -65,15 +65,17 @@ These hold for every animal and every route. The files are in `site/src/rules`.
 
 - Adding a trail keeps all the others while there's room, and otherwise drops the oldest, and no more than it has to. A field reads back from its JSON as it was, and is never taken for a damaged one.
 - A replay calls for just the prints whose time has come, and leaves a trail only when they all have. The finished field calls for every print.
-- The saved picture's frame takes in every print, with 20 units all round. That's for screens and places of up to a million units.
+- The saved picture's frame takes in every print, with 20 units all round. That's for screens and places of up to a million units, and zooms from a millionth to a million. That it backs every trail off alike is only tested.
 
-**The view** (`camera` and `sight`)
+**The views** (`camera`, `sight` and `arrangement`)
 
-These are for snow of at least 40 pixels each way, and measures of up to a million.
+Each trail is seen through a *view*, which is the snow's size and a zoom. These are for snow of at least 40 pixels each way, and measures of up to a million.
 
-- The view leaves 17 pixels between its edges and each route, each sole that was whole in the view that it landed in, and every sole of a trail that has no views. If the snow is at least as wide and as tall as when they were drawn, it may instead show all that showed then.
-- A box is found around what has to stay in, and a view that has backed off leaves some box less than 18 pixels. That the boxes are no larger than they need be is only tested.
-- What's drawn in a view never makes that view back off. That the page stores the view that it's showing is only tested.
+- A trail's view leaves 17 pixels between its edges and the route, each sole that was whole in the view that it landed in, and every sole of a trail that has no views. If the snow is at least as wide and as tall as when they were drawn, it may instead show all that showed then.
+- A trail that was drawn in one view gets that very zoom on snow of that size, whatever else is there, unless it's closer than fresh snow's. On any snow, trails that were drawn in the same view get the same zoom.
+- A box is found around what has to stay in of each trail. A view that has backed off leaves less than 18 pixels to a box of that trail, or of one from the same view, or else is a view that they were drawn in. A trail that has just been snowed over counts too. That the boxes are no larger than they need be is only tested.
+- Adding a trail that was drawn or finished on this size of snow changes no other trail's zoom there, even if the oldest are snowed over. What's drawn in a view never makes that view back off.
+- It's only tested that the page begins each stroke in fresh snow's view, stores the views that it was drawn in, remembers what was snowed over, and paints each trail through the right view.
 - Here a sole is two discs, for its heel and its toe. That they match the painted print, that 17 pixels take in its rim at a corner, and finding which view it landed in and whether that cut it, are only tested.
 
 **Stepping and Clues** (`steering`, `labels` and `reading`)
@@ -101,6 +103,7 @@ They begin at the route, and not at the pointer. They end at the list of prints,
 - That a burst too brief to change the gait still leaves longer strides on the snow than a slow walk.
 - That the animal keeps within half a second of the hand, even in a flick across the screen.
 - That every print is painted: as it's drawn, after a replay, and in the saved picture. The tests decode the PNG and look for each one, at the screen's edge, under a fir and on a phone too. How the picture looks was checked by eye.
+- That a finger or the keys make the same gaits and prints as on fresh snow, after turns of a phone and beside trails that were stored small. That each trail's scarf, rings, numbers and signs go with it, and that the saved picture arranges the trails as the screen does.
 - That no window cuts a print that was drawn whole, and that turning back puts it where it was. Random visits draw at the edges and in the corners, and change the window between strokes and during them. Each print's painted outline is held against the snow's rounded edge.
 - That no fir hides a print on the screen: while it's drawn, in a replay and afterward, in each corner that has one, and on several sizes of screen.
 - That damage to one stored trail costs no other, whatever is put in place of any part of its text, and wherever the field is cut off. Damage that leaves a readable trail, such as one changed digit, isn't noticed.
@@ -140,19 +143,23 @@ A stored route counts as unreadable if it's empty, longer than two minutes, or m
 - On a full field, a step either way shows within a quarter of a second, and a jump of the slider takes no longer than opening the page.
 - A print's number is its footfall's place in the stride, in its gait's color. It stands beside the print, at the first of twelve places around it that's free, and off every other print if it can. No two numbers overlap, and none hides a print that has a number. The later print chooses first, so an earlier one goes without if later ones have left it no room, or have put a number on it.
 - A sign stays whole on the snow. Its place is 60 units to one side of where its gait begins, moved in from the edge if need be. **It moves up to 80 pixels from there,** in steps of 8, to keep off the prints that show, the numbers and the earlier signs. In the demo it keeps off the invitation too. If there's no such room, it covers the invitation first, then prints, then numbers, and another sign last. So a sign or a number may shift as a new print lands.
-- **Turning or resizing the window never cuts or hides a print that was drawn whole,** even at the snow's rounded corners. The view backs off as far as it has to for those prints and the routes, with 20 pixels to spare at most. A print counts as whole if its sole was, and the crumbs of powder behind it don't count. Numbers don't shrink as the view backs off, so with Clues on they can crowd small prints, by the rule above.
-- The view depends only on the window and the trails. So it holds still through a replay, and turning back puts every print where it was.
-- **Drawing never makes the view back off:** during the stroke, after it, or after a reload in the same window.
-- A stroke goes on if the window changes, and the view keeps in what it has made so far. Each print is judged by the view that it lands in, or by the one that the hand was lifted in.
-- Each trail is stored with the views that it was drawn in. **One that was stored without them shows all of its prints whole,** even those that the edge cut as it was drawn.
+- **What's already on the snow never changes a new stroke's gaits or the size of its prints.** They're what they would be on fresh snow in that window, and so are the arrow keys'.
+- In the window that a trail was drawn in, it shows where it was drawn, and as large. In any other, the trails that were drawn at one size back off together, so a drawing keeps its shape. They back off only as far as their own routes and whole prints need, with 20 pixels to spare at most. So trails from different sizes may shift against each other, even if those differ by one pixel.
+- Each trail's scarf, powder, rings, numbers and signs go with it.
+- **Turning or resizing the window never cuts or hides a print that was drawn whole,** even at the snow's rounded corners. A print counts as whole if its sole was, and the crumbs of powder behind it don't count. Where trails shift against each other, a later print can come to lie on an earlier one, as wherever trails cross. Numbers don't shrink as a trail backs off, so with Clues on they can crowd small prints, by the rule above.
+- Where the trails show depends only on the window and the trails, apart from the next rule's exception. So they hold still through a replay, and turning back puts every print where it was. Undo can let a drawing from another window grow, by taking away the trail that it had backed off for.
+- **Drawing never moves another trail in that window:** during the stroke, after it, or after a reload. If the stroke snows over old trails, those keep their room, so the rest of their drawing may have more than 20 pixels to spare. It takes that up when the window changes, at a reload, or when another tab changes the field.
+- **A stroke during which the window changes is a limit to those rules.** It goes on as it would on fresh snow: its view backs off to keep in what it has made so far, so from then on its prints may be smaller, and the same hand may make a faster gait. It has no one window of its own, so it always backs off by itself, and shrinks no other trail. Each print is judged by the view that it lands in, or by the one that the hand was lifted in.
+- Each trail is stored with the views that it was drawn in. **One that was stored without them shows all of its prints whole,** even those that the edge cut as it was drawn. Such trails back off together, and shrink no other.
+- A trail that was stored with a view that had backed off stays that small in its own window. It backs off only with others from that very view, so it never shrinks a new trail. One that was stored at full size is part of its window's drawing, with any that are added there later.
 - A fir fades at once, and loses its shadow, while a print that shows is under it or within 24 units of its boughs' reach. It comes back when none is, and the other firs stay.
-- A print that's drawn along the screen's edge may be cut by it. The saved picture shows it whole: it backs off as far as it has to, and leaves out any fir that's in the way.
+- A print that's drawn along the screen's edge may be cut by it. The saved picture shows it whole. It arranges the trails as the screen does, backs them all off alike as far as it has to, and leaves out any fir that's in the way.
 
 ## The code
 
 Everything is in `site/src`, apart from the scripts in `test/`.
 
-- `rules/` has no vars or views. `route` records the hand, `hand` reads its speed, `trail` leads an animal along the route, `stepper` picks each foot and gait, and `stride` says where it lands. `stroke` keeps a route and its trail together while they're drawn. `sight` finds what has to stay in view of a trail, and `camera` fits that to the screen. `steering` finds a replay's footfalls, and `labels` finds room for the numbers and signs. The longer proofs' lemmas are in `rules/proofs/`.
+- `rules/` has no vars or views. `route` records the hand, `hand` reads its speed, `trail` leads an animal along the route, `stepper` picks each foot and gait, and `stride` says where it lands. `stroke` keeps a route and its trail together while they're drawn. `sight` finds what has to stay in view of a trail, `camera` fits that to the screen, and `arrangement` says which trails share a camera. `steering` finds a replay's footfalls, and `labels` finds room for the numbers and signs. The longer proofs' lemmas are in `rules/proofs/`.
 - `paint/` draws on canvases. There are no image files for the prints: `soles` describes each foot, and `relief` presses it into the snow and lights it.
 - `scene.stet` has the state, and the files beside it are the views, the keys and the sound.
 
