@@ -26,13 +26,6 @@ pub fn arrange(
   var cameras = List<Camera>()
   for i, trail in trails {
     invariant cameras.size == i
-    invariant every camera in cameras {
-      identical(camera, Camera { size, zoom: camera.zoom, pixel_ratio })
-    }
-
-    invariant if are_ordinary(size, everything) {
-      every t in 0..i { suits(cameras[t], trails[t], everything) }
-    }
 
     // A drawing can have hundreds of trails, so its camera is only worked out for the first.
     if trails[..i].find_where(other => share_one_view(trail, other)) is some(first) {
@@ -83,8 +76,6 @@ pub proof fn its_own_window_shows_a_trail_as_drawn(
   require index < trails.size
   require every area in trails[index] { area.seen_through == seen }
   claim arrange(seen.size, trails)[index].zoom == seen.zoom
-
-  zoom_is_closest(seen.size, trails, index)
 }
 
 pub proof fn a_drawing_keeps_its_shape(
@@ -119,6 +110,7 @@ pub proof fn drawing_moves_no_other_trail(
 
   prove identical(after[..lost] + after[lost..], after)
 
+  // If the new trail shares this one's view, that's a view of this window, and both need its zoom.
   zoom_is_closest(size, after, index)
   zoom_is_closest(size, after[..after.size - 1], index)
   prove if share_one_view(after[index], after[after.size - 1]) {

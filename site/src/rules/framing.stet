@@ -80,10 +80,6 @@ proof fn side_fits(length: F64, place: F64, zoom: F64, scale: F64) {
   require 1.0 <= length <= 1e6, place.abs() <= 1e6, 1e-6 <= zoom <= 1e6
   require 1e-20 <= scale <= 1.0, scale <= side_scale(length, place, zoom)
   claim (place.abs() + 20.0) * (zoom * scale) <= length / 2.0
-
-  spec closest = length / 2.0 / (place.abs() + print_radius)
-  prove zoom * scale <= closest * 1.000001
-  prove (place.abs() + 20.0) * (closest * 1.000001) <= length / 2.0
 }
 
 // Whether the camera sees this place, and 20 units all round it.

@@ -22,9 +22,6 @@ proof fn a_view_has_one_company(one: List<Area>, other: List<Area>, trails: [Lis
   require not one.is_empty() and not other.is_empty() and share_one_view(one, other)
   claim share_one_view(other, one)
   claim every trail in trails { share_one_view(one, trail) == share_one_view(other, trail) }
-
-  prove every area in one { area.seen_through == other[0].seen_through }
-  prove every area in other { area.seen_through == one[0].seen_through }
 }
 
 spec fn is_closest(zoom: F64, size: Vector, trail: [Area], trails: [List<Area>]) -> Bool {
