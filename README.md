@@ -6,9 +6,10 @@ Pick a person, a dog, a hare or a horse, and draw a path across fresh snow. Your
 - **The strip under the snow** names the gait, lights up each foot as it lands, and counts that animal's prints. While nothing is moving, press a gait to see its order.
 - **Replay** and **Slow-mo** make the trails again, one after another, with a sign at each change of gait.
 - **Back**, **Pause** (or **Play**), **Next** and a slider steer a replay, from under the snow. Back and Next go a *footfall* at a time, which is one print, or the prints that land together. So do the left and right arrow keys, which repeat when held. While it's paused, the newest footfall is ringed.
+- **End here**, in a paused replay, ends the ringed trail with the stride that the ringed footfall is in. That trail's later prints go, and every other trail stays.
 - **Clues** gives each print its number in the stride, as the strip does, and every trail its signs: on the screen and in the saved picture. It's off at first, and is remembered.
 - **Save** downloads the finished field as a picture. The trails also stay in this browser for your next visit, and damage to one costs no other.
-- **Undo** (Ctrl+Z) takes back a trail, or a fall of **Fresh snow**, one for each press. **Redo** (Ctrl+Shift+Z or Ctrl+Y) reverses the latest Undo that hasn't been reversed yet. A held key is one press, and either tool ends a replay.
+- **Undo** (Ctrl+Z) takes back a trail, an End here, or a fall of **Fresh snow**, one for each press. **Redo** (Ctrl+Shift+Z or Ctrl+Y) reverses the latest Undo that hasn't been reversed yet. A held key is one press, and either tool ends a replay.
 - **Sound** turns the crunch of the steps on and off.
 
 It's written in Stet, whose pages are experimental. It has been tried only in Chromium, and needs Node 22.15 or later to build.
@@ -17,6 +18,8 @@ It's written in Stet, whose pages are experimental. It has been tried only in Ch
     stet prove          # proves the claims
     stet test           # runs the tests, which need Chromium. --scripts needs Python too
     stet release        # writes the site to site/dist
+
+**A question for the owner:** may End here leave a stride half done? It was asked to end a trail at the ringed footfall, but a trail always finishes with a completed stride, and that rule is kept. So in the middle of a stride, up to three more prints stay. To lose those too, step back to the stride before.
 
 ## The gaits
 
@@ -135,10 +138,14 @@ A stored route counts as unreadable if it's empty, longer than two minutes, or m
 - The field holds about ten minutes of drawing. After that the oldest trails are snowed over, with a notice, and Undo brings them back.
 - If the stored field is damaged, every trail that can still be read shows, in its order, with the notice "Some of your old tracks couldn't be read." If none can, the snow is fresh, and no demo plays. The notice comes at each visit until the field is next changed. The latest damaged text is kept under `field.unread`, if the browser has room.
 - Tabs share one field. Undo's steps aren't stored, so it starts over after a reload, or when another tab changes the field. A browser that's killed may lose its last minute.
-- A new trail, Fresh snow, a reload or another tab's change leaves nothing to redo. Redo is disabled then, and while a stroke is being drawn, and its keys do nothing. The arrow keys' stroke lasts until 2.5 seconds after they're let go.
+- A new trail, End here, Fresh snow, a reload or another tab's change leaves nothing to redo. Redo is disabled then, and while a stroke is being drawn, and its keys do nothing. The arrow keys' stroke lasts until 2.5 seconds after they're let go.
 - What a replay shows depends only on the moment, and never on how it was reached. Steering it, or switching Clues, never changes a trail, the stored field, or what Undo and Redo will do.
 - Back and Next pause at the moment that a footfall lands. So from between two footfalls, Next and then Back gives the same prints, with the scarf where it was as the last of them landed. A ringed print shows through the scarf and the powder. Only Next sounds its footfall.
-- Taking hold of the slider pauses a replay. Play goes on at the same rate, and the other rate's tool plays on at that. Playing to the end ends it, and so do Stop, Escape, Undo, Redo, Fresh snow, a press on the snow and another tab's change, paused or not. Save leaves it where it is. No arrow key draws during one, and up and down do nothing.
+- Taking hold of the slider pauses a replay. Play goes on at the same rate, and the other rate's tool plays on at that. Playing to the end ends it, and so do Stop, Escape, End here, Undo, Redo, Fresh snow, a press on the snow and another tab's change, paused or not. Save leaves it where it is. No arrow key draws during one, and up and down do nothing.
+- **End here never takes away or alters a print that shows, and takes nothing from another trail. Undo gives back the very same field.** The prints that stay keep their feet, gaits, places, powder and numbers, and the trails keep their order.
+- End here is disabled while the replay plays, when nothing is ringed, and when it would take no print away, which is anywhere in a trail's last stride. It has no shortcut.
+- From then on the shorter trail is the trail, and it can be shortened again. Its animal stops as its last print lands, and its replay moves on once the powder has settled. The part that went takes up no room in a view, and none in the field, apart from the 0.3 seconds of readings that chose the last prints' gait.
+- A shortened trail keeps the views that it was drawn in, so End here never makes a drawing smaller. In a window that it wasn't drawn in, its drawing may grow into the freed room. One whose window changed as it was drawn still backs off by itself, even if it now ends before the change.
 - A replay's controls never cover the snow or move it. The strip closes up to make room for them.
 - On a full field, a step either way shows within a quarter of a second, and a jump of the slider takes no longer than opening the page.
 - A print's number is its footfall's place in the stride, in its gait's color. It stands beside the print, at the first of twelve places around it that's free, and off every other print if it can. No two numbers overlap, and none hides a print that has a number. The later print chooses first, so an earlier one goes without if later ones have left it no room, or have put a number on it.
