@@ -35,10 +35,11 @@ table Scrap     | text: Str {
   snowflake     | "❄"
 }
 
-// Every other one was stored without its views.
+// Every other one was stored without its views, and every third has been shortened.
 fn short_routes(animals: [Animal]) -> List<Frozen<Route>> {
   List.filled_by(animals.size, i => {
-    route = straight_route(animals[i], [(150, 2)], seed: u32(i))
+    var route = straight_route(animals[i], [(150, 2)], seed: u32(i))
+    if i % 3 == 2 { route.strides = 1 }
     Frozen.of(if i % 2 == 0 { Route { ..route, views: [(0, 371.0, 562.0, 0.62)] } } else { route })
   })
 }
@@ -83,6 +84,8 @@ test is_damaged {
   `{"routes":[{"animal":"dog","seed":1,"points":[[0,9]],"scarf":{"color":"red"}}]}` => false
   `{"routes":[{"animal":"dog","seed":1,"points":[[0,9]],"views":[[0,371,562,0.62]]}]}` => false
   `{"routes":[{"animal":"dog","seed":1,"points":[[0,9]],"views":[[0,371,562,0]]}]}` => true
+  `{"routes":[{"animal":"dog","seed":1,"points":[[0,9]],"strides":1}]}` => false
+  `{"routes":[{"animal":"dog","seed":1,"points":[[0,9]],"strides":0}]}` => true
   `{"routes":[{"animal":"dragon","seed":1,"points":[[0,9]]}]}` => true
   `{"roots":[{"animal":"dog","seed":1,"points":[[0,9]]}]}` => true
   `{"routes":null}` => true

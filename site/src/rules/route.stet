@@ -32,11 +32,19 @@ pub type Point = (Coordinate, Coordinate)
 pub type View = (Size, Measure, Measure, Measure)
 pub type Measure = F64 where 0.0 < it <= 1e6
 
+pub type Strides = Size where it >= 1
+
 // `points` has the hand's position at each tick. `seed` settles the trail's small irregularities,
 // so that it looks the same each time that it's drawn. `views` says which of its prints were whole
-// on the snow, and is empty for a route that was stored without them.
-pub data Route { animal: Animal, seed: u32, points: List<Point>, views: List<View> = [] }
-  where 1 <= points.size <= max_ticks
+// on the snow, and is empty for a route that was stored without them. A trail that has been
+// shortened ends after `strides`.
+pub data Route {
+  animal: Animal,
+  seed: u32,
+  points: List<Point>,
+  views: List<View> = [],
+  strides: Strides? = none,
+} where 1 <= points.size <= max_ticks
 
 pub Route is Json
 
@@ -63,6 +71,7 @@ pub type Recorder {
   next_tick_time: F64,
   still_ticks: Int = 0,
 }
+  claim @route.strides is none
 
 pub fn Recorder.new(animal: Animal, seed: u32, hand: Vector, time: F64) -> Recorder {
   Recorder {

@@ -1,4 +1,5 @@
-// What has to stay in sight of a trail: its route, and the prints that were whole as they landed.
+// What has to stay in sight of a trail: its route, as far as the animal runs it, and the prints
+// that were whole as they landed.
 import ./camera { Area, Disc }
 import ./gaits { Animal, Foot }
 import ./route { Route, camera_of, position }
@@ -20,7 +21,7 @@ pub fn areas_of(route: Route, trail: Trail) -> List<Area> {
   claim result.size == max(route.views.size, 1)
   claim every i, view in route.views { result[i].seen_through == camera_of(view) }
   claim every tick, point in route.points {
-    result[view_at(route, tick)].holds(Disc { at: position(point) })
+    trail.ends_before(tick) or result[view_at(route, tick)].holds(Disc { at: position(point) })
   }
 
   claim every print in trail.prints { keeps(result, route, print) }
@@ -29,13 +30,14 @@ pub fn areas_of(route: Route, trail: Trail) -> List<Area> {
   if areas.is_empty() { areas.push(Area {}) }
   spec empty = areas
   for tick, point in route.points {
-    invariant has_same_views(areas, empty) and holds_points(areas, route, tick)
+    invariant has_same_views(areas, empty) and holds_points(areas, route, trail, tick)
 
+    if trail.ends_before(tick) { break }
     areas[view_at(route, tick)].take_in(Disc { at: position(point) })
   }
 
   for i, print in trail.prints {
-    invariant has_same_views(areas, empty) and holds_points(areas, route, route.points.size)
+    invariant has_same_views(areas, empty) and holds_points(areas, route, trail, route.points.size)
     invariant every earlier in trail.prints[..i] { keeps(areas, route, earlier) }
 
     edit area = areas[view_at(route, print.step.tick)]
@@ -61,11 +63,12 @@ spec fn keeps(areas: [Area], route: Route, print: Print) -> Bool {
   was_cut or (area.holds(heel) and area.holds(toe))
 }
 
-spec fn holds_points(areas: [Area], route: Route, count: Int) -> Bool {
+spec fn holds_points(areas: [Area], route: Route, trail: Trail, count: Int) -> Bool {
   every tick in 0..count {
-    route.points.get(tick) is some(point)
-      and areas.get(view_at(route, tick)) is some(area)
-      and area.holds(Disc { at: position(point) })
+    trail.ends_before(tick)
+      or (route.points.get(tick) is some(point)
+        and areas.get(view_at(route, tick)) is some(area)
+        and area.holds(Disc { at: position(point) }))
   }
 }
 

@@ -26,3 +26,10 @@ test "the discs are just inside each painted sole, and its rim fades within 8.5 
     }
   }
 }
+
+test "a shortened trail's area leaves out the route that the animal no longer runs" {
+  route = Route { ..straight_route(:dog, [(400, 100)]), strides: 2 }
+  trail = Trail.along(route)
+  furthest = trail.prints.map(it => it.pose.at.x).max() else panic("a trail has prints")
+  expect furthest < areas_of(route, trail)[0].reach.x < furthest + 25.0 < 300.0
+}

@@ -3,7 +3,7 @@ import ./gaits { Animal, Gait }
 import ./hand { Hand, speed_after, speed_ticks }
 import ./noise { wobble }
 import ./path { Path, Pose }
-import ./route { Point, Route, position }
+import ./route { Point, Route, Strides, position }
 import ./stepper { Step, Stepper, changes_gait, hold_ticks, tick_ms }
 import ./stride { Placing, beats, standing_place, stride_length }
 import ./vector { Vector }
@@ -35,6 +35,7 @@ const finishing_strides_a_tick = 1.0 / 20.0
 pub data Print { step: Step, pose: Pose, time: F64, speed: Size, is_scuff: Bool, seed: Int }
 
 // The animal is heading for `goal`, and `next_goals` are the places where the hand has been since.
+// In a trail that has been shortened, it stops after `last_tick`.
 pub type Trail {
   pub readonly seed: u32,
   pub readonly stepper: Stepper,
@@ -45,9 +46,12 @@ pub type Trail {
   goal_still_ticks: Size = 0,
   next_goals: List<Point> = [],
   strides_until_step: F64 = 0.2,
+  last_tick: Size? = none,
 }
-  // The prints are the stepper's steps, one for one, so they keep all of its rules.
-  claim @prints.size == @stepper.steps.size
+  // The prints are the stepper's steps, one for one, so they keep all of its rules. A shortened
+  // trail has only the first of them.
+  claim @prints.size <= @stepper.steps.size
+  claim if @last_tick is none { @prints.size == @stepper.steps.size }
   claim every i, print in @prints { print.step == @stepper.steps[i] }
   // The stepper's speeds are the hand's, one for each tick.
   claim @hand.points.size == @stepper.speeds.size + 1
@@ -63,6 +67,9 @@ pub type Trail {
   claim every i in 1..@prints.size { @prints[i - 1].time <= @prints[i].time }
   claim every print in @prints {
     0.0 <= print.time <= F64((@stepper.speeds.size - @next_goals.size) * tick_ms)
+  }
+  claim if @last_tick is some(tick) {
+    every print in @prints { print.time <= F64(tick * tick_ms) }
   }
   // The gait doesn't flicker on the snow either. A foot may land anywhere within its tick, so this
   // is a tick short of 0.3 seconds.
@@ -108,8 +115,29 @@ pub fn Trail.begin(route: Route) -> Trail {
   }
 }
 
-// The whole trail. The animal catches up with the hand and completes its last stride.
+// The finished trail, as far as it's kept.
 pub fn Trail.along(route: Route) -> Trail {
+  claim terminates
+  claim never panics
+  claim result.animal() == route.animal
+  claim result.prints.size > 0 and result.prints.size % result.animal().foot_count == 0
+  claim if route.strides is none { identical(result, Trail.all_along(route)) }
+
+  strides = route.strides else return Trail.all_along(route)
+  var trail = Trail.all_along(Route { ..route, strides: none })
+  trail.end_after(strides)
+  trail
+}
+
+fn Trail.end_after(edit self, strides: Strides) {
+  feet = @animal().foot_count
+  @prints.truncate(min(strides, @prints.size / feet) * feet)
+  last = @prints[@prints.size - 1]
+  @last_tick = last.time.ceil().to_int_clamped().ceil_div(tick_ms)
+}
+
+// The whole trail. The animal catches up with the hand and completes its last stride.
+fn Trail.all_along(route: Route) -> Trail {
   claim terminates
   claim never panics
   claim result.animal() == route.animal
@@ -232,7 +260,10 @@ pub spec fn begins_with<T>(items: [T], first: [T]) -> Bool {
 }
 
 pub fn Trail.animal(self) -> Animal { @stepper.animal }
-pub fn Trail.duration(self) -> F64 { F64(@ticks() * tick_ms) }
+pub fn Trail.duration(self) -> F64 { F64((@last_tick else @ticks()) * tick_ms) }
+
+// Whether the trail has been shortened, and the animal never gets to this tick of its route.
+pub fn Trail.ends_before(self, tick: Int) -> Bool { @last_tick is some(last) and last < tick }
 
 // While a trail is being drawn, its prints are settled up to this time, which is negative at first.
 pub fn Trail.settled_until(self) -> F64 { F64(@stepper.speeds.size * tick_ms) - lag_ms }
@@ -254,7 +285,9 @@ pub fn Trail.prints_before(self, time: F64) -> Size {
   @prints.partition_point(it => it.time < time)
 }
 
-pub fn Trail.distance_at(self, time: F64) -> F64 { @path.distance_after(time / F64(tick_ms)) }
+pub fn Trail.distance_at(self, time: F64) -> F64 {
+  @path.distance_after(min(time, @duration()) / F64(tick_ms))
+}
 
 // The prints that land after `from`, up to and including `to`.
 pub fn Trail.prints_between(self, from: F64, to: F64) -> [Print] {
@@ -262,7 +295,8 @@ pub fn Trail.prints_between(self, from: F64, to: F64) -> [Print] {
 }
 
 pub fn Trail.speed_at(self, time: F64) -> Size {
-  @stepper.speeds.get((time / F64(tick_ms)).ceil().to_int_clamped(1, 1_000_000) - 1) else 0
+  tick = (time / F64(tick_ms)).ceil().to_int_clamped(1, 1_000_000)
+  if @ends_before(tick) { 0 } else { @stepper.speeds.get(tick - 1) else 0 }
 }
 
 // How many ticks the animal has played.

@@ -422,3 +422,21 @@ test "the prints that appear while drawing are the ones that are kept" (
   expect growing.prints.all(it => it.time <= growing.settled_until())
   expect kept.prints[growing.prints.size..].all(it => it.time >= growing.settled_until())
 }
+
+test "a shortened trail's animal stops as its last print lands" {
+  route = straight_route(each(Animal.all), [(400, 100)])
+  (whole, short) = (Trail.along(route), Trail.along(Route { ..route, strides: 2 }))
+  expect short.prints == whole.prints[..2 * route.animal.foot_count]
+  end = short.duration()
+  expect end - 20.0 < short.prints[short.prints.size - 1].time <= end
+  expect (short.distance_at(end), short.speed_at(end)) == (whole.distance_at(end), 400)
+  for later in [end + 1.0, end + 700.0] {
+    expect (short.distance_at(later), short.speed_at(later)) == (whole.distance_at(end), 0)
+  }
+}
+
+test "a stored route that calls for more strides than it has keeps them all" {
+  route = straight_route(:dog, [(400, 100)])
+  expect Trail.along(Route { ..route, strides: each(6, 7, 1 << 50) }).prints
+    == Trail.along(route).prints
+}
