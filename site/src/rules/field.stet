@@ -65,3 +65,8 @@ pub fn Field.add(edit self, route: Frozen<Route>) -> Size {
   @routes.push(route)
   lost
 }
+
+// Puts `shorter` in place of the route at `index`, unless another tab has moved or changed that.
+pub fn Field.replace(edit self, index: Size, route: Frozen<Route>, shorter: Frozen<Route>) {
+  if @routes.get(index) == route { @routes[index] = shorter }
+}

@@ -1,5 +1,6 @@
 import ./gaits { Animal }
 import ./helpers { straight_route }
+import ./trail { shortened }
 
 // With its first point and its finish, each of these takes up a tenth of the field.
 fn minute(seed: u32) -> Frozen<Route> { Frozen.of(straight_route(:dog, [(10, 2949)], seed: seed)) }
@@ -9,6 +10,21 @@ test "the oldest trail is snowed over only when the field is full" {
   for seed in 0..10 { expect field.add(minute(u32(seed))) == 0 }
   expect field.add(minute(10)) == 1
   expect field.routes.map(route => Int(route.seed)) == [1, 2, 3, 4, 5, 6, 7, 8, 9, 10]
+}
+
+test "the part of a trail that has gone takes up no room" {
+  var field = Field { routes: List.filled_by(10, seed => minute(u32(seed))) }
+  field.replace(4, minute(4), Frozen.of(shortened(minute(4), 1)))
+
+  // At this crawl, the one stride that's left takes nine seconds.
+  expect field.add(Frozen.of(straight_route(:dog, [(10, 2450)], seed: 10))) == 0
+  expect field.routes.map(route => Int(route.seed)) == [0, 1, 2, 3, 4, 5, 6, 7, 8, 9, 10]
+}
+
+test "a route is replaced only in its own place, and not if another tab has moved it" {
+  var field = Field { routes: [minute(0), minute(1), minute(0)] }
+  for index in [1, 2, 3] { field.replace(index, minute(0), minute(9)) }
+  expect field.routes == [minute(0), minute(1), minute(9)]
 }
 
 test "a saved route with no points, or one far off the snow, is refused" {

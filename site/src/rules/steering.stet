@@ -1,6 +1,7 @@
 // Finds the moments that a replay can be steered to. A footfall is the prints of one trail that
 // land at the same time, so it's known by the moment that it lands.
 import ./playback { Playhead, portions_at, settling_ms }
+import ./route { Strides }
 import ./trail { Print, Trail }
 
 // Whether a print of trail number `trail` shows at this moment. Nothing else has a say.
@@ -128,6 +129,14 @@ pub fn prints_of(footfall: Playhead, trails: [Frozen<Trail>]) -> [Print] {
 
   trail = trails[footfall.trail]
   trail.prints[trail.prints_before(footfall.time)..trail.prints_by(footfall.time)]
+}
+
+// How many strides a trail keeps if it's ended at this time. The one that's under way is completed,
+// as in any trail. It's none if that would take no print away, or leave none.
+pub fn strides_kept(trail: Trail, time: F64) -> Strides? {
+  feet = trail.animal().foot_count
+  strides = try Strides.of(trail.prints_by(time).ceil_div(feet))
+  if strides * feet < trail.prints.size { strides } else { none }
 }
 
 // How long the trails take to replay at full speed.

@@ -90,3 +90,14 @@ test "the slider runs from empty snow, through each trail in turn, to every prin
   expect shown(moment_at(replay_ms(trails), trails), trails) == shown(none, trails)
   expect elapsed_ms(Playhead { time: second_at + 90.0 }, trails) == second_at
 }
+
+test "a trail is ended with the stride that's under way, unless that's its last" {
+  (animal, speed, kept) = each(
+    (Animal.person, 130, [0, 1, 1, 2, 2, 0, 0].list()),
+    (Animal.hare, 130, [0, 1, 1, 1, 2, 2, 2, 0, 0, 0].list()),
+    (Animal.dog, 250, [0, 1, 1, 2, 2, 3, 3, 0, 0].list()),
+  )
+
+  walked = trail(animal, [(speed, 100)])
+  expect every_step([walked]).map(now => Int(strides_kept(walked, now.time) else 0)) == kept
+}

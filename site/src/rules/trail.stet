@@ -176,6 +176,18 @@ fn Trail.all_along(route: Route) -> Trail {
   trail
 }
 
+// The route of a trail that ends after its first strides. It keeps just the points that the hand
+// had reached by then, since their readings chose the gait.
+pub fn shortened(route: Route, strides: Strides) -> Route {
+  var trail = Trail.begin(route), size = 1
+  while size < route.points.size and trail.prints.size / route.animal.foot_count < strides {
+    trail.follow(route.points[size])
+    size += 1
+  }
+
+  Route { ..route, points: route.points[..size], strides }
+}
+
 // Plays a tick after the hand has been lifted.
 fn Trail.run_on(edit self) {
   proved require @can_run_on() and not @has_arrived()

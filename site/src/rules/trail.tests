@@ -440,3 +440,23 @@ test "a stored route that calls for more strides than it has keeps them all" {
   expect Trail.along(Route { ..route, strides: each(6, 7, 1 << 50) }).prints
     == Trail.along(route).prints
 }
+
+test "a scribble that's shortened, again and again, keeps the very prints that it had" (
+  animal: Animal,
+  moves: List<(i8, i8, u8)>,
+  cuts: List<u8>,
+) {
+  var route = scribble(animal, moves)
+  whole = Trail.along(route)
+  var strides = whole.prints.size / animal.foot_count
+  for cut in cuts {
+    strides -= 1 + Int(cut) % 8
+    route = shortened(route, Strides.of(strides) else break)
+    short = Trail.along(route)
+    expect short.prints == whole.prints[..strides * animal.foot_count]
+    expect short.distance_at(1e9) == whole.distance_at(short.duration())
+
+    // Only the 0.3 seconds that the hand was ahead by are left of the rest.
+    expect F64((route.points.size - 1) * 20) <= short.duration() + 320.0
+  }
+}
