@@ -148,6 +148,10 @@ footer.replaying {
 .replaying .footfalls { grid-area: feet }
 .replaying .meter { grid-area: meter }
 
+@media (62rem < width <= 70rem) {
+  .replaying li { padding-inline: 0.3rem }
+}
+
 @media (max-height: 31rem) {
   footer.replaying {
     grid-template-rows: 1.5rem 2.375rem;
@@ -181,18 +185,22 @@ footer.replaying {
   }
 }
 
+/* On a phone that's held sideways, the gait's name moves up beside the slider, to leave the feet
+   room. */
 @media (max-width: 62rem) and (max-height: 31rem) {
   footer.replaying {
     grid-template:
-      "steps slider slider" 1.375rem
-      "steps feet meter" 2.25rem
-      / auto minmax(0, 1fr) 36%;
+      "steps name slider slider" 1.375rem
+      "steps feet feet meter" 2.25rem
+      / auto 7.25rem minmax(0, 1fr) 36%;
     gap: 0 0.4rem;
     margin-block: -0.375rem -0.25rem;
   }
 
-  .replaying .footfalls { gap: 0.25rem }
-  .replaying h2 { flex-basis: 3.75rem }
+  .replaying .footfalls { display: contents }
+  .replaying h2 { grid-area: name }
+  .replaying h2 small { display: inline }
+  .replaying ol { grid-area: feet }
   .replaying button { font-size: 0.72rem }
   .replaying button small { font-size: 0.62rem }
 

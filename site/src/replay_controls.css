@@ -1,7 +1,7 @@
 .steps {
   display: grid;
   grid-area: steps;
-  grid-template-columns: repeat(3, 3.5rem);
+  grid-template-columns: repeat(3, 3.5rem) 4rem;
   gap: 0.25rem;
 }
 
@@ -37,7 +37,7 @@ input {
 }
 
 @media (max-width: 62rem), (max-height: 31rem) {
-  .steps { grid-template-columns: repeat(3, 2.5rem) }
+  .steps { grid-template-columns: repeat(3, 2.5rem) 3.5rem }
 
   button {
     gap: 0.1rem;
@@ -53,6 +53,6 @@ input {
 }
 
 @media (max-width: 62rem) and (min-height: 31rem) {
-  .steps { grid-template-columns: repeat(3, 2.75rem) }
+  .steps { grid-template-columns: repeat(3, 2.75rem) 3.5rem }
   button { height: 2.35rem }
 }

@@ -1,4 +1,4 @@
-// The buttons and the slider that steer a replay.
+// The buttons and the slider that steer a replay, and end a trail where it's paused.
 import icons { Icon }
 import ./rules/steering { elapsed_ms, replay_ms }
 import ./scene
@@ -27,6 +27,12 @@ pub view ReplayControls() {
       label="Next"
       disabled={scene.moment_ahead is none}
       on.click={scene.next()}
+    />
+    <Control
+      icon={icons.scissors}
+      label="End here"
+      disabled={scene.strides_to_keep is none}
+      on.click={scene.end_here()}
     />
   </div>
   <input

@@ -1,7 +1,8 @@
 import test_tabs { BrowserTab, TestColor, css, wait }
 import ./helpers {
-  boxes_on_snow, draw, draw_every_gait, draw_person_and_hare, has_walk, kept_pixels, middle,
-  open_page, save, seek, shown_prints, slider, snow, stored_field, walk, walked,
+  boxes_on_snow, draw, draw_every_gait, draw_person_and_hare, expect_controls_fit, has_walk,
+  kept_pixels, middle, open_page, save, seek, shown_prints, slider, snow, stored_field, turn, walk,
+  walked,
 }
 
 with test_tabs
@@ -221,19 +222,23 @@ test "a replay's controls are all in view, and neither cover the snow nor move i
     for end in ["min", "max"] {
       seek(tab, end)
       expect (width, tab.bounding_box(snow())) == (width, field)
-      expect (width, tab.overflows_horizontally(css("html, footer, button, li"))) == (width, false)
-      boxes = tab.bounding_boxes(css("button, input, h2, li"))
-      for i, box in boxes {
-        is_in_view =
-          box.x >= 0.0 and box.x + box.width <= F64(width) and box.y + box.height <= F64(height)
-        is_clear = not box.overlaps(field) and not boxes[..i].any(other => other.overlaps(box))
-        if not (is_in_view and is_clear) {
-          panic("at {width}, box {i} is out of view or on another")
-        }
-      }
+      expect_controls_fit(tab, width, height)
     }
 
     expect shown_prints(tab) == prints
     tab.click("Stop")
+  }
+}
+
+test "a walk's four feet fit beside a replay's controls, where the strip is tightest" {
+  set_time_limit(120s)
+  tab = open_page()
+  draw(tab, 300.0, 400.0, 300.0, 120.0)
+  tab.click("Replay")
+  seek(tab, "max")
+  expect tab.count(css("li")) == 4
+  for (width, height) in [(320, 568), (640, 360), (993, 700), (1121, 700)] {
+    turn(tab, width, height)
+    expect_controls_fit(tab, width, height)
   }
 }

@@ -10,9 +10,11 @@ import ./rules/playback { Playhead, portions_at }
 import ./rules/reading { Sign, signs_beside, signs_shown }
 import ./rules/route { patience_ms }
 import ./rules/sight { areas_of }
-import ./rules/steering { moment_at, newest_footfall, next_footfall, prints_of, step_back }
+import ./rules/steering {
+  moment_at, newest_footfall, next_footfall, prints_of, step_back, strides_kept,
+}
 import ./rules/stroke { Stroke }
-import ./rules/trail { Print, Trail, lag_ms }
+import ./rules/trail { Print, Trail, lag_ms, shortened }
 import ./rules/vector { Vector }
 import ./sound
 
@@ -102,6 +104,13 @@ pub live ringed_prints = if @ringed_footfall is some(footfall) {
   prints_of(footfall, @trails).list()
 } else {
   List<Print>()
+}
+
+// How many strides End here would leave the ringed trail. It's none if there's nothing to end.
+pub live strides_to_keep = if @ringed_footfall is some(footfall) {
+  strides_kept(@trails[footfall.trail], footfall.time)
+} else {
+  none
 }
 
 // How far the hand is ahead of the playhead. A replay or a demo has no hand.
@@ -236,6 +245,16 @@ pub fn back() {
 pub fn seek(ms: F64) {
   pause()
   if @replay is not none { @playhead = moment_at(ms, @trails) }
+}
+
+pub fn end_here() {
+  index = @ringed_footfall?.trail else return
+  strides = @strides_to_keep else return
+  route = @field.value.routes[index]
+  shorter = Frozen.of(shortened(route, strides))
+  stop()
+  @history.record(@field.value)
+  @field.change(it => it.replace(index, route, shorter))
 }
 
 pub fn stop() {
