@@ -125,6 +125,29 @@ def a_full_field_is_quick_to_steer(tab, at):
     assert sum(backs) < 5000 and sum(nexts) < 5000 and max(steps) < 250 and jump_ms < opening_ms
 
 
+def ending_a_trail_changes_no_pixel_that_shows(tab):
+    """On the full field that's open, ends the newest trail and then the oldest, and undoes both."""
+    stored = "JSON.parse(localStorage.getItem('field')).routes.map(route => route.points)"
+    tab.run("press('Stop')")
+    before, every_print = tab.run(f"[{stored}, count()]")
+
+    # Each of these dogs' strides has four prints.
+    tab.run("(await press('Replay'), await seek(0.9), await press('Next'))")
+    while tab.run("count()") % 4:
+        tab.run("press('Next')")
+
+    showing = tab.run("(remember(), count())")
+    ending_ms = tab.run("press('End here')")
+    assert showing < every_print and tab.run("[count(), isSame(seen.layers[0])]") == [showing, True]
+    tab.run("(await press('Replay'), await seek(0.01), await press('End here'))")
+    routes = tab.run(stored)
+    assert len(routes) == 5 and routes[1:4] == before[1:4] and len(routes[0]) < 400
+
+    undo_ms = tab.run("(await press('Undo'), await press('Undo'))")
+    assert tab.run(f"[{stored}, count()]") == [before, every_print]
+    print(f"End here takes {ending_ms:.0f} ms, and its Undo {undo_ms:.0f}.")
+
+
 def only_next_sounds_its_footfall(tab):
     tab.open_on([dog(1, 2, lambda tick, _: (8 * tick - 400, 0))])
     tab.run("(AudioBufferSourceNode.prototype.start = () => window.sounds++, 0)")
@@ -148,6 +171,7 @@ with open_page(SteeredTab) as tab:
     for at in [galloping_in_circles, changing_gait_all_over, scribbling_in_one_place]:
         a_full_field_is_quick_to_steer(tab, at)
 
+    ending_a_trail_changes_no_pixel_that_shows(tab)
     phone = {"width": 390, "height": 800, "deviceScaleFactor": 3, "mobile": False}
     tab.call("Emulation.setDeviceMetricsOverride", **phone)
     a_full_field_is_quick_to_steer(tab, galloping_in_circles)

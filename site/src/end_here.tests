@@ -1,11 +1,15 @@
 // Ending a trail in a paused replay.
+import json
 import test_tabs { BrowserTab, TestColor, css, wait }
 import ./helpers {
   KeptPrint, boxes_on_snow, colors_around, draw, draw_every_gait, expect_controls_fit, is_painted,
   kept_pixels, kept_places, kept_prints, lift, open_in, open_page, press, reload, save,
-  screen_camera, seek, shows_print, slide_down, slider, snow, stored_field, turn, whole_prints,
+  screen_camera, seek, shows_print, shown_prints, slide_down, slider, snow, stored_field, turn,
+  whole_prints,
 }
 import ./png { Picture }
+import ./rules/field { Field }
+import ./rules/helpers as rule_helpers { straight_route }
 
 with test_tabs
 
@@ -193,4 +197,37 @@ test "on a phone held either way, End here fits, and the shorter trail stays who
   tab.click("Stop")
   turn(tab, 390, 800)
   expect kept_prints(tab) == whole[..12] and colors_around(tab, pixels[..12]) == colors
+}
+
+test "in another window, a drawing grows into the freed room, and Undo takes that back" {
+  set_time_limit(180s)
+  tab = open_page()
+  draw(tab, 560.0, 1200.0, 300.0, 400.0)
+  turn(tab, 390, 800)
+  (whole, colors) = (kept_prints(tab), shown_prints(tab))
+  end_at_step(tab, 4)
+  expect screen_camera(tab).zoom == 0.62 and whole[0].camera.zoom < 0.3 and whole_prints(tab) == 8
+  tab.click("Undo")
+  expect (kept_prints(tab), shown_prints(tab)) == (whole, colors)
+}
+
+test "End here costs nothing of another tab's change that hasn't been heard of yet" {
+  set_time_limit(180s)
+  tab = open_page()
+  whole = trot(tab)
+  (own, other) = (stored_field(tab).routes[0], Frozen.of(straight_route(:hare, [(130, 200)])))
+  keeps_its_place = each(true, false)
+  routes = if keeps_its_place { [own, other] } else { [other, own] }
+  step(tab, 4)
+  tab.store(:local, "field", json.encode(Field { routes }), is_heard: false)
+  tab.click("End here")
+  wait(100ms)
+  if keeps_its_place {
+    expect kept_prints(tab).filter(it => it.trail == 0) == whole[..8]
+    expect stored_field(tab).routes[1..] == [other]
+  } else {
+    expect stored_field(tab).routes == routes
+  }
+
+  expect tab.is_disabled("Undo") and tab.is_visible("Replay")
 }

@@ -8,14 +8,20 @@ import ./rules/gaits { Animal }
 import ./rules/helpers { cameras_for, sideways, upright }
 import ./rules/labels { lay_out }
 import ./rules/playback { portions_at }
-import ./rules/route { Route, position }
+import ./rules/route { Point, Route, Strides, camera_of, position }
 import ./rules/stroke { Stroke }
-import ./rules/trail { Trail }
+import ./rules/trail { Trail, shortened }
 import ./rules/vector { Vector }
 
 // `cameras` has the one that each print landed in front of. `window` is the size of the snow, and
 // is none if that changed during the stroke.
 data Drawn { route: Route, trail: Trail, cameras: List<Camera>, window: Vector? }
+
+// The points that the animal heads for.
+fn Drawn.points(self) -> [Point] {
+  if @route.strides is none { return @route.points }
+  @route.points[..min(Int(@trail.duration()) / 20 + 1, @route.points.size)]
+}
 
 type Visit { dice: random.Rng, size: Vector, field: Field = Field {}, drawn: List<Drawn> = [] }
 
@@ -89,6 +95,23 @@ fn Visit.lose_a_trail(edit self) {
   _ = @drawn.remove(index)
 }
 
+// Ending a trail early shrinks nothing, and moves nothing in a window that it was drawn in.
+fn Visit.shorten_a_trail(edit self) {
+  if @drawn.is_empty() { return }
+  (index, before) = (@dice.below(@drawn.size), @cameras())
+  drawn = copy @drawn[index]
+  stride = @dice.below(drawn.trail.prints.size) / drawn.route.animal.foot_count
+  route = shortened(drawn.route, Strides.of(stride) else return)
+  @field.replace(index, Frozen.of(drawn.route), Frozen.of(route))
+  trail = Trail.along(route)
+  @drawn[index] = Drawn { ..drawn, route, trail, cameras: drawn.cameras[..trail.prints.size] }
+  for i, camera in @cameras() {
+    shares_view = i == index or (drawn.window is not none and @drawn[i].window == drawn.window)
+    expect camera.zoom >= before[i].zoom
+    if drawn.window == @size or not shares_view { expect camera == before[i] }
+  }
+}
+
 fn Visit.reload(edit self) {
   before = @cameras()
   @field = Field.read(json.encode(@field)) else panic("a stored field reads back")
@@ -127,14 +150,19 @@ fn expect_in_view(outlines: Outlines, camera: Camera, drawn: [Drawn]) {
   }
 
   // A route is rounded to whole units.
-  for point in drawn.flat_map(it => it.route.points) {
+  for point in drawn.flat_map(it => it.points()) {
     room = camera.extent() - Vector { x: position(point).x.abs(), y: position(point).y.abs() }
     expect room.x > -0.501 and room.y > -0.501
     spare = min(spare, min(room.x, room.y) * camera.zoom)
   }
 
+  // A trail that backed off as it was drawn stays that small there, even once it's shortened.
+  is_as_drawn = drawn.any(it => {
+    it.route.strides is not none and it.route.views.any(view => camera_of(view) == camera)
+  })
+
   natural = natural_zoom(camera.size)
-  expect camera.zoom == natural or (camera.zoom < natural and spare <= 20.0)
+  expect camera.zoom == natural or (camera.zoom < natural and (spare <= 20.0 or is_as_drawn))
 }
 
 test "a stroke is as on fresh snow and moves no trail, and no window cuts a print or wastes room" (
@@ -149,6 +177,24 @@ test "a stroke is as on fresh snow and moves no trail, and no window cuts a prin
       4..=7 if visit.drawn.size < 5 => visit.draw(outlines)
       9 => visit.reload()
       else => visit.lose_a_trail()
+    }
+
+    visit.check(outlines)
+  }
+}
+
+test "a shortened trail stays whole in every window, and the part that went takes up no room" (
+  seed: u32,
+) {
+  set_time_limit(120s)
+  outlines = Outlines()
+  var visit = Visit { dice: random.new(seed), size: upright }
+  for _ in 0..150 {
+    match visit.dice.below(10) {
+      0..=2 => visit.resize()
+      3..=5 => if visit.drawn.size < 4 { visit.draw(outlines) } else { visit.lose_a_trail() }
+      6 => visit.reload()
+      else => visit.shorten_a_trail()
     }
 
     visit.check(outlines)
