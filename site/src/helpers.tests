@@ -107,9 +107,7 @@ pub fn expect_controls_fit(tab: BrowserTab, width: Int, height: Int) {
     is_in_view =
       box.x >= 0.0 and box.x + box.width <= F64(width) and box.y + box.height <= F64(height)
     is_clear = not box.overlaps(field) and not boxes[..i].any(other => other.overlaps(box))
-    if not (is_in_view and is_clear) {
-      panic("at {width}, box {i} is out of view or on another")
-    }
+    if not (is_in_view and is_clear) { panic("at {width}, box {i} is out of view or on another") }
   }
 }
 

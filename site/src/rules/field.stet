@@ -68,5 +68,10 @@ pub fn Field.add(edit self, route: Frozen<Route>) -> Size {
 
 // Puts `shorter` in place of the route at `index`, unless another tab has moved or changed that.
 pub fn Field.replace(edit self, index: Size, route: Frozen<Route>, shorter: Frozen<Route>) {
+  claim @routes.size == old @routes.size
+  claim every i, before in old @routes {
+    identical(@routes[i], if i == index and before == route { shorter } else { before })
+  }
+
   if @routes.get(index) == route { @routes[index] = shorter }
 }

@@ -1,8 +1,8 @@
 // Finds the moments that a replay can be steered to. A footfall is the prints of one trail that
 // land at the same time, so it's known by the moment that it lands.
 import ./playback { Playhead, portions_at, settling_ms }
-import ./route { Strides }
-import ./trail { Print, Trail }
+import ./route { Route, Strides }
+import ./trail { Print, Trail, begins_with, shortened }
 
 // Whether a print of trail number `trail` shows at this moment. Nothing else has a say.
 spec fn shows(now: Playhead, trail: Int, print: Print) -> Bool {
@@ -134,9 +134,30 @@ pub fn prints_of(footfall: Playhead, trails: [Frozen<Trail>]) -> [Print] {
 // How many strides a trail keeps if it's ended at this time. The one that's under way is completed,
 // as in any trail. It's none if that would take no print away, or leave none.
 pub fn strides_kept(trail: Trail, time: F64) -> Strides? {
+  spec stride = trail.animal().foot_count
+  spec shown = trail.prints_by(time)
+  claim if result is some(strides) { shown <= strides * stride < shown + stride }
+  claim if trail.prints.size % stride == 0 {
+    (result is none) == (shown == 0 or shown > trail.prints.size - stride)
+  }
+
   feet = trail.animal().foot_count
   strides = try Strides.of(trail.prints_by(time).ceil_div(feet))
   if strides * feet < trail.prints.size { strides } else { none }
+}
+
+// End here takes some prints away, but none that shows, and alters none that stays.
+pub proof fn ending_keeps_every_print_that_shows(route: Route, time: F64) {
+  claim if Trail.along(route) returns before
+      and strides_kept(before, time) is some(strides)
+      and shortened(route, strides) returns shorter
+      and Trail.along(shorter) returns after {
+    after.prints.size < before.prints.size
+      and begins_with(before.prints, after.prints)
+      and every i, print in before.prints {
+        if print.time <= time { i < after.prints.size }
+      }
+  }
 }
 
 // How long the trails take to replay at full speed.

@@ -121,7 +121,21 @@ pub fn Trail.along(route: Route) -> Trail {
   claim never panics
   claim result.animal() == route.animal
   claim result.prints.size > 0 and result.prints.size % result.animal().foot_count == 0
-  claim if route.strides is none { identical(result, Trail.all_along(route)) }
+
+  // It's the whole trail, or else the first strides of that, and stops within a tick of the last.
+  spec whole = Trail.all_along(Route { ..route, strides: none })
+  claim if route.strides is some(strides) {
+    result.prints.size == min(strides * route.animal.foot_count, whole.prints.size)
+      and begins_with(whole.prints, result.prints)
+      and result.duration() - 20.0 < result.prints[result.prints.size - 1].time
+  } else {
+    identical(result, whole)
+  }
+
+  // Only a shortened trail leaves out any of its route, and only what comes after it has stopped.
+  claim every tick in 0..route.points.size {
+    result.ends_before(tick) == (route.strides is not none and result.duration() < F64(tick * 20))
+  }
 
   strides = route.strides else return Trail.all_along(route)
   var trail = Trail.all_along(Route { ..route, strides: none })
@@ -130,10 +144,29 @@ pub fn Trail.along(route: Route) -> Trail {
 }
 
 fn Trail.end_after(edit self, strides: Strides) {
+  proved require @prints.size > 0 and @prints.size % @animal().foot_count == 0
+  claim @prints.size == min(strides * @animal().foot_count, old @prints.size)
+  claim begins_with(old @prints, @prints) and @animal() == old @animal()
+  claim @last_tick is not none and @duration() - 20.0 < @prints[@prints.size - 1].time
+  claim terminates
+  claim never panics
+
+  proof prints_are_in_time_order(self, @prints.size)
   feet = @animal().foot_count
   @prints.truncate(min(strides, @prints.size / feet) * feet)
-  last = @prints[@prints.size - 1]
-  @last_tick = last.time.ceil().to_int_clamped().ceil_div(tick_ms)
+  @last_tick = tick_at(@prints[@prints.size - 1].time)
+}
+
+// The tick that this time is in, or at the very end of.
+fn tick_at(time: F64) -> Size {
+  proved require 0.0 <= time <= 6e15
+  claim F64(result * tick_ms) - 20.0 < time <= F64(result * tick_ms)
+  claim never panics
+
+  passed = time.to_int_clamped() / tick_ms
+  tick = if F64(passed * tick_ms) < time { passed + 1 } else { passed }
+  prove F64(tick * tick_ms) - 20.0 == F64(tick * tick_ms - 20)
+  tick
 }
 
 // The whole trail. The animal catches up with the hand and completes its last stride.
@@ -142,6 +175,7 @@ fn Trail.all_along(route: Route) -> Trail {
   claim never panics
   claim result.animal() == route.animal
   claim result.prints.size > 0 and result.prints.size % result.animal().foot_count == 0
+  claim result.last_tick is none
 
   // The hand that it follows is the route's, which stays where it was lifted.
   claim is_held_at_end(route.points, result.hand.points)
@@ -179,8 +213,17 @@ fn Trail.all_along(route: Route) -> Trail {
 // The route of a trail that ends after its first strides. It keeps just the points that the hand
 // had reached by then, since their readings chose the gait.
 pub fn shortened(route: Route, strides: Strides) -> Route {
+  claim identical(result, Route { ..route, points: result.points, strides })
+  claim begins_with(route.points, result.points)
+  claim if Trail.along(route) returns before and Trail.along(result) returns after {
+    count = strides * route.animal.foot_count
+    if count <= before.prints.size { identical(after.prints[..], before.prints[..count]) }
+  }
+
   var trail = Trail.begin(route), size = 1
   while size < route.points.size and trail.prints.size / route.animal.foot_count < strides {
+    invariant trail.is_following(route) and trail.hand.points.size == size
+
     trail.follow(route.points[size])
     size += 1
   }
@@ -246,7 +289,9 @@ pub spec fn Trail.is_following(self, route: Route) -> Bool {
 
 // Until the hand is lifted, the animal stays the same time behind it.
 spec fn Trail.has_full_lag(self) -> Bool {
-  @next_goals.size == min(@stepper.speeds.size, lag_ticks) and lags_by(@prints, lag_ticks)
+  @last_tick is none
+    and @next_goals.size == min(@stepper.speeds.size, lag_ticks)
+    and lags_by(@prints, lag_ticks)
 }
 
 // What `start` becomes by following each of `points` after the first.
@@ -322,6 +367,8 @@ fn Trail.has_arrived(self) -> Bool {
 // Plays one tick, at the speed that the hand had over the same ground.
 fn Trail.advance(edit self) {
   proved require 1 <= @next_goals.size <= lag_ticks + 1 and lags_by(@prints, @next_goals.size - 1)
+  proved require @last_tick is none
+  claim @last_tick is none
   claim @next_goals.size == old @next_goals.size - 1 and lags_by(@prints, @next_goals.size)
   claim begins_with(@prints, old @prints)
   claim identical(@hand, old @hand) and @animal() == old @animal()
@@ -360,7 +407,7 @@ fn Trail.advance(edit self) {
     invariant begins_with(@prints, old @prints) and lags_by(@prints, @next_goals.size)
     invariant identical(@hand, old @hand) and @animal() == old @animal()
     invariant @next_goals.size == old @next_goals.size - 1
-    invariant 0.0 <= passed <= 1.0
+    invariant 0.0 <= passed <= 1.0 and @last_tick is none
     invariant every print in @prints { print.time <= time_within(@ticks(), passed) }
     invariant @goal == goal
       and identical(@path, moved.path)
@@ -442,6 +489,8 @@ fn Trail.land(edit self, time: F64, speed: Size) {
   proved require @ticks() >= 1 and F64((@ticks() - 1) * tick_ms) <= time <= @duration()
   proved require every print in @prints { print.time <= time }
   proved require comes_from(speed, @stepper.speeds[@ticks() - 1])
+  proved require @last_tick is none
+  claim @last_tick is none
   claim begins_with(@prints, old @prints) and @prints.size == old @prints.size + 1
   claim @prints[@prints.size - 1].time == time and lags_by(@prints, @next_goals.size)
   claim @animal() == old @animal() and identical(@hand, old @hand) and identical(@path, old @path)

@@ -79,7 +79,10 @@ spec fn Trail.settling_left(self) -> Int {
 }
 
 spec fn Trail.can_run_on(self) -> Bool {
-  @next_goals.size <= lag_ticks and lags_by(@prints, @next_goals.size) and @will_take_first_step()
+  @last_tick is none
+    and @next_goals.size <= lag_ticks
+    and lags_by(@prints, @next_goals.size)
+    and @will_take_first_step()
 }
 
 spec fn hundredths(part: F64) -> Int {
