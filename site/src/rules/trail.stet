@@ -164,9 +164,7 @@ fn tick_at(time: F64) -> Size {
   claim never panics
 
   passed = time.to_int_clamped() / tick_ms
-  tick = if F64(passed * tick_ms) < time { passed + 1 } else { passed }
-  prove F64(tick * tick_ms) - 20.0 == F64(tick * tick_ms - 20)
-  tick
+  if F64(passed * tick_ms) < time { passed + 1 } else { passed }
 }
 
 // The whole trail. The animal catches up with the hand and completes its last stride.
@@ -199,7 +197,9 @@ fn Trail.all_along(route: Route) -> Trail {
   }
 
   while not trail.has_arrived() {
+    // Running on leaves the hand where it was lifted,
     invariant is_held_at_end(route.points, trail.hand.points)
+    // and only adds prints.
     invariant begins_with(trail.prints, drawn)
     invariant trail.can_run_on()
     decreases trail.work_left()
