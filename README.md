@@ -59,7 +59,7 @@ These hold for every animal and every route. The files are in `site/src/rules`.
 
 **The trail** (`trail`, `stroke` and `stride`)
 
-- A trail always finishes, without a panic, and with a completed stride. The animal heads for every point of the route in turn, and ends within a unit of the last.
+- A trail always finishes, without a panic, and with a completed stride, even if it has been shortened. The animal heads for every point of the route in turn, and in a trail that hasn't been shortened, ends within a unit of the last.
 - The prints that are made while drawing are, bit for bit, the first prints of the finished trail, however the pointer's events and the frames fall.
 - A print's speed, which sets its powder, is the reading for the tick that it lands in, or is raised to 580. That it's raised only for an animal that's racing to catch up is only tested.
 - Within a gait, the stride length that's chosen never shrinks as the speed rises, and a trot's or a gallop's is longer than any slower gait's. At galloping speed it's longer, in any gait, than a walk's at any walking speed. No powder is called for below trotting speed, and some always is at a gallop's.
@@ -74,7 +74,7 @@ These hold for every animal and every route. The files are in `site/src/rules`.
 
 Each trail is seen through a *view*, which is the snow's size and a zoom. These are for snow of at least 40 pixels each way, and measures of up to a million.
 
-- A trail's view leaves 17 pixels between its edges and the route, each sole that was whole in the view that it landed in, and every sole of a trail that has no views. If the snow is at least as wide and as tall as when they were drawn, it may instead show all that showed then.
+- A trail's view leaves 17 pixels between its edges and the route as far as the animal runs it, each sole that was whole in the view that it landed in, and every sole of a trail that has no views. If the snow is at least as wide and as tall as when they were drawn, it may instead show all that showed then.
 - A trail that was drawn in one view gets that very zoom on snow of that size, whatever else is there, unless it's closer than fresh snow's. On any snow, trails that were drawn in the same view get the same zoom.
 - A box is found around what has to stay in of each trail. A view that has backed off leaves less than 18 pixels to a box of that trail, or of one from the same view, or else is a view that they were drawn in. A trail that has just been snowed over counts too. That the boxes are no larger than they need be is only tested.
 - Adding a trail that was drawn or finished on this size of snow changes no other trail's zoom there, even if the oldest are snowed over. What's drawn in a view never makes that view back off.
@@ -86,6 +86,13 @@ Each trail is seen through a *view*, which is the snow's size and a zoom. These 
 - Which prints a replay calls for depends only on the moment. The moment that's worked out for Next adds one footfall and nothing else, and there's none only when every print shows. Back's takes away just the newest footfall, and there's none only on empty snow. After a Next, Back gives the same prints as before, and from a footfall the very same moment. What Back gives is proved for a replay that starts on empty snow, and that each does is only tested.
 - Here a footfall is the prints of a trail that land at the same time. That those are the strip's groups is only tested.
 - Every number that's laid out is for a print that shows, and has that print's gait and its footfall's place in its own stride, which is the strip's number for that foot. Which prints get one, and where it stands, are only tested.
+
+**End here** (`steering`, `trail` and `field`)
+
+- The route that's worked out for it makes the first of the trail's prints, bit for bit. Those take in every print that shows, and end with the stride that's under way. There's one to work out just when a print of the trail shows and a later stride would go.
+- The shorter route has the same animal, seed and views, and its trail ends less than a tick after its last print lands.
+- Putting it in the field changes no other route, or their order.
+- It's only tested that the button passes on the ringed trail and footfall, that Undo gives back the very same field, that the scarf and the needle stop at the new end, that the part that went frees its room, and that no drawing shrinks.
 
 ### Where the proofs stop
 
@@ -111,6 +118,7 @@ They begin at the route, and not at the pointer. They end at the list of prints,
 - That no fir hides a print on the screen: while it's drawn, in a replay and afterward, in each corner that has one, and on several sizes of screen.
 - That damage to one stored trail costs no other, whatever is put in place of any part of its text, and wherever the field is cut off. Damage that leaves a readable trail, such as one changed digit, isn't noticed.
 - That Undo and then Redo gives back the very same field, on the screen and in storage. Random runs of them, with drawing, reloads and another tab, are compared with a plain list.
+- That a shortened trail is the same on the screen, in the strip, in the saved picture, in another tab and after a reload, with its numbers, powder and signs. Random visits shorten trails between changes of window, and on a full field every pixel of the prints is compared.
 - That a moment of a replay looks the same however it's reached: prints, scarf, powder, firs, rings, numbers and signs. Chromium shades a few pixels at the prints' edges differently, by how many prints it paints in one frame, so the comparison allows 10 levels in 255.
 - That the slider's ends are empty snow and every print, and that steering and Clues leave the stored field, Undo and Redo alone.
 - That no two numbers overlap, that none is left out where there's room, and where the signs go. Wandering trails are compared with a plain search. At a steady pace in a straight line every print has its number, for each animal, on a laptop and a phone.
@@ -122,7 +130,7 @@ Of the sound, only the switch and which steps start one are tested, and nobody h
 
 ### Checked as it runs
 
-A stored route counts as unreadable if it's empty, longer than two minutes, or more than 20,000 units across or down from the middle, or if one of its views has a size or a zoom that isn't above 0 and at most a million.
+A stored route counts as unreadable if it's empty, is to end after no strides, is longer than two minutes, or is more than 20,000 units across or down from the middle, or if one of its views has a size or a zoom that isn't above 0 and at most a million.
 
 ## Other rules and limits
 
@@ -144,9 +152,10 @@ A stored route counts as unreadable if it's empty, longer than two minutes, or m
 - Taking hold of the slider pauses a replay. Play goes on at the same rate, and the other rate's tool plays on at that. Playing to the end ends it, and so do Stop, Escape, End here, Undo, Redo, Fresh snow, a press on the snow and another tab's change, paused or not. Save leaves it where it is. No arrow key draws during one, and up and down do nothing.
 - **End here never takes away or alters a print that shows, and takes nothing from another trail. Undo gives back the very same field.** The prints that stay keep their feet, gaits, places, powder and numbers, and the trails keep their order.
 - End here is disabled while the replay plays, when nothing is ringed, and when it would take no print away, which is anywhere in a trail's last stride. It has no shortcut.
-- From then on the shorter trail is the trail, and it can be shortened again. Its animal stops as its last print lands, and its replay moves on once the powder has settled. The part that went takes up no room in a view, and none in the field, apart from the 0.3 seconds of readings that chose the last prints' gait.
-- A shortened trail keeps the views that it was drawn in, so End here never makes a drawing smaller. In a window that it wasn't drawn in, its drawing may grow into the freed room. One whose window changed as it was drawn still backs off by itself, even if it now ends before the change.
-- A replay's controls never cover the snow or move it. The strip closes up to make room for them.
+- If another tab's change has moved the trail, and End here is pressed before this tab hears of that, the press only ends the replay.
+- After End here, the shorter trail is the trail, and it can be shortened again. Its animal stops as its last print lands, and its replay moves on once the powder has settled. The part that went takes up no room in a view, and none in the field, apart from the 0.3 seconds of readings that chose the last prints' gait.
+- A shortened trail keeps the views that it was drawn in, so End here never makes a drawing smaller. In a window that it wasn't drawn in, its drawing may grow into the freed room. One whose window changed as it was drawn still backs off by itself, even if it now ends before the change, and stays as small as it was in the last of its windows.
+- A replay's controls never cover the snow or move it. The strip closes up to make room for them, and on a phone that's held sideways, the gait's name moves up beside the slider.
 - On a full field, a step either way shows within a quarter of a second, and a jump of the slider takes no longer than opening the page.
 - A print's number is its footfall's place in the stride, in its gait's color. It stands beside the print, at the first of twelve places around it that's free, and off every other print if it can. No two numbers overlap, and none hides a print that has a number. The later print chooses first, so an earlier one goes without if later ones have left it no room, or have put a number on it.
 - A sign stays whole on the snow. Its place is 60 units to one side of where its gait begins, moved in from the edge if need be. **It moves up to 80 pixels from there,** in steps of 8, to keep off the prints that show, the numbers and the earlier signs. In the demo it keeps off the invitation too. If there's no such room, it covers the invitation first, then prints, then numbers, and another sign last. So a sign or a number may shift as a new print lands.
@@ -166,7 +175,7 @@ A stored route counts as unreadable if it's empty, longer than two minutes, or m
 
 Everything is in `site/src`, apart from the scripts in `test/`.
 
-- `rules/` has no vars or views. `route` records the hand, `hand` reads its speed, `trail` leads an animal along the route, `stepper` picks each foot and gait, and `stride` says where it lands. `stroke` keeps a route and its trail together while they're drawn. `sight` finds what has to stay in view of a trail, `camera` fits that to the screen, and `arrangement` says which trails share a camera. `steering` finds a replay's footfalls, and `labels` finds room for the numbers and signs. The longer proofs' lemmas are in `rules/proofs/`.
+- `rules/` has no vars or views. `route` records the hand, `hand` reads its speed, `trail` leads an animal along the route, or the first strides of it, `stepper` picks each foot and gait, and `stride` says where it lands. `stroke` keeps a route and its trail together while they're drawn. `sight` finds what has to stay in view of a trail, `camera` fits that to the screen, and `arrangement` says which trails share a camera. `steering` finds a replay's footfalls, and `labels` finds room for the numbers and signs. The longer proofs' lemmas are in `rules/proofs/`.
 - `paint/` draws on canvases. There are no image files for the prints: `soles` describes each foot, and `relief` presses it into the snow and lights it.
 - `scene.stet` has the state, and the files beside it are the views, the keys and the sound.
 
