@@ -199,6 +199,7 @@ fn Trail.all_along(route: Route) -> Trail {
   while not trail.has_arrived() {
     // Running on leaves the hand where it was lifted,
     invariant is_held_at_end(route.points, trail.hand.points)
+
     // and only adds prints.
     invariant begins_with(trail.prints, drawn)
     invariant trail.can_run_on()
