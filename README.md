@@ -45,58 +45,65 @@ The hand's position is recorded every 0.02 seconds, which is a *tick*, and those
 
 ### Proved
 
-These hold for every animal and every route. The files are in `site/src/rules`.
+These hold for every animal and every route. They're about what the code in `site/src/rules` works out. That the page gives that code the right things, and paints its answers, is only tested.
 
 **The gaits** (`stepper`, `hand`, `trail`, `bursts` and `reading`)
 
 - Within a gait, the feet land in that gait's order, and a stride uses each foot once.
-- The gait changes only after a completed stride, only if every one of the latest 0.3 seconds of readings called for a change, and only to the gait that they agree on. The readings are the route's own, and the new gait's first print is timed within those 0.3 seconds, or the tick before.
-- If every other tick of the route is within the gait's limits, one burst or lull of up to 0.2 seconds of it never changes the gait, however violent it is. The route is in whole units, so this doesn't cover a hand that's near a limit, such as a walk at over 200 or under 50. A longer burst can change it, as "Other rules and limits" says.
-- The gait never flickers. Any two changes are 0.3 seconds of readings apart. A foot may land anywhere within its tick, so on the snow they're at least 0.28 seconds apart.
-- The gait that's worked out for the strip is that of the last print to land, or before that of the first.
-- The gait does follow the hand. If a stride begins 0.3 seconds or more after the last change, and the latest 0.3 seconds of readings call for another gait, it's in that gait unless the change is put off.
-- Only a walk or a trot is put off, and just while the hand is going at 900 or more, or has read as still for 0.2 seconds. If strides in a row put a change off, none does so 0.6 seconds or more after the first.
+- The gait changes only after a completed stride. Every reading of the latest 0.3 seconds has to call for the change, and the new gait is the one that they agree on. Its first print lands within those 0.3 seconds, or in the tick before.
+- One burst or lull of up to 0.2 seconds never changes the gait, however violent it is, so long as all the ticks around it are within the gait's limits. Rounding can push a tick over a limit, so this doesn't cover a hand that's near one, such as a walk at over 200 or under 50.
+- The gait never flickers. Any two changes are at least 0.3 seconds apart in the readings, and 0.28 on the snow.
+- The strip names the gait of the last print to land. Until one has, it names the first print's.
+- The gait does follow the hand. If the latest 0.3 seconds of readings call for another gait as a stride begins, the stride is in that gait, unless the last change was less than 0.3 seconds ago or this one is put off.
+- Only a change to a walk or a trot is put off, and only while the hand is going at 900 or more, or has read as still for 0.2 seconds. After 0.6 seconds, the next stride puts it off no longer.
 
 **The trail** (`trail`, `stroke` and `stride`)
 
-- A trail always finishes, without a panic, and with a completed stride, even if it has been shortened. The animal heads for every point of the route in turn, and in a trail that hasn't been shortened, ends within a unit of the last.
-- The prints that are made while drawing are, bit for bit, the first prints of the finished trail, however the pointer's events and the frames fall.
+- A trail always finishes, without a panic, and with a completed stride, even if End here has shortened it.
+- Unless it has been shortened, the animal heads for every point of the route in turn, and ends within a unit of the last.
+- Lifting the hand never moves or takes back a print. Those that appeared while drawing are exactly the first prints of the finished trail.
 - A print's speed, which sets its powder, is the reading for the tick that it lands in, or is raised to 580. That it's raised only for an animal that's racing to catch up is only tested.
-- Within a gait, the stride length that's chosen never shrinks as the speed rises, and a trot's or a gallop's is longer than any slower gait's. At galloping speed it's longer, in any gait, than a walk's at any walking speed. No powder is called for below trotting speed, and some always is at a gallop's.
+- A print gets no powder below trotting speed, and always gets some at galloping speed.
+- Within a gait, going faster never shortens the stride. A trot's or a gallop's stride is longer than any slower gait's. At galloping speed, any gait's is longer than a walk's at walking speed. That the prints land a stride apart is only tested.
 
 **Keeping, replaying and saving** (`field`, `playback` and `framing`)
 
-- Adding a trail keeps all the others while there's room, and otherwise drops the oldest, and no more than it has to. A field reads back from its JSON as it was, and is never taken for a damaged one.
-- A replay calls for just the prints whose time has come, and leaves a trail only when they all have. The finished field calls for every print.
-- The saved picture's frame takes in every print, with 20 units all round. That's for screens and places of up to a million units, and zooms from a millionth to a million. That it backs every trail off alike is only tested.
+- Adding a trail keeps all the others while there's room. Otherwise it drops the oldest, and no more than it has to.
+- A stored field reads back as it was, and is never taken for a damaged one.
+- A replay shows just the prints whose time has come, however that moment was reached, and leaves a trail only when they all have. The finished field shows every print.
+- The saved picture's frame takes in every print, with 20 units all round. That it backs every trail off alike, and no further than it has to, is only tested.
 
 **The views** (`camera`, `sight` and `arrangement`)
 
-Each trail is seen through a *view*, which is the snow's size and a zoom. These are for snow of at least 40 pixels each way, and measures of up to a million.
+Each trail is seen through a *view*, which is the snow's size and a zoom. A view *backs off*, or zooms out, to fit a trail into a window that it wasn't drawn in.
 
-- A trail's view leaves 17 pixels between its edges and the route as far as the animal runs it, each sole that was whole in the view that it landed in, and every sole of a trail that has no views. If the snow is at least as wide and as tall as when they were drawn, it may instead show all that showed then.
-- A trail that was drawn in one view gets that very zoom on snow of that size, whatever else is there, unless it's closer than fresh snow's. On any snow, trails that were drawn in the same view get the same zoom.
-- A box is found around what has to stay in of each trail. A view that has backed off leaves less than 18 pixels to a box of that trail, or of one from the same view, or else is a view that they were drawn in. A trail that has just been snowed over counts too. That the boxes are no larger than they need be is only tested.
-- Adding a trail that was drawn or finished on this size of snow changes no other trail's zoom there, even if the oldest are snowed over. What's drawn in a view never makes that view back off.
-- It's only tested that the page begins each stroke in fresh snow's view, stores the views that it was drawn in, remembers what was snowed over, and paints each trail through the right view.
-- Here a sole is two discs, for its heel and its toe. That they match the painted print, that 17 pixels take in its rim at a corner, and finding which view it landed in and whether that cut it, are only tested.
+- A view keeps in the route, as far as the animal runs it, and every print that was whole as it landed, with 17 pixels to spare. On snow that's at least as wide and as tall as when the trail was drawn, it may instead just show all that showed then. If a trail was stored without its views, all of its prints count as whole.
+- If the view didn't change while a trail was drawn, snow of that size shows the trail at that very zoom, whatever else is there. The exception is a stored zoom that's closer than fresh snow's.
+- Trails that were drawn in the same view get the same zoom, on any snow.
+- A view backs off only until a box around the trail fits, with less than 18 pixels to spare, or to a view that the trail was drawn in. The box may be that of another trail from the same view, even one that has just been snowed over. That the boxes are no larger than they need be is only tested.
+- Drawing a trail changes no other trail's zoom in that window, even if the oldest are snowed over. What's drawn in a view never makes that view back off.
+- These proofs take a print to be two discs, for its heel and its toe. It's only tested that those match the painted print, and that 17 pixels take in its rim at a corner. So is finding which view a print landed in, and whether it was whole there.
 
 **Stepping and Clues** (`steering`, `labels` and `reading`)
 
-- Which prints a replay calls for depends only on the moment. The moment that's worked out for Next adds one footfall and nothing else, and there's none only when every print shows. Back's takes away just the newest footfall, and there's none only on empty snow. After a Next, Back gives the same prints as before, and from a footfall the very same moment. What Back gives is proved for a replay that starts on empty snow, and that each does is only tested.
-- Here a footfall is the prints of a trail that land at the same time. That those are the strip's groups is only tested.
-- Every number that's laid out is for a print that shows, and has that print's gait and its footfall's place in its own stride, which is the strip's number for that foot. Which prints get one, and where it stands, are only tested.
+- Next adds one footfall and nothing else, and has nowhere to go only when every print shows. Back takes away just the newest footfall, and has nowhere to go only on empty snow.
+- After a Next, Back gives the same prints as before. If the replay was at a footfall, it gives the very same moment.
+- Here a footfall is the prints of a trail that land at the same time. It's only tested that those are the strip's groups, and that a replay starts on empty snow, which the proofs about Back rely on.
+- Every number belongs to a print that shows. It has that print's gait, and its footfall's place in the stride, which is the strip's number for that foot. Which prints get one, and where it stands, are only tested.
 
 **End here** (`steering`, `trail` and `field`)
 
-- The route that's worked out for it makes the first of the trail's prints, bit for bit. Those take in every print that shows, and end with the stride that's under way. There's one to work out just when a print of the trail shows and a later stride would go.
-- The shorter route has the same animal, seed and views, and its trail ends less than a tick after its last print lands.
-- Putting it in the field changes no other route, or their order.
-- It's only tested that the button passes on the ringed trail and footfall, that Undo gives back the very same field, that the scarf and the needle stop at the new end, that the part that went frees its room, and that no drawing shrinks.
+- It keeps every print of the trail that shows, and the rest of the stride that's under way, exactly as they were. The strides after that go.
+- A trail can be ended just when one of its prints shows, and it has another stride after the one that's under way.
+- The shorter trail has the same animal and views, and ends less than a tick after its last print lands.
+- No other trail's route changes, and nor does their order.
+- It's only tested that Undo gives back the very same field, that the scarf and the needle stop at the new end, that the part that went frees its room, and that no drawing shrinks.
 
 ### Where the proofs stop
 
-They begin at the route, and not at the pointer. They end at the list of prints, and not at the canvas, so the page's handlers and its painting are outside them. They say which foot lands, and bound when, but not where: that takes sines and cosines. Nor do they say how soon the next stride begins. The table's speeds and orders are taken as given, and so is the room that a trail takes up in the field. That a replay moves on at all, and that the pointer moves the route, are only tested.
+They begin at the route, so nothing is proved about how the pointer or the arrow keys make one. They say which foot lands, and bound when, but not where: that takes sines and cosines. Nor do they say how soon the next stride begins, or that a replay moves on at all. The table's speeds and orders are taken as given, and so is the room that a trail takes up in the field.
+
+The views and the saved picture's frame are proved for sizes, places and zooms of up to a million. The views also need snow of at least 40 pixels each way, and the frame a zoom of at least a millionth.
 
 `stet prove` lists `followed` as assumed to return. That's one tick of a trail, and a whole trail is proved to.
 
@@ -105,7 +112,7 @@ They begin at the route, and not at the pointer. They end at the list of prints,
 - That the speeds and orders are those in the table above.
 - That a route makes the prints that it always has. One route through every gait is compared, for each animal.
 - Turning the pointer's events into a route. The route trails the pointer by 5 units, which hides a tremble, so the animal ends within 7 of where the pointer was lifted. A hand that has gone less than 3 units in 0.3 seconds is at rest, and has to get 12 away to move the route again.
-- That a busy page records the same route as an idle one. That takes a browser that hands over the reports that it merged, which Chromium does for a page that's served by HTTPS or locally.
+- That a busy page records the same route from a pointer as an idle one. That takes a browser that hands over the reports that it merged, which Chromium does for a page that's served by HTTPS or locally. The arrow keys do slow down on a busy page, as REVIEWS.md says.
 - The distance between the prints. At a steady speed in a straight line, each foot's are the table's stride apart, to within 6 units, for every animal and in any direction. As the speed varies they keep to the gait's range, give or take the shift in where that foot lands. On a curve, it's only tested that they're near the animal.
 - Which side each foot lands on, and each gait's rhythm.
 - The shuffle at a pause. A still hand gets one within 0.9 seconds. One that trembles by up to 5 units, and creeps by up to 5 a second, gets one within 1.5. A hand that keeps going at 20 or more never does, and one that crawls at just over 10 may.
