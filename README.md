@@ -6,10 +6,10 @@ Pick a person, a dog, a hare or a horse, and draw a path across fresh snow. Your
 - **The strip under the snow** names the gait, lights up each foot as it lands, and counts that animal's prints. While nothing is moving, press a gait to see its order.
 - **Replay** and **Slow-mo** make the trails again, one after another, with a sign at each change of gait.
 - **Back**, **Pause** (or **Play**), **Next** and a slider steer a replay, from under the snow. Back and Next go a *footfall* at a time, which is one print, or the prints that land together. So do the left and right arrow keys, which repeat when held. While it's paused, the newest footfall is ringed.
-- **End here**, in a paused replay, ends the ringed trail with the stride that the ringed footfall is in. That trail's later prints go, and every other trail stays.
+- **End here**, in a paused replay, ends the ringed trail with the stride that the ringed footfall is in. A trail always finishes with a completed stride, so up to three prints after the ringed ones may stay. Its later prints go, and every other trail stays.
 - **Clues** gives each print its number in the stride, as the strip does, and every trail its signs: on the screen and in the saved picture. It's off at first, and is remembered.
 - **Save** downloads the finished field as a picture. The trails also stay in this browser for your next visit, and damage to one costs no other.
-- **Undo** (Ctrl+Z) takes back a trail, an End here, or a fall of **Fresh snow**, one for each press. **Redo** (Ctrl+Shift+Z or Ctrl+Y) reverses the latest Undo that hasn't been reversed yet. A held key is one press, and either tool ends a replay.
+- **Undo** (Ctrl+Z) takes back a trail, an End here, or a fall of **Fresh snow**, one for each press, and goes back 100 steps. **Redo** (Ctrl+Shift+Z or Ctrl+Y) reverses the latest Undo that hasn't been reversed yet. A held key is one press, and either tool ends a replay.
 - **Sound** turns the crunch of the steps on and off.
 
 It's written in Stet, whose pages are experimental. It has been tried only in Chromium, and needs Node 22.15 or later to build.
@@ -18,8 +18,6 @@ It's written in Stet, whose pages are experimental. It has been tried only in Ch
     stet prove          # proves the claims
     stet test           # runs the tests, which need Chromium. --scripts needs Python too
     stet release        # writes the site to site/dist
-
-**A question for the owner:** may End here leave a stride half done? It was asked to end a trail at the ringed footfall, but a trail always finishes with a completed stride, and that rule is kept. So in the middle of a stride, up to three more prints stay. To lose those too, step back to the stride before.
 
 ## The gaits
 
@@ -52,7 +50,7 @@ These hold for every animal and every route. They're about what the code in `sit
 - Within a gait, the feet land in that gait's order, and a stride uses each foot once.
 - The gait changes only after a completed stride. Every reading of the latest 0.3 seconds has to call for the change, and the new gait is the one that they agree on. Its first print lands within those 0.3 seconds, or in the tick before.
 - One burst or lull of up to 0.2 seconds never changes the gait, however violent it is, so long as all the ticks around it are within the gait's limits. Rounding can push a tick over a limit, so this doesn't cover a hand that's near one, such as a walk at over 200 or under 50.
-- The gait never flickers. Any two changes are at least 0.3 seconds apart in the readings, and 0.28 on the snow.
+- Any two changes of gait are at least 0.3 seconds apart in the readings, and 0.28 on the snow.
 - The strip names the gait of the last print to land. Until one has, it names the first print's.
 - The gait does follow the hand. If the latest 0.3 seconds of readings call for another gait as a stride begins, the stride is in that gait, unless the last change was less than 0.3 seconds ago or this one is put off.
 - Only a change to a walk or a trot is put off, and only while the hand is going at 900 or more, or has read as still for 0.2 seconds. After 0.6 seconds, the next stride puts it off no longer.
@@ -115,7 +113,7 @@ The views and the saved picture's frame are proved for sizes, places and zooms o
 - That a busy page records the same route from a pointer as an idle one. That takes a browser that hands over the reports that it merged, which Chromium does for a page that's served by HTTPS or locally. The arrow keys do slow down on a busy page, as REVIEWS.md says.
 - The distance between the prints. At a steady speed in a straight line, each foot's are the table's stride apart, to within 6 units, for every animal and in any direction. As the speed varies they keep to the gait's range, give or take the shift in where that foot lands. On a curve, it's only tested that they're near the animal.
 - Which side each foot lands on, and each gait's rhythm.
-- The shuffle at a pause. A still hand gets one within 0.9 seconds. One that trembles by up to 5 units, and creeps by up to 5 a second, gets one within 1.5. A hand that keeps going at 20 or more never does, and one that crawls at just over 10 may.
+- The shuffle at a pause. A still hand gets one within 0.9 seconds. One that trembles by up to 5 units, and creeps by up to 5 a second, gets one within 1.5. A hand that keeps going in a straight line at 20 or more never does, and one that crawls at just over 10 may.
 - That a dash is mostly galloped. A sweep of 1,000 units in 0.7 to 1.5 seconds is galloped for more than half of its length, by every animal, from a rest or in the middle of a trail. None of its shuffle prints is more than 250 units from where the hand rested.
 - That a burst too brief to change the gait still leaves longer strides on the snow than a slow walk.
 - That the animal keeps within half a second of the hand, even in a flick across the screen.
@@ -144,6 +142,9 @@ A stored route counts as unreadable if it's empty, is to end after no strides, i
 - "Sustained" means 0.3 seconds of readings, and those are averages, so the hand itself can be briefer. **The briefest burst or stop that can change the gait is 0.22 seconds of the route,** unless the hand is all but at a limit already: 0.1 seconds can tip a walk at 239 into a trot. A hard burst needn't fill its first and last ticks: from a pointer that reports 60 times a second or more, one of 0.2 seconds can do it, and in the tests one of 0.16 never does. A slower pointer spreads a burst out further. Jerks that come every 0.1 seconds count as a steady speed. Two changes may be 0.28 seconds apart on the snow.
 - A pause is a gait of its own, the shuffle, so it waits for a completed stride too. An animal that's stopped in the middle of one finishes it on the spot. So a pause needs up to 0.9 seconds to shuffle: one of 0.4 doesn't, and one of 0.5 does about one time in five.
 - A hand that shakes on the spot by 8 units or more may count as moving, and by 20 may trot. A resting hand has 12 units of slack.
+- A wide shake counts as speed, so one that swells and fades may change the gait each time.
+- A slow hand that doubles back may leave a shuffle at the turn.
+- The first touch takes the stroke, even if it's a palm.
 - The animal cuts a fast curve. A circle that's drawn twice a second comes out about 10% smaller, and at four times 30%.
 - The keys don't choose where a trail starts, or hold a steady pace, since a held key always gathers speed.
 - A trail begins in the gait that the 0.3 seconds of readings at its first print call for, or at a walk if they don't agree. Lifting the hand isn't a pause.
@@ -152,6 +153,7 @@ A stored route counts as unreadable if it's empty, is to end after no strides, i
 - A stroke ends when the window is left, or after two minutes, since a second trail could open in another gait with no change of speed. At two minutes the trail is kept whole, and a notice says once, for ten seconds, "That was a long way! Let go, and start a new trail." Only three seconds of a pause are kept, or count toward the two minutes.
 - The field holds about ten minutes of drawing. After that the oldest trails are snowed over, with a notice, and Undo brings them back.
 - If the stored field is damaged, every trail that can still be read shows, in its order, with the notice "Some of your old tracks couldn't be read." If none can, the snow is fresh, and no demo plays. The notice comes at each visit until the field is next changed. The latest damaged text is kept under `field.unread`, if the browser has room.
+- The notice that storage has failed may be in the way until it's dismissed: it can cover a control, or bring a scroll bar. Then it doesn't return. Another tab's change drops a trail that wasn't stored.
 - Tabs share one field. Undo's steps aren't stored, so it starts over after a reload, or when another tab changes the field. A browser that's killed may lose its last minute.
 - A new trail, End here, Fresh snow, a reload or another tab's change leaves nothing to redo. Redo is disabled then, and while a stroke is being drawn, and its keys do nothing. The arrow keys' stroke lasts until 2.5 seconds after they're let go.
 - What a replay shows depends only on the moment, and never on how it was reached. Steering it, or switching Clues, never changes a trail, the stored field, or what Undo and Redo will do.
