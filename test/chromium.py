@@ -1,6 +1,35 @@
 """Opens the built page in Chromium, for the scripts beside this file."""
-import contextlib, fcntl, functools, http.server, json, os, shutil, signal
+import contextlib, fcntl, functools, http.server, json, math, os, shutil, signal
 import subprocess, sys, tempfile, threading, time
+
+# `shown` waits for the frame after an action, and reads a pixel so that the painting is done too.
+HELPERS = """
+const frame = () => new Promise(done => requestAnimationFrame(() => setTimeout(done)))
+const shown = async act => {
+  const start = performance.now()
+  act()
+  await frame()
+  await createImageBitmap(document.querySelector('#prints'), 0, 0, 1, 1)
+  return performance.now() - start
+}
+const button = label => [...document.querySelectorAll('button')].find(it => it.innerText == label)
+const press = label => shown(() => button(label).click())
+const seek = part => shown(() => {
+  const slider = document.querySelector('input[type=range]')
+  slider.value = Math.round(slider.max * part)
+  slider.dispatchEvent(new Event('input', { bubbles: true }))
+})
+const count = () => [...document.querySelectorAll('.meter small')]
+  .reduce((sum, it) => sum + parseInt(it.innerText.replace(',', '')), 0)
+const pixels = name => {
+  const layer = document.getElementById(name)
+  const pen = new OffscreenCanvas(layer.width, layer.height).getContext('2d')
+  pen.fillStyle = 'white'
+  pen.fillRect(0, 0, layer.width, layer.height)
+  pen.drawImage(layer, 0, 0)
+  return pen.getImageData(0, 0, layer.width, layer.height).data
+}
+"""
 
 
 class Site(http.server.SimpleHTTPRequestHandler):
@@ -10,6 +39,8 @@ class Site(http.server.SimpleHTTPRequestHandler):
 
 class Tab:
     """A tab that's driven by Chromium's DevTools protocol."""
+
+    helpers = HELPERS
 
     def __init__(self, commands, replies, address):
         self.commands, self.replies, self.count, self.session = commands, replies, 0, {}
@@ -40,6 +71,61 @@ class Tab:
             if value := reply.get("result", {}).get("value"):
                 return value
             time.sleep(0.05)
+
+    def run(self, expression):
+        reply = self.call(
+            "Runtime.evaluate",
+            expression=f"(async () => {{ {self.helpers}; return {expression} }})()",
+            awaitPromise=True,
+            returnByValue=True,
+            userGesture=True,
+        )
+        assert "exceptionDetails" not in reply, reply
+        return reply["result"].get("value")
+
+    def open_on(self, routes):
+        """Opens the page on these routes, and gives how many milliseconds that took."""
+        self.run(f"localStorage.setItem('field', {json.dumps(json.dumps({'routes': routes}))})")
+        return self.reload()
+
+    def reload(self):
+        self.run("window.isOld = true")
+        self.call("Page.reload")
+        self.wait_for("!window.isOld && document.querySelector('#prints')?.width > 300")
+        return self.run("(await shown(() => {}), performance.now())")
+
+    def resize(self, width, height):
+        window = {"width": width, "height": height, "deviceScaleFactor": 1, "mobile": False}
+        self.call("Emulation.setDeviceMetricsOverride", **window)
+        self.run("frame()")
+
+    def lead(self, start, end, speed, halfway=lambda: None):
+        """Draws a straight stroke between two of the snow's pixels, and waits for the animal."""
+        box = self.run("document.querySelector('.stage').getBoundingClientRect().toJSON()")
+        seconds = math.dist(start, end) / speed
+
+        # The reports are stamped ahead of the clock, so a slow machine can't make one seem late.
+        pressed = time.time() + 600
+
+        def report(kind, part):
+            x, y = (box[it] + a + (b - a) * part for it, a, b in zip("xy", start, end))
+            stamp = pressed + seconds * part
+            self.call("Input.dispatchMouseEvent", type=kind, x=x, y=y, button="left", timestamp=stamp)
+
+        report("mousePressed", 0)
+        moves = math.ceil(seconds / 0.05)
+        for move in range(1, moves + 1):
+            report("mouseMoved", move / moves)
+            if move == moves // 2:
+                halfway()
+        report("mouseReleased", 1)
+        self.wait_for("document.querySelector('.needle') == null")
+
+    def step(self, count):
+        """Starts a replay, and steps this many footfalls into it."""
+        self.run("(await press('Replay'), await seek(0))")
+        for _ in range(count):
+            self.run("press('Next')")
 
 
 @contextlib.contextmanager

@@ -2,38 +2,12 @@
 """Steers a replay on the built page, for what a page test can't tell: real time, every pixel of
 each canvas, and the sounds that start.
 """
-import json, math, random, sys, time
+import math, random, sys, time
 
 sys.dont_write_bytecode = True
 from chromium import Tab, open_page
 
-# `shown` waits for the frame after an action, and reads a pixel so that the painting is done too.
-HELPERS = """
-const frame = () => new Promise(done => requestAnimationFrame(() => setTimeout(done)))
-const shown = async act => {
-  const start = performance.now()
-  act()
-  await frame()
-  await createImageBitmap(document.querySelector('#prints'), 0, 0, 1, 1)
-  return performance.now() - start
-}
-const button = label => [...document.querySelectorAll('button')].find(it => it.innerText == label)
-const press = label => shown(() => button(label).click())
-const seek = part => shown(() => {
-  const slider = document.querySelector('input[type=range]')
-  slider.value = Math.round(slider.max * part)
-  slider.dispatchEvent(new Event('input', { bubbles: true }))
-})
-const count = () => [...document.querySelectorAll('.meter small')]
-  .reduce((sum, it) => sum + parseInt(it.innerText.replace(',', '')), 0)
-const pixels = name => {
-  const layer = document.getElementById(name)
-  const pen = new OffscreenCanvas(layer.width, layer.height).getContext('2d')
-  pen.fillStyle = 'white'
-  pen.fillRect(0, 0, layer.width, layer.height)
-  pen.drawImage(layer, 0, 0)
-  return pen.getImageData(0, 0, layer.width, layer.height).data
-}
+COMPARING = """
 const labels = () => [...document.querySelectorAll('.stage span')]
   .map(it => [it.className, it.textContent, it.style.left, it.style.top])
   .join()
@@ -49,24 +23,7 @@ const looksTheSame = () => hasSameCanvases() && labels() == seen.labels
 
 
 class SteeredTab(Tab):
-    def run(self, expression):
-        reply = self.call(
-            "Runtime.evaluate",
-            expression=f"(async () => {{ {HELPERS}; return {expression} }})()",
-            awaitPromise=True,
-            returnByValue=True,
-            userGesture=True,
-        )
-        assert "exceptionDetails" not in reply, reply
-        return reply["result"].get("value")
-
-    def open_on(self, routes):
-        """Opens the page on these routes, and gives how many milliseconds that took."""
-        self.run(f"localStorage.setItem('field', {json.dumps(json.dumps({'routes': routes}))})")
-        self.run("window.isOld = true")
-        self.call("Page.reload")
-        self.wait_for("!window.isOld && document.querySelector('#prints')?.width > 300")
-        return self.run("(await shown(() => {}), performance.now())")
+    helpers = Tab.helpers + COMPARING
 
 
 def dog(seed, seconds, at):
