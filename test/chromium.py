@@ -151,6 +151,9 @@ def open_page(kind_of_tab=Tab, site=Site):
 
     with tempfile.TemporaryDirectory(ignore_cleanup_errors=True) as profile:
         flags = ["--headless", "--no-sandbox", "--remote-debugging-pipe", "--window-size=1280,900"]
+
+        # Chromium would give up after a few resets of its graphics.
+        flags.append("--disable-gpu-process-crash-limit")
         browser = subprocess.Popen(
             [chromium, *flags, f"--user-data-dir={profile}"],
             preexec_fn=connect,

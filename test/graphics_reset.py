@@ -1,6 +1,6 @@
 #!/usr/bin/env python3
 """Crashes the browser's graphics process under the built page, which wipes every canvas."""
-import sys, time
+import random, sys, time
 
 sys.dont_write_bytecode = True
 from chromium import Tab, open_page
@@ -76,6 +76,42 @@ def a_drawing_and_its_replay_come_back(tab):
     expect_same(two_dogs, tab.look_after_reload(), "for a dog that came after a reset")
 
 
+def any_reset_leaves_what_a_reload_would_show(tab, dice):
+    """Resets the graphics just after each kind of action, and takes another while they're gone."""
+
+    def draw(halfway=lambda: None):
+        tab.run(f"press('{dice.choice(['Person', 'Dog', 'Hare', 'Horse'])}')")
+        start, end = [(dice.uniform(20, 500), dice.uniform(20, 300)) for _ in range(2)]
+        tab.lead(start, end, dice.choice([120, 400, 900]), halfway)
+
+    def press(*labels):
+        return lambda: [tab.run(f"press('{label}')") for label in labels]
+
+    def resize():
+        tab.resize(dice.randrange(700, 1000), dice.randrange(550, 650))
+
+    def expect_as_after_reload(when):
+        tab.run("button('Stop') && press('Stop')")
+        tab.run("press('Dog')")
+        expect_same(tab.look(), tab.look_after_reload(), when)
+
+    resize()
+    draw(halfway=tab.reset_graphics)
+    expect_as_after_reload("after a reset in the middle of a stroke")
+
+    actions = {"a stroke": draw, "resizing": resize, "a step": lambda: tab.step(1)}
+    actions |= {label: press(label) for label in ["Slow-mo", "Undo", "Clues"]}
+    actions["snowfall"] = press("Fresh snow", "Undo")
+    for before, meanwhile in zip(actions, dice.sample(list(actions), len(actions))):
+        draw()
+        actions[before]()
+        tab.run("button('Stop') && press('Stop')" if meanwhile in ["a step", "Slow-mo"] else "0")
+        tab.reset_graphics(actions[meanwhile])
+        time.sleep(1.5)
+        expect_as_after_reload(f"with {before} before a reset and {meanwhile} during it")
+
+
 with open_page(ResetTab) as tab:
     tab.resize(1280, 800)
     a_drawing_and_its_replay_come_back(tab)
+    any_reset_leaves_what_a_reload_would_show(tab, random.Random(1))
