@@ -129,6 +129,7 @@ The views and the saved picture's frame are proved for sizes, places and zooms o
 - That no two numbers overlap, that none is left out where there's room, and where the signs go. Wandering trails are compared with a plain search. At a steady pace in a straight line every print has its number, for each animal, on a laptop and a phone.
 - That the saved picture has the numbers and signs, whole. With Clues off it was compared once, byte for byte, with the picture from before there were Clues.
 - How quickly a full field is steered, with Clues on, for up to 14,000 prints. A step takes 0.05 to 0.1 seconds with no GPU. With 54,000 prints, tried by hand, it took up to 0.17.
+- That every canvas is as a reload would have it after the browser's graphics are reset, whatever was going on. The tests crash Chromium's graphics process.
 - What else the page paints and says, its buttons and keys, a second finger, an interrupted stroke, one that reaches two minutes, two tabs at once, full or damaged storage, and small screens.
 
 Of the sound, only the switch and which steps start one are tested, and nobody has listened to it.
@@ -177,6 +178,7 @@ A stored route counts as unreadable if it's empty, is to end after no strides, i
 - **A stroke during which the window changes is a limit to those rules.** It goes on as it would on fresh snow: its view backs off to keep in what it has made so far, so from then on its prints may be smaller, and the same hand may make a faster gait. It has no one window of its own, so it always backs off by itself, and shrinks no other trail. Each print is judged by the view that it lands in, or by the one that the hand was lifted in.
 - Each trail is stored with the views that it was drawn in. **One that was stored without them shows all of its prints whole,** even those that the edge cut as it was drawn. Such trails back off together, and shrink no other.
 - A trail that was stored with a view that had backed off stays that small in its own window. It backs off only with others from that very view, so it never shrinks a new trail. One that was stored at full size is part of its window's drawing, with any that are added there later.
+- **The screen shows the same field as a reload would,** apart from the room that snowed-over trails keep. If the browser's graphics are reset, the snow is blank until the browser recovers, and then everything is painted again. A stroke, a replay, Undo and Redo carry on.
 - A fir fades at once, and loses its shadow, while a print that shows is under it or within 24 units of its boughs' reach. It comes back when none is, and the other firs stay.
 - A print that's drawn along the screen's edge may be cut by it. The saved picture shows it whole. It arranges the trails as the screen does, backs them all off alike as far as it has to, and leaves out any fir that's in the way.
 

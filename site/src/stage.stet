@@ -1,6 +1,6 @@
 // The field of snow, as a stack of canvases.
 import browser
-import ./paint/canvas { Pen, fit, cover, pen_of, spare_pen_for, wipe }
+import ./paint/canvas { Pen, aim, fit, cover, pen_of, spare_pen_for, wipe }
 import ./paint/powder { paint_flying_powder }
 import ./paint/scarf { paint_scarf }
 import ./paint/snow { paint_snow }
@@ -20,9 +20,13 @@ const max_pixel_ratio = 2.0
 
 const snowfall_ms = 1600.0
 
+// These are the canvases' ids, from the bottom up.
+const layer_names: List<HtmlName> = ["snow", "prints", "snowfall", "air", "trees"]
+
 pub var size = Vector { x: 1240.0, y: 620.0 }
 var pixel_ratio = 1.0
 var is_measured = false
+var has_graphics = true
 var tracks = Tracks()
 var trees = Trees()
 var air_camera: Camera? = none
@@ -40,6 +44,8 @@ pub live finished_cameras =
 // The camera that each trail is seen through. The last is for a stroke or the demo, if there is
 // one.
 pub live cameras = @finished_cameras + [@stroke_camera]
+
+live can_paint = @is_measured and @has_graphics
 
 live playhead_camera = @cameras.get(scene.playhead?.trail else 0) else @fresh_camera
 
@@ -64,6 +70,23 @@ fn layer(name: Str) -> Pen {
   pen_of(document.element("#{name}").as<HTMLCanvasElement>() else panic("a layer is a canvas"))
 }
 
+// A reset of the browser's graphics wipes every canvas, on the page or off it. So all that was kept
+// of the painting is forgotten, and it starts over once the last layer is back.
+fn watch_graphics(stage: HTMLElement) {
+  stage.on_contextlost(_ => lose_graphics(), capture: true)
+  stage.on_contextrestored(
+    _ => @has_graphics = not layer_names.any(name => layer(name).is_context_lost()),
+    capture: true,
+  )
+}
+
+fn lose_graphics() {
+  @has_graphics = false
+  @tracks = Tracks()
+  @trees = Trees()
+  @air_camera = none
+}
+
 task keep_stroke_in_view {
   restart on @stroke_camera
 
@@ -77,7 +100,7 @@ task free_room_on_resizing {
 }
 
 task paint_backdrop {
-  run while @is_measured
+  run while @can_paint
   restart on @fresh_camera
 
   snow = layer("snow")
@@ -86,7 +109,7 @@ task paint_backdrop {
 }
 
 task paint_foreground {
-  run while @is_measured
+  run while @can_paint
   restart on @fresh_camera, @firs_in_the_way
 
   @trees.show(layer("trees"), @fresh_camera, @firs_in_the_way)
@@ -102,7 +125,7 @@ task play_demo {
 fn prefers_stillness() -> Bool { Window.matches_media("(prefers-reduced-motion: reduce)") }
 
 task paint_prints {
-  run while @is_measured
+  run while @can_paint
   restart on @fresh_camera, @cameras, scene.portions, scene.replay
 
   may_go_back = scene.replay is not none
@@ -117,7 +140,7 @@ task paint_prints {
 }
 
 task paint_air {
-  run while @is_measured
+  run while @can_paint
   restart on @playhead_camera, scene.playhead, scene.is_paused
 
   (air, camera) = (layer("air"), @playhead_camera)
@@ -147,6 +170,9 @@ pub action snow_over_prints() {
   start = await Window.next_frame()
   loop {
     progress = min((await Window.next_frame() - start) / snowfall_ms, 1.0)
+
+    // A reset of the graphics loses the pen's aim.
+    aim(pen, camera)
     paint_snowfall(pen, camera, old_prints.canvas, progress)
     if progress == 1.0 { return }
   }
@@ -180,7 +206,10 @@ pub view Stage() {
     class="stage"
     role="group"
     aria-label="The snow"
-    on.mount={keep_measuring(element)}
+    on.mount={
+      keep_measuring(element)
+      watch_graphics(element)
+    }
     on.pointerdown={
       if event.button == 0 {
         scene.begin_stroke(event.id, @fresh_camera, on_snow(@fresh_camera, event), event.time_stamp)
@@ -192,11 +221,7 @@ pub view Stage() {
     on.pointerup={scene.lift(event.id)}
     on.pointercancel={scene.lift(event.id)}
   >
-    <canvas id="snow"></canvas>
-    <canvas id="prints"></canvas>
-    <canvas id="snowfall"></canvas>
-    <canvas id="air"></canvas>
-    <canvas id="trees"></canvas>
+    for name in layer_names { <canvas id={name}></canvas> }
     <Rings/>
     <Signs/>
     if scene.is_blank and not snow_over_prints.running { <Invitation/> }
