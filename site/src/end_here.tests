@@ -2,9 +2,9 @@
 import json
 import test_tabs { BrowserTab, TestColor, css, wait }
 import ./helpers {
-  KeptPrint, boxes_on_snow, colors_around, draw, draw_every_gait, expect_controls_fit, is_painted,
+  KeptPrint, boxes_on_snow, colors_around, draw, draw_every_gait, end_at_step, expect_controls_fit, is_painted,
   kept_pixels, kept_places, kept_prints, lift, open_in, open_page, press, reload, save,
-  screen_camera, seek, shows_print, shown_prints, slide_down, slider, snow, stored_field, turn,
+  screen_camera, shows_print, shown_prints, slide_down, slider, snow, step, stored_field, turn,
   whole_prints,
 }
 import ./png { Picture }
@@ -12,17 +12,6 @@ import ./rules/field { Field }
 import ./rules/helpers as rule_helpers { straight_route }
 
 with test_tabs
-
-fn step(tab: BrowserTab, count: Int) {
-  if tab.is_visible("Replay") { tab.click("Replay") }
-  seek(tab, "min")
-  for _ in 0..count { tab.click("Next") }
-}
-
-fn end_at_step(tab: BrowserTab, count: Int) {
-  step(tab, count)
-  tab.click("End here")
-}
 
 // A dog's trot of 24 prints.
 fn trot(tab: BrowserTab) -> List<KeptPrint> {

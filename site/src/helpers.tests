@@ -99,6 +99,17 @@ pub fn seek(tab: BrowserTab, end: Str) {
   tab.type(slider, tab.attribute(slider, end) else panic("the slider has two ends"))
 }
 
+pub fn step(tab: BrowserTab, count: Int) {
+  if tab.is_visible("Replay") { tab.click("Replay") }
+  seek(tab, "min")
+  for _ in 0..count { tab.click("Next") }
+}
+
+pub fn end_at_step(tab: BrowserTab, count: Int) {
+  step(tab, count)
+  tab.click("End here")
+}
+
 // Every control is whole in a window of this size, off the snow, and off the others.
 pub fn expect_controls_fit(tab: BrowserTab, width: Int, height: Int) {
   expect (width, tab.overflows_horizontally(css("html, footer, button, li"))) == (width, false)
