@@ -355,6 +355,48 @@ test "a twitch just before a dash doesn't use up the animal's wait for it" {
   expect_dash_is_galloped(:hare, [:rest(849), :steady(215, 384), :sweep(508, 215)], 700, [])
 }
 
+// A moment of a brief stroke, whose speed is cubed so that it's as often a crawl as a jump.
+type Jerk { pace: u8, span: u8 }
+type Jerks = List<Jerk> where it.size <= 5
+
+fn Jerk.ms(self) -> Int { 1 + Int(@span) % 160 }
+
+fn Jerk.move(self) -> Move {
+  speed = (Int(@pace) % 32).pow(3)
+  if speed == 0 { :rest(@ms()) } else { :steady(speed, @ms()) }
+}
+
+test "a stroke that's brief and fast is all galloped, and any other is read as its points alone" (
+  animal: Animal,
+  jerks: Jerks,
+) {
+  route = drawn_route(animal, jerks.map(it => it.move()))
+  (ms, ground) = (jerks.sum(it => it.ms()), route.points[route.points.size - 1].0)
+  trail = Trail.along(route)
+  if ms < 300 and ground * 1000 >= 580 * max(ms, 20) {
+    expect gaits_of(trail) == [:gallop]
+  } else {
+    expect trail.prints == Trail.along(Route { animal, seed: 7, points: route.points }).prints
+  }
+
+  expect Trail.along(shortened(route, 1)).prints == trail.prints[..animal.foot_count]
+}
+
+test "a flick lasts under 0.3 seconds, and its route averages 580 or more" {
+  // The route trails the hand by 5 units.
+  (speed, held_ms, gait) =
+    each((4000, 49, Gait.gallop), (4000, 50, Gait.walk), (600, 0, Gait.gallop), (596, 0, Gait.walk))
+
+  expect gaits_of(drawn(each(Animal.all), [:steady(speed, 250), :rest(held_ms)])) == [gait]
+}
+
+test "a flick is galloped to its end, however long the animal takes to get there" {
+  animal = each(Animal.all)
+  for length in 500..20_000 by 250 {
+    expect gaits_of(drawn(animal, [:sweep(length, 40)])) == [:gallop]
+  }
+}
+
 fn scribble(animal: Animal, moves: [(i8, i8, u8)]) -> Route {
   var points: List<Point> = [(0, 0)], x = 0, y = 0
   for (dx, dy, ticks) in moves[..min(moves.size, 30)] {
