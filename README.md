@@ -39,7 +39,7 @@ The animal runs about 0.4 seconds behind the hand, and ends where the hand did. 
 
 ## The rules that it keeps
 
-The hand's position is recorded every 0.02 seconds, which is a *tick*, and those points are its *route*. A *reading* is its speed over the last 0.1 seconds of the route.
+The hand's position is recorded every 0.02 seconds, which is a *tick*, and those points are its *route*. A *reading* is its speed over the last 0.1 seconds of the route. A *flick* is a stroke that's lifted less than 0.3 seconds after the press, and whose route averages 580 or more over that time.
 
 ### Proved
 
@@ -48,11 +48,12 @@ These hold for every animal and every route. They're about what the code in `sit
 **The gaits** (`stepper`, `hand`, `trail`, `bursts` and `reading`)
 
 - Within a gait, the feet land in that gait's order, and a stride uses each foot once.
+- A flick is galloped from its first print to its last, even if End here has shortened it. Telling which strokes are flicks is only tested. The rules below about a change of gait don't cover a flick's setting out, and it has no other change.
 - The gait changes only after a completed stride. Every reading of the latest 0.3 seconds has to call for the change, and the new gait is the one that they agree on. Its first print lands within those 0.3 seconds, or in the tick before.
 - One burst or lull of up to 0.2 seconds never changes the gait, however violent it is, so long as all the ticks around it are within the gait's limits. Rounding can push a tick over a limit, so this doesn't cover a hand that's near one, such as a walk at over 200 or under 50.
 - Any two changes of gait are at least 0.3 seconds apart in the readings, and 0.28 on the snow.
 - The strip names the gait of the last print to land. Until one has, it names the first print's.
-- The gait does follow the hand. If the latest 0.3 seconds of readings call for another gait as a stride begins, the stride is in that gait, unless the last change was less than 0.3 seconds ago or this one is put off.
+- In any trail but a flick, the gait does follow the hand. If the latest 0.3 seconds of readings call for another gait as a stride begins, the stride is in that gait, unless the last change was less than 0.3 seconds ago or this one is put off.
 - Only a change to a walk or a trot is put off, and only while the hand is going at 900 or more, or has read as still for 0.2 seconds. After 0.6 seconds, the next stride puts it off no longer.
 
 **The trail** (`trail`, `stroke` and `stride`)
@@ -115,6 +116,7 @@ The views and the saved picture's frame are proved for sizes, places and zooms o
 - Which side each foot lands on, and each gait's rhythm.
 - The shuffle at a pause. A still hand gets one within 0.9 seconds. One that trembles by up to 5 units, and creeps by up to 5 a second, gets one within 1.5. A hand that keeps going in a straight line at 20 or more never does, and one that crawls at just over 10 may.
 - That a dash is mostly galloped. A sweep of 1,000 units in 0.7 to 1.5 seconds is galloped for more than half of its length, by every animal, from a rest or in the middle of a trail. None of its shuffle prints is more than 250 units from where the hand rested.
+- That just the strokes that are brief and fast enough count as flicks, and that any other makes the prints that its points alone do. Random strokes of up to 0.8 seconds are tried.
 - That a burst too brief to change the gait still leaves longer strides on the snow than a slow walk.
 - That the animal keeps within half a second of the hand, even in a flick across the screen.
 - That every print is painted: as it's drawn, after a replay, and in the saved picture. The tests decode the PNG and look for each one, at the screen's edge, under a fir and on a phone too. How the picture looks was checked by eye.
@@ -148,7 +150,8 @@ A stored route counts as unreadable if it's empty, is to end after no strides, i
 - The first touch takes the stroke, even if it's a palm.
 - The animal cuts a fast curve. A circle that's drawn twice a second comes out about 10% smaller, and at four times 30%.
 - The keys don't choose where a trail starts, or hold a steady pace, since a held key always gathers speed.
-- A trail begins in the gait that the 0.3 seconds of readings at its first print call for, or at a walk if they don't agree. Lifting the hand isn't a pause.
+- **A brief burst in a longer stroke changes no gait, even after a rest.** So a hand that rests for a second and then goes 1,000 units in 0.25 leaves no gallop, and nor does one that goes first and is held until 0.3 seconds have passed. A route is stored with whether it was a flick, and one that was stored without that is no flick.
+- A flick begins at a gallop. Any other trail begins in the gait that the 0.3 seconds of readings at its first print call for, or at a walk if they don't agree. Lifting the hand isn't a pause.
 - A sudden dash or stop skips the gaits between. A change to a walk or a trot is put off while the hand is already going at 900 or more, or has been still for 0.2 seconds, since it would hold off the gallop or the shuffle. After 0.6 seconds it's put off no longer.
 - A speed that lasts only just 0.3 seconds can be over before the stride is, and then the gait doesn't change.
 - A stroke ends when the window is left, or after two minutes, since a second trail could open in another gait with no change of speed. At two minutes the trail is kept whole, and a notice says once, for ten seconds, "That was a long way! Let go, and start a new trail." Only three seconds of a pause are kept, or count toward the two minutes.

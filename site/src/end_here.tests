@@ -2,8 +2,8 @@
 import json
 import test_tabs { BrowserTab, TestColor, css, wait }
 import ./helpers {
-  KeptPrint, boxes_on_snow, colors_around, draw, draw_every_gait, end_at_step, expect_controls_fit, is_painted,
-  kept_pixels, kept_places, kept_prints, lift, open_in, open_page, press, reload, save,
+  KeptPrint, boxes_on_snow, colors_around, draw, draw_every_gait, end_at_step, expect_controls_fit,
+  is_painted, kept_pixels, kept_places, kept_prints, lift, open_in, open_page, press, reload, save,
   screen_camera, shows_print, shown_prints, slide_down, slider, snow, step, stored_field, turn,
   whole_prints,
 }

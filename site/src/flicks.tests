@@ -46,7 +46,7 @@ test "a hare that's flicked down a phone bounds all the way" {
   press(tab, 185.0, 80.0)
   slide_down(tab, 185.0, 80.0, 480.0, 2000.0)
   lift(tab)
-  expect gaits(tab) == List.filled(12, Gait.gallop)
+  expect gaits(tab) == List.filled(8, Gait.gallop)
 }
 
 test "End here leaves a flick at a gallop, and a walk that began with a burst at a walk" {

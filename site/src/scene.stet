@@ -170,14 +170,14 @@ pub fn look_through(camera: Camera) {
 
 pub fn is_drawing_with(pointer: Int) -> Bool { @drawing?.pointer == pointer }
 
-pub fn lift(pointer: Int) {
-  if is_drawing_with(pointer) { end_stroke() }
+pub fn lift(pointer: Int, time: F64? = none) {
+  if is_drawing_with(pointer) { end_stroke(time: time) }
 }
 
 // The playhead carries on, so the animal is seen to finish its stride.
-pub fn end_stroke() {
+pub fn end_stroke(time: F64? = none) {
   ended = @drawing.take() else return
-  route = Frozen.of(ended.stroke.finish())
+  route = Frozen.of(ended.stroke.finish(time: time))
   @history.record(@field.value)
   areas = @finished_areas
   lost = @field.change(it => it.add(route))

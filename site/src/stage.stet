@@ -218,8 +218,8 @@ pub view Stage() {
     on.pointermove={follow_pointer(event)}
     // A pause is a long press, which mustn't bring up the browser's menu.
     on.contextmenu={event.prevent_default()}
-    on.pointerup={scene.lift(event.id)}
-    on.pointercancel={scene.lift(event.id)}
+    on.pointerup={scene.lift(event.id, time: event.time_stamp)}
+    on.pointercancel={scene.lift(event.id, time: event.time_stamp)}
   >
     for name in layer_names { <canvas id={name}></canvas> }
     <Rings/>

@@ -77,6 +77,6 @@ pub fn drawn_route(animal: Animal, moves: [Move]) -> Route {
   }
 
   recorder.wait_until(F64(time))
-  recorder.lift()
+  recorder.lift(time: F64(time))
   recorder.route
 }

@@ -24,6 +24,9 @@ const longest_pause_ticks = 150
 // A hand that hasn't been heard from for this long is taken to be still.
 pub const patience_ms = 80.0
 
+// A stroke that's briefer than this is over before any speed has been sustained.
+const flick_ms = F64(hold_ticks * tick_ms)
+
 pub type Coordinate = Int where -max_coordinate <= it <= max_coordinate
 pub type Point = (Coordinate, Coordinate)
 
@@ -37,13 +40,15 @@ pub type Strides = Size where it >= 1
 // `points` has the hand's position at each tick. `seed` settles the trail's small irregularities,
 // so that it looks the same each time that it's drawn. `views` says which of its prints were whole
 // on the snow, and is empty for a route that was stored without them. A trail that has been
-// shortened ends after `strides`.
+// shortened ends after `strides`. `is_flick` can't be told from the points, which leave out the
+// last moments before the hand was lifted.
 pub data Route {
   animal: Animal,
   seed: u32,
   points: List<Point>,
   views: List<View> = [],
   strides: Strides? = none,
+  is_flick: Bool = false,
 } where 1 <= points.size <= max_ticks
 
 pub Route is Json
@@ -65,6 +70,7 @@ fn nearest_point(at: Vector) -> Point {
 // milliseconds.
 pub type Recorder {
   pub readonly route: Route,
+  pressed_at: F64,
   hand: Vector,
   hand_time: F64,
   steadied: Vector,
@@ -76,6 +82,7 @@ pub type Recorder {
 pub fn Recorder.new(animal: Animal, seed: u32, hand: Vector, time: F64) -> Recorder {
   Recorder {
     route: Route { animal, seed, points: [nearest_point(hand)] },
+    pressed_at: time,
     hand,
     hand_time: time,
     steadied: hand,
@@ -109,8 +116,27 @@ pub fn Recorder.wait_until(edit self, time: F64) {
   @glide_to(@hand, still_until)
 }
 
-// Records where the hand was lifted, which may have been between two ticks.
-pub fn Recorder.lift(edit self) { @record(@hand, slack) }
+// Records where the hand was lifted, which may have been between two ticks, and whether it was a
+// flick. A stroke that's ended some other way has no `time`, and ends when it was last heard from.
+pub fn Recorder.lift(edit self, time: F64? = none) {
+  // The animal hasn't set out yet when a flick is lifted.
+  claim if @route.is_flick { old @route.points.size <= 15 }
+
+  ms = (time else @hand_time) - @pressed_at
+  is_brief = ms < flick_ms and @route.points.size <= hold_ticks
+  @record(@hand, slack)
+  @route.is_flick =
+    is_brief and @ground() * 1000.0 >= F64(Gait.gallop.starts_at) * max(ms, F64(tick_ms))
+}
+
+fn Recorder.ground(self) -> F64 {
+  var ground = 0.0
+  for t in 1..@route.points.size {
+    ground += (position(@route.points[t]) - position(@route.points[t - 1])).length()
+  }
+
+  ground
+}
 
 fn Recorder.glide_to(edit self, hand: Vector, time: F64) {
   while @next_tick_time <= time {

@@ -17,8 +17,10 @@ const longest_wait_ticks = 30
 // `tick` is how many speeds had been read when the foot landed.
 pub data Step { foot: Foot, gait: Gait, tick: Size }
 
+// A flick is too brief for any speed to be sustained, so its gait doesn't come from the speeds.
 pub type Stepper {
   pub readonly animal: Animal,
+  pub readonly is_flick: Bool,
   pub readonly gait: Gait = :walk,
   pub readonly speeds: List<Size> = [],
   pub readonly steps: List<Step> = [],
@@ -29,19 +31,23 @@ pub type Stepper {
   claim every i, step in @steps {
     step.foot == footfall_order(@animal, step.gait)[i % @animal.foot_count]
   }
+  // A flick is galloped from its first step to its last.
+  claim if @is_flick {
+    every step in @steps { step.gait == :gallop }
+  }
   // The gait changes only after a completed stride,
   claim every i in 1..@steps.size {
     if changes_gait(@steps, i) { i % @animal.foot_count == 0 }
   }
-  // and only after a sustained change of speed,
+  // and, apart from a flick's setting out, only after a sustained change of speed,
   claim every i, step in @steps {
-    if changes_gait(@steps, i) {
+    if changes_gait(@steps, i) and not (@is_flick and i == 0) {
       was_sustained(@speeds, step.tick, gait_before(@steps, i), step.gait)
     }
   }
   // and only to the gait that it calls for.
   claim every i, step in @steps {
-    if changes_gait(@steps, i) {
+    if changes_gait(@steps, i) and not (@is_flick and i == 0) {
       calls_for(@speeds, step.tick, gait_before(@steps, i), step.gait)
     }
   }
@@ -56,7 +62,7 @@ pub type Stepper {
   // The other fields agree with the steps.
   claim @gait == gait_before(@steps, @steps.size)
   claim @changed_at == last_change(@steps)
-  claim @put_off_since == waiting_since(@animal, @speeds, @steps)
+  claim @is_flick or @put_off_since == waiting_since(@animal, @speeds, @steps)
   claim every i, step in @steps {
     if changes_gait(@steps, i) { step.tick <= @changed_at }
   }
@@ -101,10 +107,11 @@ pub spec fn was_sustained(speeds: [Size], tick: Int, from: Gait, to: Gait) -> Bo
   }
 }
 
-pub fn Stepper.new(animal: Animal) -> Stepper {
+pub fn Stepper.new(animal: Animal, is_flick: Bool = false) -> Stepper {
   claim result.animal == animal and result.steps.is_empty() and result.speeds.is_empty()
+  claim result.is_flick == is_flick
 
-  Stepper { animal }
+  Stepper { animal, is_flick }
 }
 
 // The place in its stride of the next foot to land. It's 0 when a stride has just been completed.
@@ -112,6 +119,7 @@ pub fn Stepper.beat(self) -> Int { @steps.size % @animal.foot_count }
 
 pub fn Stepper.read_speed(edit self, speed: Size) {
   claim @speeds == old @speeds + [speed] and @steps == old @steps and @animal == old @animal
+  claim @is_flick == old @is_flick
 
   @speeds.push(speed)
 }
@@ -119,18 +127,20 @@ pub fn Stepper.read_speed(edit self, speed: Size) {
 // Lands the next foot.
 pub fn Stepper.step(edit self) -> Step {
   claim @steps == old @steps + [result] and @speeds == old @speeds and @animal == old @animal
-  claim result.tick == @speeds.size
+  claim result.tick == @speeds.size and @is_flick == old @is_flick
 
   // The animal does follow the hand. Once a stride is complete and the hand has kept to another
   // gait's speeds for long enough, that's the gait.
   claim every gait: Gait {
-    if is_free(@animal, old @steps, result.tick) and kept_to(@speeds, gait) { result.gait == gait }
+    if not @is_flick and is_free(@animal, old @steps, result.tick) and kept_to(@speeds, gait) {
+      result.gait == gait
+    }
   }
 
   // Any other change that's due is made too, unless it may be put off. That's only ever done for
   // 0.6 seconds, counted from the first of the strides in a row that put one off.
   claim every gait: Gait {
-    if is_due(@animal, @speeds, old @steps, result.tick, gait) {
+    if not @is_flick and is_due(@animal, @speeds, old @steps, result.tick, gait) {
       since = waiting_since(@animal, @speeds, old @steps) else result.tick
       is_put_off = may_put_off(@speeds, gait) and (result.tick - since) * tick_ms < 600
       result.gait == if is_put_off { old @gait } else { gait }
@@ -139,7 +149,12 @@ pub fn Stepper.step(edit self) -> Step {
 
   tick = @speeds.size
   beat = @beat()
-  if beat == 0 and tick - @changed_at >= hold_ticks {
+  if @is_flick {
+    if @steps.is_empty() {
+      @gait = :gallop
+      @changed_at = tick
+    }
+  } else if beat == 0 and tick - @changed_at >= hold_ticks {
     recent = @speeds[tick - hold_ticks..]
     gait = gait_after(@gait, recent)
     since = @put_off_since else tick

@@ -40,11 +40,11 @@ pub fn Stroke.play_until(edit self, time: F64) {
 }
 
 // Lifts the hand, and gives the route to keep.
-pub fn Stroke.finish(self) -> Route {
+pub fn Stroke.finish(self, time: F64? = none) -> Route {
   // The prints that appeared while drawing are the first of those that are kept, bit for bit.
   claim if Trail.along(result) returns kept { begins_with(kept.prints, @trail.prints) }
 
   var recorder = copy @recorder
-  recorder.lift()
+  recorder.lift(time: time)
   recorder.route
 }

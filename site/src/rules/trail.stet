@@ -108,7 +108,7 @@ pub fn Trail.begin(route: Route) -> Trail {
   start = route.points[0]
   Trail {
     seed: route.seed,
-    stepper: Stepper(route.animal),
+    stepper: Stepper(route.animal, is_flick: route.is_flick),
     path: Path(position(start)),
     hand: Hand(start),
     goal: start,
@@ -121,6 +121,11 @@ pub fn Trail.along(route: Route) -> Trail {
   claim never panics
   claim result.animal() == route.animal
   claim result.prints.size > 0 and result.prints.size % result.animal().foot_count == 0
+
+  // A flick is galloped from its first print to its last.
+  claim if route.is_flick {
+    every print in result.prints { print.step.gait == :gallop }
+  }
 
   // It's the whole trail, or else the first strides of that, and stops within a tick of the last.
   spec whole = Trail.all_along(Route { ..route, strides: none })
