@@ -1,5 +1,7 @@
+import random
 import test_tabs { BrowserTab, css, wait }
 import ./helpers { draw, has_prints, has_walk, open_page, save, snow, stored_field, walk }
+import ./rules/route { Point }
 
 with test_tabs
 
@@ -109,6 +111,43 @@ test "whatever is pressed next finishes the keys' trail first, unless it's a swi
     tab.press("escape")
     wait(100ms)
     if tab.is_disabled("Save") { walk(tab, 200.0) }
+  }
+}
+
+// Presses and lets go of the keys at random, and gives the route that they've made. One is still
+// held as it's ended, unless it's left to end by itself.
+fn keyed_route(tab: BrowserTab, seed: Int, ending: Str) -> List<Point> {
+  var dice = random.new(u64(seed)), down = List<Text>()
+  for turn in 0..5 {
+    key = ["right", "down", "left", "up"][dice.below(4)]
+    if down.has(key) { tab.key_up(key) } else { tab.key_down(key) }
+    if down.has(key) { down.retain(it => it != key) } else { down.push(key) }
+    wait(Duration.from_ms(1 + dice.below(if turn % 2 == 0 { 900 } else { 200 })))
+  }
+
+  match ending {
+    "escape" => tab.press("escape")
+    "snow" => tab.click(snow())
+    "Hare" => tab.click("Hare")
+    else => {}
+  }
+
+  for key in down { tab.key_up(key) }
+  if ending == "nothing" { wait(4s) }
+  route = copy stored_field(tab).routes[0]
+  tab.click("Fresh snow")
+  tab.click("Dog")
+  route.points
+}
+
+test "the same keys make the same route, however few frames there are and whatever ends it" {
+  set_time_limit(240s)
+  (seed, ending) = each((1, "escape"), (2, "snow"), (3, "Hare"), (4, "nothing"))
+  tab = open_page()
+  usual = keyed_route(tab, seed, ending)
+  for frames_a_second in [1, 3, 7] {
+    tab.set_frame_rate(frames_a_second)
+    expect keyed_route(tab, seed, ending) == usual
   }
 }
 

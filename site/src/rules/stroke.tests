@@ -35,6 +35,31 @@ test "however events and frames are mixed, what was seen is what a replay shows"
   expect (kept.path.end() - hand).length() < 6.71
 }
 
+test "a pointer makes the same route whether or not there's time for frames" (
+  events: Events,
+  lift_ms: u8,
+) {
+  var idle = Stroke(:dog, 1, phone, Vector {}, 0.0), hand = Vector {}, time = 0.0
+  var busy = copy idle
+  for event in events[..min(events.size, 10)] {
+    match event {
+      :move(across, down, ms) => {
+        hand += Vector { x: F64(across), y: F64(down) }
+        time += F64(ms).abs()
+        idle.move_to(hand, time)
+        busy.move_to(hand, time)
+      }
+      :frame(ms) => {
+        time += F64(ms)
+        idle.play_until(time)
+      }
+    }
+  }
+
+  time += F64(lift_ms)
+  expect busy.finish(time: time) == idle.finish(time: time)
+}
+
 test "a route keeps each view that some of it was drawn in" {
   var stroke = Stroke(:dog, 1, phone, Vector {}, 0.0)
   stroke.move_to(Vector { x: 20.0 }, 50.0)
