@@ -111,7 +111,8 @@ The views and the saved picture's frame are proved for sizes, places and zooms o
 - That the speeds and orders are those in the table above.
 - That a route makes the prints that it always has. One route through every gait is compared, for each animal.
 - Turning the pointer's events into a route. The route trails the pointer by 5 units, which hides a tremble, so the animal ends within 7 of where the pointer was lifted. A hand that has gone less than 3 units in 0.3 seconds is at rest, and has to get 12 away to move the route again.
-- That a busy page records the same route from a pointer as an idle one. That takes a browser that hands over the reports that it merged, which Chromium does for a page that's served by HTTPS or locally. The arrow keys do slow down on a busy page, as REVIEWS.md says.
+- That a busy page records the same route from a pointer as an idle one. That takes a browser that hands over the reports that it merged, which Chromium does for a page that's served by HTTPS or locally.
+- That the same keys, held for the same time, make the same route however busy the page is. Random keys are tried at 1 to 20 frames a second, and a held one among 115 trails with the processor slowed four times. That takes a browser that hands over a key's event before any frame that's more than 0.04 seconds later, as Chromium does.
 - The distance between the prints. At a steady speed in a straight line, each foot's are the table's stride apart, to within 6 units, for every animal and in any direction. As the speed varies they keep to the gait's range, give or take the shift in where that foot lands. On a curve, it's only tested that they're near the animal.
 - Which side each foot lands on, and each gait's rhythm.
 - The shuffle at a pause. A still hand gets one within 0.9 seconds. One that trembles by up to 5 units, and creeps by up to 5 a second, gets one within 1.5. A hand that keeps going in a straight line at 20 or more never does, and one that crawls at just over 10 may.
@@ -149,7 +150,7 @@ A stored route counts as unreadable if it's empty, is to end after no strides, i
 - A slow hand that doubles back may leave a shuffle at the turn.
 - The first touch takes the stroke, even if it's a palm.
 - The animal cuts a fast curve. A circle that's drawn twice a second comes out about 10% smaller, and at four times 30%.
-- The keys don't choose where a trail starts, or hold a steady pace, since a held key always gathers speed.
+- The keys don't choose where a trail starts, or hold a steady pace, since a held key always gathers speed. A key takes effect at the nearest tick to when it was pressed or let go.
 - **A brief burst in a longer stroke changes no gait, even after a rest.** So a hand that rests for a second and then goes 1,000 units in 0.25 leaves no gallop, and nor does one that goes first and is held until 0.3 seconds have passed. A route is stored with whether it was a flick, and one that was stored without that is no flick.
 - A flick begins at a gallop. Any other trail begins in the gait that the 0.3 seconds of readings at its first print call for, or at a walk if they don't agree. Lifting the hand isn't a pause.
 - A sudden dash or stop skips the gaits between. A change to a walk or a trot is put off while the hand is already going at 900 or more, or has been still for 0.2 seconds, since it would hold off the gallop or the shuffle. After 0.6 seconds it's put off no longer.

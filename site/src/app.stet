@@ -22,20 +22,26 @@ var listener = Listener()
 
 fn press_key(event: KeyEvent) {
   sound.wake()
+  time = arrow_keys.take_time(event)
+  arrow_keys.catch_up(time)
   match @listener.press(event, commands) {
     // A held key counts as one press, or it would run through trail after trail.
     some(:undo) => if not event.repeat { scene.undo() }
     some(:redo) => if not event.repeat { scene.redo() }
     some(:stop) => scene.stop()
-    none => arrow_keys.press(event)
+    none => arrow_keys.press(event, time)
   }
 }
 
 view Page() {
   <main
     class="dark"
+    on.mount={arrow_keys.keep_key_times()}
     on.pointerdown={sound.wake()}
-    on.pointerup={sound.wake()}
+    on.pointerup={
+      sound.wake()
+      arrow_keys.catch_up(event.time_stamp)
+    }
     on.keydown={press_key(event)}
     on.keyup={arrow_keys.release(event)}
   >

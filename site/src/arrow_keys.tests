@@ -20,6 +20,16 @@ test "a held arrow key walks, trots and gallops, and the trail ends after it's l
   expect has_prints(tab, 150, 300, tab.bounding_box(snow()).height / 2.0 - 10.0)
 }
 
+test "a horse that's led for 2.5 seconds ends at a gallop, wherever in a tick that ends" {
+  set_time_limit(120s)
+  tab = open_page()
+  tab.click("Horse")
+  tab.key_down("right")
+  wait(each(2485ms, 2500ms, 2502ms, 2555ms))
+  tab.press("escape")
+  expect tab.texts(css(".meter small")) == ["0 prints", "4 prints", "12 prints", "4 prints"]
+}
+
 test "Ctrl+Z in the middle of a trail takes back just that one" {
   set_time_limit(120s)
   tab = open_page()
@@ -117,6 +127,7 @@ test "whatever is pressed next finishes the keys' trail first, unless it's a swi
 // Presses and lets go of the keys at random, and gives the route that they've made. One is still
 // held as it's ended, unless it's left to end by itself.
 fn keyed_route(tab: BrowserTab, seed: Int, ending: Str) -> List<Point> {
+  tab.click("Dog")
   var dice = random.new(u64(seed)), down = List<Text>()
   for turn in 0..5 {
     key = ["right", "down", "left", "up"][dice.below(4)]
@@ -136,7 +147,6 @@ fn keyed_route(tab: BrowserTab, seed: Int, ending: Str) -> List<Point> {
   if ending == "nothing" { wait(4s) }
   route = copy stored_field(tab).routes[0]
   tab.click("Fresh snow")
-  tab.click("Dog")
   route.points
 }
 

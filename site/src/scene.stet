@@ -177,7 +177,10 @@ pub fn lift(pointer: Int, time: F64? = none) {
 // The playhead carries on, so the animal is seen to finish its stride.
 pub fn end_stroke(time: F64? = none) {
   ended = @drawing.take() else return
-  route = Frozen.of(ended.stroke.finish(time: time))
+
+  // The keys' route is up to date, and one more point would read as if they had slowed down.
+  stroke = ended.stroke
+  route = Frozen.of(if ended.pointer == keyboard { stroke.route() } else { stroke.finish(time: time) })
   @history.record(@field.value)
   areas = @finished_areas
   lost = @field.change(it => it.add(route))
@@ -186,7 +189,7 @@ pub fn end_stroke(time: F64? = none) {
     toasts.show("The field is full, so snow has covered the oldest prints.")
   }
 
-  if ended.stroke.recorder.is_full() {
+  if stroke.recorder.is_full() {
     toasts.show("That was a long way! Let go, and start a new trail.", duration: notice_time)
   }
 
@@ -313,7 +316,8 @@ fn sound_footfalls_since(before: Playhead) {
 
 fn advance(before: Playhead, now: F64, ms: F64) {
   if edit @drawing is some(drawing) {
-    drawing.stroke.play_until(now)
+    // The keys account for every tick, however late, so their silence is never a pause.
+    if drawing.pointer == keyboard { drawing.stroke.play() } else { drawing.stroke.play_until(now) }
     latest = drawing.stroke.trail.settled_until()
     @playhead = Playhead {
       ..before,

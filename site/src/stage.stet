@@ -1,5 +1,6 @@
 // The field of snow, as a stack of canvases.
 import browser
+import ./arrow_keys
 import ./paint/canvas { Pen, aim, fit, cover, pen_of, spare_pen_for, wipe }
 import ./paint/powder { paint_flying_powder }
 import ./paint/scarf { paint_scarf }
@@ -212,6 +213,7 @@ pub view Stage() {
     }
     on.pointerdown={
       if event.button == 0 {
+        arrow_keys.catch_up(event.time_stamp)
         scene.begin_stroke(event.id, @fresh_camera, on_snow(@fresh_camera, event), event.time_stamp)
       }
     }

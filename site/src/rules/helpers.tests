@@ -76,7 +76,6 @@ pub fn drawn_route(animal: Animal, moves: [Move]) -> Route {
     time += move.ms()
   }
 
-  recorder.wait_until(F64(time))
   recorder.lift(time: F64(time))
   recorder.route
 }

@@ -122,7 +122,9 @@ pub fn Recorder.lift(edit self, time: F64? = none) {
   // The animal hasn't set out yet when a flick is lifted.
   claim if @route.is_flick { old @route.points.size <= 15 }
 
-  ms = (time else @hand_time) - @pressed_at
+  end = time else @hand_time
+  @wait_until(end)
+  ms = end - @pressed_at
   is_brief = ms < flick_ms and @route.points.size <= hold_ticks
   @record(@hand, slack)
   @route.is_flick =

@@ -31,12 +31,27 @@ pub fn Stroke.move_to(edit self, hand: Vector, time: F64) {
 }
 
 // Brings the trail up to date. No print that has appeared is moved or taken back.
+pub fn Stroke.play(edit self) {
+  claim @trail.hand.points == @recorder.route.points
+  claim begins_with(@trail.prints, old @trail.prints)
+
+  @trail.catch_up(@recorder.route)
+}
+
+// The same, for a hand that has been still since it was last heard from.
 pub fn Stroke.play_until(edit self, time: F64) {
   claim @trail.hand.points == @recorder.route.points
   claim begins_with(@trail.prints, old @trail.prints)
 
   @recorder.wait_until(time)
-  @trail.catch_up(@recorder.route)
+  @play()
+}
+
+// The route to keep, as it stands.
+pub fn Stroke.route(self) -> Route {
+  claim if Trail.along(result) returns kept { begins_with(kept.prints, @trail.prints) }
+
+  @recorder.route
 }
 
 // Lifts the hand, and gives the route to keep.
