@@ -133,7 +133,8 @@ The views and the saved picture's frame are proved for sizes, places and zooms o
 - That the saved picture has the numbers and signs, whole. With Clues off it was compared once, byte for byte, with the picture from before there were Clues.
 - How quickly a full field is steered, with Clues on, for up to 14,000 prints. A step takes 0.05 to 0.1 seconds with no GPU. With 54,000 prints, tried by hand, it took up to 0.17.
 - That every canvas is as a reload would have it after the browser's graphics are reset, whatever was going on. The tests crash Chromium's graphics process.
-- What else the page paints and says, its buttons and keys, a second finger, an interrupted stroke, one that reaches two minutes, two tabs at once, full or damaged storage, and small screens.
+- That the controls fit. About 2,000 windows are tried, on each side of every size where the layout changes, with the longest names and a count of five digits. That's in the fonts of the machine that runs the tests.
+- What else the page paints and says, its buttons and keys, a second finger, an interrupted stroke, one that reaches two minutes, two tabs at once, and full or damaged storage.
 
 Of the sound, only the switch and which steps start one are tested, and nobody has listened to it.
 
@@ -169,6 +170,7 @@ A stored route counts as unreadable if it's empty, is to end after no strides, i
 - If another tab's change has moved the trail, and End here is pressed before this tab hears of that, the press only ends the replay.
 - After End here, the shorter trail is the trail, and it can be shortened again. Its animal stops as its last print lands, and its replay moves on once the powder has settled. The part that went takes up no room in a view, and none in the field, apart from the 0.3 seconds of readings that chose the last prints' gait.
 - A shortened trail keeps the views that it was drawn in, so End here never makes a drawing smaller. In a window that it wasn't drawn in, its drawing may grow into the freed room. One whose window changed as it was drawn still backs off by itself, even if it now ends before the change, and stays as small as it was in the last of its windows.
+- **In any window from 320 by 320 up, every animal, tool, replay control and gait's count shows whole,** off the snow and off the others. Each button is at least 24 pixels each way, nothing scrolls, and the snow keeps at least a third of the height. In a small window the title is left to screen readers, and a long count shrinks to fit. Smaller windows may scroll, and so may ones whose text has been enlarged.
 - A replay's controls never cover the snow or move it. The strip closes up to make room for them, and on a phone that's held sideways, the gait's name moves up beside the slider.
 - On a full field, a step either way shows within a quarter of a second, and a jump of the slider takes no longer than opening the page.
 - A print's number is its footfall's place in the stride, in its gait's color. It stands beside the print, at the first of twelve places around it that's free, and off every other print if it can. No two numbers overlap, and none hides a print that has a number. The later print chooses first, so an earlier one goes without if later ones have left it no room, or have put a number on it.

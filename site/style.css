@@ -20,7 +20,7 @@ body { background: var(--night) }
 
 main {
   display: grid;
-  grid-template: auto minmax(9rem, 1fr) auto / minmax(0, 1fr);
+  grid-template: auto minmax(6.75rem, 1fr) auto / minmax(0, 1fr);
   gap: 0.75rem;
   box-sizing: border-box;
   height: 100dvh;
@@ -56,7 +56,7 @@ h1 span {
 }
 
 /* On a phone or an upright tablet, the tools get a row of their own. */
-@media (max-width: 56rem) and (min-height: 31rem) {
+@media (max-width: 56rem) and (min-height: 31rem), (width < 34rem) {
   main {
     gap: 0.5rem;
     padding: 0.5rem 0.6rem;
@@ -82,4 +82,26 @@ h1 span {
   }
 
   main > header { gap: 0.5rem }
+}
+
+/* In a small window, the title is left to screen readers. */
+@media (width < 40rem) and (max-height: 31rem) {
+  h1 {
+    position: absolute;
+    width: 1px;
+    height: 1px;
+    overflow: hidden;
+    clip-path: inset(50%);
+  }
+
+  main > header { grid-template-columns: minmax(0, 1fr) auto }
+}
+
+@media (width < 34rem) and (max-height: 31rem) {
+  main { padding: 0.375rem 0.6rem }
+
+  main > header {
+    grid-template-columns: minmax(0, 1fr);
+    gap: 0.1rem;
+  }
 }

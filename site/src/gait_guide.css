@@ -60,6 +60,7 @@ li[aria-current="true"] {
   display: grid;
   grid-template-columns: repeat(4, minmax(0, 1fr));
   gap: 3px;
+  container-type: inline-size;
 }
 
 button {
@@ -77,9 +78,13 @@ button {
   transition: background 0.15s, color 0.15s;
 }
 
+/* A long count shrinks to fit its quarter of the meter. A letter is about half as wide as it's high. */
 button small {
+  --size: 0.72rem;
+
   color: inherit;
-  font-size: 0.72rem;
+  font-size: min(var(--size), (25cqi - 4px) / (0.52 * var(--letters)));
+  white-space: nowrap;
   font-variant-numeric: tabular-nums;
   opacity: 0.8;
 }
@@ -102,11 +107,11 @@ button[aria-pressed="true"] {
   transition: left 0.12s linear;
 }
 
-@media (max-width: 62rem) and (min-height: 31rem) {
+@media (max-width: 62rem) and (min-height: 31rem), (width < 34rem) {
   footer { grid-template: 2.75rem 3.25rem / minmax(0, 1fr) }
 }
 
-@media (max-width: 62rem) and (max-height: 31rem) {
+@media (34rem <= width <= 62rem) and (max-height: 31rem) {
   footer {
     grid-template: 3rem / minmax(0, 1fr) 42%;
     gap: 0.5rem;
@@ -173,7 +178,7 @@ footer.replaying {
   }
 }
 
-@media (max-width: 62rem) and (min-height: 31rem) {
+@media (max-width: 62rem) and (min-height: 31rem), (width < 34rem) {
   footer.replaying {
     grid-template:
       "steps slider" 2.625rem
@@ -187,7 +192,7 @@ footer.replaying {
 
 /* On a phone that's held sideways, the gait's name moves up beside the slider, to leave the feet
    room. */
-@media (max-width: 62rem) and (max-height: 31rem) {
+@media (40rem <= width <= 62rem) and (max-height: 31rem) {
   footer.replaying {
     grid-template:
       "steps name slider slider" 1.375rem
@@ -202,10 +207,25 @@ footer.replaying {
   .replaying h2 small { display: inline }
   .replaying ol { grid-area: feet }
   .replaying button { font-size: 0.72rem }
-  .replaying button small { font-size: 0.62rem }
+  .replaying button small { --size: 0.62rem }
 
   .replaying li {
     padding-inline: 0.2rem;
     font-size: 0.66rem;
+  }
+}
+
+/* On a small one, the controls need a row of their own. */
+@media (34rem <= width < 40rem) and (max-height: 31rem) {
+  footer { grid-template-rows: 4.25rem }
+  button { font-size: 0.78rem }
+
+  footer.replaying {
+    grid-template:
+      "steps slider slider" 2.375rem
+      "feet feet meter" 2.375rem
+      / auto minmax(0, 1fr) 42%;
+    gap: 0.125rem 0.4rem;
+    margin-block: -0.375rem -0.25rem;
   }
 }

@@ -50,7 +50,8 @@ view Meter() {
 }
 
 view GaitButton(choice: Gait) {
-  live count = print_count(scene.trails, scene.portions, @animal, choice)
+  live count =
+    print_count(scene.trails, scene.portions, @animal, choice).with_noun("print", "prints")
 
   <button
     class="plain {choice.name}"
@@ -59,6 +60,6 @@ view GaitButton(choice: Gait) {
     on.click={@looked_up = choice}
   >
     <b>"{gait_name(@animal, choice)} "</b>
-    <small>{@count.with_noun("print", "prints")}</small>
+    <small style.--letters={@count.size}>{@count}</small>
   </button>
 }

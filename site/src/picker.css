@@ -47,3 +47,19 @@ svg {
 
   svg { height: 1.6rem }
 }
+
+/* In a small window the animals have a low row to themselves, with each name beside its picture. */
+@media (width < 34rem) and (max-height: 31rem) {
+  button {
+    display: flex;
+    flex: auto;
+    align-items: center;
+    justify-content: center;
+    width: auto;
+    height: 1.75rem;
+    padding: 0;
+    border-radius: 0.6rem;
+  }
+
+  svg { height: 1.35rem }
+}

@@ -52,7 +52,7 @@ input {
   }
 }
 
-@media (max-width: 62rem) and (min-height: 31rem) {
+@media (max-width: 62rem) and (min-height: 31rem), (width < 40rem) {
   .steps { grid-template-columns: repeat(3, 2.75rem) 3.5rem }
   button { height: 2.35rem }
 }

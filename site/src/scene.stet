@@ -180,7 +180,8 @@ pub fn end_stroke(time: F64? = none) {
 
   // The keys' route is up to date, and one more point would read as if they had slowed down.
   stroke = ended.stroke
-  route = Frozen.of(if ended.pointer == keyboard { stroke.route() } else { stroke.finish(time: time) })
+  route =
+    Frozen.of(if ended.pointer == keyboard { stroke.route() } else { stroke.finish(time: time) })
   @history.record(@field.value)
   areas = @finished_areas
   lost = @field.change(it => it.add(route))

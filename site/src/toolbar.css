@@ -35,7 +35,7 @@ button :global(svg) {
   button { min-width: 2.75rem }
 }
 
-@media (max-width: 56rem) and (min-height: 31rem) {
+@media (max-width: 56rem) and (min-height: 31rem), (width < 34rem) {
   .tools {
     grid-column: 1 / -1;
     gap: 0;
