@@ -82,9 +82,21 @@ def a_paused_replay_shows_its_footfall(tab, theme):
     tab.run("press('Stop')")
 
 
+def every_mark_shows(tab, theme):
+    """Whatever is pressed or current stands out, and so does every shape that has no words."""
+    marks = "[aria-pressed=true], [aria-current=true], main span:empty"
+    tab.step(5)
+    names = tab.run(f"[...document.querySelectorAll('{marks}')].map(it => it.innerText || it.className)")
+    hidden = [name for name, shows in zip(names, tab.marks_that_show(marks)) if not shows]
+    assert len(names) >= 8 and not hidden, f"the {theme} theme doesn't mark {hidden}"
+    tab.run("press('Stop')")
+
+
 with open_page(ContrastTab) as tab:
     tab.resize(1280, 800)
     tab.lead((200, 300), (1000, 300), 400)
+    tab.run("press('Clues')")
     for theme in ["light", "dark"]:
         tab.force_colors(theme)
+        every_mark_shows(tab, theme)
         a_paused_replay_shows_its_footfall(tab, theme)
