@@ -134,6 +134,7 @@ The views and the saved picture's frame are proved for sizes, places and zooms o
 - How quickly a full field is steered, with Clues on, for up to 14,000 prints. A step takes 0.05 to 0.1 seconds with no GPU. With 54,000 prints, tried by hand, it took up to 0.17.
 - That every canvas is as a reload would have it after the browser's graphics are reset, whatever was going on. The tests crash Chromium's graphics process.
 - That the controls fit. About 2,000 windows are tried, on each side of every size where the layout changes, with the longest names and a count of five digits. That's in the fonts of the machine that runs the tests.
+- That the rings, the needle, the lit foot and each pressed button stand out by 3 to 1 in Chromium's emulated contrast themes, light and dark.
 - What else the page paints and says, its buttons and keys, a second finger, an interrupted stroke, one that reaches two minutes, two tabs at once, and full or damaged storage.
 
 Of the sound, only the switch and which steps start one are tested, and nobody has listened to it.
@@ -185,6 +186,7 @@ A stored route counts as unreadable if it's empty, is to end after no strides, i
 - Each trail is stored with the views that it was drawn in. **One that was stored without them shows all of its prints whole,** even those that the edge cut as it was drawn. Such trails back off together, and shrink no other.
 - A trail that was stored with a view that had backed off stays that small in its own window. It backs off only with others from that very view, so it never shrinks a new trail. One that was stored at full size is part of its window's drawing, with any that are added there later.
 - **The screen shows the same field as a reload would,** apart from the room that snowed-over trails keep. If the browser's graphics are reset, the snow is blank until the browser recovers, and then everything is painted again. A stroke, a replay, Undo and Redo carry on.
+- In a contrast theme, the lit foot and whatever is pressed take the theme's highlight. The snow and the rings keep their own colors.
 - A fir fades at once, and loses its shadow, while a print that shows is under it or within 24 units of its boughs' reach. It comes back when none is, and the other firs stay.
 - A print that's drawn along the screen's edge may be cut by it. The saved picture shows it whole. It arranges the trails as the screen does, backs them all off alike as far as it has to, and leaves out any fir that's in the way.
 

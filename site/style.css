@@ -105,3 +105,13 @@ h1 span {
     gap: 0.1rem;
   }
 }
+
+/* A contrast theme has its own colors for whatever is picked or lit. */
+@media (forced-colors: active) {
+  [aria-pressed="true"],
+  [aria-current="true"] {
+    forced-color-adjust: none;
+    background: Highlight !important;
+    color: HighlightText !important;
+  }
+}

@@ -24,6 +24,14 @@ canvas {
   pointer-events: none;
 }
 
+/* A contrast theme would drop the shadow. The snow is white in any theme, so the ring stays dark. */
+@media (forced-colors: active) {
+  .ring {
+    forced-color-adjust: none;
+    box-shadow: 0 0 0 4px var(--night), 0 0 0 6px white;
+  }
+}
+
 .invitation {
   position: absolute;
   inset: 0;
