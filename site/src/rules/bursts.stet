@@ -10,9 +10,10 @@ import ./trail { Trail }
 part proofs/bursts
 
 // If the hand is too slow for a gait at all but 10 ticks in a row, which is 0.2 seconds, the animal
-// doesn't speed up into that gait. Only the ticks that led up to the print matter.
+// doesn't speed up into that gait. Only the ticks that led up to the print matter. A flick sets out
+// at a gallop whatever they were.
 pub proof fn a_brief_burst_starts_no_gait(trail: Trail, i: Size, burst: Int) {
-  require i < trail.prints.size
+  require i < trail.prints.size and not (trail.stepper.is_flick and i == 0)
 
   spec step = trail.prints[i].step
 

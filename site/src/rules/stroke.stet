@@ -7,7 +7,7 @@ import ./trail { Trail, begins_with }
 import ./vector { Vector }
 
 pub type Stroke { pub readonly recorder: Recorder, pub readonly trail: Trail }
-  claim @trail.is_following(@recorder.route)
+  claim @trail.is_following(@recorder.route) and not @recorder.route.is_flick
 
 pub fn Stroke.new(animal: Animal, seed: u32, camera: Camera, hand: Vector, time: F64) -> Stroke {
   var recorder = Recorder(animal, seed, hand, time)
@@ -61,5 +61,6 @@ pub fn Stroke.finish(self, time: F64? = none) -> Route {
 
   var recorder = copy @recorder
   recorder.lift(time: time)
+  prove if recorder.route.is_flick { @trail.prints.is_empty() }
   recorder.route
 }

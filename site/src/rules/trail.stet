@@ -122,7 +122,8 @@ pub fn Trail.along(route: Route) -> Trail {
   claim result.animal() == route.animal
   claim result.prints.size > 0 and result.prints.size % result.animal().foot_count == 0
 
-  // A flick is galloped from its first print to its last.
+  // A flick is galloped from its first print to its last, and no other trail is taken for one.
+  claim result.stepper.is_flick == route.is_flick
   claim if route.is_flick {
     every print in result.prints { print.step.gait == :gallop }
   }
