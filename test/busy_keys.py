@@ -39,7 +39,7 @@ def lead_horse(tab, trails, slowness):
     return counts, points[-1][0] - points[0][0]
 
 
-with open_page() as tab:
+with open_page(is_timed=True) as tab:
     tab.resize(1280, 800)
     tab.run("press('Clues')")
     for trails, slowness in [(0, 1), (30, 4), (115, 4)]:

@@ -129,7 +129,7 @@ class Tab:
 
 
 @contextlib.contextmanager
-def open_page(kind_of_tab=Tab, site=Site):
+def open_page(kind_of_tab=Tab, site=Site, is_timed=False):
     """Opens the page for up to five minutes, or skips the script if there's no Chromium."""
     chromium = os.environ.get("CHROME_PATH") or shutil.which("chromium")
     if not chromium:
@@ -137,6 +137,8 @@ def open_page(kind_of_tab=Tab, site=Site):
             reason.write("it needs Chromium")
         sys.exit()
 
+    # The scripts run side by side, so one that goes by the clock waits to have the machine to itself.
+    fcntl.flock(os.open(__file__, os.O_RDONLY), fcntl.LOCK_EX if is_timed else fcntl.LOCK_SH)
     signal.signal(signal.SIGALRM, lambda *_: sys.exit("it took over five minutes"))
     signal.alarm(300)
     handler = functools.partial(site, directory=os.environ["SITE"])

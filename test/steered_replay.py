@@ -122,7 +122,7 @@ def only_next_sounds_its_footfall(tab):
     tab.run("press('Sound')")
 
 
-with open_page(SteeredTab) as tab:
+with open_page(SteeredTab, is_timed=True) as tab:
     only_next_sounds_its_footfall(tab)
     tab.run("press('Clues')")
     for at in [galloping_in_circles, changing_gait_all_over, scribbling_in_one_place]:
