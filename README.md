@@ -1,6 +1,6 @@
 # Footprints at Your Pace
 
-Pick a person, a dog, a hare or a horse, and draw a path across fresh snow. Your stroke becomes its tracks. Go slowly and it walks. Go faster and it trots, and then gallops in a spray of powder. Stop, and it shuffles on the spot. The animal is invisible, apart from its scarf.
+Pick a person, a dog, a hare or a horse, and draw a path across fresh snow. Your stroke becomes its tracks. Go slowly and it walks. Go faster and it trots, and then gallops in a spray of powder. A quick flick gallops all the way. Stop, and it shuffles on the spot. The animal is invisible, apart from its scarf.
 
 - **Draw** with a mouse, a finger or a pen. The arrow keys work too: hold one to gather speed, and press Escape or wait a moment to finish. Picking an animal, saving or pressing the snow finishes it too.
 - **The strip under the snow** names the gait, lights up each foot as it lands, and counts that animal's prints. While nothing is moving, press a gait to see its order.
@@ -48,7 +48,7 @@ These hold for every animal and every route. They're about what the code in `sit
 **The gaits** (`stepper`, `hand`, `trail`, `bursts` and `reading`)
 
 - Within a gait, the feet land in that gait's order, and a stride uses each foot once.
-- A flick is galloped from its first print to its last, even if End here has shortened it. Telling which strokes are flicks is only tested. The rules below about a change of gait don't cover a flick's setting out, and it has no other change.
+- A route that's marked as a flick is galloped from its first print to its last, even if End here has shortened it. That the right strokes are marked is only tested. A flick needs no sustained speed to set out at a gallop, so the rules below don't count that as a change of gait.
 - The gait changes only after a completed stride. Every reading of the latest 0.3 seconds has to call for the change, and the new gait is the one that they agree on. Its first print lands within those 0.3 seconds, or in the tick before.
 - One burst or lull of up to 0.2 seconds never changes the gait, however violent it is, so long as all the ticks around it are within the gait's limits. Rounding can push a tick over a limit, so this doesn't cover a hand that's near one, such as a walk at over 200 or under 50.
 - Any two changes of gait are at least 0.3 seconds apart in the readings, and 0.28 on the snow.
@@ -185,7 +185,7 @@ A stored route counts as unreadable if it's empty, is to end after no strides, i
 - **A stroke during which the window changes is a limit to those rules.** It goes on as it would on fresh snow: its view backs off to keep in what it has made so far, so from then on its prints may be smaller, and the same hand may make a faster gait. It has no one window of its own, so it always backs off by itself, and shrinks no other trail. Each print is judged by the view that it lands in, or by the one that the hand was lifted in.
 - Each trail is stored with the views that it was drawn in. **One that was stored without them shows all of its prints whole,** even those that the edge cut as it was drawn. Such trails back off together, and shrink no other.
 - A trail that was stored with a view that had backed off stays that small in its own window. It backs off only with others from that very view, so it never shrinks a new trail. One that was stored at full size is part of its window's drawing, with any that are added there later.
-- **The screen shows the same field as a reload would,** apart from the room that snowed-over trails keep. If the browser's graphics are reset, the snow is blank until the browser recovers, and then everything is painted again. A stroke, a replay, Undo and Redo carry on.
+- **The screen shows the same field as a reload would,** apart from the room that snowed-over trails keep, and a trail that storage failed to take. If the browser's graphics are reset, the snow is blank until the browser recovers, and then everything is painted again within two seconds. The most crowded fields take as long as opening the page does: with no GPU, 8,000 prints took 1.5 seconds, and 14,000 took 2 to 2.6. A stroke, a replay, Undo and Redo carry on.
 - In a contrast theme, the lit foot and whatever is pressed take the theme's highlight. The snow and the rings keep their own colors.
 - A fir fades at once, and loses its shadow, while a print that shows is under it or within 24 units of its boughs' reach. It comes back when none is, and the other firs stay.
 - A print that's drawn along the screen's edge may be cut by it. The saved picture shows it whole. It arranges the trails as the screen does, backs them all off alike as far as it has to, and leaves out any fir that's in the way.
