@@ -153,7 +153,7 @@ A stored route counts as unreadable if it's empty, is to end after no strides, i
 - The first touch takes the stroke, even if it's a palm.
 - The animal cuts a fast curve. A circle that's drawn twice a second comes out about 10% smaller, and at four times 30%.
 - The keys don't choose where a trail starts, or hold a steady pace, since a held key always gathers speed. A key takes effect at the nearest tick to when it was pressed or let go.
-- **A brief burst in a longer stroke changes no gait, even after a rest.** So a hand that rests for a second and then goes 1,000 units in 0.25 leaves no gallop, and nor does one that goes first and is held until 0.3 seconds have passed. A route is stored with whether it was a flick, and one that was stored without that is no flick.
+- **A brief burst in a longer stroke changes no gait, even after a rest.** So a hand that rests for a second, goes 1,000 units in 0.25 and is lifted leaves no gallop. The 0.3 seconds of a flick run from the press to the lift, even if the hand is still for some of them. A route is stored with whether it was a flick, and one that was stored without that is no flick.
 - A flick begins at a gallop. Any other trail begins in the gait that the 0.3 seconds of readings at its first print call for, or at a walk if they don't agree. Lifting the hand isn't a pause.
 - A sudden dash or stop skips the gaits between. A change to a walk or a trot is put off while the hand is already going at 900 or more, or has been still for 0.2 seconds, since it would hold off the gallop or the shuffle. After 0.6 seconds it's put off no longer.
 - A speed that lasts only just 0.3 seconds can be over before the stride is, and then the gait doesn't change.
