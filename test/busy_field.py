@@ -1,5 +1,5 @@
 #!/usr/bin/env python3
-"""Holds an arrow key in real time, on a slow processor and a field that keeps the page busy."""
+"""Leads a horse in real time, on a slow processor and a field that keeps the page busy."""
 import sys, time
 
 sys.dont_write_bytecode = True
@@ -19,21 +19,40 @@ def dog(seed):
     return {"animal": "dog", "seed": seed, "points": points}
 
 
-def lead_horse(tab, trails, slowness):
-    """Gives the horse's counts of prints, and how far it went."""
-    tab.open_on([dog(seed) for seed in range(1, trails + 1)])
-    tab.run("press('Horse')")
-    tab.call("Emulation.setCPUThrottlingRate", rate=slowness)
-
-    # A keyboard doesn't wait for the page to answer.
-    pressed = time.time()
+def hold_key(tab, pressed):
     tab.send("Input.dispatchKeyEvent", type="keyDown", timestamp=pressed, **RIGHT)
     time.sleep(pressed + 2.5 - time.time())
     for kind, key in [("keyUp", RIGHT), ("keyDown", ESCAPE), ("keyUp", ESCAPE)]:
         tab.send("Input.dispatchKeyEvent", type=kind, timestamp=pressed + 2.5, **key)
 
+
+def finger(speed, seconds):
+    def swipe(tab, pressed):
+        def report(kind, at):
+            time.sleep(max(pressed + at - time.time(), 0))
+            points = [] if kind == "touchEnd" else [{"x": 120 + speed * at, "y": 400}]
+            tab.send("Input.dispatchTouchEvent", type=kind, touchPoints=points, timestamp=pressed + at)
+
+        report("touchStart", 0)
+        moves = round(seconds * 60)
+        for move in range(1, moves + 1):
+            report("touchMove", seconds * move / moves)
+        report("touchEnd", seconds)
+
+    return swipe
+
+
+def lead_horse(tab, hand, trails, slowness):
+    """Gives the horse's counts of prints, and how far it went."""
+    tab.open_on([dog(seed) for seed in range(1, trails + 1)])
+    tab.run("press('Horse')")
+    tab.call("Emulation.setCPUThrottlingRate", rate=slowness)
+
+    # A hand doesn't wait for the page to answer.
+    hand(tab, time.time())
     tab.wait_for(f"JSON.parse(localStorage.getItem('field')).routes.length > {trails}")
     tab.call("Emulation.setCPUThrottlingRate", rate=1)
+    tab.wait_for("document.querySelector('.needle') == null")
     points = tab.run("JSON.parse(localStorage.getItem('field')).routes.at(-1).points")
     counts = tab.run("[...document.querySelectorAll('.meter small')].map(it => parseInt(it.innerText))")
     return counts, points[-1][0] - points[0][0]
@@ -43,6 +62,9 @@ with open_page(is_timed=True) as tab:
     tab.resize(1280, 800)
     tab.run("press('Clues')")
     for trails, slowness in [(0, 1), (30, 4), (115, 4)]:
-        counts, length = lead_horse(tab, trails, slowness)
+        counts, length = lead_horse(tab, hold_key, trails, slowness)
         print(f"Among {trails} trails the horse goes {length} units, and its counts are {counts}.")
         assert 930 <= length <= 1030 and counts == [0, 4, 12, 4]
+
+    counts, _ = lead_horse(tab, finger(4000, 0.25), 115, 8)
+    assert counts == [0, 0, 0, 12], f"a finger's flick left {counts}"
