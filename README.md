@@ -111,7 +111,7 @@ The views and the saved picture's frame are proved for sizes, places and zooms o
 - That the speeds and orders are those in the table above.
 - That a route makes the prints that it always has. One route through every gait is compared, for each animal.
 - Turning the pointer's events into a route. The route trails the pointer by 5 units, which hides a tremble, so the animal ends within 7 of where the pointer was lifted. A hand that has gone less than 3 units in 0.3 seconds is at rest, and has to get 12 away to move the route again.
-- That a busy page records the same route from a pointer as an idle one. That takes a browser that hands over the reports that it merged, which Chromium does for a page that's served by HTTPS or locally.
+- That a busy page records the same route from a pointer as an idle one. That takes a browser that hands over the reports that it merged, which Chromium does for a page that's served by HTTPS or locally. A finger's flick, walk, trot and gallop are tried among 115 trails, with the processor slowed four times.
 - That the same keys, held for the same time, make the same route however busy the page is. Random keys are tried at 1 to 20 frames a second, and a held one among 115 trails with the processor slowed four times. That takes a browser that hands over a key's event before any frame that's more than 0.04 seconds later, as Chromium does.
 - The distance between the prints. At a steady speed in a straight line, each foot's are the table's stride apart, to within 6 units, for every animal and in any direction. As the speed varies they keep to the gait's range, give or take the shift in where that foot lands. On a curve, it's only tested that they're near the animal.
 - Which side each foot lands on, and each gait's rhythm.
@@ -147,6 +147,7 @@ A stored route counts as unreadable if it's empty, is to end after no strides, i
 
 - "Sustained" means 0.3 seconds of readings, and those are averages, so the hand itself can be briefer. **The briefest burst or stop that can change the gait is 0.22 seconds of the route,** unless the hand is all but at a limit already: 0.1 seconds can tip a walk at 239 into a trot. A hard burst needn't fill its first and last ticks: from a pointer that reports 60 times a second or more, one of 0.2 seconds can do it, and in the tests one of 0.16 never does. A slower pointer spreads a burst out further. Jerks that come every 0.1 seconds count as a steady speed. Two changes may be 0.28 seconds apart on the snow.
 - A pause is a gait of its own, the shuffle, so it waits for a completed stride too. An animal that's stopped in the middle of one finishes it on the spot. So a pause needs up to 0.9 seconds to shuffle: one of 0.4 doesn't, and one of 0.5 does about one time in five.
+- After a frame that takes over 0.1 seconds, a pointer's reports may be late. So a pause doesn't show until the page has run smoothly for 0.2 seconds, or the hand moves or is lifted. It leaves the same prints.
 - A hand that shakes on the spot by 8 units or more may count as moving, and by 20 may trot. A resting hand has 12 units of slack.
 - A wide shake counts as speed, so one that swells and fades may change the gait each time.
 - A slow hand that doubles back may leave a shuffle at the turn.

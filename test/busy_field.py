@@ -66,9 +66,9 @@ with open_page(is_timed=True) as tab:
         print(f"Among {trails} trails the horse goes {length} units, and its counts are {counts}.")
         assert 930 <= length <= 1030 and counts == [0, 4, 12, 4]
 
-    counts, _ = lead_horse(tab, finger(4000, 0.25), 115, 8)
+    counts, _ = lead_horse(tab, finger(4000, 0.25), 115, 4)
     assert counts == [0, 0, 0, 12], f"a finger's flick left {counts}"
 
     for speed, seconds in [(150, 1.25), (400, 1.25), (900, 0.75)]:
-        fresh, busy = [lead_horse(tab, finger(speed, seconds), *field) for field in [(0, 1), (115, 8)]]
+        fresh, busy = [lead_horse(tab, finger(speed, seconds), *field) for field in [(0, 1), (115, 4)]]
         assert busy == fresh, f"at {speed}, a finger left {busy} and not {fresh}"

@@ -21,6 +21,10 @@ import ./sound
 // A hidden tab gets no frames, so a longer gap between two of them counts as this much.
 const longest_frame_ms = 100.0
 
+// A longer gap also means that the page was held up. A finger's reports can then come several
+// frames late, so the page has to run smoothly for this long before it has surely heard them all.
+const backlog_ms = 200.0
+
 // When the hand stops, the recorder falls silent for a moment, and the animal is still running. So
 // the playhead keeps that much of the trail in reserve, and never more than this.
 const longest_reserve_ms = patience_ms + 20.0
@@ -297,10 +301,12 @@ task keep_time {
   run while @playhead is not none and not @is_paused
 
   var last_frame = await Window.next_frame()
+  var held_up_at = last_frame
   loop {
     now = await Window.next_frame()
     before = @playhead else return
-    advance(before, now, min(now - last_frame, longest_frame_ms))
+    if now - last_frame > longest_frame_ms { held_up_at = now }
+    advance(before, now, min(now - last_frame, longest_frame_ms), now - held_up_at < backlog_ms)
     if @demo is none { sound_footfalls_since(before) }
     last_frame = now
   }
@@ -315,10 +321,11 @@ fn sound_footfalls_since(before: Playhead) {
   }
 }
 
-fn advance(before: Playhead, now: F64, ms: F64) {
+fn advance(before: Playhead, now: F64, ms: F64, has_backlog: Bool) {
   if edit @drawing is some(drawing) {
-    // The keys account for every tick, however late, so their silence is never a pause.
-    if drawing.pointer == keyboard { drawing.stroke.play() } else { drawing.stroke.play_until(now) }
+    // Silence isn't a pause if it may only mean that reports are late, as the keys' always does.
+    may_be_late = has_backlog or drawing.pointer == keyboard
+    if may_be_late { drawing.stroke.play() } else { drawing.stroke.play_until(now) }
     latest = drawing.stroke.trail.settled_until()
     @playhead = Playhead {
       ..before,
