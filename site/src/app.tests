@@ -1,6 +1,7 @@
 import test_tabs { css, open_blank_tab, open_tab, wait }
 import ./helpers {
-  draw, has_prints, has_scarf, open_page, press, slide, snow, stored_field, wait_for_animal, walked,
+  draw, has_prints, has_scarf, open_page, press, slide, snow, stored_field, turn, wait_for_animal,
+  walked,
 }
 
 with test_tabs
@@ -19,7 +20,7 @@ test "a stroke leaves prints on both sides of its line, and nowhere else" {
   tab = open_page()
   tab.click("Person")
   expect tab.attribute("Person", "aria-pressed") == "true"
-  draw(tab, 400.0, 700.0, 300.0, 200.0)
+  draw(tab, (400.0, 300.0), (700.0, 300.0), 200.0)
   expect has_prints(tab, 400, 550, 288.0) and has_prints(tab, 550, 700, 312.0)
   expect not has_prints(tab, 400, 550, 300.0) and not has_prints(tab, 400, 550, 340.0)
   expect not has_prints(tab, 730, 850, 288.0) and not has_prints(tab, 250, 380, 288.0)
@@ -28,9 +29,9 @@ test "a stroke leaves prints on both sides of its line, and nowhere else" {
 test "prints appear while the pointer is still down, but not while it only hovers" {
   set_time_limit(120s)
   tab = open_page()
-  slide(tab, 300.0, 500.0, 200.0, 400.0)
+  slide(tab, (300.0, 200.0), (500.0, 200.0), 400.0)
   press(tab, 300.0, 300.0)
-  slide(tab, 300.0, 500.0, 300.0, 200.0)
+  slide(tab, (300.0, 300.0), (500.0, 300.0), 200.0)
   expect has_prints(tab, 300, 450, 290.0) and not has_prints(tab, 300, 450, 190.0)
 }
 
@@ -54,7 +55,7 @@ test "an interrupted touch keeps its prints, and the next stroke starts afresh" 
   tab.finger_move(snow(), 500.0, 200.0)
   wait(500ms)
   tab.cancel_touch()
-  draw(tab, 300.0, 500.0, 500.0, 200.0)
+  draw(tab, (300.0, 500.0), (500.0, 500.0), 200.0)
   expect has_prints(tab, 300, 500, 190.0) and has_prints(tab, 300, 500, 490.0)
   expect not has_prints(tab, 280, 520, 350.0)
 }
@@ -88,7 +89,7 @@ test "the scarf follows the hand, and goes once the trail is finished" {
   set_time_limit(120s)
   tab = open_page()
   press(tab, 300.0, 300.0)
-  slide(tab, 300.0, 500.0, 300.0, 400.0)
+  slide(tab, (300.0, 300.0), (500.0, 300.0), 400.0)
   wait(500ms)
   expect has_scarf(tab, 480, 515, 300.0)
   tab.pointer_up()
@@ -102,7 +103,7 @@ test "the scarf appears at a touch, and is within half a second of a flick acros
   press(tab, 30.0, 300.0)
   wait(250ms)
   expect has_scarf(tab, 15, 50, 300.0)
-  slide(tab, 30.0, 1230.0, 300.0, 8000.0)
+  slide(tab, (30.0, 300.0), (1230.0, 300.0), 8000.0)
   wait(500ms)
   expect has_scarf(tab, 1200, 1240, 300.0)
 }
@@ -111,7 +112,7 @@ test "the animal runs on without a hitch when the hand stops ahead of it" {
   set_time_limit(120s)
   tab = open_page()
   press(tab, 100.0, 300.0)
-  slide(tab, 100.0, 900.0, 300.0, 1000.0)
+  slide(tab, (100.0, 300.0), (900.0, 300.0), 1000.0)
   expect has_scarf(tab, 475, 500, 300.0) and not has_scarf(tab, 515, 560, 300.0)
   wait(300ms)
   expect has_scarf(tab, 775, 800, 300.0)
@@ -122,7 +123,7 @@ test "a sprint leaves powder in the air behind it, and a walk doesn't" {
   (speed, is_fast) = each((200.0, false), (1000.0, true))
   tab = open_page()
   press(tab, 300.0, 300.0)
-  slide(tab, 300.0, 900.0, 300.0, speed)
+  slide(tab, (300.0, 300.0), (900.0, 300.0), speed)
   wait_for_animal()
   expect [640.0, 680.0, 720.0].any(x => tab.color_at(css("#air"), x, 310.0).a > 10) == is_fast
 }
@@ -157,8 +158,7 @@ test "everything fits a phone or a tablet, and the snow keeps its size as the ga
   set_time_limit(120s)
   (width, height) = each((340, 640), (700, 360), (820, 1100), (1000, 700))
   tab = open_page()
-  tab.resize(width, height)
-  wait(100ms)
+  turn(tab, width, height)
   box = tab.bounding_box(snow())
   expect box.height > F64(height) * 0.55
   for _ in 0..4 {

@@ -76,7 +76,7 @@ test "a stroke that's drawn just after the keys are let go isn't lost" {
   tab = open_page()
   tab.click("Person")
   lead_and_let_go(tab)
-  draw(tab, 300.0, 400.0, 200.0, 200.0)
+  draw(tab, (300.0, 200.0), (400.0, 200.0), 200.0)
   expect has_walk(tab, 200.0)
 }
 

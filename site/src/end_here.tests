@@ -2,10 +2,9 @@
 import json
 import test_tabs { BrowserTab, TestColor, css, wait }
 import ./helpers {
-  KeptPrint, boxes_on_snow, colors_around, draw, draw_every_gait, end_at_step, expect_controls_fit,
-  is_painted, kept_pixels, kept_places, kept_prints, lift, open_in, open_page, press, reload, save,
-  screen_camera, shows_print, shown_prints, slide_down, slider, snow, step, stored_field, turn,
-  whole_prints,
+  KeptPrint, colors_around, draw, draw_every_gait, end_at_step, expect_controls_fit, is_painted,
+  kept_pixels, kept_places, kept_prints, open_in, open_page, reload, save, screen_camera,
+  shown_prints, shows_print, slider, snow, step, stored_field, turn, whole_prints,
 }
 import ./png { Picture }
 import ./rules/field { Field }
@@ -15,7 +14,7 @@ with test_tabs
 
 // A dog's trot of 24 prints.
 fn trot(tab: BrowserTab) -> List<KeptPrint> {
-  draw(tab, 200.0, 1000.0, 300.0, 400.0)
+  draw(tab, (200.0, 300.0), (1000.0, 300.0), 400.0)
   expect tab.texts(css(".trot small")) == ["24 prints"]
   kept_prints(tab)
 }
@@ -103,7 +102,7 @@ test "the other trails stay as they were, and a replay takes them in order, with
     ("Person", 500.0, 150.0, 120.0), ("Hare", 500.0, 300.0, 120.0), ("Dog", 1000.0, 450.0, 400.0),
   ] {
     tab.click(animal)
-    draw(tab, 200.0, to, y, speed)
+    draw(tab, (200.0, y), (to, y), speed)
   }
 
   (whole, routes) = (kept_prints(tab), stored_field(tab).routes)
@@ -167,9 +166,7 @@ test "the prints that stay keep their numbers and powder, and a gait that goes l
 test "on a phone held either way, End here fits, and the shorter trail stays whole" {
   set_time_limit(240s)
   tab = open_in(390, 800, "Dog")
-  press(tab, 185.0, 80.0)
-  slide_down(tab, 185.0, 80.0, 480.0, 100.0)
-  lift(tab)
+  draw(tab, (185.0, 80.0), (185.0, 480.0), 100.0)
   (whole, field, pixels) = (kept_prints(tab), tab.bounding_box(snow()), kept_pixels(tab))
   colors = colors_around(tab, pixels[..12])
   expect tab.texts(css(".walk small")) == ["24 prints"]
@@ -191,7 +188,7 @@ test "on a phone held either way, End here fits, and the shorter trail stays who
 test "in another window, a drawing grows into the freed room, and Undo takes that back" {
   set_time_limit(180s)
   tab = open_page()
-  draw(tab, 560.0, 1200.0, 300.0, 400.0)
+  draw(tab, (560.0, 300.0), (1200.0, 300.0), 400.0)
   turn(tab, 390, 800)
   (whole, colors) = (kept_prints(tab), shown_prints(tab))
   end_at_step(tab, 4)

@@ -2,13 +2,13 @@
 import test_tabs { BrowserTab, css, wait }
 import ./helpers {
   colors_around, draw, end_at_step, kept_pixels, kept_prints, lift, open_in, open_page, press,
-  reload, shown_prints, slide, slide_down, snow,
+  reload, shown_prints, slide, snow,
 }
 import ./rules/gaits { Animal, Gait, footfall_order, gait_name }
 
 with test_tabs
 
-fn flick(tab: BrowserTab) { draw(tab, 100.0, 1100.0, 300.0, 4000.0) }
+fn flick(tab: BrowserTab) { draw(tab, (100.0, 300.0), (1100.0, 300.0), 4000.0) }
 fn gaits(tab: BrowserTab) -> List<Gait> { kept_prints(tab).map(it => it.print.step.gait) }
 fn counts(tab: BrowserTab) -> List<Text> { tab.texts(css(".meter small")) }
 
@@ -43,9 +43,7 @@ test "a flick is galloped from its first print to its last, and is the same afte
 test "a hare that's flicked down a phone bounds all the way" {
   set_time_limit(120s)
   tab = open_in(390, 800, "Hare")
-  press(tab, 185.0, 80.0)
-  slide_down(tab, 185.0, 80.0, 480.0, 2000.0)
-  lift(tab)
+  draw(tab, (185.0, 80.0), (185.0, 480.0), 2000.0)
   expect gaits(tab) == List.filled(8, Gait.gallop)
 }
 
@@ -64,7 +62,7 @@ test "End here leaves a flick at a gallop, and a walk that began with a burst at
 
   press(tab, 100.0, 450.0)
   burst(tab, 100.0, 450.0)
-  slide(tab, 500.0, 740.0, 450.0, 120.0)
+  slide(tab, (500.0, 450.0), (740.0, 450.0), 120.0)
   lift(tab)
   both = kept_prints(tab)
   expect gaits(tab)[4..].all(gait => gait == :walk)
@@ -79,7 +77,7 @@ test "a tap shuffles, and a brief stroke that's slow walks" {
   press(tab, 300.0, 200.0)
   wait(80ms)
   lift(tab)
-  draw(tab, 300.0, 380.0, 400.0, 400.0)
+  draw(tab, (300.0, 400.0), (380.0, 400.0), 400.0)
   expect gaits(tab) == List.filled(4, Gait.shuffle) + List.filled(4, Gait.walk)
 }
 
@@ -89,7 +87,7 @@ test "a flick that follows a rest, or is held for a moment before it's lifted, i
   tab = open_page()
   press(tab, 100.0, 300.0)
   wait(before)
-  slide(tab, 100.0, 1100.0, 300.0, 4000.0)
+  slide(tab, (100.0, 300.0), (1100.0, 300.0), 4000.0)
   wait(after)
   lift(tab)
   expect gaits(tab) == List.filled(count, gait)
@@ -99,9 +97,9 @@ test "a burst in the middle of a walk changes no gait" {
   set_time_limit(120s)
   tab = open_page()
   press(tab, 100.0, 300.0)
-  slide(tab, 100.0, 280.0, 300.0, 120.0)
+  slide(tab, (100.0, 300.0), (280.0, 300.0), 120.0)
   burst(tab, 280.0, 300.0)
-  slide(tab, 680.0, 800.0, 300.0, 120.0)
+  slide(tab, (680.0, 300.0), (800.0, 300.0), 120.0)
   lift(tab)
   expect gaits(tab).all(gait => gait == :walk)
 }

@@ -1,5 +1,5 @@
 import test_tabs { BrowserTab, css, wait }
-import ./helpers { draw, open_page, press, slide, snow }
+import ./helpers { draw, open_page, press, reload, slide, snow }
 import ./rules/helpers as routes { Move }
 
 with test_tabs
@@ -12,13 +12,13 @@ test "the gait follows the hand from a walk to a trot, a gallop and a shuffle" {
   tab = open_page()
   tab.click("Horse")
   press(tab, 30.0, 300.0)
-  slide(tab, 30.0, 180.0, 300.0, 150.0)
+  slide(tab, (30.0, 300.0), (180.0, 300.0), 150.0)
   expect heading(tab) == "Horse Walk"
   expect tab.attribute(css(".needle"), "style") == "left: 39%;"
-  slide(tab, 180.0, 540.0, 300.0, 400.0)
+  slide(tab, (180.0, 300.0), (540.0, 300.0), 400.0)
   expect heading(tab) == "Horse Trot"
   expect feet(tab) == ["left back + right front", "right back + left front"]
-  slide(tab, 540.0, 1200.0, 300.0, 800.0)
+  slide(tab, (540.0, 300.0), (1200.0, 300.0), 800.0)
   expect heading(tab) == "Horse Gallop"
   expect feet(tab) == ["left back", "right back", "left front", "right front"]
   wait(1500ms)
@@ -40,8 +40,7 @@ test "a dash is galloped while it's drawn, and has the same prints after a reloa
   wait(2s)
   counts: List<Text> = ["Shuffle 4 prints", "Walk 0 prints", "Trot 0 prints", "Gallop 16 prints"]
   expect tab.texts(css(".meter button")) == counts
-  tab.reload()
-  wait(100ms)
+  reload(tab)
   expect tab.texts(css(".meter button")) == counts
 }
 
@@ -49,8 +48,8 @@ test "the needle follows the hand without waiting for the animal, which it follo
   set_time_limit(120s)
   tab = open_page()
   press(tab, 100.0, 300.0)
-  slide(tab, 100.0, 190.0, 300.0, 150.0)
-  slide(tab, 190.0, 565.0, 300.0, 1500.0)
+  slide(tab, (100.0, 300.0), (190.0, 300.0), 150.0)
+  slide(tab, (190.0, 300.0), (565.0, 300.0), 1500.0)
   expect tab.attribute(css(".needle"), "style") == "left: 100%;"
   tab.pointer_up()
   tab.click("Replay")
@@ -64,9 +63,9 @@ test "a shaky hand doesn't change the gait" {
   press(tab, 100.0, 300.0)
   for i in 0..6 {
     x = 100.0 + F64(i) * 150.0
-    slide(tab, x, x + 15.0, 300.0, 100.0)
+    slide(tab, (x, 300.0), (x + 15.0, 300.0), 100.0)
     expect heading(tab) == "Dog Walk"
-    slide(tab, x + 15.0, x + 150.0, 300.0, 900.0)
+    slide(tab, (x + 15.0, 300.0), (x + 150.0, 300.0), 900.0)
     expect heading(tab) == "Dog Walk"
   }
 }
@@ -74,7 +73,7 @@ test "a shaky hand doesn't change the gait" {
 test "a replay of two gallops doesn't flash another gait as each begins" {
   set_time_limit(120s)
   tab = open_page()
-  for y in [200.0, 400.0] { draw(tab, 100.0, 550.0, y, 900.0) }
+  for y in [200.0, 400.0] { draw(tab, (100.0, y), (550.0, y), 900.0) }
   tab.click("Replay")
   for _ in 0..45 {
     expect heading(tab) == "Dog Gallop"
@@ -88,7 +87,7 @@ test "the feet light up in the gait's order" {
   press(tab, 100.0, 300.0)
   var lit = List<Text>()
   for x in 100..290 by 10 {
-    slide(tab, F64(x), F64(x + 10), 300.0, 100.0)
+    slide(tab, (F64(x), 300.0), (F64(x + 10), 300.0), 100.0)
     for foot in tab.texts(css("li[aria-current=true]")) {
       if lit.last() != foot { lit.push(foot) }
     }
@@ -103,7 +102,7 @@ test "prints are counted for the chosen animal" {
   tab.click("Person")
 
   // The first step is 19 units in, and the rest are 54 apart, so six fit in 300.
-  draw(tab, 300.0, 605.0, 300.0, 150.0)
+  draw(tab, (300.0, 300.0), (605.0, 300.0), 150.0)
   expect tab.texts(css(".meter button"))
     == ["Shuffle 0 prints", "Walk 6 prints", "Jog 0 prints", "Sprint 0 prints"]
   tab.click("Hare")

@@ -36,26 +36,28 @@ pub fn open_in(width: Int, height: Int, animal: Str) -> BrowserTab {
   tab
 }
 
+// Opens the page with this text stored as its field.
+pub fn open_on(stored: Str, width: Int = 1280, height: Int = 800) -> BrowserTab {
+  tab = open_page()
+  turn(tab, width, height)
+  tab.store(:local, "field", stored, is_heard: false)
+  reload(tab)
+  tab
+}
+
 pub fn press(tab: BrowserTab, x: F64, y: F64) {
   tab.point_at(snow(), x, y)
   tab.pointer_down()
 }
 
-// Moves the pointer along a row, at `speed` pixels a second.
-pub fn slide(tab: BrowserTab, from: F64, to: F64, y: F64, speed: F64) {
-  moves = ((to - from).abs() / speed / 0.05).round().to_int_clamped(1, 1000)
+// Moves the pointer in a straight line, at `speed` pixels a second.
+pub fn slide(tab: BrowserTab, from: (F64, F64), to: (F64, F64), speed: F64) {
+  (start, way) = (Vector { x: from.0, y: from.1 }, Vector { x: to.0 - from.0, y: to.1 - from.1 })
+  moves = (way.length() / speed / 0.05).round().to_int_clamped(1, 1000)
   for i in 1..=moves {
     wait(50ms)
-    tab.point_at(snow(), from + (to - from) * F64(i) / F64(moves), y)
-  }
-}
-
-// Moves the pointer down a column, at `speed` pixels a second.
-pub fn slide_down(tab: BrowserTab, x: F64, from: F64, to: F64, speed: F64) {
-  moves = Int(((to - from) / speed / 0.05).round())
-  for i in 1..=moves {
-    wait(50ms)
-    tab.point_at(snow(), x, from + (to - from) * F64(i) / F64(moves))
+    at = start + way * F64(i) / F64(moves)
+    tab.point_at(snow(), at.x, at.y)
   }
 }
 
@@ -67,19 +69,19 @@ pub fn lift(tab: BrowserTab) {
 // Waits for the animal to get to where the hand is now.
 pub fn wait_for_animal() { wait(400ms) }
 
-// Draws a whole trail along a row, and waits for it to settle.
-pub fn draw(tab: BrowserTab, from: F64, to: F64, y: F64, speed: F64) {
-  press(tab, from, y)
-  slide(tab, from, to, y, speed)
+// Draws a whole trail in a straight line, and waits for it to settle.
+pub fn draw(tab: BrowserTab, from: (F64, F64), to: (F64, F64), speed: F64) {
+  press(tab, from.0, from.1)
+  slide(tab, from, to, speed)
   lift(tab)
 }
 
 // A dog that walks, trots, gallops and then rests.
 pub fn draw_every_gait(tab: BrowserTab) {
   press(tab, 60.0, 300.0)
-  slide(tab, 60.0, 300.0, 300.0, 120.0)
-  slide(tab, 300.0, 660.0, 300.0, 400.0)
-  slide(tab, 660.0, 1170.0, 300.0, 850.0)
+  slide(tab, (60.0, 300.0), (300.0, 300.0), 120.0)
+  slide(tab, (300.0, 300.0), (660.0, 300.0), 400.0)
+  slide(tab, (660.0, 300.0), (1170.0, 300.0), 850.0)
   wait(1500ms)
   tab.pointer_up()
   wait(2s)
@@ -88,7 +90,7 @@ pub fn draw_every_gait(tab: BrowserTab) {
 pub fn draw_person_and_hare(tab: BrowserTab) {
   for (animal, y) in [("Person", 200.0), ("Hare", 400.0)] {
     tab.click(animal)
-    draw(tab, 300.0, 600.0, y, 120.0)
+    draw(tab, (300.0, y), (600.0, y), 120.0)
   }
 }
 
@@ -159,7 +161,7 @@ pub fn walked(tab: BrowserTab) -> Text { tab.texts(css(".walk small")).join("") 
 // A person's walk of two prints, from 300 to 400 along a row. The left one is 12 pixels above it.
 pub fn walk(tab: BrowserTab, y: F64) {
   tab.click("Person")
-  draw(tab, 300.0, 400.0, y, 200.0)
+  draw(tab, (300.0, y), (400.0, y), 200.0)
 }
 
 pub fn has_walk(tab: BrowserTab, y: F64) -> Bool { has_prints(tab, 310, 330, y - 12.0) }
@@ -227,11 +229,14 @@ pub fn whole_prints(tab: BrowserTab) -> Int {
   })
 }
 
-// This looks toward the heel, since the middle of a paw is between its pads.
+// This looks toward the heel, since the middle of a paw is between its pads. A print is either
+// plain to see or not there, so a faint one fails the test.
 pub fn is_painted(tab: BrowserTab, kept: KeptPrint) -> Bool {
   pose = kept.print.pose
   pixel = kept.camera.on_screen(pose.at - Vector.along(pose.heading) * 3.0, margin: 1.0)
-  tab.color_at(css("#prints"), pixel.x, pixel.y).a > 100
+  opacity = tab.color_at(css("#prints"), pixel.x, pixel.y).a
+  if 50 < opacity <= 100 { panic("a print is only faintly painted") }
+  opacity > 100
 }
 
 // Presses Save, and gives the PNG.

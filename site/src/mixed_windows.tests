@@ -2,8 +2,8 @@
 import json
 import test_tabs { BrowserTab, css, wait }
 import ./helpers {
-  boxes_on_snow, colors_around, draw, has_scarf, is_painted, kept_pixels, kept_prints, lift, middle,
-  open_in, press, reload, save, screen_cameras, seek, shown_prints, shows_print, slide_down, slider,
+  boxes_on_snow, colors_around, draw, has_scarf, is_painted, kept_pixels, kept_prints, middle,
+  open_in, open_on, reload, save, screen_cameras, seek, shown_prints, shows_print, slider,
   snow_size, stored_field, turn, walked, whole_prints,
 }
 import ./png { Picture }
@@ -13,27 +13,17 @@ import ./rules/helpers as rule_helpers { sideways, slow_route, upright }
 import ./rules/route { Coordinate, Point, Route, position }
 import ./rules/steering { replay_ms }
 import ./rules/trail { Trail }
-import ./rules/vector { Vector }
 
 with test_tabs
 
 fn lead_down(tab: BrowserTab, animal: Str, x: F64) {
   tab.click(animal)
-  press(tab, x, 80.0)
-  slide_down(tab, x, 80.0, 480.0, 100.0)
-  lift(tab)
+  draw(tab, (x, 80.0), (x, 480.0), 100.0)
 }
 
 fn lead_across(tab: BrowserTab, animal: Str, y: F64) {
   tab.click(animal)
-  draw(tab, 100.0, 680.0, y, 100.0)
-}
-
-fn open_upright_on(stored: Str) -> BrowserTab {
-  tab = open_in(390, 800, "Dog")
-  tab.store(:local, "field", stored, is_heard: false)
-  reload(tab)
-  tab
+  draw(tab, (100.0, y), (680.0, y), 100.0)
 }
 
 // Whether the page has painted each print of a trail where fresh snow would have it.
@@ -82,14 +72,15 @@ test "a slow finger walks after each turn of the phone, and each trail goes back
 
 test "each ring and number is at its own print, and the picture arranges them as the screen does" {
   set_time_limit(600s)
-  tab = open_upright_on(json.encode(Field {
+  field = Field {
     routes: [
       slow_route(:dog, upright, (185.0, 80.0), (185.0, 480.0)),
       slow_route(:horse, sideways, (100.0, 135.0), (680.0, 135.0)),
       slow_route(:person, upright, (100.0, 80.0), (100.0, 480.0)),
     ],
-  }))
+  }
 
+  tab = open_on(json.encode(field), width: 390, height: 800)
   expect is_full_size(tab, 0) and is_full_size(tab, 2) and whole_prints(tab) == 60
   (prints, pixels, colors) = (kept_prints(tab), kept_pixels(tab), shown_prints(tab))
   picture = Picture.read(save(tab))
@@ -121,7 +112,7 @@ test "a trail's scarf, sign and ring go with it, a fir gives way to it, and Back
     ],
   }
 
-  tab = open_upright_on(json.encode(field))
+  tab = open_on(json.encode(field), width: 390, height: 800)
   prints = kept_prints(tab)
   hooves = prints.count(it => it.trail == 0)
   (first, last) = (kept_pixels(tab)[0], kept_pixels(tab)[hooves - 1])
@@ -155,7 +146,7 @@ test "trails that were drawn in one window shrink together, and cross where they
   tab = open_in(390, 800, "Dog")
   lead_down(tab, "Dog", 185.0)
   tab.click("Person")
-  draw(tab, 105.0, 265.0, 340.0, 100.0)
+  draw(tab, (105.0, 340.0), (265.0, 340.0), 100.0)
   expect walked(tab) == "6 prints"
   as_drawn = kept_pixels(tab).map(it => it - upright / 2.0)
 
@@ -169,7 +160,7 @@ test "trails that were drawn in one window shrink together, and cross where they
 test "a dog walks on a phone, across a horse's trot from a laptop" {
   set_time_limit(300s)
   tab = open_in(1280, 800, "Horse")
-  draw(tab, 100.0, 1140.0, 300.0, 400.0)
+  draw(tab, (100.0, 300.0), (1140.0, 300.0), 400.0)
   turn(tab, 390, 800)
   lead_down(tab, "Dog", 185.0)
   expect walked(tab) == "24 prints" and is_full_size(tab, 1) and whole_prints(tab) == 44
@@ -180,7 +171,7 @@ const small_trails: Str = embed "small_trails.json"
 
 test "trails that were stored small open with the same prints, and don't shrink a new one" {
   set_time_limit(400s)
-  tab = open_upright_on(small_trails)
+  tab = open_on(small_trails, width: 390, height: 800)
   expect [0, 1, 2].map(trail => kept_prints(tab).count(it => it.trail == trail)) == [24, 40, 26]
   expect whole_prints(tab) == 90 and tab.count(css(".toasts [data-kind]")) == 0
   expect screen_cameras(tab)[2].zoom == stored_field(tab).routes[2].views[0].3
@@ -197,7 +188,10 @@ test "the arrow keys lead an animal as they do on fresh snow, beside a trail tha
   set_time_limit(240s)
   horse = slow_route(:horse, sideways, (100.0, 135.0), (680.0, 135.0))
   routes = [Field {}, Field { routes: [horse] }].map(field => {
-    tab = open_upright_on(json.encode(field))
+    tab = open_on(json.encode(field), width: 390, height: 800)
+
+    // With no focus, a key's time is corrected by the real clock, which a test's doesn't follow.
+    tab.focus("Dog")
     tab.key_down("down")
     wait(3s)
     tab.key_up("down")
@@ -213,14 +207,14 @@ test "the arrow keys lead an animal as they do on fresh snow, beside a trail tha
 test "a stroke during which the phone is turned shrinks no other trail, nor the one that ends it" {
   set_time_limit(240s)
   person = slow_route(:person, upright, (105.0, 340.0), (265.0, 340.0))
-  tab = open_upright_on(json.encode(Field { routes: [person] }))
+  tab = open_on(json.encode(Field { routes: [person] }), width: 390, height: 800)
   tab.key_down("down")
   wait(1500ms)
   turn(tab, 800, 390)
   tab.key_up("down")
   expect is_full_size(tab, 0)
 
-  draw(tab, 100.0, 300.0, 135.0, 100.0)
+  draw(tab, (100.0, 135.0), (300.0, 135.0), 100.0)
   expect screen_cameras(tab)[1].zoom < 0.35 and is_full_size(tab, 0) and is_full_size(tab, 2)
   expect stored_field(tab).routes[2].points[0] == (-465, 0)
 }
@@ -233,15 +227,13 @@ fn long_stand(x: Coordinate) -> Frozen<Route> {
 
 test "a stroke that snows over the oldest trail moves none of the rest, until the window changes" {
   set_time_limit(300s)
-  tab = open_upright_on(json.encode(Field {
-    routes: [600, 50, 100, 150, 200].map(x => long_stand(x)),
-  }))
-
+  field = Field { routes: [600, 50, 100, 150, 200].map(x => long_stand(x)) }
+  tab = open_on(json.encode(field), width: 390, height: 800)
   pixels = kept_pixels(tab).reversed()[..2].list()
   colors = colors_around(tab, pixels)
   expect colors[0].a > 100
 
-  draw(tab, 100.0, 200.0, 100.0, 100.0)
+  draw(tab, (100.0, 100.0), (200.0, 100.0), 100.0)
   expect tab.is_visible("The field is full, so snow has covered the oldest prints.")
   expect colors_around(tab, pixels) == colors
   for tool in ["Undo", "Redo"] {

@@ -1,16 +1,16 @@
 import test_tabs { BrowserTab, TestColor, css, wait }
 import ./helpers {
   boxes_on_snow, draw, draw_every_gait, draw_person_and_hare, expect_controls_fit, has_walk,
-  kept_pixels, middle, open_page, save, seek, shown_prints, slider, snow, stored_field, turn, walk,
-  walked,
+  is_painted, kept_pixels, kept_prints, middle, open_page, save, seek, shown_prints, slider, snow,
+  stored_field, turn, walk, walked,
 }
 
 with test_tabs
 
 // Which of the kept prints are painted, and which are ringed, counting from 0 as they landed.
 fn painted(tab: BrowserTab) -> List<Int> {
-  colors = shown_prints(tab)
-  first(colors.size).filter(i => colors[i].a > 50)
+  prints = kept_prints(tab)
+  first(prints.size).filter(i => is_painted(tab, prints[i]))
 }
 
 fn ringed(tab: BrowserTab) -> List<Int> {
@@ -35,7 +35,7 @@ fn look(tab: BrowserTab) -> (Text, List<TestColor>) {
 test "a trot is stepped through a pair at a time, and Back undoes Next" {
   set_time_limit(180s)
   tab = open_page()
-  draw(tab, 200.0, 1000.0, 300.0, 400.0)
+  draw(tab, (200.0, 300.0), (1000.0, 300.0), 400.0)
   expect is_over(tab)
   tab.click("Replay")
   wait(500ms)
@@ -58,7 +58,7 @@ test "a trot is stepped through a pair at a time, and Back undoes Next" {
 test "a ringed print shows through the scarf, which stays where it was" {
   set_time_limit(180s)
   tab = open_page()
-  draw(tab, 200.0, 500.0, 300.0, 400.0)
+  draw(tab, (200.0, 300.0), (500.0, 300.0), 400.0)
   tab.click("Replay")
   for _ in 0..3 { tab.click("Next") }
 
@@ -143,8 +143,8 @@ fn becomes_gallop(tab: BrowserTab) -> Bool {
 test "a moment looks the same whether it's played to, or reached from before or after" {
   set_time_limit(300s)
   tab = open_page()
-  draw(tab, 300.0, 900.0, 200.0, 900.0)
-  draw(tab, 900.0, 300.0, 215.0, 900.0)
+  draw(tab, (300.0, 200.0), (900.0, 200.0), 900.0)
+  draw(tab, (900.0, 215.0), (300.0, 215.0), 900.0)
   tab.click("Replay")
   wait(2200ms)
   tab.click("Pause")
@@ -207,15 +207,14 @@ test "a replay's controls are all in view, and neither cover the snow nor move i
   tab = open_page()
   walk(tab, 200.0)
   tab.click("Horse")
-  draw(tab, 300.0, 600.0, 300.0, 400.0)
+  draw(tab, (300.0, 300.0), (600.0, 300.0), 400.0)
 
   // The snow's heights are those from before there were controls, which set the picture's shape.
   for (width, height, snow_height) in [
     (1280, 800, 629), (390, 800, 562), (320, 568, 330), (481, 800, 532), (640, 360, 240),
     (897, 700, 481), (1000, 700, 529), (1200, 400, 272),
   ] {
-    tab.resize(width, height)
-    wait(100ms)
+    turn(tab, width, height)
     (field, prints) = (tab.bounding_box(snow()), shown_prints(tab))
     expect (width, Int(field.height.round())) == (width, snow_height)
     tab.click("Replay")
@@ -233,7 +232,7 @@ test "a replay's controls are all in view, and neither cover the snow nor move i
 test "a walk's four feet fit beside a replay's controls, where the strip is tightest" {
   set_time_limit(120s)
   tab = open_page()
-  draw(tab, 300.0, 400.0, 300.0, 120.0)
+  draw(tab, (300.0, 300.0), (400.0, 300.0), 120.0)
   tab.click("Replay")
   seek(tab, "max")
   expect tab.count(css("li")) == 4

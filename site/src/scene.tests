@@ -1,8 +1,8 @@
 import random
 import test_tabs { BrowserTab, TestColor, css, wait }
 import ./helpers {
-  draw, has_prints, has_walk, open_page, press, shown_prints, slide, snow, stored_field, walk,
-  walked,
+  draw, has_prints, has_walk, open_on, open_page, press, reload, shown_prints, slide, snow,
+  stored_field, turn, walk, walked,
 }
 
 with test_tabs
@@ -50,7 +50,7 @@ test "Redo brings back one trail for each press, print for print" {
   var stages = List<(Field, List<TestColor>)>()
   for (animal, y) in [("Person", 200.0), ("Dog", 300.0), ("Hare", 400.0)] {
     tab.click(animal)
-    draw(tab, 300.0, 400.0, y, 200.0)
+    draw(tab, (300.0, y), (400.0, y), 200.0)
     stages.push((stored_field(tab), shown_prints(tab)))
   }
 
@@ -67,8 +67,7 @@ test "Redo brings back one trail for each press, print for print" {
 
   tab.press("ctrl+y")
   expect (stored_field(tab), shown_prints(tab)) == stages[2] and tab.is_disabled("Redo")
-  tab.reload()
-  wait(100ms)
+  reload(tab)
   expect (stored_field(tab), shown_prints(tab)) == stages[2]
 }
 
@@ -86,7 +85,7 @@ test "Redo clears the snow again, and a new trail leaves nothing to redo" {
   press(tab, 300.0, 400.0)
   tab.press("ctrl+y")
   expect tab.is_disabled("Redo")
-  slide(tab, 300.0, 400.0, 400.0, 200.0)
+  slide(tab, (300.0, 400.0), (400.0, 400.0), 200.0)
   tab.pointer_up()
   wait(2s)
   tab.press("ctrl+y")
@@ -159,8 +158,7 @@ test "trails are still there after a reload, and cleared ones aren't" {
   walk(tab, 200.0)
   tab.click("Fresh snow")
   walk(tab, 400.0)
-  tab.reload()
-  wait(100ms)
+  reload(tab)
   expect has_walk(tab, 400.0) and not has_walk(tab, 200.0)
 
   // The demo doesn't play over them, or once they've been cleared.
@@ -175,7 +173,7 @@ test "two tabs that draw at once keep both trails, and Undo takes back only one'
   walk(first, 100.0)
   press(first, 300.0, 250.0)
   walk(second, 400.0)
-  slide(first, 300.0, 400.0, 250.0, 200.0)
+  slide(first, (300.0, 250.0), (400.0, 250.0), 200.0)
   expect has_walk(first, 400.0) and has_walk(first, 250.0)
   first.pointer_up()
   wait(2s)
@@ -194,10 +192,7 @@ test "a trail is kept on the page when the browser's storage is full" {
 
 test "damaged storage gives fresh snow that can be drawn on" {
   set_time_limit(120s)
-  tab = open_page()
-  tab.store(:local, "field", `{"routes":[{"animal":"dragon"}]}`)
-  tab.reload()
-  wait(100ms)
+  tab = open_on(`{"routes":[{"animal":"dragon"}]}`)
   walk(tab, 200.0)
   expect walked(tab) == "2 prints"
 }
@@ -214,14 +209,6 @@ fn three_walks(middle: Str) -> Text {
   `{"routes":[` + [stored_walk("dog", -50), middle, stored_walk("dog", 150)].join(",") + "]}"
 }
 
-fn open_on(stored: Str) -> BrowserTab {
-  tab = open_page()
-  tab.store(:local, "field", stored, is_heard: false)
-  tab.reload()
-  wait(100ms)
-  tab
-}
-
 fn has_dog_walk(tab: BrowserTab, y: F64) -> Bool { has_prints(tab, 450, 750, 314.0 + y - 10.0) }
 
 test "a first visit, a sound field and a cleared one get no notice" {
@@ -231,8 +218,7 @@ test "a first visit, a sound field and a cleared one get no notice" {
   expect walked(tab) == "48 prints" and [-50.0, 50.0, 150.0].all(y => has_dog_walk(tab, y))
   expect not tab.is_visible(unread)
   tab.click("Fresh snow")
-  tab.reload()
-  wait(100ms)
+  reload(tab)
   expect not tab.is_visible(unread) and tab.stored(:local, "field.unread") is none
 }
 
@@ -243,8 +229,7 @@ test "one unreadable trail costs no other, and its text is kept aside" {
   expect walked(tab) == "32 prints" and tab.is_visible(unread)
   expect [-50.0, 50.0, 150.0].map(y => has_dog_walk(tab, y)) == [true, false, true]
   walk(tab, 100.0)
-  tab.reload()
-  wait(100ms)
+  reload(tab)
   expect stored_field(tab).routes.map(route => route.animal) == [:dog, :dog, :person]
   expect walked(tab) == "32 prints" and has_walk(tab, 100.0) and not tab.is_visible(unread)
   expect tab.stored(:local, "field.unread") == damaged
@@ -270,8 +255,7 @@ test "the trails that can be read show though the browser's storage is full" {
   damaged = three_walks("null")
   tab.store(:local, "field", damaged, is_heard: false)
   tab.set_storage_full(true)
-  tab.reload()
-  wait(100ms)
+  reload(tab)
   expect walked(tab) == "32 prints" and tab.is_visible(unread)
   walk(tab, 100.0)
   expect has_walk(tab, 100.0) and has_dog_walk(tab, -50.0) and has_dog_walk(tab, 150.0)
@@ -285,8 +269,7 @@ test "if nothing can be read, the page says so, and opens on fresh snow" {
   expect tab.is_visible(unread) and tab.is_visible("Draw a path in the snow")
   expect walked(tab) == "0 prints"
   walk(tab, 200.0)
-  tab.reload()
-  wait(100ms)
+  reload(tab)
   expect has_walk(tab, 200.0) and not tab.is_visible(unread)
   expect tab.stored(:local, "field.unread") == "not a field"
 }
@@ -295,10 +278,10 @@ test "leaving the tab ends the stroke" {
   set_time_limit(120s)
   tab = open_page()
   press(tab, 300.0, 300.0)
-  slide(tab, 300.0, 400.0, 300.0, 400.0)
+  slide(tab, (300.0, 300.0), (400.0, 300.0), 400.0)
   tab.hide()
   tab.show()
-  slide(tab, 400.0, 700.0, 300.0, 400.0)
+  slide(tab, (400.0, 300.0), (700.0, 300.0), 400.0)
   expect tab.is_enabled("Undo") and not has_prints(tab, 500, 650, 292.0)
 }
 
@@ -377,9 +360,8 @@ test "a trail at the edge stays in view when the window is narrowed" {
   tab = open_page()
   tab.click("Person")
   middle = tab.bounding_box(snow()).height / 2.0
-  draw(tab, 1000.0, 1220.0, middle, 200.0)
-  tab.resize(660, 800)
-  wait(100ms)
+  draw(tab, (1000.0, middle), (1220.0, middle), 200.0)
+  turn(tab, 660, 800)
 
   // The trail reached 595 from the middle, and now there are 310 pixels for that.
   expect has_prints(tab, 510, 615, tab.bounding_box(snow()).height / 2.0 - 6.0)
@@ -398,11 +380,7 @@ fn long_route(seed: Int) -> Text {
 
 test "a full field says that it has lost its oldest trail, and Undo brings that back" {
   set_time_limit(180s)
-  tab = open_page()
-  routes = [1, 2, 3, 4, 5].map(long_route).join(",")
-  tab.store(:local, "field", `{"routes":[` + routes + "]}")
-  tab.reload()
-  wait(100ms)
+  tab = open_on(`{"routes":[` + [1, 2, 3, 4, 5].map(long_route).join(",") + "]}")
   gallop = tab.texts(css(".gallop small"))
   walk(tab, 200.0)
   expect tab.is_visible("The field is full, so snow has covered the oldest prints.")

@@ -75,7 +75,7 @@ test "every trail has its numbers and signs, as far as it has been drawn or repl
 
   tab.click("Horse")
   press(tab, 200.0, 520.0)
-  slide(tab, 200.0, 600.0, 520.0, 400.0)
+  slide(tab, (200.0, 520.0), (600.0, 520.0), 400.0)
   expect numbers(tab, "walk") == whole and numbers(tab, "trot") == "1122"
   expect tab.texts(css(".sign")) == ["Walk", "Hop", "Trot"]
 }
@@ -84,7 +84,7 @@ test "steering and Clues change neither the stored field, nor what Undo and Redo
   set_time_limit(240s)
   tab = open_page()
   tab.click("Person")
-  for y in [100.0, 200.0, 300.0] { draw(tab, 300.0, 500.0, y, 200.0) }
+  for y in [100.0, 200.0, 300.0] { draw(tab, (300.0, y), (500.0, y), 200.0) }
   three = stored_field(tab)
   tab.click("Undo")
   two = tab.stored(:local, "field")
@@ -117,7 +117,7 @@ test "on a phone, a dog's walk has its numbers, which a paused replay leaves whe
   tab = open_page()
   tab.resize(390, 800)
   tab.click("Clues")
-  draw(tab, 30.0, 330.0, 250.0, 100.0)
+  draw(tab, (30.0, 250.0), (330.0, 250.0), 100.0)
   count = kept_pixels(tab).size - 8
   expect count >= 12 and numbers(tab, "walk").starts_with("1234".repeat(count / 4))
   expect_numbers_beside_prints(tab, count, 19.0)

@@ -21,7 +21,7 @@ test "in a small window, each animal can be picked, and a replay fits and leaves
     expect tab.attribute(animal.label, "aria-pressed") == "true"
   }
 
-  draw(tab, 60.0, 160.0, 60.0, 80.0)
+  draw(tab, (60.0, 60.0), (160.0, 60.0), 80.0)
   field = tab.bounding_box(snow())
   expect field.height >= F64(height) / 3.0
   expect_controls_fit(tab, width, height)

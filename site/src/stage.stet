@@ -9,7 +9,7 @@ import ./paint/snowfall { paint_snowfall }
 import ./paint/tracks { Tracks }
 import ./paint/trees { Trees, firs_over }
 import ./rules/arrangement { arrange }
-import ./rules/camera { Camera }
+import ./rules/camera { Camera, usual_size }
 import ./rules/framing { print_radius }
 import ./rules/playback { pixels_shown }
 import ./rules/vector { Vector }
@@ -24,7 +24,7 @@ const snowfall_ms = 1600.0
 // These are the canvases' ids, from the bottom up.
 const layer_names: List<HtmlName> = ["snow", "prints", "snowfall", "air", "trees"]
 
-pub var size = Vector { x: 1240.0, y: 620.0 }
+pub var size = usual_size
 var pixel_ratio = 1.0
 var is_measured = false
 var has_graphics = true

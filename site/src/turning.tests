@@ -1,7 +1,7 @@
 import test_tabs { BrowserTab, css, wait }
 import ./helpers {
-  boxes_on_snow, colors_around, draw, kept_pixels, lift, middle, open_in, press, reload, seek,
-  shown_prints, slide, slide_down, stored_field, turn, wait_for_animal, walked, whole_prints,
+  boxes_on_snow, colors_around, draw, kept_pixels, lift, middle, open_in, open_on, press, reload,
+  seek, shown_prints, slide, stored_field, turn, wait_for_animal, walked, whole_prints,
 }
 
 with test_tabs
@@ -9,9 +9,7 @@ with test_tabs
 // A person's six prints, made on a phone that's held sideways.
 fn walk_down_a_phone() -> BrowserTab {
   tab = open_in(800, 390, "Person")
-  press(tab, 700.0, 50.0)
-  slide_down(tab, 700.0, 50.0, 218.0, 60.0)
-  lift(tab)
+  draw(tab, (700.0, 50.0), (700.0, 218.0), 60.0)
   expect whole_prints(tab) == 6
   tab
 }
@@ -41,7 +39,7 @@ test "a horse's prints stay whole and numbered when the phone is turned, and go 
   set_time_limit(180s)
   tab = open_in(390, 800, "Horse")
   tab.click("Clues")
-  draw(tab, 60.0, 320.0, 450.0, 200.0)
+  draw(tab, (60.0, 450.0), (320.0, 450.0), 200.0)
   expect kept_pixels(tab).size == 8
   as_drawn = (kept_pixels(tab), shown_prints(tab), boxes_on_snow(tab, ".place"))
 
@@ -58,7 +56,7 @@ test "a horse's prints stay whole and numbered when the phone is turned, and go 
 test "a horse's prints stay whole when a laptop's window is narrowed" {
   set_time_limit(120s)
   tab = open_in(1280, 800, "Horse")
-  draw(tab, 100.0, 1140.0, 300.0, 400.0)
+  draw(tab, (100.0, 300.0), (1140.0, 300.0), 400.0)
   expect whole_prints(tab) == 20
   turn(tab, 640, 800)
   expect whole_prints(tab) == 20
@@ -66,11 +64,9 @@ test "a horse's prints stay whole when a laptop's window is narrowed" {
 
 test "a trail that was stored without its window shows every print whole" {
   set_time_limit(120s)
-  tab = open_in(390, 800, "Person")
   points = List.filled_by(140, i => "[500,{2 * i - 140}]").join(",")
   stored = `{"routes":[{"animal":"person","seed":1,"points":[` + points + "]}]}"
-  tab.store(:local, "field", stored, is_heard: false)
-  reload(tab)
+  tab = open_on(stored, width: 390, height: 800)
   expect kept_pixels(tab).size == 6 and whole_prints(tab) == 6
   expect tab.count(css(".toasts [data-kind]")) == 0
 }
@@ -81,12 +77,12 @@ test "a stroke along a laptop's edge moves no other print, while it's drawn or a
   // The second begins so near the side that its route is rounded to a unit beyond it.
   (from, to, y) = each((300.0, 600.0, 2.0), (0.01, 140.0, 450.0))
   tab = open_in(1280, 800, "Dog")
-  draw(tab, 300.0, 600.0, 300.0, 120.0)
+  draw(tab, (300.0, 300.0), (600.0, 300.0), 120.0)
   pixels = kept_pixels(tab)[..4].list()
   colors = colors_around(tab, pixels)
 
   press(tab, from, y)
-  slide(tab, from, to, y, 120.0)
+  slide(tab, (from, y), (to, y), 120.0)
   expect colors_around(tab, pixels) == colors
   lift(tab)
   expect kept_pixels(tab)[..4] == pixels and colors_around(tab, pixels) == colors
@@ -104,7 +100,7 @@ test "a stroke along the edge of a view that has backed off moves it no further"
 
   tab.click("Dog")
   press(tab, 2.0, 200.0)
-  slide_down(tab, 2.0, 200.0, 360.0, 40.0)
+  slide(tab, (2.0, 200.0), (2.0, 360.0), 40.0)
   expect colors_around(tab, pixels) == colors
   lift(tab)
   expect kept_pixels(tab)[..6] == pixels and colors_around(tab, pixels) == colors
@@ -117,13 +113,13 @@ test "a trail stays in view if the phone is turned while it's being drawn, and t
   tab = open_in(800, 390, "Person")
   tab.click("Clues")
   press(tab, 700.0, 50.0)
-  slide_down(tab, 700.0, 50.0, 170.0, 60.0)
+  slide(tab, (700.0, 50.0), (700.0, 170.0), 60.0)
   wait_for_animal()
   turn(tab, 390, 800)
   numbers = boxes_on_snow(tab, ".place")
   expect walked(tab) == "4 prints" and numbers.size == 4
 
-  slide_down(tab, 300.0, 350.0, 450.0, 60.0)
+  slide(tab, (300.0, 350.0), (300.0, 450.0), 60.0)
   lift(tab)
   expect stored_field(tab).routes.size == 1 and kept_pixels(tab).size > 6
   expect boxes_on_snow(tab, ".place")[..3] == numbers[..3]

@@ -1,7 +1,7 @@
 import test_tabs { BrowserTab, css, wait }
 import ../helpers {
-  boxes_on_snow, draw, draw_every_gait, kept_places, middle, open_page, save, screen_camera,
-  shows_print, stored_field,
+  boxes_on_snow, draw, draw_every_gait, is_painted, kept_places, kept_prints, middle, open_page,
+  save, screen_camera, shows_print, stored_field,
 }
 import ../png { Picture }
 import ../rules/gaits { Gait }
@@ -14,29 +14,25 @@ fn picture_camera(tab: BrowserTab) -> Camera {
   framing(List.filled(trails.size, screen_camera(tab)), trails)[0]
 }
 
-fn is_on_screen(tab: BrowserTab, camera: Camera, at: Vector) -> Bool {
-  pixel = camera.on_screen(at)
-  tab.color_at(css("#prints"), pixel.x, pixel.y).a > 50
-}
-
 test "every print is on the screen as drawn, there again after a replay, and in the saved picture" {
   set_time_limit(240s)
   tab = open_page()
   for i, name in ["Person", "Dog", "Hare", "Horse"] {
     tab.click(name)
-    draw(tab, 400.0, 900.0, 150.0 + 100.0 * F64(i), 800.0)
+    y = 150.0 + 100.0 * F64(i)
+    draw(tab, (400.0, y), (900.0, y), 800.0)
   }
 
-  (camera, places) = (screen_camera(tab), kept_places(tab))
-  expect places.size >= 28
-  for at in places { expect is_on_screen(tab, camera, at) }
+  (camera, prints) = (screen_camera(tab), kept_prints(tab))
+  expect prints.size >= 28
+  for kept in prints { expect is_painted(tab, kept) }
   tab.click("Replay")
-  expect not is_on_screen(tab, camera, places[0])
+  expect not is_painted(tab, prints[0])
   wait(10s)
-  for at in places { expect is_on_screen(tab, camera, at) }
+  for kept in prints { expect is_painted(tab, kept) }
 
   picture = Picture.read(save(tab))
-  for at in places {
+  for at in kept_places(tab) {
     expect shows_print(picture, camera, at)
     expect not shows_print(picture, camera, Vector { ..at, y: -230.0 })
   }
@@ -47,7 +43,7 @@ test "the saved picture has the prints that fell off the screen's edge, or under
   (from, to, y) = each((5.0, 300.0, 450.0), (1000.0, 1215.0, 590.0))
   tab = open_page()
   tab.click("Horse")
-  draw(tab, from, to, y, 400.0)
+  draw(tab, (from, y), (to, y), 400.0)
   camera = picture_camera(tab)
   picture = Picture.read(save(tab))
   for at in kept_places(tab) { expect shows_print(picture, camera, at) }
@@ -59,7 +55,7 @@ test "the saved picture has the prints that fell off the screen's edge, or under
 test "the saved picture has a walk along the top edge, and the one that was drawn before it" {
   set_time_limit(240s)
   tab = open_page()
-  for y in [300.0, 2.0] { draw(tab, 300.0, 600.0, y, 120.0) }
+  for y in [300.0, 2.0] { draw(tab, (300.0, y), (600.0, y), 120.0) }
   camera = picture_camera(tab)
   picture = Picture.read(save(tab))
   expect kept_places(tab).size == 24
@@ -69,7 +65,7 @@ test "the saved picture has a walk along the top edge, and the one that was draw
 test "a picture that's saved on a phone has every print of trails drawn on a wider screen" {
   set_time_limit(240s)
   tab = open_page()
-  draw(tab, 1230.0, 700.0, 300.0, 800.0)
+  draw(tab, (1230.0, 300.0), (700.0, 300.0), 800.0)
   tab.resize(390, 800, pixel_ratio: 3.0)
   wait(100ms)
   camera = picture_camera(tab)
@@ -146,7 +142,7 @@ test "numbers and signs are whole in the picture, even at a phone's edge and und
   tab = open_page()
   tab.resize(390, 800)
   tab.click("Clues")
-  draw(tab, 10.0, 368.0, 8.0, 100.0)
+  draw(tab, (10.0, 8.0), (368.0, 8.0), 100.0)
   picture = Picture.read(save(tab))
   camera = picture_camera(tab)
   trails = stored_field(tab).routes.map(route => Frozen.of(Trail.along(route.value)))

@@ -1,8 +1,9 @@
 import json
-import test_tabs { css, open_blank_tab, wait }
+import test_tabs { css }
+import ../helpers { open_on }
 import ../rules/camera { Camera }
 import ../rules/field { Field }
-import ../rules/helpers { straight_route }
+import ../rules/helpers as rule_helpers { straight_route }
 
 fn print_at(speed: Int) -> Print { Trail.along(straight_route(:dog, [(speed, 300)])).prints[12] }
 
@@ -15,10 +16,7 @@ test "a gallop's crumbs come down behind the foot, and a walk has none" {
 
 test "the crumbs stay on the page's snow" with test_tabs {
   route = straight_route(:person, [(1200, 24)])
-  tab = open_blank_tab()
-  tab.store(:local, "field", json.encode(Field { routes: [Frozen.of(route)] }))
-  tab.visit("/")
-  wait(100ms)
+  tab = open_on(json.encode(Field { routes: [Frozen.of(route)] }))
   box = tab.bounding_box(css("#prints"))
   camera = Camera.fitting(Vector { x: box.width, y: box.height }, [])
   crumbs = grains(Trail.along(route).prints[3]).filter(grain => grain.at.y.abs() > 28.0)

@@ -1,5 +1,5 @@
 import test_tabs { BrowserTab, TestColor, css, wait }
-import ../helpers { draw, kept_pixels, open_page, press, slide, snow, walked }
+import ../helpers { draw, kept_pixels, open_page, press, slide, snow, turn, walked }
 
 with test_tabs
 
@@ -31,9 +31,9 @@ test "no fir hides a dog's walk in two corners, and they all come back with fres
   tab = open_page()
   at_first = fir_colors(tab)
   expect standing_firs(tab) == [true, true, true, true, true]
-  draw(tab, 1080.0, 1220.0, 600.0, 120.0)
+  draw(tab, (1080.0, 600.0), (1220.0, 600.0), 120.0)
   expect hidden_prints(tab) == 0 and standing_firs(tab) == [true, true, false, false, true]
-  draw(tab, 20.0, 160.0, 30.0, 120.0)
+  draw(tab, (20.0, 30.0), (160.0, 30.0), 120.0)
   expect walked(tab) == "16 prints" and hidden_prints(tab) == 0
   expect fir_colors(tab)[4] == at_first[4]
   tab.click("Fresh snow")
@@ -43,9 +43,8 @@ test "no fir hides a dog's walk in two corners, and they all come back with fres
 test "a dog's walk shows under the firs on a phone" {
   set_time_limit(120s)
   tab = open_page()
-  tab.resize(390, 800)
-  wait(100ms)
-  draw(tab, 230.0, 360.0, 540.0, 80.0)
+  turn(tab, 390, 800)
+  draw(tab, (230.0, 540.0), (360.0, 540.0), 80.0)
   expect hidden_prints(tab) == 0 and standing_firs(tab) == [true, true, false, false, true]
 }
 
@@ -74,7 +73,7 @@ test "a print that shows is never under a fir, in any corner of any screen, at a
   expect standing_firs(tab).all(it => it)
 
   // The hand is still down, and the animal has shuffled where it stopped.
-  slide(tab, end + back * 280.0, end, y, 400.0)
+  slide(tab, (end + back * 280.0, y), (end, y), 400.0)
   wait(1500ms)
   expect_prints_in_clear(tab, List.filled_by(24, i => Vector {
     x: end + back * F64(i / 2 * 6),
@@ -103,13 +102,12 @@ test "a print that shows is never under a fir, in any corner of any screen, at a
 test "the firs give way to where the prints are on the screen, when the view has backed off" {
   set_time_limit(180s)
   tab = open_page()
-  draw(tab, 1080.0, 1220.0, 600.0, 120.0)
+  draw(tab, (1080.0, 600.0), (1220.0, 600.0), 120.0)
 
   // The trail stays in the corner of a small screen of the same shape, and leaves that of a tall
   // one.
   for (width, height, are_standing) in [(640, 400, false), (390, 800, true), (1280, 800, false)] {
-    tab.resize(width, height)
-    wait(100ms)
+    turn(tab, width, height)
     expect_prints_in_clear(tab, kept_pixels(tab))
     expect standing_firs(tab) == [true, true, are_standing, are_standing, true]
   }

@@ -3,8 +3,9 @@ import ./vector { Vector }
 
 part proofs/camera
 
-// A screen of this many pixels shows a unit as one pixel. Others show about as much snow.
-const usual_area = 1240.0 * 620.0
+// A screen of this size shows a unit as one pixel. Others show about as much snow.
+pub const usual_size = Vector { x: 1240.0, y: 620.0 }
+const usual_area = usual_size.x * usual_size.y
 
 // The snow's corners are rounded by this many pixels, as stage.css has them.
 const corner_radius = 20.0

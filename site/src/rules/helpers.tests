@@ -8,7 +8,8 @@ import ./stroke { Stroke }
 import ./trail { Trail }
 import ./vector { Vector }
 
-// A phone's snow, in a window of 390 by 800, and of 800 by 390.
+// The snow in a laptop's window of 1280 by 800, and in a phone's of 390 by 800 and of 800 by 390.
+pub const laptop = Vector { x: 1240.0, y: 629.0 }
 pub const upright = Vector { x: 371.0, y: 562.0 }
 pub const sideways = Vector { x: 776.0, y: 270.0 }
 

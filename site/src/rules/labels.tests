@@ -1,12 +1,9 @@
 import random
 import ./demo { demo_route }
-import ./helpers { straight_route }
+import ./helpers { laptop, straight_route, upright }
 import ./playback { portions_at }
 import ./reading { foot_groups, signs_shown }
 import ./route { Coordinate, Point, Route }
-
-const phone = Vector { x: 371.0, y: 562.0 }
-const laptop = Vector { x: 1240.0, y: 629.0 }
 
 // Trails that wander over the snow and along its edges, at all speeds. The higher the seed, the
 // more of them there are.
@@ -54,7 +51,7 @@ fn is_whole(box: Shape, size: Vector) -> Bool {
 }
 
 test "a sign is whole and near its place, and covers nothing if there's room within 80 pixels" {
-  camera = Camera.fitting(each(phone, laptop), [])
+  camera = Camera.fitting(each(upright, laptop), [])
   trails = wanderings(each(0..16), camera)
   signs = all_signs(trails)
   labels = lay_out(
@@ -88,7 +85,7 @@ test "a sign is whole and near its place, and covers nothing if there's room wit
 }
 
 test "no sign of any demo comes within 16 units of a print's middle, or 10 of a hare's" {
-  size = each(phone, laptop, Vector { x: 301.0, y: 330.0 }, Vector { x: 616.0, y: 240.0 })
+  size = each(upright, laptop, Vector { x: 301.0, y: 330.0 }, Vector { x: 616.0, y: 240.0 })
   (camera, animal) = (Camera.fitting(size, []), each(Animal.all))
   trails = [Frozen.of(Trail.along(demo_route(animal, u32(each(0..5)), camera.extent())))]
   radius = camera.zoom * if animal == :hare { 10.0 } else { 16.0 }
@@ -106,7 +103,7 @@ test "no sign of any demo comes within 16 units of a print's middle, or 10 of a 
 }
 
 test "at a steady pace in any direction, every print has its number, and no number is on a print" {
-  camera = Camera.fitting(each(phone, laptop), [])
+  camera = Camera.fitting(each(upright, laptop), [])
   (animal, speed, turn) = (each(Animal.all), each(60, 160, 260, 400, 600, 900), each(0..8))
   direction = Vector.along(0.4 * F64(turn))
   points: List<Point> = List.filled_by(25_000 / speed, tick => {
@@ -133,9 +130,9 @@ test "at a steady pace in any direction, every print has its number, and no numb
 
 test "numbers are the strip's, never overlap or hide a numbered print, and take any room there is" {
   // The last of these has backed off, so its prints are small.
-  camera = each(Camera.fitting(phone, []), Camera.fitting(laptop, []), Camera {
-    size: phone,
-    zoom: phone.x / laptop.x,
+  camera = each(Camera.fitting(upright, []), Camera.fitting(laptop, []), Camera {
+    size: upright,
+    zoom: upright.x / laptop.x,
   })
 
   trails = wanderings(each(0..16), camera)

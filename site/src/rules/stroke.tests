@@ -1,4 +1,6 @@
-const phone = Camera { size: Vector { x: 371.0, y: 562.0 }, zoom: 0.62 }
+import ./helpers { upright }
+
+const phone = Camera { size: upright, zoom: 0.62 }
 
 // A pointer's event can be stamped before the last frame, so `ms` may be negative.
 type Event = move(across: i8, down: i8, ms: i8) | frame(ms: u8)
