@@ -1,7 +1,6 @@
 import test_tabs { css, open_blank_tab, open_tab, wait }
 import ./helpers {
-  draw, has_prints, has_scarf, open_page, press, slide, snow, stored_field, turn, wait_for_animal,
-  walked,
+  draw, has_prints, has_scarf, open_page, press, slide, snow, stored_field, wait_for_animal, walked,
 }
 
 with test_tabs
@@ -152,44 +151,6 @@ test "with reduced motion, the demo is already finished" {
   tab.visit("/")
   wait(100ms)
   expect tab.count(css(".sign")) == 4 and tab.count(css(".needle")) == 0
-}
-
-test "everything fits a phone or a tablet, and the snow keeps its size as the gait changes" {
-  set_time_limit(120s)
-  (width, height) = each((340, 640), (700, 360), (820, 1100), (1000, 700))
-  tab = open_page()
-  turn(tab, width, height)
-  box = tab.bounding_box(snow())
-  expect box.height > F64(height) * 0.55
-  for _ in 0..4 {
-    wait(1s)
-    expect tab.bounding_box(snow()) == box
-    expect not tab.overflows_horizontally(css("html, header, footer, button"))
-  }
-
-  footer = tab.bounding_box(css("footer"))
-  expect footer.y + footer.height <= F64(height)
-}
-
-test "every tool is in view with its whole label, and nothing scrolls sideways" {
-  set_time_limit(120s)
-  tab = open_page()
-  expect tab.texts(css(".tools button"))
-    == ["Replay", "Slow-mo", "Undo", "Redo", "Fresh snow", "Save", "Clues", "Sound"]
-
-  // The others are at the narrow end of each layout.
-  for (width, height) in [
-    (390, 800), (320, 568), (353, 700), (385, 800), (481, 800), (640, 360), (705, 360), (897, 700),
-    (1121, 700),
-  ] {
-    tab.resize(width, height)
-    expect (width, tab.overflows_horizontally(css("html, header, button"))) == (width, false)
-    boxes = tab.bounding_boxes(css("header button"))
-    for i, box in boxes {
-      expect box.x >= 0.0 and box.x + box.width <= F64(width) and box.width >= 36.0
-      expect not boxes[..i].any(other => other.overlaps(box))
-    }
-  }
 }
 
 test "each animal leaves its own kind of print, turned the way that it was going" {

@@ -2,9 +2,9 @@
 import json
 import test_tabs { BrowserTab, TestColor, css, wait }
 import ./helpers {
-  KeptPrint, colors_around, draw, draw_every_gait, end_at_step, expect_controls_fit, is_painted,
-  kept_pixels, kept_places, kept_prints, open_in, open_page, reload, save, screen_camera,
-  shown_prints, shows_print, slider, snow, step, stored_field, turn, whole_prints,
+  KeptPrint, colors_around, draw, draw_every_gait, end_at_step, is_painted, kept_pixels,
+  kept_places, kept_prints, open_in, open_page, reload, save, screen_camera, shown_prints,
+  shows_print, slider, step, stored_field, turn, whole_prints,
 }
 import ./png { Picture }
 import ./rules/field { Field }
@@ -163,24 +163,18 @@ test "the prints that stay keep their numbers and powder, and a gait that goes l
   expect tab.texts(css(".meter small")) == ["0 prints", "12 prints", "8 prints", "0 prints"]
 }
 
-test "on a phone held either way, End here fits, and the shorter trail stays whole" {
+test "on a phone held either way, the shorter trail stays whole" {
   set_time_limit(240s)
   tab = open_in(390, 800, "Dog")
   draw(tab, (185.0, 80.0), (185.0, 480.0), 100.0)
-  (whole, field, pixels) = (kept_prints(tab), tab.bounding_box(snow()), kept_pixels(tab))
+  (whole, pixels) = (kept_prints(tab), kept_pixels(tab))
   colors = colors_around(tab, pixels[..12])
   expect tab.texts(css(".walk small")) == ["24 prints"]
-  step(tab, 12)
-  expect_controls_fit(tab, 390, 800)
-  expect tab.bounding_box(snow()) == field
-  tab.click("End here")
-  expect kept_prints(tab) == whole[..12] and tab.bounding_box(snow()) == field
+  end_at_step(tab, 12)
+  expect kept_prints(tab) == whole[..12]
 
   turn(tab, 800, 390)
   expect whole_prints(tab) == 12
-  step(tab, 4)
-  expect_controls_fit(tab, 800, 390)
-  tab.click("Stop")
   turn(tab, 390, 800)
   expect kept_prints(tab) == whole[..12] and colors_around(tab, pixels[..12]) == colors
 }

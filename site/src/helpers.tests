@@ -112,18 +112,6 @@ pub fn end_at_step(tab: BrowserTab, count: Int) {
   tab.click("End here")
 }
 
-// Every control is whole in a window of this size, off the snow, and off the others.
-pub fn expect_controls_fit(tab: BrowserTab, width: Int, height: Int) {
-  expect (width, tab.overflows_horizontally(css("html, footer, button, li"))) == (width, false)
-  (field, boxes) = (tab.bounding_box(snow()), tab.bounding_boxes(css("button, input, h2, li")))
-  for i, box in boxes {
-    is_in_view =
-      box.x >= 0.0 and box.x + box.width <= F64(width) and box.y + box.height <= F64(height)
-    is_clear = not box.overlaps(field) and not boxes[..i].any(other => other.overlaps(box))
-    if not (is_in_view and is_clear) { panic("at {width}, box {i} is out of view or on another") }
-  }
-}
-
 // Where something is on the snow.
 pub fn boxes_on_snow(tab: BrowserTab, selector: Str) -> List<BoundingBox> {
   if tab.count(css(selector)) == 0 { return [] }

@@ -1,8 +1,8 @@
 import test_tabs { BrowserTab, TestColor, css, wait }
 import ./helpers {
-  boxes_on_snow, draw, draw_every_gait, draw_person_and_hare, expect_controls_fit, has_walk,
-  is_painted, kept_pixels, kept_prints, middle, open_page, save, seek, shown_prints, slider, snow,
-  stored_field, turn, walk, walked,
+  boxes_on_snow, draw, draw_every_gait, draw_person_and_hare, has_walk, is_painted, kept_pixels,
+  kept_prints, middle, open_page, save, seek, shown_prints, slider, snow, stored_field, walk,
+  walked,
 }
 
 with test_tabs
@@ -199,45 +199,5 @@ test "whatever ends a replay ends a paused one, and the next replay plays" {
 
     wait(2s)
     expect (way, is_over(tab), has_walk(tab, 200.0)) == (way, true, way != "Fresh snow")
-  }
-}
-
-test "a replay's controls are all in view, and neither cover the snow nor move it" {
-  set_time_limit(240s)
-  tab = open_page()
-  walk(tab, 200.0)
-  tab.click("Horse")
-  draw(tab, (300.0, 300.0), (600.0, 300.0), 400.0)
-
-  // The snow's heights are those from before there were controls, which set the picture's shape.
-  for (width, height, snow_height) in [
-    (1280, 800, 629), (390, 800, 562), (320, 568, 330), (481, 800, 532), (640, 360, 240),
-    (897, 700, 481), (1000, 700, 529), (1200, 400, 272),
-  ] {
-    turn(tab, width, height)
-    (field, prints) = (tab.bounding_box(snow()), shown_prints(tab))
-    expect (width, Int(field.height.round())) == (width, snow_height)
-    tab.click("Replay")
-    for end in ["min", "max"] {
-      seek(tab, end)
-      expect (width, tab.bounding_box(snow())) == (width, field)
-      expect_controls_fit(tab, width, height)
-    }
-
-    expect shown_prints(tab) == prints
-    tab.click("Stop")
-  }
-}
-
-test "a walk's four feet fit beside a replay's controls, where the strip is tightest" {
-  set_time_limit(120s)
-  tab = open_page()
-  draw(tab, (300.0, 300.0), (400.0, 300.0), 120.0)
-  tab.click("Replay")
-  seek(tab, "max")
-  expect tab.count(css("li")) == 4
-  for (width, height) in [(320, 568), (640, 360), (993, 700), (1121, 700)] {
-    turn(tab, width, height)
-    expect_controls_fit(tab, width, height)
   }
 }

@@ -2,7 +2,7 @@ import random
 import test_tabs { BrowserTab, TestColor, css, wait }
 import ./helpers {
   draw, has_prints, has_walk, open_on, open_page, press, reload, shown_prints, slide, snow,
-  stored_field, turn, walk, walked,
+  stored_field, walk, walked,
 }
 
 with test_tabs
@@ -353,18 +353,6 @@ test "whatever draws a stroke, the limit never ends it without a word" {
   expect not tab.is_visible(long_way)
   tab.press("escape")
   expect stored_field(tab).routes.map(route => Int(route.points.size)) == [6000]
-}
-
-test "a trail at the edge stays in view when the window is narrowed" {
-  set_time_limit(120s)
-  tab = open_page()
-  tab.click("Person")
-  middle = tab.bounding_box(snow()).height / 2.0
-  draw(tab, (1000.0, middle), (1220.0, middle), 200.0)
-  turn(tab, 660, 800)
-
-  // The trail reached 595 from the middle, and now there are 310 pixels for that.
-  expect has_prints(tab, 510, 615, tab.bounding_box(snow()).height / 2.0 - 6.0)
 }
 
 // Nearly two minutes of galloping in circles, as it's stored.

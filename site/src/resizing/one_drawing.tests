@@ -1,7 +1,9 @@
+// Turning or resizing the window, under a drawing that was made in it or is being made.
 import test_tabs { BrowserTab, css, wait }
-import ./helpers {
-  boxes_on_snow, colors_around, draw, kept_pixels, lift, middle, open_in, open_on, press, reload,
-  seek, shown_prints, slide, stored_field, turn, wait_for_animal, walked, whole_prints,
+import ../helpers {
+  boxes_on_snow, colors_around, draw, has_prints, kept_pixels, lift, middle, open_in, open_on,
+  open_page, press, reload, seek, shown_prints, slide, snow, stored_field, turn, wait_for_animal,
+  walked, whole_prints,
 }
 
 with test_tabs
@@ -139,4 +141,16 @@ test "the arrow keys keep to the snow that's left when the window is narrowed du
   wait(4s)
   expect boxes_on_snow(tab, ".place").first() == first
   expect whole_prints(tab) == kept_pixels(tab).size
+}
+
+test "a trail at the edge stays in view when the window is narrowed" {
+  set_time_limit(120s)
+  tab = open_page()
+  tab.click("Person")
+  row = tab.bounding_box(snow()).height / 2.0
+  draw(tab, (1000.0, row), (1220.0, row), 200.0)
+  turn(tab, 660, 800)
+
+  // The trail reached 595 from the row, and now there are 310 pixels for that.
+  expect has_prints(tab, 510, 615, tab.bounding_box(snow()).height / 2.0 - 6.0)
 }

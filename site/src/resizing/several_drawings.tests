@@ -1,18 +1,18 @@
-// Trails that are drawn in several windows, on one field.
+// Drawings that were made in windows of different sizes, on one field.
 import json
 import test_tabs { BrowserTab, css, wait }
-import ./helpers {
+import ../helpers {
   boxes_on_snow, colors_around, draw, has_scarf, is_painted, kept_pixels, kept_prints, middle,
   open_in, open_on, reload, save, screen_cameras, seek, shown_prints, shows_print, slider,
   snow_size, stored_field, turn, walked, whole_prints,
 }
-import ./png { Picture }
-import ./rules/camera { Camera }
-import ./rules/field { Field }
-import ./rules/helpers as rule_helpers { sideways, slow_route, upright }
-import ./rules/route { Coordinate, Point, Route, position }
-import ./rules/steering { replay_ms }
-import ./rules/trail { Trail }
+import ../png { Picture }
+import ../rules/camera { Camera }
+import ../rules/field { Field }
+import ../rules/helpers as rule_helpers { sideways, slow_route, upright }
+import ../rules/route { Coordinate, Point, Route, position }
+import ../rules/steering { replay_ms }
+import ../rules/trail { Trail }
 
 with test_tabs
 

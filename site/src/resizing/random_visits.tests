@@ -1,17 +1,17 @@
 // Random visits, in which trails are drawn anywhere on the snow, and the window keeps changing.
 import json
 import random
-import ./outlines { Outlines, Part }
-import ./rules/camera { Camera, natural_zoom }
-import ./rules/field { Field }
-import ./rules/gaits { Animal }
-import ./rules/helpers { cameras_for, sideways, upright }
-import ./rules/labels { lay_out }
-import ./rules/playback { portions_at }
-import ./rules/route { Point, Route, Strides, camera_of, position }
-import ./rules/stroke { Stroke }
-import ./rules/trail { Trail, shortened }
-import ./rules/vector { Vector }
+import ../outlines { Outlines, Part }
+import ../rules/camera { Camera, natural_zoom }
+import ../rules/field { Field }
+import ../rules/gaits { Animal }
+import ../rules/helpers { cameras_for, sideways, upright }
+import ../rules/labels { lay_out }
+import ../rules/playback { portions_at }
+import ../rules/route { Point, Route, Strides, camera_of, position }
+import ../rules/stroke { Stroke }
+import ../rules/trail { Trail, shortened }
+import ../rules/vector { Vector }
 
 // `cameras` has the one that each print landed in front of. `window` is the size of the snow, and
 // is none if that changed during the stroke.
