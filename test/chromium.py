@@ -32,6 +32,61 @@ const pixels = name => {
 """
 
 
+def stored_route(animal, seed, ticks, hand_at):
+    """A route as the page stores it. `hand_at` gives the hand's place at a tick, in units of snow."""
+    points = [[round(part) for part in hand_at(tick)] for tick in range(ticks)]
+    return {"animal": animal, "seed": seed, "points": points}
+
+
+# A device gives the DevTools command for its "press", its "move" or its "lift".
+def mouse_button(button):
+    def command(deed, x, y):
+        kind = {"press": "mousePressed", "move": "mouseMoved", "lift": "mouseReleased"}[deed]
+        return "Input.dispatchMouseEvent", {"type": kind, "x": x, "y": y, "button": button}
+
+    return command
+
+
+def finger(deed, x, y):
+    kind = {"press": "touchStart", "move": "touchMove", "lift": "touchEnd"}[deed]
+    points = [] if deed == "lift" else [{"x": x, "y": y}]
+    return "Input.dispatchTouchEvent", {"type": kind, "touchPoints": points}
+
+
+mouse = mouse_button("left")
+
+
+def spread_over(seconds, count):
+    return [seconds * report / count for report in range(1, count + 1)]
+
+
+class Stroke:
+    """A stroke that has been pressed. `hand_at` gives the window's pixel for any second since.
+
+    In real time, a hand doesn't wait for the page to answer. Otherwise its reports are stamped ahead
+    of the clock, so a slow machine can't make one seem late.
+    """
+
+    def __init__(self, tab, hand_at, device=mouse, in_real_time=False):
+        self.tab, self.hand_at, self.device, self.in_real_time = tab, hand_at, device, in_real_time
+        self.pressed = time.time() + (0 if in_real_time else 600)
+        self.report("press", 0)
+
+    def move(self, times, waits=True):
+        for at in times:
+            self.report("move", at, waits)
+
+    def lift(self, at):
+        self.report("lift", at)
+
+    def report(self, deed, at, waits=True):
+        if self.in_real_time:
+            time.sleep(max(self.pressed + at - time.time(), 0))
+        method, params = self.device(deed, *self.hand_at(at))
+        deliver = self.tab.call if waits and not self.in_real_time else self.tab.send
+        deliver(method, timestamp=self.pressed + at, **params)
+
+
 class Site(http.server.SimpleHTTPRequestHandler):
     def log_message(self, *_):
         pass
@@ -99,26 +154,20 @@ class Tab:
         self.call("Emulation.setDeviceMetricsOverride", **window)
         self.run("frame()")
 
-    def lead(self, start, end, speed, halfway=lambda: None):
+    def lead(self, start, end, speed, halfway=lambda: None, device=mouse):
         """Draws a straight stroke between two of the snow's pixels, and waits for the animal."""
         box = self.run("document.querySelector('.stage').getBoundingClientRect().toJSON()")
         seconds = math.dist(start, end) / speed
 
-        # The reports are stamped ahead of the clock, so a slow machine can't make one seem late.
-        pressed = time.time() + 600
+        def hand_at(at):
+            return [box[it] + a + (b - a) * at / seconds for it, a, b in zip("xy", start, end)]
 
-        def report(kind, part):
-            x, y = (box[it] + a + (b - a) * part for it, a, b in zip("xy", start, end))
-            stamp = pressed + seconds * part
-            self.call("Input.dispatchMouseEvent", type=kind, x=x, y=y, button="left", timestamp=stamp)
-
-        report("mousePressed", 0)
-        moves = math.ceil(seconds / 0.05)
-        for move in range(1, moves + 1):
-            report("mouseMoved", move / moves)
-            if move == moves // 2:
-                halfway()
-        report("mouseReleased", 1)
+        times = spread_over(seconds, math.ceil(seconds / 0.05))
+        stroke = Stroke(self, hand_at, device)
+        stroke.move(times[: len(times) // 2])
+        halfway()
+        stroke.move(times[len(times) // 2 :])
+        stroke.lift(seconds)
         self.wait_for("document.querySelector('.needle') == null")
 
     def step(self, count):

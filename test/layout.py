@@ -7,7 +7,7 @@ and that's resized.
 import json, math, sys
 
 sys.dont_write_bytecode = True
-from chromium import Tab, open_page
+from chromium import Tab, open_page, stored_route
 
 MEASURING = """
 const copy = () => {
@@ -74,9 +74,11 @@ class MeasuredTab(Tab):
 
 
 def circling(animal, seed, seconds, speed):
-    turns = [tick * speed / 50 / 250 for tick in range(seconds * 50)]
-    points = [[round(250 * math.cos(turn)), round(250 * math.sin(turn))] for turn in turns]
-    return {"animal": animal, "seed": seed, "points": points}
+    def hand_at(tick):
+        turn = tick * speed / 50 / 250
+        return 250 * math.cos(turn), 250 * math.sin(turn)
+
+    return stored_route(animal, seed, seconds * 50, hand_at)
 
 
 def keep_copies(tab):

@@ -5,7 +5,7 @@ each canvas, and the sounds that start.
 import math, random, sys, time
 
 sys.dont_write_bytecode = True
-from chromium import Tab, open_page
+from chromium import Tab, open_page, stored_route
 
 COMPARING = """
 const labels = () => [...document.querySelectorAll('.stage span')]
@@ -26,11 +26,6 @@ class SteeredTab(Tab):
     helpers = Tab.helpers + COMPARING
 
 
-def dog(seed, seconds, at):
-    points = [[round(part) for part in at(tick, seed)] for tick in range(seconds * 50)]
-    return {"animal": "dog", "seed": seed, "points": points}
-
-
 def galloping_in_circles(tick, seed):
     return 250 * math.cos(tick / 16) + 300 * math.sin(tick * seed / 900), 250 * math.sin(tick / 16)
 
@@ -45,9 +40,11 @@ def scribbling_in_one_place(tick, seed):
 
 
 def a_full_field_is_quick_to_steer(tab, at):
+    routes = [stored_route("dog", seed, 118 * 50, lambda tick: at(tick, seed)) for seed in range(1, 6)]
+
     # A busy machine can hold up any one action, so each that's timed alone gets three tries.
     for _ in range(3):
-        opening_ms = tab.open_on([dog(seed, 118, at) for seed in range(1, 6)])
+        opening_ms = tab.open_on(routes)
         assert tab.run("document.querySelectorAll('.place').length") > 100, "Clues is on"
         every_print = tab.run("(remember(), count())")
         jump_ms = tab.run("(await press('Replay'), await seek(1))")
@@ -106,7 +103,7 @@ def ending_a_trail_changes_no_pixel_that_shows(tab):
 
 
 def only_next_sounds_its_footfall(tab):
-    tab.open_on([dog(1, 2, lambda tick, _: (8 * tick - 400, 0))])
+    tab.open_on([stored_route("dog", 1, 100, lambda tick: (8 * tick - 400, 0))])
     tab.run("(AudioBufferSourceNode.prototype.start = () => window.sounds++, 0)")
     tab.run("(await press('Sound'), await press('Sound'), await press('Replay'), await seek(0))")
     time.sleep(1)

@@ -6,7 +6,7 @@ The browser then merges the pointer's reports into one event, which a page test 
 import contextlib, json, math, random, sys, threading, time
 
 sys.dont_write_bytecode = True
-from chromium import Site, Tab, open_page
+from chromium import Site, Stroke, Tab, open_page
 
 REPORT_MS = 8
 
@@ -35,32 +35,25 @@ class BusyTab(Tab):
         time.sleep(0.3)
         may_go_on.set()
 
-    def draw(self, hand_at, ms, busy_from, busy_until):
-        """Draws one stroke, and gives the route that's kept."""
-        # The reports are stamped ahead of the clock, so a slow machine can't make one seem late.
-        start = time.time() + 600
 
-        def report(kind, at_ms, deliver):
-            x, y = hand_at(at_ms)
-            stamp = start + at_ms / 1000
-            deliver("Input.dispatchMouseEvent", type=kind, x=x, y=y, button="left", timestamp=stamp)
+def route_of(tab, hand_at, ms, busy_from, busy_until):
+    """Draws one stroke, whose place is given for each millisecond, and gives the route that's kept."""
 
-        def move(from_ms, until_ms, deliver):
-            for at_ms in range(from_ms + REPORT_MS, until_ms + 1, REPORT_MS):
-                if hand_at(at_ms) != hand_at(at_ms - REPORT_MS):
-                    report("mouseMoved", at_ms, deliver)
+    def reports(from_ms, until_ms):
+        times = range(from_ms + REPORT_MS, until_ms + 1, REPORT_MS)
+        return [at / 1000 for at in times if hand_at(at) != hand_at(at - REPORT_MS)]
 
-        report("mousePressed", 0, self.call)
-        move(0, busy_from, self.call)
-        with self.kept_busy():
-            move(busy_from, busy_until, self.send)
-        move(busy_until, ms, self.call)
-        report("mouseReleased", ms, self.call)
-        return json.loads(self.wait_for("localStorage.getItem('field')"))["routes"][-1]["points"]
+    stroke = Stroke(tab, lambda seconds: hand_at(round(seconds * 1000)))
+    stroke.move(reports(0, busy_from))
+    with tab.kept_busy():
+        stroke.move(reports(busy_from, busy_until), waits=False)
+    stroke.move(reports(busy_until, ms))
+    stroke.lift(ms / 1000)
+    return json.loads(tab.wait_for("localStorage.getItem('field')"))["routes"][-1]["points"]
 
 
 def a_steady_walk_has_no_pause_or_dash(tab):
-    route = tab.draw(lambda ms: (200 + 0.15 * ms, 400), 1200, 400, 1000)
+    route = route_of(tab, lambda ms: (200 + 0.15 * ms, 400), 1200, 400, 1000)
     moves = [after[0] - before[0] for before, after in zip(route[2:], route[3:-1])]
     assert all(2 <= move <= 4 for move in moves), f"a steady walk was kept as {moves}"
 
@@ -81,8 +74,8 @@ def being_busy_never_changes_the_route(tab, seed):
     dice = random.Random(seed)
     hand_at = any_hand(dice)
     busy_from, busy_until = sorted(dice.sample(range(0, 961, 80), 2))
-    idle = tab.draw(hand_at, 960, 0, 0)
-    busy = tab.draw(hand_at, 960, busy_from, busy_until)
+    idle = route_of(tab, hand_at, 960, 0, 0)
+    busy = route_of(tab, hand_at, 960, busy_from, busy_until)
 
     # The browser blurs a report's time by 0.1 ms, so a point may round the other way, and the last
     # tick may fall on either side of the lift.
