@@ -1,7 +1,5 @@
 import test_tabs { css, open_blank_tab, open_tab, wait }
-import ./helpers {
-  draw, has_prints, has_scarf, open_page, press, slide, snow, stored_field, wait_for_animal, walked,
-}
+import ./helpers { draw, has_prints, has_scarf, open_page, press, slide, snow, stored_field, wait_for_animal, walk, walked }
 
 with test_tabs
 
@@ -177,4 +175,11 @@ test "each animal leaves its own kind of print, turned the way that it was going
   expect tab.color_at(css("#prints"), x, y).a > 200
   expect (tab.color_at(css("#prints"), x, y + 11.0).a > 200) == is_long
   expect (tab.color_at(css("#prints"), x + 10.0, y).a > 200) == is_wide
+}
+
+test "the page survives being poked at random" {
+  set_time_limit(180s)
+  tab = open_page()
+  walk(tab, 200.0)
+  tab.run_random_steps(40)
 }

@@ -1,6 +1,6 @@
 import random
 import test_tabs { BrowserTab, css, wait }
-import ./helpers { draw, has_prints, has_walk, open_page, save, snow, stored_field, walk }
+import ./helpers { counts, draw, has_prints, has_walk, open_page, save, snow, stored_field, walk }
 import ./rules/route { Point }
 
 with test_tabs
@@ -27,7 +27,34 @@ test "a horse that's led for 2.5 seconds ends at a gallop, wherever in a tick th
   tab.key_down("right")
   wait(each(2485ms, 2500ms, 2502ms, 2555ms))
   tab.press("escape")
-  expect tab.texts(css(".meter small")) == ["0 prints", "4 prints", "12 prints", "4 prints"]
+  expect counts(tab) == ["0 prints", "4 prints", "12 prints", "4 prints"]
+}
+
+test "a key that's let go leaves a shuffle, unless Escape ends its trail at once" {
+  set_time_limit(120s)
+  (escapes, trotted, shuffled) =
+    each((true, "4 prints", "0 prints"), (false, "8 prints", "8 prints"))
+  tab = open_page()
+  tab.focus("Dog")
+  tab.key_down("right")
+  wait(1s)
+  tab.key_up("right")
+  if escapes { tab.press("escape") } else { wait(4s) }
+  expect counts(tab) == [shuffled, "4 prints", trotted, "0 prints"]
+}
+
+test "an arrow key draws with Shift, but not with Alt, Ctrl or Meta" {
+  set_time_limit(120s)
+  tab = open_page()
+  for modifier in ["alt", "ctrl", "meta", "shift"] {
+    for key in [modifier, "down"] { tab.key_down(key) }
+    wait(1s)
+    for key in ["down", modifier] { tab.key_up(key) }
+    tab.press("escape")
+    expect (modifier, tab.is_enabled("Undo")) == (modifier, modifier == "shift")
+  }
+
+  expect stored_field(tab).routes.size == 1
 }
 
 test "Ctrl+Z in the middle of a trail takes back just that one" {

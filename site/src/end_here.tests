@@ -1,11 +1,7 @@
 // Ending a trail in a paused replay.
 import json
 import test_tabs { BrowserTab, TestColor, css, wait }
-import ./helpers {
-  KeptPrint, colors_around, draw, draw_every_gait, end_at_step, is_painted, kept_pixels,
-  kept_places, kept_prints, open_in, open_page, reload, save, screen_camera, shown_prints,
-  shows_print, slider, step, stored_field, turn, whole_prints,
-}
+import ./helpers { KeptPrint, colors_around, counts, draw, draw_every_gait, end_at_step, is_painted, kept_pixels, kept_places, kept_prints, open_in, open_page, reload, save, screen_camera, shown_prints, shows_print, slider, step, stored_field, turn, whole_prints }
 import ./png { Picture }
 import ./rules/field { Field }
 import ./rules/helpers as rule_helpers { straight_route }
@@ -154,13 +150,13 @@ test "the prints that stay keep their numbers and powder, and a gait that goes l
   expect kept_prints(tab) == whole[..28] and tab.texts(css(".place")) == numbers
   expect powder_behind(tab, whole[20..28]) == powder
   expect tab.texts(css(".sign")) == ["Walk", "Trot", "Gallop"]
-  expect tab.texts(css(".meter small")) == ["0 prints", "12 prints", "8 prints", "8 prints"]
+  expect counts(tab) == ["0 prints", "12 prints", "8 prints", "8 prints"]
 
   end_at_step(tab, 16)
   expect kept_prints(tab) == whole[..20] and tab.texts(css(".place")) == numbers[..20]
   expect powder_behind(tab, whole[22..28]).all(it => it.a == 0)
   expect tab.texts(css(".sign")) == ["Walk", "Trot"]
-  expect tab.texts(css(".meter small")) == ["0 prints", "12 prints", "8 prints", "0 prints"]
+  expect counts(tab) == ["0 prints", "12 prints", "8 prints", "0 prints"]
 }
 
 test "on a phone held either way, the shorter trail stays whole" {

@@ -1,8 +1,8 @@
 // Strokes that are over too soon for any speed to be sustained.
 import test_tabs { BrowserTab, css, wait }
 import ./helpers {
-  colors_around, draw, end_at_step, kept_pixels, kept_prints, lift, open_in, open_page, press,
-  reload, shown_prints, slide, snow,
+  colors_around, counts, draw, end_at_step, kept_pixels, kept_prints, lift, open_in, open_on,
+  open_page, press, reload, shown_prints, slide, snow,
 }
 import ./rules/gaits { Animal, Gait, footfall_order, gait_name }
 
@@ -10,7 +10,6 @@ with test_tabs
 
 fn flick(tab: BrowserTab) { draw(tab, (100.0, 300.0), (1100.0, 300.0), 4000.0) }
 fn gaits(tab: BrowserTab) -> List<Gait> { kept_prints(tab).map(it => it.print.step.gait) }
-fn counts(tab: BrowserTab) -> List<Text> { tab.texts(css(".meter small")) }
 
 // The pointer goes right at 2,500 pixels a second for 0.16 seconds.
 fn burst(tab: BrowserTab, from: F64, y: F64) {
@@ -38,6 +37,31 @@ test "a flick is galloped from its first print to its last, and is the same afte
     reload(tab)
     tab.click(animal.label)
   }
+}
+
+test "a flick that was stored without its mark is a walk, and isn't taken for damage" {
+  set_time_limit(120s)
+  tab = open_page()
+  flick(tab)
+  expect counts(tab) == ["0 prints", "0 prints", "0 prints", "16 prints"]
+  stored = tab.stored(:local, "field") else panic("the flick is kept")
+  reopened = open_on(stored.replace(`,"is_flick":true`, ""))
+  expect counts(reopened) == ["0 prints", "36 prints", "0 prints", "0 prints"]
+  expect reopened.count(css(".toasts [data-kind]")) == 0
+}
+
+test "a finger's flick is galloped, though the browser cancels the touch in place of the lift" {
+  set_time_limit(120s)
+  tab = open_page()
+  tab.finger_down(snow(), 100.0, 300.0)
+  for i in 1..=5 {
+    wait(50ms)
+    tab.finger_move(snow(), 100.0 + 200.0 * F64(i), 300.0)
+  }
+
+  tab.cancel_touch()
+  wait(2s)
+  expect counts(tab) == ["0 prints", "0 prints", "0 prints", "16 prints"]
 }
 
 test "a hare that's flicked down a phone bounds all the way" {

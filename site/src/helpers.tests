@@ -66,6 +66,11 @@ pub fn lift(tab: BrowserTab) {
   wait(2s)
 }
 
+pub fn tap(tab: BrowserTab) {
+  press(tab, 600.0, 300.0)
+  tab.pointer_up()
+}
+
 // Waits for the animal to get to where the hand is now.
 pub fn wait_for_animal() { wait(400ms) }
 
@@ -145,6 +150,9 @@ pub fn has_scarf(tab: BrowserTab, from: Int, to: Int, y: F64) -> Bool {
 
 // The number of prints that the page says the chosen animal has left at a walk.
 pub fn walked(tab: BrowserTab) -> Text { tab.texts(css(".walk small")).join("") }
+
+// The strip's counts of the chosen animal's prints, from its shuffle to its gallop.
+pub fn counts(tab: BrowserTab) -> List<Text> { tab.texts(css(".meter small")) }
 
 // A person's walk of two prints, from 300 to 400 along a row. The left one is 12 pixels above it.
 pub fn walk(tab: BrowserTab, y: F64) {

@@ -1,8 +1,5 @@
 import test_tabs { BrowserTab, css, wait }
-import ./helpers {
-  boxes_on_snow, draw, draw_every_gait, draw_person_and_hare, has_walk, kept_pixels, middle,
-  open_page, press, seek, shown_prints, slide, snow, stored_field, walk,
-}
+import ./helpers { boxes_on_snow, counts, draw, draw_every_gait, draw_person_and_hare, has_walk, kept_pixels, middle, open_page, press, seek, shown_prints, slide, snow, stored_field, walk }
 
 with test_tabs
 
@@ -44,7 +41,7 @@ test "Clues numbers a dog's prints in each gait's order, and shows its signs" {
   tab.click("Clues")
   wait(500ms)
   expect tab.texts(css(".sign")) == ["Walk", "Trot", "Gallop", "Shuffle"]
-  expect tab.texts(css(".meter small")) == ["8 prints", "12 prints", "8 prints", "8 prints"]
+  expect counts(tab) == ["8 prints", "12 prints", "8 prints", "8 prints"]
   expect ["walk", "trot", "gallop"].map(gait => numbers(tab, gait))
     == ["1234".repeat(3), "1122".repeat(2), "1234".repeat(2)]
   expect_numbers_beside_prints(tab, 28, 25.0)
