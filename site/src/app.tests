@@ -1,5 +1,8 @@
 import test_tabs { css, open_blank_tab, open_tab, wait }
-import ./helpers { draw, has_prints, has_scarf, open_page, press, slide, snow, stored_field, wait_for_animal, walk, walked }
+import ./helpers {
+  draw, has_prints, has_scarf, open_page, press, slide, snow, stored_field, wait_for_animal, walk,
+  walked,
+}
 
 with test_tabs
 

@@ -1,7 +1,11 @@
 // Ending a trail in a paused replay.
 import json
 import test_tabs { BrowserTab, TestColor, css, wait }
-import ./helpers { KeptPrint, colors_around, counts, draw, draw_every_gait, end_at_step, is_painted, kept_pixels, kept_places, kept_prints, open_in, open_page, reload, save, screen_camera, shown_prints, shows_print, slider, step, stored_field, turn, whole_prints }
+import ./helpers {
+  KeptPrint, colors_around, counts, draw, draw_every_gait, end_at_step, is_painted, kept_pixels,
+  kept_places, kept_prints, open_in, open_page, reload, save, screen_camera, shown_prints,
+  shows_print, slider, step, stored_field, turn, whole_prints,
+}
 import ./png { Picture }
 import ./rules/field { Field }
 import ./rules/helpers as rule_helpers { straight_route }

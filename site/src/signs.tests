@@ -1,5 +1,8 @@
 import test_tabs { BrowserTab, css, wait }
-import ./helpers { boxes_on_snow, counts, draw, draw_every_gait, draw_person_and_hare, has_walk, kept_pixels, middle, open_page, press, seek, shown_prints, slide, snow, stored_field, walk }
+import ./helpers {
+  boxes_on_snow, counts, draw, draw_every_gait, draw_person_and_hare, has_walk, kept_pixels, middle,
+  open_page, press, seek, shown_prints, slide, snow, stored_field, walk,
+}
 
 with test_tabs
 

@@ -34,7 +34,7 @@ var air_camera: Camera? = none
 
 // This one never backs off. The snow and the trees are seen through it, and every stroke begins in
 // it.
-pub live fresh_camera = Camera.fitting(@size, [], pixel_ratio: @pixel_ratio)
+pub live fresh_camera = Camera.fresh(@size, pixel_ratio: @pixel_ratio)
 
 // If the window changes during a stroke, this backs off for that stroke alone.
 pub live stroke_camera = Camera.fitting(@size, scene.stroke_areas, pixel_ratio: @pixel_ratio)

@@ -1,6 +1,9 @@
 // The field that the browser keeps: after a reload, in two tabs, damaged and full.
 import test_tabs { BrowserTab, css, wait }
-import ./helpers { has_prints, has_walk, open_on, open_page, press, reload, slide, snow, stored_field, tap, walk, walked }
+import ./helpers {
+  has_prints, has_walk, open_on, open_page, press, reload, slide, snow, stored_field, tap, walk,
+  walked,
+}
 
 with test_tabs
 

@@ -1,6 +1,8 @@
 // What ends a stroke before the hand is lifted.
 import test_tabs { css, wait }
-import ./helpers { counts, has_prints, has_walk, lift, open_page, press, slide, snow, stored_field, walk }
+import ./helpers {
+  counts, has_prints, has_walk, lift, open_page, press, slide, snow, stored_field, walk,
+}
 
 with test_tabs
 

@@ -27,7 +27,7 @@ pub fn postcard(
   has_clues: Bool = false,
 ) -> HTMLCanvasElement {
   pixel_ratio = longer_side / max(size.x, size.y)
-  backdrop = Camera.fitting(size, [], pixel_ratio: pixel_ratio)
+  backdrop = Camera.fresh(size, pixel_ratio: pixel_ratio)
   cameras = framing(screens.map(screen => Camera { ..screen, pixel_ratio }), trails)
   (snow, prints, trees) = (spare_pen_for(backdrop), spare_pen(1, 1), spare_pen_for(backdrop))
   portions = portions_at(none, trails)

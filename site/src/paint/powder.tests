@@ -18,7 +18,7 @@ test "the crumbs stay on the page's snow" with test_tabs {
   route = straight_route(:person, [(1200, 24)])
   tab = open_on(json.encode(Field { routes: [Frozen.of(route)] }))
   box = tab.bounding_box(css("#prints"))
-  camera = Camera.fitting(Vector { x: box.width, y: box.height }, [])
+  camera = Camera.fresh(Vector { x: box.width, y: box.height })
   crumbs = grains(Trail.along(route).prints[3]).filter(grain => grain.at.y.abs() > 28.0)
   expect crumbs.size > 2
   for crumb in crumbs {

@@ -13,7 +13,7 @@ fn hidden_prints(tab: BrowserTab) -> Int { kept_pixels(tab).count(it => not is_c
 // A pixel of each fir: the two at the top left, the two at the bottom right, and the top right's.
 fn fir_colors(tab: BrowserTab) -> List<TestColor> {
   box = tab.bounding_box(snow())
-  screen = Camera.fitting(Vector { x: box.width.round(), y: box.height.round() }, [])
+  screen = Camera.fresh(Vector { x: box.width.round(), y: box.height.round() })
   [(135.0, 5.0), (8.0, 20.0), (-135.0, -4.0), (-18.0, -30.0), (-6.0, 6.0)].map(((x, y)) => {
     (across, down) = (x * screen.zoom, y * screen.zoom)
     tab.color_at(
@@ -99,7 +99,7 @@ test "a print that shows is never under a fir, in any corner of any screen, at a
   expect standing_firs(tab) == finished
 }
 
-test "the firs give way to where the prints are on the screen, when the view has backed off" {
+test "the firs give way to where the prints are on the screen, when the camera has backed off" {
   set_time_limit(180s)
   tab = open_page()
   draw(tab, (1080.0, 600.0), (1220.0, 600.0), 120.0)

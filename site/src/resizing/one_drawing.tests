@@ -92,7 +92,7 @@ test "a stroke along a laptop's edge moves no other print, while it's drawn or a
   expect colors_around(tab, pixels) == colors
 }
 
-test "a stroke along the edge of a view that has backed off moves it no further" {
+test "a stroke along the edge of a camera that has backed off moves it no further" {
   set_time_limit(180s)
   tab = walk_down_a_phone()
   turn(tab, 390, 800)

@@ -54,7 +54,7 @@ fn Visit.anywhere_along(edit self, length: F64) -> F64 {
 // The hand goes toward one place and then another, and may rest at either. Meanwhile the window may
 // change, or another tab may take a trail away.
 fn Visit.draw(edit self, outlines: Outlines) {
-  var hand = @any_pixel(), time = 0.0, camera = Camera.fitting(@size, []), cameras = List<Camera>()
+  var hand = @any_pixel(), time = 0.0, camera = Camera.fresh(@size), cameras = List<Camera>()
   animal = Animal.all[@dice.below(4)]
   var stroke = Stroke(animal, u32(@dice.below(1000)), camera, camera.on_snow(hand), time)
   for _ in 0..2 {
@@ -83,7 +83,7 @@ fn Visit.draw(edit self, outlines: Outlines) {
   expect @field.add(Frozen.of(route)) == 0 and @cameras() == before + [camera]
   trail = Trail.along(route)
   cameras.grow_by(trail.prints.size - cameras.size, camera)
-  has_one_window = route.views.all(view => (view.1, view.2) == (@size.x, @size.y))
+  has_one_window = route.cameras.all(stored => camera_of(stored).size == @size)
   @drawn.push(Drawn { route, trail, cameras, window: if has_one_window { @size } else { none } })
 }
 
@@ -106,9 +106,9 @@ fn Visit.shorten_a_trail(edit self) {
   trail = Trail.along(route)
   @drawn[index] = Drawn { ..drawn, route, trail, cameras: drawn.cameras[..trail.prints.size] }
   for i, camera in @cameras() {
-    shares_view = i == index or (drawn.window is not none and @drawn[i].window == drawn.window)
+    shares_camera = i == index or (drawn.window is not none and @drawn[i].window == drawn.window)
     expect camera.zoom >= before[i].zoom
-    if drawn.window == @size or not shares_view { expect camera == before[i] }
+    if drawn.window == @size or not shares_camera { expect camera == before[i] }
   }
 }
 
@@ -158,7 +158,7 @@ fn expect_in_view(outlines: Outlines, camera: Camera, drawn: [Drawn]) {
 
   // A trail that backed off as it was drawn stays that small there, even once it's shortened.
   is_as_drawn = drawn.any(it => {
-    it.route.strides is not none and it.route.views.any(view => camera_of(view) == camera)
+    it.route.strides is not none and it.route.cameras.any(stored => camera_of(stored) == camera)
   })
 
   natural = natural_zoom(camera.size)
@@ -207,7 +207,7 @@ test "a trail that a turn of the phone leaves at the edge has room for every num
     (Animal.horse, upright, sideways, (60.0, 450.0), (320.0, 450.0), 1300.0),
   )
 
-  camera = Camera.fitting(size, [])
+  camera = Camera.fresh(size)
   start = camera.on_snow(Vector { x: from.0, y: from.1 })
   end = camera.on_snow(Vector { x: to.0, y: to.1 })
   var stroke = Stroke(animal, seed, camera, start, 0.0)

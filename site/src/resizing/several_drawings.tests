@@ -10,7 +10,7 @@ import ../png { Picture }
 import ../rules/camera { Camera }
 import ../rules/field { Field }
 import ../rules/helpers as rule_helpers { sideways, slow_route, upright }
-import ../rules/route { Coordinate, Point, Route, position }
+import ../rules/route { Coordinate, Point, Route, camera_of, position }
 import ../rules/steering { replay_ms }
 import ../rules/trail { Trail }
 
@@ -28,7 +28,7 @@ fn lead_across(tab: BrowserTab, animal: Str, y: F64) {
 
 // Whether the page has painted each print of a trail where fresh snow would have it.
 fn is_full_size(tab: BrowserTab, trail: Int) -> Bool {
-  screen_cameras(tab)[trail] == Camera.fitting(snow_size(tab), [])
+  screen_cameras(tab)[trail] == Camera.fresh(snow_size(tab))
     and kept_prints(tab).all(it => it.trail != trail or is_painted(tab, it))
 }
 
@@ -166,7 +166,7 @@ test "a dog walks on a phone, across a horse's trot from a laptop" {
   expect walked(tab) == "24 prints" and is_full_size(tab, 1) and whole_prints(tab) == 44
 }
 
-// A dog's walk, and then a horse's trot and a person's jog, each in a view that had backed off.
+// A dog's walk, and then a horse's trot and a person's jog, each with a camera that had backed off.
 const small_trails: Str = embed "small_trails.json"
 
 test "trails that were stored small open with the same prints, and don't shrink a new one" {
@@ -174,7 +174,7 @@ test "trails that were stored small open with the same prints, and don't shrink 
   tab = open_on(small_trails, width: 390, height: 800)
   expect [0, 1, 2].map(trail => kept_prints(tab).count(it => it.trail == trail)) == [24, 40, 26]
   expect whole_prints(tab) == 90 and tab.count(css(".toasts [data-kind]")) == 0
-  expect screen_cameras(tab)[2].zoom == stored_field(tab).routes[2].views[0].3
+  expect screen_cameras(tab)[2].zoom == camera_of(stored_field(tab).routes[2].cameras[0]).zoom
   lead_down(tab, "Dog", 280.0)
   expect walked(tab) == "48 prints" and is_full_size(tab, 3)
 
@@ -198,7 +198,7 @@ test "the arrow keys lead an animal as they do on fresh snow, beside a trail tha
     tab.press("escape")
     route = stored_field(tab).routes[field.routes.size]
     tab.close()
-    (route.points, route.views)
+    (route.points, route.cameras)
   })
 
   expect routes[0] == routes[1]
@@ -222,7 +222,7 @@ test "a stroke during which the phone is turned shrinks no other trail, nor the 
 // A person who stands for two minutes on a sideways phone. Five of these fill the field.
 fn long_stand(x: Coordinate) -> Frozen<Route> {
   points: List<Point> = List.filled(5950, (x, 0))
-  Frozen.of(Route { animal: :person, seed: u32(x), points, views: [(0, 776.0, 270.0, 0.62)] })
+  Frozen.of(Route { animal: :person, seed: u32(x), points, cameras: [(0, 776.0, 270.0, 0.62)] })
 }
 
 test "a stroke that snows over the oldest trail moves none of the rest, until the window changes" {

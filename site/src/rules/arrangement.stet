@@ -1,5 +1,6 @@
-// Which trails back off together. Those that were drawn in one view do, so a drawing keeps its
-// shape, and so do those that were stored without views. One whose view changed goes alone.
+// Which trails back off together. Those that were drawn in front of one camera do, so a drawing
+// keeps its shape, and so do those that were stored without one. One whose camera changed goes
+// alone.
 import ./camera { Area, Camera, is_backed_off_for, is_ordinary, keeps_in, natural_zoom }
 import ./vector { Vector }
 
@@ -28,8 +29,8 @@ pub fn arrange(
     invariant cameras.size == i
 
     // A drawing can have hundreds of trails, so its camera is only worked out for the first.
-    if trails[..i].find_where(other => share_one_view(trail, other)) is some(first) {
-      proof one_camera_suits_a_view(
+    if trails[..i].find_where(other => share_one_camera(trail, other)) is some(first) {
+      proof one_camera_suits_a_drawing(
         cameras[first],
         everything,
         snowed_over.size + i,
@@ -44,16 +45,16 @@ pub fn arrange(
   cameras
 }
 
-// Whether a camera keeps in a trail and those that share its view, and backs off for no other.
+// Whether a camera keeps in a trail and the rest of its drawing, and backs off for no other.
 spec fn suits(camera: Camera, trail: [Area], trails: [List<Area>]) -> Bool {
   keeps_all_in(camera, trail)
     and every other in trails {
-      if share_one_view(trail, other) { keeps_all_in(camera, other) }
+      if share_one_camera(trail, other) { keeps_all_in(camera, other) }
     }
     and (camera.zoom == natural_zoom(camera.size)
       or is_backed_off_for_any(camera, trail)
       or any other in trails {
-        share_one_view(trail, other) and is_backed_off_for_any(camera, other)
+        share_one_camera(trail, other) and is_backed_off_for_any(camera, other)
       })
     and is_closest(camera.zoom, camera.size, trail, trails)
 }
@@ -74,7 +75,7 @@ pub proof fn its_own_window_shows_a_trail_as_drawn(
 ) {
   require are_ordinary(seen.size, trails) and seen.zoom <= natural_zoom(seen.size)
   require index < trails.size
-  require every area in trails[index] { area.seen_through == seen }
+  require every area in trails[index] { area.camera == seen }
   claim arrange(seen.size, trails)[index].zoom == seen.zoom
 }
 
@@ -86,13 +87,13 @@ pub proof fn a_drawing_keeps_its_shape(
   seen: Camera?,
 ) {
   require are_ordinary(size, trails) and one < trails.size and other < trails.size
-  require every area in trails[one] { area.seen_through == seen }
-  require every area in trails[other] { area.seen_through == seen }
+  require every area in trails[one] { area.camera == seen }
+  require every area in trails[other] { area.camera == seen }
   claim arrange(size, trails)[one].zoom == arrange(size, trails)[other].zoom
 
   zoom_is_closest(size, trails, one)
   zoom_is_closest(size, trails, other)
-  a_view_has_one_company(trails[one], trails[other], trails)
+  a_camera_has_one_company(trails[one], trails[other], trails)
 }
 
 // A trail that's drawn or finished in this window moves no other in it, wherever it reaches, and
@@ -104,16 +105,16 @@ pub proof fn drawing_moves_no_other_trail(
   index: Size,
 ) {
   require are_ordinary(size, after) and lost <= index < after.size - 1
-  require any area in after[after.size - 1] { area.seen_through?.size == size }
+  require any area in after[after.size - 1] { area.camera?.size == size }
   claim arrange(size, after[lost..], snowed_over: after[..lost])[index - lost].zoom
     == arrange(size, after[..after.size - 1])[index].zoom
 
   prove identical(after[..lost] + after[lost..], after)
 
-  // If the new trail shares this one's view, that's a view of this window, and both need its zoom.
+  // If the new trail shares this one's camera, that's one of this window, and both need its zoom.
   zoom_is_closest(size, after, index)
   zoom_is_closest(size, after[..after.size - 1], index)
-  prove if share_one_view(after[index], after[after.size - 1]) {
+  prove if share_one_camera(after[index], after[after.size - 1]) {
     every area in after[after.size - 1] {
       area.closest_zoom(size) == after[index][0].closest_zoom(size)
     }
@@ -129,10 +130,10 @@ fn camera_for(trail: [Area], trails: [List<Area>], size: Vector, pixel_ratio: F6
   claim identical(result, Camera { size, zoom: result.zoom, pixel_ratio })
   claim if is_ordinary(size, trail) and are_ordinary(size, trails) { suits(result, trail, trails) }
 
-  company = trails.filter(other => share_one_view(trail, other)).flat_map(other => other)
+  company = trails.filter(other => share_one_camera(trail, other)).flat_map(other => other)
   Camera.fitting(size, trail + company, pixel_ratio: pixel_ratio)
 }
 
-fn share_one_view(trail: [Area], other: [Area]) -> Bool {
-  trail.all(area => other.all(it => it.seen_through == area.seen_through))
+fn share_one_camera(trail: [Area], other: [Area]) -> Bool {
+  trail.all(area => other.all(it => it.camera == area.camera))
 }

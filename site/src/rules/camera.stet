@@ -22,8 +22,8 @@ pub data Camera { size: Vector, zoom: F64, pixel_ratio: F64 = 1.0 }
 pub data Disc { at: Vector, radius: F64 = 0.0 }
 
 // A box around the middle of the snow, with things in it that have to stay in sight. `reach` is
-// half of its size, and `seen_through` is the camera that they were drawn in front of.
-pub data Area { reach: Vector = Vector {}, seen_through: Camera? = none }
+// half of its size, and `camera` is the one that they were drawn in front of.
+pub data Area { reach: Vector = Vector {}, camera: Camera? = none }
 
 // Whether none of a disc is beyond the box.
 pub spec fn Area.holds(self, disc: Disc) -> Bool {
@@ -34,6 +34,11 @@ pub spec fn Area.holds(self, disc: Disc) -> Bool {
 pub fn Area.take_in(edit self, disc: Disc) {
   Disc { at, radius } = disc
   @reach = Vector { x: max(@reach.x, at.x.abs() + radius), y: max(@reach.y, at.y.abs() + radius) }
+}
+
+// The camera of fresh snow, which has nothing to back off for.
+pub fn Camera.fresh(size: Vector, pixel_ratio: F64 = 1.0) -> Camera {
+  Camera { size, zoom: natural_zoom(size), pixel_ratio }
 }
 
 // If the screen has been turned or narrowed since the trails were drawn, the camera backs off until
@@ -75,7 +80,7 @@ pub fn Camera.fitting(size: Vector, areas: [Area], pixel_ratio: F64 = 1.0) -> Ca
 pub proof fn drawing_never_backs_off(size: Vector, before: [Area], after: [Area]) {
   require is_ordinary(size, before) and is_ordinary(size, after)
   require every area in after {
-    before.has(area) or area.seen_through == Camera.fitting(size, before)
+    before.has(area) or area.camera == Camera.fitting(size, before)
   }
 
   claim Camera.fitting(size, after).zoom >= Camera.fitting(size, before).zoom
@@ -89,7 +94,7 @@ pub spec fn keeps_in(camera: Camera, area: Area) -> Bool {
 // Whether an area has less than 18 pixels to spare, or was drawn through this very camera.
 pub spec fn is_backed_off_for(camera: Camera, area: Area) -> Bool {
   not leaves_room(camera, area, 18.0)
-    or (area.seen_through is some(seen) and seen.size == camera.size and seen.zoom == camera.zoom)
+    or (area.camera is some(seen) and seen.size == camera.size and seen.zoom == camera.zoom)
 }
 
 // Whether there are this many pixels between an area and each edge of the screen.
@@ -101,7 +106,7 @@ spec fn leaves_room(camera: Camera, area: Area, pixels: F64) -> Bool {
 
 // Whether the screen is at least as large as the one that an area was drawn on, and no closer.
 spec fn shows_all_that_showed(camera: Camera, area: Area) -> Bool {
-  seen = area.seen_through else return false
+  seen = area.camera else return false
   0.0 < camera.zoom <= seen.zoom and camera.size.x >= seen.size.x and camera.size.y >= seen.size.y
 }
 
@@ -110,7 +115,7 @@ pub spec fn is_ordinary(size: Vector, areas: [Area]) -> Bool {
   40.0 <= size.x <= 1e6 and 40.0 <= size.y <= 1e6 and every area in areas {
     0.0 <= area.reach.x <= 1e6
       and 0.0 <= area.reach.y <= 1e6
-      and if area.seen_through is some(seen) { 0.0 < seen.zoom <= 1e6 }
+      and if area.camera is some(seen) { 0.0 < seen.zoom <= 1e6 }
   }
 }
 
@@ -118,7 +123,7 @@ pub spec fn is_ordinary(size: Vector, areas: [Area]) -> Bool {
 // then, at the same zoom. So it needn't back off, however near the edge the drawing went.
 pub fn Area.closest_zoom(self, size: Vector) -> F64 {
   fit = min(zoom_to_fit(size.x, @reach.x), zoom_to_fit(size.y, @reach.y))
-  seen = @seen_through else return fit
+  seen = @camera else return fit
   if size == seen.size { return seen.zoom }
   if size.x >= seen.size.x and size.y >= seen.size.y { max(fit, seen.zoom) } else { fit }
 }

@@ -51,14 +51,16 @@ table Scrap     | text: Str {
   snowflake     | "❄"
 }
 
-// Every other one was stored without its views, every third has been shortened, and some are
+// Every other one was stored without its cameras, every third has been shortened, and some are
 // flicks.
 fn short_routes(animals: [Animal]) -> List<Frozen<Route>> {
   List.filled_by(animals.size, i => {
     var route = straight_route(animals[i], [(150, 2)], seed: u32(i))
     if i % 3 == 2 { route.strides = 1 }
     route.is_flick = i % 4 == 1
-    Frozen.of(if i % 2 == 0 { Route { ..route, views: [(0, 371.0, 562.0, 0.62)] } } else { route })
+    Frozen.of(
+      if i % 2 == 0 { Route { ..route, cameras: [(0, 371.0, 562.0, 0.62)] } } else { route }
+    )
   })
 }
 

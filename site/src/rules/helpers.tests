@@ -20,7 +20,7 @@ pub fn cameras_for(field: Field, size: Vector) -> List<Camera> {
 
 // A straight stroke from one pixel to another on fresh snow, at 100 pixels a second.
 pub fn slow_route(animal: Animal, size: Vector, from: (F64, F64), to: (F64, F64)) -> Frozen<Route> {
-  camera = Camera.fitting(size, [])
+  camera = Camera.fresh(size)
   (start, end) = (Vector { x: from.0, y: from.1 }, Vector { x: to.0, y: to.1 })
   ms = 10.0 * (end - start).length()
   var stroke = Stroke(animal, u32(Int(animal)), camera, camera.on_snow(start), 0.0)

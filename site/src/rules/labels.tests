@@ -51,7 +51,7 @@ fn is_whole(box: Shape, size: Vector) -> Bool {
 }
 
 test "a sign is whole and near its place, and covers nothing if there's room within 80 pixels" {
-  camera = Camera.fitting(each(upright, laptop), [])
+  camera = Camera.fresh(each(upright, laptop))
   trails = wanderings(each(0..16), camera)
   signs = all_signs(trails)
   labels = lay_out(
@@ -86,7 +86,7 @@ test "a sign is whole and near its place, and covers nothing if there's room wit
 
 test "no sign of any demo comes within 16 units of a print's middle, or 10 of a hare's" {
   size = each(upright, laptop, Vector { x: 301.0, y: 330.0 }, Vector { x: 616.0, y: 240.0 })
-  (camera, animal) = (Camera.fitting(size, []), each(Animal.all))
+  (camera, animal) = (Camera.fresh(size), each(Animal.all))
   trails = [Frozen.of(Trail.along(demo_route(animal, u32(each(0..5)), camera.extent())))]
   radius = camera.zoom * if animal == :hare { 10.0 } else { 16.0 }
   for sign in lay_out(
@@ -103,7 +103,7 @@ test "no sign of any demo comes within 16 units of a print's middle, or 10 of a 
 }
 
 test "at a steady pace in any direction, every print has its number, and no number is on a print" {
-  camera = Camera.fitting(each(upright, laptop), [])
+  camera = Camera.fresh(each(upright, laptop))
   (animal, speed, turn) = (each(Animal.all), each(60, 160, 260, 400, 600, 900), each(0..8))
   direction = Vector.along(0.4 * F64(turn))
   points: List<Point> = List.filled_by(25_000 / speed, tick => {
@@ -130,7 +130,7 @@ test "at a steady pace in any direction, every print has its number, and no numb
 
 test "numbers are the strip's, never overlap or hide a numbered print, and take any room there is" {
   // The last of these has backed off, so its prints are small.
-  camera = each(Camera.fitting(upright, []), Camera.fitting(laptop, []), Camera {
+  camera = each(Camera.fresh(upright), Camera.fresh(laptop), Camera {
     size: upright,
     zoom: upright.x / laptop.x,
   })
@@ -171,7 +171,7 @@ fn fits(box: Shape, middle: Shape, others: [(Shape, Shape, Shape)]) -> Bool {
 }
 
 test "where trails lie on each other, the latest keeps all of its numbers" {
-  camera = Camera.fitting(laptop, [])
+  camera = Camera.fresh(laptop)
   trails =
     List.filled_by(6, i => Frozen.of(Trail.along(straight_route(:dog, [(400, 60)], seed: u32(i)))))
   numbers = with_clues(camera, trails).numbers

@@ -30,34 +30,38 @@ const flick_ms = F64(hold_ticks * tick_ms)
 pub type Coordinate = Int where -max_coordinate <= it <= max_coordinate
 pub type Point = (Coordinate, Coordinate)
 
-// The camera that the snow was seen through from some tick on: that tick, and the camera's width,
-// height and zoom. It's a tuple because a stored route can't have braces inside it (field.stet).
-pub type View = (Size, Measure, Measure, Measure)
+// A camera, and the tick from which a stroke was drawn in front of it. It's a tuple because a
+// stored route can't have braces inside it (field.stet), so read it with `camera_of` and
+// `first_tick_of`.
+pub type StoredCamera = (Size, Measure, Measure, Measure)
 pub type Measure = F64 where 0.0 < it <= 1e6
 
 pub type Strides = Size where it >= 1
 
 // `points` has the hand's position at each tick. `seed` settles the trail's small irregularities,
-// so that it looks the same each time that it's drawn. `views` says which of its prints were whole
-// on the snow, and is empty for a route that was stored without them. A trail that has been
+// so that it looks the same each time that it's drawn. `cameras` says which of its prints were
+// whole on the snow, and is empty for a route that was stored without them. A trail that has been
 // shortened ends after `strides`. `is_flick` can't be told from the points, which leave out the
 // last moments before the hand was lifted.
 pub data Route {
   animal: Animal,
   seed: u32,
   points: List<Point>,
-  views: List<View> = [],
+  cameras: List<StoredCamera> = [],
   strides: Strides? = none,
   is_flick: Bool = false,
 } where 1 <= points.size <= max_ticks
 
-pub Route is Json
+pub Route is Json { cameras as "views" }
 
 pub fn position(point: Point) -> Vector { Vector { x: F64(point.0), y: F64(point.1) } }
 
-pub fn camera_of(view: View) -> Camera {
-  Camera { size: Vector { x: view.1, y: view.2 }, zoom: view.3 }
+pub fn camera_of(stored: StoredCamera) -> Camera {
+  (_, width, height, zoom) = stored
+  Camera { size: Vector { x: width, y: height }, zoom }
 }
+
+pub fn first_tick_of(stored: StoredCamera) -> Size { stored.0 }
 
 fn nearest_point(at: Vector) -> Point {
   (
@@ -93,9 +97,9 @@ pub fn Recorder.new(animal: Animal, seed: u32, hand: Vector, time: F64) -> Recor
 // Records that the snow is seen through this camera from now on. A hand that's left off the screen
 // is held at its edge.
 pub fn Recorder.look_through(edit self, camera: Camera) {
-  tick = if @route.views.is_empty() { 0 } else { @route.points.size }
-  @route.views.retain(view => view.0 < tick)
-  @route.views.push((tick, camera.size.x, camera.size.y, camera.zoom))
+  tick = if @route.cameras.is_empty() { 0 } else { @route.points.size }
+  @route.cameras.retain(stored => first_tick_of(stored) < tick)
+  @route.cameras.push((tick, camera.size.x, camera.size.y, camera.zoom))
   @hand = camera.on_snow(camera.pixel_of(@hand))
 }
 

@@ -2,7 +2,7 @@
 // that were whole as they landed.
 import ./camera { Area, Disc }
 import ./gaits { Animal, Foot }
-import ./route { Route, camera_of, position }
+import ./route { Route, camera_of, first_tick_of, position }
 import ./trail { Print, Trail }
 import ./vector { Vector }
 
@@ -16,35 +16,35 @@ table sole_ends(animal: Animal, foot: Foot) -> ((F64, F64), (F64, F64)) {
   :hare   | _                         => ((-13.0, 1.8), (8.3, 5.7))
 }
 
-// An area for each view that the route was drawn in. If it has none, every print counts as whole.
+// An area for each of the route's cameras. If it has none, every print counts as whole.
 pub fn areas_of(route: Route, trail: Trail) -> List<Area> {
-  claim result.size == max(route.views.size, 1)
-  claim every i, view in route.views { result[i].seen_through == camera_of(view) }
+  claim result.size == max(route.cameras.size, 1)
+  claim every i, stored in route.cameras { result[i].camera == camera_of(stored) }
   claim every tick, point in route.points {
-    trail.ends_before(tick) or result[view_at(route, tick)].holds(Disc { at: position(point) })
+    trail.ends_before(tick)
+      or result[camera_index_at(route, tick)].holds(Disc { at: position(point) })
   }
 
   claim every print in trail.prints { keeps(result, route, print) }
 
-  var areas = route.views.map(view => Area { seen_through: camera_of(view) })
+  var areas = route.cameras.map(stored => Area { camera: camera_of(stored) })
   if areas.is_empty() { areas.push(Area {}) }
   spec empty = areas
   for tick, point in route.points {
-    invariant has_same_views(areas, empty) and holds_points(areas, route, trail, tick)
+    invariant has_same_cameras(areas, empty) and holds_points(areas, route, trail, tick)
 
     if trail.ends_before(tick) { break }
-    areas[view_at(route, tick)].take_in(Disc { at: position(point) })
+    areas[camera_index_at(route, tick)].take_in(Disc { at: position(point) })
   }
 
   for i, print in trail.prints {
-    invariant has_same_views(areas, empty) and holds_points(areas, route, trail, route.points.size)
+    invariant has_same_cameras(areas, empty)
+      and holds_points(areas, route, trail, route.points.size)
     invariant every earlier in trail.prints[..i] { keeps(areas, route, earlier) }
 
-    edit area = areas[view_at(route, print.step.tick)]
+    edit area = areas[camera_index_at(route, print.step.tick)]
     (heel, toe) = heel_and_toe(route.animal, print)
-    if area.seen_through is some(camera) and not (camera.shows(heel) and camera.shows(toe)) {
-      continue
-    }
+    if area.camera is some(camera) and not (camera.shows(heel) and camera.shows(toe)) { continue }
 
     area.take_in(heel)
     area.take_in(toe)
@@ -53,13 +53,13 @@ pub fn areas_of(route: Route, trail: Trail) -> List<Area> {
   areas
 }
 
-// Whether a print's area holds its sole, or else the view that it landed in cut that.
+// Whether a print's area holds its sole, or else the camera that it landed in front of cut that.
 spec fn keeps(areas: [Area], route: Route, print: Print) -> Bool {
-  index = view_at(route, print.step.tick)
+  index = camera_index_at(route, print.step.tick)
   area = areas.get(index) else return false
   (heel, toe) = heel_and_toe(route.animal, print)
-  was_cut = route.views.get(index) is some(view)
-    and not (camera_of(view).shows(heel) and camera_of(view).shows(toe))
+  was_cut = route.cameras.get(index) is some(stored)
+    and not (camera_of(stored).shows(heel) and camera_of(stored).shows(toe))
   was_cut or (area.holds(heel) and area.holds(toe))
 }
 
@@ -67,18 +67,17 @@ spec fn holds_points(areas: [Area], route: Route, trail: Trail, count: Int) -> B
   every tick in 0..count {
     trail.ends_before(tick)
       or (route.points.get(tick) is some(point)
-        and areas.get(view_at(route, tick)) is some(area)
+        and areas.get(camera_index_at(route, tick)) is some(area)
         and area.holds(Disc { at: position(point) }))
   }
 }
 
-spec fn has_same_views(areas: [Area], others: [Area]) -> Bool {
-  areas.size == others.size
-    and every i, area in areas { identical(area.seen_through, others[i].seen_through) }
+spec fn has_same_cameras(areas: [Area], others: [Area]) -> Bool {
+  areas.size == others.size and every i, area in areas { identical(area.camera, others[i].camera) }
 }
 
-fn view_at(route: Route, tick: Int) -> Int {
-  max(route.views.partition_point(view => view.0 <= tick) - 1, 0)
+fn camera_index_at(route: Route, tick: Int) -> Int {
+  max(route.cameras.partition_point(stored => first_tick_of(stored) <= tick) - 1, 0)
 }
 
 fn heel_and_toe(animal: Animal, print: Print) -> (Disc, Disc) {

@@ -8,7 +8,7 @@ import ./route { Point }
 test "an area takes in the whole route, on both sides of the middle" {
   // On so small a screen no print is whole.
   points: List<Point> = [(-300, 5), (10, 20), (200, -90)]
-  route = Route { animal: :dog, seed: 1, points, views: [(0, 1.0, 1.0, 1.0)] }
+  route = Route { animal: :dog, seed: 1, points, cameras: [(0, 1.0, 1.0, 1.0)] }
   expect areas_of(route, Trail.along(route)).map(it => it.reach) == [Vector { x: 300.0, y: 90.0 }]
 }
 

@@ -15,7 +15,7 @@ pub fn Stroke.new(animal: Animal, seed: u32, camera: Camera, hand: Vector, time:
   Stroke { recorder, trail: Trail.begin(recorder.route) }
 }
 
-// The camera can change during a stroke, if the window or the field does.
+// The camera can change during a stroke, if the window does.
 pub fn Stroke.look_through(edit self, camera: Camera) {
   claim identical(@trail, old @trail)
 

@@ -62,9 +62,9 @@ test "a pointer makes the same route whether or not there's time for frames" (
   expect busy.finish(time: time) == idle.finish(time: time)
 }
 
-test "a route keeps each view that some of it was drawn in" {
+test "a route keeps each camera that some of it was drawn in front of" {
   var stroke = Stroke(:dog, 1, phone, Vector {}, 0.0)
   stroke.move_to(Vector { x: 20.0 }, 50.0)
   for zoom in [0.5, 0.4] { stroke.look_through(Camera { ..phone, zoom }) }
-  expect stroke.finish().views == [(0, 371.0, 562.0, 0.62), (3, 371.0, 562.0, 0.4)]
+  expect stroke.finish().cameras == [(0, 371.0, 562.0, 0.62), (3, 371.0, 562.0, 0.4)]
 }

@@ -6,33 +6,35 @@ proof fn zoom_is_closest(size: Vector, trails: [List<Area>], index: Size) {
   claim is_closest(arrange(size, trails)[index].zoom, size, trails[index], trails)
 }
 
-proof fn one_camera_suits_a_view(camera: Camera, trails: [List<Area>], one: Int, other: Int) {
+proof fn one_camera_suits_a_drawing(camera: Camera, trails: [List<Area>], one: Int, other: Int) {
   require 0 <= one < trails.size and 0 <= other < trails.size
-  require share_one_view(trails[one], trails[other])
+  require share_one_camera(trails[one], trails[other])
   claim if are_ordinary(camera.size, trails) and suits(camera, trails[other], trails) {
     suits(camera, trails[one], trails)
   }
 
   if are_ordinary(camera.size, trails) {
-    a_view_has_one_company(trails[one], trails[other], trails)
+    a_camera_has_one_company(trails[one], trails[other], trails)
   }
 }
 
-proof fn a_view_has_one_company(one: List<Area>, other: List<Area>, trails: [List<Area>]) {
-  require not one.is_empty() and not other.is_empty() and share_one_view(one, other)
-  claim share_one_view(other, one)
-  claim every trail in trails { share_one_view(one, trail) == share_one_view(other, trail) }
+proof fn a_camera_has_one_company(one: List<Area>, other: List<Area>, trails: [List<Area>]) {
+  require not one.is_empty() and not other.is_empty() and share_one_camera(one, other)
+  claim share_one_camera(other, one)
+  claim every trail in trails {
+    share_one_camera(one, trail) == share_one_camera(other, trail)
+  }
 }
 
 spec fn is_closest(zoom: F64, size: Vector, trail: [Area], trails: [List<Area>]) -> Bool {
   zoom <= natural_zoom(size)
     and allows(trail, size, zoom)
     and every other in trails {
-      if share_one_view(trail, other) { allows(other, size, zoom) }
+      if share_one_camera(trail, other) { allows(other, size, zoom) }
     }
     and (zoom == natural_zoom(size)
       or needs(trail, size, zoom)
-      or any other in trails { share_one_view(trail, other) and needs(other, size, zoom) })
+      or any other in trails { share_one_camera(trail, other) and needs(other, size, zoom) })
 }
 
 spec fn allows(trail: [Area], size: Vector, zoom: F64) -> Bool {
