@@ -7,7 +7,8 @@ import ./rules/camera { Camera }
 import ./rules/field { Field }
 import ./rules/gaits { Animal }
 import ./rules/helpers { cameras_for }
-import ./rules/trail { Print, Trail }
+import ./rules/print { Print }
+import ./rules/trail { Trail }
 import ./rules/vector { Vector }
 
 pub fn snow() -> Text { css(".stage") }

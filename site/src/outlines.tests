@@ -5,7 +5,7 @@ import ./paint/relief { Relief, pixels_a_unit, relief_height, relief_width }
 import ./paint/soles { Sole, sole_of }
 import ./rules/camera { Camera }
 import ./rules/gaits { Animal }
-import ./rules/trail { Print }
+import ./rules/print { Print }
 import ./rules/vector { Vector }
 
 // A print is the mark of its sole, and then a rim and a graze, which fade into the snow.

@@ -5,28 +5,17 @@
   gap: 0.25rem;
 }
 
-button {
-  display: grid;
+.steps :global(button) {
   place-content: center;
-  justify-items: center;
   gap: 0.2rem;
   height: 3.5rem;
   padding: 0;
-  border-radius: 0.9rem;
   background: var(--dusk);
-  color: var(--frost);
-  font-size: 0.75rem;
   line-height: 1.1;
   touch-action: manipulation;
 }
 
-button:hover:enabled { background: #31487a }
-button:disabled { opacity: 0.35 }
-
-button :global(svg) {
-  width: 1.5rem;
-  height: 1.5rem;
-}
+.steps :global(button:hover:enabled) { background: #31487a }
 
 input {
   grid-area: slider;
@@ -39,14 +28,14 @@ input {
 @media (max-width: 62rem), (max-height: 31rem) {
   .steps { grid-template-columns: repeat(3, 2.5rem) 3.5rem }
 
-  button {
+  .steps :global(button) {
     gap: 0.1rem;
     height: 3rem;
     border-radius: 0.6rem;
     font-size: 0.68rem;
   }
 
-  button :global(svg) {
+  .steps :global(svg) {
     width: 1.15rem;
     height: 1.15rem;
   }
@@ -54,5 +43,5 @@ input {
 
 @media (max-width: 62rem) and (min-height: 31rem), (width < 40rem) {
   .steps { grid-template-columns: repeat(3, 2.75rem) 3.5rem }
-  button { height: 2.35rem }
+  .steps :global(button) { height: 2.35rem }
 }

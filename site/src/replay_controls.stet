@@ -1,5 +1,6 @@
 // The buttons and the slider that steer a replay, and end a trail where it's paused.
-import icons { Icon }
+import icons
+import ./icon_button { IconButton }
 import ./rules/steering { elapsed_ms, replay_ms }
 import ./scene
 
@@ -11,24 +12,24 @@ pub view ReplayControls() {
   length = replay_ms(scene.trails).to_int_clamped()
 
   <div class="steps" role="group" aria-label="Steer the replay">
-    <Control
+    <IconButton
       icon={icons.step_back}
       label="Back"
       disabled={scene.moment_behind is none}
       on.click={scene.back()}
     />
-    <Control
+    <IconButton
       icon={if scene.is_paused { icons.play } else { icons.pause }}
       label={if scene.is_paused { "Play" } else { "Pause" }}
       on.click={if scene.is_paused { scene.resume() } else { scene.pause() }}
     />
-    <Control
+    <IconButton
       icon={icons.step_forward}
       label="Next"
       disabled={scene.moment_ahead is none}
       on.click={scene.next()}
     />
-    <Control
+    <IconButton
       icon={icons.scissors}
       label="End here"
       disabled={scene.strides_to_keep is none}
@@ -45,8 +46,4 @@ pub view ReplayControls() {
     on.pointerdown={scene.pause()}
     on.input={scene.seek(F64(value))}
   />
-}
-
-view Control(icon: icons.Drawing, label: Str, ...button) {
-  <button class="plain" ...><Icon name={icon}/>{label}</button>
 }

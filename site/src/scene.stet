@@ -7,6 +7,7 @@ import ./rules/demo { demo_route }
 import ./rules/field { Field, is_damaged }
 import ./rules/gaits { Animal }
 import ./rules/playback { Playhead, portions_at }
+import ./rules/print { Print }
 import ./rules/reading { Sign, signs_beside, signs_shown }
 import ./rules/route { patience_ms }
 import ./rules/sight { areas_of }
@@ -14,7 +15,7 @@ import ./rules/steering {
   moment_at, newest_footfall, next_footfall, prints_of, step_back, strides_kept,
 }
 import ./rules/stroke { Stroke }
-import ./rules/trail { Print, Trail, lag_ms, shortened }
+import ./rules/trail { Trail, lag_ms, shortened }
 import ./rules/vector { Vector }
 import ./sound
 
@@ -50,8 +51,8 @@ pub var animal = Animal.dog
 pub var playhead: Playhead? = none
 pub var replay: Replay? = none
 
-// The areas of the trails that strokes have snowed over since the window last changed.
-pub var snowed_over = List<List<Area>>()
+// The areas of the trails that a full field has dropped since the window last changed.
+pub var dropped = List<List<Area>>()
 
 var is_held = false
 var drawing: Drawing? = none
@@ -190,7 +191,7 @@ pub fn end_stroke(time: F64? = none) {
   areas = @finished_areas
   lost = @field.change(it => it.add(route))
   if lost > 0 {
-    @snowed_over.extend(areas[..lost])
+    @dropped.extend(areas[..lost])
     toasts.show("The field is full, so snow has covered the oldest prints.")
   }
 
@@ -201,7 +202,7 @@ pub fn end_stroke(time: F64? = none) {
   follow_newest_trail()
 }
 
-pub fn forget_snowed_over() { @snowed_over = [] }
+pub fn forget_dropped() { @dropped = [] }
 
 pub fn undo() {
   stop()
@@ -274,7 +275,7 @@ pub fn stop() {
 // Undo or Redo would now wipe out the other tab's trails, so they start over.
 fn follow_other_tab() {
   @history.clear()
-  forget_snowed_over()
+  forget_dropped()
   end_demo()
   if @drawing is none { stop() } else { follow_newest_trail() }
   report_damage()

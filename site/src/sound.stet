@@ -3,7 +3,7 @@ import browser
 import storage
 import ./rules/gaits { Animal }
 import ./rules/noise { chance, wobble }
-import ./rules/trail { Print }
+import ./rules/print { Print }
 
 const sample_rate = 44_100
 const crunch_samples = 7000

@@ -10,8 +10,8 @@ import ./paint/tracks { Tracks }
 import ./paint/trees { Trees, firs_over }
 import ./rules/arrangement { arrange }
 import ./rules/camera { Camera, usual_size }
-import ./rules/framing { print_radius }
 import ./rules/playback { pixels_shown }
+import ./rules/print { print_radius }
 import ./rules/vector { Vector }
 import ./scene
 import ./signs { Signs }
@@ -40,7 +40,7 @@ pub live fresh_camera = Camera.fresh(@size, pixel_ratio: @pixel_ratio)
 pub live stroke_camera = Camera.fitting(@size, scene.stroke_areas, pixel_ratio: @pixel_ratio)
 
 pub live finished_cameras =
-  arrange(@size, scene.finished_areas, snowed_over: scene.snowed_over, pixel_ratio: @pixel_ratio)
+  arrange(@size, scene.finished_areas, dropped: scene.dropped, pixel_ratio: @pixel_ratio)
 
 // The camera that each trail is seen through. The last is for a stroke or the demo, if there is
 // one.
@@ -97,7 +97,7 @@ task keep_stroke_in_view {
 task free_room_on_resizing {
   restart on @size
 
-  scene.forget_snowed_over()
+  scene.forget_dropped()
 }
 
 task paint_backdrop {
@@ -160,7 +160,7 @@ task paint_air {
 }
 
 // This copies the prints and fades the copy, so the real ones can be cleared at once.
-pub action snow_over_prints() {
+pub action play_snowfall() {
   restart if running
 
   if prefers_stillness() { return }
@@ -226,7 +226,7 @@ pub view Stage() {
     for name in layer_names { <canvas id={name}></canvas> }
     <Rings/>
     <Signs/>
-    if scene.is_blank and not snow_over_prints.running { <Invitation/> }
+    if scene.is_blank and not play_snowfall.running { <Invitation/> }
   </div>
 }
 

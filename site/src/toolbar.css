@@ -4,35 +4,23 @@
   gap: 0.15rem;
 }
 
-button {
-  display: grid;
-  justify-items: center;
+.tools :global(button) {
   gap: 0.3rem;
   min-width: 3.5rem;
   padding: 0.55rem 0.4rem 0.4rem;
-  border-radius: 0.9rem;
-  color: var(--frost);
-  font-size: 0.75rem;
   white-space: nowrap;
 }
 
-button:hover:enabled { background: var(--dusk) }
-button.playing:enabled { background: #c93a33 }
+.tools :global(button:hover:enabled) { background: var(--dusk) }
+.tools :global(button.playing:enabled) { background: #c93a33 }
 
-button.lit:enabled {
+.tools :global(button.lit:enabled) {
   background: var(--frost);
   color: var(--night);
 }
 
-button:disabled { opacity: 0.35 }
-
-button :global(svg) {
-  width: 1.5rem;
-  height: 1.5rem;
-}
-
 @media (max-width: 70rem) {
-  button { min-width: 2.75rem }
+  .tools :global(button) { min-width: 2.75rem }
 }
 
 @media (max-width: 56rem) and (min-height: 31rem), (width < 34rem) {
@@ -41,32 +29,32 @@ button :global(svg) {
     gap: 0;
   }
 
-  button { flex: auto }
+  .tools :global(button) { flex: auto }
 }
 
 @media (max-width: 30rem), (max-height: 31rem) {
   .tools { gap: 0 }
 
-  button {
+  .tools :global(button) {
     gap: 0.15rem;
     min-width: 2.25rem;
     padding: 0.35rem 0.2rem 0.25rem;
     font-size: 0.68rem;
   }
 
-  button :global(svg) {
+  .tools :global(svg) {
     width: 1.3rem;
     height: 1.3rem;
   }
 }
 
 @media (max-width: 24rem), (max-width: 44rem) and (max-height: 31rem) {
-  button { padding-inline: 0.1rem }
+  .tools :global(button) { padding-inline: 0.1rem }
 }
 
 /* Eight tools fit here only if the longest label takes two lines, in the height of one. */
 @media (max-width: 22rem), (max-width: 44rem) and (max-height: 31rem) {
-  button.two-words {
+  .tools :global(button.two-words) {
     width: 2.25rem;
     padding-block: 0.2rem 0;
     gap: 0;
@@ -77,7 +65,7 @@ button :global(svg) {
 }
 
 @media (max-width: 22rem) {
-  button {
+  .tools :global(button) {
     padding-inline: 0;
     letter-spacing: -0.04em;
   }

@@ -1,7 +1,8 @@
 // The buttons that act on the whole field.
 import browser
-import icons { Icon }
+import icons
 import widgets/toasts
+import ./icon_button { IconButton }
 import ./paint/postcard { postcard }
 import ./scene
 import ./sound
@@ -11,29 +12,39 @@ pub view Toolbar() {
   <div class="tools">
     <ReplayTool how={:full_speed} icon={icons.play} label="Replay"/>
     <ReplayTool how={:slow_motion} icon={icons.turtle} label="Slow-mo"/>
-    <Tool icon={icons.undo_2} label="Undo" disabled={not scene.can_undo} on.click={scene.undo()}/>
-    <Tool icon={icons.redo_2} label="Redo" disabled={not scene.can_redo} on.click={scene.redo()}/>
-    <Tool
+    <IconButton
+      icon={icons.undo_2}
+      label="Undo"
+      disabled={not scene.can_undo}
+      on.click={scene.undo()}
+    />
+    <IconButton
+      icon={icons.redo_2}
+      label="Redo"
+      disabled={not scene.can_redo}
+      on.click={scene.redo()}
+    />
+    <IconButton
       icon={icons.snowflake}
       label="Fresh snow"
       class="two-words"
       disabled={scene.is_empty}
       on.click={let_it_snow()}
     />
-    <Tool
+    <IconButton
       icon={icons.download}
       label="Save"
       disabled={scene.is_empty}
       on.click={await save_picture()}
     />
-    <Tool
+    <IconButton
       icon={icons.search}
       label="Clues"
       class.lit={scene.has_clues}
       aria-pressed={scene.has_clues}
       on.click={scene.toggle_clues()}
     />
-    <Tool
+    <IconButton
       icon={if sound.is_on { icons.volume_2 } else { icons.volume_x }}
       label="Sound"
       aria-pressed={sound.is_on}
@@ -43,7 +54,7 @@ pub view Toolbar() {
 }
 
 fn let_it_snow() {
-  stage.snow_over_prints()
+  stage.play_snowfall()
   scene.clear()
 }
 
@@ -65,15 +76,11 @@ fn save_picture() {
 view ReplayTool(how: scene.Replay, icon: icons.Drawing, label: Str) {
   live is_playing = scene.replay == how
 
-  <Tool
+  <IconButton
     icon={if @is_playing { icons.square } else { icon }}
     label={if @is_playing { "Stop" } else { label }}
     class.playing={@is_playing}
     disabled={scene.is_empty}
     on.click={if @is_playing { scene.stop() } else { scene.play(how) }}
   />
-}
-
-view Tool(icon: icons.Drawing, label: Str, ...button) {
-  <button class="plain" ...><Icon name={icon}/>{label}</button>
 }

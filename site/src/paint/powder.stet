@@ -2,8 +2,9 @@
 import browser
 import ../rules/noise { chance, wobble }
 import ../rules/playback { settling_ms }
+import ../rules/print { Print }
 import ../rules/stride { powder_grains }
-import ../rules/trail { Print, Trail }
+import ../rules/trail { Trail }
 import ../rules/vector { Vector }
 import ./canvas { Pen, add_disc }
 import ./color { toward_sun }

@@ -2,7 +2,7 @@
 import browser
 import math { tau }
 import ../rules/gaits { Animal }
-import ../rules/trail { Print }
+import ../rules/print { Print }
 import ../rules/vector { Vector }
 import ./canvas { Pen, picture }
 import ./color { toward_sun }

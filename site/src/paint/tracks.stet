@@ -4,7 +4,8 @@ import ../rules/board { Shape }
 import ../rules/camera { Camera }
 import ../rules/gaits { Animal }
 import ../rules/playback { Portion, only_adds }
-import ../rules/trail { Print, Trail }
+import ../rules/print { Print }
+import ../rules/trail { Trail }
 import ../rules/vector { Vector }
 import ./canvas { Pen, aim, fit, spare_pen, spare_pen_for }
 import ./powder { paint_crumbs }

@@ -2,8 +2,8 @@
 import browser
 import math { tau }
 import ../rules/camera { Camera }
-import ../rules/framing { print_radius }
 import ../rules/noise { chance, wobble }
+import ../rules/print { print_radius }
 import ../rules/vector { Vector }
 import ./canvas { Pen, add_disc, add_line, cover, fit, spare_pen_for, wipe }
 import ./color { toward_sun }

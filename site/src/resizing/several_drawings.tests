@@ -225,7 +225,7 @@ fn long_stand(x: Coordinate) -> Frozen<Route> {
   Frozen.of(Route { animal: :person, seed: u32(x), points, cameras: [(0, 776.0, 270.0, 0.62)] })
 }
 
-test "a stroke that snows over the oldest trail moves none of the rest, until the window changes" {
+test "a stroke that drops the oldest trail moves none of the rest, until the window changes" {
   set_time_limit(300s)
   field = Field { routes: [600, 50, 100, 150, 200].map(x => long_stand(x)) }
   tab = open_on(json.encode(field), width: 390, height: 800)

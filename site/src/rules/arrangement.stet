@@ -1,17 +1,17 @@
 // Which trails back off together. Those that were drawn in front of one camera do, so a drawing
 // keeps its shape, and so do those that were stored without one. One whose camera changed goes
 // alone.
-import ./camera { Area, Camera, is_backed_off_for, is_ordinary, keeps_in, natural_zoom }
+import ./camera { Area, Camera, areas_are_in_range, is_backed_off_for, keeps_in, natural_zoom }
 import ./vector { Vector }
 
 part proofs/arrangement
 
 // Given the areas of each trail, the camera that it's seen through on snow of this size. Trails
-// that have been `snowed_over` keep their room, so that the rest hold still.
+// that a full field has `dropped` keep their room, so that the rest hold still.
 pub fn arrange(
   size: Vector,
   trails: [List<Area>],
-  snowed_over: [List<Area>] = [],
+  dropped: [List<Area>] = [],
   pixel_ratio: F64 = 1.0,
 ) -> List<Camera> {
   claim result.size == trails.size
@@ -19,11 +19,11 @@ pub fn arrange(
     identical(camera, Camera { size, zoom: camera.zoom, pixel_ratio })
   }
 
-  claim if are_ordinary(size, snowed_over + trails) {
-    every i, trail in trails { suits(result[i], trail, snowed_over + trails) }
+  claim if trails_are_in_range(size, dropped + trails) {
+    every i, trail in trails { suits(result[i], trail, dropped + trails) }
   }
 
-  everything = snowed_over + trails
+  everything = dropped + trails
   var cameras = List<Camera>()
   for i, trail in trails {
     invariant cameras.size == i
@@ -33,8 +33,8 @@ pub fn arrange(
       proof one_camera_suits_a_drawing(
         cameras[first],
         everything,
-        snowed_over.size + i,
-        snowed_over.size + first,
+        dropped.size + i,
+        dropped.size + first,
       )
       cameras.push(cameras[first])
     } else {
@@ -56,7 +56,7 @@ spec fn suits(camera: Camera, trail: [Area], trails: [List<Area>]) -> Bool {
       or any other in trails {
         share_one_camera(trail, other) and is_backed_off_for_any(camera, other)
       })
-    and is_closest(camera.zoom, camera.size, trail, trails)
+    and is_closest_for_drawing(camera.zoom, camera.size, trail, trails)
 }
 
 spec fn keeps_all_in(camera: Camera, trail: [Area]) -> Bool {
@@ -73,7 +73,7 @@ pub proof fn its_own_window_shows_a_trail_as_drawn(
   index: Size,
   seen: Camera,
 ) {
-  require are_ordinary(seen.size, trails) and seen.zoom <= natural_zoom(seen.size)
+  require trails_are_in_range(seen.size, trails) and seen.zoom <= natural_zoom(seen.size)
   require index < trails.size
   require every area in trails[index] { area.camera == seen }
   claim arrange(seen.size, trails)[index].zoom == seen.zoom
@@ -86,7 +86,7 @@ pub proof fn a_drawing_keeps_its_shape(
   other: Size,
   seen: Camera?,
 ) {
-  require are_ordinary(size, trails) and one < trails.size and other < trails.size
+  require trails_are_in_range(size, trails) and one < trails.size and other < trails.size
   require every area in trails[one] { area.camera == seen }
   require every area in trails[other] { area.camera == seen }
   claim arrange(size, trails)[one].zoom == arrange(size, trails)[other].zoom
@@ -104,9 +104,9 @@ pub proof fn drawing_moves_no_other_trail(
   lost: Size,
   index: Size,
 ) {
-  require are_ordinary(size, after) and lost <= index < after.size - 1
+  require trails_are_in_range(size, after) and lost <= index < after.size - 1
   require any area in after[after.size - 1] { area.camera?.size == size }
-  claim arrange(size, after[lost..], snowed_over: after[..lost])[index - lost].zoom
+  claim arrange(size, after[lost..], dropped: after[..lost])[index - lost].zoom
     == arrange(size, after[..after.size - 1])[index].zoom
 
   prove identical(after[..lost] + after[lost..], after)
@@ -121,14 +121,16 @@ pub proof fn drawing_moves_no_other_trail(
   }
 }
 
-spec fn are_ordinary(size: Vector, trails: [List<Area>]) -> Bool {
+spec fn trails_are_in_range(size: Vector, trails: [List<Area>]) -> Bool {
   trails.size <= Size.max_items()
-    and every trail in trails { not trail.is_empty() and is_ordinary(size, trail) }
+    and every trail in trails { not trail.is_empty() and areas_are_in_range(size, trail) }
 }
 
 fn camera_for(trail: [Area], trails: [List<Area>], size: Vector, pixel_ratio: F64) -> Camera {
   claim identical(result, Camera { size, zoom: result.zoom, pixel_ratio })
-  claim if is_ordinary(size, trail) and are_ordinary(size, trails) { suits(result, trail, trails) }
+  claim if areas_are_in_range(size, trail) and trails_are_in_range(size, trails) {
+    suits(result, trail, trails)
+  }
 
   company = trails.filter(other => share_one_camera(trail, other)).flat_map(other => other)
   Camera.fitting(size, trail + company, pixel_ratio: pixel_ratio)

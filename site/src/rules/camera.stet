@@ -46,31 +46,31 @@ pub fn Camera.fresh(size: Vector, pixel_ratio: F64 = 1.0) -> Camera {
 pub fn Camera.fitting(size: Vector, areas: [Area], pixel_ratio: F64 = 1.0) -> Camera {
   claim identical(result, Camera { size, zoom: result.zoom, pixel_ratio })
 
-  claim if is_ordinary(size, areas) {
+  claim if areas_are_in_range(size, areas) {
     every area in areas { keeps_in(result, area) }
   }
 
-  claim if is_ordinary(size, areas) and result.zoom != natural_zoom(size) {
+  claim if areas_are_in_range(size, areas) and result.zoom != natural_zoom(size) {
     result.zoom < natural_zoom(size) and any area in areas { is_backed_off_for(result, area) }
   }
 
-  claim if is_ordinary(size, areas) { is_closest(result.zoom, size, areas) }
+  claim if areas_are_in_range(size, areas) { is_closest_for_areas(result.zoom, size, areas) }
 
   var zoom = natural_zoom(size)
   for i, area in areas {
-    invariant if is_ordinary(size, areas) { is_closest(zoom, size, areas[..i]) }
+    invariant if areas_are_in_range(size, areas) { is_closest_for_areas(zoom, size, areas[..i]) }
 
     zoom = min(zoom, area.closest_zoom(size))
   }
 
   camera = Camera { size, zoom, pixel_ratio }
   prove every area in areas {
-    if is_ordinary(size, areas) {
+    if areas_are_in_range(size, areas) {
       keeps_in(camera, area)
         and if zoom == area.closest_zoom(size) { is_backed_off_for(camera, area) }
     }
   } by {
-    if is_ordinary(size, areas) { closest_zoom_just_fits(camera, area) }
+    if areas_are_in_range(size, areas) { closest_zoom_just_fits(camera, area) }
   }
 
   camera
@@ -78,7 +78,7 @@ pub fn Camera.fitting(size: Vector, areas: [Area], pixel_ratio: F64 = 1.0) -> Ca
 
 // Whatever is drawn in front of a camera, and wherever it reaches, that camera needn't back off.
 pub proof fn drawing_never_backs_off(size: Vector, before: [Area], after: [Area]) {
-  require is_ordinary(size, before) and is_ordinary(size, after)
+  require areas_are_in_range(size, before) and areas_are_in_range(size, after)
   require every area in after {
     before.has(area) or area.camera == Camera.fitting(size, before)
   }
@@ -111,7 +111,7 @@ spec fn shows_all_that_showed(camera: Camera, area: Area) -> Bool {
 }
 
 // Whether the screen is at least 40 pixels each way, and no measure is over a million.
-pub spec fn is_ordinary(size: Vector, areas: [Area]) -> Bool {
+pub spec fn areas_are_in_range(size: Vector, areas: [Area]) -> Bool {
   40.0 <= size.x <= 1e6 and 40.0 <= size.y <= 1e6 and every area in areas {
     0.0 <= area.reach.x <= 1e6
       and 0.0 <= area.reach.y <= 1e6

@@ -44,7 +44,7 @@ pub proof fn a_stored_field_reads_back(field: Field) {
 // Even a tap takes the animal about a second to finish.
 fn ticks_of(route: Frozen<Route>) -> Int { route.points.size + 50 }
 
-// Adds a route, and gives how many of the oldest had to be snowed over to make room.
+// Adds a route, and gives how many of the oldest had to be dropped to make room.
 pub fn Field.add(edit self, route: Frozen<Route>) -> Size {
   claim result <= old @routes.size and @routes == (old @routes)[result..] + [route]
   claim if (old @routes).sum(ticks_of) + ticks_of(route) <= capacity_ticks { result == 0 }

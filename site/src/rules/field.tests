@@ -5,7 +5,7 @@ import ./trail { shortened }
 // With its first point and its finish, each of these takes up a tenth of the field.
 fn minute(seed: u32) -> Frozen<Route> { Frozen.of(straight_route(:dog, [(10, 2949)], seed: seed)) }
 
-test "the oldest trail is snowed over only when the field is full" {
+test "the oldest trail is dropped only when the field is full" {
   var field = Field {}
   for seed in 0..10 { expect field.add(minute(u32(seed))) == 0 }
   expect field.add(minute(10)) == 1

@@ -1,10 +1,8 @@
 // How much of the snow the saved picture takes in.
 import ./camera { Camera }
-import ./trail { Print, Trail }
+import ./print { Print, print_radius }
+import ./trail { Trail }
 import ./vector { Vector }
-
-// No foot reaches this far from the middle of its print.
-pub const print_radius = 24.0
 
 // A foot lands beside its route, or behind where that begins, so a print can be off the screen.
 // These are the trails' cameras on the screen, all backed off alike until none is.
@@ -15,7 +13,7 @@ pub fn framing(screens: [Camera], trails: [Frozen<Trail>]) -> List<Camera> {
     identical(result[i], Camera { ..screen, zoom: result[i].zoom })
   }
 
-  claim if are_ordinary(screens, trails) {
+  claim if prints_are_in_range(screens, trails) {
     every i, trail in trails {
       every print in trail.prints { takes_in(result[i], print.pose.at) }
     }
@@ -23,12 +21,12 @@ pub fn framing(screens: [Camera], trails: [Frozen<Trail>]) -> List<Camera> {
 
   var scale = 1.0
   for i, trail in trails {
-    invariant if are_ordinary(screens, trails) {
+    invariant if prints_are_in_range(screens, trails) {
       1e-20 <= scale <= 1.0 and every t in 0..i { fits(screens[t], trails[t].prints, scale) }
     }
 
     for p, print in trail.prints {
-      invariant if are_ordinary(screens, trails) {
+      invariant if prints_are_in_range(screens, trails) {
         1e-20 <= scale <= 1.0
           and fits(screens[i], trail.prints[..p], scale)
           and every t in 0..i { fits(screens[t], trails[t].prints, scale) }
@@ -40,10 +38,14 @@ pub fn framing(screens: [Camera], trails: [Frozen<Trail>]) -> List<Camera> {
 
   prove every i, trail in trails {
     every print in trail.prints {
-      if are_ordinary(screens, trails) { takes_in(backed_off(screens[i], scale), print.pose.at) }
+      if prints_are_in_range(screens, trails) {
+        takes_in(backed_off(screens[i], scale), print.pose.at)
+      }
     }
   } by {
-    if are_ordinary(screens, trails) { backing_off_loses_nothing(screens[i], print.pose.at, scale) }
+    if prints_are_in_range(screens, trails) {
+      backing_off_loses_nothing(screens[i], print.pose.at, scale)
+    }
   }
 
   screens.map(screen => backed_off(screen, scale))
@@ -55,7 +57,7 @@ fn backed_off(screen: Camera, scale: F64) -> Camera {
 
 // How much of its zoom a camera can keep, and still see the whole of a print.
 fn fitting_scale(screen: Camera, at: Vector) -> F64 {
-  claim if is_ordinary(screen, at) { result >= 1e-20 }
+  claim if print_is_in_range(screen, at) { result >= 1e-20 }
 
   min(side_scale(screen.size.x, at.x, screen.zoom), side_scale(screen.size.y, at.y, screen.zoom))
 }
@@ -69,14 +71,14 @@ spec fn fits(screen: Camera, prints: [Print], scale: F64) -> Bool {
 }
 
 proof fn backing_off_loses_nothing(screen: Camera, at: Vector, scale: F64) {
-  require is_ordinary(screen, at), 1e-20 <= scale <= 1.0, scale <= fitting_scale(screen, at)
+  require print_is_in_range(screen, at), 1e-20 <= scale <= 1.0, scale <= fitting_scale(screen, at)
   claim takes_in(backed_off(screen, scale), at)
 
-  side_fits(screen.size.x, at.x, screen.zoom, scale)
-  side_fits(screen.size.y, at.y, screen.zoom, scale)
+  side_takes_in_print(screen.size.x, at.x, screen.zoom, scale)
+  side_takes_in_print(screen.size.y, at.y, screen.zoom, scale)
 }
 
-proof fn side_fits(length: F64, place: F64, zoom: F64, scale: F64) {
+proof fn side_takes_in_print(length: F64, place: F64, zoom: F64, scale: F64) {
   require 1.0 <= length <= 1e6, place.abs() <= 1e6, 1e-6 <= zoom <= 1e6
   require 1e-20 <= scale <= 1.0, scale <= side_scale(length, place, zoom)
   claim (place.abs() + 20.0) * (zoom * scale) <= length / 2.0
@@ -89,15 +91,15 @@ spec fn takes_in(camera: Camera, at: Vector) -> Bool {
     and (at.y.abs() + 20.0) * camera.zoom <= camera.size.y / 2.0
 }
 
-spec fn are_ordinary(screens: [Camera], trails: [Frozen<Trail>]) -> Bool {
+spec fn prints_are_in_range(screens: [Camera], trails: [Frozen<Trail>]) -> Bool {
   screens.size == trails.size and every i, trail in trails {
-    every print in trail.prints { is_ordinary(screens[i], print.pose.at) }
+    every print in trail.prints { print_is_in_range(screens[i], print.pose.at) }
   }
 }
 
 // Whether every size and place is a real number of up to a million, and the zoom a millionth or
 // more.
-spec fn is_ordinary(screen: Camera, at: Vector) -> Bool {
+spec fn print_is_in_range(screen: Camera, at: Vector) -> Bool {
   1.0 <= screen.size.x <= 1e6
     and 1.0 <= screen.size.y <= 1e6
     and 1e-6 <= screen.zoom <= 1e6

@@ -4,9 +4,10 @@ import ./board { Board, Shape }
 import ./camera { Camera, natural_zoom }
 import ./gaits { Animal, Foot, Gait, gait_name }
 import ./playback { Portion }
+import ./print { Print }
 import ./reading { Sign, place_in_stride }
 import ./stride { beats }
-import ./trail { Print, Trail }
+import ./trail { Trail }
 import ./vector { Vector }
 
 // This keeps a label out of the snow's rounded corners too.

@@ -2,8 +2,9 @@
 // that were whole as they landed.
 import ./camera { Area, Disc }
 import ./gaits { Animal, Foot }
+import ./print { Print }
 import ./route { Route, camera_of, first_tick_of, position }
-import ./trail { Print, Trail }
+import ./trail { Trail }
 import ./vector { Vector }
 
 // A sole's heel and toe, as discs that are just inside its outline, so that a print which looks

@@ -1,8 +1,9 @@
 // Finds the moments that a replay can be steered to. A footfall is the prints of one trail that
 // land at the same time, so it's known by the moment that it lands.
 import ./playback { Playhead, portions_at, settling_ms }
+import ./print { Print }
 import ./route { Route, Strides }
-import ./trail { Print, Trail, begins_with, shortened }
+import ./trail { Trail, begins_with, shortened }
 
 // Whether a print of trail number `trail` shows at this moment. Nothing else has a say.
 spec fn shows(now: Playhead, trail: Int, print: Print) -> Bool {

@@ -1,6 +1,7 @@
 import math { tau }
+import ./print { Print }
 import ./route { Coordinate, Point, Route }
-import ./trail { Print, Trail }
+import ./trail { Trail }
 import ./vector { Vector }
 
 test "a dog's stride grows within a gait, up to that gait's limit" {

@@ -3,8 +3,9 @@ import ./gaits { Animal, Gait }
 import ./hand { Hand, speed_after, speed_ticks }
 import ./noise { wobble }
 import ./path { Path, Pose }
+import ./print { Print }
 import ./route { Point, Route, Strides, position }
-import ./stepper { Step, Stepper, changes_gait, hold_ticks, tick_ms }
+import ./stepper { Stepper, changes_gait, hold_ticks, tick_ms }
 import ./stride { Placing, beats, standing_place, stride_length }
 import ./vector { Vector }
 
@@ -30,9 +31,6 @@ const shuffling_strides_a_tick = 1.0 / 36.0
 
 // The animal gets to a pause late, so it has to finish briskly to shuffle before the hand moves on.
 const finishing_strides_a_tick = 1.0 / 20.0
-
-// `time` is in milliseconds from when the animal set out. A scuff is made by treading on the spot.
-pub data Print { step: Step, pose: Pose, time: F64, speed: Size, is_scuff: Bool, seed: Int }
 
 // The animal is heading for `goal`, and `next_goals` are the places where the hand has been since.
 // In a trail that has been shortened, it stops after `last_tick`.

@@ -2,18 +2,18 @@
 part of arrangement
 
 proof fn zoom_is_closest(size: Vector, trails: [List<Area>], index: Size) {
-  require are_ordinary(size, trails) and index < trails.size
-  claim is_closest(arrange(size, trails)[index].zoom, size, trails[index], trails)
+  require trails_are_in_range(size, trails) and index < trails.size
+  claim is_closest_for_drawing(arrange(size, trails)[index].zoom, size, trails[index], trails)
 }
 
 proof fn one_camera_suits_a_drawing(camera: Camera, trails: [List<Area>], one: Int, other: Int) {
   require 0 <= one < trails.size and 0 <= other < trails.size
   require share_one_camera(trails[one], trails[other])
-  claim if are_ordinary(camera.size, trails) and suits(camera, trails[other], trails) {
+  claim if trails_are_in_range(camera.size, trails) and suits(camera, trails[other], trails) {
     suits(camera, trails[one], trails)
   }
 
-  if are_ordinary(camera.size, trails) {
+  if trails_are_in_range(camera.size, trails) {
     a_camera_has_one_company(trails[one], trails[other], trails)
   }
 }
@@ -26,7 +26,12 @@ proof fn a_camera_has_one_company(one: List<Area>, other: List<Area>, trails: [L
   }
 }
 
-spec fn is_closest(zoom: F64, size: Vector, trail: [Area], trails: [List<Area>]) -> Bool {
+spec fn is_closest_for_drawing(
+  zoom: F64,
+  size: Vector,
+  trail: [Area],
+  trails: [List<Area>],
+) -> Bool {
   zoom <= natural_zoom(size)
     and allows(trail, size, zoom)
     and every other in trails {
