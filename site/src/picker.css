@@ -32,34 +32,3 @@ svg {
   height: 2.25rem;
   fill: currentColor;
 }
-
-@media (max-width: 56rem) and (min-height: 31rem) {
-  .picker { justify-content: end }
-}
-
-@media (max-width: 30rem), (max-height: 31rem) {
-  .picker { gap: 0.25rem }
-
-  button {
-    padding: 0.25rem 0 0.15rem;
-    font-size: 0.72rem;
-  }
-
-  svg { height: 1.6rem }
-}
-
-/* In a small window the animals have a low row to themselves, with each name beside its picture. */
-@media (width < 34rem) and (max-height: 31rem) {
-  button {
-    display: flex;
-    flex: auto;
-    align-items: center;
-    justify-content: center;
-    width: auto;
-    height: 1.75rem;
-    padding: 0;
-    border-radius: 0.6rem;
-  }
-
-  svg { height: 1.35rem }
-}

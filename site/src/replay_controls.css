@@ -24,24 +24,3 @@ input {
   min-height: 0;
   margin: 0;
 }
-
-@media (max-width: 62rem), (max-height: 31rem) {
-  .steps { grid-template-columns: repeat(3, 2.5rem) 3.5rem }
-
-  .steps :global(button) {
-    gap: 0.1rem;
-    height: 3rem;
-    border-radius: 0.6rem;
-    font-size: 0.68rem;
-  }
-
-  .steps :global(svg) {
-    width: 1.15rem;
-    height: 1.15rem;
-  }
-}
-
-@media (max-width: 62rem) and (min-height: 31rem), (width < 40rem) {
-  .steps { grid-template-columns: repeat(3, 2.75rem) 3.5rem }
-  .steps :global(button) { height: 2.35rem }
-}

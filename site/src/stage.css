@@ -51,12 +51,6 @@ canvas {
 .invitation small { color: inherit }
 .invitation strong { font: italic 700 clamp(1.4rem, 3.2vw, 2.6rem) / 1.1 var(--font-heading) }
 
-@media (width < 34rem) and (max-height: 24rem) {
-  .invitation { width: 70% }
-  .invitation strong { font-size: 1.1rem }
-  .invitation span { display: none }
-}
-
-@media (hover: none), (max-height: 31rem) {
+@media (hover: none) {
   .invitation small { display: none }
 }
