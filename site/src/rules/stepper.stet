@@ -147,29 +147,37 @@ pub fn Stepper.step(edit self) -> Step {
     }
   }
 
-  tick = @speeds.size
-  beat = @beat()
-  if @is_flick {
-    if @steps.is_empty() {
-      @gait = :gallop
-      @changed_at = tick
-    }
-  } else if beat == 0 and tick - @changed_at >= hold_ticks {
-    recent = @speeds[tick - hold_ticks..]
-    gait = gait_after(@gait, recent)
-    since = @put_off_since else tick
-    can_wait = gait != @gait and tick - since < longest_wait_ticks
-    is_put_off = can_wait and is_passing_through(gait, recent)
-    @put_off_since = if is_put_off { since } else { none }
-    if gait != @gait and not is_put_off {
-      @gait = gait
-      @changed_at = tick
-    }
-  }
-
-  step = Step { foot: footfall_order(@animal, @gait)[beat], gait: @gait, tick }
+  Choice { gait, put_off_since } = @choose_gait()
+  step = Step { foot: footfall_order(@animal, gait)[@beat()], gait, tick: @speeds.size }
+  if gait != @gait { @changed_at = step.tick }
+  @gait = gait
+  @put_off_since = put_off_since
   @steps.push(step)
   step
+}
+
+// The next foot's gait, and if a change is being put off, the tick at which it first was.
+data Choice { gait: Gait, put_off_since: Size? = none }
+
+fn Stepper.choose_gait(self) -> Choice {
+  if @is_flick { return Choice { gait: :gallop } }
+
+  tick = @speeds.size
+  may_change = @beat() == 0 and tick - @changed_at >= hold_ticks
+  if not may_change { return Choice { gait: @gait, put_off_since: @put_off_since } }
+
+  recent = @speeds[tick - hold_ticks..]
+  gait = gait_after(@gait, recent)
+  if @puts_off(gait, recent) {
+    Choice { gait: @gait, put_off_since: @put_off_since else tick }
+  } else {
+    Choice { gait }
+  }
+}
+
+fn Stepper.puts_off(self, gait: Gait, recent: [Size]) -> Bool {
+  ticks_waited = if @put_off_since is some(since) { @speeds.size - since } else { 0 }
+  gait != @gait and ticks_waited < longest_wait_ticks and is_passing_through(gait, recent)
 }
 
 // Whether the gait is free to change at `tick`: `steps` end with a completed stride, and their last
