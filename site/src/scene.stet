@@ -10,12 +10,13 @@ import ./rules/playback { Playhead, portions_at }
 import ./rules/print { Print }
 import ./rules/reading { Sign, signs_beside, signs_shown }
 import ./rules/route { patience_ms }
+import ./rules/runner { lag_ms }
 import ./rules/sight { areas_of }
 import ./rules/steering {
   moment_at, newest_footfall, next_footfall, prints_of, step_back, strides_kept,
 }
 import ./rules/stroke { Stroke }
-import ./rules/trail { Trail, lag_ms, shortened }
+import ./rules/trail { Trail, shortened }
 import ./rules/vector { Vector }
 import ./sound
 
@@ -81,7 +82,7 @@ pub live finished_areas =
 pub live stroke_areas = @drawing?.stroke.areas() else List<Area>()
 
 pub live trails = if @drawing is some(drawing) {
-  @finished_trails + [Frozen.of(drawing.stroke.trail)]
+  @finished_trails + [Frozen.of(drawing.stroke.trail())]
 } else if @demo is some(demo) {
   [demo]
 } else {
@@ -242,7 +243,7 @@ pub fn next() {
   pause()
   footfall = @moment_ahead else return
   @playhead = footfall
-  walker = @trails[footfall.trail].animal()
+  walker = @trails[footfall.trail].animal
   for print in prints_of(footfall, @trails) { sound.play_footfall(walker, print) }
 }
 
@@ -318,7 +319,7 @@ fn sound_footfalls_since(before: Playhead) {
   if now.trail != before.trail { return }
   trail = @trails[now.trail]
   for print in trail.prints_between(before.time, now.time) {
-    sound.play_footfall(trail.animal(), print)
+    sound.play_footfall(trail.animal, print)
   }
 }
 
@@ -327,7 +328,7 @@ fn advance(before: Playhead, now: F64, ms: F64, has_backlog: Bool) {
     // Silence isn't a pause if it may only mean that reports are late, as the keys' always does.
     may_be_late = has_backlog or drawing.pointer == keyboard
     if may_be_late { drawing.stroke.play() } else { drawing.stroke.play_until(now) }
-    latest = drawing.stroke.trail.settled_until()
+    latest = drawing.stroke.runner.settled_until()
     @playhead = Playhead {
       ..before,
       time: (before.time + ms).clamp(latest - longest_reserve_ms, latest),

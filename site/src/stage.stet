@@ -154,9 +154,7 @@ task paint_air {
   paint_scarf(air, trail, now.time, scene.hand_lead_ms)
 
   // A foot lands under the scarf, which would hide the very print that's ringed.
-  if trail.prints_by(now.time) > 0 {
-    @tracks.show_through(air, trail.animal(), scene.ringed_prints)
-  }
+  if trail.prints_by(now.time) > 0 { @tracks.show_through(air, trail.animal, scene.ringed_prints) }
 }
 
 // This copies the prints and fades the copy, so the real ones can be cleared at once.

@@ -95,7 +95,7 @@ fn Tracks.paint_on(
       print = trail.prints[index]
       if within is some(patch) and not patch.overlaps(painted_area(camera, print)) { continue }
       paint_crumbs(pen, print)
-      @stamps.press(pen, trail.animal(), print)
+      @stamps.press(pen, trail.animal, print)
       count += 1
       if takes_snapshots and count == (@snapshots.size + 1) * spacing {
         @take_snapshot(pen, portions[..i] + [Portion { ..portion, count: index + 1 }])

@@ -65,7 +65,7 @@ fn Visit.draw(edit self, outlines: Outlines) {
       stroke.play_until(time)
     }
 
-    cameras.grow_by(stroke.trail.prints.size - cameras.size, camera)
+    cameras.grow_by(stroke.trail().prints.size - cameras.size, camera)
     expect Camera.fitting(@size, stroke.areas()) == camera
     match @dice.below(6) {
       0 => @resize()
@@ -75,7 +75,7 @@ fn Visit.draw(edit self, outlines: Outlines) {
 
     camera = Camera.fitting(@size, stroke.areas())
     stroke.look_through(camera)
-    so_far = Drawn { route: stroke.recorder.route, trail: stroke.trail, cameras, window: none }
+    so_far = Drawn { route: stroke.recorder.route, trail: stroke.trail(), cameras, window: none }
     expect_in_view(outlines, camera, [so_far])
   }
 
@@ -139,8 +139,8 @@ fn expect_in_view(outlines: Outlines, camera: Camera, drawn: [Drawn]) {
   for Drawn { trail, cameras, .. } in drawn {
     for i, print in trail.prints {
       for part in Part.all {
-        then = outlines.clearance(cameras[i], trail.animal(), print, part)
-        now = outlines.clearance(camera, trail.animal(), print, part)
+        then = outlines.clearance(cameras[i], trail.animal, print, part)
+        now = outlines.clearance(camera, trail.animal, print, part)
         if then >= 0.0 { expect now >= 0.0 }
 
         // A sole that has lost no more than 3 units of its outline may pass for whole.

@@ -13,19 +13,20 @@ part proofs/bursts
 // doesn't speed up into that gait. Only the ticks that led up to the print matter. A flick sets out
 // at a gallop whatever they were.
 pub proof fn a_brief_burst_starts_no_gait(trail: Trail, i: Size, burst: Int) {
-  require i < trail.prints.size and not (trail.stepper.is_flick and i == 0)
+  require i < trail.prints.size and not (trail.runner.stepper.is_flick and i == 0)
 
   spec step = trail.prints[i].step
 
   require every tick in max(step.tick - 19, 0)..step.tick {
-    burst <= tick < burst + 10 or own_speed(trail.hand.points, tick) <= F64(step.gait.starts_at - 1)
+    burst <= tick < burst + 10
+      or own_speed(trail.runner.hand.points, tick) <= F64(step.gait.starts_at - 1)
   }
 
-  claim step.gait.starts_at <= gait_before(trail.stepper.steps, i).starts_at
+  claim step.gait.starts_at <= gait_before(trail.runner.stepper.steps, i).starts_at
 
   if step.tick >= 15 {
-    averages_stay_within(trail.hand.points, step.tick - 15, step.gait.starts_at - 1)
-    averages_stay_within(trail.hand.points, step.tick - 1, step.gait.starts_at - 1)
+    averages_stay_within(trail.runner.hand.points, step.tick - 15, step.gait.starts_at - 1)
+    averages_stay_within(trail.runner.hand.points, step.tick - 1, step.gait.starts_at - 1)
   }
 }
 
@@ -34,17 +35,17 @@ pub proof fn a_brief_lull_ends_no_gait(trail: Trail, i: Size, lull: Int) {
   require i < trail.prints.size
 
   spec step = trail.prints[i].step
-  spec gait = gait_before(trail.stepper.steps, i)
+  spec gait = gait_before(trail.runner.stepper.steps, i)
 
   require every tick in max(step.tick - 19, 0)..step.tick {
-    lull <= tick < lull + 10 or own_speed(trail.hand.points, tick) >= F64(gait.keeps_to)
+    lull <= tick < lull + 10 or own_speed(trail.runner.hand.points, tick) >= F64(gait.keeps_to)
   }
 
   claim step.gait.starts_at >= gait.starts_at
 
   if step.tick >= 15 {
-    averages_stay_within(trail.hand.points, step.tick - 15, gait.keeps_to)
-    averages_stay_within(trail.hand.points, step.tick - 1, gait.keeps_to)
+    averages_stay_within(trail.runner.hand.points, step.tick - 15, gait.keeps_to)
+    averages_stay_within(trail.runner.hand.points, step.tick - 1, gait.keeps_to)
   }
 }
 

@@ -55,7 +55,7 @@ spec fn is_true(number: Number, trails: [Frozen<Trail>], portions: [Portion]) ->
   portion = portions.get(number.trail) else return false
   trail = trails.get(number.trail) else return false
   gait = trail.prints.get(number.print)?.step.gait else return false
-  earlier_beats = beats(trail.animal(), gait)[..number.print % trail.animal().foot_count]
+  earlier_beats = beats(trail.animal, gait)[..number.print % trail.animal.foot_count]
   number.print < portion.count
     and number.label.gait == gait
     and number.label.text == "{1 + earlier_beats.count(it => it.wait > 0)}"
@@ -81,7 +81,7 @@ pub fn lay_out(
   var ground = Ground(size, cameras, words)
   for i, portion in portions {
     for print in trails[i].prints[..portion.count] {
-      sole = print_shape(cameras[i], trails[i].animal(), print)
+      sole = print_shape(cameras[i], trails[i].animal, print)
       ground.prints.add(sole)
       ground.rims.add(Shape { ..sole, radius: sole.radius + rim * cameras[i].zoom })
     }
@@ -145,7 +145,7 @@ fn Ground.place_numbers(
   for trail, portion in reverse portions {
     invariant every number in numbers { is_true(number, trails, portions) }
 
-    animal = trails[trail].animal()
+    animal = trails[trail].animal
     for index in reverse 0..portion.count {
       invariant every number in numbers { is_true(number, trails, portions) }
 

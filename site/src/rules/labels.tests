@@ -31,7 +31,7 @@ fn all_signs(trails: [Frozen<Trail>]) -> List<Sign> {
 }
 
 fn print_shapes(camera: Camera, trails: [Frozen<Trail>]) -> List<Shape> {
-  trails.flat_map(trail => trail.prints.map(it => print_shape(camera, trail.animal(), it)))
+  trails.flat_map(trail => trail.prints.map(it => print_shape(camera, trail.animal, it)))
 }
 
 fn with_clues(camera: Camera, trails: [Frozen<Trail>]) -> Labels {
@@ -140,12 +140,12 @@ test "numbers are the strip's, never overlap or hide a numbered print, and take 
   var later = List<(Shape, Shape, Shape)>()
   for t, trail in reverse trails {
     for i, print in reverse trail.prints {
-      sole = print_shape(camera, trail.animal(), print)
+      sole = print_shape(camera, trail.animal, print)
       middle = Shape { ..sole, radius: sole.radius / 2.0 }
       is_hidden = later.any(((_, disc, _)) => disc.overlaps(middle))
       if numbers.first_where(it => it.trail == t and it.print == i) is some(number) {
         Label { text, gait, box } = number.label
-        place = foot_groups(trail.animal(), gait).find_where(it => it.has(print.step.foot))
+        place = foot_groups(trail.animal, gait).find_where(it => it.has(print.step.foot))
         expect gait == print.step.gait and text.to_int() == place.map(it => it + 1)
         expect is_whole(box, camera.size) and not is_hidden and fits(box, middle, later)
         expect (box.at - sole.at).length() < sole.radius + 30.0

@@ -35,7 +35,7 @@ pub fn reading_at(
   step = trail.prints[..trail.prints_by(playhead.time)].last()?.step
   first_gait = trail.prints.first()?.step.gait else :walk
   Reading {
-    animal: trail.animal(),
+    animal: trail.animal,
     gait: step?.gait else first_gait,
     foot: step?.foot,
     speed: trail.speed_at(playhead.time + hand_lead_ms),
@@ -71,7 +71,7 @@ pub fn print_count(
 ) -> Int {
   var count = 0
   for i, portion in portions {
-    if trails[i].animal() != animal { continue }
+    if trails[i].animal != animal { continue }
     count += trails[i].prints[..portion.count].count(print => print.step.gait == gait)
   }
 
@@ -90,7 +90,7 @@ pub fn signs_beside(trails: [Frozen<Trail>], index: Size, count: Size) -> List<S
     body = trail.path.pose_at(trail.distance_at(print.time))
     side = if signs.size % 2 == 0 { -1.0 } else { 1.0 }
     at = body.at + Vector.along(body.heading).turned_right() * (side * sign_distance)
-    signs.push(Sign { trail: index, animal: trail.animal(), gait: print.step.gait, at })
+    signs.push(Sign { trail: index, animal: trail.animal, gait: print.step.gait, at })
   }
 
   signs
@@ -107,7 +107,7 @@ pub fn signs_shown(trails: [Frozen<Trail>], portions: [Portion]) -> List<Sign> {
 pub fn who_was_here(trails: [Frozen<Trail>]) -> Text {
   var names = List<Text>()
   for trail in trails {
-    name = trail.animal().label.lower_ascii()
+    name = trail.animal.label.lower_ascii()
     if not names.has(name) { names.push(name) }
   }
 

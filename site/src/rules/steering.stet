@@ -3,7 +3,8 @@
 import ./playback { Playhead, portions_at, settling_ms }
 import ./print { Print }
 import ./route { Route, Strides }
-import ./trail { Trail, begins_with, shortened }
+import ./runner { begins_with }
+import ./trail { Trail, shortened }
 
 // Whether a print of trail number `trail` shows at this moment. Nothing else has a say.
 spec fn shows(now: Playhead, trail: Int, print: Print) -> Bool {
@@ -135,14 +136,14 @@ pub fn prints_of(footfall: Playhead, trails: [Frozen<Trail>]) -> [Print] {
 // How many strides a trail keeps if it's ended at this time. The one that's under way is completed,
 // as in any trail. It's none if that would take no print away, or leave none.
 pub fn strides_kept(trail: Trail, time: F64) -> Strides? {
-  spec stride = trail.animal().foot_count
+  spec stride = trail.animal.foot_count
   spec shown = trail.prints_by(time)
   claim if result is some(strides) { shown <= strides * stride < shown + stride }
   claim if trail.prints.size % stride == 0 {
     (result is none) == (shown == 0 or shown > trail.prints.size - stride)
   }
 
-  feet = trail.animal().foot_count
+  feet = trail.animal.foot_count
   strides = try Strides.of(trail.prints_by(time).ceil_div(feet))
   if strides * feet < trail.prints.size { strides } else { none }
 }

@@ -57,7 +57,7 @@ test "each step is one of the strip's footfalls, and Back undoes it" (
   for i in 1..steps.size {
     prints = prints_of(steps[i], trails)
     added.extend(prints)
-    groups = foot_groups(trails[steps[i].trail].animal(), prints[0].step.gait)
+    groups = foot_groups(trails[steps[i].trail].animal, prints[0].step.gait)
     expect groups.has(prints.map(print => print.step.foot))
     expect shown(steps[i], trails) == added.size and step_back(steps[i], trails) == steps[i - 1]
   }

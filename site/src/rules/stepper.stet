@@ -128,6 +128,7 @@ pub fn Stepper.read_speed(edit self, speed: Size) {
 pub fn Stepper.step(edit self) -> Step {
   claim @steps == old @steps + [result] and @speeds == old @speeds and @animal == old @animal
   claim result.tick == @speeds.size and @is_flick == old @is_flick
+  claim never panics
 
   // The animal does follow the hand. Once a stride is complete and the hand has kept to another
   // gait's speeds for long enough, that's the gait.

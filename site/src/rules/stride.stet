@@ -108,6 +108,8 @@ pub proof fn beats_fill_the_stride(animal: Animal, gait: Gait) {
 pub data Placing { behind: F64, right: F64 }
 
 pub fn standing_place(animal: Animal, foot: Foot) -> Placing {
+  claim 0.0 <= result.behind <= 100.0
+
   Build { length, width, .. } = build(animal)
   Placing {
     behind: if foot.is_hind { F64(length) } else { 0.0 },
@@ -116,6 +118,10 @@ pub fn standing_place(animal: Animal, foot: Foot) -> Placing {
 }
 
 pub fn Beat.moving_place(self, animal: Animal, foot: Foot, stride: Int) -> Placing {
+  proved require 0 <= stride <= 420
+  claim 0.0 <= result.behind <= 420.0
+  claim never panics
+
   Placing {
     behind: F64(@behind * stride) / 100.0,
     right: standing_place(animal, foot).right * F64(@spread) / 100.0,

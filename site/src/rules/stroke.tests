@@ -25,12 +25,12 @@ test "however events and frames are mixed, what was seen is what a replay shows"
     }
   }
 
-  (seen, kept) = (stroke.trail, Trail.along(stroke.finish()))
-  expect kept.animal() == animal and kept.seed == seed
+  (seen, kept) = (stroke.trail(), Trail.along(stroke.finish()))
+  expect kept.animal == animal and kept.seed == seed
   expect kept.prints[..seen.prints.size] == seen.prints
 
   // A foot that lands just where two ticks meet may belong to either.
-  moment = seen.settled_until() - 0.001
+  moment = stroke.runner.settled_until() - 0.001
   expect kept.prints_by(moment) == seen.prints_by(moment)
 
   // That's 5 units for a tremble, 0.71 for rounding, and 1 that the animal may stop short.

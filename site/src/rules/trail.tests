@@ -1,7 +1,8 @@
 import math { tau }
-import ./gaits { Foot }
+import ./gaits { Foot, Gait }
 import ./helpers { Move, drawn_route, straight_route }
 import ./route { Coordinate, Point, Recorder }
+import ./vector { Vector }
 
 fn trail_of(animal: Animal, legs: [(Int, Int)]) -> Trail {
   Trail.along(straight_route(animal, legs))
@@ -151,7 +152,7 @@ fn drawn(animal: Animal, moves: [Move]) -> Trail { Trail.along(drawn_route(anima
 data Ground { gait: Gait, from: F64, to: F64 }
 
 fn strides_of(trail: Trail) -> List<Ground> {
-  feet = trail.animal().foot_count
+  feet = trail.animal.foot_count
   List.filled_by(trail.prints.size / feet, i => Ground {
     gait: trail.prints[i * feet].step.gait,
     from: trail.prints[i * feet].pose.at.x,
@@ -452,7 +453,7 @@ test "the prints that appear while drawing are the ones that are kept" (
   moves: List<(i8, i8, u8)>,
 ) {
   route = scribble(animal, moves)
-  var growing = Trail.begin(route)
+  var growing = Runner.begin(route)
   for size in 1..=route.points.size by 7 {
     growing.catch_up(Route { ..route, points: route.points[..size] })
   }

@@ -1,7 +1,7 @@
-// The lemmas behind the claims in trail.stet.
-part of trail
+// The lemmas behind the claims in runner.stet.
+part of runner
 
-proof fn drawing_only_adds_prints(start: Trail, points: [Point], count: Int) {
+proof fn drawing_only_adds_prints(start: Runner, points: [Point], count: Int) {
   require 0 <= count <= points.size
   claim if led_along(start, points) is some(later)
       and led_along(start, points[..count]) is some(earlier) {
@@ -11,15 +11,6 @@ proof fn drawing_only_adds_prints(start: Trail, points: [Point], count: Int) {
   if count < points.size {
     drawing_only_adds_prints(start, points[..points.size - 1], count)
   }
-}
-
-proof fn prints_are_in_time_order(trail: Trail, count: Int) {
-  require 0 <= count <= trail.prints.size
-  claim every later in 0..count {
-    every earlier in 0..later { trail.prints[earlier].time <= trail.prints[later].time }
-  }
-
-  if count > 0 { prints_are_in_time_order(trail, count - 1) }
 }
 
 // Rounding never takes a time out of its tick, or swaps two of them.
@@ -58,11 +49,11 @@ proof fn reachable_foot_lands_in_time(strides: F64, pace: F64, passed: F64) {
   hundredths_keep_order(passed, min(passed + strides / pace, 1.0))
 }
 
-// The rest shows that a trail finishes. That takes whole numbers that can only fall so far.
+// The rest shows that a runner finishes. That takes whole numbers that can only fall so far.
 
 // Once the hand is lifted, the animal uses up its goals, settles, and then treads out its stride.
 // Each of those outweighs all that come after it.
-spec fn Trail.work_left(self) -> Int {
+spec fn Runner.work_left(self) -> Int {
   claim result >= 0
 
   stride_left = @feet_left() * 200 + hundredths(@strides_until_step)
@@ -70,7 +61,7 @@ spec fn Trail.work_left(self) -> Int {
 }
 
 // To settle is to close the gap to the goal, and to stop beginning new strides there.
-spec fn Trail.settling_left(self) -> Int {
+spec fn Runner.settling_left(self) -> Int {
   claim 0 <= result <= 3_000_000_000
 
   gap_left(position(@goal) - @path.end())
@@ -78,11 +69,8 @@ spec fn Trail.settling_left(self) -> Int {
     + max(ticks_before_finishing - @goal_still_ticks, 0)
 }
 
-spec fn Trail.can_run_on(self) -> Bool {
-  @last_tick is none
-    and @next_goals.size <= lag_ticks
-    and lags_by(@prints, @next_goals.size)
-    and @will_take_first_step()
+spec fn Runner.can_run_on(self) -> Bool {
+  @next_goals.size <= lag_ticks and lags_by(@prints, @next_goals.size) and @will_take_first_step()
 }
 
 spec fn hundredths(part: F64) -> Int {
@@ -111,14 +99,14 @@ spec fn side_left(side: F64) -> Int {
   if side.abs() <= 0.5 { 0 } else { (side.abs() * 10_000.0).to_int_clamped(1, 1_000_000_000) }
 }
 
-spec fn Trail.feet_left(self) -> Int {
+spec fn Runner.feet_left(self) -> Int {
   claim 0 <= result <= 3
 
   if @stepper.beat() == 0 { 0 } else { @animal().foot_count - @stepper.beat() }
 }
 
 // Even for a hand that never moves, the first foot lands long before the animal comes to rest.
-spec fn Trail.will_take_first_step(self) -> Bool {
+spec fn Runner.will_take_first_step(self) -> Bool {
   ticks_treading = max(@hand.still_ticks - ticks_before_shuffling + 1, 0)
   @prints.size > 0 or ticks_treading + hundredths(@strides_until_step) <= 50
 }
