@@ -1,7 +1,7 @@
 // Footprints at Your Pace: a stroke becomes animal tracks, in a gait that follows the hand's speed.
 import widgets/shortcuts { Command, Listener }
 import widgets/toasts
-import ./arrow_keys
+import ./arrow_keys { MainWithArrowKeys }
 import ./gait_guide { GaitGuide }
 import ./picker { Picker }
 import ./scene
@@ -22,28 +22,21 @@ var listener = Listener()
 
 fn press_key(event: KeyEvent) {
   sound.wake()
-  time = arrow_keys.take_time(event)
-  arrow_keys.catch_up(time)
   match @listener.press(event, commands) {
     // A held key counts as one press, or it would run through trail after trail.
     some(:undo) => if not event.repeat { scene.undo() }
     some(:redo) => if not event.repeat { scene.redo() }
     some(:stop) => scene.stop()
-    none => arrow_keys.press(event, time)
+    none => {}
   }
 }
 
 view Page() {
-  <main
+  <MainWithArrowKeys
     class="dark"
-    on.mount={arrow_keys.keep_key_times()}
     on.pointerdown={sound.wake()}
-    on.pointerup={
-      sound.wake()
-      arrow_keys.catch_up(event.time_stamp)
-    }
+    on.pointerup={sound.wake()}
     on.keydown={press_key(event)}
-    on.keyup={arrow_keys.release(event)}
   >
     <header>
       <h1>"Footprints " <span>"at your pace"</span></h1>
@@ -53,5 +46,5 @@ view Page() {
     <Stage/>
     <GaitGuide/>
     <toasts.ToastList/>
-  </main>
+  </MainWithArrowKeys>
 }

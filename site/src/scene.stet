@@ -9,13 +9,14 @@ import ./rules/gaits { Animal }
 import ./rules/playback { Playhead, portions_at }
 import ./rules/print { Print }
 import ./rules/reading { Sign, signs_beside, signs_shown }
+import ./rules/rein { Rein }
 import ./rules/route { patience_ms }
 import ./rules/runner { lag_ms }
 import ./rules/sight { areas_of }
 import ./rules/steering {
   moment_at, newest_footfall, next_footfall, prints_of, step_back, strides_kept,
 }
-import ./rules/stroke { Stroke }
+import ./rules/stroke { Means, Stroke }
 import ./rules/trail { Trail, shortened }
 import ./rules/vector { Vector }
 import ./sound
@@ -34,17 +35,10 @@ const longest_reserve_ms = patience_ms + 20.0
 // A child needs this long to see a notice that comes unasked, and to read it.
 const notice_time = 10s
 
-// No real pointer has this id. The keys' stroke stays open for a while after they're let go, so it
-// has to give way to whatever is done next.
-pub const keyboard = -99
-
 pub table Replay | rate: F64 {
   full_speed     | 1.0
   slow_motion    | 0.25
 }
-
-// The stroke that's being drawn, and the pointer that's drawing it.
-data Drawing { pointer: Int, stroke: Stroke }
 
 pub var animal = Animal.dog
 
@@ -56,7 +50,7 @@ pub var replay: Replay? = none
 pub var dropped = List<List<Area>>()
 
 var is_held = false
-var drawing: Drawing? = none
+var drawing: Stroke? = none
 var is_past_demo = false
 var demo: Frozen<Trail>? = none
 var history = History<Field>.new(max_steps: 100)
@@ -79,10 +73,10 @@ pub live can_redo = @history.can_redo() and @drawing is none
 pub live finished_areas =
   List.filled_by(@finished_trails.size, i => areas_of(@field.value.routes[i], @finished_trails[i]))
 
-pub live stroke_areas = @drawing?.stroke.areas() else List<Area>()
+pub live stroke_areas = @drawing?.areas() else List<Area>()
 
 pub live trails = if @drawing is some(drawing) {
-  @finished_trails + [Frozen.of(drawing.stroke.trail())]
+  @finished_trails + [Frozen.of(drawing.trail())]
 } else if @demo is some(demo) {
   [demo]
 } else {
@@ -138,7 +132,7 @@ fn newest_signs() -> List<Sign> {
 pub fn toggle_clues() { @clues.set(not @has_clues) }
 
 pub fn choose(choice: Animal) {
-  lift(keyboard)
+  end_keys_stroke(none)
   @animal = choice
 }
 
@@ -155,39 +149,49 @@ fn end_demo() {
 fn new_seed() -> u32 { u32(Random.below(1 << 32)) }
 
 // One pointer draws at a time, so a second finger or a palm does nothing.
-pub fn begin_stroke(pointer: Int, camera: Camera, at: Vector, time: F64) {
-  lift(keyboard)
+pub fn begin_stroke(means: Means, camera: Camera, at: Vector, time: F64) {
+  end_keys_stroke(time)
   if @drawing is not none { return }
   end_demo()
   @replay = none
-  @drawing = Drawing { pointer, stroke: Stroke(@animal, new_seed(), camera, at, time) }
+  @drawing = Stroke(means, @animal, new_seed(), camera, at, time)
   @playhead = Playhead { trail: @finished_trails.size, time: -(lag_ms + patience_ms) }
 }
 
 pub fn move_stroke(pointer: Int, at: Vector, time: F64) {
-  if edit @drawing is some(drawing) and drawing.pointer == pointer {
-    drawing.stroke.move_to(at, time)
+  if edit @drawing is some(drawing) and drawing.means == :pointer(pointer) {
+    drawing.move_to(at, time)
   }
 }
 
 pub fn look_through(camera: Camera) {
-  if edit @drawing is some(drawing) { drawing.stroke.look_through(camera) }
+  if edit @drawing is some(drawing) { drawing.look_through(camera) }
 }
 
-pub fn is_drawing_with(pointer: Int) -> Bool { @drawing?.pointer == pointer }
+pub fn begin_with_keys(pull: Vector, camera: Camera, time: F64) {
+  if @drawing is not none { return }
+  rein = Rein(pull, camera.extent(), time)
+  begin_stroke(:keys(rein), camera, rein.at, time)
+}
 
-pub fn lift(pointer: Int, time: F64? = none) {
-  if is_drawing_with(pointer) { end_stroke(time: time) }
+pub fn steer(pull: Vector, time: F64) {
+  if edit @drawing is some(drawing) { drawing.steer(pull, time) }
+  if @drawing is some(drawing) and drawing.is_abandoned() { end_stroke() }
+}
+
+pub fn lift(pointer: Int, time: F64) {
+  if @drawing?.means == :pointer(pointer) { end_stroke(time: time) }
+}
+
+// The keys' stroke stays open for a while after they're let go, so it gives way to what comes next.
+fn end_keys_stroke(time: F64?) {
+  if @drawing?.means is some(:keys(_)) { end_stroke(time: time) }
 }
 
 // The playhead carries on, so the animal is seen to finish its stride.
 pub fn end_stroke(time: F64? = none) {
-  ended = @drawing.take() else return
-
-  // The keys' route is up to date, and one more point would read as if they had slowed down.
-  stroke = ended.stroke
-  route =
-    Frozen.of(if ended.pointer == keyboard { stroke.route() } else { stroke.finish(time: time) })
+  var stroke = @drawing.take() else return
+  route = Frozen.of(stroke.finish(time: time))
   @history.record(@field.value)
   areas = @finished_areas
   lost = @field.change(it => it.add(route))
@@ -325,10 +329,8 @@ fn sound_footfalls_since(before: Playhead) {
 
 fn advance(before: Playhead, now: F64, ms: F64, has_backlog: Bool) {
   if edit @drawing is some(drawing) {
-    // Silence isn't a pause if it may only mean that reports are late, as the keys' always does.
-    may_be_late = has_backlog or drawing.pointer == keyboard
-    if may_be_late { drawing.stroke.play() } else { drawing.stroke.play_until(now) }
-    latest = drawing.stroke.runner.settled_until()
+    drawing.play_until(now, has_backlog: has_backlog)
+    latest = drawing.runner.settled_until()
     @playhead = Playhead {
       ..before,
       time: (before.time + ms).clamp(latest - longest_reserve_ms, latest),
@@ -338,7 +340,9 @@ fn advance(before: Playhead, now: F64, ms: F64, has_backlog: Bool) {
     if @playhead is none { stop() }
   }
 
-  if @drawing is some(drawing) and drawing.stroke.recorder.is_full() { end_stroke() }
+  if @drawing is some(drawing) and (drawing.is_abandoned() or drawing.recorder.is_full()) {
+    end_stroke()
+  }
 }
 
 // A button that's let go in another window is never reported.

@@ -1,6 +1,5 @@
 // The field of snow, as a stack of canvases.
 import browser
-import ./arrow_keys
 import ./paint/canvas { Pen, aim, fit, cover, pen_of, spare_pen_for, wipe }
 import ./paint/powder { paint_flying_powder }
 import ./paint/scarf { paint_scarf }
@@ -211,15 +210,19 @@ pub view Stage() {
     }
     on.pointerdown={
       if event.button == 0 {
-        arrow_keys.catch_up(event.time_stamp)
-        scene.begin_stroke(event.id, @fresh_camera, on_snow(@fresh_camera, event), event.time_stamp)
+        scene.begin_stroke(
+          :pointer(event.id),
+          @fresh_camera,
+          on_snow(@fresh_camera, event),
+          event.time_stamp,
+        )
       }
     }
     on.pointermove={follow_pointer(event)}
     // A pause is a long press, which mustn't bring up the browser's menu.
     on.contextmenu={event.prevent_default()}
-    on.pointerup={scene.lift(event.id, time: event.time_stamp)}
-    on.pointercancel={scene.lift(event.id, time: event.time_stamp)}
+    on.pointerup={scene.lift(event.id, event.time_stamp)}
+    on.pointercancel={scene.lift(event.id, event.time_stamp)}
   >
     for name in layer_names { <canvas id={name}></canvas> }
     <Rings/>

@@ -56,7 +56,8 @@ fn Visit.anywhere_along(edit self, length: F64) -> F64 {
 fn Visit.draw(edit self, outlines: Outlines) {
   var hand = @any_pixel(), time = 0.0, camera = Camera.fresh(@size), cameras = List<Camera>()
   animal = Animal.all[@dice.below(4)]
-  var stroke = Stroke(animal, u32(@dice.below(1000)), camera, camera.on_snow(hand), time)
+  var stroke =
+    Stroke(:pointer(1), animal, u32(@dice.below(1000)), camera, camera.on_snow(hand), time)
   for _ in 0..2 {
     (goal, speed) = (@any_pixel(), 1.0 + 20.0 * @dice.float())
     for _ in 0..@dice.below(60) {
@@ -210,7 +211,7 @@ test "a trail that a turn of the phone leaves at the edge has room for every num
   camera = Camera.fresh(size)
   start = camera.on_snow(Vector { x: from.0, y: from.1 })
   end = camera.on_snow(Vector { x: to.0, y: to.1 })
-  var stroke = Stroke(animal, seed, camera, start, 0.0)
+  var stroke = Stroke(:pointer(1), animal, seed, camera, start, 0.0)
   for i in 1..=100 {
     stroke.move_to(start.toward(end, F64(i) / 100.0), ms * F64(i) / 100.0)
   }

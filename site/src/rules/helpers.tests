@@ -23,7 +23,7 @@ pub fn slow_route(animal: Animal, size: Vector, from: (F64, F64), to: (F64, F64)
   camera = Camera.fresh(size)
   (start, end) = (Vector { x: from.0, y: from.1 }, Vector { x: to.0, y: to.1 })
   ms = 10.0 * (end - start).length()
-  var stroke = Stroke(animal, u32(Int(animal)), camera, camera.on_snow(start), 0.0)
+  var stroke = Stroke(:pointer(1), animal, u32(Int(animal)), camera, camera.on_snow(start), 0.0)
   for i in 1..=200 {
     part = F64(i) / 200.0
     stroke.move_to(camera.on_snow(start.toward(end, part)), ms * part)
