@@ -2,7 +2,6 @@
 import browser
 import ./rules/vector { Vector }
 import ./scene
-import ./stage
 
 var held = Set<Text>()
 
@@ -42,7 +41,7 @@ fn press(event: KeyEvent) {
     if event.key == "ArrowRight" { scene.next() }
     if event.key == "ArrowLeft" { scene.back() }
   } else if not event.repeat {
-    scene.begin_with_keys(@pull, stage.fresh_camera, time)
+    scene.begin_with_keys(@pull, time)
   }
 }
 

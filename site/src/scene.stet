@@ -20,6 +20,7 @@ import ./rules/stroke { Means, Stroke }
 import ./rules/trail { Trail, shortened }
 import ./rules/vector { Vector }
 import ./sound
+import ./state/screen
 
 // A hidden tab gets no frames, so a longer gap between two of them counts as this much.
 const longest_frame_ms = 100.0
@@ -64,7 +65,7 @@ pub live has_clues = @clues.value
 pub live finished_trails = @field.value.routes.map(route => Frozen.of(Trail.along(route.value)))
 pub live is_empty = @field.value.routes.is_empty()
 pub live is_blank = @is_empty and @drawing is none
-pub live wants_demo = @is_blank and not @is_past_demo
+live wants_demo = @is_blank and not @is_past_demo
 pub live can_undo = @history.can_undo()
 pub live can_redo = @history.can_redo() and @drawing is none
 
@@ -136,9 +137,12 @@ pub fn choose(choice: Animal) {
   @animal = choice
 }
 
-pub fn show_demo(extent_of_snow: Vector, is_animated: Bool = true) {
-  @demo = Frozen.of(Trail.along(demo_route(@animal, new_seed(), extent_of_snow)))
-  @playhead = if is_animated { Playhead {} } else { none }
+task play_demo {
+  run while screen.is_measured and @wants_demo
+  restart on screen.fresh_camera, @animal
+
+  @demo = Frozen.of(Trail.along(demo_route(@animal, new_seed(), screen.fresh_camera.extent())))
+  @playhead = if screen.prefers_stillness() { none } else { Playhead {} }
 }
 
 fn end_demo() {
@@ -149,12 +153,12 @@ fn end_demo() {
 fn new_seed() -> u32 { u32(Random.below(1 << 32)) }
 
 // One pointer draws at a time, so a second finger or a palm does nothing.
-pub fn begin_stroke(means: Means, camera: Camera, at: Vector, time: F64) {
+pub fn begin_stroke(means: Means, at: Vector, time: F64) {
   end_keys_stroke(time)
   if @drawing is not none { return }
   end_demo()
   @replay = none
-  @drawing = Stroke(means, @animal, new_seed(), camera, at, time)
+  @drawing = Stroke(means, @animal, new_seed(), screen.fresh_camera, at, time)
   @playhead = Playhead { trail: @finished_trails.size, time: -(lag_ms + patience_ms) }
 }
 
@@ -168,10 +172,10 @@ pub fn look_through(camera: Camera) {
   if edit @drawing is some(drawing) { drawing.look_through(camera) }
 }
 
-pub fn begin_with_keys(pull: Vector, camera: Camera, time: F64) {
+pub fn begin_with_keys(pull: Vector, time: F64) {
   if @drawing is not none { return }
-  rein = Rein(pull, camera.extent(), time)
-  begin_stroke(:keys(rein), camera, rein.at, time)
+  rein = Rein(pull, screen.fresh_camera.extent(), time)
+  begin_stroke(:keys(rein), rein.at, time)
 }
 
 pub fn steer(pull: Vector, time: F64) {

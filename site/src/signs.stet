@@ -4,18 +4,19 @@ import ./rules/board { Shape }
 import ./rules/labels { Label, Labels, lay_out }
 import ./rules/vector { Vector }
 import ./scene
-import ./stage
+import ./state/cameras
+import ./state/screen
 
 pub view Signs() {
   var labels = Labels {}
 
   // A live value would be worked out at every frame of a stroke, and not just as a print lands.
   task find_room {
-    restart on stage.size, stage.cameras, scene.portions, scene.signs, scene.has_clues
+    restart on screen.size, cameras.of_trails, scene.portions, scene.signs, scene.has_clues
 
     @labels = lay_out(
-      stage.size,
-      stage.cameras,
+      screen.size,
+      cameras.of_trails,
       scene.trails,
       scene.portions,
       scene.signs,
@@ -39,7 +40,7 @@ pub view Signs() {
 fn invitation() -> Shape? {
   if not scene.is_blank { return none }
   box = try page.rect(".invitation")
-  Shape { at: stage.size / 2.0, half: Vector { x: box.width, y: box.height } / 2.0 }
+  Shape { at: screen.size / 2.0, half: Vector { x: box.width, y: box.height } / 2.0 }
 }
 
 view Tag(label: Label, text_size: F64, ...span) {

@@ -3,10 +3,12 @@ import browser
 import icons
 import widgets/toasts
 import ./icon_button { IconButton }
+import ./layers
 import ./paint/postcard { postcard }
 import ./scene
 import ./sound
-import ./stage
+import ./state/cameras
+import ./state/screen
 
 pub view Toolbar() {
   <div class="tools">
@@ -54,7 +56,7 @@ pub view Toolbar() {
 }
 
 fn let_it_snow() {
-  stage.play_snowfall()
+  layers.play_snowfall()
   scene.clear()
 }
 
@@ -63,7 +65,7 @@ fn let_it_snow() {
 fn save_picture() {
   scene.end_stroke()
   picture =
-    postcard(stage.size, stage.finished_cameras, scene.finished_trails, has_clues: scene.has_clues)
+    postcard(screen.size, cameras.of_kept_trails, scene.finished_trails, has_clues: scene.has_clues)
   if await picture.blob("image/png") is some(png) {
     Files.download(File([png], "footprints.png", type: "image/png"))
     toasts.show("Your picture is in your downloads.", kind: :success)
