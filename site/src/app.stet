@@ -4,9 +4,9 @@ import widgets/toasts
 import ./arrow_keys { MainWithArrowKeys }
 import ./gait_guide { GaitGuide }
 import ./picker { Picker }
-import ./scene
 import ./sound
 import ./stage { Stage }
+import ./state/scene
 import ./toolbar { Toolbar }
 
 type Shortcut = undo | redo | stop

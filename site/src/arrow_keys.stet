@@ -1,7 +1,9 @@
 // Drawing with the arrow keys, for someone who has no pointer. In a replay they step instead.
 import browser
 import ./rules/vector { Vector }
-import ./scene
+import ./state/replay
+import ./state/scene
+import ./state/stepping
 
 var held = Set<Text>()
 
@@ -32,14 +34,14 @@ pub view MainWithArrowKeys(children: view(), ...main) {
 fn press(event: KeyEvent) {
   time = time_of(event)
   is_arrow = event.key.starts_with("Arrow") and not (event.alt or event.ctrl or event.meta)
-  if is_arrow and scene.replay is none { @held.add(event.key) }
+  if is_arrow and not replay.is_on { @held.add(event.key) }
   scene.steer(@pull, time)
   if not is_arrow { return }
 
   event.prevent_default()
-  if scene.replay is not none {
-    if event.key == "ArrowRight" { scene.next() }
-    if event.key == "ArrowLeft" { scene.back() }
+  if replay.is_on {
+    if event.key == "ArrowRight" { stepping.next() }
+    if event.key == "ArrowLeft" { stepping.back() }
   } else if not event.repeat {
     scene.begin_with_keys(@pull, time)
   }
@@ -68,6 +70,7 @@ fn keep_real_events() {
 fn time_of(event: KeyEvent) -> F64 {
   real = @real_event else return event.time_stamp
   given = browser.event_of(event.handle) else return event.time_stamp
-  if real.event_phase == 0 { return event.time_stamp }
+  is_under_way = real.event_phase != 0
+  if not is_under_way { return event.time_stamp }
   event.time_stamp - (given.time_stamp - real.time_stamp)
 }

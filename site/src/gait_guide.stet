@@ -3,7 +3,8 @@
 import ./replay_controls { ReplayControls }
 import ./rules/gaits { Gait, gait_name }
 import ./rules/reading { foot_groups, meter_percent, print_count, reading_at }
-import ./scene
+import ./state/replay
+import ./state/scene
 
 var looked_up = Gait.walk
 
@@ -17,7 +18,7 @@ live animal = @now?.animal else scene.animal
 live gait = @now?.gait else @looked_up
 
 pub view GaitGuide() {
-  <footer class.replaying={scene.replay is not none}>
+  <footer class.replaying={replay.is_on}>
     <ReplayControls/>
     <Footfalls/>
     <Meter/>

@@ -10,9 +10,11 @@ import ./paint/tracks { Tracks }
 import ./paint/trees { Trees, firs_over }
 import ./rules/camera { Camera }
 import ./rules/playback { pixels_shown }
-import ./scene
 import ./state/cameras
+import ./state/replay
+import ./state/scene
 import ./state/screen
+import ./state/stepping
 
 const snowfall_ms = 1600.0
 
@@ -53,9 +55,9 @@ task paint_foreground {
 
 task paint_prints {
   run while @can_paint
-  restart on screen.fresh_camera, cameras.of_trails, scene.portions, scene.replay
+  restart on screen.fresh_camera, cameras.of_trails, scene.portions, replay.speed
 
-  may_go_back = scene.replay is not none
+  may_go_back = replay.is_on
   @tracks.show(
     layer("prints"),
     screen.fresh_camera,
@@ -68,7 +70,7 @@ task paint_prints {
 
 task paint_air {
   run while @can_paint
-  restart on cameras.at_playhead, scene.playhead, scene.is_paused
+  restart on cameras.at_playhead, scene.playhead, replay.is_paused
 
   (air, camera) = (layer("air"), cameras.at_playhead)
   if @air_camera == camera { wipe(air, camera) } else { fit(air, camera) }
@@ -80,7 +82,9 @@ task paint_air {
   paint_scarf(air, trail, now.time, scene.hand_lead_ms)
 
   // A foot lands under the scarf, which would hide the very print that's ringed.
-  if trail.prints_by(now.time) > 0 { @tracks.show_through(air, trail.animal, scene.ringed_prints) }
+  if trail.prints_by(now.time) > 0 {
+    @tracks.show_through(air, trail.animal, stepping.ringed_prints)
+  }
 }
 
 // This copies the prints and fades the copy, so the real ones can be cleared at once.
@@ -88,7 +92,8 @@ pub action play_snowfall() {
   restart if running
 
   if screen.prefers_stillness() { return }
-  (camera, pen, old_prints) = (screen.fresh_camera, layer("snowfall"), spare_pen_for(screen.fresh_camera))
+  (camera, pen, old_prints) =
+    (screen.fresh_camera, layer("snowfall"), spare_pen_for(screen.fresh_camera))
   cover(old_prints, camera, layer("prints").canvas)
   fit(pen, camera)
   paint_snowfall(pen, camera, old_prints.canvas, 0.0)

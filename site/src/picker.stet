@@ -1,6 +1,6 @@
 // The buttons that choose an animal.
 import ./rules/gaits { Animal }
-import ./scene
+import ./state/scene
 
 pub view Picker() {
   <div class="picker" role="group" aria-label="Who's in the snow?">

@@ -2,8 +2,9 @@
 import browser
 import ./rules/camera { Camera }
 import ./rules/vector { Vector }
-import ./scene
 import ./state/cameras
+import ./state/drawing
+import ./state/scene
 import ./state/screen
 
 pub fn press(event: PointerEvent) {
@@ -23,14 +24,16 @@ pub fn follow(event: PointerEvent) {
       }
 
       time = event.time_stamp + (report.time_stamp - last.time_stamp)
-      scene.move_stroke(event.id, cameras.of_stroke.on_snow(pixel), time)
+      drawing.move_pointer(event.id, cameras.of_stroke.on_snow(pixel), time)
     }
   }
 
-  scene.move_stroke(event.id, on_snow(cameras.of_stroke, event), event.time_stamp)
+  drawing.move_pointer(event.id, on_snow(cameras.of_stroke, event), event.time_stamp)
 }
 
-pub fn lift(event: PointerEvent) { scene.lift(event.id, event.time_stamp) }
+pub fn lift(event: PointerEvent) {
+  if drawing.is_by_pointer(event.id) { scene.end_stroke(time: event.time_stamp) }
+}
 
 fn on_snow(camera: Camera, event: PointerEvent) -> Vector {
   camera.on_snow(Vector { x: event.x, y: event.y })

@@ -2,10 +2,12 @@
 import icons
 import ./icon_button { IconButton }
 import ./rules/steering { elapsed_ms, replay_ms }
-import ./scene
+import ./state/replay
+import ./state/scene
+import ./state/stepping
 
 pub view ReplayControls() {
-  now = scene.replay_moment else return
+  now = replay.moment else return
 
   // A footfall lands between two of the slider's whole milliseconds, and shows at the later one.
   elapsed = elapsed_ms(now, scene.trails).ceil().to_int_clamped()
@@ -15,25 +17,25 @@ pub view ReplayControls() {
     <IconButton
       icon={icons.step_back}
       label="Back"
-      disabled={scene.moment_behind is none}
-      on.click={scene.back()}
+      disabled={stepping.moment_behind is none}
+      on.click={stepping.back()}
     />
     <IconButton
-      icon={if scene.is_paused { icons.play } else { icons.pause }}
-      label={if scene.is_paused { "Play" } else { "Pause" }}
-      on.click={if scene.is_paused { scene.resume() } else { scene.pause() }}
+      icon={if replay.is_paused { icons.play } else { icons.pause }}
+      label={if replay.is_paused { "Play" } else { "Pause" }}
+      on.click={if replay.is_paused { replay.resume() } else { replay.pause() }}
     />
     <IconButton
       icon={icons.step_forward}
       label="Next"
-      disabled={scene.moment_ahead is none}
-      on.click={scene.next()}
+      disabled={stepping.moment_ahead is none}
+      on.click={stepping.next()}
     />
     <IconButton
       icon={icons.scissors}
       label="End here"
-      disabled={scene.strides_to_keep is none}
-      on.click={scene.end_here()}
+      disabled={stepping.strides_to_keep is none}
+      on.click={stepping.end_here()}
     />
   </div>
   <input
@@ -43,7 +45,7 @@ pub view ReplayControls() {
     min="0"
     max={length}
     value={elapsed}
-    on.pointerdown={scene.pause()}
-    on.input={scene.seek(F64(value))}
+    on.pointerdown={replay.pause()}
+    on.input={stepping.seek(F64(value))}
   />
 }

@@ -3,8 +3,10 @@ import page
 import ./rules/board { Shape }
 import ./rules/labels { Label, Labels, lay_out }
 import ./rules/vector { Vector }
-import ./scene
 import ./state/cameras
+import ./state/clues
+import ./state/replay
+import ./state/scene
 import ./state/screen
 
 pub view Signs() {
@@ -12,15 +14,15 @@ pub view Signs() {
 
   // A live value would be worked out at every frame of a stroke, and not just as a print lands.
   task find_room {
-    restart on screen.size, cameras.of_trails, scene.portions, scene.signs, scene.has_clues
+    restart on screen.size, cameras.of_trails, scene.portions, clues.signs, clues.are_on
 
     @labels = lay_out(
       screen.size,
       cameras.of_trails,
       scene.trails,
       scene.portions,
-      scene.signs,
-      has_numbers: scene.has_clues,
+      clues.signs,
+      has_numbers: clues.are_on,
       words: invitation(),
     )
   }
@@ -32,7 +34,7 @@ pub view Signs() {
     }
   </div>
   for i, sign in @labels.signs key i {
-    <Tag class="sign" class.still={scene.is_paused} label={sign} text_size={@labels.text_size}/>
+    <Tag class="sign" class.still={replay.is_paused} label={sign} text_size={@labels.text_size}/>
   }
 }
 

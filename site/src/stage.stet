@@ -4,10 +4,11 @@ import ./graphics
 import ./layers
 import ./pointer
 import ./rules/print { print_radius }
-import ./scene
 import ./signs { Signs }
 import ./state/cameras
+import ./state/scene
 import ./state/screen
+import ./state/stepping
 
 pub view Stage() {
   <div
@@ -33,11 +34,11 @@ pub view Stage() {
 }
 
 view Rings() {
-  footfall = scene.ringed_footfall else return
+  footfall = stepping.ringed_footfall else return
   camera = cameras.of_trails[footfall.trail]
   width = 2.0 * print_radius * camera.zoom
 
-  for i, print in scene.ringed_prints key i {
+  for i, print in stepping.ringed_prints key i {
     at = camera.pixel_of(print.pose.at)
     <span class="ring" style.left="{at.x}px" style.top="{at.y}px" style.width="{width}px"></span>
   }

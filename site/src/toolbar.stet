@@ -5,19 +5,21 @@ import widgets/toasts
 import ./icon_button { IconButton }
 import ./layers
 import ./paint/postcard { postcard }
-import ./scene
 import ./sound
 import ./state/cameras
+import ./state/clues
+import ./state/replay
+import ./state/scene
 import ./state/screen
 
 pub view Toolbar() {
   <div class="tools">
-    <ReplayTool how={:full_speed} icon={icons.play} label="Replay"/>
-    <ReplayTool how={:slow_motion} icon={icons.turtle} label="Slow-mo"/>
+    <ReplayTool speed={:full_speed} icon={icons.play} label="Replay"/>
+    <ReplayTool speed={:slow_motion} icon={icons.turtle} label="Slow-mo"/>
     <IconButton
       icon={icons.undo_2}
       label="Undo"
-      disabled={not scene.can_undo}
+      disabled={not scene.kept.can_undo}
       on.click={scene.undo()}
     />
     <IconButton
@@ -30,21 +32,21 @@ pub view Toolbar() {
       icon={icons.snowflake}
       label="Fresh snow"
       class="two-words"
-      disabled={scene.is_empty}
+      disabled={scene.kept.is_empty}
       on.click={let_it_snow()}
     />
     <IconButton
       icon={icons.download}
       label="Save"
-      disabled={scene.is_empty}
+      disabled={scene.kept.is_empty}
       on.click={await save_picture()}
     />
     <IconButton
       icon={icons.search}
       label="Clues"
-      class.lit={scene.has_clues}
-      aria-pressed={scene.has_clues}
-      on.click={scene.toggle_clues()}
+      class.lit={clues.are_on}
+      aria-pressed={clues.are_on}
+      on.click={clues.toggle()}
     />
     <IconButton
       icon={if sound.is_on { icons.volume_2 } else { icons.volume_x }}
@@ -65,7 +67,7 @@ fn let_it_snow() {
 fn save_picture() {
   scene.end_stroke()
   picture =
-    postcard(screen.size, cameras.of_kept_trails, scene.finished_trails, has_clues: scene.has_clues)
+    postcard(screen.size, cameras.of_kept_trails, scene.kept.trails, has_clues: clues.are_on)
   if await picture.blob("image/png") is some(png) {
     Files.download(File([png], "footprints.png", type: "image/png"))
     toasts.show("Your picture is in your downloads.", kind: :success)
@@ -75,14 +77,14 @@ fn save_picture() {
 }
 
 // The button for the replay that's playing stops it.
-view ReplayTool(how: scene.Replay, icon: icons.Drawing, label: Str) {
-  live is_playing = scene.replay == how
+view ReplayTool(speed: replay.Speed, icon: icons.Drawing, label: Str) {
+  live is_playing = replay.speed == speed
 
   <IconButton
     icon={if @is_playing { icons.square } else { icon }}
     label={if @is_playing { "Stop" } else { label }}
     class.playing={@is_playing}
-    disabled={scene.is_empty}
-    on.click={if @is_playing { scene.stop() } else { scene.play(how) }}
+    disabled={scene.kept.is_empty}
+    on.click={if @is_playing { scene.stop() } else { scene.play(speed) }}
   />
 }
