@@ -21,9 +21,14 @@ pub type Trail {
 }
   // The prints are the first of the runner's, so they keep all of its rules, and its stepper's.
   claim @animal == @runner.animal() and begins_with(@runner.prints, @prints)
-  claim @is_shortened or @prints.size == @runner.prints.size
   claim identical(@path, @runner.path) and begins_with(@runner.stepper.speeds, @speeds)
-  // They're in the order that they appear, and none comes after the animal has stopped.
+  // Only a shortened trail leaves anything out.
+  claim if not @is_shortened {
+    @prints.size == @runner.prints.size
+      and @speeds.size == @runner.stepper.speeds.size
+      and @ticks == @runner.ticks()
+  }
+  // The prints are in the order that they appear, and none comes after the animal has stopped.
   claim every i in 1..@prints.size { @prints[i - 1].time <= @prints[i].time }
   claim every print in @prints { 0.0 <= print.time <= F64(@ticks * tick_ms) }
   claim @ticks <= @speeds.size
@@ -61,6 +66,7 @@ pub fn Trail.along(route: Route) -> Trail {
 
   // It's the whole trail, or else the first strides of that, and stops within a tick of the last.
   spec whole = Runner.at_end_of(Route { ..route, strides: none })
+  claim identical(result.runner, whole)
   claim if route.strides is some(strides) {
     result.prints.size == min(strides * route.animal.foot_count, whole.prints.size)
       and begins_with(whole.prints, result.prints)
