@@ -109,7 +109,7 @@ test "a replay's controls are all in view, and neither cover the snow nor move i
   tab.click("Horse")
   draw(tab, (300.0, 300.0), (600.0, 300.0), 400.0)
 
-  // The snow's heights are those from before there were controls, which set the picture's shape.
+  // The snow's height sets the saved picture's shape too.
   for (width, height, snow_height) in [
     (1280, 800, 629), (390, 800, 562), (320, 568, 330), (481, 800, 532), (640, 360, 240),
     (897, 700, 481), (1000, 700, 529), (1200, 400, 272),
